@@ -3,8 +3,10 @@
 
 pub module
 
+import scan
 import ./src/tree
 
 pub type Tree = tree.Tree
 pub type Node = tree.Node
 pub type BadNodes = tree.BadNodes
+pub type ParseError = scan.ParseError

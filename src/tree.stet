@@ -3,7 +3,11 @@
 // A hundred rules can describe a set whose smallest tree has 2^100 nodes, and a list of statements
 // can be a million levels deep. So nothing here recurses, or visits a shared subtree twice.
 
+part tree_text
+
 import big
+import scan { ParseError, Scanner }
+import ./syntax
 
 // Each child is the position of an earlier node in the same list.
 pub data Node { symbol: Text, children: List<Size> = [] }

@@ -1,0 +1,119 @@
+// Trees as text, such as `add(x, neg(x))`. `$1=` before a subtree labels it, and a later `$1`
+// repeats it.
+
+part of tree
+
+// A repeated subtree with more nodes than this is written once, with a label. That keeps a small
+// tree easy to read, and the text of any tree in proportion to the memory that it takes.
+const longest_repeat = 32
+
+const digits = ascii_set("0123456789")
+
+// A node whose children are still being read.
+type OpenNode { label: Text?, node: Node }
+
+type TreeReader {
+  nodes: List<Node> = [],
+  open: List<OpenNode> = [],
+  labeled: Map<Text, Size> = Map(),
+}
+
+pub fn Tree.parse(text: Str) -> Tree fails ParseError {
+  var input = syntax.scanner(text), reader = TreeReader {}
+  loop {
+    var finished = reader.start_subtree(edit input) else continue
+    loop {
+      var parent = reader.open.pop() else {
+        input.expect_end()
+        return subtree(reader.nodes, finished)
+      }
+
+      parent.node.children.push(finished)
+      if input.eat_token(",") {
+        reader.open.push(parent)
+        break
+      }
+
+      if not input.eat_token(")") {
+        fail input.error("expected a comma or a closing parenthesis")
+      }
+
+      finished = reader.finish(input, parent)
+    }
+  }
+}
+
+// Reads a leaf or a repeat and returns its position, or opens a node and returns none.
+fn TreeReader.start_subtree(edit self, edit input: Scanner) -> Size? fails ParseError {
+  var label: Text? = none
+  if input.eat_token("$") {
+    start = input.offset() - 1
+    number = input.eat_while(digits)
+    if number.is_empty() { fail input.error("expected a label's number") }
+    if not input.eat_token("=") {
+      at = @labeled.get(number) else fail input.error_at(start, "no earlier subtree is ${number}")
+      return at
+    }
+
+    label = number
+  }
+
+  opened = OpenNode { label, node: Node { symbol: syntax.read_name(edit input, "a symbol") } }
+  if not input.eat_token("(") or input.eat_token(")") { return @finish(input, opened) }
+  @open.push(opened)
+  none
+}
+
+fn TreeReader.finish(edit self, input: Scanner, take opened: OpenNode) -> Size fails ParseError {
+  if opened.label is some(label) {
+    if @labeled.has(label) { fail input.error("two subtrees are labeled ${label}") }
+    @labeled[label] = @nodes.size
+  }
+
+  @nodes.push(opened.node)
+  @nodes.size - 1
+}
+
+pub Tree is Shown {
+  fn text(self) -> Text {
+    needs_label = large_repeats(@nodes)
+    var out = "", labels = Map<Size, Size>()
+
+    // Each entry is a node and how many of its children have been written.
+    var path: List<(Size, Size)> = [(@nodes.size - 1, 0)]
+    while path.pop() is some((at, written)) {
+      if written == 0 {
+        if labels.get(at) is some(label) {
+          out.add("${label}")
+          continue
+        }
+
+        if needs_label[at] { out.add("${labels.get_or_insert(at, labels.size + 1)}=") }
+        out.add(syntax.spelled(@nodes[at].symbol))
+      }
+
+      if @nodes[at].children.get(written) is some(child) {
+        out.add(if written == 0 { "(" } else { ", " })
+        path.push((at, written + 1))
+        path.push((child, 0))
+      } else if written > 0 {
+        out.add(")")
+      }
+    }
+
+    out
+  }
+}
+
+// Says of each node whether it's a child more than once, and too large to write out again.
+fn large_repeats(nodes: [Node]) -> List<Bool> {
+  var parents = List.filled(nodes.size, 0), counts = List<Int>()
+  for node in nodes {
+    for child in node.children { parents[child] += 1 }
+
+    // Counting stops once it's past the limit, since a full count may not fit in an Int.
+    counts.push(min(1 + node.children.sum(child => counts[child]), longest_repeat + 1))
+  }
+
+  List.filled_by(nodes.size, at => parents[at] > 1 and counts[at] > longest_repeat)
+}
