@@ -4,7 +4,11 @@
 pub module
 
 import scan
+import ./src/automaton
 import ./src/tree
+
+pub type Automaton = automaton.Automaton
+pub type Rule = automaton.Rule
 
 pub type Tree = tree.Tree
 pub type Node = tree.Node

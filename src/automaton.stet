@@ -1,0 +1,62 @@
+// A set of trees, as a bottom-up tree automaton that may be nondeterministic.
+
+import ./id_set { IdSet }
+import ./rule_index { RuleIndex, State, Transition }
+import ./tree { Tree }
+
+// A node with this symbol, whose children can have these states, can have this state.
+pub data Rule { symbol: Text, children: List<Text> = [], state: Text }
+
+// A state is a position in `names`, and no two have the same name.
+pub type Automaton { names: List<Text>, index: RuleIndex, accepting: IdSet }
+
+// Returns the set of the trees whose root can have one of the accepting states.
+pub fn Automaton.new(rules: [Rule], accepting: [Text]) -> Automaton {
+  var numbers = Map<Text, State>(), index = RuleIndex.new(), seen = Set<Transition>()
+  for rule in rules {
+    children = rule.children.map(child => numbered(edit numbers, child))
+    state = numbered(edit numbers, rule.state)
+    transition = Transition { symbol: rule.symbol, children, state }
+    if seen.add(transition) { index.add(transition) }
+  }
+
+  accepting_states = IdSet.of(accepting.map(name => numbered(edit numbers, name)))
+  Automaton { names: numbers.keys(), index, accepting: accepting_states }
+}
+
+fn numbered(edit numbers: Map<Text, State>, name: Str) -> State {
+  numbers.get_or_insert(name, numbers.size)
+}
+
+// Returns the name of every state.
+pub fn Automaton.states(self) -> List<Text> { @names }
+
+pub fn Automaton.accepting_states(self) -> List<Text> { @names_of(@accepting.ids) }
+
+// Returns each distinct rule, in the order that they were given.
+pub fn Automaton.rules(self) -> List<Rule> {
+  @index.rules.map(rule => {
+    Rule { symbol: rule.symbol, children: @names_of(rule.children), state: @names[rule.state] }
+  })
+}
+
+fn Automaton.names_of(self, states: [State]) -> List<Text> { states.map(state => @names[state]) }
+
+pub fn Automaton.accepts(self, tree: Tree) -> Bool {
+  @accepting.has_any(@run(tree)[tree.nodes.size - 1])
+}
+
+// Returns the states that each of `tree.nodes` can have. The first node that has none shows where a
+// rejected tree goes wrong.
+pub fn Automaton.node_states(self, tree: Tree) -> List<List<Text>> {
+  @run(tree).map(states => @names_of(states.ids))
+}
+
+fn Automaton.run(self, tree: Tree) -> List<IdSet> {
+  var sets = List<IdSet>()
+  for node in tree.nodes {
+    sets.push(@index.node_states(node.symbol, node.children, sets))
+  }
+
+  sets
+}

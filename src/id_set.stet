@@ -1,0 +1,30 @@
+// Sets of small numbers, kept sorted so that they can be compared and used as keys.
+
+pub type IdSet { pub readonly ids: List<Size> }
+  claim @ids.is_sorted()
+
+pub fn IdSet.of(take ids: List<Size>) -> IdSet {
+  claim every id: Size { result.ids.has(id) == (old ids).has(id) }
+
+  ids.sort()
+  ids.dedup()
+  IdSet { ids }
+}
+
+pub fn IdSet.has(self, id: Size) -> Bool {
+  claim result == @ids.has(id)
+
+  @ids.get(@ids.partition_point(each_id => each_id < id)) == id
+}
+
+pub fn IdSet.has_any(self, other: IdSet) -> Bool {
+  claim result == any id in other.ids { @ids.has(id) }
+
+  other.ids.any(id => @has(id))
+}
+
+test "a set has each of its numbers once, and no others" (ids: List<u8>, id: u8) {
+  set = IdSet.of(ids.map(each_id => Size(each_id)))
+  expect set.has(id) == ids.has(id)
+  expect set.ids.size == Set.of(ids).size
+}

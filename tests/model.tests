@@ -1,0 +1,73 @@
+// A slow, plain account of sets of trees, written from SPEC.md. It calls nothing of the package,
+// except to hand it a tree or some rules.
+
+import random
+import tree_automata { Automaton, Rule, Tree }
+
+pub data Term { symbol: Text, children: List<Term> }
+pub data Grammar { rules: List<Rule>, accepting: List<Text> }
+
+// `f` has two arities on purpose.
+pub const symbols: List<(Text, Size)> = [("a", 0), ("b", 0), ("f", 1), ("f", 2), ("g", 3)]
+
+pub fn Term.tree(self) -> Tree { Tree(@symbol, @children.map(child => child.tree())) }
+
+pub fn Grammar.automaton(self) -> Automaton { Automaton(@rules, @accepting) }
+
+pub fn Grammar.accepts(self, term: Term) -> Bool { @accepting.any(state => @can_give(term, state)) }
+
+fn Grammar.can_give(self, term: Term, state: Str) -> Bool {
+  @rules.any(rule => {
+    if rule.state != state or rule.symbol != term.symbol { return false }
+    if rule.children.size != term.children.size { return false }
+    for i, child in term.children {
+      if not @can_give(child, rule.children[i]) { return false }
+    }
+
+    true
+  })
+}
+
+// Every grammar names its states alike, so that combining two has to keep them apart.
+pub fn random_grammar(edit rng: random.Rng) -> Grammar {
+  states = ["p", "q", "r", "s"][..1 + rng.below(4)].map(name => Text(name))
+  var rules = List<Rule>()
+  for _ in 0..rng.below(4 + 5 * states.size) {
+    (symbol, arity) = symbols[rng.below(symbols.size)]
+    children = List.filled_by(arity, _ => states[rng.below(states.size)])
+    rules.push(Rule { symbol, children, state: states[rng.below(states.size)] })
+  }
+
+  Grammar { rules, accepting: states.filter(_ => rng.below(5) < 3) }
+}
+
+// Returns every term of at most this many nodes, smallest first.
+pub fn terms_up_to(nodes: Size) -> List<Term> {
+  var terms = List<Term>()
+  for count in 1..=nodes { terms.append(terms_of(count)) }
+  terms
+}
+
+fn terms_of(nodes: Int) -> List<Term> {
+  symbols.flat_map(((symbol, arity)) => {
+    forests(arity, nodes - 1).map(children => Term { symbol, children })
+  })
+}
+
+// Returns every list of `count` terms that have this many nodes in all.
+fn forests(count: Int, nodes: Int) -> List<List<Term>> {
+  if count == 0 {
+    return if nodes == 0 { [[]] } else { [] }
+  }
+
+  var found = List<List<Term>>()
+  for first_nodes in 1..=nodes {
+    for rest in forests(count - 1, nodes - first_nodes) {
+      for first in terms_of(first_nodes) { found.push([first] + rest) }
+    }
+  }
+
+  found
+}
+
+expect terms_up_to(4).size == 2 + 2 + 6 + 22
