@@ -1,7 +1,11 @@
 // A set of trees, as a bottom-up tree automaton that may be nondeterministic.
 
+part automaton_text
+
+import scan { ParseError, Scanner }
 import ./id_set { IdSet }
 import ./rule_index { RuleIndex, State, Transition }
+import ./syntax
 import ./tree { Tree }
 
 // A node with this symbol, whose children can have these states, can have this state.
