@@ -1,6 +1,6 @@
 // A set of trees, as a bottom-up tree automaton that may be nondeterministic.
 
-part automaton_text
+part automaton_text, union
 
 import scan { ParseError, Scanner }
 import ./id_set { IdSet }
@@ -64,3 +64,6 @@ fn Automaton.run(self, tree: Tree) -> List<IdSet> {
 
   sets
 }
+
+// Names the states of a combined set. Names made from its parts' would grow with each combination.
+fn fresh_names(count: Size) -> List<Text> { List.filled_by(count, state => "q{state}") }
