@@ -1,6 +1,6 @@
 // A set of trees, as a bottom-up tree automaton that may be nondeterministic.
 
-part automaton_text, union
+part automaton_text, trim, union
 
 import scan { ParseError, Scanner }
 import ./id_set { IdSet }

@@ -71,3 +71,30 @@ fn forests(count: Int, nodes: Int) -> List<List<Term>> {
 }
 
 expect terms_up_to(4).size == 2 + 2 + 6 + 22
+
+// Returns the states that some tree can have, by trying every rule until nothing changes.
+fn Grammar.inhabited(self) -> Set<Text> {
+  var found = Set<Text>()
+  for _ in 0..=@rules.size {
+    for rule in @rules {
+      if rule.children.all(child => found.has(child)) { found.add(rule.state) }
+    }
+  }
+
+  found
+}
+
+// Returns the states that some node has in a run that accepts a tree.
+pub fn Grammar.useful(self) -> Set<Text> {
+  inhabited = @inhabited()
+  var found = Set.of(@accepting).intersection(inhabited)
+  for _ in 0..=@rules.size {
+    for rule in @rules {
+      if found.has(rule.state) and rule.children.all(child => inhabited.has(child)) {
+        found.extend(rule.children)
+      }
+    }
+  }
+
+  found
+}
