@@ -1,10 +1,11 @@
 // A set of trees, as a bottom-up tree automaton that may be nondeterministic.
 
-part automaton_text, trim, union
+part automaton_text, intersection, trim, union
 
 import scan { ParseError, Scanner }
 import ./id_set { IdSet }
-import ./rule_index { RuleIndex, State, Transition }
+import ./pairs { Pairs }
+import ./rule_index { PrefixId, RuleIndex, State, Transition }
 import ./syntax
 import ./tree { Tree }
 

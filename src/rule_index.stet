@@ -2,7 +2,7 @@
 //
 // The rules for each symbol make a trie. Each place in it is a *prefix*, which stands for the
 // symbol and the states of its first few children. A child's state leads to the next prefix, and
-// the one after the last child lists the states that the node gets.
+// the one after the last child lists the rules that apply to the node.
 
 import ./id_set { IdSet }
 
@@ -17,7 +17,7 @@ pub data Transition { symbol: Text, children: List<State>, state: State }
 
 pub type Prefix {
   pub readonly next: Map<State, PrefixId> = Map(),
-  pub readonly states: List<State> = [],
+  pub readonly complete_rules: List<Size> = [],
 }
 
 pub type RuleIndex {
@@ -31,7 +31,7 @@ pub fn RuleIndex.new() -> RuleIndex { RuleIndex {} }
 pub fn RuleIndex.add(edit self, take rule: Transition) {
   var at = @start_or_new(Symbol { name: rule.symbol, arity: rule.children.size })
   for child in rule.children { at = @next_or_new(at, child) }
-  @prefixes[at].states.push(rule.state)
+  @prefixes[at].complete_rules.push(@rules.size)
   @rules.push(rule)
 }
 
@@ -78,7 +78,10 @@ pub fn RuleIndex.advance(self, prefixes: IdSet, child: IdSet) -> IdSet {
 // Returns the states of a node that's at these prefixes after its last child.
 pub fn RuleIndex.finish(self, prefixes: IdSet) -> IdSet {
   var states = List<State>()
-  for at in prefixes.ids { states.extend(@prefixes[at].states) }
+  for at in prefixes.ids {
+    for number in @prefixes[at].complete_rules { states.push(@rules[number].state) }
+  }
+
   IdSet.of(states)
 }
 
@@ -87,4 +90,14 @@ pub fn RuleIndex.node_states(self, symbol: Str, children: [Size], sets: [IdSet])
   var prefixes = @start(Symbol { name: symbol, arity: children.size })
   for child in children { prefixes = @advance(prefixes, sets[child]) }
   @finish(prefixes)
+}
+
+// Returns, for each state, the prefixes that it continues, each with the prefix that it leads to.
+pub fn RuleIndex.continued_by(self, state_count: Size) -> List<Map<PrefixId, PrefixId>> {
+  var continued = List.filled(state_count, Map<PrefixId, PrefixId>())
+  for at, prefix in @prefixes {
+    for state, next in prefix.next { continued[state][at] = next }
+  }
+
+  continued
 }

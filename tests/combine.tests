@@ -31,3 +31,22 @@ test "a union doesn't mix up states that have the same name" {
 test "a union has the trees that are in either set" (seed: u64) {
   expect_logic(seed, (left, right) => left.union(right), (left, right) => left or right)
 }
+
+test "an intersection has the trees that are in both sets" (seed: u64) {
+  expect_logic(seed, (left, right) => left.intersection(right), (left, right) => left and right)
+}
+
+// The numbers `z`, `s(z)` and so on that are multiples of `period`.
+fn multiples(period: Int) -> Automaton {
+  var text = "z -> 0  accept [0]"
+  for n in 0..period { text.add(" s({n}) -> {(n + 1) % period}") }
+  Automaton.parse(text)
+}
+
+fn number(n: Size) -> Tree { Tree.parse("s(".repeat(n) + "z" + ")".repeat(n)) }
+
+test "an intersection has only the pairs of states that a tree can have" {
+  both = multiples(4).intersection(multiples(6))
+  expect both.states().size == 12 and both.rules().size == 13
+  for n in 0..40 { expect both.accepts(number(n)) == (n % 12 == 0) }
+}
