@@ -1,19 +1,32 @@
 // A set of trees, as a bottom-up tree automaton that may be nondeterministic.
 
-part automaton_text, intersection, trim, union
+part automaton_text, intersection, search, trim, union
 
+import big
 import scan { ParseError, Scanner }
 import ./id_set { IdSet }
 import ./pairs { Pairs }
 import ./rule_index { PrefixId, RuleIndex, State, Transition }
+import ./set_family { SetFamily }
 import ./syntax
-import ./tree { Tree }
+import ./tree { Node, Tree }
 
 // A node with this symbol, whose children can have these states, can have this state.
 pub data Rule { symbol: Text, children: List<Text> = [], state: Text }
 
 // A state is a position in `names`, and no two have the same name.
 pub type Automaton { names: List<Text>, index: RuleIndex, accepting: IdSet }
+
+// The work stopped at this limit, so the answer isn't known.
+pub type OverBudget = states(Size)
+
+OverBudget is Shown {
+  fn text(self) -> Text {
+    match self {
+      :states(limit) => "no answer within max_states, which is {limit}"
+    }
+  }
+}
 
 // Returns the set of the trees whose root can have one of the accepting states.
 pub fn Automaton.new(rules: [Rule], accepting: [Text]) -> Automaton {

@@ -23,6 +23,12 @@ pub fn IdSet.has_any(self, other: IdSet) -> Bool {
   other.ids.any(id => @has(id))
 }
 
+pub fn IdSet.has_all(self, other: IdSet) -> Bool {
+  claim result == every id in other.ids { @ids.has(id) }
+
+  other.ids.all(id => @has(id))
+}
+
 test "a set has each of its numbers once, and no others" (ids: List<u8>, id: u8) {
   set = IdSet.of(ids.map(each_id => Size(each_id)))
   expect set.has(id) == ids.has(id)

@@ -98,3 +98,58 @@ pub fn Grammar.useful(self) -> Set<Text> {
 
   found
 }
+
+// The states that each of two grammars can give a tree, which is all that they can tell about it.
+data Kind { left: List<Text>, right: List<Text> }
+
+// Returns the fewest nodes in a tree that `left` accepts and `right` rejects, or none if there's no
+// such tree of any size. It puts each symbol above every choice of children until nothing improves.
+pub fn smallest_outside(left: Grammar, right: Grammar) -> Int? {
+  var fewest = Map<Kind, Int>()
+  loop {
+    known = fewest
+    for (symbol, arity) in symbols {
+      for children in tuples(known.keys(), arity) {
+        kind = Kind {
+          left: left.states_above(symbol, children.map(child => child.left)),
+          right: right.states_above(symbol, children.map(child => child.right)),
+        }
+
+        nodes = 1 + children.sum(child => known[child])
+        if not kind.left.is_empty() { fewest[kind] = min(nodes, fewest.get(kind) else nodes) }
+      }
+    }
+
+    if fewest == known { break }
+  }
+
+  outside = fewest.keys().filter(kind => {
+    kind.left.any(state => left.accepting.has(state))
+      and not kind.right.any(state => right.accepting.has(state))
+  })
+
+  outside.map(kind => fewest[kind]).min()
+}
+
+fn Grammar.states_above(self, symbol: Str, children: [List<Text>]) -> List<Text> {
+  var states = List<Text>()
+  for rule in @rules {
+    if rule.symbol != symbol or rule.children.size != children.size { continue }
+    var fits = true
+    for i, child in rule.children { fits = fits and children[i].has(child) }
+    if fits { states.push_unique(rule.state) }
+  }
+
+  states.sorted()
+}
+
+fn tuples(kinds: [Kind], count: Int) -> List<List<Kind>> {
+  if count == 0 { return [[]] }
+  tuples(kinds, count - 1).flat_map(rest => kinds.map(kind => rest + [kind]))
+}
+
+pub fn Term.of(tree: Tree) -> Term {
+  Term { symbol: tree.symbol(), children: tree.children().map(child => Term.of(child)) }
+}
+
+pub fn Term.node_count(self) -> Int { 1 + @children.sum(child => child.node_count()) }

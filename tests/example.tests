@@ -1,0 +1,40 @@
+import big
+import random
+import tree_automata { Automaton, Tree }
+import ./model { Grammar, Term }
+
+test "the smallest example has the fewest nodes, even if another is shallower" {
+  set = Automaton.parse("""
+    a -> leaf
+    wide(leaf, leaf, leaf) -> top
+    s(leaf) -> middle
+    s(middle) -> top
+    accept [top]
+    """)
+
+  expect set.smallest_example() == Tree.parse("s(s(a))")
+}
+
+test "an empty set has no example" {
+  text = each("accept []", "a -> p  accept []", "f(p) -> p  accept [p]")
+  expect Automaton.parse(text).smallest_example() is none
+}
+
+test "examples that are too large for an Int are still compared exactly" {
+  var text = "a -> 0  accept [top]"
+  for level in 0..100 { text.add(" f({level}, {level}) -> {level + 1}") }
+  endings = each("long(100, 0) -> top  short(100) -> top", "short(100) -> top  long(100, 0) -> top")
+  set = Automaton.parse("{text} {endings}")
+  example = set.smallest_example() else panic("the set isn't empty")
+  expect example.symbol() == "short" and set.accepts(example)
+  expect example.node_count() == big.Nat.from_u64(2).pow(101)
+}
+
+test "the example is in the set, and as small as the model's" (seed: u64) {
+  var rng = random.new(seed)
+  grammar = model.random_grammar(edit rng)
+  example = grammar.automaton().smallest_example().map(tree => Term.of(tree))
+  nothing = Grammar { rules: [], accepting: [] }
+  expect example.map(term => term.node_count()) == model.smallest_outside(grammar, nothing)
+  if example is some(term) { expect grammar.accepts(term) }
+}
