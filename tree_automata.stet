@@ -9,6 +9,8 @@ import ./src/tree
 
 pub type Automaton = automaton.Automaton
 pub type Rule = automaton.Rule
+pub type Inclusion = automaton.Inclusion
+pub type OverBudget = automaton.OverBudget
 
 pub type Tree = tree.Tree
 pub type Node = tree.Node

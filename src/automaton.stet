@@ -1,6 +1,6 @@
 // A set of trees, as a bottom-up tree automaton that may be nondeterministic.
 
-part automaton_text, intersection, search, trim, union
+part automaton_text, inclusion, intersection, search, trim, union
 
 import big
 import scan { ParseError, Scanner }

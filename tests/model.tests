@@ -153,3 +153,13 @@ pub fn Term.of(tree: Tree) -> Term {
 }
 
 pub fn Term.node_count(self) -> Int { 1 + @children.sum(child => child.node_count()) }
+
+// Returns two grammars. The second is often the first with a few changes, since two unrelated ones
+// nearly always differ on a tiny tree.
+pub fn random_pair(edit rng: random.Rng) -> (Grammar, Grammar) {
+  left = random_grammar(edit rng)
+  unrelated = random_grammar(edit rng)
+  if rng.below(4) == 0 { return (left, unrelated) }
+  kept = left.rules.filter(rule => rule.children.is_empty() or rng.below(5) > 0)
+  (left, Grammar { rules: kept + unrelated.rules.first_items(2), accepting: left.accepting })
+}

@@ -1,0 +1,74 @@
+import random
+import tree_automata { Automaton, OverBudget, Tree }
+import ./model { Term }
+
+const plenty = 1_000_000
+
+test "a counterexample may use a symbol that the second set has never heard of" {
+  parsed = Automaton.parse("x -> e  add(e, e) -> e  neg(e) -> e  accept [e]")
+  core = Automaton.parse("x -> e  add(e, e) -> e  accept [e]")
+  expect core.check_inclusion(parsed, plenty) == :holds
+  expect parsed.check_inclusion(core, plenty) == :counterexample(Tree.parse("neg(x)"))
+}
+
+test "inclusion holds when no one rule of the second set covers the first's" {
+  pairs = Automaton.parse("a -> leaf  b -> leaf  f(leaf, leaf) -> top  accept [top]")
+  cases = "a -> a  b -> b  f(a, a) -> same  f(b, b) -> same  f(a, b) -> mixed  accept [same, mixed]"
+  expect pairs.check_inclusion(Automaton.parse("{cases} f(b, a) -> mixed"), plenty) == :holds
+  expect pairs.check_inclusion(Automaton.parse(cases), plenty)
+    == :counterexample(Tree.parse("f(b, a)"))
+}
+
+test "the empty set is in every set, and has nothing else in it" {
+  empty = Automaton.parse("f(p) -> p  accept [p]")
+  leaf = Automaton.parse("a -> p  accept [p]")
+  expect empty.check_inclusion(each(empty, leaf), 0) == :holds
+  expect leaf.check_inclusion(empty, 1) == :counterexample(Tree.leaf("a"))
+}
+
+test "a rule with many children isn't tried on every combination" {
+  children = List.filled(60, "leaf").join(", ")
+  rules = "a -> leaf  b -> leaf  f({children}) -> top"
+  plain = Automaton.parse("{rules}  accept [top]")
+  marked = Automaton.parse("{rules}  a -> first  b -> second  accept [top, first, second]")
+  expect plain.check_inclusion(marked, 100) == :holds
+}
+
+test "the budget is exact, and its failure names it" {
+  numbers = Automaton.parse("z -> n  s(n) -> n  accept [n]")
+  parity = Automaton.parse("z -> even  s(even) -> odd  s(odd) -> even  accept [even, odd]")
+
+  // One state for `s` with no child yet, and one each for the even and the odd numbers.
+  expect numbers.check_inclusion(parity, 3) == :holds
+  expect numbers.check_inclusion(parity, 2) fails :states(2)
+  expect "{OverBudget.states(2)}" == "no answer within max_states, which is 2"
+}
+
+test "the answer is the model's, with a counterexample that's as small" (seed: u64) {
+  var rng = random.new(seed)
+  (left, right) = model.random_pair(edit rng)
+  match left.automaton().check_inclusion(right.automaton(), plenty) {
+    :holds => expect model.smallest_outside(left, right) is none
+    :counterexample(tree) => {
+      term = Term.of(tree)
+      expect left.accepts(term) and not right.accepts(term)
+      expect model.smallest_outside(left, right) == term.node_count()
+    }
+  }
+}
+
+test "each budget gives the full answer or runs out, and more never hurts" (seed: u64) {
+  var rng = random.new(seed), has_answered = false
+  grammars = model.random_pair(edit rng)
+  (left, right) = (grammars.0.automaton(), grammars.1.automaton())
+  full_answer = left.check_inclusion(right, plenty)
+  for budget in 0..60 {
+    answer = left.check_inclusion(right, budget) catch e {
+      expect e == :states(budget) and not has_answered
+      continue
+    }
+
+    expect answer == full_answer
+    has_answered = true
+  }
+}
