@@ -5,10 +5,12 @@ pub module
 
 import scan
 import ./src/automaton
+import ./src/rule_index
 import ./src/tree
 
 pub type Automaton = automaton.Automaton
 pub type Rule = automaton.Rule
+pub type Symbol = rule_index.Symbol
 pub type Inclusion = automaton.Inclusion
 pub type OverBudget = automaton.OverBudget
 

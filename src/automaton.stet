@@ -1,12 +1,12 @@
 // A set of trees, as a bottom-up tree automaton that may be nondeterministic.
 
-part automaton_text, inclusion, intersection, search, trim, union
+part automaton_text, difference, inclusion, intersection, search, trim, union
 
 import big
 import scan { ParseError, Scanner }
 import ./id_set { IdSet }
 import ./pairs { Pairs }
-import ./rule_index { PrefixId, RuleIndex, State, Transition }
+import ./rule_index { PrefixId, RuleIndex, State, Symbol, Transition }
 import ./set_family { SetFamily }
 import ./syntax
 import ./tree { Node, Tree }
@@ -18,12 +18,13 @@ pub data Rule { symbol: Text, children: List<Text> = [], state: Text }
 pub type Automaton { names: List<Text>, index: RuleIndex, accepting: IdSet }
 
 // The work stopped at this limit, so the answer isn't known.
-pub type OverBudget = states(Size)
+pub type OverBudget = states(Size) | rules(Size)
 
 OverBudget is Shown {
   fn text(self) -> Text {
     match self {
       :states(limit) => "no answer within max_states, which is {limit}"
+      :rules(limit) => "no answer within max_rules, which is {limit}"
     }
   }
 }
@@ -42,6 +43,15 @@ pub fn Automaton.new(rules: [Rule], accepting: [Text]) -> Automaton {
   Automaton { names: numbers.keys(), index, accepting: accepting_states }
 }
 
+// Returns the set of every tree that's made of these symbols.
+pub fn Automaton.all_trees(alphabet: [Symbol]) -> Automaton {
+  rules = alphabet.map(symbol => {
+    Rule { symbol: symbol.name, children: List.filled(symbol.arity, Text("any")), state: "any" }
+  })
+
+  Automaton(rules, ["any"])
+}
+
 fn numbered(edit numbers: Map<Text, State>, name: Str) -> State {
   numbers.get_or_insert(name, numbers.size)
 }
@@ -50,6 +60,9 @@ fn numbered(edit numbers: Map<Text, State>, name: Str) -> State {
 pub fn Automaton.states(self) -> List<Text> { @names }
 
 pub fn Automaton.accepting_states(self) -> List<Text> { @names_of(@accepting.ids) }
+
+// Returns each symbol that the rules use.
+pub fn Automaton.symbols(self) -> List<Symbol> { @index.starts.keys() }
 
 // Returns each distinct rule, in the order that they were given.
 pub fn Automaton.rules(self) -> List<Rule> {

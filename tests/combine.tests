@@ -1,11 +1,13 @@
 import random
-import tree_automata { Automaton, Tree }
-import ./model { Grammar, Term }
+import tree_automata { Automaton, OverBudget, Symbol, Tree }
+import ./model { Grammar }
+
+const plenty = 1_000_000
 
 // Checks a set that's made from two random ones, on every small tree.
 fn expect_logic(
   seed: u64,
-  combine: fn(Automaton, Automaton) -> Automaton,
+  combine: fn(Automaton, Automaton) -> Automaton fails OverBudget,
   logic: fn(Bool, Bool) -> Bool,
 ) {
   var rng = random.new(seed)
@@ -49,4 +51,62 @@ test "an intersection has only the pairs of states that a tree can have" {
   both = multiples(4).intersection(multiples(6))
   expect both.states().size == 12 and both.rules().size == 13
   for n in 0..40 { expect both.accepts(number(n)) == (n % 12 == 0) }
+}
+
+test "a difference has the trees that are only in the first set" (seed: u64) {
+  expect_logic(
+    seed,
+    (left, right) => left.difference(right, plenty, plenty),
+    (left, right) => left and not right,
+  )
+}
+
+test "a complement has the trees that aren't in the set" (seed: u64) {
+  alphabet = model.symbols.map(((name, arity)) => Symbol { name, arity })
+  expect_logic(seed, (left, _) => left.complement(alphabet, plenty, plenty), (left, _) => not left)
+}
+
+test "a complement has only trees made of its alphabet" {
+  even = multiples(2)
+  odd = even.complement(even.symbols(), plenty, plenty)
+  expect odd.accepts(number(3)) and not odd.accepts(number(4))
+  expect not odd.accepts(Tree.parse("s(x)"))
+
+  wider = even.complement(even.symbols() + [Symbol { name: "x", arity: 0 }], plenty, plenty)
+  expect wider.accepts(Tree.parse(each("x", "s(x)", "s(s(x))", "s(z)")))
+  expect even.complement([], 0, 0).smallest_example() is none
+}
+
+test "a difference fits limits that are its own size, and no smaller ones" (seed: u64) {
+  var rng = random.new(seed)
+  grammars = model.random_pair(edit rng)
+  (left, right) = (grammars.0.automaton(), grammars.1.automaton())
+  full = left.difference(right, plenty, plenty)
+  (states, rules) = (full.states().size, full.rules().size)
+  expect Set.of(full.rules()).size == rules
+  expect left.difference(right, states, rules).rules() == full.rules()
+  if rules > 0 {
+    expect left.difference(right, states - 1, rules) fails :states(_)
+    expect left.difference(right, states, rules - 1) fails :rules(_)
+  }
+}
+
+test "a symbol with many children runs out of rules, and doesn't hang" {
+  alphabet = [Symbol { name: "a", arity: 0 }, Symbol { name: "f", arity: 60 }]
+  expect Automaton.parse("a -> p  accept [p]").complement(alphabet, 10, 1_000) fails :rules(1_000)
+  expect "{OverBudget.rules(1_000)}" == "no answer within max_rules, which is 1000"
+}
+
+test "the operations agree with each other on trees of every size" (seed: u64) {
+  var rng = random.new(seed)
+  grammars = model.random_pair(edit rng)
+  (left, right) = (grammars.0.automaton(), grammars.1.automaton())
+  outside = left.difference(right, plenty, plenty)
+  expect outside.smallest_example().map(tree => model.Term.of(tree).node_count())
+    == model.smallest_outside(grammars.0, grammars.1)
+  expect outside.intersection(right).smallest_example() is none
+
+  rejoined = outside.union(left.intersection(right))
+  expect rejoined.check_inclusion(left, plenty) == :holds
+  expect left.check_inclusion(rejoined, plenty) == :holds
 }
