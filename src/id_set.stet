@@ -29,6 +29,20 @@ pub fn IdSet.has_all(self, other: IdSet) -> Bool {
   other.ids.all(id => @has(id))
 }
 
+// Adds to `found` what the map has for each number in this set.
+pub fn IdSet.look_up_in(self, map: Map<Size, Size>, edit found: List<Size>) {
+  // Either side may be huge, so go through the smaller one.
+  if map.size < @ids.size {
+    for id, value in map {
+      if @has(id) { found.push(value) }
+    }
+  } else {
+    for id in @ids {
+      if map.get(id) is some(value) { found.push(value) }
+    }
+  }
+}
+
 test "a set has each of its numbers once, and no others" (ids: List<u8>, id: u8) {
   set = IdSet.of(ids.map(each_id => Size(each_id)))
   expect set.has(id) == ids.has(id)

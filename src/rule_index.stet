@@ -57,21 +57,7 @@ pub fn RuleIndex.start(self, symbol: Symbol) -> IdSet {
 // Returns the prefixes that follow these, when the next child has these states.
 pub fn RuleIndex.advance(self, prefixes: IdSet, child: IdSet) -> IdSet {
   var reached = List<PrefixId>()
-  for at in prefixes.ids {
-    choices = @prefixes[at].next
-
-    // Either side may be huge, so go through the smaller one.
-    if choices.size < child.ids.size {
-      for state, next in choices {
-        if child.has(state) { reached.push(next) }
-      }
-    } else {
-      for state in child.ids {
-        if choices.get(state) is some(next) { reached.push(next) }
-      }
-    }
-  }
-
+  for at in prefixes.ids { child.look_up_in(@prefixes[at].next, edit reached) }
   IdSet.of(reached)
 }
 

@@ -137,7 +137,7 @@ fn Search.arrive(
 
 fn Search.offer(edit self, take candidate: Candidate) fails OverBudget {
   key = (candidate.spot, candidate.right.ids)
-  fewest = @fewest_nodes.get(key)
+  fewest: read big.Nat? = @fewest_nodes.get(key)
   if fewest is some(nodes) and nodes.compare(candidate.node_count) <= 0 { return }
   if @kept_at(candidate.spot).family.has_subset_of(candidate.right) { return }
   if fewest is none and @max_states == @fewest_nodes.size { fail :states(@fewest_nodes.size) }

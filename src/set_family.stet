@@ -2,32 +2,39 @@
 
 import ./id_set { IdSet }
 
-// Each set is filed under just one of its members. That's enough, since any superset has that
-// member too.
-pub type SetFamily {
-  pub readonly sets: List<IdSet> = [],
-  filed_under: Map<Size, List<Size>> = Map(),
-  empty_at: Size? = none,
-}
+// The sets are filed in a search tree, each at the end of a path made of its first few members. So
+// a search for subsets only has to follow the members of the set that it was given.
+pub type SetFamily { pub readonly sets: List<IdSet> = [], branches: List<Branch> = [] }
+
+// `set` is a position in `sets`, and `next` leads from a member to a position in `branches`.
+type Branch { set: Size, next: Map<Size, Size> = Map() }
 
 pub fn SetFamily.new() -> SetFamily { SetFamily {} }
 
 pub fn SetFamily.add(edit self, take set: IdSet) {
-  // The least used member keeps the lists short, even if some member is in every set.
-  if set.ids.min_by(id => @filed_under.get(id)?.size else 0) is some(id) {
-    @filed_under.get_or_insert(id, []).push(@sets.size)
-  } else {
-    @empty_at = @sets.size
-  }
-
+  file(edit @branches, set, @sets.size)
   @sets.push(set)
 }
 
-pub fn SetFamily.has_subset_of(self, set: IdSet) -> Bool {
-  if @empty_at is not none { return true }
+fn file(edit branches: List<Branch>, set: IdSet, position: Size) {
+  if branches.is_empty() { return branches.push(Branch { set: position }) }
+  var at: Size = 0
   for id in set.ids {
-    filed = @filed_under.get(id) else continue
-    if filed.any(at => set.has_all(@sets[at])) { return true }
+    at = branches[at].next.get_or_insert(id, branches.size)
+    if at == branches.size { return branches.push(Branch { set: position }) }
+  }
+
+  // The path is the whole set, so the one that's filed here has it as a subset, and isn't needed.
+  branches[at].set = position
+}
+
+pub fn SetFamily.has_subset_of(self, set: IdSet) -> Bool {
+  if @branches.is_empty() { return false }
+  var pending: List<Size> = [0]
+  while pending.pop() is some(at) {
+    branch = @branches[at]
+    if set.has_all(@sets[branch.set]) { return true }
+    set.look_up_in(branch.next, edit pending)
   }
 
   false

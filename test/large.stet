@@ -1,0 +1,116 @@
+// Runs each operation on large inputs of the shapes that would make it slow, and prints the times.
+
+import tree_automata { Automaton, Symbol, Tree }
+
+const plenty = 10_000_000
+
+fn timed<E>(title: Str, is_right: fn() -> Bool fails E) fails E {
+  start = Clock.monotonic()
+  if not is_right() { panic("wrong answer: {title}") }
+  Console.print("{(Clock.monotonic() - start).ms()} ms: {title}")
+}
+
+// Lists of exactly `length` items, with a state for each shorter length.
+fn lists(length: Int) -> Automaton {
+  var text = "x -> item  nil -> 0  accept [{length}]"
+  for n in 0..length { text.add(" cons(item, {n}) -> {n + 1}") }
+  Automaton.parse(text)
+}
+
+fn long_lists(length: Size) {
+  exact = lists(length)
+  longer = lists(length + 1)
+  any_list = Automaton.parse("x -> item  nil -> list  cons(item, list) -> list  accept [list]")
+  text = "cons(x, ".repeat(length) + "nil" + ")".repeat(length)
+  list = Tree.parse(text)
+  timed("lists: text", () => "{list}" == text and Automaton.parse("{exact}").accepts(list))
+  timed("lists: trim", () => exact.trimmed().states().size == length + 2)
+  timed("lists: example", () => exact.smallest_example() == list)
+  timed("lists: union", () => longer.union(exact).accepts(list))
+  timed("lists: intersection", () => exact.intersection(longer).smallest_example() is none)
+  timed("lists: with a small set", () => any_list.intersection(exact).accepts(list))
+  timed("lists: difference", () => exact.difference(longer, plenty, plenty).accepts(list))
+  timed("lists: yes", () => exact.check_inclusion(exact, plenty) == :holds)
+  timed("lists: no", () => exact.check_inclusion(longer, plenty) == :counterexample(list))
+}
+
+// Sums of ones, with a state for each remainder and a rule for each pair of them.
+fn sums(modulus: Int, step: Int) -> Automaton {
+  var text = "one -> 1  accept [0"
+  for n in step..modulus {
+    if n % step == 0 { text.add(", {n}") }
+  }
+
+  text.add("]")
+  for a in 0..modulus {
+    for b in 0..modulus { text.add(" add({a}, {b}) -> {(a + b) % modulus}") }
+  }
+
+  Automaton.parse(text)
+}
+
+fn dense_rules(modulus: Int) {
+  multiples = sums(modulus, modulus)
+  even = sums(modulus, 2)
+  timed("sums: intersection", () => multiples.intersection(even).states().size == modulus)
+  timed("sums: yes", () => multiples.check_inclusion(even, plenty) == :holds)
+  timed("sums: complement", () => {
+    multiples.complement(multiples.symbols(), plenty, plenty).rules().size == modulus * modulus + 1
+  })
+}
+
+// Chains with an `a` that's `distance` below the root. A deterministic automaton for them needs
+// 2^distance states.
+fn marked_chains(distance: Int) -> Automaton {
+  var text = "end -> any  a(any) -> any  b(any) -> any  a(any) -> 1  accept [{distance}]"
+  for n in 1..distance { text.add(" a({n}) -> {n + 1}  b({n}) -> {n + 1}") }
+  Automaton.parse(text)
+}
+
+fn many_subsets() {
+  small = marked_chains(16)
+  large = marked_chains(200)
+  timed("chains: yes", () => large.check_inclusion(large, 1_000) == :holds)
+  timed("chains: complement", () => {
+    small.complement(small.symbols(), plenty, plenty).states().size == 1 << 16
+  })
+
+  timed("chains: complement runs out", () => {
+    _ = large.complement(large.symbols(), 100_000, plenty) catch e { return e == :states(100_000) }
+    false
+  })
+
+  // Here no set of states is a subset of another, so the search can drop nothing.
+  var text = "end -> any  a(any) -> any  b(any) -> any  a(any) -> a1  b(any) -> b1"
+  var accepting = "any, a1, b1"
+  for n in 1..60 {
+    for mark in ["a", "b"] {
+      text.add(" a({mark}{n}) -> {mark}{n + 1}  b({mark}{n}) -> {mark}{n + 1}")
+      text.add(" end -> {mark}{n + 1}")
+      accepting.add(", {mark}{n + 1}")
+    }
+  }
+
+  hard = Automaton.parse("{text} accept [{accepting}]")
+  timed("chains: inclusion runs out", () => {
+    _ = Automaton.all_trees(hard.symbols()).check_inclusion(hard, 100_000) catch e {
+      return e == :states(100_000)
+    }
+
+    false
+  })
+}
+
+fn wide_rule(arity: Size) {
+  wide = Automaton.all_trees([Symbol { name: "x", arity: 0 }, Symbol { name: "f", arity }])
+  timed("wide: intersection", () => wide.intersection(wide).rules().size == 2)
+  timed("wide: yes", () => wide.check_inclusion(wide, plenty) == :holds)
+  timed("wide: difference", () => wide.difference(wide, plenty, plenty).smallest_example() is none)
+}
+
+fn main() {
+  long_lists(100_000)
+  dense_rules(300)
+  many_subsets()
+  wide_rule(5_000)
+}
