@@ -5,6 +5,7 @@ part automaton_text, difference, inclusion, intersection, search, trim, union
 import big
 import scan { ParseError, Scanner }
 import ./id_set { IdSet }
+import ./meaning { can_have }
 import ./pairs { Pairs }
 import ./rule_index { PrefixId, RuleIndex, State, Symbol, Transition }
 import ./set_family { SetFamily }
@@ -73,7 +74,16 @@ pub fn Automaton.rules(self) -> List<Rule> {
 
 fn Automaton.names_of(self, states: [State]) -> List<Text> { states.map(state => @names[state]) }
 
+// Whether the tree is in the set: the rules can give its root an accepting state.
+pub spec fn Automaton.has(self, tree: Tree) -> Bool {
+  any state in @accepting.ids {
+    can_have(@index.rules, tree.nodes, tree.nodes.size - 1, state)
+  }
+}
+
 pub fn Automaton.accepts(self, tree: Tree) -> Bool {
+  claim result == @has(tree)
+
   @accepting.has_any(@run(tree)[tree.nodes.size - 1])
 }
 
@@ -84,12 +94,23 @@ pub fn Automaton.node_states(self, tree: Tree) -> List<List<Text>> {
 }
 
 fn Automaton.run(self, tree: Tree) -> List<IdSet> {
+  claim result.size == tree.nodes.size and are_states_of(result, @index.rules, tree.nodes)
+
   var sets = List<IdSet>()
-  for node in tree.nodes {
+  for at, node in tree.nodes {
+    invariant sets.size == at and are_states_of(sets, @index.rules, tree.nodes)
+
     sets.push(@index.node_states(node.symbol, node.children, sets))
   }
 
   sets
+}
+
+spec fn are_states_of(sets: [IdSet], rules: [Transition], nodes: [Node]) -> Bool {
+  every at in 0..sets.size {
+    at < nodes.size
+      and every state: State { sets[at].ids.has(state) == can_have(rules, nodes, at, state) }
+  }
 }
 
 // Names the states of a combined set. Names made from its parts' would grow with each combination.

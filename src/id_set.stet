@@ -31,9 +31,19 @@ pub fn IdSet.has_all(self, other: IdSet) -> Bool {
 
 // Adds to `found` what the map has for each number in this set.
 pub fn IdSet.look_up_in(self, map: Map<Size, Size>, edit found: List<Size>) {
+  claim every value: Size {
+    found.has(value) == ((old found).has(value) or any id in @ids { map.get(id) == value })
+  }
+
   // Either side may be huge, so go through the smaller one.
   if map.size < @ids.size {
     for id, value in map {
+      invariant every seen: Size {
+        found.has(seen)
+          == ((old found).has(seen)
+            or any key in @ids { not _rest.has(key) and map.get(key) == seen })
+      }
+
       if @has(id) { found.push(value) }
     }
   } else {

@@ -18,64 +18,227 @@ pub data Transition { symbol: Text, children: List<State>, state: State }
 pub type Prefix {
   pub readonly next: Map<State, PrefixId> = Map(),
   pub readonly complete_rules: List<Size> = [],
+
+  // What the prefix stands for.
+  pub readonly symbol: ProofOnly<Symbol>,
+  pub readonly path: ProofOnly<List<State>>,
 }
 
 pub type RuleIndex {
   pub readonly rules: List<Transition> = [],
   pub readonly starts: Map<Symbol, PrefixId> = Map(),
   pub readonly prefixes: List<Prefix> = [],
+
+  // For each rule, the prefix that it's at before each child, and after the last.
+  pub readonly trails: ProofOnly<List<List<PrefixId>>> = proof_only([]),
+}
+  claim starts_are_right(@starts, @prefixes)
+  claim links_are_right(@prefixes)
+  claim ends_are_right(@prefixes, @rules)
+  claim @trails.size == @rules.size
+  claim every number, rule in @rules { is_filed(rule, number, @trails[number], @starts, @prefixes) }
+
+pub spec fn starts_are_right(starts: Map<Symbol, PrefixId>, prefixes: [Prefix]) -> Bool {
+  every symbol, at in starts {
+    at < prefixes.size and prefixes[at].symbol == symbol and prefixes[at].path.size == 0
+  }
 }
 
-pub fn RuleIndex.new() -> RuleIndex { RuleIndex {} }
+pub spec fn links_are_right(prefixes: [Prefix]) -> Bool {
+  every prefix in prefixes {
+    every state, next in prefix.next {
+      next < prefixes.size
+        and prefixes[next].symbol == prefix.symbol
+        and prefixes[next].path == prefix.path + [state]
+    }
+  }
+}
+
+pub spec fn ends_are_right(prefixes: [Prefix], rules: [Transition]) -> Bool {
+  every prefix in prefixes {
+    every number in prefix.complete_rules {
+      number < rules.size
+        and symbol_of(rules[number]) == prefix.symbol
+        and rules[number].children == prefix.path
+    }
+  }
+}
+
+// Whether the trail follows the rule through the trie, to a prefix that lists it.
+pub spec fn is_filed(
+  rule: Transition,
+  number: Int,
+  trail: [PrefixId],
+  starts: Map<Symbol, PrefixId>,
+  prefixes: [Prefix],
+) -> Bool {
+  is_trail(trail, rule.children, prefixes)
+    and starts.get(symbol_of(rule)) == trail[0]
+    and any listed in prefixes[trail[rule.children.size]].complete_rules { listed == number }
+}
+
+pub spec fn is_trail(trail: [PrefixId], path: [State], prefixes: [Prefix]) -> Bool {
+  trail.size == path.size + 1
+    and (every at in trail { at < prefixes.size })
+    and every i, state in path { prefixes[trail[i]].next.get(state) == trail[i + 1] }
+}
+
+pub fn symbol_of(rule: Transition) -> Symbol {
+  Symbol { name: rule.symbol, arity: rule.children.size }
+}
+
+pub fn RuleIndex.new() -> RuleIndex {
+  claim result.rules.size == 0
+
+  RuleIndex {}
+}
 
 pub fn RuleIndex.add(edit self, take rule: Transition) {
-  var at = @start_or_new(Symbol { name: rule.symbol, arity: rule.children.size })
-  for child in rule.children { at = @next_or_new(at, child) }
+  claim @rules == old @rules + [old rule]
+
+  symbol = symbol_of(rule)
+  start = copy @starts.get_or_insert(symbol, @prefixes.size)
+  if start == @prefixes.size {
+    @prefixes.push(Prefix { symbol: proof_only(symbol), path: proof_only([]) })
+  }
+
+  spec started = @prefixes
+  spec var trail: [PrefixId] = [start]
+  var at = start
+  for i, child in rule.children {
+    invariant links_are_right(@prefixes) and is_grown_from(@prefixes, started)
+    invariant is_trail(trail, rule.children[..i], @prefixes)
+      and trail[0] == start
+      and trail[i] == at
+    invariant @prefixes[at].symbol == symbol and @prefixes[at].path == rule.children[..i]
+
+    at = next_or_new(edit @prefixes, at, child)
+    spec trail = trail + [at]
+  }
+
   @prefixes[at].complete_rules.push(@rules.size)
   @rules.push(rule)
+  @trails = proof_only(@trails + [trail])
 }
 
-fn RuleIndex.start_or_new(edit self, symbol: Symbol) -> PrefixId {
-  if @starts.get(symbol) is some(start) { return start }
-  @starts[symbol] = @prefixes.size
-  @prefixes.push(Prefix {})
-  @prefixes.size - 1
+fn next_or_new(edit prefixes: List<Prefix>, at: PrefixId, child: State) -> PrefixId {
+  proved require at < prefixes.size and links_are_right(prefixes)
+  claim links_are_right(prefixes) and is_grown_from(prefixes, old prefixes)
+  claim prefixes[at].next.get(child) == result
+
+  if prefixes[at].next.get(child) is some(next) { return next }
+  prefixes[at].next[child] = prefixes.size
+  prefixes.push(Prefix {
+    symbol: prefixes[at].symbol,
+    path: proof_only(prefixes[at].path + [child]),
+  })
+
+  prefixes.size - 1
 }
 
-fn RuleIndex.next_or_new(edit self, at: PrefixId, child: State) -> PrefixId {
-  if @prefixes[at].next.get(child) is some(next) { return next }
-  @prefixes[at].next[child] = @prefixes.size
-  @prefixes.push(Prefix {})
-  @prefixes.size - 1
+// Whether the only changes are new links, and new prefixes that list no rules.
+spec fn is_grown_from(prefixes: [Prefix], earlier: [Prefix]) -> Bool {
+  prefixes.size >= earlier.size
+    and (every at in earlier.size..prefixes.size { prefixes[at].complete_rules.size == 0 })
+    and every at, prefix in earlier {
+      prefixes[at].symbol == prefix.symbol
+        and prefixes[at].path == prefix.path
+        and prefixes[at].complete_rules == prefix.complete_rules
+        and every state, next in prefix.next { prefixes[at].next.get(state) == next }
+    }
 }
 
 // Returns the prefixes that a node is at before any of its children, of which there's at most one.
 pub fn RuleIndex.start(self, symbol: Symbol) -> IdSet {
+  claim every at: PrefixId { result.ids.has(at) == (@starts.get(symbol) == at) }
+
   IdSet.of(if @starts.get(symbol) is some(start) { [start] } else { [] })
 }
 
 // Returns the prefixes that follow these, when the next child has these states.
 pub fn RuleIndex.advance(self, prefixes: IdSet, child: IdSet) -> IdSet {
+  claim every next: PrefixId {
+    result.ids.has(next) == @leads_to(prefixes.ids, child.ids, next)
+  }
+
   var reached = List<PrefixId>()
-  for at in prefixes.ids { child.look_up_in(@prefixes[at].next, edit reached) }
+  for i, at in prefixes.ids {
+    invariant every next: PrefixId {
+      reached.has(next) == @leads_to(prefixes.ids[..i], child.ids, next)
+    }
+
+    child.look_up_in(@prefixes[at].next, edit reached)
+  }
+
   IdSet.of(reached)
+}
+
+pub spec fn RuleIndex.leads_to(self, prefixes: [PrefixId], child: [State], next: PrefixId) -> Bool {
+  any at in prefixes {
+    at < @prefixes.size and any state in child { @prefixes[at].next.get(state) == next }
+  }
 }
 
 // Returns the states of a node that's at these prefixes after its last child.
 pub fn RuleIndex.finish(self, prefixes: IdSet) -> IdSet {
+  claim every state: State { result.ids.has(state) == @ends_with(prefixes.ids, state) }
+
   var states = List<State>()
-  for at in prefixes.ids {
-    for number in @prefixes[at].complete_rules { states.push(@rules[number].state) }
+  for i, at in prefixes.ids {
+    invariant every state: State { states.has(state) == @ends_with(prefixes.ids[..i], state) }
+
+    states.append(@prefixes[at].complete_rules.map(number => @rules[number].state))
   }
 
   IdSet.of(states)
 }
 
+pub spec fn RuleIndex.ends_with(self, prefixes: [PrefixId], state: State) -> Bool {
+  any at in prefixes {
+    at < @prefixes.size
+      and any number in @prefixes[at].complete_rules { @rules[number].state == state }
+  }
+}
+
 // Returns the states of a node. Each of `children` is the position in `sets` of a child's states.
 pub fn RuleIndex.node_states(self, symbol: Str, children: [Size], sets: [IdSet]) -> IdSet {
-  var prefixes = @start(Symbol { name: symbol, arity: children.size })
-  for child in children { prefixes = @advance(prefixes, sets[child]) }
+  claim every state in result.ids {
+    any rule in @rules {
+      rule.state == state and applies(rule, symbol, children, sets)
+    }
+  }
+
+  claim every rule in @rules {
+    if applies(rule, symbol, children, sets) { result.ids.has(rule.state) }
+  }
+
+  node_symbol = Symbol { name: symbol, arity: children.size }
+  var prefixes = @start(node_symbol)
+  for i, child in children {
+    invariant every at in prefixes.ids {
+      at < @prefixes.size
+        and @prefixes[at].symbol == node_symbol
+        and fits(@prefixes[at].path, children[..i], sets)
+    }
+
+    invariant every number, rule in @rules {
+      if applies(rule, symbol, children, sets) { prefixes.ids.has(@trails[number][i]) }
+    }
+
+    prefixes = @advance(prefixes, sets[child])
+  }
+
   @finish(prefixes)
+}
+
+pub spec fn applies(rule: Transition, symbol: Str, children: [Size], sets: [IdSet]) -> Bool {
+  rule.symbol == symbol and fits(rule.children, children, sets)
+}
+
+// Whether each of the states is one that the child in its position has.
+pub spec fn fits(states: [State], children: [Size], sets: [IdSet]) -> Bool {
+  states.size == children.size
+    and every i, child in children { child < sets.size and sets[child].ids.has(states[i]) }
 }
 
 // Returns, for each state, the prefixes that it continues, each with the prefix that it leads to.
