@@ -1,11 +1,11 @@
 // A set of trees, as a bottom-up tree automaton that may be nondeterministic.
 
-part automaton_text, difference, inclusion, intersection, search, trim, union
+part automaton_text, difference, inclusion, intersection, search, trim, union, proofs/union
 
 import big
 import scan { ParseError, Scanner }
 import ./id_set { IdSet }
-import ./meaning { can_have }
+import ./meaning { can_have, mirrors, simulates, simulation_keeps_runs }
 import ./pairs { Pairs }
 import ./rule_index { PrefixId, RuleIndex, State, Symbol, Transition }
 import ./set_family { SetFamily }
@@ -17,6 +17,10 @@ pub data Rule { symbol: Text, children: List<Text> = [], state: Text }
 
 // A state is a position in `names`, and no two have the same name.
 pub type Automaton { names: List<Text>, index: RuleIndex, accepting: IdSet }
+  where every rule in index.rules {
+    rule.state < names.size and every child in rule.children { child < names.size }
+  },
+    every state in accepting.ids { state < names.size }
 
 // The work stopped at this limit, so the answer isn't known.
 pub type OverBudget = states(Size) | rules(Size)

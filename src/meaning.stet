@@ -16,3 +16,57 @@ pub spec fn can_have(rules: [Transition], nodes: [Node], at: Size, state: State)
       }
   }
 }
+
+// Whether `image` is `rule` with each state replaced by one that it's related to.
+pub spec fn mirrors(
+  rule: Transition,
+  image: Transition,
+  related: fn(State, State) -> Bool,
+) -> Bool {
+  image.symbol == rule.symbol
+    and image.children.size == rule.children.size
+    and related(rule.state, image.state)
+    and every i, child in rule.children { related(child, image.children[i]) }
+}
+
+// Whether `images` can copy whatever `rules` do, in related states.
+pub spec fn simulates(
+  images: [Transition],
+  rules: [Transition],
+  related: fn(State, State) -> Bool,
+) -> Bool {
+  every rule in rules {
+    every state: State {
+      if related(rule.state, state) {
+        any image in images { image.state == state and mirrors(rule, image, related) }
+      }
+    }
+  }
+}
+
+pub proof fn simulation_keeps_runs(
+  images: [Transition],
+  rules: [Transition],
+  related: fn(State, State) -> Bool,
+  nodes: [Node],
+  at: Size,
+) {
+  require simulates(images, rules, related)
+  claim every state: State, image: State {
+    if related(state, image) and can_have(rules, nodes, at, state) {
+      can_have(images, nodes, at, image)
+    }
+  }
+
+  decreases at
+
+  prove every child in 0..at {
+    every state: State, image: State {
+      if related(state, image) and can_have(rules, nodes, child, state) {
+        can_have(images, nodes, child, image)
+      }
+    }
+  } by {
+    simulation_keeps_runs(images, rules, related, nodes, child)
+  }
+}

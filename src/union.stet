@@ -2,15 +2,24 @@ part of automaton
 
 // Returns the trees that are in either set. It has the states and rules of both, side by side.
 pub fn Automaton.union(self, other: Automaton) -> Automaton {
+  claim every tree: Tree { result.has(tree) == (@has(tree) or other.has(tree)) }
+
   offset = @names.size
   var index = copy @index
-  for rule in other.index.rules {
+  for done, rule in other.index.rules {
+    invariant is_side_by_side(index.rules, @index.rules, other.index.rules[..done], offset)
+
     children = shifted(rule.children, offset)
     index.add(Transition { symbol: rule.symbol, children, state: rule.state + offset })
   }
 
   accepting = IdSet.of(@accepting.ids + shifted(other.accepting.ids, offset))
-  Automaton { names: fresh_names(offset + other.names.size), index, accepting }
+  either = Automaton { names: fresh_names(offset + other.names.size), index, accepting }
+  prove every tree: Tree { either.has(tree) == (@has(tree) or other.has(tree)) } by {
+    union_is_exact(either, self, other, tree)
+  }
+
+  either
 }
 
 fn shifted(states: [State], offset: Size) -> List<State> {
