@@ -1,6 +1,14 @@
 // A set of trees, as a bottom-up tree automaton that may be nondeterministic.
 
-part automaton_text, difference, inclusion, intersection, search, trim, union, proofs/union
+part automaton_text
+part difference
+part inclusion
+part intersection
+part search
+part trim
+part union
+part proofs/trim
+part proofs/union
 
 import big
 import scan { ParseError, Scanner }
