@@ -7,7 +7,7 @@ part intersection
 part search
 part trim
 part union
-part proofs/trim
+part proofs/intersection, proofs/trim
 part proofs/union
 
 import big
@@ -15,7 +15,7 @@ import scan { ParseError, Scanner }
 import ./id_set { IdSet }
 import ./meaning { can_have, mirrors, simulates, simulation_keeps_runs }
 import ./pairs { Pairs }
-import ./rule_index { PrefixId, RuleIndex, State, Symbol, Transition }
+import ./rule_index { PrefixId, RuleIndex, State, Symbol, Transition, is_reverse_of, symbol_of }
 import ./set_family { SetFamily }
 import ./syntax
 import ./tree { Node, Tree }

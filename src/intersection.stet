@@ -1,65 +1,176 @@
 part of automaton
 
+// Walks two indexes in step, to find the pairs of rules that can apply to the same node of a tree.
+//
+// A pair of prefixes meets a pair of states once, when the later of the two is found, so the time
+// depends on what's found and not on how many pairs there could be.
+type Product {
+  left: read RuleIndex,
+  right: read RuleIndex,
+  left_continued: List<Map<PrefixId, PrefixId>>,
+  right_continued: List<Map<PrefixId, PrefixId>>,
+  reached: List<(PrefixId, PrefixId)>,
+
+  // The pairs in `reached` that have had their turn, and that need another child.
+  open: Pairs,
+  states: Pairs,
+  rules: List<(Size, Size)> = [],
+}
+
 // Returns the trees that are in both sets. Each of its states is a pair of theirs, and it has only
 // the pairs that some tree can have.
 pub fn Automaton.intersection(self, other: Automaton) -> Automaton {
+  claim every tree: Tree { result.has(tree) == (@has(tree) and other.has(tree)) }
+
+  meetings = rules_that_meet(self, other)
   var numbers = Map<(State, State), State>(), index = RuleIndex.new()
-  for (left_number, right_number) in rules_that_meet(self, other) {
+  for done, (left_number, right_number) in meetings {
+    invariant is_numbering(numbers)
+    invariant has_paired_rules(
+      index.rules,
+      meetings[..done],
+      @index.rules,
+      other.index.rules,
+      numbers,
+    )
+
     left = @index.rules[left_number]
     right = other.index.rules[right_number]
-    var children = List<State>()
-    for i, child in left.children { children.push(numbers[(child, right.children[i])]) }
+    children =
+      List.filled_by(left.children.size, i => numbers[(left.children[i], right.children[i])])
     state = numbers.get_or_insert((left.state, right.state), numbers.size)
     index.add(Transition { symbol: left.symbol, children, state })
   }
 
   var accepting = List<State>()
   for (left, right), state in numbers {
+    invariant every pair, number in numbers {
+      accepting.has(number)
+        == (not _rest.has(pair) and @accepting.ids.has(pair.0) and other.accepting.ids.has(pair.1))
+    }
+
+    invariant every listed in accepting {
+      any _, number in numbers { number == listed }
+    }
+
     if @accepting.has(left) and other.accepting.has(right) { accepting.push(state) }
   }
 
-  Automaton { names: fresh_names(numbers.size), index, accepting: IdSet.of(accepting) }
+  both = Automaton { names: fresh_names(numbers.size), index, accepting: IdSet.of(accepting) }
+  prove every tree: Tree { both.has(tree) == (@has(tree) and other.has(tree)) } by {
+    intersection_is_exact(both, self, other, meetings, numbers, tree)
+  }
+
+  both
 }
 
 // Returns the pairs of rules that can apply to the same node of some tree, children before parents.
-//
-// This walks both indexes in step. A pair of prefixes meets a pair of states once, when the later
-// of the two is found, so the time depends on what's found and not on how many pairs there could
-// be.
 fn rules_that_meet(left: Automaton, right: Automaton) -> List<(Size, Size)> {
-  left_continued = left.index.continued_by(left.names.size)
-  right_continued = right.index.continued_by(right.names.size)
-  var prefix_pairs = Pairs(left.index.prefixes.size, right.index.prefixes.size)
-  var state_pairs = Pairs(left.names.size, right.names.size)
+  claim have_same_symbols(result, left.index.rules, right.index.rules)
+  claim is_every_meeting(result, left.index.rules, right.index.rules)
 
-  var pending = List<(PrefixId, PrefixId)>(), found = List<(Size, Size)>()
-  for symbol, left_start in left.index.starts {
-    if right.index.starts.get(symbol) is some(right_start) {
-      pending.push((left_start, right_start))
-    }
+  var product = Product {
+    left: left.index,
+    right: right.index,
+    left_continued: left.index.continued_by(left.names.size),
+    right_continued: right.index.continued_by(right.names.size),
+    reached: shared_starts(left.index, right.index),
+    open: Pairs(left.index.prefixes.size, right.index.prefixes.size),
+    states: Pairs(left.names.size, right.names.size),
   }
 
-  while pending.pop() is some((left_at, right_at)) {
-    left_prefix = left.index.prefixes[left_at]
-    right_prefix = right.index.prefixes[right_at]
-    if not left_prefix.next.is_empty() {
-      prefix_pairs.add(left_at, right_at)
-      pending.append(state_pairs.follow(left_prefix.next, right_prefix.next))
+  var turn: Size = 0
+  while product.reached.get(turn) is some((left_at, right_at)) {
+    invariant identical(product.left, left.index) and identical(product.right, right.index)
+    invariant product.is_valid() and turn <= product.reached.size
+    invariant has_shared_starts(product.reached, left.index, right.index)
+    invariant every i in 0..turn {
+      product.has_visited(product.reached[i].0, product.reached[i].1)
     }
 
-    for left_rule in left_prefix.complete_rules {
-      for right_rule in right_prefix.complete_rules {
-        found.push((left_rule, right_rule))
-        left_state = left.index.rules[left_rule].state
-        right_state = right.index.rules[right_rule].state
-        if state_pairs.add(left_state, right_state) {
-          pending.append(
-            prefix_pairs.follow(left_continued[left_state], right_continued[right_state])
-          )
-        }
+    product.visit(left_at, right_at)
+    turn += 1
+  }
+
+  proof product_is_complete(product)
+  product.rules
+}
+
+fn shared_starts(left: RuleIndex, right: RuleIndex) -> List<(PrefixId, PrefixId)> {
+  claim has_shared_starts(result, left, right)
+  claim every pair in result { are_alike(left, right, pair.0, pair.1) }
+
+  var pairs = List<(PrefixId, PrefixId)>()
+  for symbol, left_start in left.starts {
+    if right.starts.get(symbol) is some(right_start) { pairs.push((left_start, right_start)) }
+  }
+
+  pairs
+}
+
+fn Product.visit(edit self, left_at: PrefixId, right_at: PrefixId) {
+  proved require @is_valid() and are_alike(@left, @right, left_at, right_at)
+  claim @is_valid() and @is_grown_from(old self) and @has_visited(left_at, right_at)
+
+  if not @left.prefixes[left_at].next.is_empty() { @add_open(left_at, right_at) }
+  spec opened = self
+  left_rules = @left.prefixes[left_at].complete_rules
+  right_rules = @right.prefixes[right_at].complete_rules
+  for i, left_rule in left_rules {
+    invariant @is_valid() and @is_grown_from(opened)
+    invariant every a in left_rules[..i], b in right_rules { @rules.has((a, b)) }
+
+    spec row = self
+    for j, right_rule in right_rules {
+      invariant @is_valid() and @is_grown_from(row)
+      invariant every b in right_rules[..j] { @rules.has((left_rule, b)) }
+
+      @add_rules(left_rule, right_rule)
+    }
+  }
+}
+
+fn Product.add_open(edit self, left_at: PrefixId, right_at: PrefixId) {
+  proved require @is_valid() and are_alike(@left, @right, left_at, right_at)
+  claim @is_valid() and @is_grown_from(old self) and @open.has(left_at, right_at)
+
+  @open.add(left_at, right_at)
+  @reached.append(@states.follow(@left.prefixes[left_at].next, @right.prefixes[right_at].next))
+}
+
+fn Product.add_rules(edit self, left_rule: Size, right_rule: Size) {
+  proved require @is_valid() and has_same_symbol(left_rule, right_rule, @left.rules, @right.rules)
+  claim @is_valid() and @is_grown_from(old self) and @rules.has((left_rule, right_rule))
+
+  @rules.push((left_rule, right_rule))
+  left_state = @left.rules[left_rule].state
+  right_state = @right.rules[right_rule].state
+  if @states.add(left_state, right_state) {
+    next = @open.follow(@left_continued[left_state], @right_continued[right_state])
+    prove every a, next_a in @left_continued[left_state] {
+      a < @left.prefixes.size
+        and next_a < @left.prefixes.size
+        and @left.prefixes[next_a].symbol == @left.prefixes[a].symbol
+    }
+
+    prove every b, next_b in @right_continued[right_state] {
+      b < @right.prefixes.size
+        and next_b < @right.prefixes.size
+        and @right.prefixes[next_b].symbol == @right.prefixes[b].symbol
+    }
+
+    prove every pair in next { are_alike(@left, @right, pair.0, pair.1) }
+    prove every a: PrefixId, b: PrefixId {
+      if @open.has(a, b)
+          and @left.prefixes[a].next.get(left_state) is some(next_a)
+          and @right.prefixes[b].next.get(right_state) is some(next_b) {
+        next.has((next_a, next_b))
       }
+    } by {
+      prove @left_continued[left_state].get(a) == @left.prefixes[a].next.get(left_state)
+      prove @right_continued[right_state].get(b) == @right.prefixes[b].next.get(right_state)
     }
-  }
 
-  found
+    @reached.append(next)
+  }
 }

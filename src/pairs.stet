@@ -1,8 +1,19 @@
 // A set of pairs of small numbers, which can be searched from either side.
 
 pub type Pairs { by_left: List<Set<Size>>, by_right: List<Set<Size>> }
+  claim every left: Size, right: Size {
+    links(@by_left, left, right) == links(@by_right, right, left)
+  }
+
+spec fn links(partners: [Set<Size>], from: Size, to: Size) -> Bool {
+  from < partners.size and partners[from].has(to)
+}
+
+pub spec fn Pairs.has(self, left: Size, right: Size) -> Bool { links(@by_left, left, right) }
 
 pub fn Pairs.new(left_count: Size, right_count: Size) -> Pairs {
+  claim every left: Size, right: Size { not result.has(left, right) }
+
   Pairs {
     by_left: List.filled(left_count, Set<Size>()),
     by_right: List.filled(right_count, Set<Size>()),
@@ -11,6 +22,11 @@ pub fn Pairs.new(left_count: Size, right_count: Size) -> Pairs {
 
 // Returns true if the pair is new.
 pub fn Pairs.add(edit self, left: Size, right: Size) -> ignorable Bool {
+  claim result == not (old self).has(left, right)
+  claim every a: Size, b: Size {
+    @has(a, b) == ((old self).has(a, b) or (a == left and b == right))
+  }
+
   @by_left[left].add(right)
   @by_right[right].add(left)
 }
@@ -18,6 +34,18 @@ pub fn Pairs.add(edit self, left: Size, right: Size) -> ignorable Bool {
 // For each pair whose left is a key of `lefts` and whose right is a key of `rights`, returns what
 // the two map to. Any of the three may be huge, so each loop goes through the smaller side.
 pub fn Pairs.follow(self, lefts: Map<Size, Size>, rights: Map<Size, Size>) -> List<(Size, Size)> {
+  claim every left, a in lefts {
+    every right, b in rights {
+      if @has(left, right) { result.has((a, b)) }
+    }
+  }
+
+  claim every pair in result {
+    any left, a in lefts {
+      any right, b in rights { @has(left, right) and pair == (a, b) }
+    }
+  }
+
   if lefts.size <= rights.size { return follow_from(@by_left, lefts, rights) }
   follow_from(@by_right, rights, lefts).map(((right, left)) => (left, right))
 }
@@ -27,18 +55,79 @@ fn follow_from(
   near: Map<Size, Size>,
   far: Map<Size, Size>,
 ) -> List<(Size, Size)> {
+  claim every key, a in near { has_partners(result, partners, key, a, far) }
+  claim are_linked(result, partners, near, far)
+
   var found = List<(Size, Size)>()
   for key, near_value in near {
-    if partners[key].size < far.size {
-      for partner in partners[key] {
-        if far.get(partner) is some(far_value) { found.push((near_value, far_value)) }
-      }
-    } else {
-      for partner, far_value in far {
-        if partners[key].has(partner) { found.push((near_value, far_value)) }
-      }
+    invariant every done, a in near {
+      _rest.has(done) or has_partners(found, partners, done, a, far)
     }
+
+    invariant are_linked(found, partners, near, far)
+
+    found.append(values_at(far, partners[key]).map(far_value => (near_value, far_value)))
   }
 
   found
+}
+
+fn values_at(map: Map<Size, Size>, keys: Set<Size>) -> List<Size> {
+  claim every key, value in map {
+    if keys.has(key) { result.has(value) }
+  }
+
+  claim every found in result {
+    any key, value in map { keys.has(key) and value == found }
+  }
+
+  var values = List<Size>()
+  if keys.size < map.size {
+    for key in keys {
+      invariant every done, value in map {
+        if keys.has(done) and not _rest.has(done) { values.has(value) }
+      }
+
+      invariant every found in values {
+        any done, value in map { keys.has(done) and value == found }
+      }
+
+      if map.get(key) is some(value) { values.push(value) }
+    }
+  } else {
+    for key, value in map {
+      invariant every found in values {
+        any done, kept in map { keys.has(done) and kept == found }
+      }
+
+      if keys.has(key) { values.push(value) }
+    }
+  }
+
+  values
+}
+
+spec fn has_partners(
+  found: [(Size, Size)],
+  partners: [Set<Size>],
+  key: Size,
+  a: Size,
+  far: Map<Size, Size>,
+) -> Bool {
+  every partner, b in far {
+    if links(partners, key, partner) { found.has((a, b)) }
+  }
+}
+
+spec fn are_linked(
+  found: [(Size, Size)],
+  partners: [Set<Size>],
+  near: Map<Size, Size>,
+  far: Map<Size, Size>,
+) -> Bool {
+  every pair in found {
+    any key, a in near {
+      any partner, b in far { links(partners, key, partner) and pair == (a, b) }
+    }
+  }
 }

@@ -243,10 +243,38 @@ pub spec fn fits(states: [State], children: [Size], sets: [IdSet]) -> Bool {
 
 // Returns, for each state, the prefixes that it continues, each with the prefix that it leads to.
 pub fn RuleIndex.continued_by(self, state_count: Size) -> List<Map<PrefixId, PrefixId>> {
+  claim result.size == state_count and is_reverse_of(result, @prefixes)
+
   var continued = List.filled(state_count, Map<PrefixId, PrefixId>())
   for at, prefix in @prefixes {
-    for state, next in prefix.next { continued[state][at] = next }
+    invariant continued.size == state_count and is_reverse_of(continued, @prefixes[..at])
+
+    spec before = continued
+    for state, next in prefix.next {
+      invariant continued.size == state_count
+      invariant every child in 0..state_count {
+        every from: PrefixId {
+          continued[child].get(from)
+            == if from == at and not _rest.has(child) {
+              prefix.next.get(child)
+            } else {
+              before[child].get(from)
+            }
+        }
+      }
+
+      continued[state][at] = next
+    }
   }
 
   continued
+}
+
+pub spec fn is_reverse_of(continued: [Map<PrefixId, PrefixId>], prefixes: [Prefix]) -> Bool {
+  every state in 0..continued.size {
+    every at: PrefixId {
+      continued[state].get(at)
+        == if at < prefixes.size { prefixes[at].next.get(state) } else { none }
+    }
+  }
 }
