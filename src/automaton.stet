@@ -7,16 +7,16 @@ part intersection
 part search
 part trim
 part union
-part proofs/intersection, proofs/trim
+part proofs/intersection, proofs/search, proofs/trim
 part proofs/union
 
 import big
 import scan { ParseError, Scanner }
+import ./candidates { Candidate, Kept, Origin, Spot }
 import ./id_set { IdSet }
 import ./meaning { can_have, mirrors, simulates, simulation_keeps_runs }
 import ./pairs { Pairs }
 import ./rule_index { PrefixId, RuleIndex, State, Symbol, Transition, is_reverse_of, symbol_of }
-import ./set_family { SetFamily }
 import ./syntax
 import ./tree { Node, Tree }
 

@@ -10,13 +10,14 @@ pub type Inclusion = holds | counterexample(Tree)
 // mistake it for one of the other two.
 pub fn Automaton.check_inclusion(self, other: Automaton, max_states: Size) -> Inclusion
     fails OverBudget {
-  // Useless states would only use up the budget.
-  (left, right) = (@trimmed(), other.trimmed())
-  var search = Search(left, right, max_states)
-  found = search.run() else return :holds
-  if not @accepts(found) or other.accepts(found) {
-    panic("the search found a false counterexample")
+  claim if succeeds and result is :counterexample(found) { @has(found) and not other.has(found) }
+  claim if succeeds and result is :holds {
+    every tree: Tree {
+      if @has(tree) { other.has(tree) }
+    }
   }
 
+  // Useless states would only use up the budget.
+  found = smallest_outside(@trimmed(), other.trimmed(), max_states) else return :holds
   :counterexample(found)
 }

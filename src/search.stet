@@ -10,79 +10,96 @@
 
 part of automaton
 
-// Where the left automaton is: at a whole tree's state, or partway through a node's children.
-type Spot = state(State) | prefix(PrefixId)
-
-// How a candidate was made. The numbers are positions in `Search.kept`.
-type Origin = symbol(Text) | child_added(Size, Size)
-
-// A tree, or a node that lacks its last children. `right` has every state of the right automaton
-// that a tree has, or every prefix that such a node is at.
-type Candidate { spot: Spot, right: IdSet, node_count: big.Nat, origin: Origin }
-
-// The candidates that were kept at one spot, as their `right` sets and their positions in `kept`.
-type Kept { family: SetFamily = SetFamily.new(), positions: List<Size> = [] }
-
 type Search {
   left: read Automaton,
   right: read Automaton,
   continued: List<Map<PrefixId, PrefixId>>,
+  kept: Kept = Kept.new(),
+  frontier: Frontier,
+}
+
+// The candidates that are waiting for their turn.
+type Frontier {
   max_states: Size?,
   queue: Heap<Candidate> = Heap(),
 
   // The states of the search, each with the fewest nodes that it has been reached by.
   fewest_nodes: Map<(Spot, List<Size>), big.Nat> = Map(),
-  kept: List<Candidate> = [],
-  at_state: List<Kept>,
-  at_prefix: List<Kept>,
+  offered: ProofOnly<List<(Spot, List<Size>)>> = proof_only([]),
 }
 
 // Returns a tree with the fewest nodes, or none if the set is empty. This needs no budget, since it
 // visits each rule once.
 pub fn Automaton.smallest_example(self) -> Tree? {
-  nothing = Automaton([], [])
-  var search = Search(self, nothing, none)
-  search.run() catch _ { panic("a search with no budget can't exceed it") }
-}
-
-fn Search.new(left: Automaton, right: Automaton, max_states: Size?) -> Search {
-  Search {
-    left,
-    right,
-    continued: left.index.continued_by(left.names.size),
-    max_states,
-    at_state: List.filled(left.names.size, Kept {}),
-    at_prefix: List.filled(left.index.prefixes.size, Kept {}),
-  }
-}
-
-fn Search.run(edit self) -> Tree? fails OverBudget {
-  for symbol, start in @left.index.starts {
-    @arrive(start, @right.index.start(symbol), big.Nat.from_u64(1), :symbol(symbol.name))
+  claim if result is some(example) { @has(example) }
+  claim if result is none {
+    every tree: Tree { not @has(tree) }
   }
 
-  while @queue.pop(comes_first) is some(candidate) {
-    if @kept_at(candidate.spot).family.has_subset_of(candidate.right) { continue }
-    newest = @kept.size
-    @kept_at(candidate.spot).family.add(candidate.right)
-    @kept_at(candidate.spot).positions.push(newest)
-    @kept.push(candidate)
-    if @is_counterexample(@kept[newest]) { return @tree_at(newest) }
-    @join_with_kept(newest)
+  nothing = Automaton { names: [], index: RuleIndex.new(), accepting: IdSet.of([]) }
+  smallest_outside(self, nothing, none) catch _ { panic("a search with no budget can't exceed it") }
+}
+
+// Returns a smallest tree that's in `left` and not in `right`, or none if there's no such tree.
+fn smallest_outside(left: Automaton, right: Automaton, max_states: Size?) -> Tree?
+    fails OverBudget {
+  claim if succeeds and result is some(found) { left.has(found) and not right.has(found) }
+  claim if succeeds and result is none {
+    every tree: Tree {
+      if left.has(tree) { right.has(tree) }
+    }
+  }
+
+  continued = left.index.continued_by(left.names.size)
+  var search = Search { left, right, continued, frontier: Frontier { max_states } }
+  if search.run() is some(root) {
+    found = search.tree_at(root)
+    if not left.accepts(found) or right.accepts(found) { panic("the search built a wrong tree") }
+    return found
+  }
+
+  prove every tree: Tree {
+    if left.has(tree) { right.has(tree) }
+  } by {
+    finished_search_misses_nothing(search, tree)
   }
 
   none
 }
 
-// Of two that are the same size, the one with fewer right states may make the other needless.
-fn comes_first(a: Candidate, b: Candidate) -> Bool {
-  (a.node_count.compare(b.node_count), a.right.ids.size) < (0, b.right.ids.size)
+// Returns the position of the first counterexample that's kept.
+fn Search.run(edit self) -> Size? fails OverBudget {
+  proved require is_reverse_of(@continued, @left.index.prefixes)
+  proved require @kept.candidates.size == 0 and @frontier.is_accounted_for(@kept)
+  claim identical(@left, old @left) and identical(@right, old @right)
+  claim if succeeds and result is none { @is_finished() }
+
+  @offer_symbols()
+  loop {
+    invariant @frontier.is_accounted_for(@kept) and @has_started() and @has_no_counterexample()
+    invariant @has_joined_below(@kept.candidates.size)
+
+    if not @frontier.move_next_to(edit @kept) { return none }
+    newest = @kept.candidates.size - 1
+    if @is_counterexample(@kept.candidates[newest]) { return newest }
+    match @kept.candidates[newest].spot {
+      :state(state) => @join_tree(newest, state)
+      :prefix(at) => @join_node(newest, at)
+    }
+  }
 }
 
-fn Search.kept_at(self, spot: Spot) -> edit Kept {
-  match spot {
-    :state(state) => @at_state[state]
-    :prefix(at) => @at_prefix[at]
+fn Search.offer_symbols(edit self) fails OverBudget {
+  proved require @frontier.is_accounted_for(@kept)
+  claim if succeeds { @is_grown_from(old self) and @has_started() }
+
+  for symbol, start in @left.index.starts {
+    invariant @is_grown_from(old self)
+    invariant every done, at in @left.index.starts {
+      _rest.has(done) or @has_offered_symbol(done, at)
+    }
+
+    @arrive(start, @right.index.start(symbol), big.Nat.from_u64(1), :symbol(symbol.name))
   }
 }
 
@@ -92,27 +109,74 @@ fn Search.is_counterexample(self, candidate: Candidate) -> Bool {
     and not @right.accepting.has_any(candidate.right)
 }
 
-// Makes a new tree the next child of each node that can take it, or gives a new node each tree that
-// it can take.
-fn Search.join_with_kept(edit self, newest: Size) fails OverBudget {
-  match @kept[newest].spot {
-    :state(state) => {
-      for at, next in copy @continued[state] {
-        for node in copy @at_prefix[at].positions { @add_child(node, newest, next) }
+// Makes a new tree the next child of each node that can take it.
+fn Search.join_tree(edit self, newest: Size, state: State) fails OverBudget {
+  proved require is_reverse_of(@continued, @left.index.prefixes)
+    and @frontier.is_accounted_for(@kept)
+  proved require newest < @kept.candidates.size and @kept.candidates[newest].spot == :state(state)
+  claim if succeeds { @is_grown_from(old self) }
+  claim if succeeds {
+    every node in 0..@kept.candidates.size { @has_joined(node, newest) }
+  }
+
+  steps = copy @continued[state]
+  for at, next in steps {
+    invariant @is_grown_from(old self)
+    invariant every node in 0..@kept.candidates.size {
+      if @kept.candidates[node].spot is :prefix(done) and not _rest.has(done) {
+        @has_joined(node, newest)
       }
     }
-    :prefix(at) => {
-      for state, next in @left.index.prefixes[at].next {
-        for child in copy @at_state[state].positions { @add_child(newest, child, next) }
-      }
-    }
+
+    @add_children(@kept.positions_at(:prefix(at)), [newest], next)
   }
 }
 
-fn Search.add_child(edit self, node: Size, child: Size, next: PrefixId) fails OverBudget {
-  right = @right.index.advance(@kept[node].right, @kept[child].right)
-  node_count = @kept[node].node_count.add(@kept[child].node_count)
-  @arrive(next, right, node_count, :child_added(node, child))
+// Gives a new node each tree that it can take as its next child.
+fn Search.join_node(edit self, newest: Size, at: PrefixId) fails OverBudget {
+  proved require @frontier.is_accounted_for(@kept)
+  proved require newest < @kept.candidates.size and @kept.candidates[newest].spot == :prefix(at)
+  claim if succeeds { @is_grown_from(old self) }
+  claim if succeeds {
+    every child in 0..@kept.candidates.size { @has_joined(newest, child) }
+  }
+
+  steps = @left.index.prefixes[at].next
+  for state, next in steps {
+    invariant @is_grown_from(old self)
+    invariant every child in 0..@kept.candidates.size {
+      if @kept.candidates[child].spot is :state(done) and not _rest.has(done) {
+        @has_joined(newest, child)
+      }
+    }
+
+    @add_children([newest], @kept.positions_at(:state(state)), next)
+  }
+}
+
+// Offers each of the nodes with each of the children, which brings it to the prefix `next`.
+fn Search.add_children(edit self, nodes: [Size], children: [Size], next: PrefixId)
+    fails OverBudget {
+  proved require @frontier.is_accounted_for(@kept)
+  claim if succeeds { @is_grown_from(old self) }
+  claim if succeeds {
+    every node in nodes, child in children { @has_added(node, child, next) }
+  }
+
+  for i, node in nodes {
+    invariant @is_grown_from(old self)
+    invariant every a in nodes[..i], b in children { @has_added(a, b, next) }
+
+    spec row = self
+    for j, child in children {
+      invariant @is_grown_from(row)
+      invariant every b in children[..j] { @has_added(node, b, next) }
+
+      right = @right.index.advance(@kept.candidates[node].right, @kept.candidates[child].right)
+      node_count = @kept.candidates[node].node_count.add(@kept.candidates[child].node_count)
+      @arrive(next, right, node_count, :child_added(node, child))
+    }
+  }
 }
 
 // Offers a node that has reached a prefix, or if it has all its children, the trees that it makes.
@@ -123,33 +187,73 @@ fn Search.arrive(
   take node_count: big.Nat,
   take origin: Origin,
 ) fails OverBudget {
+  proved require @frontier.is_accounted_for(@kept)
+  claim if succeeds {
+    @is_grown_from(old self) and @has_arrived(at, (old right).ids)
+  }
+
   prefix = @left.index.prefixes[at]
   if prefix.complete_rules.is_empty() {
-    return @offer(Candidate { spot: :prefix(at), right, node_count, origin })
+    return @frontier.offer(Candidate { spot: :prefix(at), right, node_count, origin }, @kept)
   }
 
   right_states = @right.index.finish(right)
-  for number in prefix.complete_rules {
+  for i, number in prefix.complete_rules {
+    invariant @is_grown_from(old self)
+    invariant every done in prefix.complete_rules[..i] {
+      @frontier.offered.has((Spot.state(@left.index.rules[done].state), right_states.ids))
+    }
+
     spot = Spot.state(@left.index.rules[number].state)
-    @offer(Candidate { spot, right: right_states, node_count, origin })
+    @frontier.offer(Candidate { spot, right: right_states, node_count, origin }, @kept)
   }
 }
 
-fn Search.offer(edit self, take candidate: Candidate) fails OverBudget {
+fn Frontier.offer(edit self, take candidate: Candidate, kept: Kept) fails OverBudget {
+  proved require @is_accounted_for(kept)
+  claim if succeeds { @is_accounted_for(kept) }
+  claim @offered == old @offered + [((old candidate).spot, (old candidate).right.ids)]
+
   key = (candidate.spot, candidate.right.ids)
+  @offered = proof_only(@offered + [key])
   fewest: read big.Nat? = @fewest_nodes.get(key)
   if fewest is some(nodes) and nodes.compare(candidate.node_count) <= 0 { return }
-  if @kept_at(candidate.spot).family.has_subset_of(candidate.right) { return }
+  if kept.makes_needless(candidate) { return }
   if fewest is none and @max_states == @fewest_nodes.size { fail :states(@fewest_nodes.size) }
 
   @fewest_nodes[key] = candidate.node_count
   @queue.push(candidate, comes_first)
 }
 
+// Keeps the smallest candidate that's still needed, or returns false if there's none.
+fn Frontier.move_next_to(edit self, edit kept: Kept) -> Bool {
+  proved require @is_accounted_for(kept)
+  claim @is_accounted_for(kept) and @offered == old @offered
+  claim (old kept).candidates.is_prefix_of(kept.candidates)
+  claim kept.candidates.size == (old kept).candidates.size + if result { 1 } else { 0 }
+  claim result or @queue.items().size == 0
+
+  while @queue.pop(comes_first) is some(candidate) {
+    invariant @is_accounted_for(kept)
+
+    if not kept.makes_needless(candidate) {
+      kept.add(candidate)
+      return true
+    }
+  }
+
+  false
+}
+
+// Of two that are the same size, the one with fewer right states may make the other needless.
+fn comes_first(a: Candidate, b: Candidate) -> Bool {
+  (a.node_count.compare(b.node_count), a.right.ids.size) < (0, b.right.ids.size)
+}
+
 // Builds the tree that a kept candidate stands for.
 fn Search.tree_at(self, root: Size) -> Tree {
   // A node keeps its candidate's position, and those that aren't whole trees are never reached.
-  nodes = @kept.map(candidate => {
+  nodes = @kept.candidates.map(candidate => {
     if candidate.spot is :state(_) { @node_from(candidate.origin) } else { Node { symbol: "" } }
   })
 
@@ -163,7 +267,7 @@ fn Search.node_from(self, origin: Origin) -> Node {
       :symbol(symbol) => return Node { symbol, children: children.reversed() }
       :child_added(node, child) => {
         children.push(child)
-        earlier = @kept[node].origin
+        earlier = @kept.candidates[node].origin
       }
     }
   }

@@ -9,9 +9,15 @@ pub type SetFamily { pub readonly sets: List<IdSet> = [], branches: List<Branch>
 // `set` is a position in `sets`, and `next` leads from a member to a position in `branches`.
 type Branch { set: Size, next: Map<Size, Size> = Map() }
 
-pub fn SetFamily.new() -> SetFamily { SetFamily {} }
+pub fn SetFamily.new() -> SetFamily {
+  claim result.sets.size == 0
+
+  SetFamily {}
+}
 
 pub fn SetFamily.add(edit self, take set: IdSet) {
+  claim @sets == old @sets + [old set]
+
   file(edit @branches, set, @sets.size)
   @sets.push(set)
 }
@@ -29,6 +35,12 @@ fn file(edit branches: List<Branch>, set: IdSet, position: Size) {
 }
 
 pub fn SetFamily.has_subset_of(self, set: IdSet) -> Bool {
+  claim if result {
+    any subset in @sets {
+      every id in subset.ids { set.ids.has(id) }
+    }
+  }
+
   if @branches.is_empty() { return false }
   var pending: List<Size> = [0]
   while pending.pop() is some(at) {
