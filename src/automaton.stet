@@ -7,16 +7,18 @@ part intersection
 part search
 part trim
 part union
-part proofs/intersection, proofs/search, proofs/trim
+part proofs/difference, proofs/intersection, proofs/search, proofs/trim
 part proofs/union
 
 import big
 import scan { ParseError, Scanner }
 import ./candidates { Candidate, Kept, Origin, Spot }
 import ./id_set { IdSet }
-import ./meaning { can_have, mirrors, simulates, simulation_keeps_runs }
+import ./meaning { can_have, is_made_of, mirrors, simulates, simulation_keeps_runs }
 import ./pairs { Pairs }
-import ./rule_index { PrefixId, RuleIndex, State, Symbol, Transition, is_reverse_of, symbol_of }
+import ./rule_index {
+  PrefixId, RuleIndex, State, Symbol, Transition, applies, is_reverse_of, symbol_of,
+}
 import ./syntax
 import ./tree { Node, Tree }
 
@@ -58,11 +60,35 @@ pub fn Automaton.new(rules: [Rule], accepting: [Text]) -> Automaton {
 
 // Returns the set of every tree that's made of these symbols.
 pub fn Automaton.all_trees(alphabet: [Symbol]) -> Automaton {
-  rules = alphabet.map(symbol => {
-    Rule { symbol: symbol.name, children: List.filled(symbol.arity, Text("any")), state: "any" }
-  })
+  claim every tree: Tree {
+    result.has(tree) == is_made_of(alphabet, tree.nodes, tree.nodes.size - 1)
+  }
 
-  Automaton(rules, ["any"])
+  var index = RuleIndex.new()
+  symbols = Set.of(alphabet).keys()
+  for done, symbol in symbols {
+    invariant index.rules.size == done
+    invariant every i, rule in index.rules {
+      symbol_of(rule) == symbols[i]
+        and rule.state == 0
+        and every child in rule.children { child == 0 }
+    }
+
+    index.add(Transition {
+      symbol: symbol.name,
+      children: List.filled(symbol.arity, State(0)),
+      state: 0,
+    })
+  }
+
+  prove every tree: Tree {
+    can_have(index.rules, tree.nodes, tree.nodes.size - 1, 0)
+      == is_made_of(alphabet, tree.nodes, tree.nodes.size - 1)
+  } by {
+    one_state_takes_all(index.rules, alphabet, tree.nodes, tree.nodes.size - 1)
+  }
+
+  Automaton { names: ["any"], index, accepting: IdSet.of([0]) }
 }
 
 fn numbered(edit numbers: Map<Text, State>, name: Str) -> State {

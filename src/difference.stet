@@ -4,6 +4,7 @@
 part of automaton
 
 type Difference {
+  left: read Automaton,
   right: read Automaton,
   max_states: Size,
   max_rules: Size,
@@ -21,6 +22,12 @@ pub fn Automaton.complement(
   max_states: Size,
   max_rules: Size,
 ) -> Automaton fails OverBudget {
+  claim if succeeds {
+    every tree: Tree {
+      result.has(tree) == (is_made_of(alphabet, tree.nodes, tree.nodes.size - 1) and not @has(tree))
+    }
+  }
+
   Automaton.all_trees(alphabet).difference(self, max_states, max_rules)
 }
 
@@ -30,80 +37,244 @@ pub fn Automaton.complement(
 // may need 2^n rules. So this fails if the result would have more of either than its limit.
 pub fn Automaton.difference(self, other: Automaton, max_states: Size, max_rules: Size) -> Automaton
     fails OverBudget {
+  claim if succeeds {
+    every tree: Tree { result.has(tree) == (@has(tree) and not other.has(tree)) }
+  }
+
   // Useless states would only use up the budget.
-  (left, right) = (@trimmed(), other.trimmed())
-  var built = Difference { right, max_states, max_rules }
-  built.add_every_rule(left)
+  subtract(@trimmed(), other.trimmed(), max_states, max_rules)
+}
+
+fn subtract(left: Automaton, right: Automaton, max_states: Size, max_rules: Size) -> Automaton
+    fails OverBudget {
+  claim if succeeds {
+    every tree: Tree { result.has(tree) == (left.has(tree) and not right.has(tree)) }
+  }
+
+  var built = Difference { left, right, max_states, max_rules }
+  built.add_leaves()
+  built.add_parents()
 
   var accepting = List<State>()
   for state, left_state in built.left_states {
+    invariant every done: State {
+      accepting.has(done) == (done < state and built.is_accepting(done))
+    }
+
     if left.accepting.has(left_state) and not right.accepting.has_any(built.right_states[state]) {
       accepting.push(state)
     }
   }
 
   names = fresh_names(built.left_states.size)
-  Automaton { names, index: built.index, accepting: IdSet.of(accepting) }
+  spec finished = built
+  rest = Automaton { names, index: built.index, accepting: IdSet.of(accepting) }
+  prove every tree: Tree { rest.has(tree) == (left.has(tree) and not right.has(tree)) } by {
+    difference_is_exact(rest, finished, tree)
+  }
+
+  rest
+}
+
+fn Difference.add_leaves(edit self) fails OverBudget {
+  proved require @is_valid()
+  claim if succeeds { @is_grown_from(old self) and @has_rules_below(0) }
+
+  rules = @left.index.rules
+  for number, rule in rules {
+    invariant @is_grown_from(old self)
+    invariant every done in rules[..number] {
+      if done.children.size == 0 { @has_rule(done, []) }
+    }
+
+    if rule.children.is_empty() { @add_rule(rule, []) }
+  }
 }
 
 // Takes each new state in turn, and adds the rules that have it and earlier states as children.
-fn Difference.add_every_rule(edit self, left: Automaton) fails OverBudget {
-  // For each left state, the rules that have it as a child, and where.
-  var places = List.filled(left.names.size, List<(Size, Size)>())
-  for number, rule in left.index.rules {
-    for position, child in rule.children { places[child].push((number, position)) }
-    if rule.children.is_empty() { @add_rule(rule, []) }
+fn Difference.add_parents(edit self) fails OverBudget {
+  proved require @is_valid() and @has_rules_below(0)
+  claim if succeeds {
+    @is_grown_from(old self) and @has_rules_below(@left_states.size)
   }
 
+  places = places_as_child(@left)
+
   // For each left state, the new states with it that have had their turn.
-  var taken = List.filled(left.names.size, List<State>()), newest: State = 0
+  var taken = List.filled(@left.names.size, List<State>()), newest: State = 0
   while @left_states.get(newest) is some(left_state) {
+    invariant @is_grown_from(old self) and @has_rules_below(newest)
+    invariant taken.size == @left.names.size and are_grouped(taken, @left_states, newest)
+
     taken[left_state].push(newest)
-    for (number, position) in places[left_state] {
-      rule = left.index.rules[number]
-
-      // `position` is the first child that's the newest state, so no rule is made twice.
-      choices = List.filled_by(rule.children.size, i => {
-        states = taken[rule.children[i]]
-        if rule.children[i] != left_state or i > position { return states[..] }
-        if i < position { states[..states.size - 1] } else { states[states.size - 1..] }
-      })
-
-      each_combination(choices, children => @add_rule(rule, children))
-    }
-
+    @add_parents_of(newest, places[left_state], taken)
     newest += 1
   }
 }
 
-// Adds the rule that follows one of the left automaton's, for children that have these new states.
-fn Difference.add_rule(edit self, rule: Transition, children: [State]) fails OverBudget {
-  right_states = @right.index.node_states(rule.symbol, children, @right_states)
-  state = @numbers.get_or_insert((rule.state, right_states.ids), @left_states.size)
-  if state == @left_states.size {
-    if state == @max_states { fail :states(@max_states) }
-    @left_states.push(rule.state)
-    @right_states.push(right_states)
+// Returns, for each state, the rules that have it as a child, and at which position.
+fn places_as_child(automaton: Automaton) -> List<List<(Size, Size)>> {
+  claim result.size == automaton.names.size
+  claim every state in 0..result.size { are_places_of(result[state], state, automaton.index.rules) }
+
+  rules = automaton.index.rules
+  var places = List.filled(automaton.names.size, List<(Size, Size)>())
+  for number, rule in rules {
+    invariant places.size == automaton.names.size
+    invariant every state in 0..places.size { are_places_of(places[state], state, rules[..number]) }
+
+    spec before = places
+    for position, child in rule.children {
+      invariant places.size == automaton.names.size
+      invariant every state in 0..places.size, a: Size, i: Size {
+        places[state].has((a, i))
+          == (before[state].has((a, i))
+            or (a == number and i < position and rule.children[i] == state))
+      }
+
+      places[child].push((number, position))
+    }
   }
 
-  if @index.rules.size == @max_rules { fail :rules(@max_rules) }
-  @index.add(Transition { symbol: rule.symbol, children, state })
+  places
 }
 
-// Visits every way to pick one state from each list, by counting like an odometer.
-fn each_combination<E>(choices: [[State]], visit: fn([State]) fails E) fails E {
-  if choices.any(states => states.is_empty()) { return }
-  var picks = List.filled(choices.size, 0)
-  loop {
-    visit(List.filled_by(choices.size, i => choices[i][picks[i]]))
+fn Difference.add_parents_of(edit self, newest: State, places: [(Size, Size)], taken: [List<State>])
+    fails OverBudget {
+  proved require @is_valid() and @has_rules_below(newest) and newest < @left_states.size
+  proved require are_places_of(places, @left_states[newest], @left.index.rules)
+  proved require taken.size == @left.names.size and ends_with_newest(taken, @left_states, newest)
+  claim if succeeds { @is_grown_from(old self) and @has_rules_below(newest + 1) }
 
-    var wheel = 0
-    while wheel < picks.size and picks[wheel] == choices[wheel].size - 1 {
-      picks[wheel] = 0
-      wheel += 1
+  for done, (number, position) in places {
+    invariant @is_grown_from(old self)
+    invariant every place in places[..done] {
+      @has_rules_at((old self).left_states, place.0, place.1, newest)
     }
 
-    if wheel == picks.size { return }
-    picks[wheel] += 1
+    rule = @left.index.rules[number]
+    @add_combinations(rule, choices_at(rule, position, newest, @left_states, taken))
   }
+
+  proof places_cover_rules(self, old self, places, newest)
+}
+
+// Returns the states that each child may have if `position` is the first to have the newest one. So
+// no rule is made twice.
+fn choices_at(
+  rule: Transition,
+  position: Size,
+  newest: State,
+  left_states: [State],
+  taken: [List<State>],
+) -> List<[State]> {
+  from taken
+  proved require ends_with_newest(taken, left_states, newest)
+  proved require position < rule.children.size and rule.children[position] == left_states[newest]
+  claim are_choices_for(result, rule, left_states)
+  claim every children: List<State> {
+    if lies_over(children, rule, left_states) and is_first_newest(children, position, newest) {
+      is_choice(children, result)
+    }
+  }
+
+  List.filled_by(rule.children.size, i => {
+    states = taken[rule.children[i]]
+    if rule.children[i] != left_states[newest] or i > position { return states[..] }
+    if i < position { states[..states.size - 1] } else { states[states.size - 1..] }
+  })
+}
+
+// Adds a rule for every way to pick a child from each list, by counting like an odometer.
+fn Difference.add_combinations(edit self, rule: Transition, choices: [[State]]) fails OverBudget {
+  proved require @is_valid()
+    and @left.index.rules.has(rule)
+    and are_choices_for(choices, rule, @left_states)
+  claim if succeeds { @is_grown_from(old self) }
+  claim if succeeds {
+    every children: List<State> {
+      if is_choice(children, choices) { @has_rule(rule, children) }
+    }
+  }
+
+  if choices.any(states => states.is_empty()) { return }
+  var picks = List.filled(choices.size, Size(0))
+  loop {
+    invariant @is_grown_from(old self) and are_picks(picks, choices)
+    invariant every children: List<State> {
+      if is_choice(children, choices) {
+        @has_rule(rule, children) or is_to_come(children, choices, picks)
+      }
+    }
+
+    picked = List.filled_by(choices.size, i => choices[i][picks[i]])
+    @add_rule(rule, picked)
+    if not turn_wheels(edit picks, choices) { return }
+  }
+}
+
+// Moves on to the next combination, or returns false if this was the last.
+fn turn_wheels(edit picks: List<Size>, choices: [[State]]) -> Bool {
+  proved require are_picks(picks, choices)
+  claim are_picks(picks, choices)
+  claim every children: List<State> {
+    if is_choice(children, choices) and is_to_come(children, choices, old picks) {
+      is_picked_from(children, choices, old picks, 0)
+        or (result and is_to_come(children, choices, picks))
+    }
+  }
+
+  var wheel: Size = 0
+  while wheel < picks.size and picks[wheel] == choices[wheel].size - 1 {
+    invariant are_picks(picks, choices) and wheel <= picks.size
+    invariant every i in 0..picks.size {
+      picks[i] == if i < wheel { 0 } else { (old picks)[i] }
+    }
+
+    invariant every children: List<State> {
+      if is_choice(children, choices)
+          and is_to_come(children, choices, old picks)
+          and is_picked_from(children, choices, old picks, wheel) {
+        is_picked_from(children, choices, old picks, 0)
+      }
+    }
+
+    picks[wheel] = 0
+    wheel += 1
+  }
+
+  if wheel == picks.size { return false }
+  picks[wheel] += 1
+  true
+}
+
+// Adds the rule that follows one of the left automaton's, for children that have these new states.
+fn Difference.add_rule(edit self, rule: Transition, children: [State]) fails OverBudget {
+  proved require @is_valid()
+    and @left.index.rules.has(rule)
+    and lies_over(children, rule, @left_states)
+  claim if succeeds { @is_grown_from(old self) and @has_rule(rule, children) }
+
+  state = @number_of(rule.state, @right.index.node_states(rule.symbol, children, @right_states))
+  if @index.rules.size == @max_rules { fail :rules(@max_rules) }
+  added = Transition { symbol: rule.symbol, children, state }
+  prove @follows_left(added, rule) and @follows_right(added)
+  @index.add(added)
+}
+
+fn Difference.number_of(edit self, left_state: State, take right_states: IdSet) -> State
+    fails OverBudget {
+  proved require @is_valid()
+  claim if succeeds { @is_grown_from(old self) and result < @left_states.size }
+  claim if succeeds {
+    @left_states[result] == left_state and @right_states[result].ids == (old right_states).ids
+  }
+
+  key = (left_state, right_states.ids)
+  if @numbers.get(key) is some(state) { return state }
+  if @left_states.size == @max_states { fail :states(@max_states) }
+  @numbers[key] = @left_states.size
+  @left_states.push(left_state)
+  @right_states.push(right_states)
+  @left_states.size - 1
 }

@@ -1,6 +1,6 @@
 // What rules mean. The claims about sets of trees all rest on this definition.
 
-import ./rule_index { State, Transition }
+import ./rule_index { State, Symbol, Transition }
 import ./tree { Node }
 
 // Whether the rules can give this state to the node at a position.
@@ -15,6 +15,17 @@ pub spec fn can_have(rules: [Transition], nodes: [Node], at: Size, state: State)
         child < at and can_have(rules, nodes, child, rule.children[i])
       }
   }
+}
+
+// Whether the node at a position, and every node below it, has one of these symbols.
+pub spec fn is_made_of(alphabet: [Symbol], nodes: [Node], at: Size) -> Bool {
+  decreases at
+
+  at < nodes.size
+    and (any symbol in alphabet {
+      symbol.name == nodes[at].symbol and symbol.arity == nodes[at].children.size
+    })
+    and every child in nodes[at].children { child < at and is_made_of(alphabet, nodes, child) }
 }
 
 // Whether `image` is `rule` with each state replaced by one that it's related to.

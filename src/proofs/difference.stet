@@ -1,0 +1,310 @@
+// Why a difference is exact: each of its rules follows a left rule and all of the right ones, and
+// it has a rule for each left rule and each choice of children.
+
+part of automaton
+
+spec fn Difference.is_valid(self) -> Bool {
+  @right_states.size == @left_states.size
+    and (every key, state in @numbers {
+      state < @left_states.size
+        and @left_states[state] == key.0
+        and @right_states[state].ids == key.1
+    })
+    and every added in @index.rules {
+      @follows_right(added) and any rule in @left.index.rules { @follows_left(added, rule) }
+    }
+}
+
+// Whether these new states have the left states that the rule needs of its children.
+spec fn lies_over(children: [State], rule: Transition, left_states: [State]) -> Bool {
+  children.size == rule.children.size and every i, child in children {
+    child < left_states.size and left_states[child] == rule.children[i]
+  }
+}
+
+spec fn Difference.follows_left(self, added: Transition, rule: Transition) -> Bool {
+  added.symbol == rule.symbol
+    and lies_over(added.children, rule, @left_states)
+    and added.state < @left_states.size
+    and @left_states[added.state] == rule.state
+}
+
+spec fn Difference.follows_right(self, added: Transition) -> Bool {
+  added.state < @right_states.size
+    and (every child in added.children { child < @right_states.size })
+    and (every state in @right_states[added.state].ids {
+      any rule in @right.index.rules {
+        rule.state == state and applies(rule, added.symbol, added.children, @right_states)
+      }
+    })
+    and every rule in @right.index.rules {
+      if applies(rule, added.symbol, added.children, @right_states) {
+        @right_states[added.state].ids.has(rule.state)
+      }
+    }
+}
+
+spec fn Difference.is_grown_from(self, earlier: Difference) -> Bool {
+  @is_valid()
+    and identical(@left, earlier.left)
+    and identical(@right, earlier.right)
+    and earlier.left_states.is_prefix_of(@left_states)
+    and earlier.right_states.is_prefix_of(@right_states)
+    and earlier.index.rules.is_prefix_of(@index.rules)
+}
+
+spec fn Difference.has_rule(self, rule: Transition, children: [State]) -> Bool {
+  any added in @index.rules {
+    added.symbol == rule.symbol
+      and added.children == children
+      and @left_states.get(added.state) == rule.state
+  }
+}
+
+// Whether it has every rule whose children are among its first `count` states.
+spec fn Difference.has_rules_below(self, count: Int) -> Bool {
+  count <= @left_states.size and every rule in @left.index.rules, children: List<State> {
+    if lies_over(children, rule, @left_states) and (every child in children { child < count }) {
+      @has_rule(rule, children)
+    }
+  }
+}
+
+spec fn is_first_newest(children: [State], position: Size, newest: State) -> Bool {
+  position < children.size and children[position] == newest and every i, child in children {
+    if i < position { child < newest } else { child <= newest }
+  }
+}
+
+spec fn Difference.has_rules_at(
+  self,
+  left_states: [State],
+  number: Size,
+  position: Size,
+  newest: State,
+) -> Bool {
+  number < @left.index.rules.size and every children: List<State> {
+    if lies_over(children, @left.index.rules[number], left_states)
+        and is_first_newest(children, position, newest) {
+      @has_rule(@left.index.rules[number], children)
+    }
+  }
+}
+
+spec fn Difference.is_accepting(self, state: State) -> Bool {
+  state < @left_states.size
+    and state < @right_states.size
+    and @left.accepting.ids.has(@left_states[state])
+    and not any id in @right_states[state].ids { @right.accepting.ids.has(id) }
+}
+
+// Whether `taken` has the first `count` states, grouped by their left states.
+spec fn are_grouped(taken: [List<State>], left_states: [State], count: Int) -> Bool {
+  count <= left_states.size and every left_state in 0..taken.size, state: State {
+    taken[left_state].has(state) == (state < count and left_states[state] == left_state)
+  }
+}
+
+spec fn ends_with_newest(taken: [List<State>], left_states: [State], newest: State) -> Bool {
+  are_grouped(taken, left_states, newest + 1)
+    and left_states[newest] < taken.size
+    and taken[left_states[newest]].last() == newest
+}
+
+spec fn are_places_of(places: [(Size, Size)], state: Int, rules: [Transition]) -> Bool {
+  every number: Size, position: Size {
+    places.has((number, position))
+      == (number < rules.size
+        and position < rules[number].children.size
+        and rules[number].children[position] == state)
+  }
+}
+
+spec fn are_choices_for(choices: [[State]], rule: Transition, left_states: [State]) -> Bool {
+  choices.size == rule.children.size and every i, states in choices {
+    every state in states {
+      state < left_states.size and left_states[state] == rule.children[i]
+    }
+  }
+}
+
+spec fn is_choice(children: [State], choices: [[State]]) -> Bool {
+  children.size == choices.size and every i, child in children { choices[i].has(child) }
+}
+
+spec fn are_picks(picks: [Size], choices: [[State]]) -> Bool {
+  picks.size == choices.size and every i, pick in picks { pick < choices[i].size }
+}
+
+// Whether the children from `first` on are the ones that are picked.
+spec fn is_picked_from(children: [State], choices: [[State]], picks: [Size], first: Int) -> Bool {
+  children.size == choices.size and are_picks(picks, choices) and every i in 0..children.size {
+    if i >= first { children[i] == choices[i][picks[i]] }
+  }
+}
+
+// Whether the odometer hasn't yet passed these children.
+spec fn is_to_come(children: [State], choices: [[State]], picks: [Size]) -> Bool {
+  children.size == choices.size and are_picks(picks, choices) and every i in 0..children.size {
+    if is_picked_from(children, choices, picks, i + 1) {
+      any pick in picks[i]..choices[i].size { choices[i][pick] == children[i] }
+    }
+  }
+}
+
+proof fn places_cover_rules(
+  built: Difference,
+  earlier: Difference,
+  places: [(Size, Size)],
+  newest: State,
+) {
+  require built.is_grown_from(earlier)
+    and earlier.has_rules_below(newest)
+    and newest < earlier.left_states.size
+  require are_places_of(places, earlier.left_states[newest], earlier.left.index.rules)
+  require every place in places {
+    built.has_rules_at(earlier.left_states, place.0, place.1, newest)
+  }
+
+  claim built.has_rules_below(newest + 1)
+
+  prove every number in 0..built.left.index.rules.size, children: List<State> {
+    if lies_over(children, built.left.index.rules[number], built.left_states)
+        and (every child in children { child <= newest }) {
+      built.has_rule(built.left.index.rules[number], children)
+    }
+  } by {
+    prove lies_over(children, built.left.index.rules[number], earlier.left_states)
+    if children.find(newest) is some(position) {
+      prove places.has((number, position)) and is_first_newest(children, position, newest)
+    } else {
+      prove earlier.has_rule(built.left.index.rules[number], children)
+    }
+  }
+}
+
+proof fn difference_is_exact(rest: Automaton, built: Difference, tree: Tree) {
+  require built.is_valid() and built.has_rules_below(built.left_states.size)
+  require rest.index.rules == built.index.rules
+  require every state: State { rest.accepting.ids.has(state) == built.is_accepting(state) }
+  claim rest.has(tree) == (built.left.has(tree) and not built.right.has(tree))
+
+  states_mean_what_they_say(built, tree.nodes, tree.nodes.size - 1)
+  left_runs_are_followed(built, tree.nodes, tree.nodes.size - 1)
+}
+
+// Whether the node has the new state's left state, and exactly its right states.
+spec fn Difference.describes(self, state: State, nodes: [Node], at: Size) -> Bool {
+  state < @left_states.size
+    and state < @right_states.size
+    and can_have(@left.index.rules, nodes, at, @left_states[state])
+    and every id: State {
+      @right_states[state].ids.has(id) == can_have(@right.index.rules, nodes, at, id)
+    }
+}
+
+proof fn states_mean_what_they_say(built: Difference, nodes: [Node], at: Size) {
+  require built.is_valid()
+  claim every state: State {
+    if can_have(built.index.rules, nodes, at, state) { built.describes(state, nodes, at) }
+  }
+
+  decreases at
+
+  prove every child in 0..at {
+    every state: State {
+      if can_have(built.index.rules, nodes, child, state) { built.describes(state, nodes, child) }
+    }
+  } by {
+    states_mean_what_they_say(built, nodes, child)
+  }
+}
+
+spec fn Difference.follows_run(self, nodes: [Node], at: Size, left_state: State) -> Bool {
+  any state in 0..@left_states.size {
+    @left_states[state] == left_state and can_have(@index.rules, nodes, at, state)
+  }
+}
+
+proof fn left_runs_are_followed(built: Difference, nodes: [Node], at: Size) {
+  require built.has_rules_below(built.left_states.size)
+  claim every state: State {
+    if can_have(built.left.index.rules, nodes, at, state) { built.follows_run(nodes, at, state) }
+  }
+
+  decreases at
+
+  prove every child in 0..at {
+    every state: State {
+      if can_have(built.left.index.rules, nodes, child, state) {
+        built.follows_run(nodes, child, state)
+      }
+    }
+  } by {
+    left_runs_are_followed(built, nodes, child)
+  }
+
+  prove every rule in built.left.index.rules {
+    if built.follows_children(nodes, at, rule) { built.follows_run(nodes, at, rule.state) }
+  } by {
+    spec children = states_of_children(built, nodes, at, rule, rule.children.size)
+    prove lies_over(children, rule, built.left_states)
+    prove built.has_rule(rule, children)
+  }
+}
+
+spec fn Difference.follows_children(self, nodes: [Node], at: Size, rule: Transition) -> Bool {
+  at < nodes.size
+    and rule.symbol == nodes[at].symbol
+    and rule.children.size == nodes[at].children.size
+    and every i, child in nodes[at].children {
+      child < at and @follows_run(nodes, child, rule.children[i])
+    }
+}
+
+// Picks a new state for each of the node's first few children.
+spec fn states_of_children(
+  built: Difference,
+  nodes: [Node],
+  at: Size,
+  rule: Transition,
+  count: Size,
+) -> [State] {
+  require built.follows_children(nodes, at, rule) and count <= rule.children.size
+  claim result.size == count
+  claim every i, state in result {
+    built.left_states.get(state) == rule.children[i]
+      and can_have(built.index.rules, nodes, nodes[at].children[i], state)
+  }
+
+  decreases count
+
+  if count == 0 { return [] }
+  state = range_list(0, built.left_states.size).first_where(state => {
+    built.left_states[state] == rule.children[count - 1]
+      and can_have(built.index.rules, nodes, nodes[at].children[count - 1], state)
+  })
+
+  states_of_children(built, nodes, at, rule, count - 1) + [State(state else 0)]
+}
+
+proof fn one_state_takes_all(rules: [Transition], alphabet: [Symbol], nodes: [Node], at: Size) {
+  require every rule in rules {
+    alphabet.has(symbol_of(rule))
+      and rule.state == 0
+      and every child in rule.children { child == 0 }
+  }
+
+  require every symbol in alphabet {
+    any rule in rules { symbol_of(rule) == symbol }
+  }
+
+  claim can_have(rules, nodes, at, 0) == is_made_of(alphabet, nodes, at)
+  decreases at
+
+  prove every child in 0..at {
+    can_have(rules, nodes, child, 0) == is_made_of(alphabet, nodes, child)
+  } by {
+    one_state_takes_all(rules, alphabet, nodes, child)
+  }
+}
