@@ -82,7 +82,6 @@ fn Difference.add_leaves(edit self) fails OverBudget {
 
   rules = @left.index.rules
   for number, rule in rules {
-    invariant @is_grown_from(old self)
     invariant every done in rules[..number] {
       if done.children.size == 0 { @has_rule(done, []) }
     }
@@ -120,12 +119,10 @@ fn places_as_child(automaton: Automaton) -> List<List<(Size, Size)>> {
   rules = automaton.index.rules
   var places = List.filled(automaton.names.size, List<(Size, Size)>())
   for number, rule in rules {
-    invariant places.size == automaton.names.size
     invariant every state in 0..places.size { are_places_of(places[state], state, rules[..number]) }
 
     spec before = places
     for position, child in rule.children {
-      invariant places.size == automaton.names.size
       invariant every state in 0..places.size, a: Size, i: Size {
         places[state].has((a, i))
           == (before[state].has((a, i))
@@ -146,12 +143,7 @@ fn Difference.add_parents_of(edit self, newest: State, places: [(Size, Size)], t
   proved require taken.size == @left.names.size and ends_with_newest(taken, @left_states, newest)
   claim if succeeds { @is_grown_from(old self) and @has_rules_below(newest + 1) }
 
-  for done, (number, position) in places {
-    invariant @is_grown_from(old self)
-    invariant every place in places[..done] {
-      @has_rules_at((old self).left_states, place.0, place.1, newest)
-    }
-
+  for (number, position) in places {
     rule = @left.index.rules[number]
     @add_combinations(rule, choices_at(rule, position, newest, @left_states, taken))
   }
@@ -200,7 +192,6 @@ fn Difference.add_combinations(edit self, rule: Transition, choices: [[State]]) 
   if choices.any(states => states.is_empty()) { return }
   var picks = List.filled(choices.size, Size(0))
   loop {
-    invariant @is_grown_from(old self) and are_picks(picks, choices)
     invariant every children: List<State> {
       if is_choice(children, choices) {
         @has_rule(rule, children) or is_to_come(children, choices, picks)
@@ -226,11 +217,6 @@ fn turn_wheels(edit picks: List<Size>, choices: [[State]]) -> Bool {
 
   var wheel: Size = 0
   while wheel < picks.size and picks[wheel] == choices[wheel].size - 1 {
-    invariant are_picks(picks, choices) and wheel <= picks.size
-    invariant every i in 0..picks.size {
-      picks[i] == if i < wheel { 0 } else { (old picks)[i] }
-    }
-
     invariant every children: List<State> {
       if is_choice(children, choices)
           and is_to_come(children, choices, old picks)

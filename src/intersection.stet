@@ -81,9 +81,6 @@ fn rules_that_meet(left: Automaton, right: Automaton) -> List<(Size, Size)> {
 
   var turn: Size = 0
   while product.reached.get(turn) is some((left_at, right_at)) {
-    invariant identical(product.left, left.index) and identical(product.right, right.index)
-    invariant product.is_valid() and turn <= product.reached.size
-    invariant has_shared_starts(product.reached, left.index, right.index)
     invariant every i in 0..turn {
       product.has_visited(product.reached[i].0, product.reached[i].1)
     }
@@ -113,16 +110,10 @@ fn Product.visit(edit self, left_at: PrefixId, right_at: PrefixId) {
   claim @is_valid() and @is_grown_from(old self) and @has_visited(left_at, right_at)
 
   if not @left.prefixes[left_at].next.is_empty() { @add_open(left_at, right_at) }
-  spec opened = self
   left_rules = @left.prefixes[left_at].complete_rules
   right_rules = @right.prefixes[right_at].complete_rules
-  for i, left_rule in left_rules {
-    invariant @is_valid() and @is_grown_from(opened)
-    invariant every a in left_rules[..i], b in right_rules { @rules.has((a, b)) }
-
-    spec row = self
+  for left_rule in left_rules {
     for j, right_rule in right_rules {
-      invariant @is_valid() and @is_grown_from(row)
       invariant every b in right_rules[..j] { @rules.has((left_rule, b)) }
 
       @add_rules(left_rule, right_rule)

@@ -60,12 +60,6 @@ fn follow_from(
 
   var found = List<(Size, Size)>()
   for key, near_value in near {
-    invariant every done, a in near {
-      _rest.has(done) or has_partners(found, partners, done, a, far)
-    }
-
-    invariant are_linked(found, partners, near, far)
-
     found.append(values_at(far, partners[key]).map(far_value => (near_value, far_value)))
   }
 
@@ -88,18 +82,10 @@ fn values_at(map: Map<Size, Size>, keys: Set<Size>) -> List<Size> {
         if keys.has(done) and not _rest.has(done) { values.has(value) }
       }
 
-      invariant every found in values {
-        any done, value in map { keys.has(done) and value == found }
-      }
-
       if map.get(key) is some(value) { values.push(value) }
     }
   } else {
     for key, value in map {
-      invariant every found in values {
-        any done, kept in map { keys.has(done) and kept == found }
-      }
-
       if keys.has(key) { values.push(value) }
     }
   }

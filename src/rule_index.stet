@@ -162,13 +162,7 @@ pub fn RuleIndex.advance(self, prefixes: IdSet, child: IdSet) -> IdSet {
   }
 
   var reached = List<PrefixId>()
-  for i, at in prefixes.ids {
-    invariant every next: PrefixId {
-      reached.has(next) == @leads_to(prefixes.ids[..i], child.ids, next)
-    }
-
-    child.look_up_in(@prefixes[at].next, edit reached)
-  }
+  for at in prefixes.ids { child.look_up_in(@prefixes[at].next, edit reached) }
 
   IdSet.of(reached)
 }
@@ -184,9 +178,7 @@ pub fn RuleIndex.finish(self, prefixes: IdSet) -> IdSet {
   claim every state: State { result.ids.has(state) == @ends_with(prefixes.ids, state) }
 
   var states = List<State>()
-  for i, at in prefixes.ids {
-    invariant every state: State { states.has(state) == @ends_with(prefixes.ids[..i], state) }
-
+  for at in prefixes.ids {
     states.append(@prefixes[at].complete_rules.map(number => @rules[number].state))
   }
 

@@ -164,7 +164,6 @@ fn Search.add_children(edit self, nodes: [Size], children: [Size], next: PrefixI
   }
 
   for i, node in nodes {
-    invariant @is_grown_from(old self)
     invariant every a in nodes[..i], b in children { @has_added(a, b, next) }
 
     spec row = self
@@ -199,7 +198,6 @@ fn Search.arrive(
 
   right_states = @right.index.finish(right)
   for i, number in prefix.complete_rules {
-    invariant @is_grown_from(old self)
     invariant every done in prefix.complete_rules[..i] {
       @frontier.offered.has((Spot.state(@left.index.rules[done].state), right_states.ids))
     }
@@ -234,8 +232,6 @@ fn Frontier.move_next_to(edit self, edit kept: Kept) -> Bool {
   claim result or @queue.items().size == 0
 
   while @queue.pop(comes_first) is some(candidate) {
-    invariant @is_accounted_for(kept)
-
     if not kept.makes_needless(candidate) {
       kept.add(candidate)
       return true

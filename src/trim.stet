@@ -107,7 +107,6 @@ fn reachable(edges: [List<State>], roots: [State]) -> List<Bool> {
 
   var is_reached = List.filled(edges.size, false), pending = copy roots
   while pending.pop() is some(state) {
-    invariant is_reached.size == edges.size
     invariant every root in roots { is_marked(root, is_reached) or pending.has(root) }
     invariant every from, targets in edges {
       if is_reached[from] {
@@ -134,9 +133,6 @@ fn inhabited(rules: [Transition], state_count: Size) -> List<Bool> {
   var waiting = List.filled(state_count, List<Size>())
   var pending = List.filled_by(rules.size, number => Size(number))
   while pending.pop() is some(number) {
-    invariant is_inhabited.size == state_count
-      and waiting.size == state_count
-      and passed.size == rules.size
     invariant every i in 0..rules.size {
       is_marked(rules[i].state, is_inhabited)
         or pending.has(i)

@@ -177,8 +177,6 @@ proof fn places_cover_rules(
     prove lies_over(children, built.left.index.rules[number], earlier.left_states)
     if children.find(newest) is some(position) {
       prove places.has((number, position)) and is_first_newest(children, position, newest)
-    } else {
-      prove earlier.has_rule(built.left.index.rules[number], children)
     }
   }
 }
@@ -248,7 +246,6 @@ proof fn left_runs_are_followed(built: Difference, nodes: [Node], at: Size) {
     if built.follows_children(nodes, at, rule) { built.follows_run(nodes, at, rule.state) }
   } by {
     spec children = states_of_children(built, nodes, at, rule, rule.children.size)
-    prove lies_over(children, rule, built.left_states)
     prove built.has_rule(rule, children)
   }
 }

@@ -30,13 +30,6 @@ proof fn union_is_exact(either: Automaton, left: Automaton, right: Automaton, tr
   spec both = either.index.rules
   spec offset = left.names.size
   spec root = tree.nodes.size - 1
-  prove every i in left.index.rules.size..both.size {
-    mirrors(
-      both[i],
-      right.index.rules[i - left.index.rules.size],
-      (from, to) => from == to + offset,
-    )
-  }
 
   simulation_keeps_runs(both, left.index.rules, (from, to) => to == from, tree.nodes, root)
   simulation_keeps_runs(
