@@ -15,6 +15,20 @@ test "the smallest example has the fewest nodes, even if another is shallower" {
   expect set.smallest_example() == Tree.parse("s(s(a))")
 }
 
+test "a smaller tree replaces a larger one that was found first" {
+  // The pair has 7 nodes, and is found from parts of 4 and 3. The other has 6, from a child of 5.
+  set = Automaton.parse("""
+    z -> 1  s(1) -> 2  s(2) -> 3  s(3) -> 4  s(4) -> 5
+    pair(3, 3) -> top
+    single(5) -> top
+    accept [top]
+    """)
+
+  smallest = Tree.parse("single(s(s(s(s(z)))))")
+  expect set.smallest_example() == smallest
+  expect set.check_inclusion(Automaton([], []), 100) == :counterexample(smallest)
+}
+
 test "an empty set has no example" {
   text = each("accept []", "a -> p  accept []", "f(p) -> p  accept [p]")
   expect Automaton.parse(text).smallest_example() is none
