@@ -14,3 +14,16 @@
 5. Running out of budget is never reported as a yes or a no.
 6. No tree smaller than the example or counterexample that I'm given would have done.
 7. Removing useless states never changes which trees are accepted.
+
+## Other rules
+- A tree with a symbol that a set's rules never mention is rejected. It isn't an error.
+- A set's text has exactly one `accept` list. It may be empty, but it can't be left out, since an
+  empty set passes every inclusion test.
+- A state needs no declaration, and one that no rule gives is useless, not an error.
+- A rule that's given twice is kept once.
+- `f()` and `f` are the same leaf, in a tree or a rule.
+- A combined set names its states `q0`, `q1` and so on, and isn't trimmed. `trimmed` keeps names.
+- States that are useless in either input don't count against a budget.
+- If several trees are equally small, the same inputs give the same one, for any budget that's enough.
+- A search that runs out before it has settled on a smallest counterexample reports only that it ran
+  out.

@@ -1,3 +1,101 @@
 # tree_automata
 
-A Stet package that describes sets of trees by bottom-up state rules.
+A Stet package that describes sets of trees by bottom-up state rules. It checks trees, combines
+sets, removes useless states, and says whether every tree of one set is in another. If not, it gives
+a smallest tree that shows why.
+
+Add it to your project with `stet add PATH/TO/THIS/FOLDER local/tree_automata`, and then:
+
+```stet
+import local/tree_automata { Automaton, Tree }
+
+fn main() {
+  // What one stage of a compiler can produce.
+  produced = Automaton.parse("""
+    x -> expr
+    neg(expr) -> expr
+    add(expr, expr) -> expr
+    accept [expr]
+    """)
+
+  // What the next stage accepts. It can only negate a variable.
+  accepted = Automaton.parse("""
+    x -> variable
+    x -> expr
+    neg(variable) -> expr
+    add(expr, expr) -> expr
+    accept [expr]
+    """)
+
+  Console.print("{accepted.accepts(Tree.parse("add(x, neg(x))"))}")  // true
+
+  // This fails with OverBudget if it would need more than 10,000 states.
+  match produced.check_inclusion(accepted, 10_000) {
+    :holds => Console.print("every tree is accepted")
+    :counterexample(tree) => Console.print("rejected: {tree}")  // rejected: neg(neg(x))
+  }
+}
+```
+
+demo/main.stet is a longer example, which `stet build demo/main.stet -o tmp/demo` builds.
+
+## Rules and trees
+`add(expr, expr) -> expr` says that an `add` node with two children can have the state `expr` if
+both of them can. Several rules may apply to one node. A tree is in the set if its root can have a
+state in the `accept` list.
+
+A symbol is a name and a number of children, so `f(x)` and `f(x, x)` have different symbols. Put a
+name in double quotes unless it's made of ASCII letters, digits, `_` and `.`, as in `"+"(x, x)`.
+Inside quotes, write `\"` and `\\`. `#` starts a comment.
+
+A smallest tree can be huge, so equal subtrees are stored once. In text, `f($1=g(x), $1)` labels a
+subtree and repeats it, which is how a repeat of more than 32 nodes is printed.
+
+| Call | What it does |
+|-|-|
+| `Automaton.parse(text)`, `"{set}"` | Read and write a set. A `ParseError` has a line and a column. |
+| `Automaton(rules, accepting)` | Makes a set from `Rule { symbol, children, state }` values and state names. |
+| `Automaton.all_trees(alphabet)` | Every tree that's made of these `Symbol { name, arity }` values. |
+| `rules()`, `states()`, `accepting_states()`, `symbols()` | What a set is made of. |
+| `accepts(tree)` | Whether the tree is in the set. |
+| `node_states(tree)` | The states that each of `tree.nodes` can have, to see why it's rejected. |
+| `union(other)`, `intersection(other)` | The trees in either set, or in both. |
+| `difference(other, max_states, max_rules)` | The trees in this set and not in the other. |
+| `complement(alphabet, max_states, max_rules)` | The trees made of the alphabet that aren't in the set. `set.symbols()` is often the alphabet that you want. |
+| `trimmed()`, `useless_states()` | Remove or list the states that no accepted tree uses. A misspelled state usually shows up here. |
+| `smallest_example()` | A tree with the fewest nodes, or none if the set is empty. |
+| `check_inclusion(other, max_states)` | `:holds`, or `:counterexample(tree)` with the fewest nodes. |
+| `Tree.parse(text)`, `"{tree}"` | Read and write a tree. |
+| `Tree.leaf(symbol)`, `Tree(symbol, children)` | Build a small tree. Each call copies the children. |
+| `Tree.of_nodes(nodes)`, `tree.nodes` | Build or walk a tree of any size, as a list with children first and the root last. |
+| `symbol()`, `children()`, `node_count()` | The root's symbol and children, and the count of all nodes as a `big.Nat`. |
+
+## Budgets
+Inclusion, difference and complement can need exponentially many states. Each fails with
+`OverBudget`, which names the limit, when it would pass one that you gave it.
+
+For a difference or a complement, the limits are on the result's own states and rules. For
+inclusion, a state is a kind of tree, or of partly built node, that the search has to tell from the
+others. Allow at least one for each state of the first set and each child in its rules. Memory grows
+with the states found, and at worst, time grows with their square or a little more. On one core, sets
+of 100,000 rules take about 0.1 s for each operation, and a hard search of 100,000 states about 1 s.
+
+## What's proved
+These hold for every set and tree, whenever the call returns. src/meaning.stet defines what rules
+mean.
+- `accepts` is true exactly when the set's rules can give the root an accepting state.
+- A union, an intersection or a difference has a tree exactly when the logic on its parts says so. A
+  complement has exactly the trees made of its alphabet that the set doesn't.
+- `trimmed` has the same trees as the set that it came from.
+- If inclusion `:holds`, every tree of the first set is in the second, whatever the budget was. If
+  there's no smallest example, the set is empty.
+
+**Checked on every call,** by the proved `accepts`: a counterexample is in the first set and not in
+the second, and an example is in its set. A wrong one would panic, and never be returned. So neither
+a yes nor a no can come from running out of budget.
+
+**Only tested,** against a plain model on random sets, by hand and on large inputs:
+- Examples and counterexamples are the smallest, and `trimmed` leaves no useless state.
+- Calls end without a panic, and run out of budget only at the limit.
+- Building trees, reading and writing text, and turning state names into the numbers that the proofs
+  are about, and back.

@@ -14,7 +14,7 @@ import big
 import scan { ParseError, Scanner }
 import ./candidates { Candidate, Kept, Origin, Spot }
 import ./id_set { IdSet }
-import ./meaning { can_have, is_made_of, mirrors, simulates, simulation_keeps_runs }
+import ./meaning { can_have, is_made_of, mirrors, simulation_keeps_runs }
 import ./pairs { Pairs }
 import ./rule_index {
   PrefixId, RuleIndex, State, Symbol, Transition, applies, is_reverse_of, symbol_of,
@@ -125,8 +125,8 @@ pub fn Automaton.accepts(self, tree: Tree) -> Bool {
   @accepting.has_any(@run(tree)[tree.nodes.size - 1])
 }
 
-// Returns the states that each of `tree.nodes` can have. The first node that has none shows where a
-// rejected tree goes wrong.
+// Returns the states that each of `tree.nodes` can have. A rejected tree goes wrong at the first
+// node that has none, or else at the root.
 pub fn Automaton.node_states(self, tree: Tree) -> List<List<Text>> {
   @run(tree).map(states => @names_of(states.ids))
 }
