@@ -15,6 +15,18 @@ test "the smallest example has the fewest nodes, even if another is shallower" {
   expect set.smallest_example() == Tree.parse("s(s(a))")
 }
 
+test "the smallest example has the fewest nodes, even if another is narrower" {
+  set = Automaton.parse("""
+    a -> l  s(l) -> 1  s(1) -> 2  s(2) -> 3  s(3) -> top
+    wide(l, l, l) -> top
+    accept [top]
+    """)
+
+  smallest = Tree.parse("wide(a, a, a)")
+  expect set.smallest_example() == smallest
+  expect set.check_inclusion(Automaton([], []), 100) == :counterexample(smallest)
+}
+
 test "a smaller tree replaces a larger one that was found first" {
   // The pair has 7 nodes, and is found from parts of 4 and 3. The other has 6, from a child of 5.
   set = Automaton.parse("""
@@ -51,4 +63,13 @@ test "the example is in the set, and as small as the model's" (seed: u64) {
   nothing = Grammar { rules: [], accepting: [] }
   expect example.map(term => term.node_count()) == model.smallest_outside(grammar, nothing)
   if example is some(term) { expect grammar.accepts(term) }
+}
+
+test "the example is the smallest among close rivals" (seed: u64) {
+  var rng = random.new(seed)
+  for _ in 0..10 {
+    grammar = model.layered_grammar(edit rng)
+    example = Term.of(grammar.automaton().smallest_example() else panic("the set isn't empty"))
+    expect grammar.accepts(example) and grammar.fewest_nodes() == example.node_count()
+  }
 }

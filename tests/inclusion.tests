@@ -1,6 +1,6 @@
 import random
 import tree_automata { Automaton, OverBudget, Tree }
-import ./model { Term }
+import ./model { Grammar, Term }
 
 const plenty = 1_000_000
 
@@ -53,6 +53,24 @@ test "the answer is the model's, with a counterexample that's as small" (seed: u
       term = Term.of(tree)
       expect left.accepts(term) and not right.accepts(term)
       expect model.smallest_outside(left, right) == term.node_count()
+    }
+  }
+}
+
+test "the counterexample is the smallest among close rivals" (seed: u64) {
+  var rng = random.new(seed)
+  for _ in 0..10 {
+    whole = model.layered_grammar(edit rng)
+    left = whole.automaton()
+    right = Automaton(whole.rules.filter(_ => rng.below(8) > 0), whole.accepting)
+
+    // A difference is proved to be exact, and doesn't use the search.
+    outside = left.difference(right, plenty, plenty)
+    fewest =
+      Grammar { rules: outside.rules(), accepting: outside.accepting_states() }.fewest_nodes()
+    match left.check_inclusion(right, plenty) {
+      :holds => expect fewest is none
+      :counterexample(tree) => expect fewest == Term.of(tree).node_count()
     }
   }
 }

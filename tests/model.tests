@@ -163,3 +163,40 @@ pub fn random_pair(edit rng: random.Rng) -> (Grammar, Grammar) {
   kept = left.rules.filter(rule => rule.children.is_empty() or rng.below(5) > 0)
   (left, Grammar { rules: kept + unrelated.rules.first_items(2), accepting: left.accepting })
 }
+
+// Returns the fewest nodes in a tree that's accepted. It's quicker than `smallest_outside`, since
+// it only needs a count for each state.
+pub fn Grammar.fewest_nodes(self) -> Int? {
+  var fewest = Map<Text, Int>()
+  loop {
+    known = fewest
+    for rule in @rules {
+      if not rule.children.all(child => known.has(child)) { continue }
+      nodes = 1 + rule.children.sum(child => known[child])
+      fewest[rule.state] = min(nodes, fewest.get(rule.state) else nodes)
+    }
+
+    if fewest == known {
+      return @accepting.filter_map(state => fewest.get(state)).min()
+    }
+  }
+}
+
+// Returns a grammar whose smallest tree has close rivals of other shapes. Only state 0 has leaves,
+// and each later state has several rules over earlier ones.
+pub fn layered_grammar(edit rng: random.Rng) -> Grammar {
+  var rules: List<Rule> = [Rule { symbol: "a", state: "0" }, Rule { symbol: "b", state: "0" }]
+  top = 4 + rng.below(6)
+  for state in 1..=top {
+    for (symbol, arity) in symbols {
+      if arity == 0 or (arity > 1 and rng.below(3) == 0) { continue }
+
+      // A rule with more children takes smaller ones, so that any of the rules may be the best.
+      children = List.filled_by(arity, _ => "{max((state - 1) / arity - rng.below(3) / 2, 0)}")
+      rules.push(Rule { symbol, children, state: "{state}" })
+    }
+  }
+
+  rng.shuffle(edit rules)
+  Grammar { rules, accepting: ["{top}"] }
+}
