@@ -99,12 +99,20 @@ pub fn Grammar.useful(self) -> Set<Text> {
   found
 }
 
+pub fn Grammar.trimmed(self) -> Grammar {
+  useful = @useful()
+  Grammar {
+    rules: @rules.filter(rule => (rule.children + [rule.state]).all(state => useful.has(state))),
+    accepting: @accepting.filter(state => useful.has(state)),
+  }
+}
+
 // The states that each of two grammars can give a tree, which is all that they can tell about it.
 data Kind { left: List<Text>, right: List<Text> }
 
-// Returns the fewest nodes in a tree that `left` accepts and `right` rejects, or none if there's no
-// such tree of any size. It puts each symbol above every choice of children until nothing improves.
-pub fn smallest_outside(left: Grammar, right: Grammar) -> Int? {
+// Returns each kind of tree that `left` gives a state, with the fewest nodes that it can have. It
+// puts each symbol above every choice of children until nothing improves.
+fn kinds_of_tree(left: Grammar, right: Grammar) -> Map<Kind, Int> {
   var fewest = Map<Kind, Int>()
   loop {
     known = fewest
@@ -120,9 +128,20 @@ pub fn smallest_outside(left: Grammar, right: Grammar) -> Int? {
       }
     }
 
-    if fewest == known { break }
+    if fewest == known { return fewest }
   }
+}
 
+// Counts the pairs of one state that `left` gives a tree, and all the states that `right` gives it.
+pub fn difference_states(left: Grammar, right: Grammar) -> Size {
+  kinds = kinds_of_tree(left, right).keys()
+  Set.of(kinds.flat_map(kind => kind.left.map(state => (state, kind.right)))).size
+}
+
+// Returns the fewest nodes in a tree that `left` accepts and `right` rejects, or none if there's no
+// such tree of any size.
+pub fn smallest_outside(left: Grammar, right: Grammar) -> Int? {
+  fewest = kinds_of_tree(left, right)
   outside = fewest.keys().filter(kind => {
     kind.left.any(state => left.accepting.has(state))
       and not kind.right.any(state => right.accepting.has(state))

@@ -1,0 +1,66 @@
+// What counts against a budget, and what doesn't.
+
+import random
+import tree_automata { Automaton, OverBudget }
+import ./model { Grammar }
+
+const plenty = 1_000_000
+const numbers = "z -> n  s(n) -> n  accept [n]"
+
+// Rules that never lead to an accepting root, or lead there only beside an impossible tree.
+const stray = "z -> even  s(even) -> odd  s(odd) -> even"
+const blocked = "{stray}  pair(odd, impossible) -> n"
+
+// Returns the smallest budget that's enough, and checks that each smaller one names itself.
+fn least_budget(attempt: fn(Size) fails OverBudget) -> Size {
+  for budget in 0..plenty {
+    attempt(budget) catch e {
+      expect e == :states(budget)
+      continue
+    }
+
+    return budget
+  }
+
+  panic("no budget was enough")
+}
+
+fn inclusion_cost(left: Automaton, right: Automaton) -> Size {
+  least_budget(budget => { _ = left.check_inclusion(right, budget) })
+}
+
+test "useless states in either set cost an inclusion test nothing" {
+  left = Automaton.parse("{each("", stray, blocked)} {numbers}")
+  right = Automaton.parse("{each("", stray, blocked)} {numbers}")
+  expect inclusion_cost(left, right) == 2
+}
+
+test "useless states in either set cost a difference or a complement nothing" {
+  left = Automaton.parse("{each("", stray, blocked)} {numbers}")
+  right = Automaton.parse("{each("", stray, blocked)} {numbers}")
+  expect left.difference(right, 1, 2).rules().size == 2
+  expect right.complement(Automaton.parse(numbers).symbols(), 1, 2).rules().size == 2
+}
+
+test "inclusion costs the same after the model has removed the useless states" (seed: u64) {
+  var rng = random.new(seed)
+  (left, right) = model.random_pair(edit rng)
+  expect inclusion_cost(left.automaton(), right.automaton())
+    == inclusion_cost(left.trimmed().automaton(), right.trimmed().automaton())
+}
+
+test "against the empty set, a state for each state and each child is enough" (seed: u64) {
+  var rng = random.new(seed)
+  for grammar in [model.random_grammar(edit rng), model.layered_grammar(edit rng)] {
+    enough = grammar.useful().size + grammar.trimmed().rules.sum(rule => rule.children.size)
+    expect inclusion_cost(grammar.automaton(), Automaton([], [])) <= enough
+  }
+}
+
+test "a difference needs one state for each way that the useful rules see a tree" (seed: u64) {
+  var rng = random.new(seed)
+  (left, right) = model.random_pair(edit rng)
+  (first, second) = (left.automaton(), right.automaton())
+  expect least_budget(budget => { _ = first.difference(second, budget, plenty) })
+    == model.difference_states(left.trimmed(), right.trimmed())
+}
