@@ -25,12 +25,20 @@ import ./tree { Node, Tree }
 // A node with this symbol, whose children can have these states, can have this state.
 pub data Rule { symbol: Text, children: List<Text> = [], state: Text }
 
-// A state is a position in `names`, and no two have the same name.
+// A state is a position in `names`.
 pub type Automaton { names: List<Text>, index: RuleIndex, accepting: IdSet }
   where every rule in index.rules {
     rule.state < names.size and every child in rule.children { child < names.size }
   },
     every state in accepting.ids { state < names.size }
+  // No two states have the same name, or the set's rules would be listed with them merged.
+  claim are_distinct(@names)
+
+spec fn are_distinct(names: [Text]) -> Bool {
+  every a in 0..names.size, b in 0..names.size {
+    if names[a] == names[b] { a == b }
+  }
+}
 
 // The work stopped at this limit, so the answer isn't known.
 pub type OverBudget = states(Size) | rules(Size)
@@ -152,4 +160,8 @@ spec fn are_states_of(sets: [IdSet], rules: [Transition], nodes: [Node]) -> Bool
 }
 
 // Names the states of a combined set. Names made from its parts' would grow with each combination.
-fn fresh_names(count: Size) -> List<Text> { List.filled_by(count, state => "q{state}") }
+fn fresh_names(count: Size) -> List<Text> {
+  claim result.size == count and are_distinct(result)
+
+  List.filled_by(count, state => "q{state}")
+}

@@ -30,6 +30,7 @@ pub fn Automaton.trimmed(self) -> Automaton {
     }
 
     invariant is_one_to_one(renumbered, is_useful)
+    invariant are_distinct(names) and every kept in names { @names[..state].has(kept) }
 
     renumbered.push(names.size)
     if is_useful[state] { names.push(name) }

@@ -15,6 +15,7 @@ fn expect_logic(
   right = model.random_grammar(edit rng)
   combined = combine(left.automaton(), right.automaton())
   listed = Grammar { rules: combined.rules(), accepting: combined.accepting_states() }
+  expect Set.of(listed.rules).size == listed.rules.size
   for term in model.terms_up_to(5) {
     expected = logic(left.accepts(term), right.accepts(term))
     expect combined.accepts(term.tree()) == expected
@@ -51,6 +52,14 @@ test "an intersection has only the pairs of states that a tree can have" {
   both = multiples(4).intersection(multiples(6))
   expect both.states().size == 12 and both.rules().size == 13
   for n in 0..40 { expect both.accepts(number(n)) == (n % 12 == 0) }
+}
+
+test "a large combined set names each state after its position, and reads back" {
+  (long, even) = (multiples(1_200), multiples(2))
+  combined = each(long.union(even), long.intersection(even), even.difference(long, plenty, plenty))
+  expect combined.states().size >= 1_200
+  for position, name in combined.states() { expect name == "q{position}" }
+  expect Automaton.parse("{combined}").states().size == combined.states().size
 }
 
 test "a difference has the trees that are only in the first set" (seed: u64) {
