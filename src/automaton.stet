@@ -7,14 +7,14 @@ part intersection
 part search
 part trim
 part union
-part proofs/difference, proofs/intersection, proofs/search, proofs/trim
-part proofs/union
+part proofs/difference, proofs/intersection, proofs/names, proofs/search
+part proofs/trim, proofs/union
 
 import big
 import scan { ParseError, Scanner }
 import ./candidates { Candidate, Kept, Origin, Spot }
 import ./id_set { IdSet }
-import ./meaning { can_have, is_made_of, mirrors, simulation_keeps_runs }
+import ./meaning { can_give, can_have, is_accepted, is_made_of, mirrors, simulation_keeps_runs }
 import ./pairs { Pairs }
 import ./rule_index {
   PrefixId, RuleIndex, State, Symbol, Transition, applies, is_reverse_of, symbol_of,
@@ -54,16 +54,30 @@ OverBudget is Shown {
 
 // Returns the set of the trees whose root can have one of the accepting states.
 pub fn Automaton.new(rules: [Rule], accepting: [Text]) -> Automaton {
+  claim every tree: Tree { result.has(tree) == is_accepted(rules, accepting, tree) }
+  claim result.is_made_from(rules, accepting)
+
   var numbers = Map<Text, State>(), index = RuleIndex.new(), seen = Set<Transition>()
-  for rule in rules {
-    children = rule.children.map(child => numbered(edit numbers, child))
+  for done, rule in rules {
+    invariant is_in_order(numbers) and are_same_rules(rules[..done], index.rules, names_in(numbers))
+    invariant every transition in seen { index.rules.has(transition) }
+
+    children = all_numbered(edit numbers, rule.children)
     state = numbered(edit numbers, rule.state)
     transition = Transition { symbol: rule.symbol, children, state }
+    prove spells(rule, transition, names_in(numbers))
     if seen.add(transition) { index.add(transition) }
   }
 
-  accepting_states = IdSet.of(accepting.map(name => numbered(edit numbers, name)))
-  Automaton { names: numbers.keys(), index, accepting: accepting_states }
+  accepting_states = IdSet.of(all_numbered(edit numbers, accepting))
+  set = Automaton { names: numbers.keys(), index, accepting: accepting_states }
+  prove set.names == names_in(numbers)
+  prove set.is_made_from(rules, accepting)
+  prove every tree: Tree { set.has(tree) == is_accepted(rules, accepting, tree) } by {
+    naming_is_exact(set, rules, accepting, tree)
+  }
+
+  set
 }
 
 // Returns the set of every tree that's made of these symbols.
@@ -100,7 +114,27 @@ pub fn Automaton.all_trees(alphabet: [Symbol]) -> Automaton {
 }
 
 fn numbered(edit numbers: Map<Text, State>, name: Str) -> State {
+  proved require is_in_order(numbers)
+  claim is_in_order(numbers) and names_in(old numbers).is_prefix_of(names_in(numbers))
+  claim result < numbers.size and names_in(numbers)[result] == name
+
   numbers.get_or_insert(name, numbers.size)
+}
+
+fn all_numbered(edit numbers: Map<Text, State>, names: [Text]) -> List<State> {
+  proved require is_in_order(numbers)
+  claim is_in_order(numbers) and names_in(old numbers).is_prefix_of(names_in(numbers))
+  claim are_names_of(names, result, names_in(numbers))
+
+  var states = List<State>()
+  for done, name in names {
+    invariant is_in_order(numbers) and names_in(old numbers).is_prefix_of(names_in(numbers))
+    invariant are_names_of(names[..done], states, names_in(numbers))
+
+    states.push(numbered(edit numbers, name))
+  }
+
+  states
 }
 
 // Returns the name of every state.
@@ -109,16 +143,42 @@ pub fn Automaton.states(self) -> List<Text> { @names }
 pub fn Automaton.accepting_states(self) -> List<Text> { @names_of(@accepting.ids) }
 
 // Returns each symbol that the rules use.
-pub fn Automaton.symbols(self) -> List<Symbol> { @index.starts.keys() }
+pub fn Automaton.symbols(self) -> List<Symbol> {
+  claim every symbol: Symbol {
+    result.has(symbol) == any rule in @index.rules { symbol_of(rule) == symbol }
+  }
+
+  @index.starts.keys()
+}
 
 // Returns each distinct rule, in the order that they were given.
 pub fn Automaton.rules(self) -> List<Rule> {
+  claim result.size == @index.rules.size
+  claim every i, transition in @index.rules { spells(result[i], transition, @names) }
+
   @index.rules.map(rule => {
     Rule { symbol: rule.symbol, children: @names_of(rule.children), state: @names[rule.state] }
   })
 }
 
-fn Automaton.names_of(self, states: [State]) -> List<Text> { states.map(state => @names[state]) }
+fn Automaton.names_of(self, states: [State]) -> List<Text> {
+  claim are_names_of(result, states, @names)
+
+  states.map(state => @names[state])
+}
+
+// However a set was made, the rules and accepting states that it lists describe just its trees.
+pub proof fn listed_rules_are_exact(set: Automaton, tree: Tree) {
+  claim set.has(tree) == is_accepted(set.rules(), set.accepting_states(), tree)
+
+  naming_is_exact(set, set.rules(), set.accepting_states(), tree)
+}
+
+// A set lists the rules and accepting states that it was given, and no others.
+pub proof fn given_rules_are_listed(rules: [Rule], accepting: [Text], rule: Rule, state: Text) {
+  claim Automaton(rules, accepting).rules().has(rule) == rules.has(rule)
+  claim Automaton(rules, accepting).accepting_states().has(state) == accepting.has(state)
+}
 
 // Whether the tree is in the set: the rules can give its root an accepting state.
 pub spec fn Automaton.has(self, tree: Tree) -> Bool {
@@ -136,6 +196,11 @@ pub fn Automaton.accepts(self, tree: Tree) -> Bool {
 // Returns the states that each of `tree.nodes` can have. A rejected tree goes wrong at the first
 // node that has none, or else at the root.
 pub fn Automaton.node_states(self, tree: Tree) -> List<List<Text>> {
+  claim result.size == tree.nodes.size
+  claim every at in 0..result.size, state in 0..@names.size {
+    result[at].has(@names[state]) == can_have(@index.rules, tree.nodes, at, state)
+  }
+
   @run(tree).map(states => @names_of(states.ids))
 }
 

@@ -1,9 +1,29 @@
-// What rules mean. The claims about sets of trees all rest on this definition.
+// What rules mean. The claims about sets of trees all rest on these definitions.
 
+import ./automaton { Rule }
 import ./rule_index { State, Symbol, Transition }
-import ./tree { Node }
+import ./tree { Node, Tree }
 
-// Whether the rules can give this state to the node at a position.
+// Whether a caller's rules can give the root one of the accepting states.
+pub spec fn is_accepted(rules: [Rule], accepting: [Text], tree: Tree) -> Bool {
+  any state in accepting { can_give(rules, tree.nodes, tree.nodes.size - 1, state) }
+}
+
+// Whether a caller's rules can give this state to the node at a position.
+pub spec fn can_give(rules: [Rule], nodes: [Node], at: Size, state: Text) -> Bool {
+  decreases at
+
+  at < nodes.size and any rule in rules {
+    rule.state == state
+      and rule.symbol == nodes[at].symbol
+      and rule.children.size == nodes[at].children.size
+      and every i, child in nodes[at].children {
+        child < at and can_give(rules, nodes, child, rule.children[i])
+      }
+  }
+}
+
+// The same for numbered states, which the operations work on.
 pub spec fn can_have(rules: [Transition], nodes: [Node], at: Size, state: State) -> Bool {
   decreases at
 

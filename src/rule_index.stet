@@ -33,6 +33,9 @@ pub type RuleIndex {
   pub readonly trails: ProofOnly<List<List<PrefixId>>> = proof_only([]),
 }
   claim starts_are_right(@starts, @prefixes)
+  claim every symbol, _ in @starts {
+    any rule in @rules { symbol_of(rule) == symbol }
+  }
   claim links_are_right(@prefixes)
   claim ends_are_right(@prefixes, @rules)
   claim @trails.size == @rules.size
