@@ -7,20 +7,25 @@ part intersection
 part search
 part trim
 part union
-part proofs/difference, proofs/intersection, proofs/names, proofs/search
-part proofs/trim, proofs/union
+part proofs/difference, proofs/found_tree, proofs/intersection, proofs/names
+part proofs/search, proofs/trim, proofs/union
 
 import big
 import scan { ParseError, Scanner }
 import ./candidates { Candidate, Kept, Origin, Spot }
 import ./id_set { IdSet }
-import ./meaning { can_give, can_have, is_accepted, is_made_of, mirrors, simulation_keeps_runs }
+import ./meaning {
+  can_give, can_have, is_accepted, is_made_of, mirrors, same_trees_have_same_states,
+  simulation_keeps_runs,
+}
 import ./pairs { Pairs }
 import ./rule_index {
   PrefixId, RuleIndex, State, Symbol, Transition, applies, is_reverse_of, symbol_of,
 }
 import ./syntax
-import ./tree { Node, Tree }
+import ./tree {
+  Node, Tree, are_children_first, same_trees_are_as_large, size_adds_up, size_at, total_size,
+}
 
 // A node with this symbol, whose children can have these states, can have this state.
 pub data Rule { symbol: Text, children: List<Text> = [], state: Text }

@@ -2,7 +2,7 @@
 
 import ./automaton { Rule }
 import ./rule_index { State, Symbol, Transition }
-import ./tree { Node, Tree }
+import ./tree { Node, Tree, is_same_tree }
 
 // Whether a caller's rules can give the root one of the accepting states.
 pub spec fn is_accepted(rules: [Rule], accepting: [Text], tree: Tree) -> Bool {
@@ -99,5 +99,26 @@ pub proof fn simulation_keeps_runs(
     }
   } by {
     simulation_keeps_runs(images, rules, related, nodes, child)
+  }
+}
+
+// How a tree's nodes are listed makes no difference to its states.
+pub proof fn same_trees_have_same_states(
+  rules: [Transition],
+  a: [Node],
+  i: Size,
+  b: [Node],
+  j: Size,
+) {
+  require is_same_tree(a, i, b, j)
+  claim every state: State { can_have(rules, a, i, state) == can_have(rules, b, j, state) }
+  decreases i
+
+  prove every n, child in a[i].children {
+    every state: State {
+      can_have(rules, a, child, state) == can_have(rules, b, b[j].children[n], state)
+    }
+  } by {
+    same_trees_have_same_states(rules, a, child, b, b[j].children[n])
   }
 }

@@ -54,6 +54,7 @@ fn smallest_outside(left: Automaton, right: Automaton, max_states: Size?) -> Tre
   var search = Search { left, right, continued, frontier: Frontier { max_states } }
   if search.run() is some(root) {
     found = search.tree_at(root)
+    prove left.has(found) and not right.has(found)  // So the check below is only a second opinion.
     if not left.accepts(found) or right.accepts(found) { panic("the search built a wrong tree") }
     return found
   }
@@ -70,27 +71,46 @@ fn smallest_outside(left: Automaton, right: Automaton, max_states: Size?) -> Tre
 // Returns the position of the first counterexample that's kept.
 fn Search.run(edit self) -> Size? fails OverBudget {
   proved require is_reverse_of(@continued, @left.index.prefixes)
-  proved require @kept.candidates.size == 0 and @frontier.is_accounted_for(@kept)
+  proved require @kept.candidates.size == 0 and @is_valid()
   claim identical(@left, old @left) and identical(@right, old @right)
   claim if succeeds and result is none { @is_finished() }
+  claim if succeeds and result is some(root) {
+    @progress().has_sound_kept()
+      and root < @kept.candidates.size
+      and @is_counterexample(@kept.candidates[root])
+  }
 
   @offer_symbols()
   loop {
-    invariant @frontier.is_accounted_for(@kept) and @has_started() and @has_no_counterexample()
+    invariant @is_valid() and @has_started() and @has_no_counterexample()
     invariant @has_joined_below(@kept.candidates.size)
 
-    if not @frontier.move_next_to(edit @kept) { return none }
+    if not @keep_next() { return none }
     newest = @kept.candidates.size - 1
     if @is_counterexample(@kept.candidates[newest]) { return newest }
-    match @kept.candidates[newest].spot {
-      :state(state) => @join_tree(newest, state)
-      :prefix(at) => @join_node(newest, at)
-    }
+    @join(newest)
   }
 }
 
+fn Search.keep_next(edit self) -> Bool {
+  spec count = (old @kept).candidates.size
+
+  proved require @is_valid() and @has_started() and @has_joined_below(@kept.candidates.size)
+  claim identical(self, Search { ..old self, kept: @kept, frontier: @frontier })
+  claim @is_valid() and @has_started() and @has_joined_below(count)
+  claim (old @kept).candidates.is_prefix_of(@kept.candidates)
+  claim @kept.candidates.size == count + if result { 1 } else { 0 }
+  claim result or @frontier.queue.items().size == 0
+
+  spec before = self
+  has_next = @frontier.move_next_to(edit @kept)
+  proof keeping_stays_sound(before.progress(), @progress(), before.frontier.queue.items())
+  proof joins_are_kept(before, self, before.kept.candidates.size)
+  has_next
+}
+
 fn Search.offer_symbols(edit self) fails OverBudget {
-  proved require @frontier.is_accounted_for(@kept)
+  proved require @is_valid()
   claim if succeeds { @is_grown_from(old self) and @has_started() }
 
   for symbol, start in @left.index.starts {
@@ -109,10 +129,22 @@ fn Search.is_counterexample(self, candidate: Candidate) -> Bool {
     and not @right.accepting.has_any(candidate.right)
 }
 
+fn Search.join(edit self, newest: Size) fails OverBudget {
+  proved require is_reverse_of(@continued, @left.index.prefixes) and @is_valid()
+  proved require newest == @kept.candidates.size - 1 and @has_joined_below(newest)
+  claim if succeeds { @is_grown_from(old self) and @has_joined_below(newest + 1) }
+
+  match @kept.candidates[newest].spot {
+    :state(state) => @join_tree(newest, state)
+    :prefix(at) => @join_node(newest, at)
+  }
+
+  proof joins_are_kept(old self, self, newest)
+}
+
 // Makes a new tree the next child of each node that can take it.
 fn Search.join_tree(edit self, newest: Size, state: State) fails OverBudget {
-  proved require is_reverse_of(@continued, @left.index.prefixes)
-    and @frontier.is_accounted_for(@kept)
+  proved require is_reverse_of(@continued, @left.index.prefixes) and @is_valid()
   proved require newest < @kept.candidates.size and @kept.candidates[newest].spot == :state(state)
   claim if succeeds { @is_grown_from(old self) }
   claim if succeeds {
@@ -134,7 +166,7 @@ fn Search.join_tree(edit self, newest: Size, state: State) fails OverBudget {
 
 // Gives a new node each tree that it can take as its next child.
 fn Search.join_node(edit self, newest: Size, at: PrefixId) fails OverBudget {
-  proved require @frontier.is_accounted_for(@kept)
+  proved require @is_valid()
   proved require newest < @kept.candidates.size and @kept.candidates[newest].spot == :prefix(at)
   claim if succeeds { @is_grown_from(old self) }
   claim if succeeds {
@@ -157,7 +189,8 @@ fn Search.join_node(edit self, newest: Size, at: PrefixId) fails OverBudget {
 // Offers each of the nodes with each of the children, which brings it to the prefix `next`.
 fn Search.add_children(edit self, nodes: [Size], children: [Size], next: PrefixId)
     fails OverBudget {
-  proved require @frontier.is_accounted_for(@kept)
+  proved require @is_valid()
+  proved require every node in nodes, child in children { @next_prefix(node, child) == next }
   claim if succeeds { @is_grown_from(old self) }
   claim if succeeds {
     every node in nodes, child in children { @has_added(node, child, next) }
@@ -186,14 +219,16 @@ fn Search.arrive(
   take node_count: big.Nat,
   take origin: Origin,
 ) fails OverBudget {
-  proved require @frontier.is_accounted_for(@kept)
+  proved require @is_valid()
+  proved require @progress()
+    .is_step(origin, at, right.ids, node_count.value(), @kept.candidates.size)
   claim if succeeds {
     @is_grown_from(old self) and @has_arrived(at, (old right).ids)
   }
 
   prefix = @left.index.prefixes[at]
   if prefix.complete_rules.is_empty() {
-    return @frontier.offer(Candidate { spot: :prefix(at), right, node_count, origin }, @kept)
+    return @offer(Candidate { spot: :prefix(at), right, node_count, origin })
   }
 
   right_states = @right.index.finish(right)
@@ -203,14 +238,25 @@ fn Search.arrive(
     }
 
     spot = Spot.state(@left.index.rules[number].state)
-    @frontier.offer(Candidate { spot, right: right_states, node_count, origin }, @kept)
+    @offer(Candidate { spot, right: right_states, node_count, origin })
   }
+}
+
+fn Search.offer(edit self, take candidate: Candidate) fails OverBudget {
+  proved require @is_valid() and @progress().is_sound(candidate, @kept.candidates.size)
+  claim if succeeds { @is_grown_from(old self) }
+  claim @frontier.offered.has(((old candidate).spot, (old candidate).right.ids))
+
+  @frontier.offer(candidate, @kept)
 }
 
 fn Frontier.offer(edit self, take candidate: Candidate, kept: Kept) fails OverBudget {
   proved require @is_accounted_for(kept)
   claim if succeeds { @is_accounted_for(kept) }
   claim @offered == old @offered + [((old candidate).spot, (old candidate).right.ids)]
+  claim every waiting in @queue.items() {
+    waiting == old candidate or (old @queue).items().has(waiting)
+  }
 
   key = (candidate.spot, candidate.right.ids)
   @offered = proof_only(@offered + [key])
@@ -230,6 +276,10 @@ fn Frontier.move_next_to(edit self, edit kept: Kept) -> Bool {
   claim (old kept).candidates.is_prefix_of(kept.candidates)
   claim kept.candidates.size == (old kept).candidates.size + if result { 1 } else { 0 }
   claim result or @queue.items().size == 0
+  claim every waiting in @queue.items() { (old @queue).items().has(waiting) }
+  claim if result {
+    (old @queue).items().has(kept.candidates[kept.candidates.size - 1])
+  }
 
   while @queue.pop(comes_first) is some(candidate) {
     if not kept.makes_needless(candidate) {
@@ -248,22 +298,48 @@ fn comes_first(a: Candidate, b: Candidate) -> Bool {
 
 // Builds the tree that a kept candidate stands for.
 fn Search.tree_at(self, root: Size) -> Tree {
+  proved require @progress().has_sound_kept() and root < @kept.candidates.size
+  proved require @is_counterexample(@kept.candidates[root])
+  claim @left.has(result) and not @right.has(result)
+  claim result.size() == @kept.candidates[root].node_count.value()
+
   // A node keeps its candidate's position, and those that aren't whole trees are never reached.
-  nodes = @kept.candidates.map(candidate => {
-    if candidate.spot is :state(_) { @node_from(candidate.origin) } else { Node { symbol: "" } }
+  nodes = List.filled_by(@kept.candidates.size, at => {
+    if @kept.candidates[at].spot is :state(_) { @node_at(at) } else { Node { symbol: "" } }
   })
 
-  tree.subtree(nodes, root)
+  prove are_nodes_of(nodes, @kept.candidates)
+  prove every at in 0..nodes.size { @progress().is_true(nodes, at) } by {
+    candidate_is_true(@progress(), nodes, at)
+  }
+
+  prove are_children_first(nodes)
+  found = tree.subtree(nodes, root)
+  spec last = found.nodes.size - 1
+  proof same_trees_have_same_states(@left.index.rules, nodes, root, found.nodes, last)
+  proof same_trees_have_same_states(@right.index.rules, nodes, root, found.nodes, last)
+  proof same_trees_are_as_large(nodes, root, found.nodes, last)
+  found
 }
 
-fn Search.node_from(self, origin: Origin) -> Node {
-  var children = List<Size>(), earlier = origin
+fn Search.node_at(self, position: Size) -> Node {
+  spec kept = @kept.candidates
+
+  proved require @progress().has_sound_kept() and position < kept.size
+  claim result.symbol.bytes == symbol_at(kept, position)
+  claim result.children == children_at(kept, position)
+
+  var children = List<Size>(), at = position
   loop {
-    match earlier {
+    invariant at < kept.size
+    invariant symbol_at(kept, at) == symbol_at(kept, position)
+    invariant children_at(kept, at) + children.reversed() == children_at(kept, position)
+
+    match @kept.candidates[at].origin {
       :symbol(symbol) => return Node { symbol, children: children.reversed() }
       :child_added(node, child) => {
         children.push(child)
-        earlier = @kept.candidates[node].origin
+        at = node
       }
     }
   }

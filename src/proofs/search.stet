@@ -12,10 +12,16 @@ spec fn Frontier.is_accounted_for(self, kept: Kept) -> Bool {
   }
 }
 
+spec fn Search.is_valid(self) -> Bool {
+  @frontier.is_accounted_for(@kept)
+    and @progress().has_sound_kept()
+    and @progress().are_sound(@frontier.queue.items())
+}
+
 // Whether the only change is that more candidates were offered.
 spec fn Search.is_grown_from(self, earlier: Search) -> Bool {
   identical(self, Search { ..earlier, frontier: @frontier })
-    and @frontier.is_accounted_for(@kept)
+    and @is_valid()
     and every key in earlier.frontier.offered { @frontier.offered.has(key) }
 }
 
@@ -52,20 +58,38 @@ spec fn Search.has_added(self, node: Size, child: Size, next: PrefixId) -> Bool 
   }
 }
 
-// Whether the node was given the child, if it can take it.
-spec fn Search.has_joined(self, node: Size, child: Size) -> Bool {
-  if node >= @kept.candidates.size or child >= @kept.candidates.size { return false }
+// The left prefix that a kept node comes to with a kept child, if it can take that child.
+spec fn Search.next_prefix(self, node: Size, child: Size) -> PrefixId? {
+  if node >= @kept.candidates.size or child >= @kept.candidates.size { return none }
   if @kept.candidates[node].spot is :prefix(at)
       and @kept.candidates[child].spot is :state(state)
-      and at < @left.index.prefixes.size
-      and @left.index.prefixes[at].next.get(state) is some(next) {
-    @has_added(node, child, next)
+      and at < @left.index.prefixes.size {
+    return @left.index.prefixes[at].next.get(state)
   }
+
+  none
+}
+
+// Whether the node was given the child, if it can take it.
+spec fn Search.has_joined(self, node: Size, child: Size) -> Bool {
+  if @next_prefix(node, child) is some(next) { @has_added(node, child, next) }
 }
 
 spec fn Search.has_joined_below(self, count: Int) -> Bool {
   count <= @kept.candidates.size
     and every node in 0..count, child in 0..count { @has_joined(node, child) }
+}
+
+proof fn joins_are_kept(before: Search, after: Search, count: Size) {
+  require identical(before.left, after.left) and identical(before.right, after.right)
+  require before.kept.candidates.is_prefix_of(after.kept.candidates)
+  require every offer in before.frontier.offered { after.frontier.offered.has(offer) }
+  require before.has_joined_below(count)
+  claim after.has_joined_below(count)
+
+  prove every node in 0..count, child in 0..count {
+    after.next_prefix(node, child) == before.next_prefix(node, child)
+  }
 }
 
 spec fn Search.has_no_counterexample(self) -> Bool {
