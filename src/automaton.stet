@@ -24,7 +24,8 @@ import ./rule_index {
 }
 import ./syntax
 import ./tree {
-  Node, Tree, are_children_first, same_trees_are_as_large, size_adds_up, size_at, total_size,
+  Node, Tree, are_children_first, part_is_no_larger, same_trees_are_as_large, size_adds_up, size_at,
+  size_with, total_size,
 }
 
 // A node with this symbol, whose children can have these states, can have this state.

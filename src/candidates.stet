@@ -15,6 +15,8 @@ pub type Origin = symbol(Text) | child_added(Size, Size)
 // that a tree has, or every prefix that such a node is at.
 pub data Candidate { spot: Spot, right: IdSet, node_count: big.Nat, origin: Origin }
 
+pub spec fn Candidate.size(self) -> Int { @node_count.value() }
+
 // The candidates that the search builds on.
 pub type Kept { pub readonly candidates: List<Candidate> = [], shelves: Map<Spot, Shelf> = Map() }
   claim every spot, shelf in @shelves {

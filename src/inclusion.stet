@@ -11,6 +11,12 @@ pub type Inclusion = holds | counterexample(Tree)
 pub fn Automaton.check_inclusion(self, other: Automaton, max_states: Size) -> Inclusion
     fails OverBudget {
   claim if succeeds and result is :counterexample(found) { @has(found) and not other.has(found) }
+  claim if succeeds and result is :counterexample(found) {
+    every tree: Tree {
+      if @has(tree) and not other.has(tree) { found.size() <= tree.size() }
+    }
+  }
+
   claim if succeeds and result is :holds {
     every tree: Tree {
       if @has(tree) { other.has(tree) }

@@ -25,13 +25,19 @@ type Frontier {
 
   // The states of the search, each with the fewest nodes that it has been reached by.
   fewest_nodes: Map<(Spot, List<Size>), big.Nat> = Map(),
-  offered: ProofOnly<List<(Spot, List<Size>)>> = proof_only([]),
+  offered: ProofOnly<List<Offer>> = proof_only([]),
 }
 
 // Returns a tree with the fewest nodes, or none if the set is empty. This needs no budget, since it
 // visits each rule once.
 pub fn Automaton.smallest_example(self) -> Tree? {
   claim if result is some(example) { @has(example) }
+  claim if result is some(example) {
+    every tree: Tree {
+      if @has(tree) { example.size() <= tree.size() }
+    }
+  }
+
   claim if result is none {
     every tree: Tree { not @has(tree) }
   }
@@ -44,6 +50,12 @@ pub fn Automaton.smallest_example(self) -> Tree? {
 fn smallest_outside(left: Automaton, right: Automaton, max_states: Size?) -> Tree?
     fails OverBudget {
   claim if succeeds and result is some(found) { left.has(found) and not right.has(found) }
+  claim if succeeds and result is some(found) {
+    every tree: Tree {
+      if left.has(tree) and not right.has(tree) { found.size() <= tree.size() }
+    }
+  }
+
   claim if succeeds and result is none {
     every tree: Tree {
       if left.has(tree) { right.has(tree) }
@@ -59,12 +71,6 @@ fn smallest_outside(left: Automaton, right: Automaton, max_states: Size?) -> Tre
     return found
   }
 
-  prove every tree: Tree {
-    if left.has(tree) { right.has(tree) }
-  } by {
-    finished_search_misses_nothing(search, tree)
-  }
-
   none
 }
 
@@ -73,7 +79,14 @@ fn Search.run(edit self) -> Size? fails OverBudget {
   proved require is_reverse_of(@continued, @left.index.prefixes)
   proved require @kept.candidates.size == 0 and @is_valid()
   claim identical(@left, old @left) and identical(@right, old @right)
-  claim if succeeds and result is none { @is_finished() }
+  claim every tree: Tree {
+    if succeeds and @left.has(tree) and not @right.has(tree) {
+      result is some(root)
+        and root < @kept.candidates.size
+        and @kept.candidates[root].size() <= tree.size()
+    }
+  }
+
   claim if succeeds and result is some(root) {
     @progress().has_sound_kept()
       and root < @kept.candidates.size
@@ -96,21 +109,36 @@ fn Search.keep_next(edit self) -> Bool {
   spec count = (old @kept).candidates.size
 
   proved require @is_valid() and @has_started() and @has_joined_below(@kept.candidates.size)
+  proved require @has_no_counterexample()
   claim identical(self, Search { ..old self, kept: @kept, frontier: @frontier })
   claim @is_valid() and @has_started() and @has_joined_below(count)
   claim (old @kept).candidates.is_prefix_of(@kept.candidates)
   claim @kept.candidates.size == count + if result { 1 } else { 0 }
-  claim result or @frontier.queue.items().size == 0
+  claim if result { @is_largest(count) }
+
+  // No counterexample is smaller than what it keeps.
+  claim every tree: Tree {
+    if @left.has(tree) and not @right.has(tree) {
+      result and @kept.candidates[count].size() <= tree.size()
+    }
+  }
 
   spec before = self
   has_next = @frontier.move_next_to(edit @kept)
   proof keeping_stays_sound(before.progress(), @progress(), before.frontier.queue.items())
   proof joins_are_kept(before, self, before.kept.candidates.size)
+  prove every tree: Tree {
+    if before.is_finished_up_to(tree.size()) and before.left.has(tree) { before.right.has(tree) }
+  } by {
+    finished_search_misses_nothing(before, tree)
+  }
+
   has_next
 }
 
 fn Search.offer_symbols(edit self) fails OverBudget {
   proved require @is_valid()
+  proved require @kept.candidates.size == 0
   claim if succeeds { @is_grown_from(old self) and @has_started() }
 
   for symbol, start in @left.index.starts {
@@ -131,7 +159,8 @@ fn Search.is_counterexample(self, candidate: Candidate) -> Bool {
 
 fn Search.join(edit self, newest: Size) fails OverBudget {
   proved require is_reverse_of(@continued, @left.index.prefixes) and @is_valid()
-  proved require newest == @kept.candidates.size - 1 and @has_joined_below(newest)
+  proved require newest == @kept.candidates.size - 1 and @is_largest(newest)
+  proved require @has_joined_below(newest)
   claim if succeeds { @is_grown_from(old self) and @has_joined_below(newest + 1) }
 
   match @kept.candidates[newest].spot {
@@ -145,7 +174,7 @@ fn Search.join(edit self, newest: Size) fails OverBudget {
 // Makes a new tree the next child of each node that can take it.
 fn Search.join_tree(edit self, newest: Size, state: State) fails OverBudget {
   proved require is_reverse_of(@continued, @left.index.prefixes) and @is_valid()
-  proved require newest < @kept.candidates.size and @kept.candidates[newest].spot == :state(state)
+  proved require @is_largest(newest) and @kept.candidates[newest].spot == :state(state)
   claim if succeeds { @is_grown_from(old self) }
   claim if succeeds {
     every node in 0..@kept.candidates.size { @has_joined(node, newest) }
@@ -167,7 +196,7 @@ fn Search.join_tree(edit self, newest: Size, state: State) fails OverBudget {
 // Gives a new node each tree that it can take as its next child.
 fn Search.join_node(edit self, newest: Size, at: PrefixId) fails OverBudget {
   proved require @is_valid()
-  proved require newest < @kept.candidates.size and @kept.candidates[newest].spot == :prefix(at)
+  proved require @is_largest(newest) and @kept.candidates[newest].spot == :prefix(at)
   claim if succeeds { @is_grown_from(old self) }
   claim if succeeds {
     every child in 0..@kept.candidates.size { @has_joined(newest, child) }
@@ -190,7 +219,10 @@ fn Search.join_node(edit self, newest: Size, at: PrefixId) fails OverBudget {
 fn Search.add_children(edit self, nodes: [Size], children: [Size], next: PrefixId)
     fails OverBudget {
   proved require @is_valid()
-  proved require every node in nodes, child in children { @next_prefix(node, child) == next }
+  proved require every node in nodes, child in children {
+    @next_prefix(node, child) == next and (@is_largest(node) or @is_largest(child))
+  }
+
   claim if succeeds { @is_grown_from(old self) }
   claim if succeeds {
     every node in nodes, child in children { @has_added(node, child, next) }
@@ -222,8 +254,9 @@ fn Search.arrive(
   proved require @is_valid()
   proved require @progress()
     .is_step(origin, at, right.ids, node_count.value(), @kept.candidates.size)
+  proved require has_none_larger(@kept, node_count.value())
   claim if succeeds {
-    @is_grown_from(old self) and @has_arrived(at, (old right).ids)
+    @is_grown_from(old self) and @has_arrived(at, (old right).ids, (old node_count).value())
   }
 
   prefix = @left.index.prefixes[at]
@@ -234,7 +267,11 @@ fn Search.arrive(
   right_states = @right.index.finish(right)
   for i, number in prefix.complete_rules {
     invariant every done in prefix.complete_rules[..i] {
-      @frontier.offered.has((Spot.state(@left.index.rules[done].state), right_states.ids))
+      @frontier.offered.has(Offer {
+        spot: :state(@left.index.rules[done].state),
+        right: right_states.ids,
+        size: node_count.value(),
+      })
     }
 
     spot = Spot.state(@left.index.rules[number].state)
@@ -244,22 +281,23 @@ fn Search.arrive(
 
 fn Search.offer(edit self, take candidate: Candidate) fails OverBudget {
   proved require @is_valid() and @progress().is_sound(candidate, @kept.candidates.size)
+  proved require has_none_larger(@kept, candidate.size())
   claim if succeeds { @is_grown_from(old self) }
-  claim @frontier.offered.has(((old candidate).spot, (old candidate).right.ids))
+  claim @frontier.offered.has(offer_of(old candidate))
 
   @frontier.offer(candidate, @kept)
 }
 
 fn Frontier.offer(edit self, take candidate: Candidate, kept: Kept) fails OverBudget {
-  proved require @is_accounted_for(kept)
-  claim if succeeds { @is_accounted_for(kept) }
-  claim @offered == old @offered + [((old candidate).spot, (old candidate).right.ids)]
+  proved require @is_valid(kept) and has_none_larger(kept, candidate.size())
+  claim if succeeds { @is_valid(kept) }
+  claim @offered == old @offered + [offer_of(old candidate)]
   claim every waiting in @queue.items() {
     waiting == old candidate or (old @queue).items().has(waiting)
   }
 
   key = (candidate.spot, candidate.right.ids)
-  @offered = proof_only(@offered + [key])
+  @offered = proof_only(@offered + [offer_of(candidate)])
   fewest: read big.Nat? = @fewest_nodes.get(key)
   if fewest is some(nodes) and nodes.compare(candidate.node_count) <= 0 { return }
   if kept.makes_needless(candidate) { return }
@@ -271,11 +309,15 @@ fn Frontier.offer(edit self, take candidate: Candidate, kept: Kept) fails OverBu
 
 // Keeps the smallest candidate that's still needed, or returns false if there's none.
 fn Frontier.move_next_to(edit self, edit kept: Kept) -> Bool {
-  proved require @is_accounted_for(kept)
-  claim @is_accounted_for(kept) and @offered == old @offered
+  proved require @is_valid(kept)
+  claim @is_valid(kept) and @offered == old @offered
   claim (old kept).candidates.is_prefix_of(kept.candidates)
   claim kept.candidates.size == (old kept).candidates.size + if result { 1 } else { 0 }
-  claim result or @queue.items().size == 0
+  claim every offer in @offered {
+    is_covered(offer, old kept)
+      or (result and kept.candidates[kept.candidates.size - 1].size() <= offer.size)
+  }
+
   claim every waiting in @queue.items() { (old @queue).items().has(waiting) }
   claim if result {
     (old @queue).items().has(kept.candidates[kept.candidates.size - 1])
@@ -293,6 +335,9 @@ fn Frontier.move_next_to(edit self, edit kept: Kept) -> Bool {
 
 // Of two that are the same size, the one with fewer right states may make the other needless.
 fn comes_first(a: Candidate, b: Candidate) -> Bool {
+  claim result
+    == (a.size() < b.size() or (a.size() == b.size() and a.right.ids.size < b.right.ids.size))
+
   (a.node_count.compare(b.node_count), a.right.ids.size) < (0, b.right.ids.size)
 }
 
@@ -301,7 +346,7 @@ fn Search.tree_at(self, root: Size) -> Tree {
   proved require @progress().has_sound_kept() and root < @kept.candidates.size
   proved require @is_counterexample(@kept.candidates[root])
   claim @left.has(result) and not @right.has(result)
-  claim result.size() == @kept.candidates[root].node_count.value()
+  claim result.size() == @kept.candidates[root].size()
 
   // A node keeps its candidate's position, and those that aren't whole trees are never reached.
   nodes = List.filled_by(@kept.candidates.size, at => {

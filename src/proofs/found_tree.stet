@@ -31,7 +31,7 @@ spec fn Progress.is_step(
     :child_added(node, child) => {
       node < limit
         and child < limit
-        and count == @kept[node].node_count.value() + @kept[child].node_count.value()
+        and count == @kept[node].size() + @kept[child].size()
         and @kept[node].spot is :prefix(from)
         and @kept[child].spot is :state(state)
         and from < prefixes.size
@@ -46,7 +46,7 @@ spec fn Progress.is_step(
 spec fn Progress.is_sound(self, candidate: Candidate, limit: Int) -> Bool {
   opaque
 
-  count = candidate.node_count.value()
+  count = candidate.size()
   match candidate.spot {
     :prefix(at) => @is_step(candidate.origin, at, candidate.right.ids, count, limit)
     :state(state) => any at in 0..@left.prefixes.size, right: IdSet {
@@ -141,7 +141,7 @@ spec fn Progress.is_true_node(
   prefix.symbol.name.bytes == symbol_at(@kept, position)
     and prefix.path.size == children.size
     and can_start(@left.rules, nodes, children, prefix.path, position)
-    and @kept[position].node_count.value() == 1 + total_size(nodes, children)
+    and @kept[position].size() == 1 + total_size(nodes, children)
     and every number, rule in @right.rules {
       if symbol_of(rule) == prefix.symbol
           and can_start(@right.rules, nodes, children, rule.children, position) {
@@ -156,7 +156,7 @@ spec fn Progress.is_true(self, nodes: [Node], position: Size) -> Bool {
     :prefix(at) => @is_true_node(nodes, position, at, candidate.right.ids)
     :state(state) => {
       can_have(@left.rules, nodes, position, state)
-        and size_at(nodes, position) == candidate.node_count.value()
+        and size_at(nodes, position) == candidate.size()
         and every id: State {
           if can_have(@right.rules, nodes, position, id) { candidate.right.ids.has(id) }
         }
@@ -176,7 +176,7 @@ proof fn candidate_is_true(progress: Progress, nodes: [Node], position: Size) {
   }
 
   prove every at: PrefixId, right: IdSet {
-    if progress.is_step(candidate.origin, at, right.ids, candidate.node_count.value(), position) {
+    if progress.is_step(candidate.origin, at, right.ids, candidate.size(), position) {
       progress.is_true_node(nodes, position, at, right.ids)
     }
   } by {
@@ -197,13 +197,7 @@ proof fn step_is_true(
   spec kept = progress.kept
 
   require position < kept.size
-  require progress.is_step(
-    kept[position].origin,
-    at,
-    right,
-    kept[position].node_count.value(),
-    position,
-  )
+  require progress.is_step(kept[position].origin, at, right, kept[position].size(), position)
   require every earlier in 0..position { progress.is_true(nodes, earlier) }
 
   claim progress.is_true_node(nodes, position, at, right)

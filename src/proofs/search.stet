@@ -1,40 +1,82 @@
-// Why a search that runs out of candidates has shown that there's no counterexample: each candidate
-// that was offered is covered by a kept one, and each pair of kept ones was joined. So by
-// induction, any tree that the left automaton gives a state is covered by a kept one.
+// Why the search misses no tree that's smaller than its next candidate: each smaller offer is
+// covered by a kept candidate, and each pair of kept ones was joined. So by induction, any such
+// tree that the left automaton gives a state is covered by a kept one, and isn't a counterexample.
+// Once there's no next candidate, that goes for trees of every size.
 
 part of automaton
 
-// Whether all that was offered is either covered or still in the queue.
-spec fn Frontier.is_accounted_for(self, kept: Kept) -> Bool {
-  (every key, _ in @fewest_nodes { @offered.has(key) }) and every key in @offered {
-    kept.covers(key.0, key.1)
-      or any waiting in @queue.items() { waiting.spot == key.0 and waiting.right.ids == key.1 }
+spec data Offer { spot: Spot, right: List<Size>, size: Int }
+
+spec fn offer_of(candidate: Candidate) -> Offer {
+  Offer { spot: candidate.spot, right: candidate.right.ids, size: candidate.size() }
+}
+
+spec fn is_covered(offer: Offer, kept: Kept) -> Bool {
+  any candidate in kept.candidates {
+    candidate.spot == offer.spot
+      and candidate.size() <= offer.size
+      and every id in candidate.right.ids { offer.right.has(id) }
   }
 }
 
+spec fn has_none_larger(kept: Kept, size: Int) -> Bool {
+  every candidate in kept.candidates { candidate.size() <= size }
+}
+
+// Whether all that was offered is either covered or still in the queue.
+spec fn Frontier.is_accounted_for(self, kept: Kept) -> Bool {
+  (every key, nodes in @fewest_nodes {
+    @offered.has(Offer { spot: key.0, right: key.1, size: nodes.value() })
+  })
+    and every offer in @offered {
+      is_covered(offer, kept) or any waiting in @queue.items() {
+        waiting.spot == offer.spot
+          and waiting.right.ids == offer.right
+          and waiting.size() <= offer.size
+      }
+    }
+}
+
+// Whether candidates will go on being kept from smallest to largest.
+spec fn Frontier.is_in_order(self, kept: Kept) -> Bool {
+  is_heap(@queue.items(), comes_first)
+    and every waiting in @queue.items() { has_none_larger(kept, waiting.size()) }
+}
+
+spec fn Frontier.is_valid(self, kept: Kept) -> Bool {
+  @is_accounted_for(kept) and @is_in_order(kept)
+}
+
 spec fn Search.is_valid(self) -> Bool {
-  @frontier.is_accounted_for(@kept)
+  @frontier.is_valid(@kept)
     and @progress().has_sound_kept()
     and @progress().are_sound(@frontier.queue.items())
+}
+
+spec fn Search.is_largest(self, at: Size) -> Bool {
+  at < @kept.candidates.size and has_none_larger(@kept, @kept.candidates[at].size())
 }
 
 // Whether the only change is that more candidates were offered.
 spec fn Search.is_grown_from(self, earlier: Search) -> Bool {
   identical(self, Search { ..earlier, frontier: @frontier })
     and @is_valid()
-    and every key in earlier.frontier.offered { @frontier.offered.has(key) }
+    and every offer in earlier.frontier.offered { @frontier.offered.has(offer) }
 }
 
-// Whether `arrive` has done its work for a node at these prefixes.
-spec fn Search.has_arrived(self, at: PrefixId, right: [PrefixId]) -> Bool {
+// Whether `arrive` has done its work for a node at these prefixes, of this size or less.
+spec fn Search.has_arrived(self, at: PrefixId, right: [PrefixId], size: Int) -> Bool {
   at < @left.index.prefixes.size
     and if @left.index.prefixes[at].complete_rules.size == 0 {
-      any key in @frontier.offered { key.0 == :prefix(at) and key.1 == right }
+      any offer in @frontier.offered {
+        offer.spot == :prefix(at) and offer.right == right and offer.size <= size
+      }
     } else {
       every number in @left.index.prefixes[at].complete_rules {
-        any key in @frontier.offered {
-          key.0 == :state(@left.index.rules[number].state)
-            and every state in key.1 { @right.index.ends_with(right, state) }
+        any offer in @frontier.offered {
+          offer.spot == :state(@left.index.rules[number].state)
+            and offer.size <= size
+            and every state in offer.right { @right.index.ends_with(right, state) }
         }
       }
     }
@@ -42,7 +84,8 @@ spec fn Search.has_arrived(self, at: PrefixId, right: [PrefixId]) -> Bool {
 
 spec fn Search.has_offered_symbol(self, symbol: Symbol, at: PrefixId) -> Bool {
   any right: IdSet {
-    @has_arrived(at, right.ids) and every id in right.ids { @right.index.starts.get(symbol) == id }
+    @has_arrived(at, right.ids, 1)
+      and every id in right.ids { @right.index.starts.get(symbol) == id }
   }
 }
 
@@ -52,9 +95,14 @@ spec fn Search.has_started(self) -> Bool {
 
 spec fn Search.has_added(self, node: Size, child: Size, next: PrefixId) -> Bool {
   node < @kept.candidates.size and child < @kept.candidates.size and any right: IdSet {
-    @has_arrived(next, right.ids) and every id in right.ids {
-      @right.index.leads_to(@kept.candidates[node].right.ids, @kept.candidates[child].right.ids, id)
-    }
+    @has_arrived(next, right.ids, @kept.candidates[node].size() + @kept.candidates[child].size())
+      and every id in right.ids {
+        @right.index.leads_to(
+          @kept.candidates[node].right.ids,
+          @kept.candidates[child].right.ids,
+          id,
+        )
+      }
   }
 }
 
@@ -100,17 +148,18 @@ spec fn Search.has_no_counterexample(self) -> Bool {
   }
 }
 
-spec fn Search.is_finished(self) -> Bool {
-  (every key in @frontier.offered { @kept.covers(key.0, key.1) })
+spec fn Search.is_finished_up_to(self, size: Int) -> Bool {
+  (every offer in @frontier.offered { offer.size > size or is_covered(offer, @kept) })
     and @has_started()
     and @has_joined_below(@kept.candidates.size)
     and @has_no_counterexample()
 }
 
-// Whether a kept tree has this left state, and no right state that the node lacks.
+// Whether a kept tree that's no larger has this left state, and no right state that the node lacks.
 spec fn Search.stands_for(self, nodes: [Node], at: Size, state: State) -> Bool {
   any kept in @kept.candidates {
     kept.spot == :state(state)
+      and kept.size() <= size_at(nodes, at)
       and every id in kept.right.ids { can_have(@right.index.rules, nodes, at, id) }
   }
 }
@@ -147,27 +196,29 @@ spec fn Search.has_children_for(self, nodes: [Node], at: Size, number: Size) -> 
 }
 
 proof fn finished_search_misses_nothing(search: Search, tree: Tree) {
-  require search.is_finished()
+  require search.is_finished_up_to(tree.size())
   claim if search.left.has(tree) { search.right.has(tree) }
 
   every_run_is_kept(search, tree.nodes, tree.nodes.size - 1)
 }
 
 proof fn every_run_is_kept(search: Search, nodes: [Node], at: Size) {
-  require search.is_finished()
+  require at < nodes.size and are_children_first(nodes)
+  require search.is_finished_up_to(size_at(nodes, at))
   claim every state: State {
     if can_have(search.left.index.rules, nodes, at, state) { search.stands_for(nodes, at, state) }
   }
 
   decreases at
 
-  prove every child in 0..at {
+  prove every i, child in nodes[at].children {
     every state: State {
       if can_have(search.left.index.rules, nodes, child, state) {
         search.stands_for(nodes, child, state)
       }
     }
   } by {
+    part_is_no_larger(nodes, at, i + 1)
     every_run_is_kept(search, nodes, child)
   }
 
@@ -181,7 +232,8 @@ proof fn every_run_is_kept(search: Search, nodes: [Node], at: Size) {
 }
 
 proof fn rule_is_followed(search: Search, nodes: [Node], at: Size, number: Size) {
-  require search.is_finished() and search.has_children_for(nodes, at, number)
+  require search.is_finished_up_to(size_at(nodes, at))
+    and search.has_children_for(nodes, at, number)
   claim search.stands_for(nodes, at, search.left.index.rules[number].state)
 
   spec arity = nodes[at].children.size
@@ -195,11 +247,15 @@ proof fn rule_is_followed(search: Search, nodes: [Node], at: Size, number: Size)
 }
 
 proof fn trail_is_followed(search: Search, nodes: [Node], at: Size, number: Size, depth: Size) {
-  require search.is_finished() and search.has_children_for(nodes, at, number)
+  require search.is_finished_up_to(size_at(nodes, at))
+    and search.has_children_for(nodes, at, number)
   require depth <= nodes[at].children.size
   claim any right: IdSet {
-    search.has_arrived(search.left.index.trails[number][depth], right.ids)
-      and can_be_at(search.right.index, nodes, at, depth, right.ids)
+    search.has_arrived(
+      search.left.index.trails[number][depth],
+      right.ids,
+      size_with(nodes, at, depth),
+    ) and can_be_at(search.right.index, nodes, at, depth, right.ids)
   }
 
   decreases depth
@@ -210,9 +266,13 @@ proof fn trail_is_followed(search: Search, nodes: [Node], at: Size, number: Size
   } else {
     trail_is_followed(search, nodes, at, number, depth - 1)
     trail_counts_children(search.left.index, number, depth - 1)
+    part_is_no_larger(nodes, at, depth - 1)
+    prove size_with(nodes, at, depth)
+      == size_with(nodes, at, depth - 1) + size_at(nodes, nodes[at].children[depth - 1])
     prove search.left.index.prefixes[trail[depth - 1]].complete_rules.size == 0
     prove any kept in search.kept.candidates {
       kept.spot == :prefix(trail[depth - 1])
+        and kept.size() <= size_with(nodes, at, depth - 1)
         and can_be_at(search.right.index, nodes, at, depth - 1, kept.right.ids)
     }
 
@@ -224,6 +284,18 @@ proof fn trail_is_followed(search: Search, nodes: [Node], at: Size, number: Size
       }
     }
 
+    prove every node in search.kept.candidates, child in search.kept.candidates, right: IdSet {
+      if node.size() + child.size() <= size_with(nodes, at, depth)
+          and search.has_arrived(trail[depth], right.ids, node.size() + child.size()) {
+        search.has_arrived(trail[depth], right.ids, size_with(nodes, at, depth))
+      }
+    }
+
+    prove search.stands_for(
+      nodes,
+      nodes[at].children[depth - 1],
+      search.left.index.rules[number].children[depth - 1],
+    )
     prove every node in search.kept.candidates, child in search.kept.candidates, right: IdSet {
       if can_be_at(search.right.index, nodes, at, depth - 1, node.right.ids)
           and (every id in child.right.ids {

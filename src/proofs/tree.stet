@@ -115,3 +115,11 @@ pub proof fn size_adds_up(nodes: [Node], at: Size) {
     }
   }
 }
+
+pub proof fn part_is_no_larger(nodes: [Node], at: Size, count: Size) {
+  require at < nodes.size and count <= nodes[at].children.size
+  claim size_with(nodes, at, count) <= size_at(nodes, at)
+  decreases nodes[at].children.size - count
+
+  if count < nodes[at].children.size { part_is_no_larger(nodes, at, count + 1) }
+}
