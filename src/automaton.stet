@@ -8,15 +8,15 @@ part search
 part trim
 part union
 part proofs/difference, proofs/found_tree, proofs/intersection, proofs/names
-part proofs/search, proofs/trim, proofs/union
+part proofs/search, proofs/trim, proofs/union, proofs/useful
 
 import big
 import scan { ParseError, Scanner }
 import ./candidates { Candidate, Kept, Origin, Spot }
 import ./id_set { IdSet }
 import ./meaning {
-  can_give, can_have, is_accepted, is_made_of, mirrors, same_trees_have_same_states,
-  simulation_keeps_runs,
+  Steps, can_give, can_have, has_a_tree, has_a_tree_within, have_trees, is_accepted, is_made_of,
+  is_useful_within, mirrors, same_trees_have_same_states, simulation_keeps_runs,
 }
 import ./pairs { Pairs }
 import ./rule_index {

@@ -48,6 +48,44 @@ pub spec fn is_made_of(alphabet: [Symbol], nodes: [Node], at: Size) -> Bool {
     and every child in nodes[at].children { child < at and is_made_of(alphabet, nodes, child) }
 }
 
+// A number with no upper limit, for an `any` to range over.
+pub spec data Steps { count: Int }
+
+// Whether some tree can have this state.
+pub spec fn has_a_tree(rules: [Transition], state: State) -> Bool {
+  any height: Steps { has_a_tree_within(rules, state, height.count) }
+}
+
+pub spec fn have_trees(rules: [Transition], states: [State]) -> Bool {
+  every state in states { has_a_tree(rules, state) }
+}
+
+pub spec fn has_a_tree_within(rules: [Transition], state: State, height: Int) -> Bool {
+  decreases max(height, 0)
+
+  height > 0 and any rule in rules {
+    rule.state == state
+      and every child in rule.children { has_a_tree_within(rules, child, height - 1) }
+  }
+}
+
+// Whether an accepted tree can have this state in its top `depth` levels.
+pub spec fn is_useful_within(
+  rules: [Transition],
+  accepting: [State],
+  state: State,
+  depth: Int,
+) -> Bool {
+  decreases max(depth, 0)
+
+  if depth <= 0 { return false }
+  (accepting.has(state) and has_a_tree(rules, state)) or any rule in rules {
+    rule.children.has(state)
+      and have_trees(rules, rule.children)
+      and is_useful_within(rules, accepting, rule.state, depth - 1)
+  }
+}
+
 // Whether `image` is `rule` with each state replaced by one that it's related to.
 pub spec fn mirrors(
   rule: Transition,

@@ -3,9 +3,24 @@
 
 part of automaton
 
+spec fn Automaton.is_useful(self, state: State) -> Bool {
+  any depth: Steps {
+    is_useful_within(@index.rules, @accepting.ids, state, depth.count)
+  }
+}
+
+pub spec fn Automaton.has_no_useless_state(self) -> Bool {
+  every state in 0..@names.size { @is_useful(state) }
+}
+
 // Returns the states that `trimmed` removes. In rules that were written by hand, one is often a
 // misspelling.
 pub fn Automaton.useless_states(self) -> List<Text> {
+  claim every name: Text {
+    result.has(name)
+      == any state in 0..@names.size { @names[state] == name and not @is_useful(state) }
+  }
+
   is_useful = @useful(inhabited(@index.rules, @names.size))
   var useless = List<Text>()
   for state, name in @names {
@@ -19,6 +34,11 @@ pub fn Automaton.useless_states(self) -> List<Text> {
 // keep their names.
 pub fn Automaton.trimmed(self) -> Automaton {
   claim every tree: Tree { result.has(tree) == @has(tree) }
+  claim result.has_no_useless_state()
+  claim every name: Text {
+    result.names.has(name)
+      == any state in 0..@names.size { @names[state] == name and @is_useful(state) }
+  }
 
   is_inhabited = inhabited(@index.rules, @names.size)
   is_useful = @useful(is_inhabited)
@@ -30,7 +50,15 @@ pub fn Automaton.trimmed(self) -> Automaton {
     }
 
     invariant is_one_to_one(renumbered, is_useful)
-    invariant are_distinct(names) and every kept in names { @names[..state].has(kept) }
+    invariant are_distinct(names)
+
+    invariant every to in 0..names.size {
+      any from in 0..state { becomes(from, to, is_useful, renumbered) }
+    }
+
+    invariant every kept: Text {
+      names.has(kept) == any from in 0..state { @names[from] == kept and is_useful[from] }
+    }
 
     renumbered.push(names.size)
     if is_useful[state] { names.push(name) }
@@ -71,13 +99,22 @@ pub fn Automaton.trimmed(self) -> Automaton {
     trimming_is_exact(smaller, self, is_inhabited, is_useful, renumbered, tree)
   }
 
+  prove is_useful_part(smaller, self, is_useful, renumbered)
+  prove every from in 0..@names.size, depth: Steps {
+    if is_useful_within(@index.rules, @accepting.ids, from, depth.count) {
+      smaller.is_useful(renumbered[from])
+    }
+  } by {
+    kept_states_stay_useful(smaller, self, is_useful, renumbered, depth.count)
+  }
+
   smaller
 }
 
 // Says of each state whether it's useful, by working down from the accepting ones.
 fn Automaton.useful(self, is_inhabited: [Bool]) -> List<Bool> {
-  proved require is_inhabited.size == @names.size
-  claim result.size == @names.size
+  proved require is_inhabited.size == @names.size and marks_inhabited(is_inhabited, @index.rules)
+  claim result.size == @names.size and marks_useful(result, self)
   claim every state in @accepting.ids {
     if is_inhabited[state] { result[state] }
   }
@@ -94,16 +131,46 @@ fn Automaton.useful(self, is_inhabited: [Bool]) -> List<Bool> {
       }
     }
 
+    invariant every state, children in below {
+      if @is_useful(state) {
+        every child in children { child < @names.size and @is_useful(child) }
+      }
+    }
+
+    prove if @is_useful(rule.state) and are_marked(rule.children, is_inhabited) {
+      every child in rule.children { @is_useful(child) }
+    } by {
+      rule_uses_its_children(self, rule)
+    }
+
     if rule.children.all(child => is_inhabited[child]) { below[rule.state].extend(rule.children) }
   }
 
-  reachable(below, @accepting.ids.filter(state => is_inhabited[state]))
+  roots = @accepting.ids.filter(state => is_inhabited[state])
+  is_useful = reachable(below, roots)
+
+  // The useful states include the roots and all that's below them, so no others were reached.
+  spec exact = range_list(0, @names.size).map(state => @is_useful(state))
+  prove every root in roots {
+    is_useful_within(@index.rules, @accepting.ids, root, Steps { count: 1 }.count)
+  }
+
+  prove is_closed_under(exact, below, roots)
+  prove every state: State, depth: Steps {
+    if is_useful_within(@index.rules, @accepting.ids, state, depth.count) {
+      is_marked(state, is_useful)
+    }
+  } by {
+    useful_states_are_marked(self, is_inhabited, is_useful, depth.count)
+  }
+
+  is_useful
 }
 
 fn reachable(edges: [List<State>], roots: [State]) -> List<Bool> {
-  claim result.size == edges.size and are_marked(roots, result)
-  claim every state, targets in edges {
-    if result[state] { are_marked(targets, result) }
+  claim result.size == edges.size and is_closed_under(result, edges, roots)
+  claim every marks: List<Bool> {
+    if is_closed_under(marks, edges, roots) { has_all_marks(marks, result) }
   }
 
   var is_reached = List.filled(edges.size, false), pending = copy roots
@@ -112,6 +179,12 @@ fn reachable(edges: [List<State>], roots: [State]) -> List<Bool> {
     invariant every from, targets in edges {
       if is_reached[from] {
         every to in targets { is_marked(to, is_reached) or pending.has(to) }
+      }
+    }
+
+    invariant every marks: List<Bool> {
+      if is_closed_under(marks, edges, roots) {
+        has_all_marks(marks, is_reached) and are_marked(pending, marks)
       }
     }
 
@@ -128,6 +201,7 @@ fn reachable(edges: [List<State>], roots: [State]) -> List<Bool> {
 // known to be inhabited, and goes on from there when it is, so this takes linear time.
 fn inhabited(rules: [Transition], state_count: Size) -> List<Bool> {
   claim result.size == state_count and is_closed_upward(result, rules)
+  claim marks_inhabited(result, rules)
 
   var is_inhabited = List.filled(state_count, false)
   var passed = List.filled(rules.size, Size(0))
@@ -143,6 +217,15 @@ fn inhabited(rules: [Transition], state_count: Size) -> List<Bool> {
           and waiting[rules[i].children[passed[i]]].has(i))
     }
 
+    invariant every state in 0..state_count {
+      if is_inhabited[state] { has_a_tree(rules, state) }
+    }
+
+    invariant every i in 0..rules.size {
+      passed[i] <= rules[i].children.size
+        and every n in 0..passed[i] { has_a_tree(rules, rules[i].children[n]) }
+    }
+
     rule = rules[number]
     if rule.children.get(passed[number]) is some(child) {
       if is_inhabited[child] {
@@ -152,9 +235,16 @@ fn inhabited(rules: [Transition], state_count: Size) -> List<Bool> {
         waiting[child].push(number)
       }
     } else if not is_inhabited[rule.state] {
+      proof rule_inhabits_its_state(rules, rule)
       is_inhabited[rule.state] = true
       pending.extend(waiting[rule.state])
     }
+  }
+
+  prove every state: State, height: Steps {
+    if has_a_tree_within(rules, state, height.count) { is_marked(state, is_inhabited) }
+  } by {
+    inhabited_states_are_marked(rules, is_inhabited, height.count)
   }
 
   is_inhabited

@@ -6,6 +6,18 @@ spec fn are_marked(states: [State], marks: [Bool]) -> Bool {
   every state in states { is_marked(state, marks) }
 }
 
+spec fn has_all_marks(marks: [Bool], others: [Bool]) -> Bool {
+  every state in 0..others.size {
+    if others[state] { is_marked(state, marks) }
+  }
+}
+
+spec fn is_closed_under(marks: [Bool], edges: [List<State>], roots: [State]) -> Bool {
+  are_marked(roots, marks) and every state, targets in edges {
+    if is_marked(state, marks) { are_marked(targets, marks) }
+  }
+}
+
 spec fn is_closed_upward(is_inhabited: [Bool], rules: [Transition]) -> Bool {
   every rule in rules {
     if are_marked(rule.children, is_inhabited) { is_marked(rule.state, is_inhabited) }
