@@ -49,6 +49,13 @@ spec fn are_distinct(names: [Text]) -> Bool {
 // The work stopped at this limit, so the answer isn't known.
 pub type OverBudget = states(Size) | rules(Size)
 
+pub spec fn OverBudget.is_one_of(self, max_states: Size?, max_rules: Size?) -> Bool {
+  match self {
+    :states(limit) => max_states == limit
+    :rules(limit) => max_rules == limit
+  }
+}
+
 OverBudget is Shown {
   fn text(self) -> Text {
     match self {

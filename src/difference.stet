@@ -28,6 +28,13 @@ pub fn Automaton.complement(
     }
   }
 
+  claim if succeeds {
+    result.names.size <= max_states and result.index.rules.size <= max_rules
+  }
+
+  claim if fails OverBudget(over) { over.is_one_of(max_states, max_rules) }
+  claim if fails { Difference.add_rule failed _ }
+
   Automaton.all_trees(alphabet).difference(self, max_states, max_rules)
 }
 
@@ -41,15 +48,31 @@ pub fn Automaton.difference(self, other: Automaton, max_states: Size, max_rules:
     every tree: Tree { result.has(tree) == (@has(tree) and not other.has(tree)) }
   }
 
-  // Useless states would only use up the budget.
+  claim if succeeds {
+    result.names.size <= max_states and result.index.rules.size <= max_rules
+  }
+
+  claim if fails OverBudget(over) { over.is_one_of(max_states, max_rules) }
+
+  // It only runs out by reaching a limit, as the claims of `add_rule` say.
+  claim if fails { Difference.add_rule failed _ }
+
   subtract(@trimmed(), other.trimmed(), max_states, max_rules)
 }
 
 fn subtract(left: Automaton, right: Automaton, max_states: Size, max_rules: Size) -> Automaton
     fails OverBudget {
+  // Useless states would only use up the budget.
+  proved require left.has_no_useless_state() and right.has_no_useless_state()
   claim if succeeds {
     every tree: Tree { result.has(tree) == (left.has(tree) and not right.has(tree)) }
   }
+
+  claim if succeeds {
+    result.names.size <= max_states and result.index.rules.size <= max_rules
+  }
+
+  claim if fails OverBudget(over) { over.is_one_of(max_states, max_rules) }
 
   var built = Difference { left, right, max_states, max_rules }
   built.add_leaves()
@@ -79,6 +102,7 @@ fn subtract(left: Automaton, right: Automaton, max_states: Size, max_rules: Size
 fn Difference.add_leaves(edit self) fails OverBudget {
   proved require @is_valid()
   claim if succeeds { @is_grown_from(old self) and @has_rules_below(0) }
+  claim if fails OverBudget(over) { over.is_one_of(old @max_states, old @max_rules) }
 
   rules = @left.index.rules
   for number, rule in rules {
@@ -96,6 +120,8 @@ fn Difference.add_parents(edit self) fails OverBudget {
   claim if succeeds {
     @is_grown_from(old self) and @has_rules_below(@left_states.size)
   }
+
+  claim if fails OverBudget(over) { over.is_one_of(old @max_states, old @max_rules) }
 
   places = places_as_child(@left)
 
@@ -142,6 +168,7 @@ fn Difference.add_parents_of(edit self, newest: State, places: [(Size, Size)], t
   proved require are_places_of(places, @left_states[newest], @left.index.rules)
   proved require taken.size == @left.names.size and ends_with_newest(taken, @left_states, newest)
   claim if succeeds { @is_grown_from(old self) and @has_rules_below(newest + 1) }
+  claim if fails OverBudget(over) { over.is_one_of(old @max_states, old @max_rules) }
 
   for (number, position) in places {
     rule = @left.index.rules[number]
@@ -188,6 +215,8 @@ fn Difference.add_combinations(edit self, rule: Transition, choices: [[State]]) 
       if is_choice(children, choices) { @has_rule(rule, children) }
     }
   }
+
+  claim if fails OverBudget(over) { over.is_one_of(old @max_states, old @max_rules) }
 
   if choices.any(states => states.is_empty()) { return }
   var picks = List.filled(choices.size, Size(0))
@@ -240,6 +269,9 @@ fn Difference.add_rule(edit self, rule: Transition, children: [State]) fails Ove
     and @left.index.rules.has(rule)
     and lies_over(children, rule, @left_states)
   claim if succeeds { @is_grown_from(old self) and @has_rule(rule, children) }
+  claim if fails OverBudget(over) { over.is_one_of(old @max_states, old @max_rules) }
+  claim if fails :states(limit) { @left_states.size == limit }
+  claim if fails :rules(limit) { @index.rules.size == limit }
 
   state = @number_of(rule.state, @right.index.node_states(rule.symbol, children, @right_states))
   if @index.rules.size == @max_rules { fail :rules(@max_rules) }
@@ -255,6 +287,10 @@ fn Difference.number_of(edit self, left_state: State, take right_states: IdSet) 
   claim if succeeds {
     @left_states[result] == left_state and @right_states[result].ids == (old right_states).ids
   }
+
+  claim fails
+    == ((old @left_states).size == old @max_states
+      and not (old @numbers).has((left_state, (old right_states).ids)))
 
   key = (left_state, right_states.ids)
   if @numbers.get(key) is some(state) { return state }

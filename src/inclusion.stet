@@ -23,7 +23,10 @@ pub fn Automaton.check_inclusion(self, other: Automaton, max_states: Size) -> In
     }
   }
 
-  // Useless states would only use up the budget.
+  // It only runs out by reaching the limit, as the claims of `Frontier.offer` say.
+  claim if fails OverBudget(over) { over == :states(max_states) }
+  claim if fails { Frontier.offer failed _ }
+
   found = smallest_outside(@trimmed(), other.trimmed(), max_states) else return :holds
   :counterexample(found)
 }

@@ -49,6 +49,10 @@ pub fn Automaton.smallest_example(self) -> Tree? {
 // Returns a smallest tree that's in `left` and not in `right`, or none if there's no such tree.
 fn smallest_outside(left: Automaton, right: Automaton, max_states: Size?) -> Tree?
     fails OverBudget {
+  // Useless states would only use up the budget.
+  proved require max_states is none
+    or (left.has_no_useless_state() and right.has_no_useless_state())
+  claim if fails OverBudget(over) { over.is_one_of(max_states, none) }
   claim if succeeds and result is some(found) { left.has(found) and not right.has(found) }
   claim if succeeds and result is some(found) {
     every tree: Tree {
@@ -78,6 +82,7 @@ fn smallest_outside(left: Automaton, right: Automaton, max_states: Size?) -> Tre
 fn Search.run(edit self) -> Size? fails OverBudget {
   proved require is_reverse_of(@continued, @left.index.prefixes)
   proved require @kept.candidates.size == 0 and @is_valid()
+  claim if fails OverBudget(over) { over.is_one_of(old @frontier.max_states, none) }
   claim identical(@left, old @left) and identical(@right, old @right)
   claim every tree: Tree {
     if succeeds and @left.has(tree) and not @right.has(tree) {
@@ -111,6 +116,7 @@ fn Search.keep_next(edit self) -> Bool {
   proved require @is_valid() and @has_started() and @has_joined_below(@kept.candidates.size)
   proved require @has_no_counterexample()
   claim identical(self, Search { ..old self, kept: @kept, frontier: @frontier })
+  claim @frontier.max_states == old @frontier.max_states
   claim @is_valid() and @has_started() and @has_joined_below(count)
   claim (old @kept).candidates.is_prefix_of(@kept.candidates)
   claim @kept.candidates.size == count + if result { 1 } else { 0 }
@@ -139,6 +145,7 @@ fn Search.keep_next(edit self) -> Bool {
 fn Search.offer_symbols(edit self) fails OverBudget {
   proved require @is_valid()
   proved require @kept.candidates.size == 0
+  claim if fails OverBudget(over) { over.is_one_of(old @frontier.max_states, none) }
   claim if succeeds { @is_grown_from(old self) and @has_started() }
 
   for symbol, start in @left.index.starts {
@@ -161,6 +168,7 @@ fn Search.join(edit self, newest: Size) fails OverBudget {
   proved require is_reverse_of(@continued, @left.index.prefixes) and @is_valid()
   proved require newest == @kept.candidates.size - 1 and @is_largest(newest)
   proved require @has_joined_below(newest)
+  claim if fails OverBudget(over) { over.is_one_of(old @frontier.max_states, none) }
   claim if succeeds { @is_grown_from(old self) and @has_joined_below(newest + 1) }
 
   match @kept.candidates[newest].spot {
@@ -175,6 +183,7 @@ fn Search.join(edit self, newest: Size) fails OverBudget {
 fn Search.join_tree(edit self, newest: Size, state: State) fails OverBudget {
   proved require is_reverse_of(@continued, @left.index.prefixes) and @is_valid()
   proved require @is_largest(newest) and @kept.candidates[newest].spot == :state(state)
+  claim if fails OverBudget(over) { over.is_one_of(old @frontier.max_states, none) }
   claim if succeeds { @is_grown_from(old self) }
   claim if succeeds {
     every node in 0..@kept.candidates.size { @has_joined(node, newest) }
@@ -197,6 +206,7 @@ fn Search.join_tree(edit self, newest: Size, state: State) fails OverBudget {
 fn Search.join_node(edit self, newest: Size, at: PrefixId) fails OverBudget {
   proved require @is_valid()
   proved require @is_largest(newest) and @kept.candidates[newest].spot == :prefix(at)
+  claim if fails OverBudget(over) { over.is_one_of(old @frontier.max_states, none) }
   claim if succeeds { @is_grown_from(old self) }
   claim if succeeds {
     every child in 0..@kept.candidates.size { @has_joined(newest, child) }
@@ -223,6 +233,7 @@ fn Search.add_children(edit self, nodes: [Size], children: [Size], next: PrefixI
     @next_prefix(node, child) == next and (@is_largest(node) or @is_largest(child))
   }
 
+  claim if fails OverBudget(over) { over.is_one_of(old @frontier.max_states, none) }
   claim if succeeds { @is_grown_from(old self) }
   claim if succeeds {
     every node in nodes, child in children { @has_added(node, child, next) }
@@ -255,6 +266,7 @@ fn Search.arrive(
   proved require @progress()
     .is_step(origin, at, right.ids, node_count.value(), @kept.candidates.size)
   proved require has_none_larger(@kept, node_count.value())
+  claim if fails OverBudget(over) { over.is_one_of(old @frontier.max_states, none) }
   claim if succeeds {
     @is_grown_from(old self) and @has_arrived(at, (old right).ids, (old node_count).value())
   }
@@ -282,6 +294,7 @@ fn Search.arrive(
 fn Search.offer(edit self, take candidate: Candidate) fails OverBudget {
   proved require @is_valid() and @progress().is_sound(candidate, @kept.candidates.size)
   proved require has_none_larger(@kept, candidate.size())
+  claim if fails OverBudget(over) { over.is_one_of(old @frontier.max_states, none) }
   claim if succeeds { @is_grown_from(old self) }
   claim @frontier.offered.has(offer_of(old candidate))
 
@@ -290,7 +303,13 @@ fn Search.offer(edit self, take candidate: Candidate) fails OverBudget {
 
 fn Frontier.offer(edit self, take candidate: Candidate, kept: Kept) fails OverBudget {
   proved require @is_valid(kept) and has_none_larger(kept, candidate.size())
-  claim if succeeds { @is_valid(kept) }
+  claim if succeeds { @is_valid(kept) and @max_states == old @max_states }
+  claim if fails OverBudget(over) {
+    over.is_one_of(old @max_states, none)
+      and old @max_states == @fewest_nodes.size
+      and not @fewest_nodes.has(((old candidate).spot, (old candidate).right.ids))
+  }
+
   claim @offered == old @offered + [offer_of(old candidate)]
   claim every waiting in @queue.items() {
     waiting == old candidate or (old @queue).items().has(waiting)

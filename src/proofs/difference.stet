@@ -5,6 +5,8 @@ part of automaton
 
 spec fn Difference.is_valid(self) -> Bool {
   @right_states.size == @left_states.size
+    and @left_states.size <= @max_states
+    and @index.rules.size <= @max_rules
     and (every key, state in @numbers {
       state < @left_states.size
         and @left_states[state] == key.0
@@ -48,6 +50,8 @@ spec fn Difference.is_grown_from(self, earlier: Difference) -> Bool {
   @is_valid()
     and identical(@left, earlier.left)
     and identical(@right, earlier.right)
+    and @max_states == earlier.max_states
+    and @max_rules == earlier.max_rules
     and earlier.left_states.is_prefix_of(@left_states)
     and earlier.right_states.is_prefix_of(@right_states)
     and earlier.index.rules.is_prefix_of(@index.rules)

@@ -44,7 +44,9 @@ spec fn Frontier.is_in_order(self, kept: Kept) -> Bool {
 }
 
 spec fn Frontier.is_valid(self, kept: Kept) -> Bool {
-  @is_accounted_for(kept) and @is_in_order(kept)
+  @is_accounted_for(kept)
+    and @is_in_order(kept)
+    and if @max_states is some(limit) { @fewest_nodes.size <= limit }
 }
 
 spec fn Search.is_valid(self) -> Bool {
@@ -61,6 +63,7 @@ spec fn Search.is_largest(self, at: Size) -> Bool {
 spec fn Search.is_grown_from(self, earlier: Search) -> Bool {
   identical(self, Search { ..earlier, frontier: @frontier })
     and @is_valid()
+    and @frontier.max_states == earlier.frontier.max_states
     and every offer in earlier.frontier.offered { @frontier.offered.has(offer) }
 }
 
