@@ -3,6 +3,9 @@
 
 pub module
 
+// No rules, tree or text that a caller passes in can crash their program.
+must not panic
+
 import scan
 import ./src/automaton
 import ./src/rule_index

@@ -20,7 +20,8 @@ import ./meaning {
 }
 import ./pairs { Pairs }
 import ./rule_index {
-  PrefixId, RuleIndex, State, Symbol, Transition, applies, is_reverse_of, symbol_of,
+  PrefixId, RuleIndex, State, Symbol, Transition, applies, are_below, has_states_below,
+  is_reverse_of, reverse_links_are_right, symbol_of,
 }
 import ./syntax
 import ./tree {
@@ -33,10 +34,7 @@ pub data Rule { symbol: Text, children: List<Text> = [], state: Text }
 
 // A state is a position in `names`.
 pub type Automaton { names: List<Text>, index: RuleIndex, accepting: IdSet }
-  where every rule in index.rules {
-    rule.state < names.size and every child in rule.children { child < names.size }
-  },
-    every state in accepting.ids { state < names.size }
+  claim has_states_below(@index.rules, @names.size) and are_below(@accepting.ids, @names.size)
   // No two states have the same name, or the set's rules would be listed with them merged.
   claim are_distinct(@names)
 
@@ -175,6 +173,7 @@ pub fn Automaton.rules(self) -> List<Rule> {
 }
 
 fn Automaton.names_of(self, states: [State]) -> List<Text> {
+  proved require are_below(states, @names.size)
   claim are_names_of(result, states, @names)
 
   states.map(state => @names[state])

@@ -190,6 +190,7 @@ fn choices_at(
   from taken
   proved require ends_with_newest(taken, left_states, newest)
   proved require position < rule.children.size and rule.children[position] == left_states[newest]
+  proved require are_below(rule.children, taken.size)
   claim are_choices_for(result, rule, left_states)
   claim every children: List<State> {
     if lies_over(children, rule, left_states) and is_first_newest(children, position, newest) {
@@ -282,7 +283,7 @@ fn Difference.add_rule(edit self, rule: Transition, children: [State]) fails Ove
 
 fn Difference.number_of(edit self, left_state: State, take right_states: IdSet) -> State
     fails OverBudget {
-  proved require @is_valid()
+  proved require @is_valid() and left_state < @left.names.size
   claim if succeeds { @is_grown_from(old self) and result < @left_states.size }
   claim if succeeds {
     @left_states[result] == left_state and @right_states[result].ids == (old right_states).ids

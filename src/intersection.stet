@@ -36,6 +36,8 @@ pub fn Automaton.intersection(self, other: Automaton) -> Automaton {
 
     left = @index.rules[left_number]
     right = other.index.rules[right_number]
+    prove can_meet(meetings[..done], @index.rules, other.index.rules, left_number, right_number)
+    prove every i, child in left.children { numbers.has((child, right.children[i])) }
     children =
       List.filled_by(left.children.size, i => numbers[(left.children[i], right.children[i])])
     state = numbers.get_or_insert((left.state, right.state), numbers.size)
@@ -67,6 +69,7 @@ pub fn Automaton.intersection(self, other: Automaton) -> Automaton {
 // Returns the pairs of rules that can apply to the same node of some tree, children before parents.
 fn rules_that_meet(left: Automaton, right: Automaton) -> List<(Size, Size)> {
   claim have_same_symbols(result, left.index.rules, right.index.rules)
+  claim are_bottom_up(result, left.index.rules, right.index.rules)
   claim is_every_meeting(result, left.index.rules, right.index.rules)
 
   var product = Product {
@@ -81,6 +84,7 @@ fn rules_that_meet(left: Automaton, right: Automaton) -> List<(Size, Size)> {
 
   var turn: Size = 0
   while product.reached.get(turn) is some((left_at, right_at)) {
+    invariant product.has_room() and product.is_bottom_up()
     invariant every i in 0..turn {
       product.has_visited(product.reached[i].0, product.reached[i].1)
     }
@@ -96,6 +100,9 @@ fn rules_that_meet(left: Automaton, right: Automaton) -> List<(Size, Size)> {
 fn shared_starts(left: RuleIndex, right: RuleIndex) -> List<(PrefixId, PrefixId)> {
   claim has_shared_starts(result, left, right)
   claim every pair in result { are_alike(left, right, pair.0, pair.1) }
+  claim every pair in result {
+    left.prefixes[pair.0].path.size == 0 and right.prefixes[pair.1].path.size == 0
+  }
 
   var pairs = List<(PrefixId, PrefixId)>()
   for symbol, left_start in left.starts {
@@ -107,6 +114,8 @@ fn shared_starts(left: RuleIndex, right: RuleIndex) -> List<(PrefixId, PrefixId)
 
 fn Product.visit(edit self, left_at: PrefixId, right_at: PrefixId) {
   proved require @is_valid() and are_alike(@left, @right, left_at, right_at)
+  proved require @has_room() and @is_bottom_up() and @reached.has((left_at, right_at))
+  claim @has_room() and @is_bottom_up()
   claim @is_valid() and @is_grown_from(old self) and @has_visited(left_at, right_at)
 
   if not @left.prefixes[left_at].next.is_empty() { @add_open(left_at, right_at) }
@@ -123,6 +132,8 @@ fn Product.visit(edit self, left_at: PrefixId, right_at: PrefixId) {
 
 fn Product.add_open(edit self, left_at: PrefixId, right_at: PrefixId) {
   proved require @is_valid() and are_alike(@left, @right, left_at, right_at)
+  proved require @has_room() and @is_bottom_up() and @reached.has((left_at, right_at))
+  claim @has_room() and @is_bottom_up()
   claim @is_valid() and @is_grown_from(old self) and @open.has(left_at, right_at)
 
   @open.add(left_at, right_at)
@@ -131,6 +142,9 @@ fn Product.add_open(edit self, left_at: PrefixId, right_at: PrefixId) {
 
 fn Product.add_rules(edit self, left_rule: Size, right_rule: Size) {
   proved require @is_valid() and has_same_symbol(left_rule, right_rule, @left.rules, @right.rules)
+  proved require @has_room() and @is_bottom_up()
+  proved require can_meet(@rules, @left.rules, @right.rules, left_rule, right_rule)
+  claim @has_room() and @is_bottom_up()
   claim @is_valid() and @is_grown_from(old self) and @rules.has((left_rule, right_rule))
 
   @rules.push((left_rule, right_rule))
@@ -138,18 +152,13 @@ fn Product.add_rules(edit self, left_rule: Size, right_rule: Size) {
   right_state = @right.rules[right_rule].state
   if @states.add(left_state, right_state) {
     next = @open.follow(@left_continued[left_state], @right_continued[right_state])
-    prove every a, next_a in @left_continued[left_state] {
-      a < @left.prefixes.size
-        and next_a < @left.prefixes.size
-        and @left.prefixes[next_a].symbol == @left.prefixes[a].symbol
+    proof reverse_links_are_right(@left, @left_continued, left_state)
+    proof reverse_links_are_right(@right, @right_continued, right_state)
+    prove every a: PrefixId, b: PrefixId {
+      if @open.has(a, b) { are_paired(@left, @right, a, b, @states) }
     }
 
-    prove every b, next_b in @right_continued[right_state] {
-      b < @right.prefixes.size
-        and next_b < @right.prefixes.size
-        and @right.prefixes[next_b].symbol == @right.prefixes[b].symbol
-    }
-
+    prove every pair in next { are_paired(@left, @right, pair.0, pair.1, @states) }
     prove every pair in next { are_alike(@left, @right, pair.0, pair.1) }
     prove every a: PrefixId, b: PrefixId {
       if @open.has(a, b)

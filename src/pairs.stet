@@ -11,7 +11,11 @@ spec fn links(partners: [Set<Size>], from: Size, to: Size) -> Bool {
 
 pub spec fn Pairs.has(self, left: Size, right: Size) -> Bool { links(@by_left, left, right) }
 
+// Each side's numbers have to be below these.
+pub spec fn Pairs.limits(self) -> (Int, Int) { (@by_left.size, @by_right.size) }
+
 pub fn Pairs.new(left_count: Size, right_count: Size) -> Pairs {
+  claim result.limits().0 == left_count and result.limits().1 == right_count
   claim every left: Size, right: Size { not result.has(left, right) }
 
   Pairs {
@@ -22,6 +26,8 @@ pub fn Pairs.new(left_count: Size, right_count: Size) -> Pairs {
 
 // Returns true if the pair is new.
 pub fn Pairs.add(edit self, left: Size, right: Size) -> ignorable Bool {
+  proved require left < @limits().0 and right < @limits().1
+  claim @limits() == (old self).limits()
   claim result == not (old self).has(left, right)
   claim every a: Size, b: Size {
     @has(a, b) == ((old self).has(a, b) or (a == left and b == right))
@@ -34,6 +40,8 @@ pub fn Pairs.add(edit self, left: Size, right: Size) -> ignorable Bool {
 // For each pair whose left is a key of `lefts` and whose right is a key of `rights`, returns what
 // the two map to. Any of the three may be huge, so each loop goes through the smaller side.
 pub fn Pairs.follow(self, lefts: Map<Size, Size>, rights: Map<Size, Size>) -> List<(Size, Size)> {
+  proved require every left, _ in lefts { left < @limits().0 }
+  proved require every right, _ in rights { right < @limits().1 }
   claim every left, a in lefts {
     every right, b in rights {
       if @has(left, right) { result.has((a, b)) }
@@ -55,6 +63,7 @@ fn follow_from(
   near: Map<Size, Size>,
   far: Map<Size, Size>,
 ) -> List<(Size, Size)> {
+  proved require every key, _ in near { key < partners.size }
   claim every key, a in near { has_partners(result, partners, key, a, far) }
   claim are_linked(result, partners, near, far)
 

@@ -37,9 +37,26 @@ pub type RuleIndex {
     any rule in @rules { symbol_of(rule) == symbol }
   }
   claim links_are_right(@prefixes)
+  claim has_only_links_for(@prefixes, @rules)
   claim ends_are_right(@prefixes, @rules)
   claim @trails.size == @rules.size
   claim every number, rule in @rules { is_filed(rule, number, @trails[number], @starts, @prefixes) }
+
+pub spec fn are_below(ids: [Size], count: Int) -> Bool {
+  every id in ids { id < count }
+}
+
+pub spec fn has_states_below(rules: [Transition], count: Int) -> Bool {
+  every rule in rules { rule.state < count and are_below(rule.children, count) }
+}
+
+pub spec fn has_only_links_for(prefixes: [Prefix], rules: [Transition]) -> Bool {
+  every prefix in prefixes {
+    every state, _ in prefix.next {
+      any rule in rules { rule.children.has(state) }
+    }
+  }
+}
 
 pub spec fn starts_are_right(starts: Map<Symbol, PrefixId>, prefixes: [Prefix]) -> Bool {
   every symbol, at in starts {
@@ -110,6 +127,7 @@ pub fn RuleIndex.add(edit self, take rule: Transition) {
   var at = start
   for i, child in rule.children {
     invariant links_are_right(@prefixes) and is_grown_from(@prefixes, started)
+    invariant has_only_links_for(@prefixes, @rules + [rule])
     invariant is_trail(trail, rule.children[..i], @prefixes)
       and trail[0] == start
       and trail[i] == at
@@ -128,6 +146,11 @@ fn next_or_new(edit prefixes: List<Prefix>, at: PrefixId, child: State) -> Prefi
   proved require at < prefixes.size and links_are_right(prefixes)
   claim links_are_right(prefixes) and is_grown_from(prefixes, old prefixes)
   claim prefixes[at].next.get(child) == result
+  claim every from, prefix in prefixes {
+    every state, _ in prefix.next {
+      state == child or (from < (old prefixes).size and (old prefixes)[from].next.has(state))
+    }
+  }
 
   if prefixes[at].next.get(child) is some(next) { return next }
   prefixes[at].next[child] = prefixes.size
@@ -160,6 +183,8 @@ pub fn RuleIndex.start(self, symbol: Symbol) -> IdSet {
 
 // Returns the prefixes that follow these, when the next child has these states.
 pub fn RuleIndex.advance(self, prefixes: IdSet, child: IdSet) -> IdSet {
+  proved require are_below(prefixes.ids, @prefixes.size)
+  claim are_below(result.ids, @prefixes.size)
   claim every next: PrefixId {
     result.ids.has(next) == @leads_to(prefixes.ids, child.ids, next)
   }
@@ -178,6 +203,7 @@ pub spec fn RuleIndex.leads_to(self, prefixes: [PrefixId], child: [State], next:
 
 // Returns the states of a node that's at these prefixes after its last child.
 pub fn RuleIndex.finish(self, prefixes: IdSet) -> IdSet {
+  proved require are_below(prefixes.ids, @prefixes.size)
   claim every state: State { result.ids.has(state) == @ends_with(prefixes.ids, state) }
 
   var states = List<State>()
@@ -197,6 +223,7 @@ pub spec fn RuleIndex.ends_with(self, prefixes: [PrefixId], state: State) -> Boo
 
 // Returns the states of a node. Each of `children` is the position in `sets` of a child's states.
 pub fn RuleIndex.node_states(self, symbol: Str, children: [Size], sets: [IdSet]) -> IdSet {
+  proved require are_below(children, sets.size)
   claim every state in result.ids {
     any rule in @rules {
       rule.state == state and applies(rule, symbol, children, sets)
@@ -238,6 +265,7 @@ pub spec fn fits(states: [State], children: [Size], sets: [IdSet]) -> Bool {
 
 // Returns, for each state, the prefixes that it continues, each with the prefix that it leads to.
 pub fn RuleIndex.continued_by(self, state_count: Size) -> List<Map<PrefixId, PrefixId>> {
+  proved require has_states_below(@rules, state_count)
   claim result.size == state_count and is_reverse_of(result, @prefixes)
 
   var continued = List.filled(state_count, Map<PrefixId, PrefixId>())
@@ -271,5 +299,19 @@ pub spec fn is_reverse_of(continued: [Map<PrefixId, PrefixId>], prefixes: [Prefi
       continued[state].get(at)
         == if at < prefixes.size { prefixes[at].next.get(state) } else { none }
     }
+  }
+}
+
+pub proof fn reverse_links_are_right(
+  index: RuleIndex,
+  continued: [Map<PrefixId, PrefixId>],
+  state: State,
+) {
+  require is_reverse_of(continued, index.prefixes) and state < continued.size
+  claim every at, next in continued[state] {
+    at < index.prefixes.size
+      and next < index.prefixes.size
+      and index.prefixes[next].symbol == index.prefixes[at].symbol
+      and index.prefixes[next].path == index.prefixes[at].path + [state]
   }
 }

@@ -80,7 +80,7 @@ fn smallest_outside(left: Automaton, right: Automaton, max_states: Size?) -> Tre
 
 // Returns the position of the first counterexample that's kept.
 fn Search.run(edit self) -> Size? fails OverBudget {
-  proved require is_reverse_of(@continued, @left.index.prefixes)
+  proved require @has_reverse_links()
   proved require @kept.candidates.size == 0 and @is_valid()
   claim if fails OverBudget(over) { over.is_one_of(old @frontier.max_states, none) }
   claim identical(@left, old @left) and identical(@right, old @right)
@@ -165,7 +165,7 @@ fn Search.is_counterexample(self, candidate: Candidate) -> Bool {
 }
 
 fn Search.join(edit self, newest: Size) fails OverBudget {
-  proved require is_reverse_of(@continued, @left.index.prefixes) and @is_valid()
+  proved require @has_reverse_links() and @is_valid()
   proved require newest == @kept.candidates.size - 1 and @is_largest(newest)
   proved require @has_joined_below(newest)
   claim if fails OverBudget(over) { over.is_one_of(old @frontier.max_states, none) }
@@ -181,7 +181,7 @@ fn Search.join(edit self, newest: Size) fails OverBudget {
 
 // Makes a new tree the next child of each node that can take it.
 fn Search.join_tree(edit self, newest: Size, state: State) fails OverBudget {
-  proved require is_reverse_of(@continued, @left.index.prefixes) and @is_valid()
+  proved require @has_reverse_links() and @is_valid()
   proved require @is_largest(newest) and @kept.candidates[newest].spot == :state(state)
   claim if fails OverBudget(over) { over.is_one_of(old @frontier.max_states, none) }
   claim if succeeds { @is_grown_from(old self) }

@@ -5,9 +5,17 @@ import ./id_set { IdSet }
 // The sets are filed in a search tree, each at the end of a path made of its first few members. So
 // a search for subsets only has to follow the members of the set that it was given.
 pub type SetFamily { pub readonly sets: List<IdSet> = [], branches: List<Branch> = [] }
+  claim are_linked(@branches, @sets.size)
 
 // `set` is a position in `sets`, and `next` leads from a member to a position in `branches`.
 type Branch { set: Size, next: Map<Size, Size> = Map() }
+
+// Whether each branch has one of the sets, and leads only to later branches.
+spec fn are_linked(branches: [Branch], set_count: Int) -> Bool {
+  every at, branch in branches {
+    branch.set < set_count and every _, next in branch.next { at < next < branches.size }
+  }
+}
 
 pub fn SetFamily.new() -> SetFamily {
   claim result.sets.size == 0
@@ -23,9 +31,14 @@ pub fn SetFamily.add(edit self, take set: IdSet) {
 }
 
 fn file(edit branches: List<Branch>, set: IdSet, position: Size) {
+  proved require are_linked(branches, position)
+  claim are_linked(branches, position + 1)
+
   if branches.is_empty() { return branches.push(Branch { set: position }) }
   var at: Size = 0
   for id in set.ids {
+    invariant at < branches.size and are_linked(branches, position)
+
     at = branches[at].next.get_or_insert(id, branches.size)
     if at == branches.size { return branches.push(Branch { set: position }) }
   }
@@ -44,6 +57,8 @@ pub fn SetFamily.has_subset_of(self, set: IdSet) -> Bool {
   if @branches.is_empty() { return false }
   var pending: List<Size> = [0]
   while pending.pop() is some(at) {
+    invariant every later in pending { later < @branches.size }
+
     branch = @branches[at]
     if set.has_all(@sets[branch.set]) { return true }
     set.look_up_in(branch.next, edit pending)

@@ -17,6 +17,8 @@ pub fn read_name(edit input: Scanner, role: Str) -> Text fails ParseError {
 
 // Reads what follows an opening quote.
 fn read_quoted(edit input: Scanner) -> Text fails ParseError {
+  proved require input.offset() > 0
+
   opening = input.offset() - 1
   var name = ""
   loop {

@@ -15,7 +15,8 @@ pub data Node { symbol: Text, children: List<Size> = [] }
 
 // `nodes` has each distinct subtree once, in the order in which a walk from left to right finishes
 // them, so the root is last and equal trees have equal lists.
-pub type Tree { pub readonly nodes: List<Node> } where nodes.size > 0 and has_children_first(nodes)
+pub type Tree { pub readonly nodes: List<Node> }
+  claim @nodes.size > 0 and are_children_first(@nodes)
 
 pub Tree is Equal
 
@@ -67,13 +68,9 @@ pub spec fn are_children_first(nodes: [Node]) -> Bool {
   }
 }
 
-fn has_children_first(nodes: [Node]) -> Bool {
-  claim result == are_children_first(nodes)
-
-  first_out_of_order(nodes) is none
-}
-
 fn first_out_of_order(nodes: [Node]) -> Size? {
+  claim (result is none) == are_children_first(nodes)
+
   for at, node in nodes {
     if node.children.any(child => child >= at) { return at }
   }
@@ -152,7 +149,7 @@ pub fn Tree.of_nodes(nodes: [Node]) -> Tree fails BadNodes {
 
 // Returns the tree below `root`, in the one form that a Tree has.
 pub fn subtree(nodes: [Node], root: Size) -> Tree {
-  require root < nodes.size and has_children_first(nodes)
+  proved require root < nodes.size and are_children_first(nodes)
   claim is_same_tree(nodes, root, result.nodes, result.nodes.size - 1)
 
   var distinct = Map<Node, Size>(), moved_to = Map<Size, Size>()

@@ -18,11 +18,26 @@ type TreeReader {
   labeled: Map<Text, Size> = Map(),
 }
 
+// Whether every position that it holds is that of a finished node.
+spec fn TreeReader.is_valid(self) -> Bool {
+  are_children_first(@nodes)
+    and (every opened in @open { @has_children_of(opened) })
+    and every _, at in @labeled { at < @nodes.size }
+}
+
+spec fn TreeReader.has_children_of(self, opened: OpenNode) -> Bool {
+  every child in opened.node.children { child < @nodes.size }
+}
+
 pub fn Tree.parse(text: Str) -> Tree fails ParseError {
   var input = syntax.scanner(text), reader = TreeReader {}
   loop {
+    invariant reader.is_valid()
+
     var finished = reader.start_subtree(edit input) else continue
     loop {
+      invariant reader.is_valid() and finished < reader.nodes.size
+
       var parent = reader.open.pop() else {
         input.expect_end()
         return subtree(reader.nodes, finished)
@@ -45,6 +60,11 @@ pub fn Tree.parse(text: Str) -> Tree fails ParseError {
 
 // Reads a leaf or a repeat and returns its position, or opens a node and returns none.
 fn TreeReader.start_subtree(edit self, edit input: Scanner) -> Size? fails ParseError {
+  proved require @is_valid()
+  claim if succeeds {
+    @is_valid() and if result is some(at) { at < @nodes.size }
+  }
+
   var label: Text? = none
   if input.eat_token("$") {
     start = input.offset() - 1
@@ -65,6 +85,9 @@ fn TreeReader.start_subtree(edit self, edit input: Scanner) -> Size? fails Parse
 }
 
 fn TreeReader.finish(edit self, input: Scanner, take opened: OpenNode) -> Size fails ParseError {
+  proved require @is_valid() and @has_children_of(opened)
+  claim if succeeds { @is_valid() and result < @nodes.size }
+
   if opened.label is some(label) {
     if @labeled.has(label) { fail input.error("two subtrees are labeled ${label}") }
     @labeled[label] = @nodes.size
@@ -107,11 +130,14 @@ pub Tree is Shown {
 
 // Says of each node whether it's a child more than once, and too large to write out again.
 fn large_repeats(nodes: [Node]) -> List<Bool> {
-  var parents = List.filled(nodes.size, 0), counts = List<Int>()
-  for node in nodes {
-    for child in node.children { parents[child] += 1 }
+  proved require are_children_first(nodes)
 
-    // Counting stops once it's past the limit, since a full count may not fit in an Int.
+  var parents = List.filled(nodes.size, 0), counts = List<Int>()
+  for done, node in nodes {
+    invariant counts.size == done and every count in counts { 1 <= count <= longest_repeat + 1 }
+
+    // Each count stops once it's past its limit, since a full count may not fit in an Int.
+    for child in node.children { parents[child] = min(parents[child], 1) + 1 }
     counts.push(min(1 + node.children.sum(child => counts[child]), longest_repeat + 1))
   }
 

@@ -125,6 +125,7 @@ fn Automaton.useful(self, is_inhabited: [Bool]) -> List<Bool> {
   var below = List.filled(@names.size, List<State>())
   for done, rule in @index.rules {
     invariant below.size == @names.size
+      and every children in below { are_below(children, @names.size) }
     invariant every earlier in @index.rules[..done] {
       if are_marked(earlier.children, is_inhabited) {
         every child in earlier.children { below[earlier.state].has(child) }
@@ -168,6 +169,8 @@ fn Automaton.useful(self, is_inhabited: [Bool]) -> List<Bool> {
 }
 
 fn reachable(edges: [List<State>], roots: [State]) -> List<Bool> {
+  proved require are_below(roots, edges.size)
+    and every targets in edges { are_below(targets, edges.size) }
   claim result.size == edges.size and is_closed_under(result, edges, roots)
   claim every marks: List<Bool> {
     if is_closed_under(marks, edges, roots) { has_all_marks(marks, result) }
@@ -175,6 +178,7 @@ fn reachable(edges: [List<State>], roots: [State]) -> List<Bool> {
 
   var is_reached = List.filled(edges.size, false), pending = copy roots
   while pending.pop() is some(state) {
+    invariant are_below(pending, edges.size)
     invariant every root in roots { is_marked(root, is_reached) or pending.has(root) }
     invariant every from, targets in edges {
       if is_reached[from] {
@@ -200,6 +204,7 @@ fn reachable(edges: [List<State>], roots: [State]) -> List<Bool> {
 // Says of each state whether some tree can have it. A rule waits at its first child that isn't
 // known to be inhabited, and goes on from there when it is, so this takes linear time.
 fn inhabited(rules: [Transition], state_count: Size) -> List<Bool> {
+  proved require has_states_below(rules, state_count)
   claim result.size == state_count and is_closed_upward(result, rules)
   claim marks_inhabited(result, rules)
 
@@ -208,6 +213,8 @@ fn inhabited(rules: [Transition], state_count: Size) -> List<Bool> {
   var waiting = List.filled(state_count, List<Size>())
   var pending = List.filled_by(rules.size, number => Size(number))
   while pending.pop() is some(number) {
+    invariant are_below(pending, rules.size)
+      and every numbers in waiting { are_below(numbers, rules.size) }
     invariant every i in 0..rules.size {
       is_marked(rules[i].state, is_inhabited)
         or pending.has(i)

@@ -23,5 +23,7 @@ pub fn Automaton.union(self, other: Automaton) -> Automaton {
 }
 
 fn shifted(states: [State], offset: Size) -> List<State> {
+  proved require every state in states { state + offset <= Size.largest() }
+
   states.map(state => State(state + offset))
 }

@@ -5,6 +5,7 @@ part of automaton
 
 spec fn Difference.is_valid(self) -> Bool {
   @right_states.size == @left_states.size
+    and are_below(@left_states, @left.names.size)
     and @left_states.size <= @max_states
     and @index.rules.size <= @max_rules
     and (every key, state in @numbers {

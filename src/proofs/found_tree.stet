@@ -21,26 +21,29 @@ spec fn Progress.is_step(
   limit: Int,
 ) -> Bool {
   prefixes = @left.prefixes
-  at < prefixes.size and limit <= @kept.size and match origin {
-    :symbol(name) => {
-      count == 1
-        and prefixes[at].symbol.name == name
-        and prefixes[at].path.size == 0
-        and if @right.starts.get(prefixes[at].symbol) is some(start) { right.has(start) }
+  at < prefixes.size
+    and are_below(right, @right.prefixes.size)
+    and limit <= @kept.size
+    and match origin {
+      :symbol(name) => {
+        count == 1
+          and prefixes[at].symbol.name == name
+          and prefixes[at].path.size == 0
+          and if @right.starts.get(prefixes[at].symbol) is some(start) { right.has(start) }
+      }
+      :child_added(node, child) => {
+        node < limit
+          and child < limit
+          and count == @kept[node].size() + @kept[child].size()
+          and @kept[node].spot is :prefix(from)
+          and @kept[child].spot is :state(state)
+          and from < prefixes.size
+          and prefixes[from].next.get(state) == at
+          and every id: PrefixId {
+            if @right.leads_to(@kept[node].right.ids, @kept[child].right.ids, id) { right.has(id) }
+          }
+      }
     }
-    :child_added(node, child) => {
-      node < limit
-        and child < limit
-        and count == @kept[node].size() + @kept[child].size()
-        and @kept[node].spot is :prefix(from)
-        and @kept[child].spot is :state(state)
-        and from < prefixes.size
-        and prefixes[from].next.get(state) == at
-        and every id: PrefixId {
-          if @right.leads_to(@kept[node].right.ids, @kept[child].right.ids, id) { right.has(id) }
-        }
-    }
-  }
 }
 
 spec fn Progress.is_sound(self, candidate: Candidate, limit: Int) -> Bool {

@@ -84,6 +84,47 @@ spec fn Product.is_valid(self) -> Bool {
     }
 }
 
+// Whether its lists have a place for every state and every prefix.
+spec fn Product.has_room(self) -> Bool {
+  has_states_below(@left.rules, @left_continued.size)
+    and has_states_below(@right.rules, @right_continued.size)
+    and @states.limits().0 == @left_continued.size
+    and @states.limits().1 == @right_continued.size
+    and @open.limits().0 == @left.prefixes.size
+    and @open.limits().1 == @right.prefixes.size
+}
+
+// Whether the states of each meeting's children are given by earlier meetings.
+spec fn are_bottom_up(meetings: [(Size, Size)], left: [Transition], right: [Transition]) -> Bool {
+  every done, pair in meetings { can_meet(meetings[..done], left, right, pair.0, pair.1) }
+}
+
+// Whether the children that lead to two prefixes make pairs that are among `states`.
+spec fn are_paired(
+  left: RuleIndex,
+  right: RuleIndex,
+  a: PrefixId,
+  b: PrefixId,
+  states: Pairs,
+) -> Bool {
+  a < left.prefixes.size
+    and b < right.prefixes.size
+    and left.prefixes[a].path.size == right.prefixes[b].path.size
+    and every i, state in left.prefixes[a].path { states.has(state, right.prefixes[b].path[i]) }
+}
+
+// Whether all that it has found comes from what it found before.
+spec fn Product.is_bottom_up(self) -> Bool {
+  (every pair in @reached { are_paired(@left, @right, pair.0, pair.1, @states) })
+    and (every a: PrefixId, b: PrefixId {
+      if @open.has(a, b) { @reached.has((a, b)) }
+    })
+    and (every p: State, q: State {
+      if @states.has(p, q) { gives_pair(@rules, @left.rules, @right.rules, p, q) }
+    })
+    and are_bottom_up(@rules, @left.rules, @right.rules)
+}
+
 // Whether a pair of prefixes has met each pair of states.
 spec fn Product.has_followed(self, a: PrefixId, b: PrefixId) -> Bool {
   a < @left.prefixes.size

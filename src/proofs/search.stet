@@ -55,6 +55,10 @@ spec fn Search.is_valid(self) -> Bool {
     and @progress().are_sound(@frontier.queue.items())
 }
 
+spec fn Search.has_reverse_links(self) -> Bool {
+  @continued.size == @left.names.size and is_reverse_of(@continued, @left.index.prefixes)
+}
+
 spec fn Search.is_largest(self, at: Size) -> Bool {
   at < @kept.candidates.size and has_none_larger(@kept, @kept.candidates[at].size())
 }
