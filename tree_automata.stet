@@ -3,8 +3,9 @@
 
 pub module
 
-// No rules, tree or text that a caller passes in can crash their program.
+// No rules, tree or text that a caller passes in can crash or hang their program.
 must not panic
+must terminate
 
 import scan
 import ./src/automaton

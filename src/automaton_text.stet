@@ -5,6 +5,8 @@ part of automaton
 pub fn Automaton.parse(text: Str) -> Automaton fails ParseError {
   var input = syntax.scanner(text), rules = List<Rule>(), accepting: List<Text>? = none
   while input.skip_to_token() is not none {
+    decreases input.remaining()
+
     start = input.offset()
     symbol = syntax.read_name(edit input, "a symbol")
     if symbol == "accept" and input.eat_token("[") {
@@ -24,8 +26,12 @@ pub fn Automaton.parse(text: Str) -> Automaton fails ParseError {
 
 // Reads states with commas between them, and then the closing bracket.
 fn read_states(edit input: Scanner, closing: Str) -> List<Text> fails ParseError {
+  claim input.remaining() <= (old input).remaining()
+
   var states = List<Text>()
   while not input.eat_token(closing) {
+    decreases input.remaining()
+
     if not states.is_empty() and not input.eat_token(",") {
       fail input.error("expected a comma or {closing}")
     }

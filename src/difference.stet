@@ -130,6 +130,7 @@ fn Difference.add_parents(edit self) fails OverBudget {
   while @left_states.get(newest) is some(left_state) {
     invariant @is_grown_from(old self) and @has_rules_below(newest)
     invariant taken.size == @left.names.size and are_grouped(taken, @left_states, newest)
+    decreases @max_states - newest
 
     taken[left_state].push(newest)
     @add_parents_of(newest, places[left_state], taken)
@@ -228,6 +229,8 @@ fn Difference.add_combinations(edit self, rule: Transition, choices: [[State]]) 
       }
     }
 
+    decreases @max_rules - @index.rules.size
+
     picked = List.filled_by(choices.size, i => choices[i][picks[i]])
     @add_rule(rule, picked)
     if not turn_wheels(edit picks, choices) { return }
@@ -271,6 +274,7 @@ fn Difference.add_rule(edit self, rule: Transition, children: [State]) fails Ove
     and lies_over(children, rule, @left_states)
   claim if succeeds { @is_grown_from(old self) and @has_rule(rule, children) }
   claim if fails OverBudget(over) { over.is_one_of(old @max_states, old @max_rules) }
+  claim if succeeds { @index.rules.size == (old @index).rules.size + 1 }
   claim if fails :states(limit) { @left_states.size == limit }
   claim if fails :rules(limit) { @index.rules.size == limit }
 

@@ -35,6 +35,11 @@ pub fn IdSet.look_up_in(self, map: Map<Size, Size>, edit found: List<Size>) {
     found.has(value) == ((old found).has(value) or any id in @ids { map.get(id) == value })
   }
 
+  claim (old found).is_prefix_of(found) and found.size <= (old found).size + @ids.size
+  claim every value in found[(old found).size..] {
+    any id in @ids { map.get(id) == value }
+  }
+
   // Either side may be huge, so go through the smaller one.
   if map.size < @ids.size {
     for id, value in map {

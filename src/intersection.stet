@@ -89,6 +89,8 @@ fn rules_that_meet(left: Automaton, right: Automaton) -> List<(Size, Size)> {
       product.has_visited(product.reached[i].0, product.reached[i].1)
     }
 
+    decreases (product.missing(), product.reached.size - turn)
+
     product.visit(left_at, right_at)
     turn += 1
   }
@@ -115,7 +117,7 @@ fn shared_starts(left: RuleIndex, right: RuleIndex) -> List<(PrefixId, PrefixId)
 fn Product.visit(edit self, left_at: PrefixId, right_at: PrefixId) {
   proved require @is_valid() and are_alike(@left, @right, left_at, right_at)
   proved require @has_room() and @is_bottom_up() and @reached.has((left_at, right_at))
-  claim @has_room() and @is_bottom_up()
+  claim @has_room() and @is_bottom_up() and @is_no_further_from_end(old self)
   claim @is_valid() and @is_grown_from(old self) and @has_visited(left_at, right_at)
 
   if not @left.prefixes[left_at].next.is_empty() { @add_open(left_at, right_at) }
@@ -133,10 +135,10 @@ fn Product.visit(edit self, left_at: PrefixId, right_at: PrefixId) {
 fn Product.add_open(edit self, left_at: PrefixId, right_at: PrefixId) {
   proved require @is_valid() and are_alike(@left, @right, left_at, right_at)
   proved require @has_room() and @is_bottom_up() and @reached.has((left_at, right_at))
-  claim @has_room() and @is_bottom_up()
+  claim @has_room() and @is_bottom_up() and @is_no_further_from_end(old self)
   claim @is_valid() and @is_grown_from(old self) and @open.has(left_at, right_at)
 
-  @open.add(left_at, right_at)
+  if not @open.add(left_at, right_at) { return }
   @reached.append(@states.follow(@left.prefixes[left_at].next, @right.prefixes[right_at].next))
 }
 
@@ -144,7 +146,7 @@ fn Product.add_rules(edit self, left_rule: Size, right_rule: Size) {
   proved require @is_valid() and has_same_symbol(left_rule, right_rule, @left.rules, @right.rules)
   proved require @has_room() and @is_bottom_up()
   proved require can_meet(@rules, @left.rules, @right.rules, left_rule, right_rule)
-  claim @has_room() and @is_bottom_up()
+  claim @has_room() and @is_bottom_up() and @is_no_further_from_end(old self)
   claim @is_valid() and @is_grown_from(old self) and @rules.has((left_rule, right_rule))
 
   @rules.push((left_rule, right_rule))

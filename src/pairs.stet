@@ -14,6 +14,30 @@ pub spec fn Pairs.has(self, left: Size, right: Size) -> Bool { links(@by_left, l
 // Each side's numbers have to be below these.
 pub spec fn Pairs.limits(self) -> (Int, Int) { (@by_left.size, @by_right.size) }
 
+// The number of pairs that could still be added.
+pub spec fn Pairs.missing(self) -> Int {
+  claim result >= 0
+
+  @by_left.sum(rights => missing_from(rights, @by_right.size))
+}
+
+spec fn missing_from(set: Set<Size>, limit: Size) -> Int {
+  claim result >= 0
+  decreases limit
+
+  if limit == 0 { return 0 }
+  missing_from(set, limit - 1) + if set.has(limit - 1) { 0 } else { 1 }
+}
+
+proof fn one_less_is_missing(before: Set<Size>, after: Set<Size>, added: Size, limit: Size) {
+  require every id: Size { after.has(id) == (before.has(id) or id == added) }
+  claim missing_from(after, limit)
+    == missing_from(before, limit) - if added < limit and not before.has(added) { 1 } else { 0 }
+  decreases limit
+
+  if limit > 0 { one_less_is_missing(before, after, added, limit - 1) }
+}
+
 pub fn Pairs.new(left_count: Size, right_count: Size) -> Pairs {
   claim result.limits().0 == left_count and result.limits().1 == right_count
   claim every left: Size, right: Size { not result.has(left, right) }
@@ -28,12 +52,14 @@ pub fn Pairs.new(left_count: Size, right_count: Size) -> Pairs {
 pub fn Pairs.add(edit self, left: Size, right: Size) -> ignorable Bool {
   proved require left < @limits().0 and right < @limits().1
   claim @limits() == (old self).limits()
+  claim @missing() == (old self).missing() - if result { 1 } else { 0 }
   claim result == not (old self).has(left, right)
   claim every a: Size, b: Size {
     @has(a, b) == ((old self).has(a, b) or (a == left and b == right))
   }
 
   @by_left[left].add(right)
+  proof one_less_is_missing((old @by_left)[left], @by_left[left], right, @by_right.size)
   @by_right[right].add(left)
 }
 

@@ -102,6 +102,7 @@ fn Search.run(edit self) -> Size? fails OverBudget {
   loop {
     invariant @is_valid() and @has_started() and @has_no_counterexample()
     invariant @has_joined_below(@kept.candidates.size)
+    decreases (@frontier.states_left(), @frontier.turns_left())
 
     if not @keep_next() { return none }
     newest = @kept.candidates.size - 1
@@ -120,7 +121,10 @@ fn Search.keep_next(edit self) -> Bool {
   claim @is_valid() and @has_started() and @has_joined_below(count)
   claim (old @kept).candidates.is_prefix_of(@kept.candidates)
   claim @kept.candidates.size == count + if result { 1 } else { 0 }
-  claim if result { @is_largest(count) }
+  claim @frontier.states_left() == (old @frontier).states_left()
+  claim if result {
+    @is_largest(count) and @frontier.turns_left() < (old @frontier).turns_left()
+  }
 
   // No counterexample is smaller than what it keeps.
   claim every tree: Tree {
@@ -304,6 +308,7 @@ fn Search.offer(edit self, take candidate: Candidate) fails OverBudget {
 fn Frontier.offer(edit self, take candidate: Candidate, kept: Kept) fails OverBudget {
   proved require @is_valid(kept) and has_none_larger(kept, candidate.size())
   claim if succeeds { @is_valid(kept) and @max_states == old @max_states }
+  claim if succeeds { @is_no_further_from_end(old self) }
   claim if fails OverBudget(over) {
     over.is_one_of(old @max_states, none)
       and old @max_states == @fewest_nodes.size
@@ -330,6 +335,7 @@ fn Frontier.offer(edit self, take candidate: Candidate, kept: Kept) fails OverBu
 fn Frontier.move_next_to(edit self, edit kept: Kept) -> Bool {
   proved require @is_valid(kept)
   claim @is_valid(kept) and @offered == old @offered
+  claim if result { @queue.size < (old @queue).size }
   claim (old kept).candidates.is_prefix_of(kept.candidates)
   claim kept.candidates.size == (old kept).candidates.size + if result { 1 } else { 0 }
   claim every offer in @offered {
@@ -398,6 +404,7 @@ fn Search.node_at(self, position: Size) -> Node {
     invariant at < kept.size
     invariant symbol_at(kept, at) == symbol_at(kept, position)
     invariant children_at(kept, at) + children.reversed() == children_at(kept, position)
+    decreases at
 
     match @kept.candidates[at].origin {
       :symbol(symbol) => return Node { symbol, children: children.reversed() }

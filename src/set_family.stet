@@ -58,13 +58,55 @@ pub fn SetFamily.has_subset_of(self, set: IdSet) -> Bool {
   var pending: List<Size> = [0]
   while pending.pop() is some(at) {
     invariant every later in pending { later < @branches.size }
+    decreases pending.sum(later => most_visits(set.ids.size, @branches.size - later))
 
     branch = @branches[at]
     if set.has_all(@sets[branch.set]) { return true }
+    spec others = pending
     set.look_up_in(branch.next, edit pending)
+    proof later_branches_need_fewer_visits(others, pending, at, set.ids.size, @branches.size)
   }
 
   false
+}
+
+// A loose limit on the branches that a search visits, which is only here to show that it ends.
+spec fn most_visits(fan_out: Size, depth: Int) -> Int {
+  claim result >= 1
+  decreases max(depth, 0)
+
+  if depth <= 0 { 1 } else { 1 + fan_out * most_visits(fan_out, depth - 1) }
+}
+
+proof fn visits_grow_with_depth(fan_out: Size, low: Int, high: Int) {
+  require low <= high
+  claim most_visits(fan_out, low) <= most_visits(fan_out, high)
+  decreases max(low, 0)
+
+  if low > 0 { visits_grow_with_depth(fan_out, low - 1, high - 1) }
+}
+
+proof fn later_branches_need_fewer_visits(
+  others: [Size],
+  pending: [Size],
+  at: Size,
+  fan_out: Size,
+  count: Size,
+) {
+  require at < count and others.is_prefix_of(pending) and pending.size <= others.size + fan_out
+  require every later in pending[others.size..] { later > at }
+  claim pending.sum(later => most_visits(fan_out, count - later))
+    < others.sum(later => most_visits(fan_out, count - later)) + most_visits(fan_out, count - at)
+
+  spec added = pending[others.size..]
+  spec most = most_visits(fan_out, count - at - 1)
+  prove every later in added { most_visits(fan_out, count - later) <= most } by {
+    visits_grow_with_depth(fan_out, count - later, count - at - 1)
+  }
+
+  prove added.sum(later => most_visits(fan_out, count - later)) <= added.size * most
+  prove added.size * most <= fan_out * most
+  prove pending == others + added
 }
 
 type Id = Size where it < 6

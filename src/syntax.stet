@@ -9,6 +9,8 @@ pub fn scanner(text: Str) -> Scanner { scan.new(text, scan.Comments { line: "#" 
 
 // Reads a bare or quoted name. `role` says what it's for, as in "a symbol".
 pub fn read_name(edit input: Scanner, role: Str) -> Text fails ParseError {
+  claim input.remaining() <= (old input).remaining() - if succeeds { 1 } else { 0 }
+
   if input.eat_token("\"") { return read_quoted(edit input) }
   name = input.eat_word(name_bytes)
   if name.is_empty() { fail input.error("expected {role}") }

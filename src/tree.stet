@@ -167,6 +167,8 @@ pub fn subtree(nodes: [Node], root: Size) -> Tree {
         and last == distinct.size - 1
         and (newest == root or any step in path { nodes[step.0].children.has(newest) }))
 
+    decreases path.sum(step => steps_left(nodes, step.0, step.1))
+
     node = nodes[at]
     if node.children.get(visited) is some(child) {
       path.push((at, visited + 1))

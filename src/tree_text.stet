@@ -33,10 +33,12 @@ pub fn Tree.parse(text: Str) -> Tree fails ParseError {
   var input = syntax.scanner(text), reader = TreeReader {}
   loop {
     invariant reader.is_valid()
+    decreases input.remaining()
 
     var finished = reader.start_subtree(edit input) else continue
     loop {
       invariant reader.is_valid() and finished < reader.nodes.size
+      decreases input.remaining()
 
       var parent = reader.open.pop() else {
         input.expect_end()
@@ -61,6 +63,7 @@ pub fn Tree.parse(text: Str) -> Tree fails ParseError {
 // Reads a leaf or a repeat and returns its position, or opens a node and returns none.
 fn TreeReader.start_subtree(edit self, edit input: Scanner) -> Size? fails ParseError {
   proved require @is_valid()
+  claim if succeeds { input.remaining() < (old input).remaining() }
   claim if succeeds {
     @is_valid() and if result is some(at) { at < @nodes.size }
   }
@@ -105,6 +108,12 @@ pub Tree is Shown {
     // Each entry is a node and how many of its children have been written.
     var path: List<(Size, Size)> = [(@nodes.size - 1, 0)]
     while path.pop() is some((at, written)) {
+      invariant every step in path {
+        step.0 < @nodes.size and step.1 <= @nodes[step.0].children.size
+      }
+
+      decreases path.sum(step => steps_left(@nodes, step.0, step.1))
+
       if written == 0 {
         if labels.get(at) is some(label) {
           out.add("${label}")

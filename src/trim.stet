@@ -192,6 +192,8 @@ fn reachable(edges: [List<State>], roots: [State]) -> List<Bool> {
       }
     }
 
+    decreases (is_reached.count(mark => not mark), pending.size)
+
     if not is_reached[state] {
       is_reached[state] = true
       pending.extend(edges[state])
@@ -212,7 +214,10 @@ fn inhabited(rules: [Transition], state_count: Size) -> List<Bool> {
   var passed = List.filled(rules.size, Size(0))
   var waiting = List.filled(state_count, List<Size>())
   var pending = List.filled_by(rules.size, number => Size(number))
+  spec var to_pass: [Int] = rules.map(rule => Int(rule.children.size))
   while pending.pop() is some(number) {
+    invariant to_pass.size == rules.size
+      and every i, count in to_pass { count >= 0 and count == rules[i].children.size - passed[i] }
     invariant are_below(pending, rules.size)
       and every numbers in waiting { are_below(numbers, rules.size) }
     invariant every i in 0..rules.size {
@@ -233,10 +238,13 @@ fn inhabited(rules: [Transition], state_count: Size) -> List<Bool> {
         and every n in 0..passed[i] { has_a_tree(rules, rules[i].children[n]) }
     }
 
+    decreases (is_inhabited.count(mark => not mark), to_pass.sum(), pending.size)
+
     rule = rules[number]
     if rule.children.get(passed[number]) is some(child) {
       if is_inhabited[child] {
         passed[number] += 1
+        spec to_pass = to_pass.with_item_at(number, to_pass[number] - 1)
         pending.push(number)
       } else {
         waiting[child].push(number)

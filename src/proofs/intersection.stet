@@ -154,6 +154,14 @@ spec fn Product.is_grown_from(self, earlier: Product) -> Bool {
     }
 }
 
+spec fn Product.missing(self) -> Int { @open.missing() + @states.missing() }
+
+// Whether it has only added to its work by finding a new pair, of which there's a limited supply.
+spec fn Product.is_no_further_from_end(self, earlier: Product) -> Bool {
+  @missing() < earlier.missing()
+    or (@missing() == earlier.missing() and @reached.size == earlier.reached.size)
+}
+
 spec fn Product.is_finished(self) -> Bool {
   @is_valid()
     and has_shared_starts(@reached, @left, @right)

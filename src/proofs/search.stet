@@ -49,6 +49,22 @@ spec fn Frontier.is_valid(self, kept: Kept) -> Bool {
     and if @max_states is some(limit) { @fewest_nodes.size <= limit }
 }
 
+// How many more states it may find. With no budget, only memory limits that.
+spec fn Frontier.states_left(self) -> Int { (@max_states else Size.largest()) - @fewest_nodes.size }
+
+// A limit on the turns that it can take without finding a state, since a known one is only queued
+// again with fewer nodes.
+spec fn Frontier.turns_left(self) -> Int {
+  claim result >= 0
+
+  @queue.items().size + @fewest_nodes.entry_list().sum(entry => entry.value.value())
+}
+
+spec fn Frontier.is_no_further_from_end(self, earlier: Frontier) -> Bool {
+  @states_left() < earlier.states_left()
+    or (@states_left() == earlier.states_left() and @turns_left() <= earlier.turns_left())
+}
+
 spec fn Search.is_valid(self) -> Bool {
   @frontier.is_valid(@kept)
     and @progress().has_sound_kept()
@@ -68,6 +84,7 @@ spec fn Search.is_grown_from(self, earlier: Search) -> Bool {
   identical(self, Search { ..earlier, frontier: @frontier })
     and @is_valid()
     and @frontier.max_states == earlier.frontier.max_states
+    and @frontier.is_no_further_from_end(earlier.frontier)
     and every offer in earlier.frontier.offered { @frontier.offered.has(offer) }
 }
 

@@ -123,3 +123,12 @@ pub proof fn part_is_no_larger(nodes: [Node], at: Size, count: Size) {
 
   if count < nodes[at].children.size { part_is_no_larger(nodes, at, count + 1) }
 }
+
+// The most steps that a walk still takes at a node and below it, after visiting some children.
+spec fn steps_left(nodes: [Node], at: Size, visited: Size) -> Int {
+  claim result >= 1
+
+  if at >= nodes.size or visited > nodes[at].children.size { return 1 }
+  proof part_is_no_larger(nodes, at, visited)
+  2 * (size_at(nodes, at) - size_with(nodes, at, visited)) + 1
+}
