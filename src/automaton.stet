@@ -138,12 +138,7 @@ fn all_numbered(edit numbers: Map<Text, State>, names: [Text]) -> List<State> {
   claim are_names_of(names, result, names_in(numbers))
 
   var states = List<State>()
-  for done, name in names {
-    invariant is_in_order(numbers) and names_in(old numbers).is_prefix_of(names_in(numbers))
-    invariant are_names_of(names[..done], states, names_in(numbers))
-
-    states.push(numbered(edit numbers, name))
-  }
+  for name in names { states.push(numbered(edit numbers, name)) }
 
   states
 }

@@ -84,7 +84,6 @@ fn rules_that_meet(left: Automaton, right: Automaton) -> List<(Size, Size)> {
 
   var turn: Size = 0
   while product.reached.get(turn) is some((left_at, right_at)) {
-    invariant product.has_room() and product.is_bottom_up()
     invariant every i in 0..turn {
       product.has_visited(product.reached[i].0, product.reached[i].1)
     }
@@ -160,17 +159,12 @@ fn Product.add_rules(edit self, left_rule: Size, right_rule: Size) {
       if @open.has(a, b) { are_paired(@left, @right, a, b, @states) }
     }
 
-    prove every pair in next { are_paired(@left, @right, pair.0, pair.1, @states) }
-    prove every pair in next { are_alike(@left, @right, pair.0, pair.1) }
     prove every a: PrefixId, b: PrefixId {
       if @open.has(a, b)
           and @left.prefixes[a].next.get(left_state) is some(next_a)
           and @right.prefixes[b].next.get(right_state) is some(next_b) {
         next.has((next_a, next_b))
       }
-    } by {
-      prove @left_continued[left_state].get(a) == @left.prefixes[a].next.get(left_state)
-      prove @right_continued[right_state].get(b) == @right.prefixes[b].next.get(right_state)
     }
 
     @reached.append(next)

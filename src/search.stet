@@ -100,8 +100,11 @@ fn Search.run(edit self) -> Size? fails OverBudget {
 
   @offer_symbols()
   loop {
-    invariant @is_valid() and @has_started() and @has_no_counterexample()
-    invariant @has_joined_below(@kept.candidates.size)
+    // These are why the first counterexample that's kept is a smallest one.
+    invariant @is_valid()
+      and @has_started()
+      and @has_no_counterexample()
+      and @has_joined_below(@kept.candidates.size)
     decreases (@frontier.states_left(), @frontier.turns_left())
 
     if not @keep_next() { return none }
@@ -378,12 +381,10 @@ fn Search.tree_at(self, root: Size) -> Tree {
     if @kept.candidates[at].spot is :state(_) { @node_at(at) } else { Node { symbol: "" } }
   })
 
-  prove are_nodes_of(nodes, @kept.candidates)
   prove every at in 0..nodes.size { @progress().is_true(nodes, at) } by {
     candidate_is_true(@progress(), nodes, at)
   }
 
-  prove are_children_first(nodes)
   found = tree.subtree(nodes, root)
   spec last = found.nodes.size - 1
   proof same_trees_have_same_states(@left.index.rules, nodes, root, found.nodes, last)

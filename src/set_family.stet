@@ -37,8 +37,6 @@ fn file(edit branches: List<Branch>, set: IdSet, position: Size) {
   if branches.is_empty() { return branches.push(Branch { set: position }) }
   var at: Size = 0
   for id in set.ids {
-    invariant at < branches.size and are_linked(branches, position)
-
     at = branches[at].next.get_or_insert(id, branches.size)
     if at == branches.size { return branches.push(Branch { set: position }) }
   }

@@ -97,12 +97,7 @@ pub fn Tree.new(symbol: Str, children: [Tree]) -> Tree {
   claim result.is_built_from(symbol, children)
 
   var nodes = List<Node>(), roots = List<Size>()
-  for done, child in children {
-    invariant roots.size == done and are_children_first(nodes)
-    invariant every i, root in roots {
-      are_shifted(children[i].nodes, root + 1 - children[i].nodes.size, nodes)
-    }
-
+  for child in children {
     append_tree(edit nodes, child)
     roots.push(nodes.size - 1)
   }
@@ -128,9 +123,7 @@ fn append_tree(edit nodes: List<Node>, tree: Tree) {
   claim are_shifted(tree.nodes, (old nodes).size, nodes)
 
   offset = nodes.size
-  for done, node in tree.nodes {
-    invariant nodes.size == offset + done and are_shifted(tree.nodes[..done], offset, nodes)
-
+  for node in tree.nodes {
     nodes.push(Node { symbol: node.symbol, children: node.children.map(at => Size(at + offset)) })
   }
 }

@@ -32,7 +32,6 @@ spec fn TreeReader.has_children_of(self, opened: OpenNode) -> Bool {
 pub fn Tree.parse(text: Str) -> Tree fails ParseError {
   var input = syntax.scanner(text), reader = TreeReader {}
   loop {
-    invariant reader.is_valid()
     decreases input.remaining()
 
     var finished = reader.start_subtree(edit input) else continue
@@ -108,10 +107,6 @@ pub Tree is Shown {
     // Each entry is a node and how many of its children have been written.
     var path: List<(Size, Size)> = [(@nodes.size - 1, 0)]
     while path.pop() is some((at, written)) {
-      invariant every step in path {
-        step.0 < @nodes.size and step.1 <= @nodes[step.0].children.size
-      }
-
       decreases path.sum(step => steps_left(@nodes, step.0, step.1))
 
       if written == 0 {

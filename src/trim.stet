@@ -178,7 +178,6 @@ fn reachable(edges: [List<State>], roots: [State]) -> List<Bool> {
 
   var is_reached = List.filled(edges.size, false), pending = copy roots
   while pending.pop() is some(state) {
-    invariant are_below(pending, edges.size)
     invariant every root in roots { is_marked(root, is_reached) or pending.has(root) }
     invariant every from, targets in edges {
       if is_reached[from] {

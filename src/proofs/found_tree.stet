@@ -76,12 +76,6 @@ proof fn keeping_stays_sound(before: Progress, after: Progress, waiting: [Candid
   require every at in before.kept.size..after.kept.size { waiting.has(after.kept[at]) }
   require before.has_sound_kept() and before.are_sound(waiting)
   claim after.has_sound_kept() and after.are_sound(waiting)
-
-  prove every candidate: Candidate, limit: Size, higher: Size {
-    if before.is_sound(candidate, limit) and limit <= higher <= after.kept.size {
-      after.is_sound(candidate, higher)
-    }
-  }
 }
 
 spec fn symbol_at(kept: [Candidate], at: Size) -> [u8] {

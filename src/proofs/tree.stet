@@ -98,8 +98,6 @@ pub proof fn same_trees_are_as_large(a: [Node], i: Size, b: [Node], j: Size) {
   prove every n, child in a[i].children { size_at(a, child) == size_at(b, b[j].children[n]) } by {
     same_trees_are_as_large(a, child, b, b[j].children[n])
   }
-
-  prove every count in 0..=a[i].children.size { size_with(a, i, count) == size_with(b, j, count) }
 }
 
 pub spec fn total_size(nodes: [Node], roots: [Size]) -> Int {
@@ -109,10 +107,6 @@ pub spec fn total_size(nodes: [Node], roots: [Size]) -> Int {
 pub proof fn size_adds_up(nodes: [Node], at: Size) {
   claim if at < nodes.size and (every child in nodes[at].children { child < at }) {
     size_at(nodes, at) == 1 + total_size(nodes, nodes[at].children)
-  } by {
-    prove every count in 0..=nodes[at].children.size {
-      size_with(nodes, at, count) == 1 + total_size(nodes, nodes[at].children[..count])
-    }
   }
 }
 

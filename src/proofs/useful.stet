@@ -25,7 +25,6 @@ proof fn one_height_fits_all(rules: [Transition], states: [State]) {
   if states.last() is some(last) {
     spec rest = states[..states.size - 1]
     one_height_fits_all(rules, rest)
-    prove has_a_tree(rules, last)
     prove every low: Steps, high: Steps, state: State {
       if low.count <= high.count and has_a_tree_within(rules, state, low.count) {
         has_a_tree_within(rules, state, high.count)
@@ -188,17 +187,6 @@ proof fn kept_states_stay_useful(
     }
   } by {
     kept_states_stay_inhabited(smaller, whole, is_useful, renumbered, height.count)
-  }
-
-  prove every state: State {
-    if is_useful_within(
-      whole.index.rules,
-      whole.accepting.ids,
-      state,
-      Steps { count: depth }.count,
-    ) {
-      is_marked(state, is_useful)
-    }
   }
 
   prove every rule in whole.index.rules {
