@@ -49,7 +49,7 @@ pub fn Pairs.new(left_count: Size, right_count: Size) -> Pairs {
 }
 
 // Returns true if the pair is new.
-pub fn Pairs.add(edit self, left: Size, right: Size) -> ignorable Bool {
+internal fn Pairs.add(edit self, left: Size, right: Size) -> ignorable Bool {
   proved require left < @limits().0 and right < @limits().1
   claim @limits() == (old self).limits()
   claim @missing() == (old self).missing() - if result { 1 } else { 0 }
@@ -65,7 +65,11 @@ pub fn Pairs.add(edit self, left: Size, right: Size) -> ignorable Bool {
 
 // For each pair whose left is a key of `lefts` and whose right is a key of `rights`, returns what
 // the two map to. Any of the three may be huge, so each loop goes through the smaller side.
-pub fn Pairs.follow(self, lefts: Map<Size, Size>, rights: Map<Size, Size>) -> List<(Size, Size)> {
+internal fn Pairs.follow(
+  self,
+  lefts: Map<Size, Size>,
+  rights: Map<Size, Size>,
+) -> List<(Size, Size)> {
   proved require every left, _ in lefts { left < @limits().0 }
   proved require every right, _ in rights { right < @limits().1 }
   claim every left, a in lefts {

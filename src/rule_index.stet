@@ -182,7 +182,7 @@ pub fn RuleIndex.start(self, symbol: Symbol) -> IdSet {
 }
 
 // Returns the prefixes that follow these, when the next child has these states.
-pub fn RuleIndex.advance(self, prefixes: IdSet, child: IdSet) -> IdSet {
+internal fn RuleIndex.advance(self, prefixes: IdSet, child: IdSet) -> IdSet {
   proved require are_below(prefixes.ids, @prefixes.size)
   claim are_below(result.ids, @prefixes.size)
   claim every next: PrefixId {
@@ -202,7 +202,7 @@ pub spec fn RuleIndex.leads_to(self, prefixes: [PrefixId], child: [State], next:
 }
 
 // Returns the states of a node that's at these prefixes after its last child.
-pub fn RuleIndex.finish(self, prefixes: IdSet) -> IdSet {
+internal fn RuleIndex.finish(self, prefixes: IdSet) -> IdSet {
   proved require are_below(prefixes.ids, @prefixes.size)
   claim every state: State { result.ids.has(state) == @ends_with(prefixes.ids, state) }
 
@@ -222,7 +222,7 @@ pub spec fn RuleIndex.ends_with(self, prefixes: [PrefixId], state: State) -> Boo
 }
 
 // Returns the states of a node. Each of `children` is the position in `sets` of a child's states.
-pub fn RuleIndex.node_states(self, symbol: Str, children: [Size], sets: [IdSet]) -> IdSet {
+internal fn RuleIndex.node_states(self, symbol: Str, children: [Size], sets: [IdSet]) -> IdSet {
   proved require are_below(children, sets.size)
   claim every state in result.ids {
     any rule in @rules {
@@ -264,7 +264,7 @@ pub spec fn fits(states: [State], children: [Size], sets: [IdSet]) -> Bool {
 }
 
 // Returns, for each state, the prefixes that it continues, each with the prefix that it leads to.
-pub fn RuleIndex.continued_by(self, state_count: Size) -> List<Map<PrefixId, PrefixId>> {
+internal fn RuleIndex.continued_by(self, state_count: Size) -> List<Map<PrefixId, PrefixId>> {
   proved require has_states_below(@rules, state_count)
   claim result.size == state_count and is_reverse_of(result, @prefixes)
 

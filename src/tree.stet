@@ -141,7 +141,7 @@ pub fn Tree.of_nodes(nodes: [Node]) -> Tree fails BadNodes {
 }
 
 // Returns the tree below `root`, in the one form that a Tree has.
-pub fn subtree(nodes: [Node], root: Size) -> Tree {
+internal fn subtree(nodes: [Node], root: Size) -> Tree {
   proved require root < nodes.size and are_children_first(nodes)
   claim is_same_tree(nodes, root, result.nodes, result.nodes.size - 1)
 
