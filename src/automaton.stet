@@ -144,7 +144,11 @@ fn all_numbered(edit numbers: Map<Text, State>, names: [Text]) -> List<State> {
 }
 
 // Returns the name of every state.
-pub fn Automaton.states(self) -> List<Text> { @names }
+pub fn Automaton.states(self) -> List<Text> {
+  claim result == @names and are_distinct(result)
+
+  @names
+}
 
 pub fn Automaton.accepting_states(self) -> List<Text> { @names_of(@accepting.ids) }
 
@@ -204,6 +208,10 @@ pub fn Automaton.accepts(self, tree: Tree) -> Bool {
 // node that has none, or else at the root.
 pub fn Automaton.node_states(self, tree: Tree) -> List<List<Text>> {
   claim result.size == tree.nodes.size
+  claim every listed in result {
+    every name in listed { @names.has(name) }
+  }
+
   claim every at in 0..result.size, state in 0..@names.size {
     result[at].has(@names[state]) == can_have(@index.rules, tree.nodes, at, state)
   }
