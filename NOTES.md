@@ -13,7 +13,12 @@
 4. When I'm told that one set is included in another, no tree shows otherwise.
 5. Running out of budget is never reported as a yes or a no.
 6. No tree smaller than the example or counterexample that I'm given would have done.
-7. Removing useless states never changes which trees are accepted.
+7. Removing useless states never changes which trees are accepted, and leaves none behind.
+8. The rules and accepting states that a set lists describe just its trees, so no two of its states
+   have the same name.
+9. A tree that I build is the one that I asked for.
+10. A call stays within my budget, and only says that it ran out once it has reached it.
+11. Nothing that I pass in makes a call panic or loop forever.
 
 ## Other rules
 - A tree with a symbol that a set's rules never mention is rejected. It isn't an error.

@@ -81,21 +81,46 @@ with the states found, and at worst, time grows with their square or a little mo
 of 100,000 rules take about 0.1 s for each operation, and a hard search of 100,000 states about 1 s.
 
 ## What's proved
-These hold for every set and tree, whenever the call returns. src/meaning.stet defines what rules
-mean.
-- `accepts` is true exactly when the set's rules can give the root an accepting state.
+These hold for every set and tree. src/meaning.stet defines what rules mean and which states are
+useful, and src/tree.stet what a tree's size is and when two trees are the same.
+
+**Sets**
+- `Automaton(rules, accepting)` accepts a tree exactly when those rules can give its root one of
+  those states. It lists the same rules and accepting states back, and no others.
+- However a set was made, `rules()` and `accepting_states()` describe exactly its trees, and no two
+  of its states have the same name. `symbols()` and `node_states` agree with its rules.
 - A union, an intersection or a difference has a tree exactly when the logic on its parts says so. A
   complement has exactly the trees made of its alphabet that the set doesn't.
-- `trimmed` has the same trees as the set that it came from.
-- If inclusion `:holds`, every tree of the first set is in the second, whatever the budget was. If
-  there's no smallest example, the set is empty.
+- `trimmed` has the same trees as the set that it came from, and no useless state. `useless_states`
+  lists just the useless ones.
 
-**Checked on every call,** by the proved `accepts`: a counterexample is in the first set and not in
-the second, and an example is in its set. A wrong one would panic, and never be returned. So neither
-a yes nor a no can come from running out of budget.
+**Answers**
+- An example is in its set, and no tree in the set has fewer nodes. If there's none, the set is empty.
+- A counterexample is in the first set and not in the second, and no such tree has fewer nodes.
+- If inclusion `:holds`, every tree of the first set is in the second. So whatever the budget was,
+  neither a yes nor a no can come from running out.
+
+**Budgets**
+- A difference or a complement has no more states or rules than its limits.
+- `OverBudget` names a limit that you gave, and only comes once that many states or rules have been
+  made. Useless states are gone from both sets before any are counted.
+
+**Trees**
+- `Tree.leaf`, `Tree(symbol, children)`, `Tree.of_nodes` and `children()` give the trees that were
+  asked for, and `node_count()` is right. `of_nodes` refuses only an empty list, or one with a child
+  that isn't before its parent.
+
+**No call panics or loops forever,** and that includes reading any text. This doesn't limit time or
+memory, and a call can still run out of memory. For `smallest_example`, which has no budget, memory
+is the only limit on its states that the proof uses.
+
+**Also checked on every call:** an example or a counterexample is run through `accepts` before it's
+returned. That check is proved never to fail.
 
 **Only tested,** against a plain model on random sets, by hand and on large inputs:
-- Examples and counterexamples are the smallest, and `trimmed` leaves no useless state.
-- Calls end without a panic, and run out of budget only at the limit.
-- Building trees, reading and writing text, and turning state names into the numbers that the proofs
-  are about, and back.
+- How much budget a call needs: a difference makes no state or rule that it doesn't need, and
+  inclusion drops the trees that it can. More budget never changes an answer.
+- What text is read as, how a set or a tree is written, and the errors for bad text or nodes.
+- Equal trees have equal `nodes`, so that `==` compares them, and no subtree is stored twice.
+- The order of rules and states, that no rule is listed twice, and which state has which name in a
+  trimmed or combined set.
