@@ -1,12 +1,20 @@
 // Runs each operation on large inputs of the shapes that would make it slow, and prints the times.
 
+import tasks
 import tree_automata { Automaton, Symbol, Tree }
 
 const plenty = 10_000_000
 
-fn timed<E>(title: Str, is_right: fn() -> Bool fails E) fails E {
+// Far more than any of these need, and far less than they would if it grew with their size squared.
+const limits = tasks.Limits { cpu: :total(20s) }
+
+fn timed<E: Copy>(title: Str, is_right: concurrent fn() -> Bool fails E) fails E {
   start = Clock.monotonic()
-  if not is_right() { panic("wrong answer: {title}") }
+  was_right = tasks.isolated(limits, f: is_right) catch tasks.StopReport(stop) {
+    panic("{title}: {stop}")
+  }
+
+  if not was_right { panic("wrong answer: {title}") }
   Console.print("{(Clock.monotonic() - start).ms()} ms: {title}")
 }
 
@@ -112,5 +120,5 @@ fn main() {
   long_lists(100_000)
   dense_rules(300)
   many_subsets()
-  wide_rule(5_000)
+  wide_rule(400_000)
 }
