@@ -1,7 +1,8 @@
 // Runs each operation on large inputs of the shapes that would make it slow, and prints the times.
 
+import random
 import tasks
-import tree_automata { Automaton, Symbol, Tree }
+import tree_automata { Automaton, Rule, Symbol, Tree }
 
 const plenty = 10_000_000
 
@@ -116,9 +117,42 @@ fn wide_rule(arity: Size) {
   timed("wide: difference", () => wide.difference(wide, plenty, plenty).smallest_example() is none)
 }
 
+// Returns a set of one tree, whose root has many children with few or many states among them. The
+// order of the children and of the rules decides which child is the last to be given its state.
+fn wide_tree(edit rng: random.Rng, arity: Size) -> Automaton {
+  state_count = [1, 2, 100, arity][rng.below(4)]
+  var children = List.filled_by(arity, i => "s{i * state_count / arity}")
+  var rules = List.filled_by(state_count, n => Rule { symbol: "x{n}", state: "s{n}" })
+  match rng.below(3) {
+    0 => children.reverse()
+    1 => rng.shuffle(edit children)
+    else => {}
+  }
+
+  rules.push(Rule { symbol: "row", children, state: "root" })
+  Automaton(rules, ["root"])
+}
+
+fn wide_trees(arity: Size) {
+  for seed in 0..12 {
+    var rng = random.new(u64(seed))
+    set = wide_tree(edit rng, arity)
+    rule_count = set.rules().size
+    timed("wide tree {seed}: each operation", () => {
+      set.trimmed().rules().size == rule_count
+        and set.smallest_example() is some(tree)
+        and set.accepts(tree)
+        and set.intersection(set).rules().size == rule_count
+        and set.check_inclusion(set, plenty) == :holds
+        and set.difference(set, plenty, plenty).rules().size == rule_count
+    })
+  }
+}
+
 fn main() {
   long_lists(100_000)
   dense_rules(300)
   many_subsets()
+  wide_trees(200_000)
   wide_rule(400_000)
 }
