@@ -127,13 +127,17 @@ fn Difference.add_parents(edit self) fails OverBudget {
 
   // For each left state, the new states with it that have had their turn.
   var taken = List.filled(@left.names.size, List<State>()), newest: State = 0
+
+  // For each left rule, the child that last had no state to choose from.
+  var stuck_at = List.filled(@left.index.rules.size, Size(0))
   while @left_states.get(newest) is some(left_state) {
     invariant @is_grown_from(old self) and @has_rules_below(newest)
     invariant taken.size == @left.names.size and are_grouped(taken, @left_states, newest)
+    invariant are_positions(stuck_at, @left.index.rules)
     decreases @max_states - newest
 
     taken[left_state].push(newest)
-    @add_parents_of(newest, places[left_state], taken)
+    @add_parents_of(newest, places[left_state], taken, edit stuck_at)
     newest += 1
   }
 }
@@ -163,20 +167,53 @@ fn places_as_child(automaton: Automaton) -> List<List<(Size, Size)>> {
   places
 }
 
-fn Difference.add_parents_of(edit self, newest: State, places: [(Size, Size)], taken: [List<State>])
-    fails OverBudget {
+fn Difference.add_parents_of(
+  edit self,
+  newest: State,
+  places: [(Size, Size)],
+  taken: [List<State>],
+  edit stuck_at: List<Size>,
+) fails OverBudget {
   proved require @is_valid() and @has_rules_below(newest) and newest < @left_states.size
   proved require are_places_of(places, @left_states[newest], @left.index.rules)
   proved require taken.size == @left.names.size and ends_with_newest(taken, @left_states, newest)
+  proved require are_positions(stuck_at, @left.index.rules)
+  claim if succeeds { are_positions(stuck_at, @left.index.rules) }
   claim if succeeds { @is_grown_from(old self) and @has_rules_below(newest + 1) }
   claim if fails OverBudget(over) { over.is_one_of(old @max_states, old @max_rules) }
 
   for (number, position) in places {
     rule = @left.index.rules[number]
-    @add_combinations(rule, choices_at(rule, position, newest, @left_states, taken))
+    match stuck_child(rule, position, taken, stuck_at[number]) {
+      some(child) => stuck_at[number] = child
+      none => @add_combinations(rule, choices_at(rule, position, newest, @left_states, taken))
+    }
   }
 
   proof places_cover_rules(self, old self, places, newest)
+}
+
+// Returns a child that has no state to choose from. A rule with n children is tried at n positions
+// before it may make anything, so this goes on from the child that held it up the last time.
+fn stuck_child(rule: Transition, position: Size, taken: [List<State>], start: Size) -> Size? {
+  proved require start <= rule.children.size and can_be_first(rule, position, taken)
+  claim if result is some(i) {
+    i < rule.children.size and child_choices(rule, i, position, taken).is_empty()
+  }
+
+  claim if result is none {
+    every i in 0..rule.children.size { not child_choices(rule, i, position, taken).is_empty() }
+  }
+
+  for i in start..rule.children.size {
+    if child_choices(rule, i, position, taken).is_empty() { return i }
+  }
+
+  for i in 0..start {
+    if child_choices(rule, i, position, taken).is_empty() { return i }
+  }
+
+  none
 }
 
 // Returns the states that each child may have if `position` is the first to have the newest one. So
@@ -193,17 +230,23 @@ fn choices_at(
   proved require position < rule.children.size and rule.children[position] == left_states[newest]
   proved require are_below(rule.children, taken.size)
   claim are_choices_for(result, rule, left_states)
+  claim every i, states in result { states == child_choices(rule, i, position, taken) }
   claim every children: List<State> {
     if lies_over(children, rule, left_states) and is_first_newest(children, position, newest) {
       is_choice(children, result)
     }
   }
 
-  List.filled_by(rule.children.size, i => {
-    states = taken[rule.children[i]]
-    if rule.children[i] != left_states[newest] or i > position { return states[..] }
-    if i < position { states[..states.size - 1] } else { states[states.size - 1..] }
-  })
+  List.filled_by(rule.children.size, i => child_choices(rule, i, position, taken))
+}
+
+fn child_choices(rule: Transition, i: Size, position: Size, taken: [List<State>]) -> [State] {
+  from taken
+  proved require i < rule.children.size and can_be_first(rule, position, taken)
+
+  states = taken[rule.children[i]]
+  if rule.children[i] != rule.children[position] or i > position { return states[..] }
+  if i < position { states[..states.size - 1] } else { states[states.size - 1..] }
 }
 
 // Adds a rule for every way to pick a child from each list, by counting like an odometer.
@@ -211,6 +254,7 @@ fn Difference.add_combinations(edit self, rule: Transition, choices: [[State]]) 
   proved require @is_valid()
     and @left.index.rules.has(rule)
     and are_choices_for(choices, rule, @left_states)
+  proved require every states in choices { not states.is_empty() }
   claim if succeeds { @is_grown_from(old self) }
   claim if succeeds {
     every children: List<State> {
@@ -220,7 +264,6 @@ fn Difference.add_combinations(edit self, rule: Transition, choices: [[State]]) 
 
   claim if fails OverBudget(over) { over.is_one_of(old @max_states, old @max_rules) }
 
-  if choices.any(states => states.is_empty()) { return }
   var picks = List.filled(choices.size, Size(0))
   loop {
     invariant every children: List<State> {

@@ -125,6 +125,18 @@ spec fn are_places_of(places: [(Size, Size)], state: Int, rules: [Transition]) -
   }
 }
 
+spec fn are_positions(positions: [Size], rules: [Transition]) -> Bool {
+  positions.size == rules.size
+    and every number, position in positions { position <= rules[number].children.size }
+}
+
+// Whether the child at this position has a state that could be the newest.
+spec fn can_be_first(rule: Transition, position: Size, taken: [List<State>]) -> Bool {
+  are_below(rule.children, taken.size)
+    and position < rule.children.size
+    and taken[rule.children[position]].size > 0
+}
+
 spec fn are_choices_for(choices: [[State]], rule: Transition, left_states: [State]) -> Bool {
   choices.size == rule.children.size and every i, states in choices {
     every state in states {
