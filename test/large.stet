@@ -7,7 +7,7 @@ import tree_automata { Automaton, Rule, Symbol, Tree }
 const plenty = 10_000_000
 
 // Far more than any of these need, and far less than they would if it grew with their size squared.
-const limits = tasks.Limits { cpu: :total(20s) }
+const limits = tasks.Limits { cpu: :total(20s), memory: 1 << 30 }
 
 fn timed<E: Copy>(title: Str, is_right: concurrent fn() -> Bool fails E) fails E {
   start = Clock.monotonic()
@@ -110,6 +110,35 @@ fn many_subsets() {
   })
 }
 
+// Expressions with many instructions, whose operands look alike but have states of their own. So a
+// small tree has many states at once.
+fn instructions(count: Int) -> Automaton {
+  var text = "x -> expr  accept [expr]"
+  for n in 0..count {
+    text.add(" reg -> reg{n}  imm -> imm{n}  add(reg{n}, imm{n}) -> address{n}")
+    text.add(" op{n}(address{n}, expr) -> expr")
+  }
+
+  Automaton.parse(text)
+}
+
+fn many_states_at_once(count: Size) {
+  set = instructions(count)
+  timed("instructions: yes", () => set.check_inclusion(set, plenty) == :holds)
+  timed("instructions: difference", () => {
+    set.difference(set, plenty, plenty).states().size == 3 * count + 1
+  })
+
+  var text = "x -> expr  neg(expr) -> expr  accept [expr]"
+  for n in 0..count {
+    text.add(" neg(expr) -> negated{n}  op{n}(negated{n}) -> expr")
+  }
+
+  negations = Automaton.parse(text)
+  deep = Tree.parse("neg(".repeat(100_000) + "x" + ")".repeat(100_000))
+  timed("instructions: a deep tree", () => negations.accepts(deep))
+}
+
 fn wide_rule(arity: Size) {
   wide = Automaton.all_trees([Symbol { name: "x", arity: 0 }, Symbol { name: "f", arity }])
   timed("wide: intersection", () => wide.intersection(wide).rules().size == 2)
@@ -153,6 +182,7 @@ fn main() {
   long_lists(100_000)
   dense_rules(300)
   many_subsets()
+  many_states_at_once(25_000)
   wide_trees(200_000)
   wide_rule(400_000)
 }
