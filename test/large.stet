@@ -2,7 +2,7 @@
 
 import random
 import tasks
-import tree_automata { Automaton, Rule, Symbol, Tree }
+import tree_automata { Automaton, Node, Rule, Symbol, Tree }
 
 const plenty = 10_000_000
 
@@ -139,6 +139,66 @@ fn many_states_at_once(count: Size) {
   timed("instructions: a deep tree", () => negations.accepts(deep))
 }
 
+// Returns a few rules that give some tree the state "0".
+fn small_rules(edit rng: random.Rng) -> List<Rule> {
+  loop {
+    rules = List.filled_by(6, _ => {
+      arity = rng.below(3)
+      children = List.filled_by(arity, _ => "{rng.below(3)}")
+      Rule { symbol: "f{arity}", children, state: "{rng.below(3)}" }
+    })
+
+    if copies(rules, 1).trimmed().states().size == 3 { return rules }
+  }
+}
+
+// Returns the set that these rules make, but with each state and rule there `count` times.
+fn copies(rules: [Rule], count: Size) -> Automaton {
+  var copied = List<Rule>()
+  for n in 0..count {
+    for rule in rules {
+      children = rule.children.map(child => "{child}.{n}")
+      copied.push(Rule { symbol: rule.symbol, children, state: "{rule.state}.{n}" })
+    }
+  }
+
+  Automaton(copied, List.filled_by(count, n => "0.{n}"))
+}
+
+fn counterexample_size(left: Automaton, right: Automaton) -> Text {
+  match left.check_inclusion(right, plenty) {
+    :holds => "none"
+    :counterexample(tree) => "{tree.node_count()}"
+  }
+}
+
+// Copies change no answer, and make no more kinds of tree to tell apart. So the work should only
+// grow in step with them.
+fn copied_sets(count: Size) {
+  for seed in 0..8 {
+    var rng = random.new(u64(seed))
+    (first, second) = (small_rules(edit rng), small_rules(edit rng))
+    (small_left, small_right) = (copies(first, 1), copies(second, 1))
+    (left, right) = (copies(first, count), copies(second, count))
+    timed("copies {seed}: inclusion", () => {
+      left.check_inclusion(left, plenty) == :holds
+        and counterexample_size(left, right) == counterexample_size(small_left, small_right)
+    })
+
+    timed("copies {seed}: difference", () => {
+      left.difference(right, plenty, plenty).states().size
+        == count * small_left.difference(small_right, plenty, plenty).states().size
+    })
+
+    tree = Tree.of_nodes(List.filled_by(50_000, at => {
+      children = List.filled_by(min(at, 1 + rng.below(2)), i => Size(max(at - 1 - i, 0)))
+      Node { symbol: "f{children.size}", children }
+    }))
+
+    timed("copies {seed}: a large tree", () => left.accepts(tree) == small_left.accepts(tree))
+  }
+}
+
 fn wide_rule(arity: Size) {
   wide = Automaton.all_trees([Symbol { name: "x", arity: 0 }, Symbol { name: "f", arity }])
   timed("wide: intersection", () => wide.intersection(wide).rules().size == 2)
@@ -182,6 +242,7 @@ fn main() {
   long_lists(100_000)
   dense_rules(300)
   many_subsets()
+  copied_sets(10_000)
   many_states_at_once(25_000)
   wide_trees(200_000)
   wide_rule(400_000)
