@@ -23,6 +23,7 @@ import ./rule_index {
   PrefixId, RuleIndex, State, Symbol, Transition, applies, are_below, has_states_below,
   is_reverse_of, reverse_links_are_right, symbol_of,
 }
+import ./subsets { Subset, Subsets, are_stored, is_stored }
 import ./syntax
 import ./tree {
   Node, Tree, are_children_first, part_is_no_larger, same_trees_are_as_large, size_adds_up, size_at,
@@ -201,7 +202,7 @@ pub spec fn Automaton.has(self, tree: Tree) -> Bool {
 pub fn Automaton.accepts(self, tree: Tree) -> Bool {
   claim result == @has(tree)
 
-  @accepting.has_any(@run(tree)[tree.nodes.size - 1])
+  @accepting.has_any(@run(tree)[tree.nodes.size - 1].set.value)
 }
 
 // Returns the states that each of `tree.nodes` can have. A rejected tree goes wrong at the first
@@ -216,26 +217,28 @@ pub fn Automaton.node_states(self, tree: Tree) -> List<List<Text>> {
     result[at].has(@names[state]) == can_have(@index.rules, tree.nodes, at, state)
   }
 
-  @run(tree).map(states => @names_of(states.ids))
+  @run(tree).map(states => @names_of(states.set.ids))
 }
 
-fn Automaton.run(self, tree: Tree) -> List<IdSet> {
+fn Automaton.run(self, tree: Tree) -> List<Subset> {
   claim result.size == tree.nodes.size and are_states_of(result, @index.rules, tree.nodes)
 
-  var sets = List<IdSet>()
+  var subsets = Subsets(@index), sets = List<Subset>()
   for at, node in tree.nodes {
     invariant sets.size == at and are_states_of(sets, @index.rules, tree.nodes)
+    invariant identical(subsets.index, @index) and are_stored(sets, subsets.stored)
 
-    sets.push(@index.node_states(node.symbol, node.children, sets))
+    sets.push(subsets.node_states(node.symbol, node.children, sets))
   }
 
   sets
 }
 
-spec fn are_states_of(sets: [IdSet], rules: [Transition], nodes: [Node]) -> Bool {
+spec fn are_states_of(sets: [Subset], rules: [Transition], nodes: [Node]) -> Bool {
   every at in 0..sets.size {
-    at < nodes.size
-      and every state: State { sets[at].ids.has(state) == can_have(rules, nodes, at, state) }
+    at < nodes.size and every state: State {
+      sets[at].set.ids.has(state) == can_have(rules, nodes, at, state)
+    }
   }
 }
 

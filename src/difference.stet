@@ -8,9 +8,12 @@ type Difference {
   right: read Automaton,
   max_states: Size,
   max_rules: Size,
-  numbers: Map<(State, List<State>), State> = Map(),
+  subsets: Subsets,
+
+  // Each new state, by its left state and the number of its right states.
+  numbers: Map<(State, Size), State> = Map(),
   left_states: List<State> = [],
-  right_states: List<IdSet> = [],
+  right_states: List<Subset> = [],
   index: RuleIndex = RuleIndex.new(),
 }
 
@@ -74,7 +77,7 @@ fn subtract(left: Automaton, right: Automaton, max_states: Size, max_rules: Size
 
   claim if fails OverBudget(over) { over.is_one_of(max_states, max_rules) }
 
-  var built = Difference { left, right, max_states, max_rules }
+  var built = Difference { left, right, max_states, max_rules, subsets: Subsets(right.index) }
   built.add_leaves()
   built.add_parents()
 
@@ -84,7 +87,8 @@ fn subtract(left: Automaton, right: Automaton, max_states: Size, max_rules: Size
       accepting.has(done) == (done < state and built.is_accepting(done))
     }
 
-    if left.accepting.has(left_state) and not right.accepting.has_any(built.right_states[state]) {
+    if left.accepting.has(left_state)
+        and not right.accepting.has_any(built.right_states[state].set.value) {
       accepting.push(state)
     }
   }
@@ -321,26 +325,28 @@ fn Difference.add_rule(edit self, rule: Transition, children: [State]) fails Ove
   claim if fails :states(limit) { @left_states.size == limit }
   claim if fails :rules(limit) { @index.rules.size == limit }
 
-  state = @number_of(rule.state, @right.index.node_states(rule.symbol, children, @right_states))
+  right_states = @subsets.node_states(rule.symbol, children, @right_states)
+  state = @number_of(rule.state, right_states)
   if @index.rules.size == @max_rules { fail :rules(@max_rules) }
   added = Transition { symbol: rule.symbol, children, state }
   prove @follows_left(added, rule) and @follows_right(added)
   @index.add(added)
 }
 
-fn Difference.number_of(edit self, left_state: State, take right_states: IdSet) -> State
+fn Difference.number_of(edit self, left_state: State, right_states: Subset) -> State
     fails OverBudget {
   proved require @is_valid() and left_state < @left.names.size
+  proved require is_stored(right_states, @subsets.stored)
   claim if succeeds { @is_grown_from(old self) and result < @left_states.size }
   claim if succeeds {
-    @left_states[result] == left_state and @right_states[result].ids == (old right_states).ids
+    @left_states[result] == left_state and @right_states[result] == right_states
   }
 
   claim fails
     == ((old @left_states).size == old @max_states
-      and not (old @numbers).has((left_state, (old right_states).ids)))
+      and not (old @numbers).has((left_state, right_states.number)))
 
-  key = (left_state, right_states.ids)
+  key = (left_state, right_states.number)
   if @numbers.get(key) is some(state) { return state }
   if @left_states.size == @max_states { fail :states(@max_states) }
   @numbers[key] = @left_states.size

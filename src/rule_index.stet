@@ -5,6 +5,7 @@
 // the one after the last child lists the rules that apply to the node.
 
 import ./id_set { IdSet }
+import ./subsets { Subset }
 
 pub type State = Size
 pub type PrefixId = Size
@@ -222,17 +223,9 @@ pub spec fn RuleIndex.ends_with(self, prefixes: [PrefixId], state: State) -> Boo
 }
 
 // Returns the states of a node. Each of `children` is the position in `sets` of a child's states.
-internal fn RuleIndex.node_states(self, symbol: Str, children: [Size], sets: [IdSet]) -> IdSet {
+internal fn RuleIndex.node_states(self, symbol: Str, children: [Size], sets: [Subset]) -> IdSet {
   proved require are_below(children, sets.size)
-  claim every state in result.ids {
-    any rule in @rules {
-      rule.state == state and applies(rule, symbol, children, sets)
-    }
-  }
-
-  claim every rule in @rules {
-    if applies(rule, symbol, children, sets) { result.ids.has(rule.state) }
-  }
+  claim @are_node_states(result.ids, symbol, children, sets)
 
   node_symbol = Symbol { name: symbol, arity: children.size }
   var prefixes = @start(node_symbol)
@@ -247,20 +240,37 @@ internal fn RuleIndex.node_states(self, symbol: Str, children: [Size], sets: [Id
       if applies(rule, symbol, children, sets) { prefixes.ids.has(@trails[number][i]) }
     }
 
-    prefixes = @advance(prefixes, sets[child])
+    prefixes = @advance(prefixes, sets[child].set.value)
   }
 
   @finish(prefixes)
 }
 
-pub spec fn applies(rule: Transition, symbol: Str, children: [Size], sets: [IdSet]) -> Bool {
+pub spec fn RuleIndex.are_node_states(
+  self,
+  states: [State],
+  symbol: Str,
+  children: [Size],
+  sets: [Subset],
+) -> Bool {
+  (every state in states {
+    any rule in @rules {
+      rule.state == state and applies(rule, symbol, children, sets)
+    }
+  })
+    and every rule in @rules {
+      if applies(rule, symbol, children, sets) { states.has(rule.state) }
+    }
+}
+
+pub spec fn applies(rule: Transition, symbol: Str, children: [Size], sets: [Subset]) -> Bool {
   rule.symbol == symbol and fits(rule.children, children, sets)
 }
 
 // Whether each of the states is one that the child in its position has.
-pub spec fn fits(states: [State], children: [Size], sets: [IdSet]) -> Bool {
+pub spec fn fits(states: [State], children: [Size], sets: [Subset]) -> Bool {
   states.size == children.size
-    and every i, child in children { child < sets.size and sets[child].ids.has(states[i]) }
+    and every i, child in children { child < sets.size and sets[child].set.ids.has(states[i]) }
 }
 
 // Returns, for each state, the prefixes that it continues, each with the prefix that it leads to.

@@ -6,12 +6,14 @@ part of automaton
 spec fn Difference.is_valid(self) -> Bool {
   @right_states.size == @left_states.size
     and are_below(@left_states, @left.names.size)
+    and identical(@subsets.index, @right.index)
+    and are_stored(@right_states, @subsets.stored)
     and @left_states.size <= @max_states
     and @index.rules.size <= @max_rules
     and (every key, state in @numbers {
       state < @left_states.size
         and @left_states[state] == key.0
-        and @right_states[state].ids == key.1
+        and @right_states[state].number == key.1
     })
     and every added in @index.rules {
       @follows_right(added) and any rule in @left.index.rules { @follows_left(added, rule) }
@@ -35,16 +37,12 @@ spec fn Difference.follows_left(self, added: Transition, rule: Transition) -> Bo
 spec fn Difference.follows_right(self, added: Transition) -> Bool {
   added.state < @right_states.size
     and (every child in added.children { child < @right_states.size })
-    and (every state in @right_states[added.state].ids {
-      any rule in @right.index.rules {
-        rule.state == state and applies(rule, added.symbol, added.children, @right_states)
-      }
-    })
-    and every rule in @right.index.rules {
-      if applies(rule, added.symbol, added.children, @right_states) {
-        @right_states[added.state].ids.has(rule.state)
-      }
-    }
+    and @right.index.are_node_states(
+      @right_states[added.state].set.ids,
+      added.symbol,
+      added.children,
+      @right_states,
+    )
 }
 
 spec fn Difference.is_grown_from(self, earlier: Difference) -> Bool {
@@ -100,7 +98,7 @@ spec fn Difference.is_accepting(self, state: State) -> Bool {
   state < @left_states.size
     and state < @right_states.size
     and @left.accepting.ids.has(@left_states[state])
-    and not any id in @right_states[state].ids { @right.accepting.ids.has(id) }
+    and not any id in @right_states[state].set.ids { @right.accepting.ids.has(id) }
 }
 
 // Whether `taken` has the first `count` states, grouped by their left states.
@@ -214,7 +212,7 @@ spec fn Difference.describes(self, state: State, nodes: [Node], at: Size) -> Boo
     and state < @right_states.size
     and can_have(@left.index.rules, nodes, at, @left_states[state])
     and every id: State {
-      @right_states[state].ids.has(id) == can_have(@right.index.rules, nodes, at, id)
+      @right_states[state].set.ids.has(id) == can_have(@right.index.rules, nodes, at, id)
     }
 }
 
