@@ -23,7 +23,7 @@ import ./rule_index {
   PrefixId, RuleIndex, State, Symbol, Transition, applies, are_below, has_states_below,
   is_reverse_of, reverse_links_are_right, symbol_of,
 }
-import ./subsets { Subset, Subsets, are_stored, is_stored }
+import ./subsets { Reached, Subset, Subsets, are_stored, is_numbered, is_stored }
 import ./syntax
 import ./tree {
   Node, Tree, are_children_first, part_is_no_larger, same_trees_are_as_large, size_adds_up, size_at,

@@ -1,9 +1,9 @@
 // The trees that a search for a counterexample has found. See search.stet.
 
 import big
-import ./id_set { IdSet }
 import ./rule_index { PrefixId, State }
 import ./set_family { SetFamily }
+import ./subsets { Subset }
 
 // Where the left automaton is: at a whole tree's state, or partway through a node's children.
 pub type Spot = state(State) | prefix(PrefixId)
@@ -13,7 +13,7 @@ pub type Origin = symbol(Text) | child_added(Size, Size)
 
 // A tree, or a node that lacks its last children. `right` has every state of the right automaton
 // that a tree has, or every prefix that such a node is at.
-pub data Candidate { spot: Spot, right: IdSet, node_count: big.Nat, origin: Origin }
+pub data Candidate { spot: Spot, right: Subset, node_count: big.Nat, origin: Origin }
 
 pub spec fn Candidate.size(self) -> Int { @node_count.value() }
 
@@ -22,7 +22,7 @@ pub type Kept { pub readonly candidates: List<Candidate> = [], shelves: Map<Spot
   claim every spot, shelf in @shelves {
     (every at in shelf.positions { at < @candidates.size and @candidates[at].spot == spot })
       and every set in shelf.family.sets {
-        any kept in @candidates { kept.spot == spot and kept.right == set }
+        any kept in @candidates { kept.spot == spot and kept.right.set == set }
       }
   }
   claim every at, kept in @candidates {
@@ -42,7 +42,7 @@ pub fn Kept.add(edit self, take candidate: Candidate) {
   claim @candidates == old @candidates + [old candidate]
 
   edit shelf = @shelves.get_or_insert(candidate.spot, Shelf {})
-  shelf.family.add(candidate.right)
+  shelf.family.add(candidate.right.set)
   shelf.positions.push(@candidates.size)
   @candidates.push(candidate)
 }
@@ -59,13 +59,14 @@ pub fn Kept.positions_at(self, spot: Spot) -> List<Size> {
 
 // Says whether one that's kept would make a counterexample wherever this candidate would.
 pub fn Kept.makes_needless(self, candidate: Candidate) -> Bool {
-  claim if result { @covers(candidate.spot, candidate.right.ids) }
+  claim if result { @covers(candidate.spot, candidate.right.set.ids) }
 
-  @shelves.get(candidate.spot) is some(shelf) and shelf.family.has_subset_of(candidate.right)
+  @shelves.get(candidate.spot) is some(shelf)
+    and shelf.family.has_subset_of(candidate.right.set.value)
 }
 
 pub spec fn Kept.covers(self, spot: Spot, right: [Size]) -> Bool {
   any kept in @candidates {
-    kept.spot == spot and every id in kept.right.ids { right.has(id) }
+    kept.spot == spot and every id in kept.right.set.ids { right.has(id) }
   }
 }

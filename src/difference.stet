@@ -81,14 +81,14 @@ fn subtract(left: Automaton, right: Automaton, max_states: Size, max_rules: Size
   built.add_leaves()
   built.add_parents()
 
+  right_accepts = built.subsets.stored.map(subset => right.accepting.has_any(subset.set.value))
   var accepting = List<State>()
   for state, left_state in built.left_states {
     invariant every done: State {
       accepting.has(done) == (done < state and built.is_accepting(done))
     }
 
-    if left.accepting.has(left_state)
-        and not right.accepting.has_any(built.right_states[state].set.value) {
+    if left.accepting.has(left_state) and not right_accepts[built.right_states[state].number] {
       accepting.push(state)
     }
   }

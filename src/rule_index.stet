@@ -25,6 +25,8 @@ pub type Prefix {
   pub readonly path: ProofOnly<List<State>>,
 }
 
+pub fn Prefix.is_whole(self) -> Bool { not @complete_rules.is_empty() }
+
 pub type RuleIndex {
   pub readonly rules: List<Transition> = [],
   pub readonly starts: Map<Symbol, PrefixId> = Map(),

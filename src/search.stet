@@ -21,10 +21,12 @@ type Search {
 // The candidates that are waiting for their turn.
 type Frontier {
   max_states: Size?,
+  subsets: Subsets,
   queue: Heap<Candidate> = Heap(),
 
-  // The states of the search, each with the fewest nodes that it has been reached by.
-  fewest_nodes: Map<(Spot, List<Size>), big.Nat> = Map(),
+  // The states of the search, as a spot and the number of a subset, each with the fewest nodes that
+  // it has been reached by.
+  fewest_nodes: Map<(Spot, Size), big.Nat> = Map(),
   offered: ProofOnly<List<Offer>> = proof_only([]),
 }
 
@@ -67,7 +69,8 @@ fn smallest_outside(left: Automaton, right: Automaton, max_states: Size?) -> Tre
   }
 
   continued = left.index.continued_by(left.names.size)
-  var search = Search { left, right, continued, frontier: Frontier { max_states } }
+  frontier = Frontier { max_states, subsets: Subsets(right.index) }
+  var search = Search { left, right, continued, frontier }
   if search.run() is some(root) {
     found = search.tree_at(root)
     prove left.has(found) and not right.has(found)  // So the check below is only a second opinion.
@@ -161,14 +164,15 @@ fn Search.offer_symbols(edit self) fails OverBudget {
       _rest.has(done) or @has_offered_symbol(done, at)
     }
 
-    @arrive(start, @right.index.start(symbol), big.Nat.from_u64(1), :symbol(symbol.name))
+    right = @frontier.subsets.after_symbol(symbol, @left.index.prefixes[start].is_whole())
+    @arrive(start, right, big.Nat.from_u64(1), :symbol(symbol.name))
   }
 }
 
 fn Search.is_counterexample(self, candidate: Candidate) -> Bool {
   candidate.spot is :state(state)
     and @left.accepting.has(state)
-    and not @right.accepting.has_any(candidate.right)
+    and not @right.accepting.has_any(candidate.right.set.value)
 }
 
 fn Search.join(edit self, newest: Size) fails OverBudget {
@@ -254,7 +258,9 @@ fn Search.add_children(edit self, nodes: [Size], children: [Size], next: PrefixI
       invariant @is_grown_from(row)
       invariant every b in children[..j] { @has_added(node, b, next) }
 
-      right = @right.index.advance(@kept.candidates[node].right, @kept.candidates[child].right)
+      before = @kept.candidates[node].right
+      added = @kept.candidates[child].right
+      right = @frontier.subsets.after_child(before, added, @left.index.prefixes[next].is_whole())
       node_count = @kept.candidates[node].node_count.add(@kept.candidates[child].node_count)
       @arrive(next, right, node_count, :child_added(node, child))
     }
@@ -265,42 +271,46 @@ fn Search.add_children(edit self, nodes: [Size], children: [Size], next: PrefixI
 fn Search.arrive(
   edit self,
   at: PrefixId,
-  take right: IdSet,
+  right: Reached,
   take node_count: big.Nat,
   take origin: Origin,
 ) fails OverBudget {
   proved require @is_valid()
   proved require @progress()
-    .is_step(origin, at, right.ids, node_count.value(), @kept.candidates.size)
+    .is_step(origin, at, right.prefixes.ids, node_count.value(), @kept.candidates.size)
+  proved require right.is_settled(@right.index, @left.index.prefixes[at].is_whole())
+  proved require is_numbered(right.subset, @frontier.subsets.stored)
   proved require has_none_larger(@kept, node_count.value())
   claim if fails OverBudget(over) { over.is_one_of(old @frontier.max_states, none) }
   claim if succeeds {
-    @is_grown_from(old self) and @has_arrived(at, (old right).ids, (old node_count).value())
+    @is_grown_from(old self) and @has_arrived(at, right.prefixes.ids, (old node_count).value())
   }
 
   prefix = @left.index.prefixes[at]
-  if prefix.complete_rules.is_empty() {
-    return @offer(Candidate { spot: :prefix(at), right, node_count, origin })
+  if not prefix.is_whole() {
+    return @offer(Candidate { spot: :prefix(at), right: right.subset, node_count, origin })
   }
 
-  right_states = @right.index.finish(right)
   for i, number in prefix.complete_rules {
+    invariant is_numbered(right.subset, @frontier.subsets.stored)
     invariant every done in prefix.complete_rules[..i] {
       @frontier.offered.has(Offer {
         spot: :state(@left.index.rules[done].state),
-        right: right_states.ids,
+        right: right.subset.set.ids,
         size: node_count.value(),
       })
     }
 
     spot = Spot.state(@left.index.rules[number].state)
-    @offer(Candidate { spot, right: right_states, node_count, origin })
+    @offer(Candidate { spot, right: right.subset, node_count, origin })
   }
 }
 
 fn Search.offer(edit self, take candidate: Candidate) fails OverBudget {
   proved require @is_valid() and @progress().is_sound(candidate, @kept.candidates.size)
   proved require has_none_larger(@kept, candidate.size())
+  proved require is_numbered(candidate.right, @frontier.subsets.stored)
+  claim is_numbered((old candidate).right, @frontier.subsets.stored)
   claim if fails OverBudget(over) { over.is_one_of(old @frontier.max_states, none) }
   claim if succeeds { @is_grown_from(old self) }
   claim @frontier.offered.has(offer_of(old candidate))
@@ -310,12 +320,15 @@ fn Search.offer(edit self, take candidate: Candidate) fails OverBudget {
 
 fn Frontier.offer(edit self, take candidate: Candidate, kept: Kept) fails OverBudget {
   proved require @is_valid(kept) and has_none_larger(kept, candidate.size())
+  proved require is_numbered(candidate.right, @subsets.stored)
+  claim is_numbered((old candidate).right, @subsets.stored)
+  claim identical(@subsets.index, (old @subsets).index)
   claim if succeeds { @is_valid(kept) and @max_states == old @max_states }
   claim if succeeds { @is_no_further_from_end(old self) }
   claim if fails OverBudget(over) {
     over.is_one_of(old @max_states, none)
       and old @max_states == @fewest_nodes.size
-      and not @fewest_nodes.has(((old candidate).spot, (old candidate).right.ids))
+      and not @fewest_nodes.has(((old candidate).spot, (old candidate).right.number))
   }
 
   claim @offered == old @offered + [offer_of(old candidate)]
@@ -323,13 +336,14 @@ fn Frontier.offer(edit self, take candidate: Candidate, kept: Kept) fails OverBu
     waiting == old candidate or (old @queue).items().has(waiting)
   }
 
-  key = (candidate.spot, candidate.right.ids)
+  key = (candidate.spot, candidate.right.number)
   @offered = proof_only(@offered + [offer_of(candidate)])
   fewest: read big.Nat? = @fewest_nodes.get(key)
   if fewest is some(nodes) and nodes.compare(candidate.node_count) <= 0 { return }
   if kept.makes_needless(candidate) { return }
   if fewest is none and @max_states == @fewest_nodes.size { fail :states(@fewest_nodes.size) }
 
+  @subsets.store(candidate.right)
   @fewest_nodes[key] = candidate.node_count
   @queue.push(candidate, comes_first)
 }
@@ -364,9 +378,10 @@ fn Frontier.move_next_to(edit self, edit kept: Kept) -> Bool {
 // Of two that are the same size, the one with fewer right states may make the other needless.
 fn comes_first(a: Candidate, b: Candidate) -> Bool {
   claim result
-    == (a.size() < b.size() or (a.size() == b.size() and a.right.ids.size < b.right.ids.size))
+    == (a.size() < b.size()
+      or (a.size() == b.size() and a.right.set.ids.size < b.right.set.ids.size))
 
-  (a.node_count.compare(b.node_count), a.right.ids.size) < (0, b.right.ids.size)
+  (a.node_count.compare(b.node_count), a.right.set.ids.size) < (0, b.right.set.ids.size)
 }
 
 // Builds the tree that a kept candidate stands for.

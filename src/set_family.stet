@@ -4,7 +4,7 @@ import ./id_set { IdSet }
 
 // The sets are filed in a search tree, each at the end of a path made of its first few members. So
 // a search for subsets only has to follow the members of the set that it was given.
-pub type SetFamily { pub readonly sets: List<IdSet> = [], branches: List<Branch> = [] }
+pub type SetFamily { pub readonly sets: List<Frozen<IdSet>> = [], branches: List<Branch> = [] }
   claim are_linked(@branches, @sets.size)
 
 // `set` is a position in `sets`, and `next` leads from a member to a position in `branches`.
@@ -23,10 +23,10 @@ pub fn SetFamily.new() -> SetFamily {
   SetFamily {}
 }
 
-pub fn SetFamily.add(edit self, take set: IdSet) {
+pub fn SetFamily.add(edit self, take set: Frozen<IdSet>) {
   claim @sets == old @sets + [old set]
 
-  file(edit @branches, set, @sets.size)
+  file(edit @branches, set.value, @sets.size)
   @sets.push(set)
 }
 
@@ -59,7 +59,7 @@ pub fn SetFamily.has_subset_of(self, set: IdSet) -> Bool {
     decreases pending.sum(later => most_visits(set.ids.size, @branches.size - later))
 
     branch = @branches[at]
-    if set.has_all(@sets[branch.set]) { return true }
+    if set.has_all(@sets[branch.set].value) { return true }
     spec others = pending
     set.look_up_in(branch.next, edit pending)
     proof later_branches_need_fewer_visits(others, pending, at, set.ids.size, @branches.size)
@@ -111,7 +111,7 @@ type Id = Size where it < 6
 
 test "a subset is found exactly when one was added" (added: List<List<Id>>, asked: List<Id>) {
   var family = SetFamily.new()
-  for ids in added { family.add(IdSet.of(ids.map(id => Size(id)))) }
+  for ids in added { family.add(Frozen.of(IdSet.of(ids.map(id => Size(id))))) }
   expect family.has_subset_of(IdSet.of(asked.map(id => Size(id))))
     == added.any(ids => ids.all(id => asked.has(id)))
 }

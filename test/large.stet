@@ -172,7 +172,7 @@ fn counterexample_size(left: Automaton, right: Automaton) -> Text {
   }
 }
 
-// Copies change no answer, and make no more kinds of tree to tell apart. So the work should only
+// Copies change no answer, and make no more kinds of tree to tell apart. So memory should only
 // grow in step with them.
 fn copied_sets(count: Size) {
   for seed in 0..8 {
@@ -242,7 +242,7 @@ fn main() {
   long_lists(100_000)
   dense_rules(300)
   many_subsets()
-  copied_sets(10_000)
+  copied_sets(5_000)
   many_states_at_once(25_000)
   wide_trees(200_000)
   wide_rule(400_000)

@@ -40,7 +40,9 @@ spec fn Progress.is_step(
           and from < prefixes.size
           and prefixes[from].next.get(state) == at
           and every id: PrefixId {
-            if @right.leads_to(@kept[node].right.ids, @kept[child].right.ids, id) { right.has(id) }
+            if @right.leads_to(@kept[node].right.set.ids, @kept[child].right.set.ids, id) {
+              right.has(id)
+            }
           }
       }
     }
@@ -51,12 +53,12 @@ spec fn Progress.is_sound(self, candidate: Candidate, limit: Int) -> Bool {
 
   count = candidate.size()
   match candidate.spot {
-    :prefix(at) => @is_step(candidate.origin, at, candidate.right.ids, count, limit)
+    :prefix(at) => @is_step(candidate.origin, at, candidate.right.set.ids, count, limit)
     :state(state) => any at in 0..@left.prefixes.size, right: IdSet {
       @is_step(candidate.origin, at, right.ids, count, limit)
         and (any number in @left.prefixes[at].complete_rules { @left.rules[number].state == state })
         and every id: State {
-          if @right.ends_with(right.ids, id) { candidate.right.ids.has(id) }
+          if @right.ends_with(right.ids, id) { candidate.right.set.ids.has(id) }
         }
     }
   }
@@ -150,12 +152,12 @@ spec fn Progress.is_true_node(
 spec fn Progress.is_true(self, nodes: [Node], position: Size) -> Bool {
   candidate = @kept.get(position) else return false
   match candidate.spot {
-    :prefix(at) => @is_true_node(nodes, position, at, candidate.right.ids)
+    :prefix(at) => @is_true_node(nodes, position, at, candidate.right.set.ids)
     :state(state) => {
       can_have(@left.rules, nodes, position, state)
         and size_at(nodes, position) == candidate.size()
         and every id: State {
-          if can_have(@right.rules, nodes, position, id) { candidate.right.ids.has(id) }
+          if can_have(@right.rules, nodes, position, id) { candidate.right.set.ids.has(id) }
         }
     }
   }
@@ -213,8 +215,8 @@ proof fn step_is_true(
       prove can_start(index.rules, nodes, before, rule.children, node)
       prove can_have(index.rules, nodes, child, rule.children[before.size])
       prove index.leads_to(
-        kept[node].right.ids,
-        kept[child].right.ids,
+        kept[node].right.set.ids,
+        kept[child].right.set.ids,
         index.trails[number][before.size + 1],
       )
     }

@@ -8,14 +8,14 @@ part of automaton
 spec data Offer { spot: Spot, right: List<Size>, size: Int }
 
 spec fn offer_of(candidate: Candidate) -> Offer {
-  Offer { spot: candidate.spot, right: candidate.right.ids, size: candidate.size() }
+  Offer { spot: candidate.spot, right: candidate.right.set.ids, size: candidate.size() }
 }
 
 spec fn is_covered(offer: Offer, kept: Kept) -> Bool {
   any candidate in kept.candidates {
     candidate.spot == offer.spot
       and candidate.size() <= offer.size
-      and every id in candidate.right.ids { offer.right.has(id) }
+      and every id in candidate.right.set.ids { offer.right.has(id) }
   }
 }
 
@@ -26,12 +26,16 @@ spec fn has_none_larger(kept: Kept, size: Int) -> Bool {
 // Whether all that was offered is either covered or still in the queue.
 spec fn Frontier.is_accounted_for(self, kept: Kept) -> Bool {
   (every key, nodes in @fewest_nodes {
-    @offered.has(Offer { spot: key.0, right: key.1, size: nodes.value() })
+    key.1 < @subsets.stored.size and @offered.has(Offer {
+      spot: key.0,
+      right: @subsets.stored[key.1].set.ids,
+      size: nodes.value(),
+    })
   })
     and every offer in @offered {
       is_covered(offer, kept) or any waiting in @queue.items() {
         waiting.spot == offer.spot
-          and waiting.right.ids == offer.right
+          and waiting.right.set.ids == offer.right
           and waiting.size() <= offer.size
       }
     }
@@ -43,8 +47,14 @@ spec fn Frontier.is_in_order(self, kept: Kept) -> Bool {
     and every waiting in @queue.items() { has_none_larger(kept, waiting.size()) }
 }
 
+spec fn Frontier.has_sets_of(self, candidates: [Candidate]) -> Bool {
+  every candidate in candidates { is_stored(candidate.right, @subsets.stored) }
+}
+
 spec fn Frontier.is_valid(self, kept: Kept) -> Bool {
   @is_accounted_for(kept)
+    and @has_sets_of(kept.candidates)
+    and @has_sets_of(@queue.items())
     and @is_in_order(kept)
     and if @max_states is some(limit) { @fewest_nodes.size <= limit }
 }
@@ -67,6 +77,7 @@ spec fn Frontier.is_no_further_from_end(self, earlier: Frontier) -> Bool {
 
 spec fn Search.is_valid(self) -> Bool {
   @frontier.is_valid(@kept)
+    and identical(@frontier.subsets.index, @right.index)
     and @progress().has_sound_kept()
     and @progress().are_sound(@frontier.queue.items())
 }
@@ -122,8 +133,8 @@ spec fn Search.has_added(self, node: Size, child: Size, next: PrefixId) -> Bool 
     @has_arrived(next, right.ids, @kept.candidates[node].size() + @kept.candidates[child].size())
       and every id in right.ids {
         @right.index.leads_to(
-          @kept.candidates[node].right.ids,
-          @kept.candidates[child].right.ids,
+          @kept.candidates[node].right.set.ids,
+          @kept.candidates[child].right.set.ids,
           id,
         )
       }
@@ -167,7 +178,7 @@ proof fn joins_are_kept(before: Search, after: Search, count: Size) {
 spec fn Search.has_no_counterexample(self) -> Bool {
   every kept in @kept.candidates {
     if kept.spot is :state(state) and @left.accepting.ids.has(state) {
-      any id in kept.right.ids { @right.accepting.ids.has(id) }
+      any id in kept.right.set.ids { @right.accepting.ids.has(id) }
     }
   }
 }
@@ -184,7 +195,7 @@ spec fn Search.stands_for(self, nodes: [Node], at: Size, state: State) -> Bool {
   any kept in @kept.candidates {
     kept.spot == :state(state)
       and kept.size() <= size_at(nodes, at)
-      and every id in kept.right.ids { can_have(@right.index.rules, nodes, at, id) }
+      and every id in kept.right.set.ids { can_have(@right.index.rules, nodes, at, id) }
   }
 }
 
@@ -297,7 +308,7 @@ proof fn trail_is_followed(search: Search, nodes: [Node], at: Size, number: Size
     prove any kept in search.kept.candidates {
       kept.spot == :prefix(trail[depth - 1])
         and kept.size() <= size_with(nodes, at, depth - 1)
-        and can_be_at(search.right.index, nodes, at, depth - 1, kept.right.ids)
+        and can_be_at(search.right.index, nodes, at, depth - 1, kept.right.set.ids)
     }
 
     prove every node in 0..search.kept.candidates.size, child in 0..search.kept.candidates.size {
@@ -321,12 +332,12 @@ proof fn trail_is_followed(search: Search, nodes: [Node], at: Size, number: Size
       search.left.index.rules[number].children[depth - 1],
     )
     prove every node in search.kept.candidates, child in search.kept.candidates, right: IdSet {
-      if can_be_at(search.right.index, nodes, at, depth - 1, node.right.ids)
-          and (every id in child.right.ids {
+      if can_be_at(search.right.index, nodes, at, depth - 1, node.right.set.ids)
+          and (every id in child.right.set.ids {
             can_have(search.right.index.rules, nodes, nodes[at].children[depth - 1], id)
           })
           and (every id in right.ids {
-            search.right.index.leads_to(node.right.ids, child.right.ids, id)
+            search.right.index.leads_to(node.right.set.ids, child.right.set.ids, id)
           }) {
         can_be_at(search.right.index, nodes, at, depth, right.ids)
       }
