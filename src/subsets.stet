@@ -37,8 +37,7 @@ pub type Subsets {
       and reached.follows(@index, @stored[step.node], @stored[step.child])
   }
 
-// `subset` has the prefixes that a node is at, or its states if it's whole and needs no more
-// children.
+// `subset` has the prefixes that a node is at, or its states if it's whole, with all its children.
 pub data Reached { subset: Subset, prefixes: ProofOnly<IdSet> }
 
 // A node gets its next child, which may make it whole. Each is given by the number of its set.

@@ -227,14 +227,15 @@ fn wide_trees(arity: Size) {
     var rng = random.new(u64(seed))
     set = wide_tree(edit rng, arity)
     rule_count = set.rules().size
-    timed("wide tree {seed}: each operation", () => {
-      set.trimmed().rules().size == rule_count
-        and set.smallest_example() is some(tree)
-        and set.accepts(tree)
-        and set.intersection(set).rules().size == rule_count
-        and set.check_inclusion(set, plenty) == :holds
-        and set.difference(set, plenty, plenty).rules().size == rule_count
-    })
+    title = "wide tree {seed}"
+    timed("{title}: trim", () => set.trimmed().rules().size == rule_count)
+    timed("{title}: example", () => set.smallest_example() is some(tree) and set.accepts(tree))
+    timed("{title}: intersection", () => set.intersection(set).rules().size == rule_count)
+    timed("{title}: yes", () => set.check_inclusion(set, plenty) == :holds)
+    timed(
+      "{title}: difference",
+      () => set.difference(set, plenty, plenty).rules().size == rule_count,
+    )
   }
 }
 
