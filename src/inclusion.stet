@@ -23,6 +23,9 @@ pub fn Automaton.check_inclusion(self, other: Automaton, max_states: Size) -> In
     }
   }
 
+  // The search has the caller's limit, which it keeps to, as the claims of `Search.run` say.
+  claim before Search.run(search) { search.frontier.max_states == max_states }
+
   // It only runs out by reaching the limit, as the claims of `Frontier.offer` say.
   claim if fails OverBudget(over) { over == :states(max_states) }
   claim if fails { Frontier.offer failed _ }

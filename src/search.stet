@@ -86,6 +86,10 @@ fn Search.run(edit self) -> Size? fails OverBudget {
   proved require @has_reverse_links()
   proved require @kept.candidates.size == 0 and @is_valid()
   claim if fails OverBudget(over) { over.is_one_of(old @frontier.max_states, none) }
+  claim if succeeds and old @frontier.max_states is some(limit) {
+    @frontier.fewest_nodes.size <= limit
+  }
+
   claim identical(@left, old @left) and identical(@right, old @right)
   claim every tree: Tree {
     if succeeds and @left.has(tree) and not @right.has(tree) {
