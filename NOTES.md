@@ -5,6 +5,14 @@
   holds the trees over it that the set rejects, so a tree with any other symbol is in neither.
   `difference` gives "this and not that" exactly, with no alphabet.
 - **What is "smallest"?** Here it's the fewest nodes, and not the least height.
+- **Should `intersection` take a budget?** SPEC.md only gives inclusion one, so it has none, and its
+  size can be the product of its parts'. Two sets of 50,000 rules have taken 15 s and 3.6 GB. It
+  could take `max_states` and `max_rules`, as `difference` does, and then every caller would have to
+  handle `OverBudget`.
+- **Should a budget limit work too?** It counts states, as SPEC.md says, so a search within it can
+  still take minutes. A second limit could count the steps that it tries.
+- **Should a search that runs out give a counterexample that may not be the smallest?** It may have
+  one waiting. Here it reports only that it ran out, so that every counterexample is a smallest one.
 
 ## Rules that must always hold
 1. A tree is accepted exactly when my rules can give its root an accepting state.
@@ -26,9 +34,9 @@
   empty set passes every inclusion test.
 - A state needs no declaration, and one that no rule gives is useless, not an error.
 - A rule that's given twice is kept once.
+- `Tree.of_nodes` leaves out the nodes that aren't below the last one.
+- In text, a comment ends at a line feed, and a byte order mark is an error.
 - `f()` and `f` are the same leaf, in a tree or a rule.
 - A combined set names its states `q0`, `q1` and so on, and isn't trimmed. `trimmed` keeps names.
 - States that are useless in either input don't count against a budget.
 - If several trees are equally small, the same inputs give the same one, for any budget that's enough.
-- A search that runs out before it has settled on a smallest counterexample reports only that it ran
-  out.

@@ -76,9 +76,21 @@ Inclusion, difference and complement can need exponentially many states. Each fa
 
 For a difference or a complement, the limits are on the result's own states and rules. For
 inclusion, a state is a kind of tree, or of partly built node, that the search has to tell from the
-others. Allow at least one for each state of the first set and each child in its rules. Memory grows
-with the states found, and at worst, time grows with their square or a little more. On one core, sets
-of 100,000 rules take about 0.1 s for each operation, and a hard search of 100,000 states about 1 s.
+others. Allow at least one for each state of the first set and each child in its rules.
+
+A budget counts states and rules, and not time or memory. On one core, sets of 100,000 rules usually
+take 0.1 to 0.4 s for each operation, but these can cost far more:
+- **A search that can drop few trees.** If a symbol has two or more children, time grows with the
+  square of the states found, or worse. One such set of about 100 rules takes 5 s.
+- **Many different trees that each have many states.** Each distinct set of states is stored once,
+  at 8 bytes a state. So even `accepts` takes 2 GB for 20,000 sets of about 10,000 states.
+- **`intersection`,** which has no budget, and makes each pair of states that some tree has. For two
+  sets of 20,000 rules, that can be 4 million states.
+- **An alphabet with a huge arity,** since `all_trees` and `complement` first write a rule with that
+  many children.
+
+A difference isn't trimmed, so `set.difference(set, …)` has states, and can run out although it's
+empty. To ask whether a difference is empty, use `check_inclusion`.
 
 ## What's proved
 These hold for every set and tree. src/meaning.stet defines what rules mean and which states are
@@ -101,7 +113,8 @@ useful, and src/tree.stet what a tree's size is and when two trees are the same.
   neither a yes nor a no can come from running out.
 
 **Budgets**
-- A difference or a complement has no more states or rules than its limits.
+- A difference or a complement has no more states or rules than its limits, and inclusion records no
+  more states than its limit.
 - `OverBudget` names a limit that you gave, and only comes once that many states or rules have been
   made. Useless states are gone from both sets before any are counted.
 
@@ -118,8 +131,10 @@ is the only limit on its states that the proof uses.
 returned. That check is proved never to fail.
 
 **Only tested,** against a plain model on random sets, by hand and on large inputs:
-- How much budget a call needs: a difference makes no state or rule that it doesn't need, and
-  inclusion drops the trees that it can. More budget never changes an answer.
+- How much budget a call needs: a difference makes one state for each way that the two sets see a
+  tree and no rule twice, and inclusion drops the trees that it can. More budget never changes an
+  answer.
+- Time and memory, on the shapes in test/large.stet.
 - What text is read as, how a set or a tree is written, and the errors for bad text or nodes.
 - Equal trees have equal `nodes`, so that `==` compares them, and no subtree is stored twice.
 - The order of rules and states, that no rule is listed twice, and which state has which name in a
