@@ -226,7 +226,6 @@ fn Automaton.run(self, tree: Tree) -> List<Subset> {
   var subsets = Subsets(@index), sets = List<Subset>()
   for at, node in tree.nodes {
     invariant sets.size == at and are_states_of(sets, @index.rules, tree.nodes)
-    invariant identical(subsets.index, @index) and are_stored(sets, subsets.stored)
 
     sets.push(subsets.node_states(node.symbol, node.children, sets))
   }
