@@ -27,7 +27,13 @@ test "a mistake is reported with its place" {
   expect refusal(`"\n"`) == "1:2 only a quote or a backslash can follow a backslash"
   expect refusal("f($)") == "1:4 expected a label's number"
   expect refusal("$1=f($1)") == "1:6 no earlier subtree is $1"
-  expect refusal("f($1=x, $1=y)") == "1:13 two subtrees are labeled $1"
+  expect refusal("f($1=x, $1=y)") == "1:9 two subtrees are labeled $1"
+}
+
+test "a repeated label is reported where the later one starts" {
+  expect refusal("f($1=a, $1=g(b, c))") == "1:9 two subtrees are labeled $1"
+  expect refusal("f($1=a,\n$1=g(b, c))") == "2:1 two subtrees are labeled $1"
+  expect refusal("$1=f($1=a)") == "1:6 two subtrees are labeled $1"
 }
 
 test "a repeat is written out up to 32 nodes, and labeled above that" {
