@@ -1,4 +1,5 @@
 import big
+import random
 import tree_automata { Node, ParseError, Tree }
 
 fn refusal(text: Str) -> Text {
@@ -34,6 +35,52 @@ test "a repeated label is reported where the later one starts" {
   expect refusal("f($1=a, $1=g(b, c))") == "1:9 two subtrees are labeled $1"
   expect refusal("f($1=a,\n$1=g(b, c))") == "2:1 two subtrees are labeled $1"
   expect refusal("$1=f($1=a)") == "1:6 two subtrees are labeled $1"
+}
+
+// Writes a tree with labels at random, and notes what a reader should say of the first wrong one.
+type Draft {
+  text: Text = "",
+  started: List<Int> = [],
+  finished: List<Int> = [],
+  mistake: Text? = none,
+}
+
+fn Draft.add_subtree(edit self, edit rng: random.Rng, depth: Int) {
+  @text.add(["", " ", "\n", " # $1=é\n  "][rng.below(4)])
+  label = rng.below(12)
+  if rng.below(12) == 0 {
+    if not @finished.has(label) { @note("no earlier subtree is ${label}") }
+    return @text.add("${label}")
+  }
+
+  is_labeled = rng.below(3) > 0
+  if is_labeled {
+    if @started.has(label) { @note("two subtrees are labeled ${label}") }
+    @started.push(label)
+    @text.add("${label}{["=", " =\n"][rng.below(2)]}")
+  }
+
+  @text.add(["f", `"λ"`][rng.below(2)])
+  arity = if depth == 0 { 0 } else { rng.below(4) }
+  for i in 0..arity {
+    @text.add(if i == 0 { "(" } else { "," })
+    @add_subtree(edit rng, depth - 1)
+  }
+
+  if arity > 0 { @text.add(")") }
+  if is_labeled { @finished.push(label) }
+}
+
+fn Draft.note(edit self, message: Str) {
+  lines = @text.split('\n').list()
+  column = lines[lines.size - 1].char_count() + 1
+  if @mistake is none { @mistake = "{lines.size}:{column} {message}" }
+}
+
+test "the first wrong label in any tree is reported where it starts" (seed: u64) {
+  var rng = random.new(seed), draft = Draft {}
+  draft.add_subtree(edit rng, 3)
+  expect refusal(draft.text) == (draft.mistake else "accepted")
 }
 
 test "a repeat is written out up to 32 nodes, and labeled above that" {
