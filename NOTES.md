@@ -36,6 +36,7 @@
 - A rule that's given twice is kept once.
 - `Tree.of_nodes` leaves out the nodes that aren't below the last one.
 - In text, a comment ends at a line feed, and a byte order mark is an error.
+- A repeated label is refused as soon as it's read, at the `$` of the later of the two in the text.
 - `f()` and `f` are the same leaf, in a tree or a rule.
 - A combined set names its states `q0`, `q1` and so on, and isn't trimmed. `trimmed` keeps names.
 - States that are useless in either input don't count against a budget.

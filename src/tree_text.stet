@@ -15,14 +15,18 @@ type OpenNode { label: Text?, node: Node }
 type TreeReader {
   nodes: List<Node> = [],
   open: List<OpenNode> = [],
-  labeled: Map<Text, Size> = Map(),
+
+  // Each label so far, with its subtree's position once that's finished.
+  labeled: Map<Text, Size?> = Map(),
 }
 
 // Whether every position that it holds is that of a finished node.
 spec fn TreeReader.is_valid(self) -> Bool {
   are_children_first(@nodes)
     and (every opened in @open { @has_children_of(opened) })
-    and every _, at in @labeled { at < @nodes.size }
+    and every _, subtree_at in @labeled {
+      if subtree_at is some(at) { at < @nodes.size }
+    }
 }
 
 spec fn TreeReader.has_children_of(self, opened: OpenNode) -> Bool {
@@ -54,7 +58,7 @@ pub fn Tree.parse(text: Str) -> Tree fails ParseError {
         fail input.error("expected a comma or a closing parenthesis")
       }
 
-      finished = reader.finish(input, parent)
+      finished = reader.finish(parent)
     }
   }
 }
@@ -73,28 +77,29 @@ fn TreeReader.start_subtree(edit self, edit input: Scanner) -> Size? fails Parse
     number = input.eat_while(digits)
     if number.is_empty() { fail input.error("expected a label's number") }
     if not input.eat_token("=") {
-      at = @labeled.get(number) else fail input.error_at(start, "no earlier subtree is ${number}")
-      return at
+      if @labeled.get(number) is some(some(at)) { return at }
+      fail input.error_at(start, "no earlier subtree is ${number}")
     }
 
+    if @labeled.has(number) {
+      fail input.error_at(start, "two subtrees are labeled ${number}")
+    }
+
+    @labeled[number] = none
     label = number
   }
 
   opened = OpenNode { label, node: Node { symbol: syntax.read_name(edit input, "a symbol") } }
-  if not input.eat_token("(") or input.eat_token(")") { return @finish(input, opened) }
+  if not input.eat_token("(") or input.eat_token(")") { return @finish(opened) }
   @open.push(opened)
   none
 }
 
-fn TreeReader.finish(edit self, input: Scanner, take opened: OpenNode) -> Size fails ParseError {
+fn TreeReader.finish(edit self, take opened: OpenNode) -> Size {
   proved require @is_valid() and @has_children_of(opened)
-  claim if succeeds { @is_valid() and result < @nodes.size }
+  claim @is_valid() and result < @nodes.size
 
-  if opened.label is some(label) {
-    if @labeled.has(label) { fail input.error("two subtrees are labeled ${label}") }
-    @labeled[label] = @nodes.size
-  }
-
+  if opened.label is some(label) { @labeled[label] = @nodes.size }
   @nodes.push(opened.node)
   @nodes.size - 1
 }
