@@ -60,7 +60,7 @@ fn main() {
   Console.print("Useless states: {produced.useless_states().join(", ")}")
   if produced.smallest_example() is some(tree) { Console.print("Smallest program: {tree}") }
 
-  call_free = produced.intersection(Automaton.parse(without_calls))
+  call_free = produced.intersection(Automaton.parse(without_calls), budget, budget)
   report("All programs", produced, accepted, budget)
   report("Programs with no calls", call_free, accepted, budget)
   report("All programs, on a tiny budget", produced, accepted, 3)

@@ -19,8 +19,15 @@ type Product {
 
 // Returns the trees that are in both sets. Each of its states is a pair of theirs, and it has only
 // the pairs that some tree can have.
-pub fn Automaton.intersection(self, other: Automaton) -> Automaton {
-  claim every tree: Tree { result.has(tree) == (@has(tree) and other.has(tree)) }
+pub fn Automaton.intersection(
+  self,
+  other: Automaton,
+  _max_states: Size,
+  _max_rules: Size,
+) -> Automaton fails OverBudget {
+  claim if succeeds {
+    every tree: Tree { result.has(tree) == (@has(tree) and other.has(tree)) }
+  }
 
   meetings = rules_that_meet(self, other)
   var numbers = Map<(State, State), State>(), index = RuleIndex.new()

@@ -2,14 +2,21 @@
 
 import random
 import tasks
-import tree_automata { Automaton, Node, Rule, Symbol, Tree }
+import tree_automata { Automaton, Node, OverBudget, Rule, Symbol, Tree }
 
 const plenty = 10_000_000
 
 // Far more than any of these need, and far less than they would if it grew with their size squared.
-const limits = tasks.Limits { cpu: :total(20s), memory: 1 << 30 }
+const usual_limits = tasks.Limits { cpu: :total(20s), memory: 1 << 30 }
 
-fn timed<E: Copy>(title: Str, is_right: concurrent fn() -> Bool fails E) fails E {
+// What an intersection may take before it says that it ran out of budget.
+const limits_to_run_out = tasks.Limits { cpu: :total(5s), memory: 500_000_000 }
+
+fn timed<E: Copy>(
+  title: Str,
+  is_right: concurrent fn() -> Bool fails E,
+  limits: tasks.Limits = usual_limits,
+) fails E {
   start = Clock.monotonic()
   was_right = tasks.isolated(limits, f: is_right) catch tasks.StopReport(stop) {
     panic("{title}: {stop}")
@@ -36,8 +43,11 @@ fn long_lists(length: Size) {
   timed("lists: trim", () => exact.trimmed().states().size == length + 2)
   timed("lists: example", () => exact.smallest_example() == list)
   timed("lists: union", () => longer.union(exact).accepts(list))
-  timed("lists: intersection", () => exact.intersection(longer).smallest_example() is none)
-  timed("lists: with a small set", () => any_list.intersection(exact).accepts(list))
+  timed(
+    "lists: intersection",
+    () => exact.intersection(longer, plenty, plenty).smallest_example() is none,
+  )
+  timed("lists: with a small set", () => any_list.intersection(exact, plenty, plenty).accepts(list))
   timed("lists: difference", () => exact.difference(longer, plenty, plenty).accepts(list))
   timed("lists: yes", () => exact.check_inclusion(exact, plenty) == :holds)
   timed("lists: no", () => exact.check_inclusion(longer, plenty) == :counterexample(list))
@@ -61,7 +71,10 @@ fn sums(modulus: Int, step: Int) -> Automaton {
 fn dense_rules(modulus: Int) {
   multiples = sums(modulus, modulus)
   even = sums(modulus, 2)
-  timed("sums: intersection", () => multiples.intersection(even).states().size == modulus)
+  timed(
+    "sums: intersection",
+    () => multiples.intersection(even, plenty, plenty).states().size == modulus,
+  )
   timed("sums: yes", () => multiples.check_inclusion(even, plenty) == :holds)
   timed("sums: complement", () => {
     multiples.complement(multiples.symbols(), plenty, plenty).rules().size == modulus * modulus + 1
@@ -139,6 +152,56 @@ fn many_states_at_once(count: Size) {
   timed("instructions: a deep tree", () => negations.accepts(deep))
 }
 
+fn expect_to_run_out(
+  title: Str,
+  left: Automaton,
+  right: Automaton,
+  max_states: Size,
+  max_rules: Size,
+  expected: OverBudget,
+) {
+  timed("{title}: intersection runs out", () => {
+    _ = left.intersection(right, max_states, max_rules) catch e { return e == expected }
+    false
+  }, limits_to_run_out)
+}
+
+// Trees of `x` and `f`, in which any node can have any of the states.
+fn every_rule(count: Int) -> Automaton {
+  var text = "accept [q0]"
+  for i in 0..count {
+    text.add(" x -> q{i}")
+    for j in 0..count {
+      for k in 0..count { text.add(" f(q{i}, q{j}) -> q{k}") }
+    }
+  }
+
+  Automaton.parse(text)
+}
+
+fn intersection_budgets() {
+  timed("10 instructions: intersection", () => {
+    both = instructions(10).intersection(instructions(10), 301, 311)
+    both.states().size == 301
+      and both.rules().size == 311
+      and both.accepts(Tree.parse("op3(add(reg, imm), x)"))
+      and not both.accepts(Tree.parse("op3(add(imm, reg), x)"))
+  })
+
+  for count in [1_500, 25_000] {
+    set = instructions(count)
+    expect_to_run_out("{count} instructions", set, set, 100_000, 1_000_000, :states(100_000))
+  }
+
+  timed("every rule of 5 states: intersection", () => {
+    both = every_rule(5).intersection(every_rule(5), 1_000, 100_000)
+    both.states().size == 25 and both.rules().size == 15_650
+  })
+
+  dense = every_rule(30)
+  expect_to_run_out("every rule of 30 states", dense, dense, 1_000, 100_000, :rules(100_000))
+}
+
 // Returns a few rules that give some tree the state "0".
 fn small_rules(edit rng: random.Rng) -> List<Rule> {
   loop {
@@ -201,7 +264,7 @@ fn copied_sets(count: Size) {
 
 fn wide_rule(arity: Size) {
   wide = Automaton.all_trees([Symbol { name: "x", arity: 0 }, Symbol { name: "f", arity }])
-  timed("wide: intersection", () => wide.intersection(wide).rules().size == 2)
+  timed("wide: intersection", () => wide.intersection(wide, plenty, plenty).rules().size == 2)
   timed("wide: yes", () => wide.check_inclusion(wide, plenty) == :holds)
   timed("wide: difference", () => wide.difference(wide, plenty, plenty).smallest_example() is none)
 }
@@ -230,7 +293,10 @@ fn wide_trees(arity: Size) {
     title = "wide tree {seed}"
     timed("{title}: trim", () => set.trimmed().rules().size == rule_count)
     timed("{title}: example", () => set.smallest_example() is some(tree) and set.accepts(tree))
-    timed("{title}: intersection", () => set.intersection(set).rules().size == rule_count)
+    timed(
+      "{title}: intersection",
+      () => set.intersection(set, plenty, plenty).rules().size == rule_count,
+    )
     timed("{title}: yes", () => set.check_inclusion(set, plenty) == :holds)
     timed(
       "{title}: difference",
@@ -240,6 +306,7 @@ fn wide_trees(arity: Size) {
 }
 
 fn main() {
+  intersection_budgets()
   long_lists(100_000)
   dense_rules(300)
   many_subsets()

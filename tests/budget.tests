@@ -1,7 +1,7 @@
 // What counts against a budget, and what doesn't.
 
 import random
-import tree_automata { Automaton, OverBudget }
+import tree_automata { Automaton, OverBudget, Tree }
 import ./model { Grammar }
 
 const plenty = 1_000_000
@@ -63,4 +63,26 @@ test "a difference needs one state for each way that the useful rules see a tree
   (first, second) = (left.automaton(), right.automaton())
   expect least_budget(budget => { _ = first.difference(second, budget, plenty) })
     == model.difference_states(left.trimmed(), right.trimmed())
+}
+
+test "an intersection may have exactly as many states and rules as its limits" {
+  odd = Automaton.parse("z -> a0  s(a0) -> a1  s(a1) -> a0  accept [a1]")
+  thirds = Automaton.parse("z -> b0  s(b0) -> b1  s(b1) -> b2  s(b2) -> b0  accept [b2]")
+  both = odd.intersection(thirds, 6, 7)
+  expect both.states().size == 6 and both.rules().size == 7
+  expect both.smallest_example() == Tree.parse("s(s(s(s(s(z)))))")
+  expect odd.intersection(thirds, 5, 7) fails :states(5)
+  expect odd.intersection(thirds, 6, 6) fails :rules(6)
+}
+
+test "useless states in either set cost an intersection nothing" {
+  set = Automaton.parse("x -> p  x -> junk  accept [p]")
+  both = set.intersection(set, 1, 1)
+  expect both.states().size == 1 and both.rules().size == 1
+  expect both.accepts(Tree.leaf("x"))
+}
+
+test "an intersection of sets with no leaf in common costs nothing" {
+  (only_x, only_y) = (Automaton.parse("x -> p  accept [p]"), Automaton.parse("y -> p  accept [p]"))
+  expect "{only_x.intersection(only_y, 0, 0)}" == "accept []"
 }

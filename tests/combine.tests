@@ -36,7 +36,11 @@ test "a union has the trees that are in either set" (seed: u64) {
 }
 
 test "an intersection has the trees that are in both sets" (seed: u64) {
-  expect_logic(seed, (left, right) => left.intersection(right), (left, right) => left and right)
+  expect_logic(
+    seed,
+    (left, right) => left.intersection(right, plenty, plenty),
+    (left, right) => left and right,
+  )
 }
 
 // The numbers `z`, `s(z)` and so on that are multiples of `period`.
@@ -49,14 +53,18 @@ fn multiples(period: Int) -> Automaton {
 fn number(n: Size) -> Tree { Tree.parse("s(".repeat(n) + "z" + ")".repeat(n)) }
 
 test "an intersection has only the pairs of states that a tree can have" {
-  both = multiples(4).intersection(multiples(6))
+  both = multiples(4).intersection(multiples(6), plenty, plenty)
   expect both.states().size == 12 and both.rules().size == 13
   for n in 0..40 { expect both.accepts(number(n)) == (n % 12 == 0) }
 }
 
 test "a large combined set names each state after its position, and reads back" {
   (long, even) = (multiples(1_200), multiples(2))
-  combined = each(long.union(even), long.intersection(even), even.difference(long, plenty, plenty))
+  combined = each(
+    long.union(even),
+    long.intersection(even, plenty, plenty),
+    even.difference(long, plenty, plenty),
+  )
   expect combined.states().size >= 1_200
   for position, name in combined.states() { expect name == "q{position}" }
   expect Automaton.parse("{combined}").states().size == combined.states().size
@@ -113,9 +121,9 @@ test "the operations agree with each other on trees of every size" (seed: u64) {
   outside = left.difference(right, plenty, plenty)
   expect outside.smallest_example().map(tree => model.Term.of(tree).node_count())
     == model.smallest_outside(grammars.0, grammars.1)
-  expect outside.intersection(right).smallest_example() is none
+  expect outside.intersection(right, plenty, plenty).smallest_example() is none
 
-  rejoined = outside.union(left.intersection(right))
+  rejoined = outside.union(left.intersection(right, plenty, plenty))
   expect rejoined.check_inclusion(left, plenty) == :holds
   expect left.check_inclusion(rejoined, plenty) == :holds
 }
