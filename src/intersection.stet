@@ -22,12 +22,18 @@ type Product {
 pub fn Automaton.intersection(
   self,
   other: Automaton,
-  _max_states: Size,
-  _max_rules: Size,
+  max_states: Size,
+  max_rules: Size,
 ) -> Automaton fails OverBudget {
   claim if succeeds {
     every tree: Tree { result.has(tree) == (@has(tree) and other.has(tree)) }
   }
+
+  claim if succeeds {
+    result.names.size <= max_states and result.index.rules.size <= max_rules
+  }
+
+  claim if fails OverBudget(over) { over.is_one_of(max_states, max_rules) }
 
   meetings = rules_that_meet(self, other)
   var numbers = Map<(State, State), State>(), index = RuleIndex.new()

@@ -202,6 +202,35 @@ fn intersection_budgets() {
   expect_to_run_out("every rule of 30 states", dense, dense, 1_000, 100_000, :rules(100_000))
 }
 
+// Returns a set with `count` rules for `f`, each of which needs its own leaf at one position and
+// takes any leaf at the others.
+fn leaf_at(position: Int, arity: Size, count: Size) -> Automaton {
+  var rules = List<Rule>()
+  for n in 0..count {
+    children = List.filled_by(arity, i => if i == position { "leaf{n}" } else { "any" })
+    rules.push(Rule { symbol: "x{n}", state: "any" })
+    rules.push(Rule { symbol: "x{n}", state: "leaf{n}" })
+    rules.push(Rule { symbol: "f", children, state: "root{n}" })
+  }
+
+  Automaton(rules, List.filled_by(count, n => "root{n}"))
+}
+
+// Each rule for `f` on the left meets each on the right, though their children have few pairs of
+// states. Either limit alone has to stop that, whichever children the rules multiply at.
+fn multiplying_rules(count: Size) {
+  for seed in 0..12 {
+    var rng = random.new(u64(seed))
+    arity = 2 + rng.below(6)
+    first = rng.below(arity)
+    second = (first + 1 + rng.below(arity - 1)) % arity
+    left = leaf_at(first, arity, count)
+    right = leaf_at(second, arity, count)
+    expect_to_run_out("many roots {seed}", left, right, 100_000, Size.max_items(), :states(100_000))
+    expect_to_run_out("many rules {seed}", left, right, Size.max_items(), 100_000, :rules(100_000))
+  }
+}
+
 // Returns a few rules that give some tree the state "0".
 fn small_rules(edit rng: random.Rng) -> List<Rule> {
   loop {
@@ -307,6 +336,7 @@ fn wide_trees(arity: Size) {
 
 fn main() {
   intersection_budgets()
+  multiplying_rules(10_000)
   long_lists(100_000)
   dense_rules(300)
   many_subsets()

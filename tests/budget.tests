@@ -86,3 +86,29 @@ test "an intersection of sets with no leaf in common costs nothing" {
   (only_x, only_y) = (Automaton.parse("x -> p  accept [p]"), Automaton.parse("y -> p  accept [p]"))
   expect "{only_x.intersection(only_y, 0, 0)}" == "accept []"
 }
+
+test "an intersection fits just the limits that its useful parts need, or names one that's too low" (
+  seed: u64,
+) {
+  var rng = random.new(seed)
+  (left, right) = model.random_pair(edit rng)
+  (first, second) = (left.automaton(), right.automaton())
+  (states, rules) = model.intersection_size(left.trimmed(), right.trimmed())
+  full = first.intersection(second, plenty, plenty)
+  expect full.states().size == states and full.rules().size == rules
+  for max_states in 0..=states + 1 {
+    for max_rules in [0, rng.below(rules + 1), max(rules - 1, 0), rules, plenty] {
+      both = first.intersection(second, max_states, max_rules) catch e {
+        match e {
+          :states(limit) => expect limit == max_states and limit < states
+          :rules(limit) => expect limit == max_rules and limit < rules
+        }
+
+        continue
+      }
+
+      expect states <= max_states and rules <= max_rules
+      expect "{both}" == "{full}"
+    }
+  }
+}

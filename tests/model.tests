@@ -138,6 +138,28 @@ pub fn difference_states(left: Grammar, right: Grammar) -> Size {
   Set.of(kinds.flat_map(kind => kind.left.map(state => (state, kind.right)))).size
 }
 
+// Counts the pairs of states that some tree can have, and the pairs of rules that can apply to the
+// same node.
+pub fn intersection_size(left: Grammar, right: Grammar) -> (Size, Size) {
+  var states = Set<(Text, Text)>(), rules = Set<(Rule, Rule)>()
+  loop {
+    known = rules.size
+    for first in left.rules {
+      for second in right.rules {
+        if first.symbol != second.symbol or first.children.size != second.children.size { continue }
+        var fits = true
+        for i, child in first.children { fits = fits and states.has((child, second.children[i])) }
+        if fits {
+          states.add((first.state, second.state))
+          rules.add((first, second))
+        }
+      }
+    }
+
+    if rules.size == known { return (states.size, rules.size) }
+  }
+}
+
 // Returns the fewest nodes in a tree that `left` accepts and `right` rejects, or none if there's no
 // such tree of any size.
 pub fn smallest_outside(left: Grammar, right: Grammar) -> Int? {
