@@ -1,22 +1,11 @@
 # Notes
 
 ## Open questions
-- **The complement within which trees?** SPEC.md names no alphabet. `complement` takes one, and
-  holds the trees over it that the set rejects, so a tree with any other symbol is in neither.
-  `difference` gives "this and not that" exactly, with no alphabet.
-- **What is "smallest"?** Here it's the fewest nodes, and not the least height.
-- **Should `intersection` take a budget?** SPEC.md only gives inclusion one, so it has none, and its
-  size can be the product of its parts'. Two sets of 50,000 rules have taken 15 s and 3.6 GB. It
-  could take `max_states` and `max_rules`, as `difference` does, and then every caller would have to
-  handle `OverBudget`.
-- **Should a budget limit work too?** It counts states, as SPEC.md says, so a search within it can
-  still take minutes. A second limit could count the steps that it tries.
-- **Should a search that runs out give a counterexample that may not be the smallest?** It may have
-  one waiting. Here it reports only that it ran out, so that every counterexample is a smallest one.
+None.
 
 ## Rules that must always hold
 1. A tree is accepted exactly when my rules can give its root an accepting state.
-2. A combined set accepts a tree exactly when the logic on its parts says so.
+2. A combined set accepts a tree exactly when the logic on its parts says so, whatever the budget.
 3. Every counterexample is accepted by the first set and rejected by the second.
 4. When I'm told that one set is included in another, no tree shows otherwise.
 5. Running out of budget is never reported as a yes or a no.
@@ -25,7 +14,8 @@
 8. The rules and accepting states that a set lists describe just its trees, so no two of its states
    have the same name.
 9. A tree that I build is the one that I asked for.
-10. A call stays within my budget, and only says that it ran out once it has reached it.
+10. A call stays within my budget, and only says that it ran out once it has reached the limit that
+    it names.
 11. Nothing that I pass in makes a call panic or loop forever.
 
 ## Other rules
@@ -40,4 +30,6 @@
 - `f()` and `f` are the same leaf, in a tree or a rule.
 - A combined set names its states `q0`, `q1` and so on, and isn't trimmed. `trimmed` keeps names.
 - States that are useless in either input don't count against a budget.
+- A result that would pass both of its limits fails with whichever the work reaches first.
+- A search that runs out says only that, even if it has a larger counterexample waiting.
 - If several trees are equally small, the same inputs give the same one, for any budget that's enough.

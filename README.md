@@ -59,7 +59,8 @@ subtree and repeats it, which is how a repeat of more than 32 nodes is printed.
 | `rules()`, `states()`, `accepting_states()`, `symbols()` | What a set is made of. |
 | `accepts(tree)` | Whether the tree is in the set. |
 | `node_states(tree)` | The states that each of `tree.nodes` can have, to see why it's rejected. |
-| `union(other)`, `intersection(other)` | The trees in either set, or in both. |
+| `union(other)` | The trees in either set. |
+| `intersection(other, max_states, max_rules)` | The trees in both sets. |
 | `difference(other, max_states, max_rules)` | The trees in this set and not in the other. |
 | `complement(alphabet, max_states, max_rules)` | The trees made of the alphabet that aren't in the set. `set.symbols()` is often the alphabet that you want. |
 | `trimmed()`, `useless_states()` | Remove or list the states that no accepted tree uses. A misspelled state usually shows up here. |

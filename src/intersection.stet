@@ -14,11 +14,27 @@ type Product {
   // The pairs in `reached` that have had their turn, and that need another child.
   open: Pairs,
   states: Pairs,
-  rules: List<(Size, Size)> = [],
+  met: Meetings,
 }
+
+// What will be the result's rules and states, which is all that counts against its budget.
+type Meetings {
+  max_states: Size,
+  max_rules: Size,
+
+  // Pairs of rules, children before parents, and the new state for each pair of states that they
+  // give.
+  rules: List<(Size, Size)> = [],
+  numbers: Map<(State, State), State> = Map(),
+}
+  claim @numbers.size <= @max_states and @rules.size <= @max_rules
+  claim is_numbering(@numbers)
 
 // Returns the trees that are in both sets. Each of its states is a pair of theirs, and it has only
 // the pairs that some tree can have.
+//
+// The result may be as large as the product of the two sets. So this fails if it would have more
+// states or rules than its limit.
 pub fn Automaton.intersection(
   self,
   other: Automaton,
@@ -35,10 +51,31 @@ pub fn Automaton.intersection(
 
   claim if fails OverBudget(over) { over.is_one_of(max_states, max_rules) }
 
-  meetings = rules_that_meet(self, other)
-  var numbers = Map<(State, State), State>(), index = RuleIndex.new()
+  // It only runs out by reaching a limit, as the claims of `Meetings.add` say.
+  claim if fails { Meetings.add failed _ }
+
+  @trimmed().paired_with(other.trimmed(), max_states, max_rules)
+}
+
+fn Automaton.paired_with(self, other: Automaton, max_states: Size, max_rules: Size) -> Automaton
+    fails OverBudget {
+  // Useless states would only use up the budget.
+  proved require @has_no_useless_state() and other.has_no_useless_state()
+  claim if succeeds {
+    every tree: Tree { result.has(tree) == (@has(tree) and other.has(tree)) }
+  }
+
+  claim if succeeds {
+    result.names.size <= max_states and result.index.rules.size <= max_rules
+  }
+
+  claim if fails OverBudget(over) { over.is_one_of(max_states, max_rules) }
+
+  met = rules_that_meet(self, other, max_states, max_rules)
+  meetings = met.rules
+  numbers = met.numbers
+  var index = RuleIndex.new()
   for done, (left_number, right_number) in meetings {
-    invariant is_numbering(numbers)
     invariant has_paired_rules(
       index.rules,
       meetings[..done],
@@ -53,7 +90,7 @@ pub fn Automaton.intersection(
     prove every i, child in left.children { numbers.has((child, right.children[i])) }
     children =
       List.filled_by(left.children.size, i => numbers[(left.children[i], right.children[i])])
-    state = numbers.get_or_insert((left.state, right.state), numbers.size)
+    state = numbers[(left.state, right.state)]
     index.add(Transition { symbol: left.symbol, children, state })
   }
 
@@ -79,11 +116,27 @@ pub fn Automaton.intersection(
   both
 }
 
-// Returns the pairs of rules that can apply to the same node of some tree, children before parents.
-fn rules_that_meet(left: Automaton, right: Automaton) -> List<(Size, Size)> {
-  claim have_same_symbols(result, left.index.rules, right.index.rules)
-  claim are_bottom_up(result, left.index.rules, right.index.rules)
-  claim is_every_meeting(result, left.index.rules, right.index.rules)
+// Returns the pairs of rules that can apply to the same node of some tree.
+fn rules_that_meet(left: Automaton, right: Automaton, max_states: Size, max_rules: Size) -> Meetings
+    fails OverBudget {
+  claim if succeeds {
+    have_same_symbols(result.rules, left.index.rules, right.index.rules)
+  }
+
+  claim if succeeds {
+    are_bottom_up(result.rules, left.index.rules, right.index.rules)
+  }
+
+  claim if succeeds {
+    is_every_meeting(result.rules, left.index.rules, right.index.rules)
+  }
+
+  claim if succeeds { result.has_numbers_for(left.index.rules, right.index.rules) }
+  claim if succeeds {
+    result.max_states == max_states and result.max_rules == max_rules
+  }
+
+  claim if fails OverBudget(over) { over.is_one_of(max_states, max_rules) }
 
   var product = Product {
     left: left.index,
@@ -93,6 +146,7 @@ fn rules_that_meet(left: Automaton, right: Automaton) -> List<(Size, Size)> {
     reached: shared_starts(left.index, right.index),
     open: Pairs(left.index.prefixes.size, right.index.prefixes.size),
     states: Pairs(left.names.size, right.names.size),
+    met: Meetings { max_states, max_rules },
   }
 
   var turn: Size = 0
@@ -108,7 +162,7 @@ fn rules_that_meet(left: Automaton, right: Automaton) -> List<(Size, Size)> {
   }
 
   proof product_is_complete(product)
-  product.rules
+  product.met
 }
 
 fn shared_starts(left: RuleIndex, right: RuleIndex) -> List<(PrefixId, PrefixId)> {
@@ -126,18 +180,25 @@ fn shared_starts(left: RuleIndex, right: RuleIndex) -> List<(PrefixId, PrefixId)
   pairs
 }
 
-fn Product.visit(edit self, left_at: PrefixId, right_at: PrefixId) {
+fn Product.visit(edit self, left_at: PrefixId, right_at: PrefixId) fails OverBudget {
   proved require @is_valid() and are_alike(@left, @right, left_at, right_at)
   proved require @has_room() and @is_bottom_up() and @reached.has((left_at, right_at))
-  claim @has_room() and @is_bottom_up() and @is_no_further_from_end(old self)
-  claim @is_valid() and @is_grown_from(old self) and @has_visited(left_at, right_at)
+  claim if succeeds {
+    @has_room() and @is_bottom_up() and @is_no_further_from_end(old self)
+  }
+
+  claim if succeeds {
+    @is_valid() and @is_grown_from(old self) and @has_visited(left_at, right_at)
+  }
+
+  claim if fails OverBudget(over) { over.is_one_of(old @met.max_states, old @met.max_rules) }
 
   if not @left.prefixes[left_at].next.is_empty() { @add_open(left_at, right_at) }
   left_rules = @left.prefixes[left_at].complete_rules
   right_rules = @right.prefixes[right_at].complete_rules
   for left_rule in left_rules {
     for j, right_rule in right_rules {
-      invariant every b in right_rules[..j] { @rules.has((left_rule, b)) }
+      invariant every b in right_rules[..j] { @met.rules.has((left_rule, b)) }
 
       @add_rules(left_rule, right_rule)
     }
@@ -154,16 +215,23 @@ fn Product.add_open(edit self, left_at: PrefixId, right_at: PrefixId) {
   @reached.append(@states.follow(@left.prefixes[left_at].next, @right.prefixes[right_at].next))
 }
 
-fn Product.add_rules(edit self, left_rule: Size, right_rule: Size) {
+fn Product.add_rules(edit self, left_rule: Size, right_rule: Size) fails OverBudget {
   proved require @is_valid() and has_same_symbol(left_rule, right_rule, @left.rules, @right.rules)
   proved require @has_room() and @is_bottom_up()
-  proved require can_meet(@rules, @left.rules, @right.rules, left_rule, right_rule)
-  claim @has_room() and @is_bottom_up() and @is_no_further_from_end(old self)
-  claim @is_valid() and @is_grown_from(old self) and @rules.has((left_rule, right_rule))
+  proved require can_meet(@met.rules, @left.rules, @right.rules, left_rule, right_rule)
+  claim if succeeds {
+    @has_room() and @is_bottom_up() and @is_no_further_from_end(old self)
+  }
 
-  @rules.push((left_rule, right_rule))
+  claim if succeeds {
+    @is_valid() and @is_grown_from(old self) and @met.rules.has((left_rule, right_rule))
+  }
+
+  claim if fails OverBudget(over) { over.is_one_of(old @met.max_states, old @met.max_rules) }
+
   left_state = @left.rules[left_rule].state
   right_state = @right.rules[right_rule].state
+  @met.add((left_rule, right_rule), (left_state, right_state))
   if @states.add(left_state, right_state) {
     next = @open.follow(@left_continued[left_state], @right_continued[right_state])
     proof reverse_links_are_right(@left, @left_continued, left_state)
@@ -182,4 +250,16 @@ fn Product.add_rules(edit self, left_rule: Size, right_rule: Size) {
 
     @reached.append(next)
   }
+}
+
+// Adds a pair of rules, which gives this pair of states.
+fn Meetings.add(edit self, rules: (Size, Size), states: (State, State)) fails OverBudget {
+  claim if fails OverBudget(over) { over.is_one_of(old @max_states, old @max_rules) }
+  claim if fails :states(limit) { @numbers.size == limit and not @numbers.has(states) }
+  claim if fails :rules(limit) { @rules.size == limit }
+
+  if @numbers.size == @max_states and not @numbers.has(states) { fail :states(@max_states) }
+  if @rules.size == @max_rules { fail :rules(@max_rules) }
+  _ = @numbers.get_or_insert(states, @numbers.size)
+  @rules.push(rules)
 }

@@ -71,6 +71,14 @@ spec fn is_every_meeting(
   }
 }
 
+spec fn Meetings.has_numbers_for(self, left: [Transition], right: [Transition]) -> Bool {
+  every pair in @rules {
+    pair.0 < left.size
+      and pair.1 < right.size
+      and @numbers.has((left[pair.0].state, right[pair.1].state))
+  }
+}
+
 spec fn Product.is_valid(self) -> Bool {
   is_reverse_of(@left_continued, @left.prefixes)
     and is_reverse_of(@right_continued, @right.prefixes)
@@ -78,8 +86,9 @@ spec fn Product.is_valid(self) -> Bool {
     and (every a: PrefixId, b: PrefixId {
       if @open.has(a, b) { are_alike(@left, @right, a, b) and @has_followed(a, b) }
     })
-    and have_same_symbols(@rules, @left.rules, @right.rules)
-    and every pair in @rules {
+    and have_same_symbols(@met.rules, @left.rules, @right.rules)
+    and @met.has_numbers_for(@left.rules, @right.rules)
+    and every pair in @met.rules {
       @states.has(@left.rules[pair.0].state, @right.rules[pair.1].state)
     }
 }
@@ -120,9 +129,9 @@ spec fn Product.is_bottom_up(self) -> Bool {
       if @open.has(a, b) { @reached.has((a, b)) }
     })
     and (every p: State, q: State {
-      if @states.has(p, q) { gives_pair(@rules, @left.rules, @right.rules, p, q) }
+      if @states.has(p, q) { gives_pair(@met.rules, @left.rules, @right.rules, p, q) }
     })
-    and are_bottom_up(@rules, @left.rules, @right.rules)
+    and are_bottom_up(@met.rules, @left.rules, @right.rules)
 }
 
 // Whether a pair of prefixes has met each pair of states.
@@ -140,15 +149,17 @@ spec fn Product.has_visited(self, a: PrefixId, b: PrefixId) -> Bool {
   are_alike(@left, @right, a, b)
     and (@left.prefixes[a].next.size == 0 or @open.has(a, b))
     and every x in @left.prefixes[a].complete_rules, y in @right.prefixes[b].complete_rules {
-      @rules.has((x, y))
+      @met.rules.has((x, y))
     }
 }
 
 spec fn Product.is_grown_from(self, earlier: Product) -> Bool {
   identical(@left, earlier.left)
     and identical(@right, earlier.right)
+    and @met.max_states == earlier.met.max_states
+    and @met.max_rules == earlier.met.max_rules
     and earlier.reached.is_prefix_of(@reached)
-    and (every pair in earlier.rules { @rules.has(pair) })
+    and (every pair in earlier.met.rules { @met.rules.has(pair) })
     and every a: PrefixId, b: PrefixId {
       if earlier.open.has(a, b) { @open.has(a, b) }
     }
@@ -170,11 +181,11 @@ spec fn Product.is_finished(self) -> Bool {
 
 proof fn product_is_complete(product: Product) {
   require product.is_finished()
-  claim is_every_meeting(product.rules, product.left.rules, product.right.rules)
+  claim is_every_meeting(product.met.rules, product.left.rules, product.right.rules)
 
   prove every a: Size, b: Size {
-    if can_meet(product.rules, product.left.rules, product.right.rules, a, b) {
-      product.rules.has((a, b))
+    if can_meet(product.met.rules, product.left.rules, product.right.rules, a, b) {
+      product.met.rules.has((a, b))
     }
   } by {
     trails_are_reached(product, a, b, product.left.rules[a].children.size)
@@ -183,7 +194,7 @@ proof fn product_is_complete(product: Product) {
 
 proof fn trails_are_reached(product: Product, a: Size, b: Size, depth: Size) {
   require product.is_finished()
-  require can_meet(product.rules, product.left.rules, product.right.rules, a, b)
+  require can_meet(product.met.rules, product.left.rules, product.right.rules, a, b)
   require depth <= product.left.rules[a].children.size
   claim product.reached.has((product.left.trails[a][depth], product.right.trails[b][depth]))
   decreases depth
