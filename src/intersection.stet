@@ -149,13 +149,20 @@ fn rules_that_meet(left: Automaton, right: Automaton, max_states: Size, max_rule
     met: Meetings { max_states, max_rules },
   }
 
-  var turn: Size = 0
+  var turn: Size = 0, looked_at: Size = 0
   while product.reached.get(turn) is some((left_at, right_at)) {
     invariant every i in 0..turn {
       product.has_visited(product.reached[i].0, product.reached[i].1)
     }
 
     decreases (product.missing(), product.reached.size - turn)
+
+    // Looking ahead only when the walk has doubled keeps the cost of that in step with the walk's.
+    queue = product.reached[turn..]
+    if queue.size > min(max_states, max_rules) and product.reached.size > 2 * looked_at {
+      product.look_ahead(queue)
+      looked_at = product.reached.size
+    }
 
     product.visit(left_at, right_at)
     turn += 1
@@ -249,6 +256,31 @@ fn Product.add_rules(edit self, left_rule: Size, right_rule: Size) fails OverBud
     }
 
     @reached.append(next)
+  }
+}
+
+// Fails if the queue is found to lead past the budget.
+//
+// The walk is breadth first, which sets the order of the result's rules and states. But its queue
+// could fill the memory before any rule in it is counted. So this goes depth first, which soon gets
+// to whole rules, and counts them in a copy. It takes as many steps as the walk has pairs.
+fn Product.look_ahead(self, queue: [(PrefixId, PrefixId)]) fails OverBudget {
+  proved require @has_room() and every pair in queue { are_alike(@left, @right, pair.0, pair.1) }
+  claim if fails OverBudget(over) { over.is_one_of(@met.max_states, @met.max_rules) }
+
+  var met = copy @met, pending = queue.reversed()
+  for _ in 0..@reached.size {
+    invariant every pair in pending { are_alike(@left, @right, pair.0, pair.1) }
+
+    (left_at, right_at) = pending.pop() else return
+    left = @left.prefixes[left_at]
+    right = @right.prefixes[right_at]
+    pending.append(@states.follow(left.next, right.next))
+    for a in left.complete_rules {
+      for b in right.complete_rules {
+        met.add((a, b), (@left.rules[a].state, @right.rules[b].state))
+      }
+    }
   }
 }
 

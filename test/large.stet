@@ -229,6 +229,10 @@ fn multiplying_rules(count: Size) {
     expect_to_run_out("many roots {seed}", left, right, 100_000, Size.max_items(), :states(100_000))
     expect_to_run_out("many rules {seed}", left, right, Size.max_items(), 100_000, :rules(100_000))
   }
+
+  // Here each pair of rules has many more children to pass before it's whole.
+  (left, right) = (leaf_at(0, 200, 1_000), leaf_at(1, 200, 1_000))
+  expect_to_run_out("many wide rules", left, right, Size.max_items(), 10_000, :rules(10_000))
 }
 
 // Returns a few rules that give some tree the state "0".
