@@ -22,9 +22,11 @@ type Meetings {
   max_states: Size,
   max_rules: Size,
 
-  // Pairs of rules, children before parents, and the new state for each pair of states that they
-  // give.
+  // Pairs of rules, children before parents, and the new state that each pair gives.
   rules: List<(Size, Size)> = [],
+  gives: List<State> = [],
+
+  // The new state for each pair of states.
   numbers: Map<(State, State), State> = Map(),
 }
   claim @numbers.size <= @max_states and @rules.size <= @max_rules
@@ -53,6 +55,11 @@ pub fn Automaton.intersection(
 
   // It only runs out by reaching a limit, as the claims of `Meetings.add` say.
   claim if fails { Meetings.add failed _ }
+
+  // Trimming builds a set again, which can take as long as the intersection does.
+  if @useless_states().is_empty() and other.useless_states().is_empty() {
+    return @paired_with(other, max_states, max_rules)
+  }
 
   @trimmed().paired_with(other.trimmed(), max_states, max_rules)
 }
@@ -90,8 +97,7 @@ fn Automaton.paired_with(self, other: Automaton, max_states: Size, max_rules: Si
     prove every i, child in left.children { numbers.has((child, right.children[i])) }
     children =
       List.filled_by(left.children.size, i => numbers[(left.children[i], right.children[i])])
-    state = numbers[(left.state, right.state)]
-    index.add(Transition { symbol: left.symbol, children, state })
+    index.add(Transition { symbol: left.symbol, children, state: met.gives[done] })
   }
 
   var accepting = List<State>()
@@ -292,6 +298,6 @@ fn Meetings.add(edit self, rules: (Size, Size), states: (State, State)) fails Ov
 
   if @numbers.size == @max_states and not @numbers.has(states) { fail :states(@max_states) }
   if @rules.size == @max_rules { fail :rules(@max_rules) }
-  _ = @numbers.get_or_insert(states, @numbers.size)
   @rules.push(rules)
+  @gives.push(@numbers.get_or_insert(states, @numbers.size))
 }

@@ -72,10 +72,10 @@ spec fn is_every_meeting(
 }
 
 spec fn Meetings.has_numbers_for(self, left: [Transition], right: [Transition]) -> Bool {
-  every pair in @rules {
+  @gives.size == @rules.size and every i, pair in @rules {
     pair.0 < left.size
       and pair.1 < right.size
-      and @numbers.has((left[pair.0].state, right[pair.1].state))
+      and @numbers.get((left[pair.0].state, right[pair.1].state)) == @gives[i]
   }
 }
 
