@@ -58,6 +58,21 @@ test "an intersection has only the pairs of states that a tree can have" {
   for n in 0..40 { expect both.accepts(number(n)) == (n % 12 == 0) }
 }
 
+test "an intersection lists its rules and names its states breadth first" {
+  left = Automaton.parse("f(p, q) -> p  g(p) -> q  a -> p  b -> q  accept [p]")
+  right =
+    Automaton.parse("b -> s  a -> r  a -> s  g(r) -> r  f(r, s) -> s  f(s, r) -> r  accept [r]")
+  expect "{left.intersection(right, each(4, plenty), each(6, plenty))}" == """
+    a -> q0
+    a -> q1
+    b -> q2
+    g(q0) -> q3
+    f(q0, q2) -> q1
+    f(q1, q3) -> q0
+    accept [q0]
+    """
+}
+
 test "a large combined set names each state after its position, and reads back" {
   (long, even) = (multiples(1_200), multiples(2))
   combined = each(
