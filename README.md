@@ -72,12 +72,14 @@ subtree and repeats it, which is how a repeat of more than 32 nodes is printed.
 | `symbol()`, `children()`, `node_count()` | The root's symbol and children, and the count of all nodes as a `big.Nat`. |
 
 ## Budgets
-Inclusion, difference and complement can need exponentially many states. Each fails with
-`OverBudget`, which names the limit, when it would pass one that you gave it.
+Inclusion, difference and complement can need exponentially many states, and an intersection can be
+as large as the product of its parts. Each fails with `OverBudget`, which names the limit, when it
+would pass one that you gave it.
 
-For a difference or a complement, the limits are on the result's own states and rules. For
-inclusion, a state is a kind of tree, or of partly built node, that the search has to tell from the
-others. Allow at least one for each state of the first set and each child in its rules.
+For an intersection, a difference or a complement, the limits are on the result's own states and
+rules, and a result with exactly that many is returned. For inclusion, a state is a kind of tree, or
+of partly built node, that the search has to tell from the others. Allow at least one for each state
+of the first set and each child in its rules.
 
 A budget counts states and rules, and not time or memory. On one core, sets of 100,000 rules usually
 take 0.1 to 0.4 s for each operation, but these can cost far more:
@@ -85,10 +87,23 @@ take 0.1 to 0.4 s for each operation, but these can cost far more:
   square of the states found, or worse. One such set of about 100 rules takes 5 s.
 - **Many different trees that each have many states.** Each distinct set of states is stored once,
   at 8 bytes a state. So even `accepts` takes 2 GB for 20,000 sets of about 10,000 states.
-- **`intersection`,** which has no budget, and makes each pair of states that some tree has. For two
-  sets of 20,000 rules, that can be 4 million states.
+- **An intersection of many rules that match until a later child.** Each such pair is stored, but
+  doesn't count unless it makes a rule. Two sets of 9,000 rules can take 0.9 GB for 9,000 states.
 - **An alphabet with a huge arity,** since `all_trees` and `complement` first write a rule with that
   many children.
+
+An intersection isn't trimmed, and has a state for each pair of states that some tree has. Take
+`x -> expr`, `accept [expr]`, and these rules for each n below 1,500:
+
+    reg -> reg{n}
+    imm -> imm{n}
+    add(reg{n}, imm{n}) -> address{n}
+    op{n}(address{n}, expr) -> expr
+
+That's only 6,001 rules, but its intersection with itself has 6,750,001 states, of which 4,501 are
+useful. If the budget allows it, that takes 4 s and 1.7 GB. Subtracting `a.difference(b, …)` from `a`
+gives the same trees as `a.intersection(b, …)`, and can need far fewer states on sets like this one.
+Here it needs 4,501.
 
 A difference isn't trimmed, so `set.difference(set, …)` has states, and can run out although it's
 empty. To ask whether a difference is empty, use `check_inclusion`.
@@ -114,10 +129,10 @@ useful, and src/tree.stet what a tree's size is and when two trees are the same.
   neither a yes nor a no can come from running out.
 
 **Budgets**
-- A difference or a complement has no more states or rules than its limits, and inclusion records no
-  more states than its limit.
+- An intersection, a difference or a complement has no more states or rules than its limits, and
+  inclusion records no more states than its limit.
 - `OverBudget` names a limit that you gave, and only comes once that many states or rules have been
-  made. Useless states are gone from both sets before any are counted.
+  counted. Useless states are gone from both sets before any are counted.
 
 **Trees**
 - `Tree.leaf`, `Tree(symbol, children)`, `Tree.of_nodes` and `children()` give the trees that were
@@ -133,8 +148,8 @@ returned. That check is proved never to fail.
 
 **Only tested,** against a plain model on random sets, by hand and on large inputs:
 - How much budget a call needs: a difference makes one state for each way that the two sets see a
-  tree and no rule twice, and inclusion drops the trees that it can. More budget never changes an
-  answer.
+  tree and no rule twice, an intersection counts nothing that its result wouldn't have, and
+  inclusion drops the trees that it can. More budget never changes an answer.
 - Time and memory, on the shapes in test/large.stet.
 - What text is read as, how a set or a tree is written, and the errors for bad text or nodes.
 - Equal trees have equal `nodes`, so that `==` compares them, and no subtree is stored twice.

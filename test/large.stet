@@ -142,6 +142,11 @@ fn many_states_at_once(count: Size) {
     set.difference(set, plenty, plenty).states().size == 3 * count + 1
   })
 
+  timed("instructions: both, by two differences", () => {
+    outside = set.difference(set, plenty, plenty)
+    set.difference(outside, plenty, plenty).states().size == 3 * count + 1
+  })
+
   var text = "x -> expr  neg(expr) -> expr  accept [expr]"
   for n in 0..count {
     text.add(" neg(expr) -> negated{n}  op{n}(negated{n}) -> expr")

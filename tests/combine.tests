@@ -93,6 +93,16 @@ test "a difference has the trees that are only in the first set" (seed: u64) {
   )
 }
 
+test "subtracting a difference leaves the trees that are in both sets" (seed: u64) {
+  var rng = random.new(seed)
+  (left, right) = (model.random_grammar(edit rng), model.random_grammar(edit rng))
+  outside = left.automaton().difference(right.automaton(), plenty, plenty)
+  both = left.automaton().difference(outside, plenty, plenty)
+  for term in model.terms_up_to(5) {
+    expect both.accepts(term.tree()) == (left.accepts(term) and right.accepts(term))
+  }
+}
+
 test "a complement has the trees that aren't in the set" (seed: u64) {
   alphabet = model.symbols.map(((name, arity)) => Symbol { name, arity })
   expect_logic(seed, (left, _) => left.complement(alphabet, plenty, plenty), (left, _) => not left)
