@@ -103,7 +103,7 @@ An intersection isn't trimmed, and has a state for each pair of states that some
 That's only 6,001 rules, but its intersection with itself has 6,750,001 states, of which 4,501 are
 useful. If the budget allows it, that takes 4 s and 1.7 GB. Subtracting `a.difference(b, …)` from `a`
 gives the same trees as `a.intersection(b, …)`, and can need far fewer states on sets like this one.
-Here it needs 4,501.
+Here it needs 4,501. On other sets it can need far more than the intersection does.
 
 A difference isn't trimmed, so `set.difference(set, …)` has states, and can run out although it's
 empty. To ask whether a difference is empty, use `check_inclusion`.

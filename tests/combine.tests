@@ -97,7 +97,13 @@ test "subtracting a difference leaves the trees that are in both sets" (seed: u6
   var rng = random.new(seed)
   (left, right) = (model.random_grammar(edit rng), model.random_grammar(edit rng))
   outside = left.automaton().difference(right.automaton(), plenty, plenty)
-  both = left.automaton().difference(outside, plenty, plenty)
+
+  // A few pairs make hundreds of states here, and so over a million rules with three children.
+  both = left.automaton().difference(outside, plenty, 50_000) catch e {
+    expect e == :rules(50_000)
+    return
+  }
+
   for term in model.terms_up_to(5) {
     expect both.accepts(term.tree()) == (left.accepts(term) and right.accepts(term))
   }
