@@ -1,7 +1,9 @@
 # Notes
 
 ## Open questions
-None.
+- Is it enough that old programs need no change unless a pattern names every field of a `Rule` or a
+  `Symbol`? `rules()` and `symbols()` can't describe a marked set without new fields, and Stet then
+  wants a `..` at the end of a pattern such as `Rule { symbol, children, state } = rule`.
 
 ## Rules that must always hold
 1. A tree is accepted exactly when my rules can give its root an accepting state.
@@ -17,6 +19,9 @@ None.
 10. A call stays within my budget, and only says that it ran out once it has reached the limit that
     it names.
 11. Nothing that I pass in makes a call panic or loop forever.
+12. A marked rule means just what all the plain rules that it stands for would mean together, with
+    no longest list, in every operation.
+13. However a set was made, its symbols cover every tree in it.
 
 ## Other rules
 - A tree with a symbol that a set's rules never mention is rejected. It isn't an error.
@@ -24,6 +29,12 @@ None.
   empty set passes every inclusion test.
 - A state needs no declaration, and one that no rule gives is useless, not an error.
 - A rule that's given twice is kept once.
+- A child past the end of a rule's `marks` is unmarked, and a mark past the end of its `children` is
+  ignored. A listed rule has a mark for each child, or no marks if all would be `:one`.
+- In text, spaces and comments may come between a child and its mark.
+- A rule whose state another rule extends gives a symbol with "or more", from its fewest children.
+- An intersection, a difference or a complement has only plain rules if both inputs do once they're
+  trimmed. Otherwise it has leaves, and extensions by at most one unmarked child.
 - `Tree.of_nodes` leaves out the nodes that aren't below the last one.
 - In text, a comment ends at a line feed, and a byte order mark is an error.
 - A repeated label is refused as soon as it's read, at the `$` of the later of the two in the text.
