@@ -4,6 +4,7 @@ part automaton_text
 part difference
 part inclusion
 part intersection
+part machine
 part search
 part trim
 part union
@@ -34,8 +35,10 @@ import ./tree {
 pub data Rule { symbol: Text, children: List<Text> = [], state: Text }
 
 // A state is a position in `names`.
-pub type Automaton { names: List<Text>, index: RuleIndex, accepting: IdSet }
-  claim has_states_below(@index.rules, @names.size) and are_below(@accepting.ids, @names.size)
+pub type Automaton { names: List<Text>, accepting: IdSet, machine: Machine }
+  claim has_states_below(@machine.index.rules, @names.size)
+    and are_below(@accepting.ids, @names.size)
+  claim @machine.accepting == @accepting
   // No two states have the same name, or the set's rules would be listed with them merged.
   claim are_distinct(@names)
 
@@ -69,20 +72,20 @@ pub fn Automaton.new(rules: [Rule], accepting: [Text]) -> Automaton {
   claim every tree: Tree { result.has(tree) == is_accepted(rules, accepting, tree) }
   claim result.is_made_from(rules, accepting)
 
-  var numbers = Map<Text, State>(), index = RuleIndex.new(), seen = Set<Transition>()
+  var numbers = Map<Text, State>(), distinct = Set<Transition>()
   for done, rule in rules {
-    invariant is_in_order(numbers) and are_same_rules(rules[..done], index.rules, names_in(numbers))
-    invariant every transition in seen { index.rules.has(transition) }
+    invariant is_in_order(numbers)
+      and are_same_rules(rules[..done], distinct.keys(), names_in(numbers))
 
     children = all_numbered(edit numbers, rule.children)
     state = numbered(edit numbers, rule.state)
     transition = Transition { symbol: rule.symbol, children, state }
     prove spells(rule, transition, names_in(numbers))
-    if seen.add(transition) { index.add(transition) }
+    distinct.put(transition)
   }
 
   accepting_states = IdSet.of(all_numbered(edit numbers, accepting))
-  set = Automaton { names: numbers.keys(), index, accepting: accepting_states }
+  set = Automaton.of(numbers.keys(), distinct.into_list(), accepting_states)
   prove set.names == names_in(numbers)
   prove set.is_made_from(rules, accepting)
   prove every tree: Tree { set.has(tree) == is_accepted(rules, accepting, tree) } by {
@@ -92,23 +95,40 @@ pub fn Automaton.new(rules: [Rule], accepting: [Text]) -> Automaton {
   set
 }
 
+fn Automaton.of(
+  take names: List<Text>,
+  take rules: List<Transition>,
+  take accepting: IdSet,
+) -> Automaton {
+  proved require are_distinct(names)
+  proved require has_states_below(rules, names.size) and are_below(accepting.ids, names.size)
+  claim result.names == old names and result.transitions() == old rules
+  claim result.accepting == old accepting
+
+  machine = Machine(names.size, rules, accepting)
+  Automaton { names, accepting, machine }
+}
+
+// Returns the rules that it lists.
+fn Automaton.transitions(self) -> [Transition] { @machine.index.rules }
+
 // Returns the set of every tree that's made of these symbols.
 pub fn Automaton.all_trees(alphabet: [Symbol]) -> Automaton {
   claim every tree: Tree {
     result.has(tree) == is_made_of(alphabet, tree.nodes, tree.nodes.size - 1)
   }
 
-  var index = RuleIndex.new()
+  var rules = List<Transition>()
   symbols = Set.of(alphabet).keys()
   for done, symbol in symbols {
-    invariant index.rules.size == done
-    invariant every i, rule in index.rules {
+    invariant rules.size == done
+    invariant every i, rule in rules {
       symbol_of(rule) == symbols[i]
         and rule.state == 0
         and every child in rule.children { child == 0 }
     }
 
-    index.add(Transition {
+    rules.push(Transition {
       symbol: symbol.name,
       children: List.filled(symbol.arity, State(0)),
       state: 0,
@@ -116,13 +136,13 @@ pub fn Automaton.all_trees(alphabet: [Symbol]) -> Automaton {
   }
 
   prove every tree: Tree {
-    can_have(index.rules, tree.nodes, tree.nodes.size - 1, 0)
+    can_have(rules, tree.nodes, tree.nodes.size - 1, 0)
       == is_made_of(alphabet, tree.nodes, tree.nodes.size - 1)
   } by {
-    one_state_takes_all(index.rules, alphabet, tree.nodes, tree.nodes.size - 1)
+    one_state_takes_all(rules, alphabet, tree.nodes, tree.nodes.size - 1)
   }
 
-  Automaton { names: ["any"], index, accepting: IdSet.of([0]) }
+  Automaton.of(["any"], rules, IdSet.of([0]))
 }
 
 fn numbered(edit numbers: Map<Text, State>, name: Str) -> State {
@@ -156,18 +176,18 @@ pub fn Automaton.accepting_states(self) -> List<Text> { @names_of(@accepting.ids
 // Returns each symbol that the rules use.
 pub fn Automaton.symbols(self) -> List<Symbol> {
   claim every symbol: Symbol {
-    result.has(symbol) == any rule in @index.rules { symbol_of(rule) == symbol }
+    result.has(symbol) == any rule in @transitions() { symbol_of(rule) == symbol }
   }
 
-  @index.starts.keys()
+  @machine.index.starts.keys()
 }
 
 // Returns each distinct rule, in the order that they were given.
 pub fn Automaton.rules(self) -> List<Rule> {
-  claim result.size == @index.rules.size
-  claim every i, transition in @index.rules { spells(result[i], transition, @names) }
+  claim result.size == @transitions().size
+  claim every i, transition in @transitions() { spells(result[i], transition, @names) }
 
-  @index.rules.map(rule => {
+  @transitions().map(rule => {
     Rule { symbol: rule.symbol, children: @names_of(rule.children), state: @names[rule.state] }
   })
 }
@@ -195,14 +215,14 @@ pub proof fn given_rules_are_listed(rules: [Rule], accepting: [Text], rule: Rule
 // Whether the tree is in the set: the rules can give its root an accepting state.
 pub spec fn Automaton.has(self, tree: Tree) -> Bool {
   any state in @accepting.ids {
-    can_have(@index.rules, tree.nodes, tree.nodes.size - 1, state)
+    can_have(@transitions(), tree.nodes, tree.nodes.size - 1, state)
   }
 }
 
 pub fn Automaton.accepts(self, tree: Tree) -> Bool {
   claim result == @has(tree)
 
-  @accepting.has_any(@run(tree)[tree.nodes.size - 1].set.value)
+  @accepting.has_any(@machine.run(tree)[tree.nodes.size - 1].set.value)
 }
 
 // Returns the states that each of `tree.nodes` can have. A rejected tree goes wrong at the first
@@ -214,31 +234,10 @@ pub fn Automaton.node_states(self, tree: Tree) -> List<List<Text>> {
   }
 
   claim every at in 0..result.size, state in 0..@names.size {
-    result[at].has(@names[state]) == can_have(@index.rules, tree.nodes, at, state)
+    result[at].has(@names[state]) == can_have(@transitions(), tree.nodes, at, state)
   }
 
-  @run(tree).map(states => @names_of(states.set.ids))
-}
-
-fn Automaton.run(self, tree: Tree) -> List<Subset> {
-  claim result.size == tree.nodes.size and are_states_of(result, @index.rules, tree.nodes)
-
-  var subsets = Subsets(@index), sets = List<Subset>()
-  for at, node in tree.nodes {
-    invariant sets.size == at and are_states_of(sets, @index.rules, tree.nodes)
-
-    sets.push(subsets.node_states(node.symbol, node.children, sets))
-  }
-
-  sets
-}
-
-spec fn are_states_of(sets: [Subset], rules: [Transition], nodes: [Node]) -> Bool {
-  every at in 0..sets.size {
-    at < nodes.size and every state: State {
-      sets[at].set.ids.has(state) == can_have(rules, nodes, at, state)
-    }
-  }
+  @machine.run(tree).map(states => @names_of(states.set.ids))
 }
 
 // Names the states of a combined set. Names made from its parts' would grow with each combination.

@@ -4,8 +4,8 @@
 part of automaton
 
 type Difference {
-  left: read Automaton,
-  right: read Automaton,
+  left: read Machine,
+  right: read Machine,
   max_states: Size,
   max_rules: Size,
   subsets: Subsets,
@@ -14,7 +14,7 @@ type Difference {
   numbers: Map<(State, Size), State> = Map(),
   left_states: List<State> = [],
   right_states: List<Subset> = [],
-  index: RuleIndex = RuleIndex.new(),
+  rules: List<Transition> = [],
 }
 
 // Returns the trees made of these symbols that aren't in this set. The limits are as in
@@ -32,7 +32,7 @@ pub fn Automaton.complement(
   }
 
   claim if succeeds {
-    result.names.size <= max_states and result.index.rules.size <= max_rules
+    result.names.size <= max_states and result.transitions().size <= max_rules
   }
 
   claim if fails OverBudget(over) { over.is_one_of(max_states, max_rules) }
@@ -52,7 +52,7 @@ pub fn Automaton.difference(self, other: Automaton, max_states: Size, max_rules:
   }
 
   claim if succeeds {
-    result.names.size <= max_states and result.index.rules.size <= max_rules
+    result.names.size <= max_states and result.transitions().size <= max_rules
   }
 
   claim if fails OverBudget(over) { over.is_one_of(max_states, max_rules) }
@@ -72,12 +72,27 @@ fn subtract(left: Automaton, right: Automaton, max_states: Size, max_rules: Size
   }
 
   claim if succeeds {
-    result.names.size <= max_states and result.index.rules.size <= max_rules
+    result.names.size <= max_states and result.transitions().size <= max_rules
   }
 
   claim if fails OverBudget(over) { over.is_one_of(max_states, max_rules) }
 
-  var built = Difference { left, right, max_states, max_rules, subsets: Subsets(right.index) }
+  left.machine.minus(right.machine, max_states, max_rules)
+}
+
+fn Machine.minus(self, right: Machine, max_states: Size, max_rules: Size) -> Automaton
+    fails OverBudget {
+  claim if succeeds {
+    every tree: Tree { result.has(tree) == (@has(tree) and not right.has(tree)) }
+  }
+
+  claim if succeeds {
+    result.names.size <= max_states and result.transitions().size <= max_rules
+  }
+
+  claim if fails OverBudget(over) { over.is_one_of(max_states, max_rules) }
+
+  var built = Difference { left: self, right, max_states, max_rules, subsets: Subsets(right.index) }
   built.add_leaves()
   built.add_parents()
 
@@ -88,15 +103,15 @@ fn subtract(left: Automaton, right: Automaton, max_states: Size, max_rules: Size
       accepting.has(done) == (done < state and built.is_accepting(done))
     }
 
-    if left.accepting.has(left_state) and not right_accepts[built.right_states[state].number] {
+    if @accepting.has(left_state) and not right_accepts[built.right_states[state].number] {
       accepting.push(state)
     }
   }
 
   names = fresh_names(built.left_states.size)
   spec finished = built
-  rest = Automaton { names, index: built.index, accepting: IdSet.of(accepting) }
-  prove every tree: Tree { rest.has(tree) == (left.has(tree) and not right.has(tree)) } by {
+  rest = Automaton.of(names, built.rules, IdSet.of(accepting))
+  prove every tree: Tree { rest.has(tree) == (@has(tree) and not right.has(tree)) } by {
     difference_is_exact(rest, finished, tree)
   }
 
@@ -130,13 +145,13 @@ fn Difference.add_parents(edit self) fails OverBudget {
   places = places_as_child(@left)
 
   // For each left state, the new states with it that have had their turn.
-  var taken = List.filled(@left.names.size, List<State>()), newest: State = 0
+  var taken = List.filled(@left.state_count, List<State>()), newest: State = 0
 
   // For each left rule, the child that last had no state to choose from.
   var stuck_at = List.filled(@left.index.rules.size, Size(0))
   while @left_states.get(newest) is some(left_state) {
     invariant @is_grown_from(old self) and @has_rules_below(newest)
-    invariant taken.size == @left.names.size and are_grouped(taken, @left_states, newest)
+    invariant taken.size == @left.state_count and are_grouped(taken, @left_states, newest)
     invariant are_positions(stuck_at, @left.index.rules)
     decreases @max_states - newest
 
@@ -147,12 +162,12 @@ fn Difference.add_parents(edit self) fails OverBudget {
 }
 
 // Returns, for each state, the rules that have it as a child, and at which position.
-fn places_as_child(automaton: Automaton) -> List<List<(Size, Size)>> {
-  claim result.size == automaton.names.size
-  claim every state in 0..result.size { are_places_of(result[state], state, automaton.index.rules) }
+fn places_as_child(machine: Machine) -> List<List<(Size, Size)>> {
+  claim result.size == machine.state_count
+  claim every state in 0..result.size { are_places_of(result[state], state, machine.index.rules) }
 
-  rules = automaton.index.rules
-  var places = List.filled(automaton.names.size, List<(Size, Size)>())
+  rules = machine.index.rules
+  var places = List.filled(machine.state_count, List<(Size, Size)>())
   for number, rule in rules {
     invariant every state in 0..places.size { are_places_of(places[state], state, rules[..number]) }
 
@@ -180,7 +195,7 @@ fn Difference.add_parents_of(
 ) fails OverBudget {
   proved require @is_valid() and @has_rules_below(newest) and newest < @left_states.size
   proved require are_places_of(places, @left_states[newest], @left.index.rules)
-  proved require taken.size == @left.names.size and ends_with_newest(taken, @left_states, newest)
+  proved require taken.size == @left.state_count and ends_with_newest(taken, @left_states, newest)
   proved require are_positions(stuck_at, @left.index.rules)
   claim if succeeds { are_positions(stuck_at, @left.index.rules) }
   claim if succeeds { @is_grown_from(old self) and @has_rules_below(newest + 1) }
@@ -276,7 +291,7 @@ fn Difference.add_combinations(edit self, rule: Transition, choices: [[State]]) 
       }
     }
 
-    decreases @max_rules - @index.rules.size
+    decreases @max_rules - @rules.size
 
     picked = List.filled_by(choices.size, i => choices[i][picks[i]])
     @add_rule(rule, picked)
@@ -321,21 +336,21 @@ fn Difference.add_rule(edit self, rule: Transition, children: [State]) fails Ove
     and lies_over(children, rule, @left_states)
   claim if succeeds { @is_grown_from(old self) and @has_rule(rule, children) }
   claim if fails OverBudget(over) { over.is_one_of(old @max_states, old @max_rules) }
-  claim if succeeds { @index.rules.size == (old @index).rules.size + 1 }
+  claim if succeeds { @rules.size == (old @rules).size + 1 }
   claim if fails :states(limit) { @left_states.size == limit }
-  claim if fails :rules(limit) { @index.rules.size == limit }
+  claim if fails :rules(limit) { @rules.size == limit }
 
   right_states = @subsets.node_states(rule.symbol, children, @right_states)
   state = @number_of(rule.state, right_states)
-  if @index.rules.size == @max_rules { fail :rules(@max_rules) }
+  if @rules.size == @max_rules { fail :rules(@max_rules) }
   added = Transition { symbol: rule.symbol, children, state }
   prove @follows_left(added, rule) and @follows_right(added)
-  @index.add(added)
+  @rules.push(added)
 }
 
 fn Difference.number_of(edit self, left_state: State, right_states: Subset) -> State
     fails OverBudget {
-  proved require @is_valid() and left_state < @left.names.size
+  proved require @is_valid() and left_state < @left.state_count
   proved require is_stored(right_states, @subsets.stored)
   claim if succeeds { @is_grown_from(old self) and result < @left_states.size }
   claim if succeeds {

@@ -48,7 +48,7 @@ pub fn Automaton.intersection(
   }
 
   claim if succeeds {
-    result.names.size <= max_states and result.index.rules.size <= max_rules
+    result.names.size <= max_states and result.transitions().size <= max_rules
   }
 
   claim if fails OverBudget(over) { over.is_one_of(max_states, max_rules) }
@@ -73,7 +73,22 @@ fn Automaton.paired_with(self, other: Automaton, max_states: Size, max_rules: Si
   }
 
   claim if succeeds {
-    result.names.size <= max_states and result.index.rules.size <= max_rules
+    result.names.size <= max_states and result.transitions().size <= max_rules
+  }
+
+  claim if fails OverBudget(over) { over.is_one_of(max_states, max_rules) }
+
+  @machine.times(other.machine, max_states, max_rules)
+}
+
+fn Machine.times(self, other: Machine, max_states: Size, max_rules: Size) -> Automaton
+    fails OverBudget {
+  claim if succeeds {
+    every tree: Tree { result.has(tree) == (@has(tree) and other.has(tree)) }
+  }
+
+  claim if succeeds {
+    result.names.size <= max_states and result.transitions().size <= max_rules
   }
 
   claim if fails OverBudget(over) { over.is_one_of(max_states, max_rules) }
@@ -81,15 +96,9 @@ fn Automaton.paired_with(self, other: Automaton, max_states: Size, max_rules: Si
   met = rules_that_meet(self, other, max_states, max_rules)
   meetings = met.rules
   numbers = met.numbers
-  var index = RuleIndex.new()
+  var rules = List<Transition>()
   for done, (left_number, right_number) in meetings {
-    invariant has_paired_rules(
-      index.rules,
-      meetings[..done],
-      @index.rules,
-      other.index.rules,
-      numbers,
-    )
+    invariant has_paired_rules(rules, meetings[..done], @index.rules, other.index.rules, numbers)
 
     left = @index.rules[left_number]
     right = other.index.rules[right_number]
@@ -97,7 +106,7 @@ fn Automaton.paired_with(self, other: Automaton, max_states: Size, max_rules: Si
     prove every i, child in left.children { numbers.has((child, right.children[i])) }
     children =
       List.filled_by(left.children.size, i => numbers[(left.children[i], right.children[i])])
-    index.add(Transition { symbol: left.symbol, children, state: met.gives[done] })
+    rules.push(Transition { symbol: left.symbol, children, state: met.gives[done] })
   }
 
   var accepting = List<State>()
@@ -114,7 +123,7 @@ fn Automaton.paired_with(self, other: Automaton, max_states: Size, max_rules: Si
     if @accepting.has(left) and other.accepting.has(right) { accepting.push(state) }
   }
 
-  both = Automaton { names: fresh_names(numbers.size), index, accepting: IdSet.of(accepting) }
+  both = Automaton.of(fresh_names(numbers.size), rules, IdSet.of(accepting))
   prove every tree: Tree { both.has(tree) == (@has(tree) and other.has(tree)) } by {
     intersection_is_exact(both, self, other, meetings, numbers, tree)
   }
@@ -123,7 +132,7 @@ fn Automaton.paired_with(self, other: Automaton, max_states: Size, max_rules: Si
 }
 
 // Returns the pairs of rules that can apply to the same node of some tree.
-fn rules_that_meet(left: Automaton, right: Automaton, max_states: Size, max_rules: Size) -> Meetings
+fn rules_that_meet(left: Machine, right: Machine, max_states: Size, max_rules: Size) -> Meetings
     fails OverBudget {
   claim if succeeds {
     have_same_symbols(result.rules, left.index.rules, right.index.rules)
@@ -147,11 +156,11 @@ fn rules_that_meet(left: Automaton, right: Automaton, max_states: Size, max_rule
   var product = Product {
     left: left.index,
     right: right.index,
-    left_continued: left.index.continued_by(left.names.size),
-    right_continued: right.index.continued_by(right.names.size),
+    left_continued: left.index.continued_by(left.state_count),
+    right_continued: right.index.continued_by(right.state_count),
     reached: shared_starts(left.index, right.index),
     open: Pairs(left.index.prefixes.size, right.index.prefixes.size),
-    states: Pairs(left.names.size, right.names.size),
+    states: Pairs(left.state_count, right.state_count),
     met: Meetings { max_states, max_rules },
   }
 

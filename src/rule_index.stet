@@ -110,13 +110,20 @@ pub fn symbol_of(rule: Transition) -> Symbol {
   Symbol { name: rule.symbol, arity: rule.children.size }
 }
 
-pub fn RuleIndex.new() -> RuleIndex {
-  claim result.rules.size == 0
+pub fn RuleIndex.new(take rules: List<Transition>) -> RuleIndex {
+  claim result.rules == old rules
 
-  RuleIndex {}
+  var index = RuleIndex {}
+  for done, rule in take rules {
+    invariant index.rules == (old rules)[..done]
+
+    index.add(rule)
+  }
+
+  index
 }
 
-pub fn RuleIndex.add(edit self, take rule: Transition) {
+fn RuleIndex.add(edit self, take rule: Transition) {
   claim @rules == old @rules + [old rule]
 
   symbol = symbol_of(rule)

@@ -11,8 +11,8 @@
 part of automaton
 
 type Search {
-  left: read Automaton,
-  right: read Automaton,
+  left: read Machine,
+  right: read Machine,
   continued: List<Map<PrefixId, PrefixId>>,
   kept: Kept = Kept.new(),
   frontier: Frontier,
@@ -44,7 +44,7 @@ pub fn Automaton.smallest_example(self) -> Tree? {
     every tree: Tree { not @has(tree) }
   }
 
-  nothing = Automaton { names: [], index: RuleIndex.new(), accepting: IdSet.of([]) }
+  nothing = Automaton.of([], [], IdSet.of([]))
   smallest_outside(self, nothing, none) catch _ { panic("a search with no budget can't exceed it") }
 }
 
@@ -68,17 +68,26 @@ fn smallest_outside(left: Automaton, right: Automaton, max_states: Size?) -> Tre
     }
   }
 
-  continued = left.index.continued_by(left.names.size)
-  frontier = Frontier { max_states, subsets: Subsets(right.index) }
-  var search = Search { left, right, continued, frontier }
-  if search.run() is some(root) {
-    found = search.tree_at(root)
-    prove left.has(found) and not right.has(found)  // So the check below is only a second opinion.
-    if not left.accepts(found) or right.accepts(found) { panic("the search built a wrong tree") }
-    return found
+  found = try left.machine.search_outside(right.machine, max_states)
+  prove left.has(found) and not right.has(found)  // So the check below is only a second opinion.
+  if not left.accepts(found) or right.accepts(found) { panic("the search built a wrong tree") }
+  found
+}
+
+fn Machine.search_outside(self, right: Machine, max_states: Size?) -> Tree? fails OverBudget {
+  claim if fails OverBudget(over) { over.is_one_of(max_states, none) }
+  claim if succeeds and result is some(found) { @has(found) and not right.has(found) }
+  claim every tree: Tree {
+    if succeeds and @has(tree) and not right.has(tree) {
+      result is some(found) and found.size() <= tree.size()
+    }
   }
 
-  none
+  continued = @index.continued_by(@state_count)
+  frontier = Frontier { max_states, subsets: Subsets(right.index) }
+  var search = Search { left: self, right, continued, frontier }
+  root = try search.run()
+  search.tree_at(root)
 }
 
 // Returns the position of the first counterexample that's kept.

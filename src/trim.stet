@@ -5,7 +5,7 @@ part of automaton
 
 spec fn Automaton.is_useful(self, state: State) -> Bool {
   any depth: Steps {
-    is_useful_within(@index.rules, @accepting.ids, state, depth.count)
+    is_useful_within(@transitions(), @accepting.ids, state, depth.count)
   }
 }
 
@@ -21,7 +21,7 @@ pub fn Automaton.useless_states(self) -> List<Text> {
       == any state in 0..@names.size { @names[state] == name and not @is_useful(state) }
   }
 
-  is_useful = @useful(inhabited(@index.rules, @names.size))
+  is_useful = @useful(inhabited(@transitions(), @names.size))
   var useless = List<Text>()
   for state, name in @names {
     if not is_useful[state] { useless.push(name) }
@@ -40,7 +40,7 @@ pub fn Automaton.trimmed(self) -> Automaton {
       == any state in 0..@names.size { @names[state] == name and @is_useful(state) }
   }
 
-  is_inhabited = inhabited(@index.rules, @names.size)
+  is_inhabited = inhabited(@transitions(), @names.size)
   is_useful = @useful(is_inhabited)
   var names = List<Text>(), renumbered = List<State>()
   for state, name in @names {
@@ -64,13 +64,13 @@ pub fn Automaton.trimmed(self) -> Automaton {
     if is_useful[state] { names.push(name) }
   }
 
-  var index = RuleIndex.new()
-  for done, rule in @index.rules {
-    invariant has_useful_rules(index.rules, @index.rules[..done], is_useful, renumbered)
+  var kept = List<Transition>()
+  for done, rule in @transitions() {
+    invariant has_useful_rules(kept, @transitions()[..done], is_useful, renumbered)
 
     if is_useful[rule.state] and rule.children.all(child => is_useful[child]) {
       children = rule.children.map(child => renumbered[child])
-      index.add(Transition { symbol: rule.symbol, children, state: renumbered[rule.state] })
+      kept.push(Transition { symbol: rule.symbol, children, state: renumbered[rule.state] })
     }
   }
 
@@ -83,7 +83,7 @@ pub fn Automaton.trimmed(self) -> Automaton {
     any from in @accepting.ids { becomes(from, to, is_useful, renumbered) }
   }
 
-  smaller = Automaton { names, index, accepting: IdSet.of(accepting) }
+  smaller = Automaton.of(names, kept, IdSet.of(accepting))
   prove every from in @accepting.ids {
     if is_marked(from, is_inhabited) {
       any to in smaller.accepting.ids { becomes(from, to, is_useful, renumbered) }
@@ -94,14 +94,14 @@ pub fn Automaton.trimmed(self) -> Automaton {
     any from in @accepting.ids { becomes(from, to, is_useful, renumbered) }
   }
 
-  prove has_useful_rules(smaller.index.rules, @index.rules, is_useful, renumbered)
+  prove has_useful_rules(smaller.transitions(), @transitions(), is_useful, renumbered)
   prove every tree: Tree { smaller.has(tree) == @has(tree) } by {
     trimming_is_exact(smaller, self, is_inhabited, is_useful, renumbered, tree)
   }
 
   prove is_useful_part(smaller, self, is_useful, renumbered)
   prove every from in 0..@names.size, depth: Steps {
-    if is_useful_within(@index.rules, @accepting.ids, from, depth.count) {
+    if is_useful_within(@transitions(), @accepting.ids, from, depth.count) {
       smaller.is_useful(renumbered[from])
     }
   } by {
@@ -113,20 +113,20 @@ pub fn Automaton.trimmed(self) -> Automaton {
 
 // Says of each state whether it's useful, by working down from the accepting ones.
 fn Automaton.useful(self, is_inhabited: [Bool]) -> List<Bool> {
-  proved require is_inhabited.size == @names.size and marks_inhabited(is_inhabited, @index.rules)
+  proved require is_inhabited.size == @names.size and marks_inhabited(is_inhabited, @transitions())
   claim result.size == @names.size and marks_useful(result, self)
   claim every state in @accepting.ids {
     if is_inhabited[state] { result[state] }
   }
 
-  claim is_closed_downward(result, @index.rules, is_inhabited)
+  claim is_closed_downward(result, @transitions(), is_inhabited)
 
   // For each state, the children of the rules that can give it to a tree.
   var below = List.filled(@names.size, List<State>())
-  for done, rule in @index.rules {
+  for done, rule in @transitions() {
     invariant below.size == @names.size
       and every children in below { are_below(children, @names.size) }
-    invariant every earlier in @index.rules[..done] {
+    invariant every earlier in @transitions()[..done] {
       if are_marked(earlier.children, is_inhabited) {
         every child in earlier.children { below[earlier.state].has(child) }
       }
@@ -153,12 +153,12 @@ fn Automaton.useful(self, is_inhabited: [Bool]) -> List<Bool> {
   // The useful states include the roots and all that's below them, so no others were reached.
   spec exact = range_list(0, @names.size).map(state => @is_useful(state))
   prove every root in roots {
-    is_useful_within(@index.rules, @accepting.ids, root, Steps { count: 1 }.count)
+    is_useful_within(@transitions(), @accepting.ids, root, Steps { count: 1 }.count)
   }
 
   prove is_closed_under(exact, below, roots)
   prove every state: State, depth: Steps {
-    if is_useful_within(@index.rules, @accepting.ids, state, depth.count) {
+    if is_useful_within(@transitions(), @accepting.ids, state, depth.count) {
       is_marked(state, is_useful)
     }
   } by {

@@ -5,16 +5,16 @@ pub fn Automaton.union(self, other: Automaton) -> Automaton {
   claim every tree: Tree { result.has(tree) == (@has(tree) or other.has(tree)) }
 
   offset = @names.size
-  var index = copy @index
-  for done, rule in other.index.rules {
-    invariant is_side_by_side(index.rules, @index.rules, other.index.rules[..done], offset)
+  var rules = copy @transitions()
+  for done, rule in other.transitions() {
+    invariant is_side_by_side(rules, @transitions(), other.transitions()[..done], offset)
 
     children = shifted(rule.children, offset)
-    index.add(Transition { symbol: rule.symbol, children, state: rule.state + offset })
+    rules.push(Transition { symbol: rule.symbol, children, state: rule.state + offset })
   }
 
   accepting = IdSet.of(@accepting.ids + shifted(other.accepting.ids, offset))
-  either = Automaton { names: fresh_names(offset + other.names.size), index, accepting }
+  either = Automaton.of(fresh_names(offset + other.names.size), rules, accepting)
   prove every tree: Tree { either.has(tree) == (@has(tree) or other.has(tree)) } by {
     union_is_exact(either, self, other, tree)
   }

@@ -5,17 +5,17 @@ part of automaton
 
 spec fn Difference.is_valid(self) -> Bool {
   @right_states.size == @left_states.size
-    and are_below(@left_states, @left.names.size)
+    and are_below(@left_states, @left.state_count)
     and identical(@subsets.index, @right.index)
     and are_stored(@right_states, @subsets.stored)
     and @left_states.size <= @max_states
-    and @index.rules.size <= @max_rules
+    and @rules.size <= @max_rules
     and (every key, state in @numbers {
       state < @left_states.size
         and @left_states[state] == key.0
         and @right_states[state].number == key.1
     })
-    and every added in @index.rules {
+    and every added in @rules {
       @follows_right(added) and any rule in @left.index.rules { @follows_left(added, rule) }
     }
 }
@@ -53,11 +53,11 @@ spec fn Difference.is_grown_from(self, earlier: Difference) -> Bool {
     and @max_rules == earlier.max_rules
     and earlier.left_states.is_prefix_of(@left_states)
     and earlier.right_states.is_prefix_of(@right_states)
-    and earlier.index.rules.is_prefix_of(@index.rules)
+    and earlier.rules.is_prefix_of(@rules)
 }
 
 spec fn Difference.has_rule(self, rule: Transition, children: [State]) -> Bool {
-  any added in @index.rules {
+  any added in @rules {
     added.symbol == rule.symbol
       and added.children == children
       and @left_states.get(added.state) == rule.state
@@ -198,7 +198,7 @@ proof fn places_cover_rules(
 
 proof fn difference_is_exact(rest: Automaton, built: Difference, tree: Tree) {
   require built.is_valid() and built.has_rules_below(built.left_states.size)
-  require rest.index.rules == built.index.rules
+  require rest.transitions() == built.rules
   require every state: State { rest.accepting.ids.has(state) == built.is_accepting(state) }
   claim rest.has(tree) == (built.left.has(tree) and not built.right.has(tree))
 
@@ -219,14 +219,14 @@ spec fn Difference.describes(self, state: State, nodes: [Node], at: Size) -> Boo
 proof fn states_mean_what_they_say(built: Difference, nodes: [Node], at: Size) {
   require built.is_valid()
   claim every state: State {
-    if can_have(built.index.rules, nodes, at, state) { built.describes(state, nodes, at) }
+    if can_have(built.rules, nodes, at, state) { built.describes(state, nodes, at) }
   }
 
   decreases at
 
   prove every child in 0..at {
     every state: State {
-      if can_have(built.index.rules, nodes, child, state) { built.describes(state, nodes, child) }
+      if can_have(built.rules, nodes, child, state) { built.describes(state, nodes, child) }
     }
   } by {
     states_mean_what_they_say(built, nodes, child)
@@ -235,7 +235,7 @@ proof fn states_mean_what_they_say(built: Difference, nodes: [Node], at: Size) {
 
 spec fn Difference.follows_run(self, nodes: [Node], at: Size, left_state: State) -> Bool {
   any state in 0..@left_states.size {
-    @left_states[state] == left_state and can_have(@index.rules, nodes, at, state)
+    @left_states[state] == left_state and can_have(@rules, nodes, at, state)
   }
 }
 
@@ -286,7 +286,7 @@ spec fn states_of_children(
   claim result.size == count
   claim every i, state in result {
     built.left_states.get(state) == rule.children[i]
-      and can_have(built.index.rules, nodes, nodes[at].children[i], state)
+      and can_have(built.rules, nodes, nodes[at].children[i], state)
   }
 
   decreases count
@@ -294,7 +294,7 @@ spec fn states_of_children(
   if count == 0 { return [] }
   state = range_list(0, built.left_states.size).first_where(state => {
     built.left_states[state] == rule.children[count - 1]
-      and can_have(built.index.rules, nodes, nodes[at].children[count - 1], state)
+      and can_have(built.rules, nodes, nodes[at].children[count - 1], state)
   })
 
   states_of_children(built, nodes, at, rule, count - 1) + [State(state else 0)]

@@ -243,14 +243,20 @@ spec fn has_paired_rules(
 
 proof fn intersection_is_exact(
   both: Automaton,
-  left: Automaton,
-  right: Automaton,
+  left: Machine,
+  right: Machine,
   meetings: [(Size, Size)],
   numbers: Map<(State, State), State>,
   tree: Tree,
 ) {
   require is_numbering(numbers) and is_every_meeting(meetings, left.index.rules, right.index.rules)
-  require has_paired_rules(both.index.rules, meetings, left.index.rules, right.index.rules, numbers)
+  require has_paired_rules(
+    both.transitions(),
+    meetings,
+    left.index.rules,
+    right.index.rules,
+    numbers,
+  )
   require every pair, state in numbers {
     both.accepting.ids.has(state)
       == (left.accepting.ids.has(pair.0) and right.accepting.ids.has(pair.1))
@@ -264,10 +270,22 @@ proof fn intersection_is_exact(
 
   spec root = tree.nodes.size - 1
   paired_runs_split(
-    both.index.rules, meetings, left.index.rules, right.index.rules, numbers, tree.nodes, root,
+    both.transitions(),
+    meetings,
+    left.index.rules,
+    right.index.rules,
+    numbers,
+    tree.nodes,
+    root,
   )
   runs_are_paired(
-    both.index.rules, meetings, left.index.rules, right.index.rules, numbers, tree.nodes, root,
+    both.transitions(),
+    meetings,
+    left.index.rules,
+    right.index.rules,
+    numbers,
+    tree.nodes,
+    root,
   )
 }
 

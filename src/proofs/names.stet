@@ -36,7 +36,7 @@ spec fn are_same_rules(rules: [Rule], transitions: [Transition], names: [Text]) 
 
 // Whether the set has just these rules and accepting states, in any order.
 spec fn Automaton.is_made_from(self, rules: [Rule], accepting: [Text]) -> Bool {
-  are_same_rules(rules, @index.rules, @names)
+  are_same_rules(rules, @transitions(), @names)
     and (every name in accepting {
       any state in @accepting.ids { @names[state] == name }
     })
@@ -51,16 +51,16 @@ proof fn naming_is_exact(set: Automaton, rules: [Rule], accepting: [Text], tree:
 }
 
 proof fn names_follow_numbers(set: Automaton, rules: [Rule], nodes: [Node], at: Size) {
-  require are_same_rules(rules, set.index.rules, set.names)
+  require are_same_rules(rules, set.transitions(), set.names)
   claim every state in 0..set.names.size {
-    can_have(set.index.rules, nodes, at, state) == can_give(rules, nodes, at, set.names[state])
+    can_have(set.transitions(), nodes, at, state) == can_give(rules, nodes, at, set.names[state])
   }
 
   decreases at
 
   prove every child in 0..at {
     every state in 0..set.names.size {
-      can_have(set.index.rules, nodes, child, state)
+      can_have(set.transitions(), nodes, child, state)
         == can_give(rules, nodes, child, set.names[state])
     }
   } by {

@@ -83,7 +83,7 @@ spec fn Search.is_valid(self) -> Bool {
 }
 
 spec fn Search.has_reverse_links(self) -> Bool {
-  @continued.size == @left.names.size and is_reverse_of(@continued, @left.index.prefixes)
+  @continued.size == @left.state_count and is_reverse_of(@continued, @left.index.prefixes)
 }
 
 spec fn Search.is_largest(self, at: Size) -> Bool {

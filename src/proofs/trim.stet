@@ -74,9 +74,9 @@ proof fn trimming_is_exact(
   tree: Tree,
 ) {
   require renumbered.size == is_useful.size and is_one_to_one(renumbered, is_useful)
-  require is_closed_upward(is_inhabited, whole.index.rules)
-  require is_closed_downward(is_useful, whole.index.rules, is_inhabited)
-  require has_useful_rules(smaller.index.rules, whole.index.rules, is_useful, renumbered)
+  require is_closed_upward(is_inhabited, whole.transitions())
+  require is_closed_downward(is_useful, whole.transitions(), is_inhabited)
+  require has_useful_rules(smaller.transitions(), whole.transitions(), is_useful, renumbered)
   require every from in whole.accepting.ids {
     if is_marked(from, is_inhabited) {
       any to in smaller.accepting.ids { becomes(from, to, is_useful, renumbered) }
@@ -91,14 +91,20 @@ proof fn trimming_is_exact(
 
   spec root = tree.nodes.size - 1
   simulation_keeps_runs(
-    whole.index.rules,
-    smaller.index.rules,
+    whole.transitions(),
+    smaller.transitions(),
     (to, from) => becomes(from, to, is_useful, renumbered),
     tree.nodes,
     root,
   )
   useful_runs_are_kept(
-    smaller.index.rules, whole.index.rules, is_inhabited, is_useful, renumbered, tree.nodes, root,
+    smaller.transitions(),
+    whole.transitions(),
+    is_inhabited,
+    is_useful,
+    renumbered,
+    tree.nodes,
+    root,
   )
 }
 

@@ -14,7 +14,12 @@ spec fn is_side_by_side(
 }
 
 proof fn union_is_exact(either: Automaton, left: Automaton, right: Automaton, tree: Tree) {
-  require is_side_by_side(either.index.rules, left.index.rules, right.index.rules, left.names.size)
+  require is_side_by_side(
+    either.transitions(),
+    left.transitions(),
+    right.transitions(),
+    left.names.size,
+  )
   require every state: State {
     either.accepting.ids.has(state)
       == (left.accepting.ids.has(state)
@@ -27,27 +32,27 @@ proof fn union_is_exact(either: Automaton, left: Automaton, right: Automaton, tr
 
   claim either.has(tree) == (left.has(tree) or right.has(tree))
 
-  spec both = either.index.rules
+  spec both = either.transitions()
   spec offset = left.names.size
   spec root = tree.nodes.size - 1
 
-  simulation_keeps_runs(both, left.index.rules, (from, to) => to == from, tree.nodes, root)
+  simulation_keeps_runs(both, left.transitions(), (from, to) => to == from, tree.nodes, root)
   simulation_keeps_runs(
     both,
-    right.index.rules,
+    right.transitions(),
     (from, to) => to == from + offset,
     tree.nodes,
     root,
   )
   simulation_keeps_runs(
-    left.index.rules,
+    left.transitions(),
     both,
     (from, to) => to == from and to < offset,
     tree.nodes,
     root,
   )
   simulation_keeps_runs(
-    right.index.rules,
+    right.transitions(),
     both,
     (from, to) => from == to + offset,
     tree.nodes,

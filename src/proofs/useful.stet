@@ -51,17 +51,17 @@ proof fn rule_inhabits_its_state(rules: [Transition], rule: Transition) {
 }
 
 proof fn rule_uses_its_children(set: Automaton, rule: Transition) {
-  require set.index.rules.has(rule) and have_trees(set.index.rules, rule.children)
+  require set.transitions().has(rule) and have_trees(set.transitions(), rule.children)
   require set.is_useful(rule.state)
   claim every child in rule.children { set.is_useful(child) }
 
   prove every child in rule.children, depth: Steps {
-    if is_useful_within(set.index.rules, set.accepting.ids, rule.state, depth.count) {
+    if is_useful_within(set.transitions(), set.accepting.ids, rule.state, depth.count) {
       set.is_useful(child)
     }
   } by {
     prove is_useful_within(
-      set.index.rules,
+      set.transitions(),
       set.accepting.ids,
       child,
       Steps { count: depth.count + 1 }.count,
@@ -89,14 +89,14 @@ spec fn marks_useful(marks: [Bool], set: Automaton) -> Bool {
 }
 
 proof fn useful_states_are_marked(set: Automaton, is_inhabited: [Bool], marks: [Bool], depth: Int) {
-  require marks_inhabited(is_inhabited, set.index.rules)
-  require is_closed_downward(marks, set.index.rules, is_inhabited)
+  require marks_inhabited(is_inhabited, set.transitions())
+  require is_closed_downward(marks, set.transitions(), is_inhabited)
   require every state in set.accepting.ids {
     if is_marked(state, is_inhabited) { is_marked(state, marks) }
   }
 
   claim every state: State {
-    if is_useful_within(set.index.rules, set.accepting.ids, state, depth) {
+    if is_useful_within(set.transitions(), set.accepting.ids, state, depth) {
       is_marked(state, marks)
     }
   }
@@ -117,7 +117,7 @@ spec fn is_useful_part(
 ) -> Bool {
   renumbered.size == is_useful.size
     and marks_useful(is_useful, whole)
-    and has_useful_rules(smaller.index.rules, whole.index.rules, is_useful, renumbered)
+    and has_useful_rules(smaller.transitions(), whole.transitions(), is_useful, renumbered)
     and every state in whole.accepting.ids {
       if is_marked(state, is_useful) { smaller.accepting.ids.has(renumbered[state]) }
     }
@@ -132,8 +132,8 @@ proof fn kept_states_stay_inhabited(
 ) {
   require is_useful_part(smaller, whole, is_useful, renumbered)
   claim every state: State {
-    if is_marked(state, is_useful) and has_a_tree_within(whole.index.rules, state, height) {
-      has_a_tree_within(smaller.index.rules, renumbered[state], height)
+    if is_marked(state, is_useful) and has_a_tree_within(whole.transitions(), state, height) {
+      has_a_tree_within(smaller.transitions(), renumbered[state], height)
     }
   }
 
@@ -143,10 +143,10 @@ proof fn kept_states_stay_inhabited(
     kept_states_stay_inhabited(smaller, whole, is_useful, renumbered, height - 1)
   }
 
-  prove every rule in whole.index.rules {
+  prove every rule in whole.transitions() {
     if is_marked(rule.state, is_useful)
         and (every child in rule.children {
-          has_a_tree_within(whole.index.rules, child, Steps { count: height - 1 }.count)
+          has_a_tree_within(whole.transitions(), child, Steps { count: height - 1 }.count)
         }) {
       are_marked(rule.children, is_useful)
     }
@@ -165,13 +165,13 @@ proof fn kept_states_stay_useful(
   require is_useful_part(smaller, whole, is_useful, renumbered)
   claim every state: State {
     if is_useful_within(
-      whole.index.rules,
+      whole.transitions(),
       whole.accepting.ids,
       state,
       Steps { count: depth }.count,
     ) {
       is_marked(state, is_useful)
-        and is_useful_within(smaller.index.rules, smaller.accepting.ids, renumbered[state], depth)
+        and is_useful_within(smaller.transitions(), smaller.accepting.ids, renumbered[state], depth)
     }
   }
 
@@ -182,27 +182,32 @@ proof fn kept_states_stay_useful(
   }
 
   prove every state: State, height: Steps {
-    if is_marked(state, is_useful) and has_a_tree_within(whole.index.rules, state, height.count) {
-      has_a_tree(smaller.index.rules, renumbered[state])
+    if is_marked(state, is_useful) and has_a_tree_within(whole.transitions(), state, height.count) {
+      has_a_tree(smaller.transitions(), renumbered[state])
     }
   } by {
     kept_states_stay_inhabited(smaller, whole, is_useful, renumbered, height.count)
   }
 
-  prove every rule in whole.index.rules {
-    if have_trees(whole.index.rules, rule.children)
-        and is_useful_within(whole.index.rules, whole.accepting.ids, rule.state, depth - 1) {
+  prove every rule in whole.transitions() {
+    if have_trees(whole.transitions(), rule.children)
+        and is_useful_within(whole.transitions(), whole.accepting.ids, rule.state, depth - 1) {
       every child in rule.children {
         is_marked(child, is_useful)
-          and is_useful_within(smaller.index.rules, smaller.accepting.ids, renumbered[child], depth)
+          and is_useful_within(
+            smaller.transitions(),
+            smaller.accepting.ids,
+            renumbered[child],
+            depth,
+          )
       }
     }
   } by {
     rule_uses_its_children(whole, rule)
     prove are_marked(rule.children, is_useful)
-    prove any image in smaller.index.rules {
+    prove any image in smaller.transitions() {
       mirrors(rule, image, (from, to) => becomes(from, to, is_useful, renumbered))
-        and have_trees(smaller.index.rules, image.children)
+        and have_trees(smaller.transitions(), image.children)
     }
   }
 }
