@@ -15,6 +15,7 @@ import big
 import scan { ParseError, Scanner }
 import ./candidates { Candidate, Kept, Origin, Spot }
 import ./id_set { IdSet }
+import ./mark { Mark, mark_at, tidied }
 import ./meaning {
   Steps, can_give, can_have, has_a_tree, has_a_tree_within, have_trees, is_accepted, is_made_of,
   is_useful_within, mirrors, same_trees_have_same_states, simulation_keeps_runs,
@@ -32,7 +33,18 @@ import ./tree {
 }
 
 // A node with this symbol, whose children can have these states, can have this state.
-pub data Rule { symbol: Text, children: List<Text> = [], state: Text }
+pub data Rule {
+  symbol: Text,
+  children: List<Text> = [],
+  state: Text,
+
+  // The mark of each child. A child past the end of this list is unmarked.
+  marks: List<Mark> = [],
+
+  // If this is true, `symbol` names a state. The rule applies to a node that could have that state
+  // without its last few children, which are the ones that `children` describes.
+  extends: Bool = false,
+}
 
 // A state is a position in `names`.
 pub type Automaton { names: List<Text>, accepting: IdSet, machine: Machine }
@@ -77,11 +89,7 @@ pub fn Automaton.new(rules: [Rule], accepting: [Text]) -> Automaton {
     invariant is_in_order(numbers)
       and are_same_rules(rules[..done], distinct.keys(), names_in(numbers))
 
-    children = all_numbered(edit numbers, rule.children)
-    state = numbered(edit numbers, rule.state)
-    transition = Transition { symbol: rule.symbol, children, state }
-    prove spells(rule, transition, names_in(numbers))
-    distinct.put(transition)
+    distinct.put(numbered_rule(edit numbers, rule))
   }
 
   accepting_states = IdSet.of(all_numbered(edit numbers, accepting))
@@ -164,6 +172,24 @@ fn all_numbered(edit numbers: Map<Text, State>, names: [Text]) -> List<State> {
   states
 }
 
+fn numbered_rule(edit numbers: Map<Text, State>, rule: Rule) -> Transition {
+  proved require is_in_order(numbers)
+  claim is_in_order(numbers) and names_in(old numbers).is_prefix_of(names_in(numbers))
+  claim spells(rule, result, names_in(numbers))
+
+  extends: State? = if rule.extends { numbered(edit numbers, rule.symbol) } else { none }
+  children = all_numbered(edit numbers, rule.children)
+  state = numbered(edit numbers, rule.state)
+  marks = tidied(rule.marks, children.size)
+  Transition {
+    symbol: if rule.extends { "" } else { rule.symbol },
+    children,
+    state,
+    marks,
+    extends,
+  }
+}
+
 // Returns the name of every state.
 pub fn Automaton.states(self) -> List<Text> {
   claim result == @names and are_distinct(result)
@@ -188,7 +214,13 @@ pub fn Automaton.rules(self) -> List<Rule> {
   claim every i, transition in @transitions() { spells(result[i], transition, @names) }
 
   @transitions().map(rule => {
-    Rule { symbol: rule.symbol, children: @names_of(rule.children), state: @names[rule.state] }
+    Rule {
+      symbol: if rule.extends is some(extended) { @names[extended] } else { rule.symbol },
+      children: @names_of(rule.children),
+      state: @names[rule.state],
+      marks: rule.marks,
+      extends: rule.extends is not none,
+    }
   })
 }
 

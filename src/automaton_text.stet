@@ -1,4 +1,5 @@
-// Automata as text: rules such as `add(number, number) -> number`, and `accept [number]`.
+// Automata as text: rules such as `call(name, expr*) -> expr` and `@odd(item) -> even`, and
+// `accept [expr]`.
 
 part of automaton
 
@@ -8,14 +9,21 @@ pub fn Automaton.parse(text: Str) -> Automaton fails ParseError {
     decreases input.remaining()
 
     start = input.offset()
-    symbol = syntax.read_name(edit input, "a symbol")
-    if symbol == "accept" and input.eat_token("[") {
+    extends = input.eat("@")
+    symbol = syntax.read_name(edit input, if extends { "a state" } else { "a symbol" })
+    if not extends and symbol == "accept" and input.eat_token("[") {
       if accepting is not none { fail input.error_at(start, "there's already an accept list") }
-      accepting = read_states(edit input, "]")
+      accepting = read_accepting(edit input)
     } else {
-      children = if input.eat_token("(") { read_states(edit input, ")") } else { [] }
+      (children, marks) = read_children(edit input)
       input.expect_token("->")
-      rules.push(Rule { symbol, children, state: syntax.read_name(edit input, "a state") })
+      rules.push(Rule {
+        symbol,
+        children,
+        state: syntax.read_name(edit input, "a state"),
+        marks,
+        extends,
+      })
     }
   }
 
@@ -24,28 +32,72 @@ pub fn Automaton.parse(text: Str) -> Automaton fails ParseError {
   Automaton(rules, accepting_names)
 }
 
-// Reads states with commas between them, and then the closing bracket.
-fn read_states(edit input: Scanner, closing: Str) -> List<Text> fails ParseError {
+// Reads what follows the opening bracket of an accept list.
+fn read_accepting(edit input: Scanner) -> List<Text> fails ParseError {
   claim input.remaining() <= (old input).remaining()
 
   var states = List<Text>()
-  while not input.eat_token(closing) {
+  while not input.eat_token("]") {
     decreases input.remaining()
 
-    if not states.is_empty() and not input.eat_token(",") {
-      fail input.error("expected a comma or {closing}")
-    }
-
-    states.push(syntax.read_name(edit input, "a state"))
+    states.push(read_listed_state(edit input, states.is_empty(), "]"))
   }
 
   states
 }
 
+// Reads a rule's children and their marks, if it has any.
+fn read_children(edit input: Scanner) -> (List<Text>, List<Mark>) fails ParseError {
+  claim input.remaining() <= (old input).remaining()
+
+  if not input.eat_token("(") { return ([], []) }
+  var children = List<Text>(), marks = List<Mark>()
+  while not input.eat_token(")") {
+    decreases input.remaining()
+
+    child = read_listed_state(edit input, children.is_empty(), ")")
+    if next_mark(edit input) is some(found) {
+      input.expect_token(found.spelling)
+      if next_mark(edit input) is not none { fail input.error("a child can have only one mark") }
+      marks.grow_to(children.size, :one)
+      marks.push(found)
+    }
+
+    children.push(child)
+  }
+
+  (children, marks)
+}
+
+fn read_listed_state(edit input: Scanner, is_first: Bool, closing: Str) -> Text fails ParseError {
+  claim input.remaining() <= (old input).remaining() - if succeeds { 1 } else { 0 }
+
+  if not is_first and not input.eat_token(",") { fail input.error("expected a comma or {closing}") }
+  syntax.read_name(edit input, "a state")
+}
+
+// Moves to the next token, and returns the mark that it is, if any.
+fn next_mark(edit input: Scanner) -> Mark? {
+  claim input.remaining() <= (old input).remaining()
+
+  match try input.skip_to_token() {
+    '?' => :optional
+    '*' => :any_number
+    '+' => :one_or_more
+    else => none
+  }
+}
+
 pub Rule is Shown {
   fn text(self) -> Text {
-    children = if @children.is_empty() { "" } else { "({listed(@children)})" }
-    "{syntax.spelled(@symbol)}{children} -> {syntax.spelled(@state)}"
+    var out = if @extends { "@{syntax.spelled(@symbol)}" } else { syntax.spelled(@symbol) }
+    for i, child in @children {
+      out.add(if i == 0 { "(" } else { ", " })
+      out.add("{syntax.spelled(child)}{mark_at(@marks, i).spelling}")
+    }
+
+    if not @children.is_empty() { out.add(")") }
+    out + " -> {syntax.spelled(@state)}"
   }
 }
 

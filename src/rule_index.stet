@@ -5,6 +5,7 @@
 // the one after the last child lists the rules that apply to the node.
 
 import ./id_set { IdSet }
+import ./mark { Mark }
 import ./subsets { Subset }
 
 pub type State = Size
@@ -13,8 +14,14 @@ pub type PrefixId = Size
 // A name and a number of children. `f(x)` and `f(x, y)` have different symbols.
 pub data Symbol { name: Text, arity: Size }
 
-// A rule whose states are numbered.
-pub data Transition { symbol: Text, children: List<State>, state: State }
+// A rule whose states are numbered. One that extends a state has an empty symbol.
+pub data Transition {
+  symbol: Text,
+  children: List<State>,
+  state: State,
+  marks: List<Mark> = [],
+  extends: State? = none,
+}
 
 pub type Prefix {
   pub readonly next: Map<State, PrefixId> = Map(),

@@ -9,8 +9,12 @@ pub fn Automaton.union(self, other: Automaton) -> Automaton {
   for done, rule in other.transitions() {
     invariant is_side_by_side(rules, @transitions(), other.transitions()[..done], offset)
 
-    children = shifted(rule.children, offset)
-    rules.push(Transition { symbol: rule.symbol, children, state: rule.state + offset })
+    rules.push(Transition {
+      ..rule,
+      children: shifted(rule.children, offset),
+      state: rule.state + offset,
+      extends: rule.extends.map(extended => State(extended + offset)),
+    })
   }
 
   accepting = IdSet.of(@accepting.ids + shifted(other.accepting.ids, offset))

@@ -42,3 +42,47 @@ test "any text is refused, or is an automaton that reads back" (tokens: List<Tok
   set = Automaton.parse(text) catch ParseError(_) { return }
   expect "{Automaton.parse("{set}")}" == "{set}"
 }
+
+test "marks and extensions are written as they were given" {
+  set = Automaton.parse("f(p, q * , r?, \"p*\"+, p) -> s  @ s(p+) -> t  @accept() -> t  accept [t]")
+  expect "{set}" == "f(p, q*, r?, \"p*\"+, p) -> s\n@s(p+) -> t\n@accept -> t\naccept [t]"
+  expect set.states() == ["p", "q", "r", "p*", "s", "t", "accept"]
+}
+
+test "a program builds and inspects marked rules without text" {
+  call = Rule { symbol: "call", children: ["p*", "p"], marks: [:one, :any_number], state: "s" }
+  longer = Rule { symbol: "s", extends: true, children: ["p"], state: "t" }
+  expect "{call}" == `call("p*", p*) -> s` and "{longer}" == "@s(p) -> t"
+  expect Automaton([call, longer, call], []).rules() == [call, longer]
+  expect Automaton.parse("{call} {longer} accept []").rules() == [call, longer]
+}
+
+test "a listed rule has a mark for each child, or none at all" {
+  plain = Rule { symbol: "f", children: ["p", "p"], state: "s" }
+  padded = Rule { ..plain, marks: [:one, :one, :optional] }
+  short = Rule { ..plain, marks: [:optional] }
+  expect Automaton([padded, plain, short], []).rules()
+    == [plain, Rule { ..plain, marks: [:optional, :one] }]
+}
+
+test "a second mark, or one that isn't after a child, is refused where it is" {
+  expect refusal("f(p*?) -> s  accept [s]") == "1:5 a child can have only one mark"
+  expect refusal("f(p) -> s*  accept [s]").starts_with("1:10 ")
+  expect refusal("accept [s*]").starts_with("1:10 ")
+
+  text = each(
+    "%f -> s",
+    "f%(p) -> s",
+    "f(%p) -> s",
+    "f(p, %) -> s",
+    "f(p+ %) -> s",
+    "f(p) % -> s",
+    "f -> %s",
+    "@%s -> s",
+    "@s% -> s",
+    "accept% [s]",
+    "accept [s]%",
+  )
+  column = text.cut('%').0.size + 1
+  expect refusal("a -> p\n" + text.replace("%", each("*", "+", "?"))).starts_with("2:{column} ")
+}
