@@ -25,6 +25,8 @@ import ./rule_index {
   PrefixId, RuleIndex, State, Symbol, Transition, applies, are_below, has_states_below,
   is_reverse_of, reverse_links_are_right, symbol_of,
 }
+import ./skips { Skips }
+import ./stepwise { Stepwise, child_step, end_step, skip_step }
 import ./subsets { Reached, Subset, Subsets, are_stored, is_numbered, is_stored }
 import ./syntax
 import ./tree {
@@ -47,9 +49,18 @@ pub data Rule {
 }
 
 // A state is a position in `names`.
-pub type Automaton { names: List<Text>, accepting: IdSet, machine: Machine }
-  claim has_states_below(@machine.index.rules, @names.size)
-    and are_below(@accepting.ids, @names.size)
+pub type Automaton {
+  names: List<Text>,
+  accepting: IdSet,
+  machine: Machine,
+
+  // The rules that it lists, if its machine has steps in place of them.
+  written: List<Transition> = [],
+}
+  claim has_states_below(
+    if @machine.is_stepwise { @written } else { @machine.index.rules },
+    @names.size,
+  ) and are_below(@accepting.ids, @names.size)
   claim @machine.accepting == @accepting
   // No two states have the same name, or the set's rules would be listed with them merged.
   claim are_distinct(@names)
@@ -113,12 +124,19 @@ fn Automaton.of(
   claim result.names == old names and result.transitions() == old rules
   claim result.accepting == old accepting
 
-  machine = Machine(names.size, rules, accepting)
-  Automaton { names, accepting, machine }
+  if rules.all(rule => rule.is_plain()) {
+    return Automaton { machine: Machine(names.size, rules, accepting), names, accepting }
+  }
+
+  // `node_states` reports every state, so all are wanted.
+  steps = Stepwise(rules, names.size, List.filled_by(names.size, state => State(state)))
+  Automaton { machine: Machine.of_steps(steps, accepting), names, accepting, written: rules }
 }
 
 // Returns the rules that it lists.
-fn Automaton.transitions(self) -> [Transition] { @machine.index.rules }
+fn Automaton.transitions(self) -> [Transition] {
+  if @machine.is_stepwise { @written } else { @machine.index.rules }
+}
 
 // Returns the set of every tree that's made of these symbols.
 pub fn Automaton.all_trees(alphabet: [Symbol]) -> Automaton {

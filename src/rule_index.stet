@@ -6,6 +6,7 @@
 
 import ./id_set { IdSet }
 import ./mark { Mark }
+import ./skips { Skips }
 import ./subsets { Subset }
 
 pub type State = Size
@@ -23,6 +24,8 @@ pub data Transition {
   extends: State? = none,
 }
 
+pub fn Transition.is_plain(self) -> Bool { @marks.is_empty() and @extends is none }
+
 pub type Prefix {
   pub readonly next: Map<State, PrefixId> = Map(),
   pub readonly complete_rules: List<Size> = [],
@@ -38,6 +41,9 @@ pub type RuleIndex {
   pub readonly rules: List<Transition> = [],
   pub readonly starts: Map<Symbol, PrefixId> = Map(),
   pub readonly prefixes: List<Prefix> = [],
+
+  // A node has the states of the rules that apply to it, and all that these lead to.
+  pub readonly skips: Skips,
 
   // For each rule, the prefix that it's at before each child, and after the last.
   pub readonly trails: ProofOnly<List<List<PrefixId>>> = proof_only([]),
@@ -57,7 +63,11 @@ pub spec fn are_below(ids: [Size], count: Int) -> Bool {
 }
 
 pub spec fn has_states_below(rules: [Transition], count: Int) -> Bool {
-  every rule in rules { rule.state < count and are_below(rule.children, count) }
+  every rule in rules {
+    rule.state < count
+      and are_below(rule.children, count)
+      and if rule.extends is some(state) { state < count }
+  }
 }
 
 pub spec fn has_only_links_for(prefixes: [Prefix], rules: [Transition]) -> Bool {
@@ -117,10 +127,10 @@ pub fn symbol_of(rule: Transition) -> Symbol {
   Symbol { name: rule.symbol, arity: rule.children.size }
 }
 
-pub fn RuleIndex.new(take rules: List<Transition>) -> RuleIndex {
-  claim result.rules == old rules
+pub fn RuleIndex.new(take rules: List<Transition>, take skips: Skips) -> RuleIndex {
+  claim result.rules == old rules and identical(result.skips, old skips)
 
-  var index = RuleIndex {}
+  var index = RuleIndex { skips }
   for done, rule in take rules {
     invariant index.rules == (old rules)[..done]
 
@@ -228,13 +238,13 @@ internal fn RuleIndex.finish(self, prefixes: IdSet) -> IdSet {
     states.append(@prefixes[at].complete_rules.map(number => @rules[number].state))
   }
 
-  IdSet.of(states)
+  @skips.follow(states)
 }
 
 pub spec fn RuleIndex.ends_with(self, prefixes: [PrefixId], state: State) -> Bool {
   any at in prefixes {
     at < @prefixes.size
-      and any number in @prefixes[at].complete_rules { @rules[number].state == state }
+      and any number in @prefixes[at].complete_rules { @skips.lead(@rules[number].state, state) }
   }
 }
 
@@ -271,11 +281,13 @@ pub spec fn RuleIndex.are_node_states(
 ) -> Bool {
   (every state in states {
     any rule in @rules {
-      rule.state == state and applies(rule, symbol, children, sets)
+      @skips.lead(rule.state, state) and applies(rule, symbol, children, sets)
     }
   })
-    and every rule in @rules {
-      if applies(rule, symbol, children, sets) { states.has(rule.state) }
+    and every rule in @rules, state: State {
+      if applies(rule, symbol, children, sets) and @skips.lead(rule.state, state) {
+        states.has(state)
+      }
     }
 }
 

@@ -15,7 +15,7 @@ pub type Subsets {
   numbers: Map<Frozen<IdSet>, Size> = Map(),
 
   // The number of a node's set, by its symbol and the numbers of its children's.
-  known_nodes: Map<(Text, List<Size>), Size> = Map(),
+  pub readonly known_nodes: Map<(Text, List<Size>), Size> = Map(),
 
   // Where some steps lead. Only those that lead to a stored set are kept, so no other set is held.
   known_steps: Map<Step, Reached> = Map(),
@@ -117,6 +117,23 @@ internal fn Subsets.node_states(
   @store(states)
   @known_nodes[node] = states.number
   states
+}
+
+// The same, but it stores nothing, and its children's sets needn't be stored.
+internal fn Subsets.passing_states(
+  self,
+  symbol: Str,
+  children: [Size],
+  subsets: [Subset],
+) -> Subset {
+  proved require are_below(children, subsets.size)
+  proved require every subset in subsets { is_numbered(subset, @stored) }
+  claim is_numbered(result, @stored)
+  claim @index.are_node_states(result.set.ids, symbol, children, subsets)
+
+  node = (Text(symbol), children.map(child => subsets[child].number))
+  if @known_nodes.get(node) is some(number) { return @stored[number] }
+  @numbered(@index.node_states(symbol, children, subsets))
 }
 
 // Returns what a node has before any of its children, without storing it.

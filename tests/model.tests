@@ -16,7 +16,7 @@ pub fn Grammar.automaton(self) -> Automaton { Automaton(@rules, @accepting) }
 
 pub fn Grammar.accepts(self, term: Term) -> Bool { @accepting.any(state => @can_give(term, state)) }
 
-fn Grammar.can_give(self, term: Term, state: Str) -> Bool {
+pub fn Grammar.can_give(self, term: Term, state: Str) -> Bool {
   @rules.any(rule => {
     if rule.state != state or rule.symbol != term.symbol { return false }
     if rule.children.size != term.children.size { return false }
