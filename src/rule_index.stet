@@ -5,7 +5,7 @@
 // the one after the last child lists the rules that apply to the node.
 
 import ./id_set { IdSet }
-import ./mark { Mark }
+import ./mark { Mark, mark_at }
 import ./skips { Skips }
 import ./subsets { Subset }
 
@@ -25,6 +25,13 @@ pub data Transition {
 }
 
 pub fn Transition.is_plain(self) -> Bool { @marks.is_empty() and @extends is none }
+
+// Returns the state that the rule can't do without at a position. The one that it extends counts as
+// coming after its children.
+pub fn Transition.needed_at(self, position: Size) -> State? {
+  child = @children.get(position) else return @extends
+  if mark_at(@marks, position).may_be_absent { none } else { child }
+}
 
 pub type Prefix {
   pub readonly next: Map<State, PrefixId> = Map(),

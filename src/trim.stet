@@ -30,8 +30,8 @@ pub fn Automaton.useless_states(self) -> List<Text> {
   useless
 }
 
-// Returns the same set, without its useless states or the rules that mention them. The other states
-// keep their names.
+// Returns the same set, without its useless states or the rules that need them. A `*` or `?` child
+// whose state no tree can have is dropped from its rule. The other states keep their names.
 pub fn Automaton.trimmed(self) -> Automaton {
   claim every tree: Tree { result.has(tree) == @has(tree) }
   claim result.has_no_useless_state()
@@ -68,11 +68,13 @@ pub fn Automaton.trimmed(self) -> Automaton {
   for done, rule in @transitions() {
     invariant has_useful_rules(kept, @transitions()[..done], is_useful, renumbered)
 
-    if is_useful[rule.state] and rule.children.all(child => is_useful[child]) {
-      children = rule.children.map(child => renumbered[child])
-      kept.push(Transition { symbol: rule.symbol, children, state: renumbered[rule.state] })
+    if is_useful[rule.state] and can_apply(rule, is_inhabited) {
+      kept.push(trimmed_rule(rule, is_inhabited, renumbered))
     }
   }
+
+  // Rules that lose children may turn out the same.
+  if @machine.is_stepwise { kept = Set.of(kept).into_list() }
 
   accepting = @accepting.ids.filter(state => is_useful[state]).map(state => renumbered[state])
   prove every from in @accepting.ids {
@@ -111,6 +113,33 @@ pub fn Automaton.trimmed(self) -> Automaton {
   smaller
 }
 
+fn can_apply(rule: Transition, is_inhabited: [Bool]) -> Bool {
+  for position in 0..=rule.children.size {
+    if rule.needed_at(position) is some(state) and not is_inhabited[state] { return false }
+  }
+
+  true
+}
+
+fn trimmed_rule(rule: Transition, is_inhabited: [Bool], renumbered: [State]) -> Transition {
+  var children = List<State>(), marks = List<Mark>()
+  children.reserve(rule.children.size)
+  for i, child in rule.children {
+    if is_inhabited[child] {
+      children.push(renumbered[child])
+      if not rule.marks.is_empty() { marks.push(mark_at(rule.marks, i)) }
+    }
+  }
+
+  Transition {
+    symbol: rule.symbol,
+    marks: tidied(marks, children.size),
+    children,
+    state: renumbered[rule.state],
+    extends: rule.extends.map(extended => renumbered[extended]),
+  }
+}
+
 // Says of each state whether it's useful, by working down from the accepting ones.
 fn Automaton.useful(self, is_inhabited: [Bool]) -> List<Bool> {
   proved require is_inhabited.size == @names.size and marks_inhabited(is_inhabited, @transitions())
@@ -121,7 +150,7 @@ fn Automaton.useful(self, is_inhabited: [Bool]) -> List<Bool> {
 
   claim is_closed_downward(result, @transitions(), is_inhabited)
 
-  // For each state, the children of the rules that can give it to a tree.
+  // For each state, the states used by the rules that can give it to a tree.
   var below = List.filled(@names.size, List<State>())
   for done, rule in @transitions() {
     invariant below.size == @names.size
@@ -144,7 +173,7 @@ fn Automaton.useful(self, is_inhabited: [Bool]) -> List<Bool> {
       rule_uses_its_children(self, rule)
     }
 
-    if rule.children.all(child => is_inhabited[child]) { below[rule.state].extend(rule.children) }
+    if can_apply(rule, is_inhabited) { add_used_states(edit below[rule.state], rule, is_inhabited) }
   }
 
   roots = @accepting.ids.filter(state => is_inhabited[state])
@@ -166,6 +195,14 @@ fn Automaton.useful(self, is_inhabited: [Bool]) -> List<Bool> {
   }
 
   is_useful
+}
+
+fn add_used_states(edit used: List<State>, rule: Transition, is_inhabited: [Bool]) {
+  for child in rule.children {
+    if is_inhabited[child] { used.push(child) }
+  }
+
+  if rule.extends is some(extended) and is_inhabited[extended] { used.push(extended) }
 }
 
 fn reachable(edges: [List<State>], roots: [State]) -> List<Bool> {
@@ -202,8 +239,8 @@ fn reachable(edges: [List<State>], roots: [State]) -> List<Bool> {
   is_reached
 }
 
-// Says of each state whether some tree can have it. A rule waits at its first child that isn't
-// known to be inhabited, and goes on from there when it is, so this takes linear time.
+// Says of each state whether some tree can have it. A rule waits at the first state that it needs
+// and that isn't known to be inhabited, and goes on when it is, so this takes linear time.
 fn inhabited(rules: [Transition], state_count: Size) -> List<Bool> {
   proved require has_states_below(rules, state_count)
   claim result.size == state_count and is_closed_upward(result, rules)
@@ -240,13 +277,13 @@ fn inhabited(rules: [Transition], state_count: Size) -> List<Bool> {
     decreases (is_inhabited.count(mark => not mark), to_pass.sum(), pending.size)
 
     rule = rules[number]
-    if rule.children.get(passed[number]) is some(child) {
-      if is_inhabited[child] {
+    if passed[number] <= rule.children.size {
+      if rule.needed_at(passed[number]) is some(needed) and not is_inhabited[needed] {
+        waiting[needed].push(number)
+      } else {
         passed[number] += 1
         spec to_pass = to_pass.with_item_at(number, to_pass[number] - 1)
         pending.push(number)
-      } else {
-        waiting[child].push(number)
       }
     } else if not is_inhabited[rule.state] {
       proof rule_inhabits_its_state(rules, rule)
