@@ -1,5 +1,6 @@
 // A set of trees, as a bottom-up tree automaton that may be nondeterministic.
 
+part alphabet
 part automaton_text
 part difference
 part inclusion
@@ -138,39 +139,6 @@ fn Automaton.transitions(self) -> [Transition] {
   if @machine.is_stepwise { @written } else { @machine.index.rules }
 }
 
-// Returns the set of every tree that's made of these symbols.
-pub fn Automaton.all_trees(alphabet: [Symbol]) -> Automaton {
-  claim every tree: Tree {
-    result.has(tree) == is_made_of(alphabet, tree.nodes, tree.nodes.size - 1)
-  }
-
-  var rules = List<Transition>()
-  symbols = Set.of(alphabet).keys()
-  for done, symbol in symbols {
-    invariant rules.size == done
-    invariant every i, rule in rules {
-      symbol_of(rule) == symbols[i]
-        and rule.state == 0
-        and every child in rule.children { child == 0 }
-    }
-
-    rules.push(Transition {
-      symbol: symbol.name,
-      children: List.filled(symbol.arity, State(0)),
-      state: 0,
-    })
-  }
-
-  prove every tree: Tree {
-    can_have(rules, tree.nodes, tree.nodes.size - 1, 0)
-      == is_made_of(alphabet, tree.nodes, tree.nodes.size - 1)
-  } by {
-    one_state_takes_all(rules, alphabet, tree.nodes, tree.nodes.size - 1)
-  }
-
-  Automaton.of(["any"], rules, IdSet.of([0]))
-}
-
 fn numbered(edit numbers: Map<Text, State>, name: Str) -> State {
   proved require is_in_order(numbers)
   claim is_in_order(numbers) and names_in(old numbers).is_prefix_of(names_in(numbers))
@@ -216,15 +184,6 @@ pub fn Automaton.states(self) -> List<Text> {
 }
 
 pub fn Automaton.accepting_states(self) -> List<Text> { @names_of(@accepting.ids) }
-
-// Returns each symbol that the rules use.
-pub fn Automaton.symbols(self) -> List<Symbol> {
-  claim every symbol: Symbol {
-    result.has(symbol) == any rule in @transitions() { symbol_of(rule) == symbol }
-  }
-
-  @machine.index.starts.keys()
-}
 
 // Returns each distinct rule, in the order that they were given.
 pub fn Automaton.rules(self) -> List<Rule> {
