@@ -27,7 +27,7 @@ import ./rule_index {
   is_reverse_of, reverse_links_are_right, symbol_of,
 }
 import ./skips { Skips }
-import ./stepwise { Stepwise, child_step, end_step, skip_step }
+import ./stepwise { Stepwise, child_step, end_step, is_skip }
 import ./subsets { Reached, Subset, Subsets, are_stored, is_numbered, is_stored }
 import ./syntax
 import ./tree {

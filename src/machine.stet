@@ -32,7 +32,7 @@ fn Machine.new(state_count: Size, take rules: List<Transition>, take accepting: 
 fn Machine.of_steps(take steps: Stepwise, take accepting: IdSet) -> Machine {
   var skips = Skips()
   for rule in steps.rules {
-    if rule.children is [from] and rule.symbol == skip_step { skips.add(from, rule.state) }
+    if is_skip(rule) { skips.add(rule.children[0], rule.state) }
   }
 
   Machine {
@@ -43,6 +43,17 @@ fn Machine.of_steps(take steps: Stepwise, take accepting: IdSet) -> Machine {
     is_stepwise: true,
   }
 }
+
+// Whether two sets' own machines can work together. If not, both have to be put in steps.
+fn are_plain(left: Automaton, right: Automaton) -> Bool {
+  not left.machine.is_stepwise and not right.machine.is_stepwise
+}
+
+fn Automaton.steps(self) -> Stepwise { Stepwise(@transitions(), @names.size, @accepting.ids) }
+
+fn Automaton.leading(self) -> Machine { Machine.of_steps(@steps().leading(), @accepting) }
+
+fn Automaton.following(self) -> Machine { Machine.of_steps(@steps().following(), @accepting) }
 
 spec fn Machine.has(self, tree: Tree) -> Bool {
   any state in @accepting.ids {

@@ -68,7 +68,12 @@ fn smallest_outside(left: Automaton, right: Automaton, max_states: Size?) -> Tre
     }
   }
 
-  found = try left.machine.search_outside(right.machine, max_states)
+  found = try if are_plain(left, right) {
+    left.machine.search_outside(right.machine, max_states)
+  } else {
+    left.leading().search_outside(right.following(), max_states)
+  }
+
   prove left.has(found) and not right.has(found)  // So the check below is only a second opinion.
   if not left.accepts(found) or right.accepts(found) { panic("the search built a wrong tree") }
   found
@@ -178,8 +183,13 @@ fn Search.offer_symbols(edit self) fails OverBudget {
     }
 
     right = @frontier.subsets.after_symbol(symbol, @left.index.prefixes[start].is_whole())
-    @arrive(start, right, big.Nat.from_u64(1), :symbol(symbol.name))
+    @arrive(start, right, big.Nat.from_u64(@left.nodes_in(symbol)), :symbol(symbol.name))
   }
+}
+
+// A step that goes on with a node doesn't add another.
+fn Machine.nodes_in(self, symbol: Symbol) -> u64 {
+  if @is_stepwise and symbol.arity > 0 { 0 } else { 1 }
 }
 
 fn Search.is_counterexample(self, candidate: Candidate) -> Bool {
@@ -413,6 +423,7 @@ fn Search.tree_at(self, root: Size) -> Tree {
     candidate_is_true(@progress(), nodes, at)
   }
 
+  if @left.is_stepwise { return tree.subtree(built_by(nodes, root), root) }
   found = tree.subtree(nodes, root)
   spec last = found.nodes.size - 1
   proof same_trees_have_same_states(@left.index.rules, nodes, root, found.nodes, last)
@@ -443,4 +454,29 @@ fn Search.node_at(self, position: Size) -> Node {
       }
     }
   }
+}
+
+// Returns the nodes that some steps build, each in the position of the step that ends it. Those
+// that aren't below `root` are left blank, since many of them may share one long list of children.
+fn built_by(steps: [Node], root: Size) -> List<Node> {
+  is_below_root = reachable(steps.map(step => step.children), [root])
+  List.filled_by(steps.size, at => {
+    if is_below_root[at] and steps[at].symbol == end_step {
+      node_after(steps, at)
+    } else {
+      Node { symbol: "" }
+    }
+  })
+}
+
+fn node_after(steps: [Node], last: Size) -> Node {
+  var children = List<Size>(), at = last
+  while not steps[at].children.is_empty() {
+    decreases at
+
+    if steps[at].children is [_, child] { children.push(child) }
+    at = steps[at].children[0]
+  }
+
+  Node { symbol: steps[at].symbol, children: children.reversed() }
 }

@@ -13,6 +13,7 @@ import ./rule_index { State, Transition, are_below, has_states_below }
 
 pub const child_step = "child"
 pub const skip_step = "skip"
+pub const wait_step = "wait"
 pub const end_step = "end"
 
 pub data Stepwise { whole_count: Size, state_count: Size, rules: List<Transition> }
@@ -99,11 +100,26 @@ fn Draft.steps(self) -> List<Transition> {
 fn step(source: Source, state: State, is_whole: Bool) -> Transition {
   match source {
     :symbol(symbol) => Transition { symbol, children: [], state }
-    :node(node) => Transition {
-      symbol: if is_whole { end_step } else { skip_step },
-      children: [node],
-      state,
-    }
+    :node(node) => unary(if is_whole { end_step } else { skip_step }, node, state)
     :child(node, child) => Transition { symbol: child_step, children: [node, child], state }
   }
+}
+
+// Two sets take their steps through a node together, but each skips by itself. So the one that
+// leads calls its skips `wait`, and the one that follows stays where it is for those.
+pub fn Stepwise.leading(self) -> Stepwise {
+  rules =
+    @rules.map(rule => if is_skip(rule) { Transition { ..rule, symbol: wait_step } } else { rule })
+  Stepwise { ..self, rules }
+}
+
+pub fn Stepwise.following(self) -> Stepwise {
+  partial = IdSet.of(@rules.map(rule => rule.state)).ids.filter(state => state >= @whole_count)
+  Stepwise { ..self, rules: @rules + partial.map(state => unary(wait_step, state, state)) }
+}
+
+pub fn is_skip(rule: Transition) -> Bool { rule.children.size == 1 and rule.symbol == skip_step }
+
+fn unary(symbol: Str, from: State, to: State) -> Transition {
+  Transition { symbol, children: [from], state: to }
 }

@@ -109,3 +109,18 @@ pub fn random_grammar(edit rng: random.Rng) -> Grammar {
 
   Grammar { rules, accepting: states.filter(state => state == "p" or rng.below(4) == 0) }
 }
+
+// The second is often the first with a few changes, since two unrelated grammars nearly always
+// differ on a tiny tree.
+pub fn random_pair(edit rng: random.Rng) -> (Grammar, Grammar) {
+  (left, unrelated) = (random_grammar(edit rng), random_grammar(edit rng))
+  if rng.below(3) == 0 { return (left, unrelated) }
+  var rules = left.rules + unrelated.rules.first_items(1)
+  for edit rule in rules {
+    for edit mark in rule.marks {
+      if rng.below(4) == 0 { mark = Mark.all[rng.below(4)] }
+    }
+  }
+
+  (left, Grammar { rules, accepting: left.accepting })
+}

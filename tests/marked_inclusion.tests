@@ -1,0 +1,85 @@
+import random
+import tree_automata { Automaton, Tree }
+import ./marked_model { statements, widest, written_out }
+import ./model { Grammar, Term }
+
+const limit = 100_000
+
+test "a list is longer than any number of optional children" {
+  lists = Automaton.parse(statements)
+  six = Automaton.parse(statements.replace(", expr*", ", expr?".repeat(6)))
+  expect lists.smallest_example() == Tree.leaf("return")
+  expect six.check_inclusion(lists, limit) == :holds
+  expect lists.check_inclusion(six, limit)
+    == :counterexample(Tree.parse("return(call(f, x, x, x, x, x, x, x))"))
+  expect lists.check_inclusion(six, 1) fails :states(1)
+}
+
+test "marked and plain rules may cover a list between them" {
+  list = Automaton.parse("a -> p  f(p*) -> s  accept [s]")
+  gapped = "a -> p  f -> s  f(p*, p, p) -> s  accept [s]"
+  pieces = Automaton.parse("{gapped}  f(p) -> s")
+  expect list.check_inclusion(pieces, limit) == :holds
+  expect pieces.check_inclusion(list, limit) == :holds
+  expect list.check_inclusion(Automaton.parse(gapped), limit) == :counterexample(Tree.parse("f(a)"))
+}
+
+test "only a tree's own nodes count toward its size" {
+  set = Automaton.parse("a -> p  g(p) -> s  f(p?, p*, p?) -> r  @r -> q  @q -> s  accept [s]")
+  expect set.smallest_example() == Tree.leaf("f")
+}
+
+// Checks a tree that was found to be only in `left`, or that none was, against every small tree.
+fn expect_smallest(found: Tree?, left: Grammar, right: Grammar) {
+  longest = found.map(tree => tree.nodes.map(node => node.children.size).max() else 0) else 0
+  (first, second) =
+    (written_out(left, max(longest, widest)), written_out(right, max(longest, widest)))
+  terms = marked_model.small_terms()
+  smallest = terms.first_where(term => first.accepts(term) and not second.accepts(term))
+  if found is some(tree) {
+    expect first.accepts(Term.of(tree)) and not second.accepts(Term.of(tree))
+  }
+
+  if smallest is some(term) {
+    expect found.map(tree => Term.of(tree).node_count()) == term.node_count()
+  }
+}
+
+test "examples and counterexamples are smallest ones for the written-out rules" (seed: u64) {
+  var rng = random.new(seed)
+  (left, right) = marked_model.random_pair(edit rng)
+  expect_smallest(left.automaton().smallest_example(), left, Grammar { rules: [], accepting: [] })
+  match left.automaton().check_inclusion(right.automaton(), limit) {
+    :holds => expect_smallest(none, left, right)
+    :counterexample(tree) => expect_smallest(tree, left, right)
+  }
+}
+
+test "each budget gives the full answer or runs out, whatever useless states there are" (
+  seed: u64,
+) {
+  var rng = random.new(seed), has_answered = false
+  grammars = marked_model.random_pair(edit rng)
+  (left, right) = (grammars.0.automaton(), grammars.1.automaton())
+  junk = "a(p*) -> stray  end(ghost+) -> p  @p(q?) -> stray"
+  (padded_left, padded_right) =
+    (Automaton.parse("{left} {junk}"), Automaton.parse("{right} {junk}"))
+  full_answer = left.check_inclusion(right, limit)
+  for budget in 0..60 {
+    answer = left.check_inclusion(right, budget) catch e {
+      expect e == :states(budget) and not has_answered
+      continue
+    }
+
+    expect answer == full_answer and padded_left.check_inclusion(padded_right, budget) == answer
+    has_answered = true
+  }
+}
+
+test "against the empty set, the budget that README.md asks for is enough" (seed: u64) {
+  var rng = random.new(seed)
+  set = marked_model.random_grammar(edit rng).automaton()
+  enough = 3 * (set.states().size + set.rules().sum(rule => 1 + rule.children.size))
+  expect (set.check_inclusion(Automaton([], []), enough) == :holds)
+    == (set.smallest_example() is none)
+}
