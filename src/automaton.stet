@@ -249,6 +249,17 @@ pub fn Automaton.node_states(self, tree: Tree) -> List<List<Text>> {
   @machine.run(tree).map(states => @names_of(states.set.ids))
 }
 
+// Returns the set whose rules two machines have made. If they're steps, each is listed as one rule.
+fn combined(
+  state_count: Size,
+  take rules: List<Transition>,
+  take accepting: IdSet,
+  is_stepwise: Bool,
+) -> Automaton {
+  if is_stepwise { rules = rules.map(rule => stepwise.as_listed(rule)) }
+  Automaton.of(fresh_names(state_count), rules, accepting)
+}
+
 // Names the states of a combined set. Names made from its parts' would grow with each combination.
 fn fresh_names(count: Size) -> List<Text> {
   claim result.size == count and are_distinct(result)

@@ -77,7 +77,11 @@ fn subtract(left: Automaton, right: Automaton, max_states: Size, max_rules: Size
 
   claim if fails OverBudget(over) { over.is_one_of(max_states, max_rules) }
 
-  left.machine.minus(right.machine, max_states, max_rules)
+  if are_plain(left, right) {
+    return left.machine.minus(right.machine, max_states, max_rules)
+  }
+
+  left.leading().minus(right.following(), max_states, max_rules)
 }
 
 fn Machine.minus(self, right: Machine, max_states: Size, max_rules: Size) -> Automaton
@@ -108,9 +112,8 @@ fn Machine.minus(self, right: Machine, max_states: Size, max_rules: Size) -> Aut
     }
   }
 
-  names = fresh_names(built.left_states.size)
   spec finished = built
-  rest = Automaton.of(names, built.rules, IdSet.of(accepting))
+  rest = combined(built.left_states.size, built.rules, IdSet.of(accepting), @is_stepwise)
   prove every tree: Tree { rest.has(tree) == (@has(tree) and not right.has(tree)) } by {
     difference_is_exact(rest, finished, tree)
   }

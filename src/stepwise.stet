@@ -123,3 +123,9 @@ pub fn is_skip(rule: Transition) -> Bool { rule.children.size == 1 and rule.symb
 fn unary(symbol: Str, from: State, to: State) -> Transition {
   Transition { symbol, children: [from], state: to }
 }
+
+// Returns the leaf or the extension that means what a step does.
+pub fn as_listed(rule: Transition) -> Transition {
+  extended = rule.children.first() else return rule
+  Transition { symbol: "", children: rule.children[1..], state: rule.state, extends: extended }
+}
