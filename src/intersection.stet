@@ -78,7 +78,8 @@ fn Automaton.paired_with(self, other: Automaton, max_states: Size, max_rules: Si
 
   claim if fails OverBudget(over) { over.is_one_of(max_states, max_rules) }
 
-  @machine.times(other.machine, max_states, max_rules)
+  if are_plain(self, other) { return @machine.times(other.machine, max_states, max_rules) }
+  @taking_turns().times(other.following(), max_states, max_rules)
 }
 
 fn Machine.times(self, other: Machine, max_states: Size, max_rules: Size) -> Automaton
@@ -123,7 +124,7 @@ fn Machine.times(self, other: Machine, max_states: Size, max_rules: Size) -> Aut
     if @accepting.has(left) and other.accepting.has(right) { accepting.push(state) }
   }
 
-  both = Automaton.of(fresh_names(numbers.size), rules, IdSet.of(accepting))
+  both = combined(numbers.size, rules, IdSet.of(accepting), @is_stepwise)
   prove every tree: Tree { both.has(tree) == (@has(tree) and other.has(tree)) } by {
     intersection_is_exact(both, self, other, meetings, numbers, tree)
   }

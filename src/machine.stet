@@ -53,6 +53,8 @@ fn Automaton.steps(self) -> Stepwise { Stepwise(@transitions(), @names.size, @ac
 
 fn Automaton.leading(self) -> Machine { Machine.of_steps(@steps().leading(), @accepting) }
 
+fn Automaton.taking_turns(self) -> Machine { Machine.of_steps(@steps().taking_turns(), @accepting) }
+
 fn Automaton.following(self) -> Machine { Machine.of_steps(@steps().following(), @accepting) }
 
 spec fn Machine.has(self, tree: Tree) -> Bool {

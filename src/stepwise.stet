@@ -118,6 +118,40 @@ pub fn Stepwise.following(self) -> Stepwise {
   Stepwise { ..self, rules: @rules + partial.map(state => unary(wait_step, state, state)) }
 }
 
+// The same as `leading`, but this also stays where it is while the other set skips.
+//
+// It only does so once its own skips are over, or an intersection would have a state for each order
+// that they can come in, and those would multiply with each further intersection. So a state that
+// has skips gets a twin, where a node first arrives, and which has them instead.
+pub fn Stepwise.taking_turns(self) -> Stepwise {
+  var can_skip = List.filled(@state_count, false), can_step = List.filled(@state_count, false)
+  for rule in @rules {
+    from = rule.children.first() else continue
+    if is_skip(rule) { can_skip[from] = true } else { can_step[from] = true }
+  }
+
+  arrivals = List.filled_by(
+    @state_count,
+    state => State(if can_skip[state] { @state_count + state } else { state }),
+  )
+  var rules = @rules.map(rule => arriving(rule, arrivals))
+  for state, arrival in arrivals {
+    if not can_step[state] { continue }
+    if arrival != state { rules.push(unary(wait_step, arrival, state)) }
+    rules.push(unary(skip_step, state, state))
+  }
+
+  Stepwise { whole_count: @whole_count, state_count: 2 * @state_count, rules }
+}
+
+fn arriving(rule: Transition, arrivals: [State]) -> Transition {
+  if is_skip(rule) {
+    return unary(wait_step, arrivals[rule.children[0]], arrivals[rule.state])
+  }
+
+  Transition { ..rule, state: arrivals[rule.state] }
+}
+
 pub fn is_skip(rule: Transition) -> Bool { rule.children.size == 1 and rule.symbol == skip_step }
 
 fn unary(symbol: Str, from: State, to: State) -> Transition {

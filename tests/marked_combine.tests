@@ -71,6 +71,7 @@ test "a difference that marks can't describe is listed with extensions" {
   rest = whole.difference(part, limit, limit)
   for text in ["f", "f(b)", "f(a{", b, a".repeat(500)})"] { expect rest.accepts(Tree.parse(text)) }
   expect not rest.accepts(Tree.parse("f(a, b, b)"))
+  expect rest.intersection(part, limit, limit).smallest_example() is none
   expect whole.check_inclusion(rest.union(part), limit) == :holds
 
   reread = Automaton.parse("{rest}")
@@ -89,4 +90,59 @@ test "a complement has only the numbers of children that its alphabet does" {
   expect wider.smallest_example() == Tree.leaf("f")
   expect wider.accepts(Tree.parse("f(a, f, a)"))
   expect not wider.accepts(Tree.parse(each("f(a, a)", "a(f)")))
+}
+
+test "an intersection of marked sets has the trees that are in both" (seed: u64) {
+  expect_logic(seed, (a, b, states, rules) => a.intersection(b, states, rules), (a, b) => a and b)
+}
+
+test "a list meets both plain and marked rules" {
+  list = Automaton.parse("a -> p  f(p*) -> s  accept [s]")
+  gapped = Automaton.parse("a -> p  f -> s  f(p*, p, p) -> s  accept [s]")
+  both = list.intersection(gapped, limit, limit)
+  expect both.smallest_example() == Tree.leaf("f")
+  expect both.accepts(Tree.parse("f(a, a, a)")) and not both.accepts(Tree.parse("f(a)"))
+}
+
+test "intersecting again and again doesn't multiply the ways to skip a child" {
+  set = Automaton.parse(
+    "n -> name  p -> param  t -> type  s -> stmt  function(name, param*, type?, stmt*) -> item  accept [item]"
+  )
+  is_on_left = each(true, false)
+  var both = copy set
+  for _ in 0..20 {
+    both = if is_on_left {
+      both.intersection(set, 1_000, 1_000)
+    } else {
+      set.intersection(both, 1_000, 1_000)
+    }
+  }
+
+  expect both.check_inclusion(set, limit) == :holds and set.check_inclusion(both, limit) == :holds
+}
+
+test "useless marked rules make no difference to a combined set" {
+  text = each("a -> p  f(p, p) -> s  accept [s]", any_order)
+  (set, other) = (Automaton.parse(text), Automaton.parse("a -> p  f(p, p) -> p  accept [p]"))
+  padded = Automaton.parse("{text}  f(p*) -> stray  f(ghost+) -> s  @s(p) -> stray")
+  expect "{padded.intersection(other, limit, limit)}" == "{set.intersection(other, limit, limit)}"
+  expect "{padded.difference(other, limit, limit)}" == "{set.difference(other, limit, limit)}"
+  expect "{other.difference(padded, limit, limit)}" == "{other.difference(set, limit, limit)}"
+}
+
+test "the operations agree with each other on lists of every length" (seed: u64) {
+  var rng = random.new(seed)
+  grammars = marked_model.random_pair(edit rng)
+  (left, right) = (grammars.0.automaton(), grammars.1.automaton())
+  outside = left.difference(right, limit, limit)
+  fewest = outside.smallest_example().map(tree => tree.node_count())
+  match left.check_inclusion(right, limit) {
+    :holds => expect fewest is none
+    :counterexample(tree) => expect fewest == tree.node_count()
+  }
+
+  expect outside.intersection(right, limit, limit).smallest_example() is none
+  rejoined = outside.union(left.intersection(right, limit, limit))
+  expect rejoined.check_inclusion(left, limit) == :holds
+  expect left.check_inclusion(rejoined, limit) == :holds
 }
