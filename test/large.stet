@@ -12,6 +12,9 @@ const usual_limits = tasks.Limits { cpu: :total(20s), memory: 1 << 30 }
 // What an intersection may take before it says that it ran out of budget.
 const limits_to_run_out = tasks.Limits { cpu: :total(5s), memory: 500_000_000 }
 
+// What the ticket for marks allows each of its large cases.
+const limits_for_marks = tasks.Limits { cpu: :total(5s), memory: 1 << 30 }
+
 fn timed<E: Copy>(
   title: Str,
   is_right: concurrent fn() -> Bool fails E,
@@ -343,7 +346,95 @@ fn wide_trees(arity: Size) {
   }
 }
 
+// Returns a node whose children are leaves, which take these symbols in turn.
+fn row(symbol: Str, leaves: [Text], length: Size) -> Tree {
+  children = List.filled_by(length, i => Size(i % leaves.size))
+  Tree.of_nodes(leaves.map(leaf => Node { symbol: leaf }) + [Node { symbol, children }])
+}
+
+fn long_blocks(length: Size) {
+  set = Automaton.parse(
+    "x -> expr  f -> name  call(name, expr*) -> expr  return(expr?) -> stmt  block(stmt+) -> stmt  accept [stmt]"
+  )
+  timed("a long block", () => set.accepts(row("block", ["return"], length)), limits_for_marks)
+}
+
+fn combined_with_itself(title: Str, set: Automaton, limit: Size) {
+  timed("{title}: yes", () => set.check_inclusion(set, limit) == :holds, limits_for_marks)
+  timed(
+    "{title}: intersection",
+    () => set.intersection(set, limit, limit).smallest_example() is not none,
+  )
+  timed("{title}: difference", () => set.difference(set, limit, limit).smallest_example() is none)
+}
+
+fn many_optional_children(count: Size) {
+  leaves = List.filled_by(count, n => "a{n} -> p{n}").join(" ")
+  children = List.filled_by(count, n => "p{n}?").join(", ")
+  set = Automaton.parse("{leaves}  f({children}) -> s  accept [s]")
+  timed("{count} optional children: trees", () => {
+    set.accepts(Tree.parse("f(a3, a39)")) and not set.accepts(Tree.parse("f(a39, a3)"))
+  }, limits_for_marks)
+
+  combined_with_itself("{count} optional children", set, max(100_000, 4 * count * count))
+}
+
+fn many_lists(count: Size) {
+  set = Automaton.parse("a -> p  b -> q  f({"p*, ".repeat(count)}q) -> s  accept [s]")
+  timed("{count} lists: trees", () => {
+    not set.accepts(row("f", ["a"], 10_000))
+      and set.accepts(Tree.parse("f({"a, ".repeat(10_000)}b)"))
+  }, limits_for_marks)
+
+  combined_with_itself("{count} lists", set, max(100_000, 6 * count * count))
+}
+
+// Each symbol has a list of its own, but all make one kind of tree, or the work would be squared.
+fn many_marked_rules(count: Size) {
+  marked = Automaton.parse(List.filled_by(count, n => "f{n}(e*) -> e").join(" ") + " accept [e]")
+  leaves = Automaton.parse(List.filled_by(count, n => "f{n} -> e").join(" ") + " accept [e]")
+  combined_with_itself("many marked rules", marked, 4 * count)
+  timed("many marked rules: plain", () => leaves.check_inclusion(marked, 4 * count) == :holds)
+  timed(
+    "many marked rules: complement",
+    () => marked.complement(marked.symbols(), 4 * count, 4 * count).smallest_example() is none,
+  )
+}
+
+// Each shorter list is a whole tree too, which the search finds first.
+fn long_counterexample(length: Size) {
+  var text = "a -> p  f -> 0  accept [{List.filled_by(length + 1, n => "{n}").join(", ")}]"
+  for n in 1..length { text.add(" @{n - 1}(p) -> {n}") }
+  (shorter, longer) =
+    (Automaton.parse(text), Automaton.parse("{text} @{length - 1}(p) -> {length}"))
+  timed(
+    "a long counterexample",
+    () => longer.check_inclusion(shorter, plenty) == :counterexample(row("f", ["a"], length)),
+  )
+}
+
+// The node has a new set of states after each child, and keeping them all would take 200 MB.
+fn distant_child(length: Size) {
+  var rng = random.new(1)
+  set = Automaton.parse("a -> p  b -> p  a -> x  f(p*, x{", p".repeat(250)}) -> s  accept [s]")
+  children = List.filled_by(length, _ => Size(rng.below(2)))
+  tree = Tree.of_nodes([Node { symbol: "a" }, Node { symbol: "b" }, Node { symbol: "f", children }])
+  timed("a distant child", () => set.accepts(tree) == (children[length - 251] == 0), tasks.Limits {
+    cpu: :total(20s),
+    memory: 100_000_000,
+  })
+}
+
 fn main() {
+  long_blocks(500_000)
+  for count in [40, 300] {
+    many_optional_children(count)
+    many_lists(count)
+  }
+
+  many_marked_rules(50_000)
+  long_counterexample(50_000)
+  distant_child(200_000)
   intersection_budgets()
   multiplying_rules(10_000)
   long_lists(100_000)
