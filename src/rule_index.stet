@@ -154,6 +154,7 @@ pub fn RuleIndex.new(take rules: List<Transition>, take skips: Skips) -> RuleInd
   claim result.rules == old rules and identical(result.skips, old skips)
 
   var index = RuleIndex { skips }
+  index.rules.reserve(rules.size)
   for done, rule in take rules {
     invariant index.rules == (old rules)[..done]
 

@@ -65,6 +65,7 @@ pub fn Automaton.trimmed(self) -> Automaton {
   }
 
   var kept = List<Transition>()
+  kept.reserve(@transitions().size)
   for done, rule in @transitions() {
     invariant has_useful_rules(kept, @transitions()[..done], is_useful, renumbered)
 
