@@ -9,25 +9,33 @@ part machine
 part search
 part trim
 part union
-part proofs/difference, proofs/found_tree, proofs/intersection, proofs/names
-part proofs/search, proofs/trim, proofs/union, proofs/useful
+part proofs/alphabet, proofs/difference, proofs/found_tree, proofs/intersection, proofs/machine
+part proofs/names, proofs/search, proofs/trim, proofs/union, proofs/useful
 
 import big
 import scan { ParseError, Scanner }
 import ./candidates { Candidate, Kept, Origin, Spot }
 import ./id_set { IdSet }
-import ./mark { Mark, mark_at, tidied }
+import ./mark { Mark, are_same_marks, are_tidy, mark_at, tidied }
 import ./meaning {
-  Steps, can_give, can_have, has_a_tree, has_a_tree_within, have_trees, is_accepted, is_made_of,
-  is_useful_within, mirrors, same_trees_have_same_states, simulation_keeps_runs,
+  Row, Steps, allows, are_all_plain, can_get, can_have, can_match, fits_within, gets_within,
+  gives_within, has_a_tree, has_a_tree_within, have_trees, is_accepted, is_made_of,
+  is_useful_within, last_rule, match_before, match_gives_state, match_skips, match_starts,
+  match_takes_child, matches_within, mentions, mirrors, needed_by, plain_rules_mean_the_same,
+  same_trees_have_same_states, simulation_keeps_runs, stands_for, width,
 }
 import ./pairs { Pairs }
 import ./rule_index {
   PrefixId, RuleIndex, State, Symbol, Transition, applies, are_below, has_states_below,
   is_reverse_of, reverse_links_are_right, symbol_of,
 }
-import ./skips { Skips }
-import ./stepwise { Stepwise, child_step, end_step, is_skip }
+import ./skips { Skips, one_more_skip_leads, skips_stay_within }
+import ./stepwise {
+  Stepwise, are_listed_as, are_steps, can_follow, can_take_turns, child_step, comes_from,
+  comes_within, end_step, is_at, is_at_within, is_end, is_skip, is_step, is_wait, last_step,
+  listing_is_exact, never_skip, same_trees_take_same_steps, skips_in, source_of, stays,
+  step_is_taken, waits_in, waits_stay,
+}
 import ./subsets { Reached, Subset, Subsets, are_stored, is_numbered, is_stored }
 import ./syntax
 import ./tree {
@@ -63,6 +71,9 @@ pub type Automaton {
     @names.size,
   ) and are_below(@accepting.ids, @names.size)
   claim @machine.accepting == @accepting
+  claim if @machine.is_stepwise {
+    @machine.runs(@written, @names.size) and waits_stay(@machine.index.rules)
+  }
   // No two states have the same name, or the set's rules would be listed with them merged.
   claim are_distinct(@names)
 
@@ -95,11 +106,13 @@ OverBudget is Shown {
 pub fn Automaton.new(rules: [Rule], accepting: [Text]) -> Automaton {
   claim every tree: Tree { result.has(tree) == is_accepted(rules, accepting, tree) }
   claim result.is_made_from(rules, accepting)
+  claim every rule in result.transitions() { are_tidy(rule.marks, rule.children.size) }
 
   var numbers = Map<Text, State>(), distinct = Set<Transition>()
   for done, rule in rules {
     invariant is_in_order(numbers)
       and are_same_rules(rules[..done], distinct.keys(), names_in(numbers))
+    invariant every kept in distinct.keys() { are_tidy(kept.marks, kept.children.size) }
 
     distinct.put(numbered_rule(edit numbers, rule))
   }
@@ -130,8 +143,11 @@ fn Automaton.of(
   }
 
   // `node_states` reports every state, so all are wanted.
-  steps = Stepwise(rules, names.size, List.filled_by(names.size, state => State(state)))
-  Automaton { machine: Machine.of_steps(steps, accepting), names, accepting, written: rules }
+  states = List.filled_by(names.size, state => State(state))
+  steps = Stepwise(rules, names.size, states)
+  machine = Machine.of_steps(steps, accepting)
+  prove every state in 0..names.size { states[state] == state and states.has(state) }
+  Automaton { machine, names, accepting, written: rules }
 }
 
 // Returns the rules that it lists.
@@ -161,7 +177,7 @@ fn all_numbered(edit numbers: Map<Text, State>, names: [Text]) -> List<State> {
 fn numbered_rule(edit numbers: Map<Text, State>, rule: Rule) -> Transition {
   proved require is_in_order(numbers)
   claim is_in_order(numbers) and names_in(old numbers).is_prefix_of(names_in(numbers))
-  claim spells(rule, result, names_in(numbers))
+  claim spells(rule, result, names_in(numbers)) and are_tidy(result.marks, rule.children.size)
 
   extends: State? = if rule.extends { numbered(edit numbers, rule.symbol) } else { none }
   children = all_numbered(edit numbers, rule.children)
@@ -188,7 +204,9 @@ pub fn Automaton.accepting_states(self) -> List<Text> { @names_of(@accepting.ids
 // Returns each distinct rule, in the order that they were given.
 pub fn Automaton.rules(self) -> List<Rule> {
   claim result.size == @transitions().size
-  claim every i, transition in @transitions() { spells(result[i], transition, @names) }
+  claim every i, transition in @transitions() {
+    spells(result[i], transition, @names) and result[i].marks == transition.marks
+  }
 
   @transitions().map(rule => {
     Rule {
@@ -215,22 +233,35 @@ pub proof fn listed_rules_are_exact(set: Automaton, tree: Tree) {
   naming_is_exact(set, set.rules(), set.accepting_states(), tree)
 }
 
-// A set lists the rules and accepting states that it was given, and no others.
+// A set lists the rules and accepting states that it was given, and no others. Only the `:one`s
+// at the end of a list of marks, or marks that have no child, may differ.
 pub proof fn given_rules_are_listed(rules: [Rule], accepting: [Text], rule: Rule, state: Text) {
-  claim Automaton(rules, accepting).rules().has(rule) == rules.has(rule)
+  claim Automaton(rules, accepting).rules().has(rule)
+    == (are_tidy(rule.marks, rule.children.size) and any given in rules {
+      rule == Rule { ..given, marks: rule.marks }
+        and are_same_marks(rule.marks, given.marks, rule.children.size)
+    })
+
   claim Automaton(rules, accepting).accepting_states().has(state) == accepting.has(state)
 }
 
 // Whether the tree is in the set: the rules can give its root an accepting state.
 pub spec fn Automaton.has(self, tree: Tree) -> Bool {
   any state in @accepting.ids {
-    can_have(@transitions(), tree.nodes, tree.nodes.size - 1, state)
+    can_get(
+      @transitions(),
+      tree.nodes,
+      tree.nodes.size - 1,
+      width(tree.nodes, tree.nodes.size - 1),
+      state,
+    )
   }
 }
 
 pub fn Automaton.accepts(self, tree: Tree) -> Bool {
   claim result == @has(tree)
 
+  proof machine_is_exact(self, tree)
   @accepting.has_any(@machine.run(tree)[tree.nodes.size - 1].set.value)
 }
 
@@ -243,10 +274,13 @@ pub fn Automaton.node_states(self, tree: Tree) -> List<List<Text>> {
   }
 
   claim every at in 0..result.size, state in 0..@names.size {
-    result[at].has(@names[state]) == can_have(@transitions(), tree.nodes, at, state)
+    result[at].has(@names[state])
+      == can_get(@transitions(), tree.nodes, at, width(tree.nodes, at), state)
   }
 
-  @machine.run(tree).map(states => @names_of(states.set.ids))
+  sets = @machine.run(tree)
+  proof found_states_have_names(self, sets, tree)
+  sets.map(states => @names_of(states.set.ids))
 }
 
 // Returns the set whose rules two machines have made. If they're steps, each is listed as one rule.
@@ -256,8 +290,26 @@ fn combined(
   take accepting: IdSet,
   is_stepwise: Bool,
 ) -> Automaton {
+  proved require has_states_below(rules, state_count) and are_below(accepting.ids, state_count)
+  proved require every rule in rules {
+    rule.is_plain() and if is_stepwise { rule.children.size <= 2 }
+  }
+
+  claim result.names.size == state_count and result.transitions().size == (old rules).size
+  claim every tree: Tree {
+    result.has(tree) == run_accepts(old rules, is_stepwise, (old accepting).ids, tree)
+  }
+
   if is_stepwise { rules = rules.map(rule => stepwise.as_listed(rule)) }
-  Automaton.of(fresh_names(state_count), rules, accepting)
+  prove if is_stepwise { are_listed_as(old rules, rules) }
+  set = Automaton.of(fresh_names(state_count), rules, accepting)
+  prove every tree: Tree {
+    set.has(tree) == run_accepts(old rules, is_stepwise, set.accepting.ids, tree)
+  } by {
+    combined_set_is_exact(set, old rules, is_stepwise, tree)
+  }
+
+  set
 }
 
 // Names the states of a combined set. Names made from its parts' would grow with each combination.

@@ -77,6 +77,8 @@ fn subtract(left: Automaton, right: Automaton, max_states: Size, max_rules: Size
 
   claim if fails OverBudget(over) { over.is_one_of(max_states, max_rules) }
 
+  proof machine_has_its_trees(left)
+  proof machine_has_its_trees(right)
   if are_plain(left, right) {
     return left.machine.minus(right.machine, max_states, max_rules)
   }
@@ -86,6 +88,7 @@ fn subtract(left: Automaton, right: Automaton, max_states: Size, max_rules: Size
 
 fn Machine.minus(self, right: Machine, max_states: Size, max_rules: Size) -> Automaton
     fails OverBudget {
+  proved require @leads(right)
   claim if succeeds {
     every tree: Tree { result.has(tree) == (@has(tree) and not right.has(tree)) }
   }
@@ -112,13 +115,15 @@ fn Machine.minus(self, right: Machine, max_states: Size, max_rules: Size) -> Aut
     }
   }
 
-  spec finished = built
-  rest = combined(built.left_states.size, built.rules, IdSet.of(accepting), @is_stepwise)
-  prove every tree: Tree { rest.has(tree) == (@has(tree) and not right.has(tree)) } by {
-    difference_is_exact(rest, finished, tree)
+  accepting_states = IdSet.of(accepting)
+  prove every tree: Tree {
+    run_accepts(built.rules, @is_stepwise, accepting_states.ids, tree)
+      == (@has(tree) and not right.has(tree))
+  } by {
+    difference_is_exact(built, accepting_states.ids, tree)
   }
 
-  rest
+  combined(built.left_states.size, built.rules, accepting_states, @is_stepwise)
 }
 
 fn Difference.add_leaves(edit self) fails OverBudget {

@@ -78,12 +78,15 @@ fn Automaton.paired_with(self, other: Automaton, max_states: Size, max_rules: Si
 
   claim if fails OverBudget(over) { over.is_one_of(max_states, max_rules) }
 
+  proof machine_has_its_trees(self)
+  proof machine_has_its_trees(other)
   if are_plain(self, other) { return @machine.times(other.machine, max_states, max_rules) }
   @taking_turns().times(other.following(), max_states, max_rules)
 }
 
 fn Machine.times(self, other: Machine, max_states: Size, max_rules: Size) -> Automaton
     fails OverBudget {
+  proved require @can_pair_with(other)
   claim if succeeds {
     every tree: Tree { result.has(tree) == (@has(tree) and other.has(tree)) }
   }
@@ -110,26 +113,42 @@ fn Machine.times(self, other: Machine, max_states: Size, max_rules: Size) -> Aut
     rules.push(Transition { symbol: left.symbol, children, state: met.gives[done] })
   }
 
+  accepting = accepting_pairs(numbers, @accepting, other.accepting)
+  spec both = Pairing { rules, meetings, left: self, right: other, numbers }
+  prove both.has_rules()
+  prove every tree: Tree {
+    run_accepts(rules, @is_stepwise, accepting.ids, tree) == (@has(tree) and other.has(tree))
+  } by {
+    intersection_is_exact(both, accepting.ids, tree)
+  }
+
+  prove every i, rule in rules {
+    is_paired(rule, @index.rules[meetings[i].0], other.index.rules[meetings[i].1], numbers)
+  }
+
+  combined(numbers.size, rules, accepting, @is_stepwise)
+}
+
+fn accepting_pairs(numbers: Map<(State, State), State>, left: IdSet, right: IdSet) -> IdSet {
+  proved require is_numbering(numbers)
+  claim are_accepting_pairs(result.ids, numbers, left.ids, right.ids)
+    and are_below(result.ids, numbers.size)
+
   var accepting = List<State>()
-  for (left, right), state in numbers {
+  for (left_state, right_state), state in numbers {
     invariant every pair, number in numbers {
       accepting.has(number)
-        == (not _rest.has(pair) and @accepting.ids.has(pair.0) and other.accepting.ids.has(pair.1))
+        == (not _rest.has(pair) and left.ids.has(pair.0) and right.ids.has(pair.1))
     }
 
     invariant every listed in accepting {
       any _, number in numbers { number == listed }
     }
 
-    if @accepting.has(left) and other.accepting.has(right) { accepting.push(state) }
+    if left.has(left_state) and right.has(right_state) { accepting.push(state) }
   }
 
-  both = combined(numbers.size, rules, IdSet.of(accepting), @is_stepwise)
-  prove every tree: Tree { both.has(tree) == (@has(tree) and other.has(tree)) } by {
-    intersection_is_exact(both, self, other, meetings, numbers, tree)
-  }
-
-  both
+  IdSet.of(accepting)
 }
 
 // Returns the pairs of rules that can apply to the same node of some tree.

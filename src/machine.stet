@@ -15,9 +15,21 @@ type Machine {
   whole_count: ProofOnly<Size>,
 }
   claim has_states_below(@index.rules, @state_count) and are_below(@accepting.ids, @state_count)
+  claim are_all_plain(@index.rules)
+  claim if @is_stepwise {
+    are_steps(@index.rules, @whole_count)
+      and are_below(@accepting.ids, @whole_count)
+      and has_own_skips(@index.skips, @index.rules)
+  } else {
+    @index.skips.is_empty()
+  }
 
 fn Machine.new(state_count: Size, take rules: List<Transition>, take accepting: IdSet) -> Machine {
   proved require has_states_below(rules, state_count) and are_below(accepting.ids, state_count)
+  proved require are_all_plain(rules)
+  claim not result.is_stepwise
+    and result.index.rules == old rules
+    and result.accepting == old accepting
 
   index = RuleIndex(rules, Skips())
   Machine {
@@ -30,8 +42,14 @@ fn Machine.new(state_count: Size, take rules: List<Transition>, take accepting: 
 }
 
 fn Machine.of_steps(take steps: Stepwise, take accepting: IdSet) -> Machine {
+  proved require are_below(accepting.ids, steps.whole_count)
+  claim result.is_stepwise and result.whole_count == (old steps).whole_count
+  claim result.index.rules == (old steps).rules and result.accepting == old accepting
+
   var skips = Skips()
-  for rule in steps.rules {
+  for done, rule in steps.rules {
+    invariant has_own_skips(skips, steps.rules[..done])
+
     if is_skip(rule) { skips.add(rule.children[0], rule.state) }
   }
 
@@ -49,43 +67,126 @@ fn are_plain(left: Automaton, right: Automaton) -> Bool {
   not left.machine.is_stepwise and not right.machine.is_stepwise
 }
 
-fn Automaton.steps(self) -> Stepwise { Stepwise(@transitions(), @names.size, @accepting.ids) }
+fn Automaton.steps(self) -> Stepwise {
+  claim result.is_alone() and @means_the_same_as(result)
 
-fn Automaton.leading(self) -> Machine { Machine.of_steps(@steps().leading(), @accepting) }
+  Stepwise(@transitions(), @names.size, @accepting.ids)
+}
 
-fn Automaton.taking_turns(self) -> Machine { Machine.of_steps(@steps().taking_turns(), @accepting) }
+// These three are its machines for working with another set in steps.
+fn Automaton.leading(self) -> Machine {
+  claim @has_trees_of(result) and result.is_stepwise and never_skip(result.index.rules)
 
-fn Automaton.following(self) -> Machine { Machine.of_steps(@steps().following(), @accepting) }
+  @machine_for(@steps().leading())
+}
 
-spec fn Machine.has(self, tree: Tree) -> Bool {
-  any state in @accepting.ids {
-    can_have(@index.rules, tree.nodes, tree.nodes.size - 1, state)
+fn Automaton.taking_turns(self) -> Machine {
+  claim @has_trees_of(result) and result.is_stepwise and can_take_turns(result.index.rules)
+
+  @machine_for(@steps().taking_turns())
+}
+
+fn Automaton.following(self) -> Machine {
+  claim @has_trees_of(result) and result.follows()
+
+  @machine_for(@steps().following())
+}
+
+fn Automaton.machine_for(self, take steps: Stepwise) -> Machine {
+  proved require @means_the_same_as(steps)
+  claim @has_trees_of(result) and result.is_stepwise
+  claim result.index.rules == (old steps).rules and result.whole_count == (old steps).whole_count
+
+  Machine.of_steps(steps, @accepting)
+}
+
+// Whether rules that are all plain, and that may be steps, can give a whole node this state.
+spec fn run_gives(
+  rules: [Transition],
+  is_stepwise: Bool,
+  nodes: [Node],
+  at: Size,
+  state: State,
+) -> Bool {
+  if is_stepwise {
+    is_at(rules, nodes, at, width(nodes, at), state)
+  } else {
+    can_have(rules, nodes, at, state)
   }
 }
 
+spec fn run_accepts(
+  rules: [Transition],
+  is_stepwise: Bool,
+  accepting: [State],
+  tree: Tree,
+) -> Bool {
+  any state in accepting {
+    run_gives(rules, is_stepwise, tree.nodes, tree.nodes.size - 1, state)
+  }
+}
+
+spec fn Machine.gives(self, nodes: [Node], at: Size, state: State) -> Bool {
+  run_gives(@index.rules, @is_stepwise, nodes, at, state)
+}
+
+spec fn Machine.has(self, tree: Tree) -> Bool {
+  run_accepts(@index.rules, @is_stepwise, @accepting.ids, tree)
+}
+
 fn Machine.run(self, tree: Tree) -> List<Subset> {
-  claim result.size == tree.nodes.size and are_states_of(result, @index.rules, tree.nodes)
+  proved require if @is_stepwise { waits_stay(@index.rules) }
+  claim result.size == tree.nodes.size and @are_states_of(result, tree.nodes)
 
   var subsets = Subsets(@index), sets = List<Subset>(), room = partial_states_to_store
   for at, node in tree.nodes {
-    invariant sets.size == at and are_states_of(sets, @index.rules, tree.nodes)
+    invariant sets.size == at and @are_states_of(sets, tree.nodes)
+    invariant identical(subsets.index, @index) and are_stored(sets, subsets.stored)
 
-    sets.push(
-      if @is_stepwise {
-        step_through(edit subsets, node, sets, edit room)
-      } else {
-        subsets.node_states(node.symbol, node.children, sets)
-      }
-    )
+    states = if @is_stepwise {
+      @step_through(edit subsets, tree, at, sets, edit room)
+    } else {
+      subsets.node_states(node.symbol, node.children, sets)
+    }
+
+    prove @are_whole_states(states.set.ids, tree.nodes, at)
+    sets.push(states)
   }
 
   sets
 }
 
 // Returns and stores the states of a node, by reading its children one at a time.
-fn step_through(edit subsets: Subsets, node: Node, sets: [Subset], edit room: Int) -> Subset {
+fn Machine.step_through(
+  self,
+  edit subsets: Subsets,
+  tree: Tree,
+  at: Size,
+  sets: [Subset],
+  edit room: Int,
+) -> Subset {
+  proved require @is_stepwise and waits_stay(@index.rules)
+  proved require identical(subsets.index, @index) and are_stored(sets, subsets.stored)
+  proved require at < tree.nodes.size and sets.size == at and @are_states_of(sets, tree.nodes)
+  claim identical(subsets.index, @index) and (old subsets).stored.is_prefix_of(subsets.stored)
+  claim is_stored(result, subsets.stored) and @are_whole_states(result.set.ids, tree.nodes, at)
+
+  node = tree.nodes[at]
   var partial = subsets.node_states(node.symbol, [], [])
-  for child in node.children {
+  proof step_is_exact(
+    self,
+    Move { symbol: node.symbol, children: [], sets: [] },
+    partial.set.ids,
+    tree.nodes,
+    at,
+    0,
+  )
+  for count, child in node.children {
+    invariant identical(subsets.index, @index) and (old subsets).stored.is_prefix_of(subsets.stored)
+    invariant is_numbered(partial, subsets.stored)
+      and if room > 0 { is_stored(partial, subsets.stored) }
+    invariant @has_just(partial.set.ids, false, tree.nodes, at, count)
+
     pair = [partial, sets[child]]
     if room > 0 {
       known = subsets.known_nodes.size
@@ -94,16 +195,22 @@ fn step_through(edit subsets: Subsets, node: Node, sets: [Subset], edit room: In
     } else {
       partial = subsets.passing_states(child_step, [0, 1], pair)
     }
+
+    proof step_is_exact(
+      self,
+      Move { symbol: child_step, children: [0, 1], sets: pair },
+      partial.set.ids,
+      tree.nodes,
+      at,
+      count + 1,
+    )
   }
 
   subsets.store(partial)
-  subsets.node_states(end_step, [0], [partial])
-}
-
-spec fn are_states_of(sets: [Subset], rules: [Transition], nodes: [Node]) -> Bool {
-  every at in 0..sets.size {
-    at < nodes.size and every state: State {
-      sets[at].set.ids.has(state) == can_have(rules, nodes, at, state)
-    }
-  }
+  last = [partial]
+  whole = subsets.node_states(end_step, [0], last)
+  spec end = Move { symbol: end_step, children: [0], sets: last }
+  proof step_is_exact(self, end, whole.set.ids, tree.nodes, at, node.children.size)
+  proof end_gives_whole_states(self, end, whole.set.ids)
+  whole
 }

@@ -10,11 +10,18 @@ pub fn mark_at(marks: [Mark], position: Size) -> Mark {
   if position < marks.size { marks[position] } else { :one }
 }
 
-// Returns a mark for each of `count` children, or no marks if all would be `:one`. So equal rules
-// have equal lists.
+// Whether there's a mark for each of `count` children, or no marks if all would be `:one`.
+pub spec fn are_tidy(marks: [Mark], count: Size) -> Bool {
+  marks.size == 0 or (marks.size == count and any mark in marks { mark != :one })
+}
+
+pub spec fn are_same_marks(a: [Mark], b: [Mark], count: Size) -> Bool {
+  every i in 0..count { mark_at(a, i) == mark_at(b, i) }
+}
+
+// Equal rules have equal lists of marks once they're tidied.
 pub fn tidied(marks: [Mark], count: Size) -> List<Mark> {
-  claim every i in 0..count { mark_at(result, i) == mark_at(marks, i) }
-  claim result.size == if every i in 0..count { mark_at(marks, i) == :one } { 0 } else { count }
+  claim are_same_marks(result, marks, count) and are_tidy(result, count)
 
   if marks.first_items(count).all(mark => mark == :one) { return [] }
   List.filled_by(count, i => mark_at(marks, i))

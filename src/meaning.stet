@@ -1,29 +1,161 @@
 // What rules mean. The claims about sets of trees all rest on these definitions.
 
+part proofs/meaning
+
 import ./automaton { Rule }
+import ./mark { mark_at }
 import ./rule_index { State, Symbol, Transition }
 import ./tree { Node, Tree, is_same_tree }
 
 // Whether a caller's rules can give the root one of the accepting states.
 pub spec fn is_accepted(rules: [Rule], accepting: [Text], tree: Tree) -> Bool {
-  any state in accepting { can_give(rules, tree.nodes, tree.nodes.size - 1, state) }
-}
-
-// Whether a caller's rules can give this state to the node at a position.
-pub spec fn can_give(rules: [Rule], nodes: [Node], at: Size, state: Text) -> Bool {
-  decreases at
-
-  at < nodes.size and any rule in rules {
-    rule.state == state
-      and rule.symbol == nodes[at].symbol
-      and rule.children.size == nodes[at].children.size
-      and every i, child in nodes[at].children {
-        child < at and can_give(rules, nodes, child, rule.children[i])
-      }
+  root = tree.nodes.size - 1
+  any state in accepting, steps: Steps {
+    gives_within(rules, tree.nodes, root, width(tree.nodes, root), state, steps.count)
   }
 }
 
-// The same for numbered states, which the operations work on.
+// The number of children of the node at a position.
+pub spec fn width(nodes: [Node], at: Size) -> Size {
+  if at < nodes.size { nodes[at].children.size } else { 0 }
+}
+
+// The children of a plain rule, for an `any` to range over. There may be as many as a node can
+// have.
+pub data Row { states: List<Text> }
+
+// Whether a caller's rules, nested no more than `steps` deep, could give this state to the node at
+// a position if it had only its first `count` children.
+pub spec fn gives_within(
+  rules: [Rule],
+  nodes: [Node],
+  at: Size,
+  count: Size,
+  state: Text,
+  steps: Int,
+) -> Bool {
+  decreases (max(steps, 0), 0)
+
+  steps > 0 and any rule in rules, row: Row {
+    rule.state == state
+      and stands_for(rule, rule.children.size, row.states)
+      and fits_within(rules, nodes, at, count, rule, row.states, steps - 1)
+  }
+}
+
+// Whether the first `position` children of a rule stand for this list of unmarked ones.
+pub spec fn stands_for(rule: Rule, position: Size, states: [Text]) -> Bool {
+  decreases position + states.size
+
+  if position == 0 or position > rule.children.size { return position == 0 and states.size == 0 }
+  mark = mark_at(rule.marks, position - 1)
+  if mark.may_be_absent and stands_for(rule, position - 1, states) { return true }
+  if states.size == 0 or states[states.size - 1] != rule.children[position - 1] { return false }
+  rest = states[..states.size - 1]
+  stands_for(rule, position - 1, rest) or (mark.may_repeat and stands_for(rule, position, rest))
+}
+
+// Whether the rule would apply to that node if it had these unmarked children.
+pub spec fn fits_within(
+  rules: [Rule],
+  nodes: [Node],
+  at: Size,
+  count: Size,
+  rule: Rule,
+  states: [Text],
+  steps: Int,
+) -> Bool {
+  decreases (max(steps, 0), 1 + states.size)
+
+  if at >= nodes.size or count > width(nodes, at) { return false }
+  if states.size == 0 {
+    return if rule.extends {
+      gives_within(rules, nodes, at, count, rule.symbol, steps)
+    } else {
+      count == 0 and rule.symbol == nodes[at].symbol
+    }
+  }
+
+  if count == 0 { return false }
+  child = nodes[at].children[count - 1]
+  child < at
+    and gives_within(rules, nodes, child, width(nodes, child), states[states.size - 1], steps)
+    and fits_within(rules, nodes, at, count - 1, rule, states[..states.size - 1], steps)
+}
+
+// The same for numbered states, and any number of steps. proofs/names.stet shows that they agree.
+pub spec fn can_get(
+  rules: [Transition],
+  nodes: [Node],
+  at: Size,
+  count: Size,
+  state: State,
+) -> Bool {
+  opaque
+
+  any steps: Steps { gets_within(rules, nodes, at, count, state, steps.count) }
+}
+
+pub spec fn gets_within(
+  rules: [Transition],
+  nodes: [Node],
+  at: Size,
+  count: Size,
+  state: State,
+  steps: Int,
+) -> Bool {
+  decreases max(steps, 0)
+
+  steps > 0 and any rule in rules {
+    rule.state == state
+      and matches_within(rules, nodes, at, count, rule, rule.children.size, steps - 1)
+  }
+}
+
+// Whether a node's first `count` children can be divided among a rule's first `position`.
+pub spec fn matches_within(
+  rules: [Transition],
+  nodes: [Node],
+  at: Size,
+  count: Size,
+  rule: Transition,
+  position: Size,
+  steps: Int,
+) -> Bool {
+  decreases max(steps, 0)
+
+  if steps <= 0 or at >= nodes.size or count > width(nodes, at) { return false }
+  if position > rule.children.size { return false }
+  if position == 0 {
+    return if rule.extends is some(extended) {
+      gets_within(rules, nodes, at, count, extended, steps - 1)
+    } else {
+      count == 0 and rule.symbol == nodes[at].symbol
+    }
+  }
+
+  mark = mark_at(rule.marks, position - 1)
+  if mark.may_be_absent and matches_within(rules, nodes, at, count, rule, position - 1, steps - 1) {
+    return true
+  }
+
+  if count == 0 { return false }
+  child = nodes[at].children[count - 1]
+  child < at
+    and gets_within(
+      rules,
+      nodes,
+      child,
+      width(nodes, child),
+      rule.children[position - 1],
+      steps - 1,
+    )
+    and (matches_within(rules, nodes, at, count - 1, rule, position - 1, steps - 1)
+      or (mark.may_repeat
+        and matches_within(rules, nodes, at, count - 1, rule, position, steps - 1)))
+}
+
+// What that comes to for a whole node, if the rules are all plain.
 pub spec fn can_have(rules: [Transition], nodes: [Node], at: Size, state: State) -> Bool {
   decreases at
 
@@ -42,14 +174,39 @@ pub spec fn is_made_of(alphabet: [Symbol], nodes: [Node], at: Size) -> Bool {
   decreases at
 
   at < nodes.size
-    and (any symbol in alphabet {
-      symbol.name == nodes[at].symbol and symbol.arity == nodes[at].children.size
-    })
+    and allows(alphabet, nodes[at].symbol, nodes[at].children.size)
     and every child in nodes[at].children { child < at and is_made_of(alphabet, nodes, child) }
+}
+
+pub spec fn allows(alphabet: [Symbol], name: Text, count: Size) -> Bool {
+  any symbol in alphabet {
+    symbol.name == name and (symbol.arity == count or (symbol.or_more and symbol.arity < count))
+  }
 }
 
 // A number with no upper limit, for an `any` to range over.
 pub spec data Steps { count: Int }
+
+// The states that a rule can't apply without.
+pub spec fn needed_by(rule: Transition) -> [State] {
+  opaque
+
+  claim every state in result {
+    any position in 0..rule.children.size + 1 { rule.needed_at(position) == state }
+  }
+
+  claim every position in 0..rule.children.size + 1 {
+    if rule.needed_at(position) is some(state) { result.has(state) }
+  }
+
+  range_list(0, rule.children.size + 1)
+    .filter(i => rule.needed_at(i) is not none)
+    .map(i => rule.needed_at(i) else 0)
+}
+
+pub spec fn mentions(rule: Transition, state: State) -> Bool {
+  rule.children.has(state) or rule.extends == state
+}
 
 // Whether some tree can have this state.
 pub spec fn has_a_tree(rules: [Transition], state: State) -> Bool {
@@ -65,7 +222,7 @@ pub spec fn has_a_tree_within(rules: [Transition], state: State, height: Int) ->
 
   height > 0 and any rule in rules {
     rule.state == state
-      and every child in rule.children { has_a_tree_within(rules, child, height - 1) }
+      and every child in needed_by(rule) { has_a_tree_within(rules, child, height - 1) }
   }
 }
 
@@ -80,83 +237,9 @@ pub spec fn is_useful_within(
 
   if depth <= 0 { return false }
   (accepting.has(state) and has_a_tree(rules, state)) or any rule in rules {
-    rule.children.has(state)
-      and have_trees(rules, rule.children)
+    mentions(rule, state)
+      and has_a_tree(rules, state)
+      and have_trees(rules, needed_by(rule))
       and is_useful_within(rules, accepting, rule.state, depth - 1)
-  }
-}
-
-// Whether `image` is `rule` with each state replaced by one that it's related to.
-pub spec fn mirrors(
-  rule: Transition,
-  image: Transition,
-  related: fn(State, State) -> Bool,
-) -> Bool {
-  image.symbol == rule.symbol
-    and image.children.size == rule.children.size
-    and related(rule.state, image.state)
-    and every i, child in rule.children { related(child, image.children[i]) }
-}
-
-// Whether `images` can copy whatever `rules` do, in related states.
-pub spec fn simulates(
-  images: [Transition],
-  rules: [Transition],
-  related: fn(State, State) -> Bool,
-) -> Bool {
-  every rule in rules {
-    every state: State {
-      if related(rule.state, state) {
-        any image in images { image.state == state and mirrors(rule, image, related) }
-      }
-    }
-  }
-}
-
-pub proof fn simulation_keeps_runs(
-  images: [Transition],
-  rules: [Transition],
-  related: fn(State, State) -> Bool,
-  nodes: [Node],
-  at: Size,
-) {
-  require simulates(images, rules, related)
-  claim every state: State, image: State {
-    if related(state, image) and can_have(rules, nodes, at, state) {
-      can_have(images, nodes, at, image)
-    }
-  }
-
-  decreases at
-
-  prove every child in 0..at {
-    every state: State, image: State {
-      if related(state, image) and can_have(rules, nodes, child, state) {
-        can_have(images, nodes, child, image)
-      }
-    }
-  } by {
-    simulation_keeps_runs(images, rules, related, nodes, child)
-  }
-}
-
-// How a tree's nodes are listed makes no difference to its states.
-pub proof fn same_trees_have_same_states(
-  rules: [Transition],
-  a: [Node],
-  i: Size,
-  b: [Node],
-  j: Size,
-) {
-  require is_same_tree(a, i, b, j)
-  claim every state: State { can_have(rules, a, i, state) == can_have(rules, b, j, state) }
-  decreases i
-
-  prove every n, child in a[i].children {
-    every state: State {
-      can_have(rules, a, child, state) == can_have(rules, b, b[j].children[n], state)
-    }
-  } by {
-    same_trees_have_same_states(rules, a, child, b, b[j].children[n])
   }
 }

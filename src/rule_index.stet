@@ -262,6 +262,16 @@ internal fn RuleIndex.finish(self, prefixes: IdSet) -> IdSet {
     states.append(@prefixes[at].complete_rules.map(number => @rules[number].state))
   }
 
+  prove every state: State {
+    states.has(state) == any at in prefixes.ids {
+      any number in @prefixes[at].complete_rules { @rules[number].state == state }
+    }
+  }
+
+  prove every at in prefixes.ids {
+    every number in @prefixes[at].complete_rules { states.has(@rules[number].state) }
+  }
+
   @skips.follow(states)
 }
 
@@ -303,16 +313,38 @@ pub spec fn RuleIndex.are_node_states(
   children: [Size],
   sets: [Subset],
 ) -> Bool {
-  (every state in states {
+  @are_only_node_states(states, symbol, children, sets)
+    and @has_all_node_states(states, symbol, children, sets)
+}
+
+pub spec fn RuleIndex.are_only_node_states(
+  self,
+  states: [State],
+  symbol: Str,
+  children: [Size],
+  sets: [Subset],
+) -> Bool {
+  every state in states {
     any rule in @rules {
       @skips.lead(rule.state, state) and applies(rule, symbol, children, sets)
     }
-  })
-    and every rule in @rules, state: State {
-      if applies(rule, symbol, children, sets) and @skips.lead(rule.state, state) {
-        states.has(state)
+  }
+}
+
+pub spec fn RuleIndex.has_all_node_states(
+  self,
+  states: [State],
+  symbol: Str,
+  children: [Size],
+  sets: [Subset],
+) -> Bool {
+  every rule in @rules {
+    if applies(rule, symbol, children, sets) {
+      states.has(rule.state) and every state: State {
+        if @skips.lead(rule.state, state) { states.has(state) }
       }
     }
+  }
 }
 
 pub spec fn applies(rule: Transition, symbol: Str, children: [Size], sets: [Subset]) -> Bool {

@@ -68,6 +68,8 @@ fn smallest_outside(left: Automaton, right: Automaton, max_states: Size?) -> Tre
     }
   }
 
+  proof machine_has_its_trees(left)
+  proof machine_has_its_trees(right)
   found = try if are_plain(left, right) {
     left.machine.search_outside(right.machine, max_states)
   } else {
@@ -80,6 +82,7 @@ fn smallest_outside(left: Automaton, right: Automaton, max_states: Size?) -> Tre
 }
 
 fn Machine.search_outside(self, right: Machine, max_states: Size?) -> Tree? fails OverBudget {
+  proved require @leads(right)
   claim if fails OverBudget(over) { over.is_one_of(max_states, none) }
   claim if succeeds and result is some(found) { @has(found) and not right.has(found) }
   claim every tree: Tree {
@@ -183,13 +186,18 @@ fn Search.offer_symbols(edit self) fails OverBudget {
     }
 
     right = @frontier.subsets.after_symbol(symbol, @left.index.prefixes[start].is_whole())
-    @arrive(start, right, big.Nat.from_u64(@left.nodes_in(symbol)), :symbol(symbol.name))
+    @arrive(
+      start,
+      right,
+      big.Nat.from_u64(nodes_added(symbol.arity, @left.is_stepwise)),
+      :symbol(symbol.name),
+    )
   }
 }
 
 // A step that goes on with a node doesn't add another.
-fn Machine.nodes_in(self, symbol: Symbol) -> u64 {
-  if @is_stepwise and symbol.arity > 0 { 0 } else { 1 }
+fn nodes_added(arity: Size, is_stepwise: Bool) -> u64 {
+  if is_stepwise and arity > 0 { 0 } else { 1 }
 }
 
 fn Search.is_counterexample(self, candidate: Candidate) -> Bool {
@@ -410,24 +418,24 @@ fn comes_first(a: Candidate, b: Candidate) -> Bool {
 // Builds the tree that a kept candidate stands for.
 fn Search.tree_at(self, root: Size) -> Tree {
   proved require @progress().has_sound_kept() and root < @kept.candidates.size
-  proved require @is_counterexample(@kept.candidates[root])
+  proved require @is_counterexample(@kept.candidates[root]) and @left.leads(@right)
   claim @left.has(result) and not @right.has(result)
   claim result.size() == @kept.candidates[root].size()
 
   // A node keeps its candidate's position, and those that aren't whole trees are never reached.
-  nodes = List.filled_by(@kept.candidates.size, at => {
+  var nodes = List.filled_by(@kept.candidates.size, at => {
     if @kept.candidates[at].spot is :state(_) { @node_at(at) } else { Node { symbol: "" } }
   })
 
-  prove every at in 0..nodes.size { @progress().is_true(nodes, at) } by {
-    candidate_is_true(@progress(), nodes, at)
-  }
+  spec kept = Found { left: @left, right: @right, kept: @kept.candidates, nodes }
+  proof candidates_are_derived(kept, @progress())
+  if @left.is_stepwise { nodes = built_by(nodes, root) }
+  proof found_tree_is_true(kept, nodes, root)
 
-  if @left.is_stepwise { return tree.subtree(built_by(nodes, root), root) }
   found = tree.subtree(nodes, root)
   spec last = found.nodes.size - 1
-  proof same_trees_have_same_states(@left.index.rules, nodes, root, found.nodes, last)
-  proof same_trees_have_same_states(@right.index.rules, nodes, root, found.nodes, last)
+  proof same_trees_run_alike(@left, nodes, root, found.nodes, last)
+  proof same_trees_run_alike(@right, nodes, root, found.nodes, last)
   proof same_trees_are_as_large(nodes, root, found.nodes, last)
   found
 }
@@ -459,22 +467,40 @@ fn Search.node_at(self, position: Size) -> Node {
 // Returns the nodes that some steps build, each in the position of the step that ends it. Those
 // that aren't below `root` are left blank, since many of them may share one long list of children.
 fn built_by(steps: [Node], root: Size) -> List<Node> {
-  is_below_root = reachable(steps.map(step => step.children), [root])
-  List.filled_by(steps.size, at => {
-    if is_below_root[at] and steps[at].symbol == end_step {
+  proved require root < steps.size and are_children_first(steps)
+  claim result.size == steps.size and are_children_first(result)
+  claim any is_used: List<Bool> {
+    is_marked(root, is_used) and are_built_by(result, steps, is_used)
+  }
+
+  edges = steps.map(step => step.children)
+  is_used = reachable(edges, [root])
+  nodes = List.filled_by(steps.size, at => {
+    if is_used[at] and steps[at].symbol == end_step {
       node_after(steps, at)
     } else {
       Node { symbol: "" }
     }
   })
+
+  prove every at, step in steps { edges[at] == step.children }
+  prove is_marked(root, is_used) and are_built_by(nodes, steps, is_used)
+  nodes
 }
 
 fn node_after(steps: [Node], last: Size) -> Node {
+  proved require last < steps.size and are_children_first(steps)
+  claim is_node_after(result, steps, last) and are_below(result.children, last)
+
   var children = List<Size>(), at = last
   while not steps[at].children.is_empty() {
+    invariant at <= last
+      and are_below(children, last)
+      and first_step(steps, at) == first_step(steps, last)
+    invariant children_after(steps, at) + children.reversed() == children_after(steps, last)
     decreases at
 
-    if steps[at].children is [_, child] { children.push(child) }
+    if steps[at].children.get(1) is some(child) { children.push(child) }
     at = steps[at].children[0]
   }
 

@@ -47,11 +47,60 @@ pub fn Skips.follow(self, take states: List<State>) -> IdSet {
   if @is_empty() { return IdSet.of(states) }
   var found = Set.of(states), done: Size = 0
   while done < found.size {
+    invariant done <= found.size and every from in states { found.has(from) }
+    invariant every to in found {
+      any from in states { @lead(from, to) }
+    }
+
+    invariant every i in 0..done, to: State {
+      if @has(found.key_at(i), to) { found.has(to) }
+    }
+
     decreases Size.largest() - done
+
+    prove every from in states, to: State {
+      if @lead(from, found.key_at(done)) and @has(found.key_at(done), to) { @lead(from, to) }
+    } by {
+      one_more_skip_leads(self, from, found.key_at(done), to)
+    }
 
     if @targets.get(found.key_at(done)) is some(targets) { found.extend(targets) }
     done += 1
   }
 
+  prove every from in states, to: State, steps: Steps {
+    if @lead_within(from, to, steps.count) { found.has(to) }
+  } by {
+    skips_stay_within(self, state => found.has(state), from, steps.count)
+  }
+
   IdSet.of(found.into_list())
+}
+
+pub proof fn one_more_skip_leads(skips: Skips, from: State, last: State, to: State) {
+  require skips.lead(from, last) and skips.has(last, to)
+  claim skips.lead(from, to)
+
+  prove from != last or skips.lead_within(from, last, Steps { count: 0 }.count)
+  prove every steps: Steps {
+    if skips.lead_within(from, last, steps.count) { skips.lead(from, to) }
+  } by {
+    prove skips.lead_within(from, last, max(steps.count, 0))
+    prove skips.lead_within(from, to, Steps { count: max(steps.count, 0) + 1 }.count)
+  }
+}
+
+pub proof fn skips_stay_within(skips: Skips, holds: fn(State) -> Bool, from: State, steps: Int) {
+  require holds(from)
+  require every a: State, b: State {
+    if holds(a) and skips.has(a, b) { holds(b) }
+  }
+
+  claim every to: State {
+    if skips.lead_within(from, to, steps) { holds(to) }
+  }
+
+  decreases max(steps, 0)
+
+  if steps > 0 { skips_stay_within(skips, holds, from, steps - 1) }
 }

@@ -64,13 +64,17 @@ pub fn Automaton.trimmed(self) -> Automaton {
     if is_useful[state] { names.push(name) }
   }
 
+  spec plan = Trimming { is_inhabited, is_useful, renumbered }
   var kept = List<Transition>()
   kept.reserve(@transitions().size)
   for done, rule in @transitions() {
-    invariant has_useful_rules(kept, @transitions()[..done], is_useful, renumbered)
+    invariant plan.has_useful_rules(kept, @transitions()[..done])
+      and has_states_below(kept, names.size)
 
     if is_useful[rule.state] and can_apply(rule, is_inhabited) {
-      kept.push(trimmed_rule(rule, is_inhabited, renumbered))
+      shorter = trimmed_rule(rule, is_inhabited, renumbered)
+      proof trimmed_rule_has_states(rule, shorter, is_inhabited, renumbered)
+      kept.push(shorter)
     }
   }
 
@@ -97,25 +101,28 @@ pub fn Automaton.trimmed(self) -> Automaton {
     any from in @accepting.ids { becomes(from, to, is_useful, renumbered) }
   }
 
-  prove has_useful_rules(smaller.transitions(), @transitions(), is_useful, renumbered)
+  prove plan.trims(@transitions(), smaller.transitions())
   prove every tree: Tree { smaller.has(tree) == @has(tree) } by {
-    trimming_is_exact(smaller, self, is_inhabited, is_useful, renumbered, tree)
+    trimming_is_exact(smaller, self, plan, tree)
   }
 
-  prove is_useful_part(smaller, self, is_useful, renumbered)
+  prove is_useful_part(smaller, self, plan)
   prove every from in 0..@names.size, depth: Steps {
     if is_useful_within(@transitions(), @accepting.ids, from, depth.count) {
       smaller.is_useful(renumbered[from])
     }
   } by {
-    kept_states_stay_useful(smaller, self, is_useful, renumbered, depth.count)
+    kept_states_stay_useful(smaller, self, plan, depth.count)
   }
 
   smaller
 }
 
 fn can_apply(rule: Transition, is_inhabited: [Bool]) -> Bool {
-  for position in 0..=rule.children.size {
+  proved require has_states_below([rule], is_inhabited.size)
+  claim result == are_marked(needed_by(rule), is_inhabited)
+
+  for position in 0..rule.children.size + 1 {
     if rule.needed_at(position) is some(state) and not is_inhabited[state] { return false }
   }
 
@@ -123,9 +130,17 @@ fn can_apply(rule: Transition, is_inhabited: [Bool]) -> Bool {
 }
 
 fn trimmed_rule(rule: Transition, is_inhabited: [Bool], renumbered: [State]) -> Transition {
+  proved require has_states_below([rule], is_inhabited.size)
+    and renumbered.size == is_inhabited.size
+  claim is_trimmed(rule, result, is_inhabited, renumbered)
+
   var children = List<State>(), marks = List<Mark>()
   children.reserve(rule.children.size)
   for i, child in rule.children {
+    invariant children.size == kept_before(rule, i, is_inhabited)
+    invariant marks.size == if rule.marks.is_empty() { 0 } else { children.size }
+    invariant has_kept_children(children, marks, rule, i, is_inhabited, renumbered)
+
     if is_inhabited[child] {
       children.push(renumbered[child])
       if not rule.marks.is_empty() { marks.push(mark_at(rule.marks, i)) }
@@ -157,8 +172,10 @@ fn Automaton.useful(self, is_inhabited: [Bool]) -> List<Bool> {
     invariant below.size == @names.size
       and every children in below { are_below(children, @names.size) }
     invariant every earlier in @transitions()[..done] {
-      if are_marked(earlier.children, is_inhabited) {
-        every child in earlier.children { below[earlier.state].has(child) }
+      if are_marked(needed_by(earlier), is_inhabited) {
+        every state: State {
+          if is_used_by(earlier, state, is_inhabited) { below[earlier.state].has(state) }
+        }
       }
     }
 
@@ -168,8 +185,10 @@ fn Automaton.useful(self, is_inhabited: [Bool]) -> List<Bool> {
       }
     }
 
-    prove if @is_useful(rule.state) and are_marked(rule.children, is_inhabited) {
-      every child in rule.children { @is_useful(child) }
+    prove if @is_useful(rule.state) and are_marked(needed_by(rule), is_inhabited) {
+      every state: State {
+        if is_used_by(rule, state, is_inhabited) { @is_useful(state) }
+      }
     } by {
       rule_uses_its_children(self, rule)
     }
@@ -199,6 +218,11 @@ fn Automaton.useful(self, is_inhabited: [Bool]) -> List<Bool> {
 }
 
 fn add_used_states(edit used: List<State>, rule: Transition, is_inhabited: [Bool]) {
+  proved require has_states_below([rule], is_inhabited.size)
+  claim every state: State {
+    used.has(state) == ((old used).has(state) or is_used_by(rule, state, is_inhabited))
+  }
+
   for child in rule.children {
     if is_inhabited[child] { used.push(child) }
   }
@@ -251,19 +275,22 @@ fn inhabited(rules: [Transition], state_count: Size) -> List<Bool> {
   var passed = List.filled(rules.size, Size(0))
   var waiting = List.filled(state_count, List<Size>())
   var pending = List.filled_by(rules.size, number => Size(number))
-  spec var to_pass: [Int] = rules.map(rule => Int(rule.children.size))
+  spec var to_pass: [Int] = rules.map(rule => Int(rule.children.size) + 1)
   while pending.pop() is some(number) {
-    invariant to_pass.size == rules.size
-      and every i, count in to_pass { count >= 0 and count == rules[i].children.size - passed[i] }
+    invariant to_pass.size == rules.size and every i, count in to_pass {
+      count >= 0 and count == rules[i].children.size + 1 - passed[i]
+    }
+
     invariant are_below(pending, rules.size)
       and every numbers in waiting { are_below(numbers, rules.size) }
     invariant every i in 0..rules.size {
       is_marked(rules[i].state, is_inhabited)
         or pending.has(i)
-        or (passed[i] < rules[i].children.size
-          and rules[i].children[passed[i]] < state_count
-          and not is_inhabited[rules[i].children[passed[i]]]
-          and waiting[rules[i].children[passed[i]]].has(i))
+        or (passed[i] <= rules[i].children.size
+          and rules[i].needed_at(passed[i]) is some(needed)
+          and needed < state_count
+          and not is_inhabited[needed]
+          and waiting[needed].has(i))
     }
 
     invariant every state in 0..state_count {
@@ -271,8 +298,9 @@ fn inhabited(rules: [Transition], state_count: Size) -> List<Bool> {
     }
 
     invariant every i in 0..rules.size {
-      passed[i] <= rules[i].children.size
-        and every n in 0..passed[i] { has_a_tree(rules, rules[i].children[n]) }
+      every n in 0..passed[i] {
+        if rules[i].needed_at(n) is some(needed) { has_a_tree(rules, needed) }
+      }
     }
 
     decreases (is_inhabited.count(mark => not mark), to_pass.sum(), pending.size)

@@ -29,6 +29,7 @@ spec fn lies_over(children: [State], rule: Transition, left_states: [State]) -> 
 
 spec fn Difference.follows_left(self, added: Transition, rule: Transition) -> Bool {
   added.symbol == rule.symbol
+    and added.is_plain()
     and lies_over(added.children, rule, @left_states)
     and added.state < @left_states.size
     and @left_states[added.state] == rule.state
@@ -196,14 +197,19 @@ proof fn places_cover_rules(
   }
 }
 
-proof fn difference_is_exact(rest: Automaton, built: Difference, tree: Tree) {
+proof fn difference_is_exact(built: Difference, accepting: [State], tree: Tree) {
   require built.is_valid() and built.has_rules_below(built.left_states.size)
-  require rest.transitions() == built.rules
-  require every state: State { rest.accepting.ids.has(state) == built.is_accepting(state) }
-  claim rest.has(tree) == (built.left.has(tree) and not built.right.has(tree))
+  require built.left.leads(built.right)
+  require every state: State { accepting.has(state) == built.is_accepting(state) }
+  claim run_accepts(built.rules, built.left.is_stepwise, accepting, tree)
+    == (built.left.has(tree) and not built.right.has(tree))
 
-  states_mean_what_they_say(built, tree.nodes, tree.nodes.size - 1)
-  left_runs_are_followed(built, tree.nodes, tree.nodes.size - 1)
+  if built.left.is_stepwise {
+    stepwise_difference_is_exact(built, accepting, tree)
+  } else {
+    states_mean_what_they_say(built, tree.nodes, tree.nodes.size - 1)
+    left_runs_are_followed(built, tree.nodes, tree.nodes.size - 1)
+  }
 }
 
 // Whether the node has the new state's left state, and exactly its right states.
@@ -217,7 +223,7 @@ spec fn Difference.describes(self, state: State, nodes: [Node], at: Size) -> Boo
 }
 
 proof fn states_mean_what_they_say(built: Difference, nodes: [Node], at: Size) {
-  require built.is_valid()
+  require built.is_valid() and not built.right.is_stepwise
   claim every state: State {
     if can_have(built.rules, nodes, at, state) { built.describes(state, nodes, at) }
   }
@@ -230,6 +236,15 @@ proof fn states_mean_what_they_say(built: Difference, nodes: [Node], at: Size) {
     }
   } by {
     states_mean_what_they_say(built, nodes, child)
+  }
+
+  plain_rules_never_skip(built.right)
+  prove every added in built.rules {
+    every id in built.right_states[added.state].set.ids {
+      any rule in built.right.index.rules {
+        rule.state == id and applies(rule, added.symbol, added.children, built.right_states)
+      }
+    }
   }
 }
 
@@ -300,23 +315,168 @@ spec fn states_of_children(
   states_of_children(built, nodes, at, rule, count - 1) + [State(state else 0)]
 }
 
-proof fn one_state_takes_all(rules: [Transition], alphabet: [Symbol], nodes: [Node], at: Size) {
-  require every rule in rules {
-    alphabet.has(symbol_of(rule))
-      and rule.state == 0
-      and every child in rule.children { child == 0 }
-  }
+// The same two inductions, on a node's steps in place of its children.
+proof fn stepwise_difference_is_exact(built: Difference, accepting: [State], tree: Tree) {
+  require built.is_valid() and built.has_rules_below(built.left_states.size)
+  require built.left.is_stepwise and built.left.leads(built.right)
+  require every state: State { accepting.has(state) == built.is_accepting(state) }
+  claim run_accepts(built.rules, true, accepting, tree)
+    == (built.left.has(tree) and not built.right.has(tree))
 
-  require every symbol in alphabet {
-    any rule in rules { symbol_of(rule) == symbol }
-  }
-
-  claim can_have(rules, nodes, at, 0) == is_made_of(alphabet, nodes, at)
-  decreases at
-
-  prove every child in 0..at {
-    can_have(rules, nodes, child, 0) == is_made_of(alphabet, nodes, child)
+  spec root = tree.nodes.size - 1
+  spec count = width(tree.nodes, root)
+  prove every state: State {
+    if is_at(built.rules, tree.nodes, root, count, state) {
+      built.describes_steps(state, tree.nodes, root, count)
+    }
   } by {
-    one_state_takes_all(rules, alphabet, nodes, child)
+    prove every depth: Steps {
+      if is_at_within(built.rules, tree.nodes, root, count, state, depth.count) {
+        built.describes_steps(state, tree.nodes, root, count)
+      }
+    } by {
+      steps_mean_what_they_say(built, tree.nodes, root, count, state, depth.count)
+    }
   }
+
+  prove every state: State {
+    if is_at(built.left.index.rules, tree.nodes, root, count, state) {
+      built.follows_steps(state, tree.nodes, root, count)
+    }
+  } by {
+    prove every depth: Steps {
+      if is_at_within(built.left.index.rules, tree.nodes, root, count, state, depth.count) {
+        built.follows_steps(state, tree.nodes, root, count)
+      }
+    } by {
+      left_steps_are_followed(built, tree.nodes, root, count, state, depth.count)
+    }
+  }
+}
+
+spec fn Difference.describes_steps(
+  self,
+  state: State,
+  nodes: [Node],
+  at: Size,
+  count: Size,
+) -> Bool {
+  if state >= @left_states.size or state >= @right_states.size { return false }
+  is_whole = @left_states[state] < @left.whole_count
+  is_at(@left.index.rules, nodes, at, count, @left_states[state])
+    and @right.has_just(@right_states[state].set.ids, is_whole, nodes, at, count)
+}
+
+proof fn steps_mean_what_they_say(
+  built: Difference,
+  nodes: [Node],
+  at: Size,
+  count: Size,
+  state: State,
+  depth: Int,
+) {
+  require built.is_valid() and built.left.is_stepwise and built.left.leads(built.right)
+  require is_at_within(built.rules, nodes, at, count, state, depth)
+  claim built.describes_steps(state, nodes, at, count)
+  decreases max(depth, 0)
+
+  spec added = last_step(built.rules, nodes, at, count, state, depth)
+  if source_of(added) is :node(node) {
+    steps_mean_what_they_say(built, nodes, at, count, node, depth - 1)
+  }
+
+  if source_of(added) is :child(node, child_state) {
+    spec child = nodes[at].children[count - 1]
+    steps_mean_what_they_say(built, nodes, at, count - 1, node, depth - 1)
+    steps_mean_what_they_say(built, nodes, child, width(nodes, child), child_state, depth - 1)
+  }
+
+  if built.left.index.rules.first_where(rule => built.follows_left(added, rule)) is some(rule) {
+    prove is_step(rule, built.left.whole_count) and not is_skip(rule)
+    step_is_taken(built.left.index.rules, nodes, at, count, rule)
+    spec move = Move { symbol: added.symbol, children: added.children, sets: built.right_states }
+    step_is_exact(built.right, move, built.right_states[state].set.ids, nodes, at, count)
+  }
+}
+
+spec fn Difference.follows_steps(
+  self,
+  left_state: State,
+  nodes: [Node],
+  at: Size,
+  count: Size,
+) -> Bool {
+  any state in 0..@left_states.size {
+    @left_states[state] == left_state and is_at(@rules, nodes, at, count, state)
+  }
+}
+
+// Picks a new state that the node is at, and that has this left state.
+spec fn Difference.state_over(
+  self,
+  left_state: State,
+  nodes: [Node],
+  at: Size,
+  count: Size,
+) -> State {
+  opaque
+
+  require @follows_steps(left_state, nodes, at, count)
+  claim @left_states.get(result) == left_state and is_at(@rules, nodes, at, count, result)
+
+  states = range_list(0, @left_states.size)
+  states.first_where(
+    state => @left_states[state] == left_state and is_at(@rules, nodes, at, count, state)
+  ) else 0
+}
+
+proof fn left_steps_are_followed(
+  built: Difference,
+  nodes: [Node],
+  at: Size,
+  count: Size,
+  state: State,
+  depth: Int,
+) {
+  require built.has_rules_below(built.left_states.size) and built.left.is_stepwise
+  require is_at_within(built.left.index.rules, nodes, at, count, state, depth)
+  claim built.follows_steps(state, nodes, at, count)
+  decreases max(depth, 0)
+
+  spec rule = last_step(built.left.index.rules, nodes, at, count, state, depth)
+  if source_of(rule) is :child(node, child_state) {
+    spec child = nodes[at].children[count - 1]
+    left_steps_are_followed(built, nodes, at, count - 1, node, depth - 1)
+    left_steps_are_followed(built, nodes, child, width(nodes, child), child_state, depth - 1)
+    spec first = built.state_over(node, nodes, at, count - 1)
+    spec second = built.state_over(child_state, nodes, child, width(nodes, child))
+    left_step_is_followed(built, nodes, at, count, rule, Transition {
+      ..rule,
+      children: [first, second],
+    })
+  } else if source_of(rule) is :node(node) {
+    left_steps_are_followed(built, nodes, at, count, node, depth - 1)
+    spec first = built.state_over(node, nodes, at, count)
+    left_step_is_followed(built, nodes, at, count, rule, Transition { ..rule, children: [first] })
+  } else {
+    left_step_is_followed(built, nodes, at, count, rule, rule)
+  }
+}
+
+proof fn left_step_is_followed(
+  built: Difference,
+  nodes: [Node],
+  at: Size,
+  count: Size,
+  rule: Transition,
+  chosen: Transition,
+) {
+  require built.has_rules_below(built.left_states.size) and built.left.index.rules.has(rule)
+  require lies_over(chosen.children, rule, built.left_states) and chosen.symbol == rule.symbol
+  require comes_from(built.rules, nodes, at, count, source_of(chosen))
+  claim built.follows_steps(rule.state, nodes, at, count)
+
+  prove built.has_rule(rule, chosen.children)
+
+  stepwise.source_is_followed(built.rules, nodes, at, count, source_of(chosen))
 }

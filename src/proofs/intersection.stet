@@ -217,7 +217,8 @@ spec fn is_paired(
   right: Transition,
   numbers: Map<(State, State), State>,
 ) -> Bool {
-  rule.symbol == left.symbol
+  rule.is_plain()
+    and rule.symbol == left.symbol
     and rule.symbol == right.symbol
     and rule.children.size == left.children.size
     and rule.children.size == right.children.size
@@ -241,52 +242,85 @@ spec fn has_paired_rules(
   }
 }
 
-proof fn intersection_is_exact(
-  both: Automaton,
+spec data Pairing {
+  rules: List<Transition>,
+  meetings: List<(Size, Size)>,
   left: Machine,
   right: Machine,
-  meetings: [(Size, Size)],
   numbers: Map<(State, State), State>,
-  tree: Tree,
-) {
-  require is_numbering(numbers) and is_every_meeting(meetings, left.index.rules, right.index.rules)
-  require has_paired_rules(
-    both.transitions(),
-    meetings,
-    left.index.rules,
-    right.index.rules,
-    numbers,
-  )
-  require every pair, state in numbers {
-    both.accepting.ids.has(state)
-      == (left.accepting.ids.has(pair.0) and right.accepting.ids.has(pair.1))
+}
+
+spec fn Pairing.has_rules(self) -> Bool {
+  opaque
+
+  is_every_meeting(@meetings, @left.index.rules, @right.index.rules)
+    and has_paired_rules(@rules, @meetings, @left.index.rules, @right.index.rules, @numbers)
+}
+
+spec fn Machine.can_pair_with(self, other: Machine) -> Bool {
+  if @is_stepwise {
+    can_take_turns(@index.rules) and other.follows()
+  } else {
+    not other.is_stepwise
+  }
+}
+
+spec fn are_accepting_pairs(
+  accepting: [State],
+  numbers: Map<(State, State), State>,
+  left: [State],
+  right: [State],
+) -> Bool {
+  opaque
+
+  (every pair, state in numbers {
+    accepting.has(state) == (left.has(pair.0) and right.has(pair.1))
+  })
+    and every state in accepting {
+      any _, number in numbers { number == state }
+    }
+}
+
+proof fn intersection_is_exact(both: Pairing, accepting: [State], tree: Tree) {
+  spec left = both.left
+  spec right = both.right
+
+  require both.has_rules() and is_numbering(both.numbers) and left.can_pair_with(right)
+  require are_accepting_pairs(accepting, both.numbers, left.accepting.ids, right.accepting.ids)
+
+  claim run_accepts(both.rules, left.is_stepwise, accepting, tree)
+    == (left.has(tree) and right.has(tree))
+
+  pairs_are_exact(both, tree.nodes, tree.nodes.size - 1)
+}
+
+proof fn pairs_are_exact(both: Pairing, nodes: [Node], at: Size) {
+  spec left = both.left
+  spec right = both.right
+
+  require both.has_rules() and is_numbering(both.numbers) and left.can_pair_with(right)
+
+  claim every pair, state in both.numbers {
+    if run_gives(both.rules, left.is_stepwise, nodes, at, state) {
+      left.gives(nodes, at, pair.0) and right.gives(nodes, at, pair.1)
+    }
   }
 
-  require every state in both.accepting.ids {
-    any _, number in numbers { number == state }
+  claim every p in left.accepting.ids, q in right.accepting.ids {
+    if left.gives(nodes, at, p) and right.gives(nodes, at, q) {
+      both.numbers.get((p, q)) is some(state)
+        and run_gives(both.rules, left.is_stepwise, nodes, at, state)
+    }
   }
 
-  claim both.has(tree) == (left.has(tree) and right.has(tree))
-
-  spec root = tree.nodes.size - 1
-  paired_runs_split(
-    both.transitions(),
-    meetings,
-    left.index.rules,
-    right.index.rules,
-    numbers,
-    tree.nodes,
-    root,
-  )
-  runs_are_paired(
-    both.transitions(),
-    meetings,
-    left.index.rules,
-    right.index.rules,
-    numbers,
-    tree.nodes,
-    root,
-  )
+  if left.is_stepwise {
+    paired_steps_are_exact(both, nodes, at, width(nodes, at))
+  } else {
+    paired_runs_split(
+      both.rules, both.meetings, left.index.rules, right.index.rules, both.numbers, nodes, at,
+    )
+    runs_are_paired(both, nodes, at)
+  }
 }
 
 proof fn paired_runs_split(
@@ -318,36 +352,294 @@ proof fn paired_runs_split(
   }
 }
 
-proof fn runs_are_paired(
-  rules: [Transition],
-  meetings: [(Size, Size)],
-  left: [Transition],
-  right: [Transition],
-  numbers: Map<(State, State), State>,
-  nodes: [Node],
-  at: Size,
-) {
-  require is_every_meeting(meetings, left, right)
-    and has_paired_rules(rules, meetings, left, right, numbers)
+proof fn runs_are_paired(both: Pairing, nodes: [Node], at: Size) {
+  spec left = both.left.index.rules
+  spec right = both.right.index.rules
+
+  require both.has_rules()
+
   claim every p: State, q: State {
     if can_have(left, nodes, at, p) and can_have(right, nodes, at, q) {
-      gives_pair(meetings, left, right, p, q)
-        and numbers.get((p, q)) is some(state)
-        and can_have(rules, nodes, at, state)
+      both.can_have(nodes, at, p, q)
     }
   }
 
   decreases at
 
-  prove every child in 0..at {
-    every p: State, q: State {
-      if can_have(left, nodes, child, p) and can_have(right, nodes, child, q) {
-        gives_pair(meetings, left, right, p, q)
-          and numbers.get((p, q)) is some(state)
-          and can_have(rules, nodes, child, state)
-      }
+  prove is_every_meeting(both.meetings, left, right)
+    and has_paired_rules(both.rules, both.meetings, left, right, both.numbers)
+  prove every a in 0..left.size, b in 0..right.size {
+    if applies_at(left, left[a], nodes, at) and applies_at(right, right[b], nodes, at) {
+      both.can_have(nodes, at, left[a].state, right[b].state)
     }
   } by {
-    runs_are_paired(rules, meetings, left, right, numbers, nodes, child)
+    prove every i, child in nodes[at].children {
+      both.can_have(nodes, child, left[a].children[i], right[b].children[i])
+    } by {
+      runs_are_paired(both, nodes, child)
+    }
+
+    prove can_meet(both.meetings, left, right, a, b)
+    prove is_paired(both.rules[both.meetings.find((a, b)) else 0], left[a], right[b], both.numbers)
   }
+}
+
+spec fn Pairing.can_have(self, nodes: [Node], at: Size, p: State, q: State) -> Bool {
+  @numbers.get((p, q)) is some(state)
+    and can_have(@rules, nodes, at, state)
+    and gives_pair(@meetings, @left.index.rules, @right.index.rules, p, q)
+}
+
+spec fn applies_at(rules: [Transition], rule: Transition, nodes: [Node], at: Size) -> Bool {
+  at < nodes.size
+    and rule.symbol == nodes[at].symbol
+    and rule.children.size == nodes[at].children.size
+    and every i, child in nodes[at].children {
+      child < at and can_have(rules, nodes, child, rule.children[i])
+    }
+}
+
+// The same two inductions, on a node's steps in place of its children.
+spec fn Pairing.is_valid(self) -> Bool {
+  @has_rules() and @left.is_stepwise and @left.can_pair_with(@right)
+}
+
+spec fn Pairing.is_at(self, nodes: [Node], at: Size, count: Size, p: State, q: State) -> Bool {
+  @numbers.get((p, q)) is some(state)
+    and is_at(@rules, nodes, at, count, state)
+    and gives_pair(@meetings, @left.index.rules, @right.index.rules, p, q)
+}
+
+proof fn paired_steps_are_exact(both: Pairing, nodes: [Node], at: Size, count: Size) {
+  spec left = both.left.index.rules
+  spec right = both.right.index.rules
+
+  require both.is_valid() and is_numbering(both.numbers)
+
+  claim every pair, state in both.numbers {
+    if is_at(both.rules, nodes, at, count, state) {
+      is_at(left, nodes, at, count, pair.0) and is_at(right, nodes, at, count, pair.1)
+    }
+  }
+
+  claim every p in both.left.accepting.ids, q in both.right.accepting.ids {
+    if is_at(left, nodes, at, count, p) and is_at(right, nodes, at, count, q) {
+      both.is_at(nodes, at, count, p, q)
+    }
+  }
+
+  prove every p: State, q: State, state: State, depth: Steps {
+    if both.numbers.get((p, q)) == state
+        and is_at_within(both.rules, nodes, at, count, state, depth.count) {
+      is_at(left, nodes, at, count, p) and is_at(right, nodes, at, count, q)
+    }
+  } by {
+    paired_steps_split(both, nodes, at, count, p, q, state, depth.count)
+  }
+
+  prove every p in both.left.accepting.ids, q in both.right.accepting.ids, a: Steps, b: Steps {
+    if is_at_within(left, nodes, at, count, p, a.count)
+        and is_at_within(right, nodes, at, count, q, b.count) {
+      both.is_at(nodes, at, count, p, q)
+    }
+  } by {
+    steps_are_paired(both, nodes, at, count, p, q, a.count, b.count)
+  }
+}
+
+proof fn paired_steps_split(
+  both: Pairing,
+  nodes: [Node],
+  at: Size,
+  count: Size,
+  p: State,
+  q: State,
+  state: State,
+  depth: Int,
+) {
+  require both.has_rules() and is_numbering(both.numbers) and both.numbers.get((p, q)) == state
+  require is_at_within(both.rules, nodes, at, count, state, depth)
+  claim is_at(both.left.index.rules, nodes, at, count, p)
+    and is_at(both.right.index.rules, nodes, at, count, q)
+  decreases max(depth, 0)
+
+  prove has_paired_rules(
+    both.rules, both.meetings, both.left.index.rules, both.right.index.rules, both.numbers,
+  )
+
+  spec rule = last_step(both.rules, nodes, at, count, state, depth)
+  spec meeting = both.meetings[both.rules.find(rule) else 0]
+  spec a = both.left.index.rules[meeting.0]
+  spec b = both.right.index.rules[meeting.1]
+  prove is_paired(rule, a, b, both.numbers)
+  prove a.state == p and b.state == q
+  if source_of(rule) is :node(node) {
+    paired_steps_split(both, nodes, at, count, a.children[0], b.children[0], node, depth - 1)
+  }
+
+  if source_of(rule) is :child(node, child_state) {
+    spec child = nodes[at].children[count - 1]
+    paired_steps_split(both, nodes, at, count - 1, a.children[0], b.children[0], node, depth - 1)
+    paired_steps_split(
+      both,
+      nodes,
+      child,
+      width(nodes, child),
+      a.children[1],
+      b.children[1],
+      child_state,
+      depth - 1,
+    )
+  }
+
+  step_is_taken(both.left.index.rules, nodes, at, count, a)
+  step_is_taken(both.right.index.rules, nodes, at, count, b)
+}
+
+proof fn steps_meet(
+  both: Pairing,
+  nodes: [Node],
+  at: Size,
+  count: Size,
+  a: Transition,
+  b: Transition,
+) {
+  require both.has_rules() and both.left.index.rules.has(a) and both.right.index.rules.has(b)
+  require a.symbol == b.symbol and a.children.size == b.children.size and a.children.size <= 2
+  require at < nodes.size and count <= width(nodes, at)
+  require if a.children.size == 0 { count == 0 and a.symbol == nodes[at].symbol }
+  require if a.children.size == 1 { both.is_at(nodes, at, count, a.children[0], b.children[0]) }
+  require if a.children.size == 2 {
+    count > 0
+      and nodes[at].children.get(count - 1) is some(child)
+      and child < at
+      and both.is_at(nodes, at, count - 1, a.children[0], b.children[0])
+      and both.is_at(nodes, child, width(nodes, child), a.children[1], b.children[1])
+  }
+
+  claim both.is_at(nodes, at, count, a.state, b.state)
+
+  spec left = both.left.index.rules
+  spec right = both.right.index.rules
+  prove is_every_meeting(both.meetings, left, right)
+    and has_paired_rules(both.rules, both.meetings, left, right, both.numbers)
+  if left.find(a) is some(x) and right.find(b) is some(y) {
+    prove can_meet(both.meetings, left, right, x, y)
+    spec rule = both.rules[both.meetings.find((x, y)) else 0]
+    prove is_paired(rule, a, b, both.numbers)
+    step_is_taken(both.rules, nodes, at, count, rule)
+  }
+}
+
+// The right set's skips come last, so they're undone first, while the left stays where it is.
+proof fn steps_are_paired(
+  both: Pairing,
+  nodes: [Node],
+  at: Size,
+  count: Size,
+  p: State,
+  q: State,
+  left_depth: Int,
+  right_depth: Int,
+) {
+  spec left = both.left.index.rules
+  spec right = both.right.index.rules
+
+  require both.is_valid() and (p < both.left.whole_count) == (q < both.right.whole_count)
+  require p < both.left.whole_count or skips_in(left, p)
+  require is_at_within(left, nodes, at, count, p, left_depth)
+    and is_at_within(right, nodes, at, count, q, right_depth)
+
+  claim both.is_at(nodes, at, count, p, q)
+
+  decreases max(left_depth, 0) + max(right_depth, 0)
+
+  spec b = last_step(right, nodes, at, count, q, right_depth)
+  prove is_step(b, both.right.whole_count)
+  if is_end(b) {
+    spec a = last_step(left, nodes, at, count, p, left_depth)
+    prove is_step(a, both.left.whole_count)
+    steps_are_paired(
+      both,
+      nodes,
+      at,
+      count,
+      a.children[0],
+      b.children[0],
+      left_depth - 1,
+      right_depth - 1,
+    )
+    steps_meet(both, nodes, at, count, a, b)
+  } else if b.children.size == 1 {
+    steps_are_paired(both, nodes, at, count, p, b.children[0], left_depth, right_depth - 1)
+    if is_skip(b) and left.first_where(a => is_skip(a) and stays(a) and a.state == p) is some(a) {
+      steps_meet(both, nodes, at, count, a, b)
+    }
+  } else {
+    arrival_is_paired(both, nodes, at, count, p, b, left_depth, right_depth - 1)
+  }
+}
+
+// Then the left set's are undone, while the right waits where its last step `b` brought it.
+proof fn arrival_is_paired(
+  both: Pairing,
+  nodes: [Node],
+  at: Size,
+  count: Size,
+  p: State,
+  b: Transition,
+  left_depth: Int,
+  right_depth: Int,
+) {
+  spec left = both.left.index.rules
+  spec right = both.right.index.rules
+
+  require both.is_valid() and p >= both.left.whole_count and right.has(b) and b.children.size != 1
+  require is_at_within(left, nodes, at, count, p, left_depth)
+    and comes_within(right, nodes, at, count, source_of(b), right_depth)
+
+  claim both.is_at(nodes, at, count, p, b.state)
+
+  decreases max(left_depth, 0) + max(right_depth, 0)
+
+  spec a = last_step(left, nodes, at, count, p, left_depth)
+  prove is_step(a, both.left.whole_count) and is_step(b, both.right.whole_count)
+  if a.children.size == 1 {
+    arrival_is_paired(both, nodes, at, count, a.children[0], b, left_depth - 1, right_depth)
+    prove waits_in(right, b.state)
+    if is_wait(a)
+        and right.first_where(wait => is_wait(wait) and stays(wait) and wait.state == b.state)
+          is some(wait) {
+      steps_meet(both, nodes, at, count, a, wait)
+    }
+
+    return
+  }
+
+  prove a.children.size == b.children.size
+  if a.children.size == 2 {
+    spec child = nodes[at].children[count - 1]
+    steps_are_paired(
+      both,
+      nodes,
+      at,
+      count - 1,
+      a.children[0],
+      b.children[0],
+      left_depth - 1,
+      right_depth,
+    )
+    steps_are_paired(
+      both,
+      nodes,
+      child,
+      width(nodes, child),
+      a.children[1],
+      b.children[1],
+      left_depth - 1,
+      right_depth,
+    )
+  }
+
+  steps_meet(both, nodes, at, count, a, b)
 }

@@ -77,6 +77,7 @@ spec fn Frontier.is_no_further_from_end(self, earlier: Frontier) -> Bool {
 
 spec fn Search.is_valid(self) -> Bool {
   @frontier.is_valid(@kept)
+    and @left.leads(@right)
     and identical(@frontier.subsets.index, @right.index)
     and @progress().has_sound_kept()
     and @progress().are_sound(@frontier.queue.items())
@@ -119,7 +120,7 @@ spec fn Search.has_arrived(self, at: PrefixId, right: [PrefixId], size: Int) -> 
 
 spec fn Search.has_offered_symbol(self, symbol: Symbol, at: PrefixId) -> Bool {
   any right: IdSet {
-    @has_arrived(at, right.ids, 1)
+    @has_arrived(at, right.ids, Int(nodes_added(symbol.arity, @left.is_stepwise)))
       and every id in right.ids { @right.index.starts.get(symbol) == id }
   }
 }
@@ -190,159 +191,125 @@ spec fn Search.is_finished_up_to(self, size: Int) -> Bool {
     and @has_no_counterexample()
 }
 
-// Whether a kept tree that's no larger has this left state, and no right state that the node lacks.
-spec fn Search.stands_for(self, nodes: [Node], at: Size, state: State) -> Bool {
-  any kept in @kept.candidates {
-    kept.spot == :state(state)
-      and kept.size() <= size_at(nodes, at)
-      and every id in kept.right.set.ids { can_have(@right.index.rules, nodes, at, id) }
+// Whether a node with this symbol and these kept children can be at each of these right prefixes.
+spec fn Search.can_be_at(self, symbol: Symbol, children: [Size], prefixes: [PrefixId]) -> Bool {
+  every id in prefixes {
+    id < @right.index.prefixes.size
+      and @right.index.prefixes[id].symbol == symbol
+      and @right.index.prefixes[id].path.size == children.size
+      and can_start(@kept.candidates, children, @right.index.prefixes[id].path)
   }
 }
 
-// Whether the node can be at each of these prefixes after `depth` children.
-spec fn can_be_at(
-  index: RuleIndex,
-  nodes: [Node],
-  at: Size,
-  depth: Size,
-  prefixes: [PrefixId],
-) -> Bool {
-  at < nodes.size and depth <= nodes[at].children.size and every id in prefixes {
-    id < index.prefixes.size
-      and index.prefixes[id].symbol.name == nodes[at].symbol
-      and index.prefixes[id].symbol.arity == nodes[at].children.size
-      and index.prefixes[id].path.size == depth
-      and every i in 0..depth {
-        nodes[at].children[i] < at
-          and can_have(index.rules, nodes, nodes[at].children[i], index.prefixes[id].path[i])
-      }
-  }
+spec fn Search.size_above(self, rule: Transition, children: [Size]) -> Int {
+  Int(nodes_added(rule.children.size, @left.is_stepwise)) + size_of_all(@kept.candidates, children)
 }
 
-// Whether a left rule fits the node, and a kept tree stands for each child.
-spec fn Search.has_children_for(self, nodes: [Node], at: Size, number: Size) -> Bool {
-  at < nodes.size
-    and number < @left.index.rules.size
-    and @left.index.rules[number].symbol == nodes[at].symbol
-    and @left.index.rules[number].children.size == nodes[at].children.size
-    and every i, child in nodes[at].children {
-      child < at and @stands_for(nodes, child, @left.index.rules[number].children[i])
-    }
+// Whether a kept tree is as good as the one that a left rule makes of these kept children.
+spec fn Search.stands_for_rule(self, position: Size, rule: Transition, children: [Size]) -> Bool {
+  kept = @kept.candidates
+  position < kept.size
+    and kept[position].spot == :state(rule.state)
+    and kept[position].size() <= @size_above(rule, children)
+    and @right.index.are_only_node_states(
+      kept[position].right.set.ids,
+      rule.symbol,
+      children,
+      right_sets(kept),
+    )
 }
 
-proof fn finished_search_misses_nothing(search: Search, tree: Tree) {
-  require search.is_finished_up_to(tree.size())
-  claim if search.left.has(tree) { search.right.has(tree) }
+proof fn rule_is_followed(search: Search, rule: Transition, children: [Size], size: Int) {
+  spec kept = search.kept.candidates
 
-  every_run_is_kept(search, tree.nodes, tree.nodes.size - 1)
-}
+  require search.is_finished_up_to(size) and search.size_above(rule, children) <= size
+  require search.left.index.rules.has(rule)
+    and have_states(kept, children, rule.children, kept.size)
 
-proof fn every_run_is_kept(search: Search, nodes: [Node], at: Size) {
-  require at < nodes.size and are_children_first(nodes)
-  require search.is_finished_up_to(size_at(nodes, at))
-  claim every state: State {
-    if can_have(search.left.index.rules, nodes, at, state) { search.stands_for(nodes, at, state) }
-  }
+  claim any position in 0..kept.size { search.stands_for_rule(position, rule, children) }
 
-  decreases at
-
-  prove every i, child in nodes[at].children {
-    every state: State {
-      if can_have(search.left.index.rules, nodes, child, state) {
-        search.stands_for(nodes, child, state)
-      }
-    }
-  } by {
-    part_is_no_larger(nodes, at, i + 1)
-    every_run_is_kept(search, nodes, child)
-  }
-
-  prove every number in 0..search.left.index.rules.size {
-    if search.has_children_for(nodes, at, number) {
-      search.stands_for(nodes, at, search.left.index.rules[number].state)
-    }
-  } by {
-    rule_is_followed(search, nodes, at, number)
-  }
-}
-
-proof fn rule_is_followed(search: Search, nodes: [Node], at: Size, number: Size) {
-  require search.is_finished_up_to(size_at(nodes, at))
-    and search.has_children_for(nodes, at, number)
-  claim search.stands_for(nodes, at, search.left.index.rules[number].state)
-
-  spec arity = nodes[at].children.size
-  trail_is_followed(search, nodes, at, number, arity)
+  trail_is_followed(search, search.left.index.rules.find(rule) else 0, children, size)
   prove every right: IdSet, state: State {
-    if can_be_at(search.right.index, nodes, at, arity, right.ids)
+    if search.can_be_at(symbol_of(rule), children, right.ids)
         and search.right.index.ends_with(right.ids, state) {
-      can_have(search.right.index.rules, nodes, at, state)
+      any other in search.right.index.rules {
+        search.right.index.skips.lead(other.state, state)
+          and applies(other, rule.symbol, children, right_sets(kept))
+      }
     }
   }
 }
 
-proof fn trail_is_followed(search: Search, nodes: [Node], at: Size, number: Size, depth: Size) {
-  require search.is_finished_up_to(size_at(nodes, at))
-    and search.has_children_for(nodes, at, number)
-  require depth <= nodes[at].children.size
+proof fn trail_is_followed(search: Search, number: Size, children: [Size], size: Int) {
+  spec index = search.left.index
+  spec kept = search.kept.candidates
+
+  require number < index.rules.size and children.size <= index.rules[number].children.size
+  require search.is_finished_up_to(size)
+    and search.size_above(index.rules[number], children) <= size
+  require every i, child in children {
+    child < kept.size and kept[child].spot == :state(index.rules[number].children[i])
+  }
+
   claim any right: IdSet {
     search.has_arrived(
-      search.left.index.trails[number][depth],
+      index.trails[number][children.size],
       right.ids,
-      size_with(nodes, at, depth),
-    ) and can_be_at(search.right.index, nodes, at, depth, right.ids)
+      search.size_above(index.rules[number], children),
+    ) and search.can_be_at(symbol_of(index.rules[number]), children, right.ids)
   }
 
-  decreases depth
+  decreases children.size
 
-  spec trail = search.left.index.trails[number]
+  spec rule = index.rules[number]
+  spec trail = index.trails[number]
+  spec depth = children.size
   if depth == 0 {
-    prove search.has_offered_symbol(symbol_of(search.left.index.rules[number]), trail[0])
-  } else {
-    trail_is_followed(search, nodes, at, number, depth - 1)
-    trail_counts_children(search.left.index, number, depth - 1)
-    part_is_no_larger(nodes, at, depth - 1)
-    prove size_with(nodes, at, depth)
-      == size_with(nodes, at, depth - 1) + size_at(nodes, nodes[at].children[depth - 1])
-    prove search.left.index.prefixes[trail[depth - 1]].complete_rules.size == 0
-    prove any kept in search.kept.candidates {
-      kept.spot == :prefix(trail[depth - 1])
-        and kept.size() <= size_with(nodes, at, depth - 1)
-        and can_be_at(search.right.index, nodes, at, depth - 1, kept.right.set.ids)
-    }
+    prove search.has_offered_symbol(symbol_of(rule), trail[0])
+    return
+  }
 
-    prove every node in 0..search.kept.candidates.size, child in 0..search.kept.candidates.size {
-      if search.kept.candidates[node].spot == :prefix(trail[depth - 1])
-          and search.kept.candidates[child].spot
-            == :state(search.left.index.rules[number].children[depth - 1]) {
-        search.has_added(node, child, trail[depth])
-      }
-    }
+  spec before = children[..depth - 1]
+  spec child = children[depth - 1]
+  prove children == before + [child]
+  prove search.size_above(rule, children) == search.size_above(rule, before) + kept[child].size()
+  trail_is_followed(search, number, before, size)
+  trail_counts_children(index, number, depth - 1)
+  prove index.prefixes[trail[depth - 1]].complete_rules.size == 0
+  prove any node in 0..kept.size {
+    search.stands_for_start(node, trail[depth - 1], rule, before)
+  }
 
-    prove every node in search.kept.candidates, child in search.kept.candidates, right: IdSet {
-      if node.size() + child.size() <= size_with(nodes, at, depth)
-          and search.has_arrived(trail[depth], right.ids, node.size() + child.size()) {
-        search.has_arrived(trail[depth], right.ids, size_with(nodes, at, depth))
-      }
-    }
-
-    prove search.stands_for(
-      nodes,
-      nodes[at].children[depth - 1],
-      search.left.index.rules[number].children[depth - 1],
-    )
-    prove every node in search.kept.candidates, child in search.kept.candidates, right: IdSet {
-      if can_be_at(search.right.index, nodes, at, depth - 1, node.right.set.ids)
-          and (every id in child.right.set.ids {
-            can_have(search.right.index.rules, nodes, nodes[at].children[depth - 1], id)
-          })
-          and (every id in right.ids {
-            search.right.index.leads_to(node.right.set.ids, child.right.set.ids, id)
-          }) {
-        can_be_at(search.right.index, nodes, at, depth, right.ids)
-      }
+  prove every node in 0..kept.size {
+    if search.stands_for_start(node, trail[depth - 1], rule, before) {
+      search.has_added(node, child, trail[depth])
     }
   }
+
+  prove every node in 0..kept.size, right: IdSet {
+    if search.stands_for_start(node, trail[depth - 1], rule, before)
+        and search.has_arrived(trail[depth], right.ids, kept[node].size() + kept[child].size())
+        and (every id in right.ids {
+          search.right.index.leads_to(kept[node].right.set.ids, kept[child].right.set.ids, id)
+        }) {
+      search.has_arrived(trail[depth], right.ids, search.size_above(rule, children))
+        and search.can_be_at(symbol_of(rule), children, right.ids)
+    }
+  }
+}
+
+spec fn Search.stands_for_start(
+  self,
+  position: Size,
+  at: PrefixId,
+  rule: Transition,
+  children: [Size],
+) -> Bool {
+  kept = @kept.candidates
+  position < kept.size
+    and kept[position].spot == :prefix(at)
+    and kept[position].size() <= @size_above(rule, children)
+    and @can_be_at(symbol_of(rule), children, kept[position].right.set.ids)
 }
 
 proof fn trail_counts_children(index: RuleIndex, number: Size, depth: Size) {
@@ -353,4 +320,202 @@ proof fn trail_counts_children(index: RuleIndex, number: Size, depth: Size) {
   decreases depth
 
   if depth > 0 { trail_counts_children(index, number, depth - 1) }
+}
+
+proof fn finished_search_misses_nothing(search: Search, tree: Tree) {
+  require search.is_finished_up_to(tree.size()) and search.left.leads(search.right)
+  claim if search.left.has(tree) { search.right.has(tree) }
+
+  spec root = tree.nodes.size - 1
+  spec count = width(tree.nodes, root)
+  if not search.left.is_stepwise {
+    every_run_is_kept(search, tree.nodes, root)
+    return
+  }
+
+  prove every state: State, depth: Steps {
+    if is_at_within(search.left.index.rules, tree.nodes, root, count, state, depth.count) {
+      search.has_kept(tree.nodes, root, count, state)
+    }
+  } by {
+    every_step_is_kept(search, tree.nodes, root, count, state, depth.count, tree.size())
+  }
+}
+
+// Whether a kept tree has this left state, and is no larger than a node with its first `count`
+// children, and has no right state that the node lacks.
+spec fn Search.stands_for(
+  self,
+  position: Size,
+  nodes: [Node],
+  at: Size,
+  count: Size,
+  state: State,
+) -> Bool {
+  kept = @kept.candidates.get(position) else return false
+  kept.spot == :state(state)
+    and kept.size() <= size_with(nodes, at, count)
+    and if @left.is_stepwise {
+      @right.has_only(kept.right.set.ids, nodes, at, count)
+    } else {
+      every id in kept.right.set.ids { can_have(@right.index.rules, nodes, at, id) }
+    }
+}
+
+spec fn Search.has_kept(self, nodes: [Node], at: Size, count: Size, state: State) -> Bool {
+  any position in 0..@kept.candidates.size { @stands_for(position, nodes, at, count, state) }
+}
+
+spec fn Search.kept_for(self, nodes: [Node], at: Size, count: Size, state: State) -> Size {
+  opaque
+
+  require @has_kept(nodes, at, count, state)
+  claim @stands_for(result, nodes, at, count, state)
+
+  range_list(0, @kept.candidates.size)
+      .first_where(position => @stands_for(position, nodes, at, count, state))
+    else 0
+}
+
+// Whether a left rule fits the node, and a kept tree stands for each child.
+spec fn Search.has_children_for(self, nodes: [Node], at: Size, rule: Transition) -> Bool {
+  at < nodes.size
+    and rule.symbol == nodes[at].symbol
+    and rule.children.size == nodes[at].children.size
+    and every i, child in nodes[at].children {
+      child < at and @has_kept(nodes, child, width(nodes, child), rule.children[i])
+    }
+}
+
+// Picks a kept tree for each of the node's first few children.
+spec fn Search.kept_children(
+  self,
+  nodes: [Node],
+  at: Size,
+  rule: Transition,
+  count: Size,
+) -> [Size] {
+  require @has_children_for(nodes, at, rule) and count <= rule.children.size
+  claim result.size == count and size_of_all(@kept.candidates, result) < size_with(nodes, at, count)
+  claim every i, position in result {
+    @stands_for(
+      position,
+      nodes,
+      nodes[at].children[i],
+      width(nodes, nodes[at].children[i]),
+      rule.children[i],
+    )
+  }
+
+  decreases count
+
+  if count == 0 { return [] }
+  child = nodes[at].children[count - 1]
+  @kept_children(nodes, at, rule, count - 1)
+    + [@kept_for(nodes, child, width(nodes, child), rule.children[count - 1])]
+}
+
+proof fn every_run_is_kept(search: Search, nodes: [Node], at: Size) {
+  require at < nodes.size
+    and are_children_first(nodes)
+    and search.is_finished_up_to(size_at(nodes, at))
+  require not search.left.is_stepwise and not search.right.is_stepwise
+  claim every state: State {
+    if can_have(search.left.index.rules, nodes, at, state) {
+      search.has_kept(nodes, at, width(nodes, at), state)
+    }
+  }
+
+  decreases at
+
+  prove every i, child in nodes[at].children {
+    every state: State {
+      if can_have(search.left.index.rules, nodes, child, state) {
+        search.has_kept(nodes, child, width(nodes, child), state)
+      }
+    }
+  } by {
+    part_is_no_larger(nodes, at, i + 1)
+    every_run_is_kept(search, nodes, child)
+  }
+
+  plain_rules_never_skip(search.right)
+  prove every rule in search.left.index.rules {
+    if search.has_children_for(nodes, at, rule) {
+      search.has_kept(nodes, at, width(nodes, at), rule.state)
+    }
+  } by {
+    spec children = search.kept_children(nodes, at, rule, rule.children.size)
+    rule_is_followed(search, rule, children, size_at(nodes, at))
+    prove every position: Size {
+      if search.stands_for_rule(position, rule, children) {
+        search.stands_for(position, nodes, at, width(nodes, at), rule.state)
+      }
+    }
+  }
+}
+
+proof fn every_step_is_kept(
+  search: Search,
+  nodes: [Node],
+  at: Size,
+  count: Size,
+  state: State,
+  depth: Int,
+  size: Int,
+) {
+  require search.is_finished_up_to(size) and size_with(nodes, at, count) <= size
+  require search.left.is_stepwise and search.right.is_stepwise
+  require is_at_within(search.left.index.rules, nodes, at, count, state, depth)
+  claim search.has_kept(nodes, at, count, state)
+  decreases max(depth, 0)
+
+  spec rule = last_step(search.left.index.rules, nodes, at, count, state, depth)
+  prove is_step(rule, search.left.whole_count)
+  if source_of(rule) is :child(node, child_state) {
+    spec child = nodes[at].children[count - 1]
+    prove size_with(nodes, at, count)
+      == size_with(nodes, at, count - 1) + size_with(nodes, child, width(nodes, child))
+    every_step_is_kept(search, nodes, at, count - 1, node, depth - 1, size)
+    every_step_is_kept(search, nodes, child, width(nodes, child), child_state, depth - 1, size)
+    spec first = search.kept_for(nodes, at, count - 1, node)
+    spec second = search.kept_for(nodes, child, width(nodes, child), child_state)
+    step_is_kept(search, nodes, at, count, rule, [first, second], size)
+  } else if source_of(rule) is :node(node) {
+    every_step_is_kept(search, nodes, at, count, node, depth - 1, size)
+    step_is_kept(search, nodes, at, count, rule, [search.kept_for(nodes, at, count, node)], size)
+  } else {
+    step_is_kept(search, nodes, at, count, rule, [], size)
+  }
+}
+
+proof fn step_is_kept(
+  search: Search,
+  nodes: [Node],
+  at: Size,
+  count: Size,
+  rule: Transition,
+  children: [Size],
+  size: Int,
+) {
+  spec kept = search.kept.candidates
+  spec move = Move { symbol: rule.symbol, children, sets: right_sets(kept) }
+
+  require search.is_finished_up_to(size)
+    and search.size_above(rule, children) <= size_with(nodes, at, count) <= size
+  require search.left.is_stepwise and search.right.is_stepwise
+  require search.left.index.rules.has(rule)
+    and have_states(kept, children, rule.children, kept.size)
+  require search.right.starts_from_only(move, nodes, at, count)
+
+  claim search.has_kept(nodes, at, count, rule.state)
+
+  rule_is_followed(search, rule, children, size)
+  prove every position in 0..kept.size {
+    if search.stands_for_rule(position, rule, children) {
+      search.stands_for(position, nodes, at, count, rule.state)
+    }
+  } by {
+    step_adds_none(search.right, move, kept[position].right.set.ids, nodes, at, count)
+  }
 }

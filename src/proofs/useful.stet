@@ -36,13 +36,13 @@ proof fn one_height_fits_all(rules: [Transition], states: [State]) {
 }
 
 proof fn rule_inhabits_its_state(rules: [Transition], rule: Transition) {
-  require rules.has(rule) and have_trees(rules, rule.children)
+  require rules.has(rule) and have_trees(rules, needed_by(rule))
   claim has_a_tree(rules, rule.state)
 
-  one_height_fits_all(rules, rule.children)
+  one_height_fits_all(rules, needed_by(rule))
   prove every height: Steps {
     if height.count >= 0
-        and (every child in rule.children { has_a_tree_within(rules, child, height.count) }) {
+        and (every child in needed_by(rule) { has_a_tree_within(rules, child, height.count) }) {
       has_a_tree(rules, rule.state)
     }
   } by {
@@ -51,21 +51,23 @@ proof fn rule_inhabits_its_state(rules: [Transition], rule: Transition) {
 }
 
 proof fn rule_uses_its_children(set: Automaton, rule: Transition) {
-  require set.transitions().has(rule) and have_trees(set.transitions(), rule.children)
-  require set.is_useful(rule.state)
-  claim every child in rule.children { set.is_useful(child) }
+  spec rules = set.transitions()
 
-  prove every child in rule.children, depth: Steps {
-    if is_useful_within(set.transitions(), set.accepting.ids, rule.state, depth.count) {
-      set.is_useful(child)
+  require rules.has(rule) and have_trees(rules, needed_by(rule))
+  require set.is_useful(rule.state)
+
+  claim every state: State {
+    if mentions(rule, state) and has_a_tree(rules, state) { set.is_useful(state) }
+  }
+
+  prove every state: State, depth: Steps {
+    if mentions(rule, state)
+        and has_a_tree(rules, state)
+        and is_useful_within(rules, set.accepting.ids, rule.state, depth.count) {
+      set.is_useful(state)
     }
   } by {
-    prove is_useful_within(
-      set.transitions(),
-      set.accepting.ids,
-      child,
-      Steps { count: depth.count + 1 }.count,
-    )
+    prove is_useful_within(rules, set.accepting.ids, state, Steps { count: depth.count + 1 }.count)
   }
 }
 
@@ -109,105 +111,85 @@ proof fn useful_states_are_marked(set: Automaton, is_inhabited: [Bool], marks: [
 }
 
 // Whether `smaller` has the useful rules and accepting states of `whole`, renumbered.
-spec fn is_useful_part(
-  smaller: Automaton,
-  whole: Automaton,
-  is_useful: [Bool],
-  renumbered: [State],
-) -> Bool {
-  renumbered.size == is_useful.size
-    and marks_useful(is_useful, whole)
-    and has_useful_rules(smaller.transitions(), whole.transitions(), is_useful, renumbered)
+spec fn is_useful_part(smaller: Automaton, whole: Automaton, plan: Trimming) -> Bool {
+  plan.trims(whole.transitions(), smaller.transitions())
+    and marks_inhabited(plan.is_inhabited, whole.transitions())
+    and marks_useful(plan.is_useful, whole)
     and every state in whole.accepting.ids {
-      if is_marked(state, is_useful) { smaller.accepting.ids.has(renumbered[state]) }
+      if is_marked(state, plan.is_useful) { smaller.accepting.ids.has(plan.renumbered[state]) }
     }
 }
 
 proof fn kept_states_stay_inhabited(
-  smaller: Automaton,
-  whole: Automaton,
-  is_useful: [Bool],
-  renumbered: [State],
+  plan: Trimming,
+  rules: [Transition],
+  kept: [Transition],
   height: Int,
 ) {
-  require is_useful_part(smaller, whole, is_useful, renumbered)
+  require plan.trims(rules, kept)
   claim every state: State {
-    if is_marked(state, is_useful) and has_a_tree_within(whole.transitions(), state, height) {
-      has_a_tree_within(smaller.transitions(), renumbered[state], height)
+    if is_marked(state, plan.is_useful) and has_a_tree_within(rules, state, height) {
+      has_a_tree_within(kept, plan.renumbered[state], height)
     }
   }
 
   decreases max(height, 0)
 
-  if height > 0 {
-    kept_states_stay_inhabited(smaller, whole, is_useful, renumbered, height - 1)
-  }
-
-  prove every rule in whole.transitions() {
-    if is_marked(rule.state, is_useful)
-        and (every child in rule.children {
-          has_a_tree_within(whole.transitions(), child, Steps { count: height - 1 }.count)
-        }) {
-      are_marked(rule.children, is_useful)
+  if height <= 0 { return }
+  kept_states_stay_inhabited(plan, rules, kept, height - 1)
+  inhabited_states_are_marked(rules, plan.is_inhabited, height - 1)
+  prove every rule in rules {
+    if is_marked(rule.state, plan.is_useful)
+        and (every state in needed_by(rule) { has_a_tree_within(rules, state, height - 1) }) {
+      has_a_tree_within(kept, plan.renumbered[rule.state], height)
     }
   } by {
-    rule_uses_its_children(whole, rule)
+    prove plan.keeps(rule)
+    if kept.first_where(image => plan.turns_into(rule, image)) is some(image) {
+      trimmed_rule_has_states(rule, image, plan.is_inhabited, plan.renumbered)
+      prove every state in needed_by(image) { has_a_tree_within(kept, state, height - 1) }
+    }
   }
 }
 
-proof fn kept_states_stay_useful(
-  smaller: Automaton,
-  whole: Automaton,
-  is_useful: [Bool],
-  renumbered: [State],
-  depth: Int,
-) {
-  require is_useful_part(smaller, whole, is_useful, renumbered)
+proof fn kept_states_stay_useful(smaller: Automaton, whole: Automaton, plan: Trimming, depth: Int) {
+  spec rules = whole.transitions()
+  spec kept = smaller.transitions()
+
+  require is_useful_part(smaller, whole, plan)
+
   claim every state: State {
-    if is_useful_within(
-      whole.transitions(),
-      whole.accepting.ids,
-      state,
-      Steps { count: depth }.count,
-    ) {
-      is_marked(state, is_useful)
-        and is_useful_within(smaller.transitions(), smaller.accepting.ids, renumbered[state], depth)
+    if is_useful_within(rules, whole.accepting.ids, state, Steps { count: depth }.count) {
+      is_marked(state, plan.is_useful)
+        and is_useful_within(kept, smaller.accepting.ids, plan.renumbered[state], depth)
     }
   }
 
   decreases max(depth, 0)
 
-  if depth > 0 {
-    kept_states_stay_useful(smaller, whole, is_useful, renumbered, depth - 1)
-  }
-
+  if depth <= 0 { return }
+  kept_states_stay_useful(smaller, whole, plan, depth - 1)
   prove every state: State, height: Steps {
-    if is_marked(state, is_useful) and has_a_tree_within(whole.transitions(), state, height.count) {
-      has_a_tree(smaller.transitions(), renumbered[state])
+    if is_marked(state, plan.is_useful) and has_a_tree_within(rules, state, height.count) {
+      has_a_tree(kept, plan.renumbered[state])
     }
   } by {
-    kept_states_stay_inhabited(smaller, whole, is_useful, renumbered, height.count)
+    kept_states_stay_inhabited(plan, rules, kept, height.count)
   }
 
-  prove every rule in whole.transitions() {
-    if have_trees(whole.transitions(), rule.children)
-        and is_useful_within(whole.transitions(), whole.accepting.ids, rule.state, depth - 1) {
-      every child in rule.children {
-        is_marked(child, is_useful)
-          and is_useful_within(
-            smaller.transitions(),
-            smaller.accepting.ids,
-            renumbered[child],
-            depth,
-          )
-      }
+  prove every rule in rules, state: State {
+    if mentions(rule, state)
+        and has_a_tree(rules, state)
+        and have_trees(rules, needed_by(rule))
+        and is_useful_within(rules, whole.accepting.ids, rule.state, depth - 1) {
+      is_marked(state, plan.is_useful)
+        and is_useful_within(kept, smaller.accepting.ids, plan.renumbered[state], depth)
     }
   } by {
-    rule_uses_its_children(whole, rule)
-    prove are_marked(rule.children, is_useful)
-    prove any image in smaller.transitions() {
-      mirrors(rule, image, (from, to) => becomes(from, to, is_useful, renumbered))
-        and have_trees(smaller.transitions(), image.children)
+    prove plan.keeps(rule) and is_used_by(rule, state, plan.is_inhabited)
+    if kept.first_where(image => plan.turns_into(rule, image)) is some(image) {
+      trimmed_rule_has_states(rule, image, plan.is_inhabited, plan.renumbered)
+      prove have_trees(kept, needed_by(image))
     }
   }
 }
