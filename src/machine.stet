@@ -4,7 +4,7 @@ part of automaton
 
 // While a tree is checked, this many states of partly read nodes are stored to be looked up again.
 // There may be a new set after each child, which would be too many to keep.
-const partial_states_to_store = 1_000_000
+const partial_states_to_store = 4_000_000
 
 // Its rules are all plain. They're the set's own, or else steps, as stepwise.stet describes.
 type Machine {
@@ -189,9 +189,9 @@ fn Machine.step_through(
 
     pair = [partial, sets[child]]
     if room > 0 {
-      known = subsets.known_nodes.size
+      stored = subsets.stored.size
       partial = subsets.node_states(child_step, [0, 1], pair)
-      if subsets.known_nodes.size > known { room -= 1 + partial.set.ids.size }
+      if subsets.stored.size > stored { room -= partial.set.ids.size }
     } else {
       partial = subsets.passing_states(child_step, [0, 1], pair)
     }

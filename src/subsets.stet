@@ -15,7 +15,7 @@ pub type Subsets {
   numbers: Map<Frozen<IdSet>, Size> = Map(),
 
   // The number of a node's set, by its symbol and the numbers of its children's.
-  pub readonly known_nodes: Map<(Text, List<Size>), Size> = Map(),
+  known_nodes: Map<(Text, List<Size>), Size> = Map(),
 
   // Where some steps lead. Only those that lead to a stored set are kept, so no other set is held.
   known_steps: Map<Step, Reached> = Map(),

@@ -85,7 +85,7 @@ test "a node has just the states that the written-out rules give it" (seed: u64)
 test "a node is still read rightly once there are too many sets of states to store" {
   var rng = random.new(1)
   set = Automaton.parse("a -> p  b -> p  a -> x  f(p*, x{", p".repeat(500)}) -> s  accept [s]")
-  var children = List.filled_by(6_000, _ => Tree.leaf(["a", "b"][rng.below(2)]))
+  var children = List.filled_by(18_000, _ => Tree.leaf(["a", "b"][rng.below(2)]))
   deciding = each("a", "b")
   children[children.size - 501] = Tree.leaf(deciding)
   expect set.accepts(Tree("f", children)) == (deciding == "a")
