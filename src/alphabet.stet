@@ -10,7 +10,6 @@ pub fn Automaton.all_trees(alphabet: [Symbol]) -> Automaton {
 
   symbols = Set.of(alphabet).keys()
   rules = symbols.map(symbol => rule_for(symbol))
-  prove every i, symbol in symbols { is_rule_for(rules[i], symbol) }
   prove every tree: Tree, at: Size {
     can_get(rules, tree.nodes, at, width(tree.nodes, at), 0) == is_made_of(alphabet, tree.nodes, at)
   } by {
@@ -48,7 +47,6 @@ pub fn Automaton.symbols(self) -> List<Symbol> {
     @machine.index.starts.keys()
   }
 
-  prove are_symbols_of(symbols, @transitions())
   prove every tree: Tree {
     if @has(tree) { is_made_of(symbols, tree.nodes, tree.nodes.size - 1) }
   } by {

@@ -146,7 +146,6 @@ fn Automaton.of(
   states = List.filled_by(names.size, state => State(state))
   steps = Stepwise(rules, names.size, states)
   machine = Machine.of_steps(steps, accepting)
-  prove every state in 0..names.size { states[state] == state and states.has(state) }
   Automaton { machine, names, accepting, written: rules }
 }
 
@@ -301,7 +300,6 @@ fn combined(
   }
 
   if is_stepwise { rules = rules.map(rule => stepwise.as_listed(rule)) }
-  prove if is_stepwise { are_listed_as(old rules, rules) }
   set = Automaton.of(fresh_names(state_count), rules, accepting)
   prove every tree: Tree {
     set.has(tree) == run_accepts(old rules, is_stepwise, set.accepting.ids, tree)

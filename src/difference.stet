@@ -78,7 +78,7 @@ fn subtract(left: Automaton, right: Automaton, max_states: Size, max_rules: Size
   claim if fails OverBudget(over) { over.is_one_of(max_states, max_rules) }
 
   proof machine_has_its_trees(left)
-  proof machine_has_its_trees(right)
+  proof machine_has_its_trees(right)  // So the machines' difference is the sets'.
   if are_plain(left, right) {
     return left.machine.minus(right.machine, max_states, max_rules)
   }

@@ -79,7 +79,7 @@ fn Automaton.paired_with(self, other: Automaton, max_states: Size, max_rules: Si
   claim if fails OverBudget(over) { over.is_one_of(max_states, max_rules) }
 
   proof machine_has_its_trees(self)
-  proof machine_has_its_trees(other)
+  proof machine_has_its_trees(other)  // So the machines' intersection is the sets'.
   if are_plain(self, other) { return @machine.times(other.machine, max_states, max_rules) }
   @taking_turns().times(other.following(), max_states, max_rules)
 }
@@ -239,11 +239,7 @@ fn Product.visit(edit self, left_at: PrefixId, right_at: PrefixId) fails OverBud
   left_rules = @left.prefixes[left_at].complete_rules
   right_rules = @right.prefixes[right_at].complete_rules
   for left_rule in left_rules {
-    for j, right_rule in right_rules {
-      invariant every b in right_rules[..j] { @met.rules.has((left_rule, b)) }
-
-      @add_rules(left_rule, right_rule)
-    }
+    for right_rule in right_rules { @add_rules(left_rule, right_rule) }
   }
 }
 

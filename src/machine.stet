@@ -141,7 +141,6 @@ fn Machine.run(self, tree: Tree) -> List<Subset> {
   var subsets = Subsets(@index), sets = List<Subset>(), room = partial_states_to_store
   for at, node in tree.nodes {
     invariant sets.size == at and @are_states_of(sets, tree.nodes)
-    invariant identical(subsets.index, @index) and are_stored(sets, subsets.stored)
 
     states = if @is_stepwise {
       @step_through(edit subsets, tree, at, sets, edit room)
@@ -182,7 +181,6 @@ fn Machine.step_through(
     0,
   )
   for count, child in node.children {
-    invariant identical(subsets.index, @index) and (old subsets).stored.is_prefix_of(subsets.stored)
     invariant is_numbered(partial, subsets.stored)
       and if room > 0 { is_stored(partial, subsets.stored) }
     invariant @has_just(partial.set.ids, false, tree.nodes, at, count)

@@ -155,11 +155,7 @@ pub fn RuleIndex.new(take rules: List<Transition>, take skips: Skips) -> RuleInd
 
   var index = RuleIndex { skips }
   index.rules.reserve(rules.size)
-  for done, rule in take rules {
-    invariant index.rules == (old rules)[..done]
-
-    index.add(rule)
-  }
+  for rule in take rules { index.add(rule) }
 
   index
 }

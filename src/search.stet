@@ -473,19 +473,14 @@ fn built_by(steps: [Node], root: Size) -> List<Node> {
     is_marked(root, is_used) and are_built_by(result, steps, is_used)
   }
 
-  edges = steps.map(step => step.children)
-  is_used = reachable(edges, [root])
-  nodes = List.filled_by(steps.size, at => {
+  is_used = reachable(steps.map(step => step.children), [root])
+  List.filled_by(steps.size, at => {
     if is_used[at] and steps[at].symbol == end_step {
       node_after(steps, at)
     } else {
       Node { symbol: "" }
     }
   })
-
-  prove every at, step in steps { edges[at] == step.children }
-  prove is_marked(root, is_used) and are_built_by(nodes, steps, is_used)
-  nodes
 }
 
 fn node_after(steps: [Node], last: Size) -> Node {

@@ -81,11 +81,9 @@ pub proof fn one_more_skip_leads(skips: Skips, from: State, last: State, to: Sta
   require skips.lead(from, last) and skips.has(last, to)
   claim skips.lead(from, to)
 
-  prove from != last or skips.lead_within(from, last, Steps { count: 0 }.count)
   prove every steps: Steps {
     if skips.lead_within(from, last, steps.count) { skips.lead(from, to) }
   } by {
-    prove skips.lead_within(from, last, max(steps.count, 0))
     prove skips.lead_within(from, to, Steps { count: max(steps.count, 0) + 1 }.count)
   }
 }

@@ -60,6 +60,8 @@ internal fn Stepwise.new(rules: [Transition], whole_count: Size, wanted: [State]
   var draft = Draft { whole_count, sources: List.filled(2 * whole_count, List<Source>()) }
   for done, rule in rules {
     invariant draft.whole_count == whole_count and draft.is_valid()
+
+    // Each rule leaves one trail, which is what ties the steps to the rules.
     invariant draft.has_trails_for(rules[..done], extended.ids)
 
     draft.add_rule(rule, extended.has(rule.state))
@@ -67,8 +69,6 @@ internal fn Stepwise.new(rules: [Transition], whole_count: Size, wanted: [State]
 
   used = IdSet.of(rules.flat_map(rule => rule.children) + wanted)
   for done, state in used.ids {
-    invariant draft.whole_count == whole_count and draft.is_valid()
-    invariant draft.has_trails_for(rules, extended.ids)
     invariant every earlier in used.ids[..done] { draft.can_end(earlier, extended.ids) }
 
     if extended.has(state) { draft.end_twin(state) }
@@ -100,7 +100,6 @@ fn Draft.add_rule(edit self, rule: Transition, is_extended: Bool) {
   var source = first_source(rule, @whole_count)
   spec var passed: [Source] = [source]
   for i, child in rule.children {
-    invariant @is_grown_from(old self) and @knows(source)
     invariant passed.size == i + 1 and passed[i] == source and @is_path(rule, passed)
 
     source = @source_after(source, child, mark_at(rule.marks, i))
@@ -277,7 +276,6 @@ internal fn Stepwise.taking_turns(self) -> Stepwise {
   }
 
   rules = @rules.map(rule => arriving(rule, arrivals)) + added
-  prove @has_turns(rules, arrivals)
   proof turns_are_steps(self, rules, arrivals)
   turns = Stepwise { whole_count: @whole_count, state_count: 2 * @state_count, rules }
   proof turns_are_alike(turns, self, arrivals)

@@ -106,7 +106,6 @@ pub fn Automaton.trimmed(self) -> Automaton {
     trimming_is_exact(smaller, self, plan, tree)
   }
 
-  prove is_useful_part(smaller, self, plan)
   prove every from in 0..@names.size, depth: Steps {
     if is_useful_within(@transitions(), @accepting.ids, from, depth.count) {
       smaller.is_useful(renumbered[from])

@@ -139,7 +139,6 @@ proof fn match_is_covered(
     rule.children[position - 1],
     steps - 1,
   )
-  prove is_made_of(alphabet, nodes, child)
 }
 
 spec fn is_rule_for(rule: Transition, symbol: Symbol) -> Bool {
@@ -165,15 +164,6 @@ proof fn one_state_takes_all(rules: [Transition], alphabet: [Symbol], nodes: [No
   }
 
   claim can_get(rules, nodes, at, width(nodes, at), 0) == is_made_of(alphabet, nodes, at)
-
-  prove every rule in rules, symbol in alphabet {
-    if is_rule_for(rule, symbol) {
-      fewest_children(rule.marks, rule.children.size) == symbol.arity
-        and has_list(rule.marks, rule.children.size) == symbol.or_more
-    }
-  } by {
-    prove fewest_children(rule.marks, symbol.arity) == symbol.arity
-  }
 
   covered_trees_are_made_of(alphabet, rules, nodes, at)
   if is_made_of(alphabet, nodes, at) { tree_is_taken(rules, alphabet, nodes, at) }

@@ -238,7 +238,6 @@ proof fn states_mean_what_they_say(built: Difference, nodes: [Node], at: Size) {
     states_mean_what_they_say(built, nodes, child)
   }
 
-  plain_rules_never_skip(built.right)
   prove every added in built.rules {
     every id in built.right_states[added.state].set.ids {
       any rule in built.right.index.rules {
@@ -475,8 +474,6 @@ proof fn left_step_is_followed(
   require lies_over(chosen.children, rule, built.left_states) and chosen.symbol == rule.symbol
   require comes_from(built.rules, nodes, at, count, source_of(chosen))
   claim built.follows_steps(rule.state, nodes, at, count)
-
-  prove built.has_rule(rule, chosen.children)
 
   stepwise.source_is_followed(built.rules, nodes, at, count, source_of(chosen))
 }

@@ -242,12 +242,6 @@ proof fn state_is_its_source(
   }
 }
 
-proof fn trail_is_right(whole: Rewriting, trail: Trail) {
-  require whole.is_valid() and whole.draft.trails.has(trail)
-  claim whole.has_trail(trail) and whole.rules.has(trail.rule) and whole.draft.is_finished(trail)
-  claim trail.is_extended == whole.extended.has(trail.rule.state)
-}
-
 proof fn steps_give_state(
   whole: Rewriting,
   nodes: [Node],
@@ -274,7 +268,6 @@ proof fn steps_give_state(
 
   if found is some(trail) {
     spec size = trail.rule.children.size
-    trail_is_right(whole, trail)
     if reached == state and source is :node(node) {
       state_is_its_source(whole, nodes, at, count, node, trail.sources[size], depth - 1)
     }
@@ -321,14 +314,12 @@ proof fn steps_match(
   }
 
   spec less = if after is :node(_) { depth - 1 } else { depth }
-  prove comes_within(whole.steps, nodes, at, count, source, less)
   if mark.may_be_absent and source == before {
     steps_match(whole, nodes, at, count, trail, position - 1, less)
     match_skips(whole.rules, nodes, at, count, rule, position)
   } else if source is :child(node, child_state) {
     spec child = nodes[at].children[count - 1]
     spec from = if mark.may_repeat and after == :node(node) { position } else { position - 1 }
-    prove child_state == rule.children[position - 1]
     if from < position {
       state_is_its_source(whole, nodes, at, count - 1, node, before, less)
     }
@@ -386,7 +377,6 @@ proof fn state_has_steps(
   decreases max(depth, 0)
 
   spec trail = trail_of(whole, last_rule(whole.rules, nodes, at, count, state, depth))
-  trail_is_right(whole, trail)
   spec last = trail.sources[trail.rule.children.size]
   spec twin = draft.whole_count + state
   match_has_steps(whole, nodes, at, count, trail, trail.rule.children.size, depth - 1)
@@ -441,6 +431,5 @@ proof fn match_has_steps(
     source_gives_state(whole, nodes, at, count - 1, before, node)
   }
 
-  prove comes_from(whole.steps, nodes, at, count, source)
   if after is :node(state) { source_gives_state(whole, nodes, at, count, source, state) }
 }

@@ -179,11 +179,6 @@ proof fn step_is_true(progress: Progress, position: Size, at: PrefixId, right: [
     } by {
       prove can_start(kept, before, rule.children)
       prove kept[child].right.set.ids.has(rule.children[before.size])
-      prove index.leads_to(
-        kept[node].right.set.ids,
-        kept[child].right.set.ids,
-        index.trails[number][before.size + 1],
-      )
     }
   }
 }

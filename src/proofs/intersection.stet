@@ -463,16 +463,11 @@ proof fn paired_steps_split(
     and is_at(both.right.index.rules, nodes, at, count, q)
   decreases max(depth, 0)
 
-  prove has_paired_rules(
-    both.rules, both.meetings, both.left.index.rules, both.right.index.rules, both.numbers,
-  )
-
   spec rule = last_step(both.rules, nodes, at, count, state, depth)
   spec meeting = both.meetings[both.rules.find(rule) else 0]
   spec a = both.left.index.rules[meeting.0]
   spec b = both.right.index.rules[meeting.1]
   prove is_paired(rule, a, b, both.numbers)
-  prove a.state == p and b.state == q
   if source_of(rule) is :node(node) {
     paired_steps_split(both, nodes, at, count, a.children[0], b.children[0], node, depth - 1)
   }

@@ -313,7 +313,6 @@ proof fn state_follows_from_step(
   decreases max(depth.count, 0)
 
   spec last = last_step(index.rules, nodes, at, count, state, depth.count)
-  prove is_step(last, machine.whole_count)
   if move.children.size == 1 and not move.is_end() and not is_wait(last) {
     prove waits_in(index.rules, state) and move.states(0).has(state)
   } else if is_skip(last) or is_wait(last) {
@@ -328,7 +327,5 @@ proof fn state_follows_from_step(
     } by {
       one_more_skip_leads(index.skips, from, last.children[0], state)
     }
-  } else {
-    prove applies(last, move.symbol, move.children, move.sets)
   }
 }

@@ -471,11 +471,8 @@ proof fn every_step_is_kept(
   decreases max(depth, 0)
 
   spec rule = last_step(search.left.index.rules, nodes, at, count, state, depth)
-  prove is_step(rule, search.left.whole_count)
   if source_of(rule) is :child(node, child_state) {
     spec child = nodes[at].children[count - 1]
-    prove size_with(nodes, at, count)
-      == size_with(nodes, at, count - 1) + size_with(nodes, child, width(nodes, child))
     every_step_is_kept(search, nodes, at, count - 1, node, depth - 1, size)
     every_step_is_kept(search, nodes, child, width(nodes, child), child_state, depth - 1, size)
     spec first = search.kept_for(nodes, at, count - 1, node)

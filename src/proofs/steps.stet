@@ -187,11 +187,6 @@ proof fn deeper_states_stay(rules: [Transition], nodes: [Node], low: Int, high: 
 
   if low <= 0 { return }
   deeper_states_stay(rules, nodes, low - 1, high - 1)
-  prove every at: Size, count: Size, source: Source {
-    if comes_within(rules, nodes, at, count, source, low - 1) {
-      comes_within(rules, nodes, at, count, source, high - 1)
-    }
-  }
 }
 
 // The last step that brought a node to a state.
@@ -260,10 +255,6 @@ proof fn source_has_depth(
 
   claim has_depth
 
-  if source is :symbol(_) {
-    prove comes_within(rules, nodes, at, count, source, Steps { count: 0 }.count)
-  }
-
   if source is :child(state, child_state) {
     spec child = nodes[at].children[count - 1]
     prove every a: Steps, b: Steps {
@@ -275,7 +266,6 @@ proof fn source_has_depth(
       spec most = Steps { count: max(a.count, b.count) }
       deeper_states_stay(rules, nodes, a.count, most.count)
       deeper_states_stay(rules, nodes, b.count, most.count)
-      prove comes_within(rules, nodes, at, count, source, most.count)
     }
   }
 }
@@ -406,11 +396,6 @@ proof fn same_trees_have_same_depths(
       depth - 1,
     )
   }
-
-  prove every source: Source {
-    comes_within(rules, a, i, count, source, depth - 1)
-      == comes_within(rules, b, j, count, source, depth - 1)
-  }
 }
 
 pub spec fn is_listed_as(rule: Transition, listed: Transition) -> Bool {
@@ -469,12 +454,10 @@ proof fn step_is_listed(
 
   spec last = last_step(rules, nodes, at, count, state, depth)
   spec rule = listed[rules.find(last) else 0]
-  prove is_listed_as(last, rule)
   if source_of(last) is :child(node, child_state) {
     spec child = nodes[at].children[count - 1]
     step_is_listed(rules, listed, nodes, at, count - 1, node, depth - 1)
     step_is_listed(rules, listed, nodes, child, width(nodes, child), child_state, depth - 1)
-    match_starts(listed, nodes, at, count - 1, rule)
     match_takes_child(listed, nodes, at, count, rule, 0, 1)
   } else {
     if source_of(last) is :node(node) {
@@ -502,13 +485,11 @@ proof fn listed_rule_is_step(
 
   spec rule = last_rule(listed, nodes, at, count, state, depth)
   spec last = rules[listed.find(rule) else 0]
-  prove is_listed_as(last, rule)
   if source_of(last) is :node(node) {
     listed_rule_is_step(rules, listed, nodes, at, count, node, depth - 2)
   }
 
   if source_of(last) is :child(node, child_state) {
-    prove matches_within(listed, nodes, at, count - 1, rule, 0, depth - 2)
     spec child = nodes[at].children[count - 1]
     listed_rule_is_step(rules, listed, nodes, at, count - 1, node, depth - 3)
     listed_rule_is_step(rules, listed, nodes, child, width(nodes, child), child_state, depth - 2)

@@ -296,7 +296,6 @@ proof fn useful_run_is_kept(
     rule.children.size,
     steps - 1,
   )
-  prove plan.keeps(rule)
   if kept.first_where(image => plan.turns_into(rule, image)) is some(image) {
     useful_match_is_kept(
       plan,
@@ -332,7 +331,6 @@ proof fn useful_match_is_kept(
   decreases max(steps, 0)
 
   if position == 0 {
-    trimmed_rule_has_states(rule, image, plan.is_inhabited, plan.renumbered)
     if rule.extends is some(state) {
       useful_run_is_kept(plan, rules, kept, nodes, at, count, state, steps - 1)
     }
@@ -348,7 +346,6 @@ proof fn useful_match_is_kept(
   if from.0 < count {
     spec child = nodes[at].children[count - 1]
     run_is_inhabited(plan.is_inhabited, rules, nodes, child, width(nodes, child), state, steps - 1)
-    prove is_used_by(rule, state, plan.is_inhabited)
     useful_run_is_kept(plan, rules, kept, nodes, child, width(nodes, child), state, steps - 1)
     match_takes_child(
       kept,
@@ -431,7 +428,6 @@ proof fn kept_match_was_there(
 
   spec state = rule.children[position - 1]
   if not is_used_by(rule, state, plan.is_inhabited) {
-    prove rule.needed_at(position - 1) is none
     kept_match_was_there(plan, rules, kept, nodes, at, count, rule, image, position - 1, steps)
     match_skips(rules, nodes, at, count, rule, position)
     return

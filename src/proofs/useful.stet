@@ -144,7 +144,6 @@ proof fn kept_states_stay_inhabited(
       has_a_tree_within(kept, plan.renumbered[rule.state], height)
     }
   } by {
-    prove plan.keeps(rule)
     if kept.first_where(image => plan.turns_into(rule, image)) is some(image) {
       trimmed_rule_has_states(rule, image, plan.is_inhabited, plan.renumbered)
       prove every state in needed_by(image) { has_a_tree_within(kept, state, height - 1) }
