@@ -204,6 +204,16 @@ pub spec fn needed_by(rule: Transition) -> [State] {
     .map(i => rule.needed_at(i) else 0)
 }
 
+// Trimming calls `needed_at` too, so this says what it has to mean without it.
+pub proof fn only_required_states_are_needed(rule: Transition, state: State) {
+  claim needed_by(rule).has(state)
+    == (rule.extends == state or any i, child in rule.children {
+      child == state and mark_at(rule.marks, i) is :one | :one_or_more
+    })
+
+  prove rule.needed_at(rule.children.size) == rule.extends
+}
+
 pub spec fn mentions(rule: Transition, state: State) -> Bool {
   rule.children.has(state) or rule.extends == state
 }
