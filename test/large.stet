@@ -354,7 +354,8 @@ fn row(symbol: Str, leaves: [Text], length: Size) -> Tree {
 
 fn long_blocks(length: Size) {
   set = Automaton.parse(
-    "x -> expr  f -> name  call(name, expr*) -> expr  return(expr?) -> stmt  block(stmt+) -> stmt  accept [stmt]"
+    "x -> expr  f -> name  call(name, expr*) -> expr  return(expr?) -> stmt"
+      + "  block(stmt+) -> stmt  accept [stmt]"
   )
   timed("a long block", () => set.accepts(row("block", ["return"], length)), limits_for_marks)
 }

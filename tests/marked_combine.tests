@@ -106,7 +106,8 @@ test "a list meets both plain and marked rules" {
 
 test "intersecting again and again doesn't multiply the ways to skip a child" {
   set = Automaton.parse(
-    "n -> name  p -> param  t -> type  s -> stmt  function(name, param*, type?, stmt*) -> item  accept [item]"
+    "n -> name  p -> param  t -> type  s -> stmt"
+      + "  function(name, param*, type?, stmt*) -> item  accept [item]"
   )
   is_on_left = each(true, false)
   var both = copy set
