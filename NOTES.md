@@ -32,9 +32,6 @@
 - A child past the end of a rule's `marks` is unmarked, and a mark past the end of its `children` is
   ignored. A listed rule has a mark for each child, or no marks if all would be `:one`.
 - In text, spaces and comments may come between a child and its mark.
-- A rule whose state another rule extends gives a symbol with "or more", from its fewest children.
-- An intersection, a difference or a complement has only plain rules if both inputs do once they're
-  trimmed. Otherwise it has leaves, and extensions by at most one unmarked child.
 - `Tree.of_nodes` leaves out the nodes that aren't below the last one.
 - In text, a comment ends at a line feed, and a byte order mark is an error.
 - A repeated label is refused as soon as it's read, at the `$` of the later of the two in the text.

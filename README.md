@@ -13,26 +13,29 @@ fn main() {
   // What one stage of a compiler can produce.
   produced = Automaton.parse("""
     x -> expr
-    neg(expr) -> expr
-    add(expr, expr) -> expr
-    accept [expr]
+    f -> name
+    call(name, expr*) -> expr
+    return(expr?) -> stmt
+    block(stmt+) -> stmt
+    accept [stmt]
     """)
 
-  // What the next stage accepts. It can only negate a variable.
+  // What the next stage accepts. A call can have two arguments at most.
   accepted = Automaton.parse("""
-    x -> variable
     x -> expr
-    neg(variable) -> expr
-    add(expr, expr) -> expr
-    accept [expr]
+    f -> name
+    call(name, expr?, expr?) -> expr
+    return(expr?) -> stmt
+    block(stmt*) -> stmt
+    accept [stmt]
     """)
 
-  Console.print("{accepted.accepts(Tree.parse("add(x, neg(x))"))}")  // true
+  Console.print("{accepted.accepts(Tree.parse("block(return, return(call(f, x)))"))}")  // true
 
   // This fails with OverBudget if it would need more than 10,000 states.
   match produced.check_inclusion(accepted, 10_000) {
     :holds => Console.print("every tree is accepted")
-    :counterexample(tree) => Console.print("rejected: {tree}")  // rejected: neg(neg(x))
+    :counterexample(tree) => Console.print("rejected: {tree}")  // rejected: return(call(f, x, x, x))
   }
 }
 ```
@@ -44,6 +47,10 @@ demo/main.stet is a longer example, which `stet build demo/main.stet -o tmp/demo
 both of them can. Several rules may apply to one node. A tree is in the set if its root can have a
 state in the `accept` list.
 
+A child may have one mark after it: `*` for any number of such children, `+` for one or more, and `?`
+for none or one. A rule may have many marks, and applies if there's any way to divide the node's
+children, in order, among its own. A rule with no marks that extends nothing (see below) is *plain*.
+
 A symbol is a name and a number of children, so `f(x)` and `f(x, x)` have different symbols. Put a
 name in double quotes unless it's made of ASCII letters, digits, `_` and `.`, as in `"+"(x, x)`.
 Inside quotes, write `\"` and `\\`. `#` starts a comment.
@@ -54,8 +61,8 @@ subtree and repeats it, which is how a repeat of more than 32 nodes is printed.
 | Call | What it does |
 |-|-|
 | `Automaton.parse(text)`, `"{set}"` | Read and write a set. A `ParseError` has a line and a column. |
-| `Automaton(rules, accepting)` | Makes a set from `Rule { symbol, children, state }` values and state names. |
-| `Automaton.all_trees(alphabet)` | Every tree that's made of these `Symbol { name, arity }` values. |
+| `Automaton(rules, accepting)` | Makes a set from `Rule { symbol, children, state }` values and state names. A rule may also have `marks`, with `:one`, `:optional`, `:any_number` or `:one_or_more` for each child. |
+| `Automaton.all_trees(alphabet)` | Every tree that's made of these `Symbol { name, arity }` values. With `or_more: true`, a symbol has that many children or more. |
 | `rules()`, `states()`, `accepting_states()`, `symbols()` | What a set is made of. |
 | `accepts(tree)` | Whether the tree is in the set. |
 | `node_states(tree)` | The states that each of `tree.nodes` can have, to see why it's rejected. |
@@ -71,6 +78,40 @@ subtree and repeats it, which is how a repeat of more than 32 nodes is printed.
 | `Tree.of_nodes(nodes)`, `tree.nodes` | Build or walk a tree of any size, as a list with children first and the root last. |
 | `symbol()`, `children()`, `node_count()` | The root's symbol and children, and the count of all nodes as a `big.Nat`. |
 
+Among a set's `symbols()`, a rule with `*` or `+` gives its fewest children or more, and a rule whose
+only marks are `?` gives each count that it allows.
+
+## Extensions
+Marks can't say that `a` and `b` come in turn, so there's one more form of rule. An *extension* has
+`@` and a state in place of its symbol:
+
+    k -> key
+    v -> value
+    map -> pairs
+    @pairs(key, value) -> pairs
+    accept [pairs]
+
+`@q(key, value) -> r` says that a node which could have the state `q` can have `r` once it's given
+two more children, a `key` and a `value`. It's still one node, with the same symbol, so this set has
+`map`, `map(k, v)`, `map(k, v, k, v)` and so on. An extension's children may have marks, and `@q -> r`
+adds none, so any node that can have `q` can have `r`. Without text, write
+`Rule { symbol: "q", extends: true, children, state }`.
+
+If either set has a rule that isn't plain once it's trimmed, as an alphabet's `or_more` does, then an
+intersection, a difference or a complement is listed as leaves, and extensions that add at most one
+child. Those rules and their states count against its limits, so allow for each kind of partly built
+node. `a -> p  f(p*) -> s  accept [s]` intersected with itself is:
+
+    a -> q0
+    f -> q1
+    @q0 -> q2
+    @q1 -> q3
+    @q1(q2) -> q1
+    accept [q3]
+
+A rule whose state is extended gives a symbol with `or_more`. So that set's symbols are `a` and `f`
+with any number of children, which covers more than its trees use.
+
 ## Budgets
 Inclusion, difference and complement can need exponentially many states, and an intersection can be
 as large as the product of its parts. Each fails with `OverBudget`, which names the limit, when it
@@ -81,8 +122,20 @@ rules, and a result with exactly that many is returned. For inclusion, a state i
 of partly built node, that the search has to tell from the others. Allow at least one for each state
 of the first set and each child in its rules.
 
+If either set has marks or extensions, allow an inclusion at least three states for each state, each
+rule and each child of the first set. That's enough against the empty set. Multiply it by the number
+of ways that the second set can see the same list, since the search may have to try each:
+- The example at the top needs 27 states.
+- A list that's checked against 40 optional children is tried at each length, and needs 89. A rule
+  with `p?` 40 times needs 1,687 against itself, which grows with the square.
+- A second set that has to remember the last n children, as with `f(p*, x, p, p)` beside
+  `f(p*, y, p, p)`, can need 2^n times as many.
+
 A budget counts states and rules, and not time or memory. On one core, sets of 100,000 rules usually
-take 0.1 to 0.4 s for each operation, but these can cost far more:
+take 0.1 to 0.4 s for each operation, and a node with 500,000 children is checked in 0.04 s, but
+these can cost far more:
+- **A large set with any marks or extensions.** All of its rules are then taken one child at a time,
+  which takes 2 to 8 times as long. Comparing two sets of 200,000 rules can take over 1 GB.
 - **A search that can drop few trees.** If a symbol has two or more children, time grows with the
   square of the states found, or worse. One such set of about 100 rules takes 5 s.
 - **Many different trees that each have many states.** Each distinct set of states is stored once,
@@ -109,14 +162,19 @@ A difference isn't trimmed, so `set.difference(set, …)` has states, and can ru
 empty. To ask whether a difference is empty, use `check_inclusion`.
 
 ## What's proved
-These hold for every set and tree. src/meaning.stet defines what rules mean and which states are
-useful, and src/tree.stet what a tree's size is and when two trees are the same.
+These hold for every set and tree, with any mix of plain rules, marks and extensions.
+src/meaning.stet defines what rules mean and which states are useful. There a marked rule means all
+the plain rules that it stands for, of any length. src/tree.stet defines a tree's size, and when two
+trees are the same.
 
 **Sets**
 - `Automaton(rules, accepting)` accepts a tree exactly when those rules can give its root one of
-  those states. It lists the same rules and accepting states back, and no others.
+  those states. It lists the same rules, with the same mark on each child, and the same accepting
+  states back, and no others.
 - However a set was made, `rules()` and `accepting_states()` describe exactly its trees, and no two
-  of its states have the same name. `symbols()` and `node_states` agree with its rules.
+  of its states have the same name. `symbols()` and `node_states` agree with its rules, and its symbols cover
+  every tree in it.
+- `all_trees` has exactly the trees made of its alphabet.
 - A union, an intersection or a difference has a tree exactly when the logic on its parts says so. A
   complement has exactly the trees made of its alphabet that the set doesn't.
 - `trimmed` has the same trees as the set that it came from, and no useless state. `useless_states`
@@ -149,7 +207,13 @@ returned. That check is proved never to fail.
 **Only tested,** against a plain model on random sets, by hand and on large inputs:
 - How much budget a call needs: a difference makes one state for each way that the two sets see a
   tree and no rule twice, an intersection counts nothing that its result wouldn't have, and
-  inclusion drops the trees that it can. More budget never changes an answer.
+  inclusion drops the trees that it can. More budget never changes an answer. With marks, the tests
+  are that a result fits just its own counts, and that the budget above is enough against the empty
+  set. The other figures for marks were only measured.
+- Which marks may be absent and which may repeat, since the code and the definitions read one table,
+  in src/mark.stet. The model writes the plain rules out for itself.
+- That `trimmed` lists the marks of the children that it keeps as they were, and that a set has no
+  states but the ones that you named.
 - Time and memory, on the shapes in test/large.stet.
 - What text is read as, how a set or a tree is written, and the errors for bad text or nodes.
 - Equal trees have equal `nodes`, so that `==` compares them, and no subtree is stored twice.
