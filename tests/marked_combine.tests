@@ -3,6 +3,7 @@ import tree_automata { Automaton, OverBudget, Symbol, Tree }
 import ./marked_model { listing_of, widest, written_out }
 
 const limit = 100_000
+const plenty = 10_000_000
 const any_order = "a -> p  b -> p  f(p*) -> s  accept [s]"
 
 const doubled =
@@ -131,19 +132,28 @@ test "useless marked rules make no difference to a combined set" {
   expect "{other.difference(padded, limit, limit)}" == "{other.difference(set, limit, limit)}"
 }
 
-test "the operations agree with each other on lists of every length" (seed: u64) {
+fn expect_operations_to_agree(seed: u64) {
   var rng = random.new(seed)
   grammars = marked_model.random_pair(edit rng)
   (left, right) = (grammars.0.automaton(), grammars.1.automaton())
-  outside = left.difference(right, limit, limit)
+  outside = left.difference(right, plenty, plenty)
   fewest = outside.smallest_example().map(tree => tree.node_count())
-  match left.check_inclusion(right, limit) {
+  match left.check_inclusion(right, plenty) {
     :holds => expect fewest is none
     :counterexample(tree) => expect fewest == tree.node_count()
   }
 
-  expect outside.intersection(right, limit, limit).smallest_example() is none
-  rejoined = outside.union(left.intersection(right, limit, limit))
-  expect rejoined.check_inclusion(left, limit) == :holds
-  expect left.check_inclusion(rejoined, limit) == :holds
+  expect outside.intersection(right, plenty, plenty).smallest_example() is none
+  rejoined = outside.union(left.intersection(right, plenty, plenty))
+  expect rejoined.check_inclusion(left, plenty) == :holds
+  expect left.check_inclusion(rejoined, plenty) == :holds
+}
+
+test "the operations agree with each other on lists of every length" (seed: u64) {
+  expect_operations_to_agree(seed)
+}
+
+test "they agree where a difference has 35,000 rules, and its intersection 166,000" {
+  set_time_limit(120s)
+  expect_operations_to_agree(8194)
 }
