@@ -35,7 +35,7 @@ pub type Stepwise {
 pub type Source = symbol(Text) | node(State) | child(State, State)
 
 // The steps so far, as the sources of each state. The whole states come first, and then a partial
-// twin of each, for extensions to go on from.
+// twin of each, for its rules to end in and for extensions to go on from.
 type Draft {
   whole_count: Size,
   sources: List<List<Source>>,
@@ -46,8 +46,8 @@ type Draft {
   trails: ProofOnly<List<Trail>> = proof_only([]),
 }
 
-// A state that's only extended isn't given to whole trees unless it's `wanted`, since it would tell
-// apart trees that no rule can.
+// A state that's no rule's child needn't be given to whole trees unless it's `wanted`, and would
+// tell apart trees that no rule can.
 internal fn Stepwise.new(rules: [Transition], whole_count: Size, wanted: [State]) -> Stepwise {
   proved require has_states_below(rules, whole_count) and are_below(wanted, whole_count)
   proved require whole_count <= Size.max_items()
@@ -69,9 +69,9 @@ internal fn Stepwise.new(rules: [Transition], whole_count: Size, wanted: [State]
 
   used = IdSet.of(rules.flat_map(rule => rule.children) + wanted)
   for done, state in used.ids {
-    invariant every earlier in used.ids[..done] { draft.can_end(earlier, extended.ids) }
+    invariant every earlier in used.ids[..done] { draft.can_end(earlier) }
 
-    if extended.has(state) { draft.end_twin(state) }
+    draft.end_twin(state)
   }
 
   steps = Stepwise { whole_count, state_count: draft.sources.size, rules: draft.steps() }
@@ -126,7 +126,8 @@ fn Draft.source_after(edit self, source: Source, child: State, mark: Mark) -> So
   }
 }
 
-// Gives a rule's state to the nodes that come from its last source, or its twin if it's extended.
+// Gives a rule's state to the nodes that come from its last source. They go by way of its twin, so
+// that it doesn't matter which rule they took, unless that would only add a skip.
 fn Draft.finish(
   edit self,
   source: Source,
@@ -140,12 +141,8 @@ fn Draft.finish(
     and trail.is_extended == is_extended
   claim @is_valid() and @whole_count == old @whole_count and @trails == old @trails + [trail]
 
-  if is_extended {
-    @sources[@whole_count + state].push(source)
-  } else {
-    last = @state_of(source)
-    @sources[state].push(:node(last))
-  }
+  target = if source is :node(_) and not is_extended { state } else { @whole_count + state }
+  @sources[target].push(source)
 
   @trails = proof_only(@trails + [trail])
 }
@@ -154,10 +151,11 @@ fn Draft.end_twin(edit self, state: State) {
   proved require @is_valid() and state < @whole_count
   claim @is_valid() and @whole_count == old @whole_count and @trails == old @trails
   claim every other: State {
-    if other == state or (old self).ends_twin(other) { @ends_twin(other) }
+    if other == state or (old self).can_end(other) { @can_end(other) }
   }
 
-  @sources[state].push(:node(@whole_count + state))
+  twin = @whole_count + state
+  if not @sources[twin].is_empty() { @sources[state].push(:node(twin)) }
 }
 
 // Returns a partial state for just the nodes that come from this source.

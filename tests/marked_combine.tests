@@ -157,3 +157,14 @@ test "they agree where a difference has 35,000 rules, and its intersection 166,0
   set_time_limit(120s)
   expect_operations_to_agree(8194)
 }
+
+test "one marked rule doesn't make a state of each plain rule beside it" {
+  var text = "one -> 1  list(0*) -> 0  accept [0]"
+  for a in 0..20 {
+    for b in 0..20 { text.add(" add({a}, {b}) -> {(a + b) % 20}") }
+  }
+
+  sums = Automaton.parse(text)
+  expect sums.intersection(sums, 100, 500).accepts(Tree.parse("list(list, list)"))
+  expect sums.difference(sums, 100, 500).smallest_example() is none
+}

@@ -11,6 +11,10 @@ spec fn Trail.ends_with(self, state: Int, source: Source) -> Bool {
     and @sources[@rule.children.size] == source
 }
 
+spec fn Trail.ends_in(self, sources: [Source]) -> Bool {
+  any source in sources { @ends_with(@rule.state, source) }
+}
+
 spec fn Draft.knows(self, source: Source) -> Bool {
   match source {
     :symbol(_) => true
@@ -69,23 +73,13 @@ spec fn Draft.is_trail(self, trail: Trail) -> Bool {
   trail.sources.size == trail.rule.children.size + 1 and @is_path(trail.rule, trail.sources)
 }
 
-spec fn Draft.is_end_of(self, source: Source, trail: Trail) -> Bool {
-  source is :node(node)
-    and trail.rule.children.size < trail.sources.size
-    and @stands_for(node, trail.sources[trail.rule.children.size])
-}
-
 spec fn Draft.has_room(self) -> Bool { 2 * @whole_count <= @sources.size }
 
 spec fn Draft.is_finished(self, trail: Trail) -> Bool {
   state = trail.rule.state
-  @has_room()
-    and state < @whole_count
-    and if trail.is_extended {
-      any source in @sources[@whole_count + state] { trail.ends_with(state, source) }
-    } else {
-      any source in @sources[state] { @is_end_of(source, trail) }
-    }
+  if not @has_room() or state >= @whole_count { return false }
+  trail.ends_in(@sources[@whole_count + state])
+    or (not trail.is_extended and trail.ends_in(@sources[state]))
 }
 
 spec fn Draft.is_twin(self, source: Source, state: State) -> Bool {
@@ -95,8 +89,8 @@ spec fn Draft.is_twin(self, source: Source, state: State) -> Bool {
 // Whether a source of a whole state or its twin is there because of some rule.
 spec fn Draft.is_called_for(self, source: Source, state: State) -> Bool {
   if state < @whole_count {
-    @is_twin(source, state)
-      or any trail in @trails { trail.rule.state == state and @is_end_of(source, trail) }
+    if source is not :node(_) { return false }
+    @is_twin(source, state) or any trail in @trails { trail.ends_with(state, source) }
   } else {
     state >= 2 * @whole_count
       or any trail in @trails { trail.ends_with(state - @whole_count, source) }
@@ -132,8 +126,10 @@ spec fn Draft.ends_twin(self, state: State) -> Bool {
   state < @sources.size and any source in @sources[state] { @is_twin(source, state) }
 }
 
-spec fn Draft.can_end(self, state: State, extended: [State]) -> Bool {
-  not extended.has(state) or @ends_twin(state)
+spec fn Draft.can_end(self, state: State) -> Bool {
+  @has_room()
+    and state < @whole_count
+    and (@sources[@whole_count + state].size == 0 or @ends_twin(state))
 }
 
 spec fn are_steps_for(steps: [Transition], sources: [List<Source>]) -> Bool {
@@ -166,9 +162,7 @@ spec fn Rewriting.is_valid(self) -> Bool {
 
 spec fn Rewriting.can_apply(self, rule: Transition) -> Bool {
   (if rule.extends is some(state) { state < @draft.whole_count and @extended.has(state) })
-    and every child in rule.children {
-      child < @draft.whole_count and @draft.can_end(child, @extended)
-    }
+    and every child in rule.children { child < @draft.whole_count and @draft.can_end(child) }
 }
 
 spec fn Rewriting.has_trail(self, trail: Trail) -> Bool {
@@ -177,7 +171,7 @@ spec fn Rewriting.has_trail(self, trail: Trail) -> Bool {
 
 proof fn rewriting_is_exact(whole: Rewriting, nodes: [Node], at: Size, count: Size, state: State) {
   require whole.is_valid() and whole.draft.has_room()
-  require state < whole.draft.whole_count and whole.draft.can_end(state, whole.extended)
+  require state < whole.draft.whole_count and whole.draft.can_end(state)
   claim is_at(whole.steps, nodes, at, count, state) == can_get(whole.rules, nodes, at, count, state)
 
   prove every depth: Steps {
@@ -258,20 +252,8 @@ proof fn steps_give_state(
   decreases (max(depth, 0), 0)
 
   spec source = last_source(whole, nodes, at, count, reached, depth)
-  spec found = whole.draft.trails.first_where(trail => {
-    if reached == state {
-      trail.rule.state == state and whole.draft.is_end_of(source, trail)
-    } else {
-      trail.ends_with(state, source)
-    }
-  })
-
-  if found is some(trail) {
+  if whole.draft.trails.first_where(trail => trail.ends_with(state, source)) is some(trail) {
     spec size = trail.rule.children.size
-    if reached == state and source is :node(node) {
-      state_is_its_source(whole, nodes, at, count, node, trail.sources[size], depth - 1)
-    }
-
     steps_match(whole, nodes, at, count, trail, size, depth - 1)
     match_gives_state(whole.rules, nodes, at, count, trail.rule)
   } else if source is :node(twin) {
@@ -372,7 +354,7 @@ proof fn state_has_steps(
     is_at(whole.steps, nodes, at, count, draft.whole_count + state)
   }
 
-  claim if draft.can_end(state, whole.extended) { is_at(whole.steps, nodes, at, count, state) }
+  claim if draft.can_end(state) { is_at(whole.steps, nodes, at, count, state) }
 
   decreases max(depth, 0)
 
@@ -380,15 +362,13 @@ proof fn state_has_steps(
   spec last = trail.sources[trail.rule.children.size]
   spec twin = draft.whole_count + state
   match_has_steps(whole, nodes, at, count, trail, trail.rule.children.size, depth - 1)
-  if trail.is_extended {
+  if trail.ends_in(draft.sources[twin]) {
     source_gives_state(whole, nodes, at, count, last, twin)
     if draft.ends_twin(state) {
       source_gives_state(whole, nodes, at, count, :node(twin), state)
     }
-  } else if draft.sources[state].first_where(source => draft.is_end_of(source, trail))
-      is some(:node(node)) {
-    source_gives_state(whole, nodes, at, count, last, node)
-    source_gives_state(whole, nodes, at, count, :node(node), state)
+  } else {
+    source_gives_state(whole, nodes, at, count, last, state)
   }
 }
 
