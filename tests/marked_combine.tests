@@ -11,7 +11,7 @@ const doubled =
 
 // Checks that a set is returned with its own counts as the limits, and not with one fewer.
 fn expect_exact_budget(combine: fn(Size, Size) -> Automaton fails OverBudget) {
-  full = combine(limit, limit)
+  full = combine(plenty, plenty)
   (states, rules) = (full.states().size, full.rules().size)
   expect Set.of(full.rules()).size == rules
   expect "{combine(states, rules)}" == "{full}"
@@ -35,7 +35,7 @@ fn expect_logic(
   var rng = random.new(seed)
   (left, right) = marked_model.random_pair(edit rng)
   (first, second) = (written_out(left, widest), written_out(right, widest))
-  combined = combine(left.automaton(), right.automaton(), limit, limit)
+  combined = combine(left.automaton(), right.automaton(), plenty, plenty)
   copies = [combined, listing_of(combined).automaton(), Automaton.parse("{combined.trimmed()}")]
   for term in marked_model.small_terms() {
     (tree, expected) = (term.tree(), logic(first.accepts(term), second.accepts(term)))
@@ -56,6 +56,15 @@ test "a union of marked sets has the trees that are in either" (seed: u64) {
 
 test "a difference of marked sets has the trees that are only in the first" (seed: u64) {
   expect_logic(seed, (a, b, states, rules) => a.difference(b, states, rules), (a, b) => a and not b)
+}
+
+test "so does one of two small sets that needs 119,000 rules" {
+  set_time_limit(120s)
+  expect_logic(
+    16212103289405242885,
+    (a, b, states, rules) => a.difference(b, states, rules),
+    (a, b) => a and not b,
+  )
 }
 
 test "a complement within any number of children has the trees that aren't in the set" (seed: u64) {
