@@ -135,7 +135,7 @@ A budget counts states and rules, and not time or memory. On one core, sets of 1
 take 0.1 to 0.4 s for each operation, and a node with 500,000 children is checked in 0.04 s, but
 these can cost far more:
 - **A large set with any marks or extensions.** All of its rules are then taken one child at a time,
-  which takes 2 to 8 times as long. Comparing two sets of 200,000 rules can take over 1 GB.
+  which takes about 2 to 10 times as long. Comparing two sets of 200,000 rules can take over 1 GB.
 - **A search that can drop few trees.** If a symbol has two or more children, time grows with the
   square of the states found, or worse. One such set of about 100 rules takes 5 s.
 - **Many different trees that each have many states.** Each distinct set of states is stored once,
