@@ -1,10 +1,5 @@
 # Notes
 
-## Open questions
-- Is it enough that old programs need no change unless a pattern names every field of a `Rule` or a
-  `Symbol`? `rules()` and `symbols()` can't describe a marked set without new fields, and Stet then
-  wants a `..` at the end of a pattern such as `Rule { symbol, children, state } = rule`.
-
 ## Rules that must always hold
 1. A tree is accepted exactly when my rules can give its root an accepting state.
 2. A combined set accepts a tree exactly when the logic on its parts says so, whatever the budget.
@@ -22,6 +17,8 @@
 12. A marked rule means just what all the plain rules that it stands for would mean together, with
     no longest list, in every operation.
 13. However a set was made, its symbols cover every tree in it.
+14. Each state of a union has a name that begins with the name of the state that it came from.
+15. In a union, a name that only one of the two sets uses is unchanged.
 
 ## Other rules
 - A tree with a symbol that a set's rules never mention is rejected. It isn't an error.
@@ -36,7 +33,10 @@
 - In text, a comment ends at a line feed, and a byte order mark is an error.
 - A repeated label is refused as soon as it's read, at the `$` of the later of the two in the text.
 - `f()` and `f` are the same leaf, in a tree or a rule.
-- A combined set names its states `q0`, `q1` and so on, and isn't trimmed. `trimmed` keeps names.
+- Where both sets of a union use a name, its two states get the lowest two numbers, from 1, that make
+  names which neither set uses. So if either set has an `expr.1`, they're `expr.2` and `expr.3`.
+- An intersection, a difference or a complement names its states `q0`, `q1` and so on.
+- A combined set isn't trimmed. `trimmed` keeps names.
 - States that are useless in either input don't count against a budget.
 - A result that would pass both of its limits fails with whichever the work reaches first.
 - A search that runs out says only that, even if it has a larger counterexample waiting.
