@@ -310,7 +310,7 @@ fn combined(
   set
 }
 
-// Names the states of a combined set. Names made from its parts' would grow with each combination.
+// Names states that each stand for several. Names made from theirs would grow with each operation.
 fn fresh_names(count: Size) -> List<Text> {
   claim result.size == count and are_distinct(result)
 

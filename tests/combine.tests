@@ -73,16 +73,18 @@ test "an intersection lists its rules and names its states breadth first" {
     """
 }
 
-test "a large combined set names each state after its position, and reads back" {
+test "a large intersection or difference names each state after its position, and reads back" {
   (long, even) = (multiples(1_200), multiples(2))
-  combined = each(
-    long.union(even),
-    long.intersection(even, plenty, plenty),
-    even.difference(long, plenty, plenty),
-  )
+  combined = each(long.intersection(even, plenty, plenty), even.difference(long, plenty, plenty))
   expect combined.states().size >= 1_200
   for position, name in combined.states() { expect name == "q{position}" }
   expect Automaton.parse("{combined}").states().size == combined.states().size
+}
+
+test "a large union numbers just the names that both sets use, and reads back" {
+  either = multiples(1_200).union(multiples(2))
+  expect either.states() == ["0.1", "1.1"] + List.filled_by(1_198, n => "{n + 2}") + ["0.2", "1.2"]
+  expect Automaton.parse("{either}").states() == either.states()
 }
 
 test "a difference has the trees that are only in the first set" (seed: u64) {
