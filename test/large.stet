@@ -15,6 +15,9 @@ const limits_to_run_out = tasks.Limits { cpu: :total(5s), memory: 500_000_000 }
 // What the ticket for marks allows each of its large cases.
 const limits_for_marks = tasks.Limits { cpu: :total(5s), memory: 1 << 30 }
 
+// What the ticket for a union's names allows its large case.
+const limits_for_unions = tasks.Limits { cpu: :total(5s), memory: 1 << 30 }
+
 fn timed<E: Copy>(
   title: Str,
   is_right: concurrent fn() -> Bool fails E,
@@ -426,7 +429,32 @@ fn distant_child(length: Size) {
   })
 }
 
+// One number, with a state for each number up to it.
+fn counting(prefix: Str, length: Size) -> Automaton {
+  var text = "z -> {prefix}0  accept [{prefix}{length}]"
+  for n in 0..length { text.add(" s({prefix}{n}) -> {prefix}{n + 1}") }
+  Automaton.parse(text)
+}
+
+fn many_shared_names(length: Size) {
+  set = counting("n", length)
+  timed("shared names: union", () => {
+    twice = set.union(set)
+    twice.states().size == 2 * length + 2
+      and twice.accepting_states() == ["n{length}.1", "n{length}.2"]
+  }, limits_for_unions)
+
+  // Here `n` has to skip every number up to the length.
+  leaf = Automaton.parse("x -> n  accept [n]")
+  crowded = counting("n.", length).union(leaf)
+  timed("taken numbers: union", () => {
+    crowded.union(crowded).accepting_states()
+      == ["n.{length}.1", "n.{length + 1}", "n.{length}.2", "n.{length + 2}"]
+  }, limits_for_unions)
+}
+
 fn main() {
+  many_shared_names(100_000)
   long_blocks(500_000)
   for count in [40, 300] {
     many_optional_children(count)
