@@ -10,7 +10,7 @@ part search
 part trim
 part union
 part proofs/alphabet, proofs/difference, proofs/found_tree, proofs/intersection, proofs/machine
-part proofs/names, proofs/search, proofs/trim, proofs/union, proofs/useful
+part proofs/names, proofs/search, proofs/trim, proofs/union, proofs/union_names, proofs/useful
 
 import big
 import scan { ParseError, Scanner }
