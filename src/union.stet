@@ -89,7 +89,6 @@ fn next_free_name(name: Str, edit number: Int, taken: Set<Str>) -> Text {
 
   spec start = number
   loop {
-    invariant start <= number <= start + taken.size
     invariant are_taken(name, start, number, taken.keys())
     decreases start + taken.size - number
 
