@@ -66,7 +66,7 @@ subtree and repeats it, which is how a repeat of more than 32 nodes is printed.
 | `rules()`, `states()`, `accepting_states()`, `symbols()` | What a set is made of. |
 | `accepts(tree)` | Whether the tree is in the set. |
 | `node_states(tree)` | The states that each of `tree.nodes` can have, to see why it's rejected. |
-| `union(other)` | The trees in either set. |
+| `union(other)` | The trees in either set. Its states keep your names, as described below. |
 | `intersection(other, max_states, max_rules)` | The trees in both sets. |
 | `difference(other, max_states, max_rules)` | The trees in this set and not in the other. |
 | `complement(alphabet, max_states, max_rules)` | The trees made of the alphabet that aren't in the set. `set.symbols()` is often the alphabet that you want. |
@@ -80,6 +80,26 @@ subtree and repeats it, which is how a repeat of more than 32 nodes is printed.
 
 Among a set's `symbols()`, a rule with `*` or `+` gives its fewest children or more, and a rule whose
 only marks are `?` gives each count that it allows.
+
+## State names in a union
+A union lists the first set's states and rules, and then the second's. A state keeps its name if only
+one of the two sets uses that name. If both do, even for a useless state, each of the two states gets
+a dot and a number, and the first set's is lower. Symbols are never renamed. So the union of
+`x -> expr  return(expr?) -> stmt  accept [stmt]` and `y -> expr  print(expr+) -> line  accept [line]`
+is:
+
+    x -> expr.1
+    return(expr.1?) -> stmt
+    y -> expr.2
+    print(expr.2+) -> line
+    accept [stmt, line]
+
+The numbers count from 1, and skip any that would make a name which either set already uses. If one
+set has an `expr.1`, perhaps from an earlier union, the two states named `expr` become `expr.2` and
+`expr.3`. A name that needs quotes has its number inside them, as in `"a b.1"`.
+
+`trimmed` keeps the names of the states that stay. An intersection, a difference or a complement
+names its states `q0`, `q1` and so on.
 
 ## Extensions
 Marks can't say that `a` and `b` come in turn, so there's one more form of rule. An *extension* has
@@ -177,6 +197,9 @@ trees are the same.
 - `all_trees` has exactly the trees made of its alphabet.
 - A union, an intersection or a difference has a tree exactly when the logic on its parts says so. A
   complement has exactly the trees made of its alphabet that the set doesn't.
+- A union has one state for each state of its two sets, whose name begins with that state's name. A
+  name that only one set uses is unchanged. One that both use gets a dot and a number, which is lower
+  for the first set.
 - `trimmed` has the same trees as the set that it came from, and no useless state. `useless_states`
   lists just the useless ones.
 
@@ -218,4 +241,5 @@ returned. That check is proved never to fail.
 - What text is read as, how a set or a tree is written, and the errors for bad text or nodes.
 - Equal trees have equal `nodes`, so that `==` compares them, and no subtree is stored twice.
 - The order of rules and states, that no rule is listed twice, and which state has which name in a
-  trimmed or combined set.
+  trimmed set, an intersection, a difference or a complement.
+- That a union's numbers are the lowest ones that are free.
