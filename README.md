@@ -182,7 +182,9 @@ A difference isn't trimmed, so `set.difference(set, …)` has states, and can ru
 empty. To ask whether a difference is empty, use `check_inclusion`.
 
 ## What's proved
-These hold for every set and tree, with any mix of plain rules, marks and extensions.
+These hold for every set and tree, with any mix of plain rules, marks and extensions. The proofs
+start after any text has been read. That `parse` gives the set or tree that you wrote is only tested.
+
 src/meaning.stet defines what rules mean and which states are useful. There a marked rule means all
 the plain rules that it stands for, of any length. src/tree.stet defines a tree's size, and when two
 trees are the same.
@@ -192,11 +194,13 @@ trees are the same.
   those states. It lists the same rules, with the same mark on each child, and the same accepting
   states back, and no others.
 - However a set was made, `rules()` and `accepting_states()` describe exactly its trees, and no two
-  of its states have the same name. `symbols()` and `node_states` agree with its rules, and its symbols cover
-  every tree in it.
+  of its states have the same name.
+- `node_states` gives each node just the states that the rules can give it.
+- Every tree in a set is made of its `symbols()`. They may also allow numbers of children that none
+  of its trees has.
 - `all_trees` has exactly the trees made of its alphabet.
-- A union, an intersection or a difference has a tree exactly when the logic on its parts says so. A
-  complement has exactly the trees made of its alphabet that the set doesn't.
+- A union has exactly the trees in either set, an intersection those in both, and a difference those
+  in the first alone. A complement has exactly the trees made of its alphabet that the set doesn't.
 - A union has one state for each state of its two sets, whose name begins with that state's name. A
   name that only one set uses is unchanged. One that both use gets a dot and a number, which is lower
   for the first set.
@@ -213,7 +217,8 @@ trees are the same.
 - An intersection, a difference or a complement has no more states or rules than its limits, and
   inclusion records no more states than its limit.
 - `OverBudget` names a limit that you gave, and only comes once that many states or rules have been
-  counted. Useless states are gone from both sets before any are counted.
+  counted. Useless states are gone from both sets before any are counted. How much budget a call
+  needs is only tested.
 
 **Trees**
 - `Tree.leaf`, `Tree(symbol, children)`, `Tree.of_nodes` and `children()` give the trees that were
@@ -221,20 +226,21 @@ trees are the same.
   that isn't before its parent.
 
 **No call panics or loops forever,** and that includes reading any text. This doesn't limit time or
-memory, and a call can still run out of memory. For `smallest_example`, which has no budget, memory
-is the only limit on its states that the proof uses.
+memory, and neither does a budget. A call can still take very long, or run out of memory and end
+your program.
 
 **Also checked on every call:** an example or a counterexample is run through `accepts` before it's
 returned. That check is proved never to fail.
 
 **Only tested,** against a plain model on random sets, by hand and on large inputs:
-- How much budget a call needs: a difference makes one state for each way that the two sets see a
-  tree and no rule twice, an intersection counts nothing that its result wouldn't have, and
-  inclusion drops the trees that it can. More budget never changes an answer. With marks, the tests
-  are that a result fits just its own counts, and that the budget above is enough against the empty
-  set. The other figures for marks were only measured.
-- Which marks may be absent and which may repeat, since the code and the definitions read one table,
-  in src/mark.stet. The model writes the plain rules out for itself.
+- That a result with exactly as many states and rules as its limits is returned, and that more budget
+  never changes an answer.
+- That a difference of plain sets makes just one state for each way that the two sets see a tree, and
+  that inclusion drops the trees that it doesn't need.
+- That the budget suggested for an inclusion is enough against the empty set. The figures for other
+  sets with marks were only measured.
+- That `?` means none or one, `*` any number, and `+` one or more. The code and the proofs both take
+  that from one table, in src/mark.stet, so the proofs wouldn't notice a mistake in it.
 - That `trimmed` lists the marks of the children that it keeps as they were, and that a set has no
   states but the ones that you named.
 - Time and memory, on the shapes in test/large.stet.
