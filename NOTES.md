@@ -19,6 +19,7 @@
 13. However a set was made, its symbols cover every tree in it.
 14. Each state of a union has a name that begins with the name of the state that it came from.
 15. In a union, a name that only one of the two sets uses is unchanged.
+16. A comment never hides anything after the next carriage return or line feed.
 
 ## Other rules
 - A tree with a symbol that a set's rules never mention is rejected. It isn't an error.
@@ -30,7 +31,7 @@
   ignored. A listed rule has a mark for each child, or no marks if all would be `:one`.
 - In text, spaces and comments may come between a child and its mark.
 - `Tree.of_nodes` leaves out the nodes that aren't below the last one.
-- In text, a comment ends at a line feed, and a byte order mark is an error.
+- In text, a byte order mark is an error. In an error's place, only a line feed starts a new line.
 - A repeated label is refused as soon as it's read, at the `$` of the later of the two in the text.
 - `f()` and `f` are the same leaf, in a tree or a rule.
 - Where both sets of a union use a name, its two states get the lowest two numbers, from 1, that make

@@ -53,7 +53,8 @@ children, in order, among its own. A rule with no marks that extends nothing (se
 
 A symbol is a name and a number of children, so `f(x)` and `f(x, x)` have different symbols. Put a
 name in double quotes unless it's made of ASCII letters, digits, `_` and `.`, as in `"+"(x, x)`.
-Inside quotes, write `\"` and `\\`. `#` starts a comment.
+Inside quotes, write `\"` and `\\`. Outside them, `#` starts a comment, which ends at the next
+carriage return or line feed.
 
 A smallest tree can be huge, so equal subtrees are stored once. In text, `f($1=g(x), $1)` labels a
 subtree and repeats it, which is how a repeat of more than 32 nodes is printed.

@@ -4,19 +4,19 @@
 part of automaton
 
 pub fn Automaton.parse(text: Str) -> Automaton fails ParseError {
-  var input = syntax.scanner(text), rules = List<Rule>(), accepting: List<Text>? = none
-  while input.skip_to_token() is not none {
+  var input = scan.new(text), rules = List<Rule>(), accepting: List<Text>? = none
+  while syntax.skip_to_token(edit input) is not none {
     decreases input.remaining()
 
     start = input.offset()
     extends = input.eat("@")
     symbol = syntax.read_name(edit input, if extends { "a state" } else { "a symbol" })
-    if not extends and symbol == "accept" and input.eat_token("[") {
+    if not extends and symbol == "accept" and syntax.eat_token(edit input, "[") {
       if accepting is not none { fail input.error_at(start, "there's already an accept list") }
       accepting = read_accepting(edit input)
     } else {
       (children, marks) = read_children(edit input)
-      input.expect_token("->")
+      syntax.expect_token(edit input, "->")
       rules.push(Rule {
         symbol,
         children,
@@ -37,7 +37,7 @@ fn read_accepting(edit input: Scanner) -> List<Text> fails ParseError {
   claim input.remaining() <= (old input).remaining()
 
   var states = List<Text>()
-  while not input.eat_token("]") {
+  while not syntax.eat_token(edit input, "]") {
     decreases input.remaining()
 
     states.push(read_listed_state(edit input, states.is_empty(), "]"))
@@ -50,14 +50,14 @@ fn read_accepting(edit input: Scanner) -> List<Text> fails ParseError {
 fn read_children(edit input: Scanner) -> (List<Text>, List<Mark>) fails ParseError {
   claim input.remaining() <= (old input).remaining()
 
-  if not input.eat_token("(") { return ([], []) }
+  if not syntax.eat_token(edit input, "(") { return ([], []) }
   var children = List<Text>(), marks = List<Mark>()
-  while not input.eat_token(")") {
+  while not syntax.eat_token(edit input, ")") {
     decreases input.remaining()
 
     child = read_listed_state(edit input, children.is_empty(), ")")
     if next_mark(edit input) is some(found) {
-      input.expect_token(found.spelling)
+      syntax.expect_token(edit input, found.spelling)
       if next_mark(edit input) is not none { fail input.error("a child can have only one mark") }
       marks.grow_to(children.size, :one)
       marks.push(found)
@@ -72,7 +72,10 @@ fn read_children(edit input: Scanner) -> (List<Text>, List<Mark>) fails ParseErr
 fn read_listed_state(edit input: Scanner, is_first: Bool, closing: Str) -> Text fails ParseError {
   claim input.remaining() <= (old input).remaining() - if succeeds { 1 } else { 0 }
 
-  if not is_first and not input.eat_token(",") { fail input.error("expected a comma or {closing}") }
+  if not is_first and not syntax.eat_token(edit input, ",") {
+    fail input.error("expected a comma or {closing}")
+  }
+
   syntax.read_name(edit input, "a state")
 }
 
@@ -80,7 +83,7 @@ fn read_listed_state(edit input: Scanner, is_first: Bool, closing: Str) -> Text 
 fn next_mark(edit input: Scanner) -> Mark? {
   claim input.remaining() <= (old input).remaining()
 
-  match try input.skip_to_token() {
+  match try syntax.skip_to_token(edit input) {
     '?' => :optional
     '*' => :any_number
     '+' => :one_or_more

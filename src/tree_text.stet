@@ -34,7 +34,7 @@ spec fn TreeReader.has_children_of(self, opened: OpenNode) -> Bool {
 }
 
 pub fn Tree.parse(text: Str) -> Tree fails ParseError {
-  var input = syntax.scanner(text), reader = TreeReader {}
+  var input = scan.new(text), reader = TreeReader {}
   loop {
     decreases input.remaining()
 
@@ -44,17 +44,17 @@ pub fn Tree.parse(text: Str) -> Tree fails ParseError {
       decreases input.remaining()
 
       var parent = reader.open.pop() else {
-        input.expect_end()
+        syntax.expect_end(edit input)
         return subtree(reader.nodes, finished)
       }
 
       parent.node.children.push(finished)
-      if input.eat_token(",") {
+      if syntax.eat_token(edit input, ",") {
         reader.open.push(parent)
         break
       }
 
-      if not input.eat_token(")") {
+      if not syntax.eat_token(edit input, ")") {
         fail input.error("expected a comma or a closing parenthesis")
       }
 
@@ -72,11 +72,11 @@ fn TreeReader.start_subtree(edit self, edit input: Scanner) -> Size? fails Parse
   }
 
   var label: Text? = none
-  if input.eat_token("$") {
+  if syntax.eat_token(edit input, "$") {
     start = input.offset() - 1
     number = input.eat_while(digits)
     if number.is_empty() { fail input.error("expected a label's number") }
-    if not input.eat_token("=") {
+    if not syntax.eat_token(edit input, "=") {
       if @labeled.get(number) is some(some(at)) { return at }
       fail input.error_at(start, "no earlier subtree is ${number}")
     }
@@ -90,7 +90,10 @@ fn TreeReader.start_subtree(edit self, edit input: Scanner) -> Size? fails Parse
   }
 
   opened = OpenNode { label, node: Node { symbol: syntax.read_name(edit input, "a symbol") } }
-  if not input.eat_token("(") or input.eat_token(")") { return @finish(opened) }
+  if not syntax.eat_token(edit input, "(") or syntax.eat_token(edit input, ")") {
+    return @finish(opened)
+  }
+
   @open.push(opened)
   none
 }
