@@ -2,6 +2,7 @@
 
 import random
 import tree_automata { Automaton, OverBudget, Tree }
+import ./marked_model { statements }
 import ./model { Grammar }
 
 const plenty = 1_000_000
@@ -111,4 +112,15 @@ test "an intersection fits just the limits that its useful parts need, or names 
       expect "{both}" == "{full}"
     }
   }
+}
+
+test "the budgets that README.md gives for lists are enough" {
+  lists = Automaton.parse(statements)
+  two = statements.replace("expr*", "expr?, expr?").replace("stmt+", "stmt*")
+  expect lists.check_inclusion(Automaton.parse(two), 27) is :counterexample(_)
+
+  list = Automaton.parse("a -> p  f(p*) -> s  accept [s]")
+  forty = Automaton.parse("a -> p  f(p?{", p?".repeat(39)}) -> s  accept [s]")
+  expect list.check_inclusion(forty, 89) is :counterexample(_)
+  expect forty.check_inclusion(forty, 1_687) == :holds
 }
