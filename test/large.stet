@@ -3,11 +3,7 @@
 import random
 import tasks
 import tree_automata { Automaton, Node, OverBudget, Rule, Symbol, Tree }
-
-const plenty = 10_000_000
-
-// Far more than any of these need, and far less than they would if it grew with their size squared.
-const usual_limits = tasks.Limits { cpu: :total(20s), memory: 1 << 30 }
+import ./timing { plenty, timed }
 
 // What an intersection may take before it says that it ran out of budget.
 const limits_to_run_out = tasks.Limits { cpu: :total(5s), memory: 500_000_000 }
@@ -17,20 +13,6 @@ const limits_for_marks = tasks.Limits { cpu: :total(5s), memory: 1 << 30 }
 
 // What the ticket for a union's names allows its large case.
 const limits_for_unions = tasks.Limits { cpu: :total(5s), memory: 1 << 30 }
-
-fn timed<E: Copy>(
-  title: Str,
-  is_right: concurrent fn() -> Bool fails E,
-  limits: tasks.Limits = usual_limits,
-) fails E {
-  start = Clock.monotonic()
-  was_right = tasks.isolated(limits, f: is_right) catch tasks.StopReport(stop) {
-    panic("{title}: {stop}")
-  }
-
-  if not was_right { panic("wrong answer: {title}") }
-  Console.print("{(Clock.monotonic() - start).ms()} ms: {title}")
-}
 
 // Lists of exactly `length` items, with a state for each shorter length.
 fn lists(length: Int) -> Automaton {
