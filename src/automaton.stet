@@ -36,7 +36,7 @@ import ./stepwise {
   listing_is_exact, never_skip, same_trees_take_same_steps, skips_in, source_of, stays,
   step_is_taken, waits_in, waits_stay,
 }
-import ./subsets { Reached, Subset, Subsets, are_stored, is_numbered, is_stored }
+import ./subsets { Reached, Subset, Subsets, are_stored, is_stored }
 import ./syntax
 import ./tree {
   Node, Tree, are_children_first, part_is_no_larger, same_trees_are_as_large, size_adds_up, size_at,

@@ -103,14 +103,19 @@ fn Machine.minus(self, right: Machine, max_states: Size, max_rules: Size) -> Aut
   built.add_leaves()
   built.add_parents()
 
-  right_accepts = built.subsets.stored.map(subset => right.accepting.has_any(subset.set.value))
-  var accepting = List<State>()
+  var accepting = List<State>(), right_accepts = Map<Size, Bool>()
   for state, left_state in built.left_states {
+    invariant right.agrees_with(right_accepts, built.subsets.stored)
     invariant every done: State {
       accepting.has(done) == (done < state and built.is_accepting(done))
     }
 
-    if @accepting.has(left_state) and not right_accepts[built.right_states[state].number] {
+    if @accepting.has(left_state)
+        and not right.accepts_any(
+          built.right_states[state],
+          edit right_accepts,
+          built.subsets.stored,
+        ) {
       accepting.push(state)
     }
   }

@@ -134,6 +134,27 @@ spec fn Machine.has(self, tree: Tree) -> Bool {
   run_accepts(@index.rules, @is_stepwise, @accepting.ids, tree)
 }
 
+// Whether one of these states is accepting. A large set may be asked about for every state of
+// another machine, so `known` has the answers so far, by their sets' numbers.
+fn Machine.accepts_any(
+  self,
+  states: Subset,
+  edit known: Map<Size, Bool>,
+  stored: ProofOnly<List<Subset>>,
+) -> Bool {
+  proved require is_stored(states, stored) and @agrees_with(known, stored)
+  claim result == any id in states.set.ids { @accepting.ids.has(id) }
+  claim @agrees_with(known, stored)
+
+  known.get_or_insert_by(states.number, () => @accepting.has_any(states.set.value))
+}
+
+spec fn Machine.agrees_with(self, known: Map<Size, Bool>, stored: [Subset]) -> Bool {
+  every number, accepts in known {
+    number < stored.size and accepts == any id in stored[number].set.ids { @accepting.ids.has(id) }
+  }
+}
+
 fn Machine.run(self, tree: Tree) -> List<Subset> {
   proved require if @is_stepwise { waits_stay(@index.rules) }
   claim result.size == tree.nodes.size and @are_states_of(result, tree.nodes)
@@ -167,7 +188,7 @@ fn Machine.step_through(
   proved require @is_stepwise and waits_stay(@index.rules)
   proved require identical(subsets.index, @index) and are_stored(sets, subsets.stored)
   proved require at < tree.nodes.size and sets.size == at and @are_states_of(sets, tree.nodes)
-  claim identical(subsets.index, @index) and (old subsets).stored.is_prefix_of(subsets.stored)
+  claim subsets.is_grown_from(old subsets)
   claim is_stored(result, subsets.stored) and @are_whole_states(result.set.ids, tree.nodes, at)
 
   node = tree.nodes[at]
@@ -181,15 +202,14 @@ fn Machine.step_through(
     0,
   )
   for count, child in node.children {
-    invariant is_numbered(partial, subsets.stored)
-      and if room > 0 { is_stored(partial, subsets.stored) }
+    invariant is_stored(partial, subsets.stored)
     invariant @has_just(partial.set.ids, false, tree.nodes, at, count)
 
     pair = [partial, sets[child]]
     if room > 0 {
-      stored = subsets.stored.size
+      kept = subsets.kept_count()
       partial = subsets.node_states(child_step, [0, 1], pair)
-      if subsets.stored.size > stored { room -= partial.set.ids.size }
+      if subsets.kept_count() > kept { room -= partial.set.ids.size }
     } else {
       partial = subsets.passing_states(child_step, [0, 1], pair)
     }
@@ -204,7 +224,6 @@ fn Machine.step_through(
     )
   }
 
-  subsets.store(partial)
   last = [partial]
   whole = subsets.node_states(end_step, [0], last)
   spec end = Move { symbol: end_step, children: [0], sets: last }

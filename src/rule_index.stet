@@ -283,23 +283,35 @@ internal fn RuleIndex.node_states(self, symbol: Str, children: [Size], sets: [Su
   proved require are_below(children, sets.size)
   claim @are_node_states(result.ids, symbol, children, sets)
 
-  node_symbol = Symbol { name: symbol, arity: children.size }
-  var prefixes = @start(node_symbol)
+  var prefixes = @start(Symbol { name: symbol, arity: children.size })
   for i, child in children {
-    invariant every at in prefixes.ids {
-      at < @prefixes.size
-        and @prefixes[at].symbol == node_symbol
-        and fits(@prefixes[at].path, children[..i], sets)
-    }
-
-    invariant every number, rule in @rules {
-      if applies(rule, symbol, children, sets) { prefixes.ids.has(@trails[number][i]) }
-    }
+    invariant @are_prefixes_after(prefixes.ids, i, symbol, children, sets)
 
     prefixes = @advance(prefixes, sets[child].set.value)
   }
 
   @finish(prefixes)
+}
+
+// Whether a node can be at each of these prefixes after its first `count` children, and every rule
+// that applies to it goes through one of them.
+pub spec fn RuleIndex.are_prefixes_after(
+  self,
+  prefixes: [PrefixId],
+  count: Size,
+  symbol: Str,
+  children: [Size],
+  sets: [Subset],
+) -> Bool {
+  count <= children.size
+    and (every at in prefixes {
+      at < @prefixes.size
+        and @prefixes[at].symbol == Symbol { name: symbol, arity: children.size }
+        and fits(@prefixes[at].path, children[..count], sets)
+    })
+    and every number, rule in @rules {
+      if applies(rule, symbol, children, sets) { prefixes.has(@trails[number][count]) }
+    }
 }
 
 pub spec fn RuleIndex.are_node_states(

@@ -310,7 +310,7 @@ fn Search.arrive(
   proved require @progress()
     .is_step(origin, at, right.prefixes.ids, node_count.value(), @kept.candidates.size)
   proved require right.is_settled(@right.index, @left.index.prefixes[at].is_whole())
-  proved require is_numbered(right.subset, @frontier.subsets.stored)
+  proved require @frontier.subsets.has_numbered(right.subset)
   proved require has_none_larger(@kept, node_count.value())
   claim if fails OverBudget(over) { over.is_one_of(old @frontier.max_states, none) }
   claim if succeeds {
@@ -323,7 +323,7 @@ fn Search.arrive(
   }
 
   for i, number in prefix.complete_rules {
-    invariant is_numbered(right.subset, @frontier.subsets.stored)
+    invariant @frontier.subsets.has_numbered(right.subset)
     invariant every done in prefix.complete_rules[..i] {
       @frontier.offered.has(Offer {
         spot: :state(@left.index.rules[done].state),
@@ -340,8 +340,8 @@ fn Search.arrive(
 fn Search.offer(edit self, take candidate: Candidate) fails OverBudget {
   proved require @is_valid() and @progress().is_sound(candidate, @kept.candidates.size)
   proved require has_none_larger(@kept, candidate.size())
-  proved require is_numbered(candidate.right, @frontier.subsets.stored)
-  claim is_numbered((old candidate).right, @frontier.subsets.stored)
+  proved require @frontier.subsets.has_numbered(candidate.right)
+  claim @frontier.subsets.has_numbered((old candidate).right)
   claim if fails OverBudget(over) { over.is_one_of(old @frontier.max_states, none) }
   claim if succeeds { @is_grown_from(old self) }
   claim @frontier.offered.has(offer_of(old candidate))
@@ -351,8 +351,8 @@ fn Search.offer(edit self, take candidate: Candidate) fails OverBudget {
 
 fn Frontier.offer(edit self, take candidate: Candidate, kept: Kept) fails OverBudget {
   proved require @is_valid(kept) and has_none_larger(kept, candidate.size())
-  proved require is_numbered(candidate.right, @subsets.stored)
-  claim is_numbered((old candidate).right, @subsets.stored)
+  proved require @subsets.has_numbered(candidate.right)
+  claim @subsets.has_numbered((old candidate).right)
   claim identical(@subsets.index, (old @subsets).index)
   claim if succeeds { @is_valid(kept) and @max_states == old @max_states }
   claim if succeeds { @is_no_further_from_end(old self) }

@@ -2,40 +2,60 @@
 //
 // A large set may come up again for every node of a tree, or for every state of another automaton.
 // So each is stored once and given a number, and what follows from it is looked up by that number.
+//
+// There may be too many to keep. So the sets that are only met on the way to others are stored
+// briefly, and then forgotten. No number is used twice, so a forgotten set still works.
 
 import ./id_set { IdSet }
 import ./rule_index { PrefixId, RuleIndex, State, Symbol, are_below }
 
+// A set with no more members than this costs little to go through again.
+const few = 64
+
+// About how many words of memory a map takes for an entry that holds a short list.
+const words_per_entry = 8
+
 // This is cheap to copy, however large the set is.
 pub type Subset { pub readonly number: Size, pub readonly set: Frozen<IdSet> }
 
+pub fn Subset.is_large(self) -> Bool { @set.ids.size > few }
+
 pub type Subsets {
   pub readonly index: read RuleIndex,
-  pub readonly stored: List<Subset> = [],
-  numbers: Map<Frozen<IdSet>, Size> = Map(),
 
-  // The number of a node's set, by its symbol and the numbers of its children's.
-  known_nodes: Map<(Text, List<Size>), Size> = Map(),
-
-  // Where some steps lead. Only those that lead to a stored set are kept, so no other set is held.
-  known_steps: Map<Step, Reached> = Map(),
+  // By its number, each set that was ever stored, and whether it's in `kept`.
+  pub readonly stored: ProofOnly<List<Subset>> = proof_only([]),
+  is_kept: List<Bool> = [],
+  kept: Table = Map(),
+  known_nodes: KnownNodes = Map(),
+  recent: Recent = Recent {},
 }
+  claim @is_kept.size == @stored.size
   claim every number, subset in @stored {
-    subset.number == number and @numbers.get(subset.set) == number
+    subset.number == number and @is_kept[number] == (@kept.get(subset.set) == subset)
   }
-  claim every set, number in @numbers { number < @stored.size and @stored[number].set == set }
-  claim every node, number in @known_nodes {
-    number < @stored.size
-      and are_below(node.1, @stored.size)
-      and @index.are_node_states(@stored[number].set.ids, node.0, node.1, @stored)
+  claim are_filed(@kept, @stored) and are_filed(@recent.sets, @stored)
+  claim are_known(@known_nodes, @index, @stored)
+  claim every step, reached in @recent.steps {
+    reached.is_end_of(step, @index, @stored)
+      and look_up(reached.subset.set, @kept, @recent.sets) == reached.subset
   }
-  claim every step, reached in @known_steps {
-    step.node < @stored.size
-      and step.child < @stored.size
-      and is_stored(reached.subset, @stored)
-      and reached.is_settled(@index, step.is_whole)
-      and reached.follows(@index, @stored[step.node], @stored[step.child])
-  }
+
+type Table = Map<Frozen<IdSet>, Subset>
+
+// A node's set, by its symbol and the numbers of its children's.
+type KnownNodes = Map<(Text, List<Size>), Subset>
+
+// What's only there to save time, and is forgotten when there's too much of it.
+type Recent {
+  sets: Table = Map(),
+
+  // Where some steps lead. Only those that lead to a stored set are here, so no other set is held.
+  steps: Map<Step, Reached> = Map(),
+
+  // About how many more words of memory the sets may take.
+  room: i128 = 0,
+}
 
 // `subset` has the prefixes that a node is at, or its states if it's whole, with all its children.
 pub data Reached { subset: Subset, prefixes: ProofOnly<IdSet> }
@@ -51,10 +71,30 @@ pub spec fn are_stored(subsets: [Subset], stored: [Subset]) -> Bool {
   every subset in subsets { is_stored(subset, stored) }
 }
 
-// Whether it has the number that its set is stored under, or else the next one.
-pub spec fn is_numbered(subset: Subset, stored: [Subset]) -> Bool {
-  is_stored(subset, stored)
-    or (subset.number == stored.size and every other in stored { other.set != subset.set })
+spec fn are_filed(subsets: Table, stored: [Subset]) -> Bool {
+  every set, subset in subsets { subset.set == set and is_stored(subset, stored) }
+}
+
+spec fn are_known(nodes: KnownNodes, index: RuleIndex, stored: [Subset]) -> Bool {
+  every node, states in nodes {
+    is_stored(states, stored)
+      and are_below(node.1, stored.size)
+      and index.are_node_states(states.set.ids, node.0, node.1, stored)
+  }
+}
+
+// What's found by looking up a set.
+spec fn look_up(set: Frozen<IdSet>, kept: Table, recent: Table) -> Subset? {
+  if kept.has(set) { kept.get(set) } else { recent.get(set) }
+}
+
+// Whether it has the number that its set is found under, or else the next one. So no set is kept
+// under two numbers, which would count twice against a budget.
+pub spec fn Subsets.has_numbered(self, subset: Subset) -> Bool {
+  match look_up(subset.set, @kept, @recent.sets) {
+    some(known) => known == subset
+    none => subset.number == @stored.size
+  }
 }
 
 pub spec fn Reached.is_settled(self, index: RuleIndex, is_whole: Bool) -> Bool {
@@ -74,31 +114,80 @@ pub spec fn Reached.follows(self, index: RuleIndex, node: Subset, child: Subset)
   }
 }
 
+spec fn Reached.is_end_of(self, step: Step, index: RuleIndex, stored: [Subset]) -> Bool {
+  step.node < stored.size
+    and step.child < stored.size
+    and is_stored(@subset, stored)
+    and @is_settled(index, step.is_whole)
+    and @follows(index, stored[step.node], stored[step.child])
+}
+
+pub spec fn Subsets.is_grown_from(self, earlier: Subsets) -> Bool {
+  identical(@index, earlier.index) and earlier.stored.is_prefix_of(@stored)
+}
+
+pub spec fn Subsets.has_same_sets(self, earlier: Subsets) -> Bool {
+  identical(@index, earlier.index) and @stored == earlier.stored
+}
+
 pub fn Subsets.new(index: RuleIndex) -> Subsets {
   claim identical(result.index, index) and result.stored.size == 0
 
   Subsets { index }
 }
 
+pub fn Subsets.kept_count(self) -> Size { @kept.size }
+
 fn Subsets.numbered(self, take set: IdSet) -> Subset {
-  claim is_numbered(result, @stored) and result.set.value == old set
+  claim @has_numbered(result) and result.set.value == old set
 
   shared = Frozen.of(set)
-  if @numbers.get(shared) is some(number) { return @stored[number] }
-  Subset { number: @stored.size, set: shared }
+  if @kept.get(shared) is some(known) { return known }
+  if @recent.sets.get(shared) is some(known) { return known }
+  Subset { number: @is_kept.size, set: shared }
 }
 
+// Stores a set and keeps it, so that it gets the same number whenever it comes up again.
 internal fn Subsets.store(edit self, subset: Subset) {
-  proved require is_numbered(subset, @stored)
-  claim identical(@index, old @index) and (old @stored).is_prefix_of(@stored)
-  claim is_stored(subset, @stored)
+  proved require @has_numbered(subset)
+  claim @is_grown_from(old self) and is_stored(subset, @stored) and @has_numbered(subset)
 
-  if subset.number < @stored.size { return }
-  @numbers[subset.set] = subset.number
-  @stored.push(subset)
+  if subset.number == @is_kept.size {
+    @is_kept.push(false)
+    @stored = proof_only(@stored + [subset])
+  }
+
+  if @is_kept[subset.number] { return }
+  @is_kept[subset.number] = true
+  @kept[subset.set] = subset
 }
 
-// Returns and stores the states of a node. Each of `children` is the position in `subsets` of a
+fn Subsets.store_briefly(edit self, subset: Subset) {
+  proved require @has_numbered(subset)
+  claim @is_grown_from(old self) and is_stored(subset, @stored) and @has_numbered(subset)
+
+  if subset.number < @is_kept.size { return }
+  @make_room(words_per_entry + subset.set.ids.size)
+  @is_kept.push(false)
+  @stored = proof_only(@stored + [subset])
+  @recent.sets[subset.set] = subset
+}
+
+// This keeps the memory for what's recent in step with that for the rules and the kept sets.
+fn Subsets.most_entries(self) -> Int { @index.prefixes.size + @index.rules.size + @kept.size }
+
+fn Subsets.make_room(edit self, words: i128) {
+  proved require words >= 0
+  claim @has_same_sets(old self)
+
+  if @recent.room <= 0 {
+    @recent = Recent { room: 2 * words_per_entry * @most_entries() }
+  }
+
+  @recent.room -= words
+}
+
+// Returns and keeps the states of a node. Each of `children` is the position in `subsets` of a
 // child's states.
 internal fn Subsets.node_states(
   edit self,
@@ -107,38 +196,62 @@ internal fn Subsets.node_states(
   subsets: [Subset],
 ) -> Subset {
   proved require are_below(children, subsets.size) and are_stored(subsets, @stored)
-  claim identical(@index, old @index) and (old @stored).is_prefix_of(@stored)
-  claim is_stored(result, @stored)
+  claim @is_grown_from(old self) and is_stored(result, @stored)
   claim @index.are_node_states(result.set.ids, symbol, children, subsets)
 
   node = (Text(symbol), children.map(child => subsets[child].number))
-  if @known_nodes.get(node) is some(number) { return @stored[number] }
-  states = @numbered(@index.node_states(symbol, node.1, @stored))
+  if @known_nodes.get(node) is some(known) { return known }
+  states = @find_states(symbol, children, subsets)
   @store(states)
-  @known_nodes[node] = states.number
+  @known_nodes[node] = states
   states
 }
 
-// The same, but it stores nothing, and its children's sets needn't be stored.
+// The same, but it only stores them briefly.
 internal fn Subsets.passing_states(
-  self,
+  edit self,
   symbol: Str,
   children: [Size],
   subsets: [Subset],
 ) -> Subset {
-  proved require are_below(children, subsets.size)
-  proved require every subset in subsets { is_numbered(subset, @stored) }
-  claim is_numbered(result, @stored)
+  proved require are_below(children, subsets.size) and are_stored(subsets, @stored)
+  claim @is_grown_from(old self) and is_stored(result, @stored)
   claim @index.are_node_states(result.set.ids, symbol, children, subsets)
 
   node = (Text(symbol), children.map(child => subsets[child].number))
-  if @known_nodes.get(node) is some(number) { return @stored[number] }
-  @numbered(@index.node_states(symbol, children, subsets))
+  if @known_nodes.get(node) is some(known) { return known }
+  states = @numbered(@index.node_states(symbol, children, subsets))
+  @store_briefly(states)
+  states
+}
+
+fn Subsets.find_states(edit self, symbol: Str, children: [Size], subsets: [Subset]) -> Subset {
+  proved require are_below(children, subsets.size) and are_stored(subsets, @stored)
+  claim @is_grown_from(old self) and @has_numbered(result)
+  claim @index.are_node_states(result.set.ids, symbol, children, subsets)
+
+  if not children.any(child => subsets[child].is_large()) {
+    return @numbered(@index.node_states(symbol, children, subsets))
+  }
+
+  // Each step is looked up, so that nodes which share a large child share the work on it.
+  var node = @after_symbol(Symbol { name: symbol, arity: children.size }, children.is_empty())
+  @store_briefly(node.subset)
+  for i, child in children {
+    invariant @is_grown_from(old self) and is_stored(node.subset, @stored)
+    invariant @has_numbered(node.subset) and node.is_settled(@index, i == children.size)
+    invariant @index.are_prefixes_after(node.prefixes.ids, i, symbol, children, subsets)
+
+    node = @after_child(node.subset, subsets[child], i + 1 == children.size)
+    @store_briefly(node.subset)
+  }
+
+  node.subset
 }
 
 // Returns what a node has before any of its children, without storing it.
 internal fn Subsets.after_symbol(self, symbol: Symbol, is_whole: Bool) -> Reached {
-  claim is_numbered(result.subset, @stored) and result.is_settled(@index, is_whole)
+  claim @has_numbered(result.subset) and result.is_settled(@index, is_whole)
   claim every at: PrefixId {
     result.prefixes.ids.has(at) == (@index.starts.get(symbol) == at)
   }
@@ -146,29 +259,39 @@ internal fn Subsets.after_symbol(self, symbol: Symbol, is_whole: Bool) -> Reache
   @settled(@index.start(symbol), is_whole)
 }
 
-// Returns what a node has after one more child, without storing it, since a search drops most.
+// Returns what a node has after one more child, without keeping it, since a search drops most.
 internal fn Subsets.after_child(edit self, node: Subset, child: Subset, is_whole: Bool) -> Reached {
   proved require is_stored(node, @stored) and is_stored(child, @stored)
   proved require are_below(node.set.ids, @index.prefixes.size)
-  claim identical(@index, old @index) and @stored == old @stored
-  claim is_numbered(result.subset, @stored) and result.is_settled(@index, is_whole)
+  claim @is_grown_from(old self)
+  claim @has_numbered(result.subset) and result.is_settled(@index, is_whole)
   claim result.follows(@index, node, child)
 
   step = Step { node: node.number, child: child.number, is_whole }
-  if @known_steps.get(step) is some(known) { return known }
+  if @recent.steps.get(step) is some(known) { return known }
   reached = @settled(@index.advance(node.set.value, child.set.value), is_whole)
-  if reached.subset.number < @stored.size {
-    // There may be a step for each pair of sets, which is too many to keep.
-    if @known_steps.size > @index.prefixes.size + @stored.size { @known_steps.clear() }
-    @known_steps[step] = reached
-  }
-
+  was_costly = node.is_large() or child.is_large() or reached.subset.is_large()
+  if was_costly or reached.subset.number < @is_kept.size { @remember(step, reached) }
   reached
+}
+
+fn Subsets.remember(edit self, step: Step, reached: Reached) {
+  proved require step.node < @stored.size and step.child < @stored.size
+  proved require @has_numbered(reached.subset) and reached.is_settled(@index, step.is_whole)
+  proved require reached.follows(@index, @stored[step.node], @stored[step.child])
+  claim @is_grown_from(old self) and is_stored(reached.subset, @stored)
+  claim @has_numbered(reached.subset)
+
+  @store_briefly(reached.subset)
+
+  // There may be a step for each pair of sets, which is too many to keep.
+  if @recent.steps.size > @most_entries() { @recent.steps.clear() }
+  @recent.steps[step] = reached
 }
 
 fn Subsets.settled(self, take prefixes: IdSet, is_whole: Bool) -> Reached {
   proved require are_below(prefixes.ids, @index.prefixes.size)
-  claim is_numbered(result.subset, @stored) and result.is_settled(@index, is_whole)
+  claim @has_numbered(result.subset) and result.is_settled(@index, is_whole)
   claim result.prefixes.ids == (old prefixes).ids
 
   spec given = prefixes
