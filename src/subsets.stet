@@ -7,7 +7,7 @@
 // briefly, and then forgotten. No number is used twice, so a forgotten set still works.
 
 import ./id_set { IdSet }
-import ./rule_index { PrefixId, RuleIndex, State, Symbol, are_below }
+import ./rule_index { Links, PrefixId, RuleIndex, State, Symbol, are_below, follow_links }
 
 // A set with no more members than this costs little to go through again.
 const few = 64
@@ -40,6 +40,9 @@ pub type Subsets {
     reached.is_end_of(step, @index, @stored)
       and look_up(reached.subset.set, @kept, @recent.sets) == reached.subset
   }
+  claim every node, links in @recent.links {
+    node < @stored.size and @index.are_links_from(links.value, @stored[node].set.ids)
+  }
 
 type Table = Map<Frozen<IdSet>, Subset>
 
@@ -53,7 +56,11 @@ type Recent {
   // Where some steps lead. Only those that lead to a stored set are here, so no other set is held.
   steps: Map<Step, Reached> = Map(),
 
-  // About how many more words of memory the sets may take.
+  // For a large set of prefixes, its merged links, or else the work to do before they're worth it.
+  links: Map<Size, Frozen<Links>> = Map(),
+  work_before_merging: Map<Size, i128> = Map(),
+
+  // About how many more words of memory the sets and links may take.
   room: i128 = 0,
 }
 
@@ -269,9 +276,46 @@ internal fn Subsets.after_child(edit self, node: Subset, child: Subset, is_whole
 
   step = Step { node: node.number, child: child.number, is_whole }
   if @recent.steps.get(step) is some(known) { return known }
-  reached = @settled(@index.advance(node.set.value, child.set.value), is_whole)
+  reached = match @merged_links(node, child) {
+    some(links) => @after_links(node, links.value, child, is_whole)
+    none => @settled(@index.advance(node.set.value, child.set.value), is_whole)
+  }
+
   was_costly = node.is_large() or child.is_large() or reached.subset.is_large()
   if was_costly or reached.subset.number < @is_kept.size { @remember(step, reached) }
+  reached
+}
+
+// The same, by the node's merged links. Children that differ only in states which the node can't
+// take share one step.
+fn Subsets.after_links(
+  edit self,
+  node: Subset,
+  links: Links,
+  child: Subset,
+  is_whole: Bool,
+) -> Reached {
+  proved require is_stored(node, @stored) and @index.are_links_from(links, node.set.ids)
+  claim @is_grown_from(old self)
+  claim @has_numbered(result.subset) and result.is_settled(@index, is_whole)
+  claim result.follows(@index, node, child)
+
+  taken = @numbered(IdSet.of(child.set.ids.filter(state => links.has(state))))
+  @store_briefly(taken)
+  prove every next: PrefixId {
+    @index.leads_to(node.set.ids, taken.set.ids, next)
+      == @index.leads_to(node.set.ids, child.set.ids, next)
+  }
+
+  step = Step { node: node.number, child: taken.number, is_whole }
+  if @recent.steps.get(step) is some(known) { return known }
+  prefixes = follow_links(links, taken.set.value)
+  prove every next: PrefixId {
+    prefixes.ids.has(next) == @index.leads_to(node.set.ids, taken.set.ids, next)
+  }
+
+  reached = @settled(prefixes, is_whole)
+  @remember(step, reached)
   reached
 }
 
@@ -287,6 +331,30 @@ fn Subsets.remember(edit self, step: Step, reached: Reached) {
   // There may be a step for each pair of sets, which is too many to keep.
   if @recent.steps.size > @most_entries() { @recent.steps.clear() }
   @recent.steps[step] = reached
+}
+
+// Returns the links from all of a node's prefixes, so that a child with few states needn't be tried
+// at each. They're only merged once trying children that way has cost about as much.
+fn Subsets.merged_links(edit self, node: Subset, child: Subset) -> Frozen<Links>? {
+  proved require is_stored(node, @stored) and are_below(node.set.ids, @index.prefixes.size)
+  claim @has_same_sets(old self)
+  claim if result is some(links) { @index.are_links_from(links.value, node.set.ids) }
+
+  prefixes = node.set.ids
+  if not node.is_large() or child.set.ids.size >= prefixes.size { return none }
+  if @recent.links.get(node.number) is some(known) { return known }
+
+  link_count = prefixes.sum(at => i128(@index.prefixes[at].next.size))
+  edit work = @recent.work_before_merging.get_or_insert(node.number, words_per_entry * link_count)
+  if work > 0 {
+    work -= prefixes.size
+    return none
+  }
+
+  links = Frozen.of(@index.links_from(node.set.value))
+  @make_room(words_per_entry * links.size + link_count)
+  @recent.links[node.number] = links
+  links
 }
 
 fn Subsets.settled(self, take prefixes: IdSet, is_whole: Bool) -> Reached {
