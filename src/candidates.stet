@@ -3,7 +3,7 @@
 import big
 import ./rule_index { PrefixId, State }
 import ./set_family { SetFamily }
-import ./subsets { Subset }
+import ./subsets { Subset, Subsets, is_stored, is_stored_or_next }
 
 // Where the left automaton is: at a whole tree's state, or partway through a node's children.
 pub type Spot = state(State) | prefix(PrefixId)
@@ -22,7 +22,7 @@ pub type Kept { pub readonly candidates: List<Candidate> = [], shelves: Map<Spot
   claim every spot, shelf in @shelves {
     (every at in shelf.positions { at < @candidates.size and @candidates[at].spot == spot })
       and every set in shelf.family.sets {
-        any kept in @candidates { kept.spot == spot and kept.right.set == set }
+        any kept in @candidates { kept.spot == spot and kept.right == set }
       }
   }
   claim every at, kept in @candidates {
@@ -42,7 +42,7 @@ pub fn Kept.add(edit self, take candidate: Candidate) {
   claim @candidates == old @candidates + [old candidate]
 
   edit shelf = @shelves.get_or_insert(candidate.spot, Shelf {})
-  shelf.family.add(candidate.right.set)
+  shelf.family.add(candidate.right)
   shelf.positions.push(@candidates.size)
   @candidates.push(candidate)
 }
@@ -58,11 +58,14 @@ pub fn Kept.positions_at(self, spot: Spot) -> List<Size> {
 }
 
 // Says whether one that's kept would make a counterexample wherever this candidate would.
-pub fn Kept.makes_needless(self, candidate: Candidate) -> Bool {
+pub fn Kept.makes_needless(self, candidate: Candidate, edit subsets: Subsets) -> Bool {
+  proved require is_stored_or_next(candidate.right, subsets.stored)
+  proved require every kept in @candidates { is_stored(kept.right, subsets.stored) }
+  claim subsets.has_same_tables(old subsets)
   claim if result { @covers(candidate.spot, candidate.right.set.ids) }
 
   @shelves.get(candidate.spot) is some(shelf)
-    and shelf.family.has_subset_of(candidate.right.set.value)
+    and shelf.family.has_subset_of(candidate.right, edit subsets)
 }
 
 pub spec fn Kept.covers(self, spot: Spot, right: [Size]) -> Bool {

@@ -123,17 +123,25 @@ fn Search.run(edit self) -> Size? fails OverBudget {
   }
 
   @offer_symbols()
+  var right_accepts = Map<Size, Bool>()
   loop {
     // These are why the first counterexample that's kept is a smallest one.
     invariant @is_valid()
       and @has_started()
       and @has_no_counterexample()
       and @has_joined_below(@kept.candidates.size)
+    invariant @right.agrees_with(right_accepts, @frontier.subsets.stored)
     decreases (@frontier.states_left(), @frontier.turns_left())
 
     if not @keep_next() { return none }
     newest = @kept.candidates.size - 1
-    if @is_counterexample(@kept.candidates[newest]) { return newest }
+    candidate = @kept.candidates[newest]
+    if candidate.spot is :state(state) and @left.accepting.has(state) {
+      if not @right.accepts_any(candidate.right, edit right_accepts, @frontier.subsets.stored) {
+        return newest
+      }
+    }
+
     @join(newest)
   }
 }
@@ -145,6 +153,7 @@ fn Search.keep_next(edit self) -> Bool {
   proved require @has_no_counterexample()
   claim identical(self, Search { ..old self, kept: @kept, frontier: @frontier })
   claim @frontier.max_states == old @frontier.max_states
+  claim @frontier.subsets.has_same_sets(old @frontier.subsets)
   claim @is_valid() and @has_started() and @has_joined_below(count)
   claim (old @kept).candidates.is_prefix_of(@kept.candidates)
   claim @kept.candidates.size == count + if result { 1 } else { 0 }
@@ -200,7 +209,7 @@ fn nodes_added(arity: Size, is_stepwise: Bool) -> u64 {
   if is_stepwise and arity > 0 { 0 } else { 1 }
 }
 
-fn Search.is_counterexample(self, candidate: Candidate) -> Bool {
+spec fn Search.is_counterexample(self, candidate: Candidate) -> Bool {
   candidate.spot is :state(state)
     and @left.accepting.has(state)
     and not @right.accepting.has_any(candidate.right.set.value)
@@ -353,7 +362,7 @@ fn Frontier.offer(edit self, take candidate: Candidate, kept: Kept) fails OverBu
   proved require @is_valid(kept) and has_none_larger(kept, candidate.size())
   proved require @subsets.has_numbered(candidate.right)
   claim @subsets.has_numbered((old candidate).right)
-  claim identical(@subsets.index, (old @subsets).index)
+  claim @subsets.is_grown_from(old @subsets)
   claim if succeeds { @is_valid(kept) and @max_states == old @max_states }
   claim if succeeds { @is_no_further_from_end(old self) }
   claim if fails OverBudget(over) {
@@ -371,7 +380,7 @@ fn Frontier.offer(edit self, take candidate: Candidate, kept: Kept) fails OverBu
   @offered = proof_only(@offered + [offer_of(candidate)])
   fewest: read big.Nat? = @fewest_nodes.get(key)
   if fewest is some(nodes) and nodes.compare(candidate.node_count) <= 0 { return }
-  if kept.makes_needless(candidate) { return }
+  if kept.makes_needless(candidate, edit @subsets) { return }
   if fewest is none and @max_states == @fewest_nodes.size { fail :states(@fewest_nodes.size) }
 
   @subsets.store(candidate.right)
@@ -383,6 +392,7 @@ fn Frontier.offer(edit self, take candidate: Candidate, kept: Kept) fails OverBu
 fn Frontier.move_next_to(edit self, edit kept: Kept) -> Bool {
   proved require @is_valid(kept)
   claim @is_valid(kept) and @offered == old @offered
+  claim @subsets.has_same_sets(old @subsets)
   claim if result { @queue.size < (old @queue).size }
   claim (old kept).candidates.is_prefix_of(kept.candidates)
   claim kept.candidates.size == (old kept).candidates.size + if result { 1 } else { 0 }
@@ -397,7 +407,7 @@ fn Frontier.move_next_to(edit self, edit kept: Kept) -> Bool {
   }
 
   while @queue.pop(comes_first) is some(candidate) {
-    if not kept.makes_needless(candidate) {
+    if not kept.makes_needless(candidate, edit @subsets) {
       kept.add(candidate)
       return true
     }

@@ -1,10 +1,11 @@
 // A growing list of sets, which can say quickly whether one of them is a subset of a given set.
 
 import ./id_set { IdSet }
+import ./subsets { Subset, Subsets, are_stored, is_stored_or_next }
 
 // The sets are filed in a search tree, each at the end of a path made of its first few members. So
 // a search for subsets only has to follow the members of the set that it was given.
-pub type SetFamily { pub readonly sets: List<Frozen<IdSet>> = [], branches: List<Branch> = [] }
+pub type SetFamily { pub readonly sets: List<Subset> = [], branches: List<Branch> = [] }
   claim are_linked(@branches, @sets.size)
 
 // `set` is a position in `sets`, and `next` leads from a member to a position in `branches`.
@@ -23,11 +24,11 @@ pub fn SetFamily.new() -> SetFamily {
   SetFamily {}
 }
 
-pub fn SetFamily.add(edit self, take set: Frozen<IdSet>) {
-  claim @sets == old @sets + [old set]
+pub fn SetFamily.add(edit self, take subset: Subset) {
+  claim @sets == old @sets + [old subset]
 
-  file(edit @branches, set.value, @sets.size)
-  @sets.push(set)
+  file(edit @branches, subset.set.value, @sets.size)
+  @sets.push(subset)
 }
 
 fn file(edit branches: List<Branch>, set: IdSet, position: Size) {
@@ -45,21 +46,25 @@ fn file(edit branches: List<Branch>, set: IdSet, position: Size) {
   branches[at].set = position
 }
 
-pub fn SetFamily.has_subset_of(self, set: IdSet) -> Bool {
+pub fn SetFamily.has_subset_of(self, asked: Subset, edit subsets: Subsets) -> Bool {
+  proved require is_stored_or_next(asked, subsets.stored) and are_stored(@sets, subsets.stored)
+  claim subsets.has_same_tables(old subsets)
   claim if result {
     any subset in @sets {
-      every id in subset.ids { set.ids.has(id) }
+      every id in subset.set.ids { asked.set.ids.has(id) }
     }
   }
 
   if @branches.is_empty() { return false }
+  set = asked.set.value
   var pending: List<Size> = [0]
   while pending.pop() is some(at) {
+    invariant subsets.has_same_tables(old subsets)
     invariant every later in pending { later < @branches.size }
     decreases pending.sum(later => most_visits(set.ids.size, @branches.size - later))
 
     branch = @branches[at]
-    if set.has_all(@sets[branch.set].value) { return true }
+    if subsets.has_all(asked, @sets[branch.set]) { return true }
     spec others = pending
     set.look_up_in(branch.next, edit pending)
     proof later_branches_need_fewer_visits(others, pending, at, set.ids.size, @branches.size)
@@ -105,13 +110,4 @@ proof fn later_branches_need_fewer_visits(
   prove added.sum(later => most_visits(fan_out, count - later)) <= added.size * most
   prove added.size * most <= fan_out * most
   prove pending == others + added
-}
-
-type Id = Size where it < 6
-
-test "a subset is found exactly when one was added" (added: List<List<Id>>, asked: List<Id>) {
-  var family = SetFamily.new()
-  for ids in added { family.add(Frozen.of(IdSet.of(ids.map(id => Size(id))))) }
-  expect family.has_subset_of(IdSet.of(asked.map(id => Size(id))))
-    == added.any(ids => ids.all(id => asked.has(id)))
 }

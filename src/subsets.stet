@@ -43,6 +43,11 @@ pub type Subsets {
   claim every node, links in @recent.links {
     node < @stored.size and @index.are_links_from(links.value, @stored[node].set.ids)
   }
+  claim every pair, has_all in @recent.comparisons {
+    pair.0 < @stored.size
+      and pair.1 < @stored.size
+      and has_all == every id in @stored[pair.1].set.ids { @stored[pair.0].set.ids.has(id) }
+  }
 
 type Table = Map<Frozen<IdSet>, Subset>
 
@@ -60,6 +65,9 @@ type Recent {
   links: Map<Size, Frozen<Links>> = Map(),
   work_before_merging: Map<Size, i128> = Map(),
 
+  // Whether one set has all of another.
+  comparisons: Map<(Size, Size), Bool> = Map(),
+
   // About how many more words of memory the sets and links may take.
   room: i128 = 0,
 }
@@ -72,6 +80,10 @@ data Step { node: Size, child: Size, is_whole: Bool }
 
 pub spec fn is_stored(subset: Subset, stored: [Subset]) -> Bool {
   subset.number < stored.size and stored[subset.number] == subset
+}
+
+pub spec fn is_stored_or_next(subset: Subset, stored: [Subset]) -> Bool {
+  is_stored(subset, stored) or subset.number == stored.size
 }
 
 pub spec fn are_stored(subsets: [Subset], stored: [Subset]) -> Bool {
@@ -137,6 +149,12 @@ pub spec fn Subsets.has_same_sets(self, earlier: Subsets) -> Bool {
   identical(@index, earlier.index) and @stored == earlier.stored
 }
 
+pub spec fn Subsets.has_same_tables(self, earlier: Subsets) -> Bool {
+  @has_same_sets(earlier)
+    and identical(@kept, earlier.kept)
+    and identical(@recent.sets, earlier.recent.sets)
+}
+
 pub fn Subsets.new(index: RuleIndex) -> Subsets {
   claim identical(result.index, index) and result.stored.size == 0
 
@@ -145,7 +163,7 @@ pub fn Subsets.new(index: RuleIndex) -> Subsets {
 
 pub fn Subsets.kept_count(self) -> Size { @kept.size }
 
-fn Subsets.numbered(self, take set: IdSet) -> Subset {
+internal fn Subsets.numbered(self, take set: IdSet) -> Subset {
   claim @has_numbered(result) and result.set.value == old set
 
   shared = Frozen.of(set)
@@ -355,6 +373,23 @@ fn Subsets.merged_links(edit self, node: Subset, child: Subset) -> Frozen<Links>
   @make_room(words_per_entry * links.size + link_count)
   @recent.links[node.number] = links
   links
+}
+
+// Whether one set has every member of another.
+internal fn Subsets.has_all(edit self, subset: Subset, other: Subset) -> Bool {
+  proved require is_stored_or_next(subset, @stored) and is_stored(other, @stored)
+  claim @has_same_tables(old self)
+  claim result == every id in other.set.ids { subset.set.ids.has(id) }
+
+  if not other.is_large() or subset.number == @is_kept.size {
+    return subset.set.has_all(other.set.value)
+  }
+
+  if @recent.comparisons.size > @most_entries() { @recent.comparisons.clear() }
+  @recent.comparisons.get_or_insert_by(
+    (subset.number, other.number),
+    () => subset.set.has_all(other.set.value),
+  )
 }
 
 fn Subsets.settled(self, take prefixes: IdSet, is_whole: Bool) -> Reached {

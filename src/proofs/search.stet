@@ -96,6 +96,7 @@ spec fn Search.is_grown_from(self, earlier: Search) -> Bool {
   identical(self, Search { ..earlier, frontier: @frontier })
     and @is_valid()
     and @frontier.max_states == earlier.frontier.max_states
+    and @frontier.subsets.is_grown_from(earlier.frontier.subsets)
     and @frontier.is_no_further_from_end(earlier.frontier)
     and every offer in earlier.frontier.offered { @frontier.offered.has(offer) }
 }
