@@ -97,6 +97,20 @@ fn late_accepting_states(count: Size) {
   expect_inclusion("late accepting states", set, set, :holds)
 }
 
+fn records(count: Size) -> Text {
+  "{repeated("k% -> f%", 3_000)}  {node("rec", numbered("f%?", 3_000))} -> v "
+    + "{repeated("null -> t%  array(t%+) -> v", count)}  block(v*) -> top  accept [top]"
+}
+
+fn record_and_array(count: Size) {
+  set = Automaton.parse(records(count))
+  record = node("rec", numbered("k%", 3_000))
+  array = node("array", List.filled(500_000, "null"))
+  expect_check("an array and a record", set, block([array, record]), true)
+  expect_check("a record and an array", set, block([record, array]), true)
+  expect_check("a record, an array and a field", set, block([record, array, "k0"]), false)
+}
+
 fn main() {
   trees_of_arrays(100_000)
   sets_of_arrays(33_000)
@@ -104,4 +118,5 @@ fn main() {
   nulls("nulls with if", 50_000, "if(b, t%, t%) -> t%", 500_001)
   for seed in 0..6 { leaves_of_every_type(u64(seed), 20_000) }
   late_accepting_states(50_000)
+  record_and_array(10_000)
 }
