@@ -111,6 +111,29 @@ fn record_and_array(count: Size) {
   expect_check("a record, an array and a field", set, block([record, array, "k0"]), false)
 }
 
+// Some of these parts have more sets of states than can be kept. The others are only quick if
+// theirs are kept, whether they need one or a thousand.
+fn parts_in_any_order(count: Size) {
+  short_rule = "{node("short", numbered("f%?", 2_000))} -> v"
+  distant_rule = "a -> p  b -> p  a -> x  distant(p*, x{", p".repeat(250)}) -> v"
+  set = Automaton.parse("{records(count)}  {short_rule}  {distant_rule}")
+
+  var rng = random.new(1)
+  fields = numbered("k%", 2_000)
+  letters = List.filled_by(40_000, _ => Text(["a", "b"][rng.below(2)]))
+  var parts: List<Text> = [
+    node("rec", numbered("k%", 3_000)),
+    node("distant", letters + List.filled(251, "a")),
+    node("array", List.filled(200_000, "null")),
+    List.filled_by(400, gap => node("short", fields[..gap] + fields[gap + 1..])).join(", "),
+  ]
+
+  for round in 0..4 {
+    rng.shuffle(edit parts)
+    expect_check("parts in order {round}", set, block(parts), true)
+  }
+}
+
 fn main() {
   trees_of_arrays(100_000)
   sets_of_arrays(33_000)
@@ -119,4 +142,5 @@ fn main() {
   for seed in 0..6 { leaves_of_every_type(u64(seed), 20_000) }
   late_accepting_states(50_000)
   record_and_array(10_000)
+  parts_in_any_order(10_000)
 }
