@@ -2,10 +2,6 @@
 
 part of automaton
 
-// While a tree is checked, this many states of partly read nodes are stored to be looked up again.
-// There may be a new set after each child, which would be too many to keep.
-const partial_states_to_store = 4_000_000
-
 // Its rules are all plain. They're the set's own, or else steps, as stepwise.stet describes.
 type Machine {
   state_count: Size,
@@ -159,12 +155,12 @@ fn Machine.run(self, tree: Tree) -> List<Subset> {
   proved require if @is_stepwise { waits_stay(@index.rules) }
   claim result.size == tree.nodes.size and @are_states_of(result, tree.nodes)
 
-  var subsets = Subsets(@index), sets = List<Subset>(), room = partial_states_to_store
+  var subsets = Subsets(@index), sets = List<Subset>()
   for at, node in tree.nodes {
     invariant sets.size == at and @are_states_of(sets, tree.nodes)
 
     states = if @is_stepwise {
-      @step_through(edit subsets, tree, at, sets, edit room)
+      @step_through(edit subsets, tree, at, sets)
     } else {
       subsets.node_states(node.symbol, node.children, sets)
     }
@@ -183,7 +179,6 @@ fn Machine.step_through(
   tree: Tree,
   at: Size,
   sets: [Subset],
-  edit room: Int,
 ) -> Subset {
   proved require @is_stepwise and waits_stay(@index.rules)
   proved require identical(subsets.index, @index) and are_stored(sets, subsets.stored)
@@ -206,14 +201,7 @@ fn Machine.step_through(
     invariant @has_just(partial.set.ids, false, tree.nodes, at, count)
 
     pair = [partial, sets[child]]
-    if room > 0 {
-      kept = subsets.kept_count()
-      partial = subsets.node_states(child_step, [0, 1], pair)
-      if subsets.kept_count() > kept { room -= partial.set.ids.size }
-    } else {
-      partial = subsets.passing_states(child_step, [0, 1], pair)
-    }
-
+    partial = subsets.partial_states(child_step, [0, 1], pair)
     proof step_is_exact(
       self,
       Move { symbol: child_step, children: [0, 1], sets: pair },

@@ -15,6 +15,14 @@ const few = 64
 // About how many words of memory a map takes for an entry that holds a short list.
 const words_per_entry = 8
 
+// A node may have a new set after each child, which would be too many to keep. So sets are kept
+// until they have this many states.
+const partial_states_to_keep = 4_000_000
+
+// They make way for others once this many have been worked out. If that came much sooner, many
+// nodes that each need a little more than there's room for would each have to start from nothing.
+const partial_states_to_start_again = 8 * partial_states_to_keep
+
 // This is cheap to copy, however large the set is.
 pub type Subset { pub readonly number: Size, pub readonly set: Frozen<IdSet> }
 
@@ -29,13 +37,18 @@ pub type Subsets {
   kept: Table = Map(),
   known_nodes: KnownNodes = Map(),
   recent: Recent = Recent {},
+
+  // The kept sets of partly read nodes, and the states in all such sets that have been worked out
+  // since they were last forgotten.
+  partials: List<Frozen<IdSet>> = [],
+  partial_work: Int = 0,
 }
   claim @is_kept.size == @stored.size
   claim every number, subset in @stored {
     subset.number == number and @is_kept[number] == (@kept.get(subset.set) == subset)
   }
   claim are_filed(@kept, @stored) and are_filed(@recent.sets, @stored)
-  claim are_known(@known_nodes, @index, @stored)
+  claim are_known(@known_nodes, @index, @stored) and are_known(@recent.nodes, @index, @stored)
   claim every step, reached in @recent.steps {
     reached.is_end_of(step, @index, @stored)
       and look_up(reached.subset.set, @kept, @recent.sets) == reached.subset
@@ -57,6 +70,7 @@ type KnownNodes = Map<(Text, List<Size>), Subset>
 // What's only there to save time, and is forgotten when there's too much of it.
 type Recent {
   sets: Table = Map(),
+  nodes: KnownNodes = Map(),
 
   // Where some steps lead. Only those that lead to a stored set are here, so no other set is held.
   steps: Map<Step, Reached> = Map(),
@@ -68,7 +82,7 @@ type Recent {
   // Whether one set has all of another.
   comparisons: Map<(Size, Size), Bool> = Map(),
 
-  // About how many more words of memory the sets and links may take.
+  // About how many more words of memory the sets, nodes and links may take.
   room: i128 = 0,
 }
 
@@ -161,8 +175,6 @@ pub fn Subsets.new(index: RuleIndex) -> Subsets {
   Subsets { index }
 }
 
-pub fn Subsets.kept_count(self) -> Size { @kept.size }
-
 internal fn Subsets.numbered(self, take set: IdSet) -> Subset {
   claim @has_numbered(result) and result.set.value == old set
 
@@ -232,8 +244,8 @@ internal fn Subsets.node_states(
   states
 }
 
-// The same, but it only stores them briefly.
-internal fn Subsets.passing_states(
+// The same for a partly read node, whose states may not be kept.
+internal fn Subsets.partial_states(
   edit self,
   symbol: Str,
   children: [Size],
@@ -243,11 +255,40 @@ internal fn Subsets.passing_states(
   claim @is_grown_from(old self) and is_stored(result, @stored)
   claim @index.are_node_states(result.set.ids, symbol, children, subsets)
 
+  if @partial_work > partial_states_to_start_again { @forget_partials() }
+  work = @partial_work
+  if work < partial_states_to_keep {
+    kept_count = @kept.size
+    states = @node_states(symbol, children, subsets)
+    if @kept.size > kept_count {
+      @partials.push(states.set)
+      @partial_work = work + states.set.ids.size
+    }
+
+    return states
+  }
+
   node = (Text(symbol), children.map(child => subsets[child].number))
   if @known_nodes.get(node) is some(known) { return known }
-  states = @numbered(@index.node_states(symbol, children, subsets))
+  if @recent.nodes.get(node) is some(known) { return known }
+  states = @find_states(symbol, children, subsets)
   @store_briefly(states)
+  @make_room(words_per_entry)
+  @recent.nodes[node] = states
+  @partial_work = work + states.set.ids.size
   states
+}
+
+fn Subsets.forget_partials(edit self) {
+  claim @has_same_sets(old self) and @partial_work == 0
+
+  for set in replace(edit @partials, []) {
+    if @kept.swap_remove(set) is some(subset) { @is_kept[subset.number] = false }
+  }
+
+  @known_nodes.clear()
+  @recent = Recent {}
+  @partial_work = 0
 }
 
 fn Subsets.find_states(edit self, symbol: Str, children: [Size], subsets: [Subset]) -> Subset {
