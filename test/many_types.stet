@@ -134,6 +134,20 @@ fn parts_in_any_order(count: Size) {
   }
 }
 
+fn literals(count: Size) {
+  text = "accept [e] " + repeated("lit% -> e  lit% -> t%  use%(t%) -> e  op%(e) -> e", count)
+  set = Automaton.parse(text)
+  smaller = Automaton.parse(text.replace("lit7 -> t7", ""))
+  expect_inclusion("literals: yes", set, set, :holds)
+  expect_inclusion("literals: no", set, smaller, :counterexample(Tree.parse("use7(lit7)")))
+
+  larger = Automaton.parse("{text}  bad(e) -> e")
+  timed("literals: an unknown operator", () => {
+    larger.check_inclusion(set, plenty) is :counterexample(tree)
+      and numbered("bad(lit%)", count).has("{tree}")
+  }, limits)
+}
+
 fn main() {
   trees_of_arrays(100_000)
   sets_of_arrays(33_000)
@@ -143,4 +157,5 @@ fn main() {
   late_accepting_states(50_000)
   record_and_array(10_000)
   parts_in_any_order(10_000)
+  literals(25_000)
 }
