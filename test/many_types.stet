@@ -148,6 +148,31 @@ fn literals(count: Size) {
   }, limits)
 }
 
+// Many literals can be told apart, but not by most of the many rules that take any of them. The
+// second set knows them as two kinds of expression, and lacks one rule for one of those.
+fn operators(seed: u64, count: Size) {
+  var rng = random.new(seed)
+  (symbol, operator) = [("op%", "x"), ("apply", "o%")][seed % 2]
+  var children: List<Text> = ["$", operator]
+  if seed % 4 >= 2 { children.reverse() }
+  form = node(symbol, children) + " -> s"
+  rule = form.replace("$", if seed % 3 == 2 { "e+" } else { "e" })
+  typed_rule = form.replace("$", "t%").replace("o%", "x")
+  other_rule = form.replace("$", "d")
+
+  leaves: List<Text> = ["name% -> o%", "name% -> x", "lit% -> t%", "lit% -> e", "odd% -> t%"]
+  left = in_any_order(edit rng, leaves + [rule, typed_rule, "odd% -> e"], count)
+  right = in_any_order(edit rng, leaves + [rule, typed_rule, "odd% -> d", other_rule], count)
+  lacking = other_rule.replace("%", "{rng.below(count)}")
+  first = Automaton.parse("{left}  accept [s]")
+  second = Automaton.parse("{right.replace(lacking, "")}  accept [s]")
+
+  expect_inclusion("{rule}: yes", first, first, :holds)
+  timed("{rule}: no", () => {
+    first.check_inclusion(second, plenty) is :counterexample(tree) and "{tree.node_count()}" == "3"
+  }, limits)
+}
+
 fn main() {
   trees_of_arrays(100_000)
   sets_of_arrays(33_000)
@@ -158,4 +183,5 @@ fn main() {
   record_and_array(10_000)
   parts_in_any_order(10_000)
   literals(25_000)
+  for seed in 0..6 { operators(u64(seed), 10_000) }
 }
