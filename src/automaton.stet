@@ -16,6 +16,7 @@ import big
 import scan { ParseError, Scanner }
 import ./candidates { Candidate, Kept, Origin, Spot }
 import ./id_set { IdSet }
+import ./joins { Joins, are_linked, can_skip }
 import ./mark { Mark, are_same_marks, are_tidy, mark_at, tidied }
 import ./meaning {
   Row, Steps, allows, are_all_plain, can_get, can_have, can_match, fits_within, gets_within,

@@ -21,6 +21,7 @@ pub spec fn Candidate.size(self) -> Int { @node_count.value() }
 pub type Kept { pub readonly candidates: List<Candidate> = [], shelves: Map<Spot, Shelf> = Map() }
   claim every spot, shelf in @shelves {
     (every at in shelf.positions { at < @candidates.size and @candidates[at].spot == spot })
+      and is_rising(shelf.positions)
       and every set in shelf.family.sets {
         any kept in @candidates { kept.spot == spot and kept.right == set }
       }
@@ -31,6 +32,10 @@ pub type Kept { pub readonly candidates: List<Candidate> = [], shelves: Map<Spot
 
 // The candidates at one spot, as their `right` sets and their positions.
 type Shelf { family: SetFamily = SetFamily.new(), positions: List<Size> = [] }
+
+pub spec fn is_rising(positions: [Size]) -> Bool {
+  every j in 0..positions.size, i in 0..j { positions[i] < positions[j] }
+}
 
 pub fn Kept.new() -> Kept {
   claim result.candidates.size == 0
@@ -48,7 +53,9 @@ pub fn Kept.add(edit self, take candidate: Candidate) {
 }
 
 // Returns the positions of the candidates at a spot.
-pub fn Kept.positions_at(self, spot: Spot) -> List<Size> {
+pub fn Kept.positions_at(self, spot: Spot) -> [Size] {
+  from self
+  claim is_rising(result)
   claim every at: Size {
     result.has(at) == (at < @candidates.size and @candidates[at].spot == spot)
   }

@@ -29,6 +29,12 @@ pub fn IdSet.has_all(self, other: IdSet) -> Bool {
   other.ids.all(id => @has(id))
 }
 
+pub fn IdSet.has_key_of(self, map: Map<Size, Size>) -> Bool {
+  claim result == any id in @ids { map.has(id) }
+
+  if map.size < @ids.size { map.any((id, _) => @has(id)) } else { @ids.any(id => map.has(id)) }
+}
+
 // Adds to `found` what the map has for each number in this set.
 pub fn IdSet.look_up_in(self, map: Map<Size, Size>, edit found: List<Size>) {
   claim every value: Size {

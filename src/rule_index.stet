@@ -248,6 +248,21 @@ pub spec fn RuleIndex.leads_to(self, prefixes: [PrefixId], child: [State], next:
   }
 }
 
+pub fn RuleIndex.takes(self, at: PrefixId, state: State) -> Bool {
+  at < @prefixes.size and @prefixes[at].next.has(state)
+}
+
+// Returns those of the prefixes that can take a child with these states.
+internal fn RuleIndex.prefixes_taking(self, prefixes: IdSet, child: IdSet) -> IdSet {
+  claim every at in prefixes.ids {
+    result.ids.has(at) == any state in child.ids { @takes(at, state) }
+  }
+
+  IdSet.of(
+    prefixes.ids.filter(at => @prefixes.get(at) is some(prefix) and child.has_key_of(prefix.next))
+  )
+}
+
 // For each state, the prefixes that it leads to from any of several others.
 pub type Links = Map<State, List<PrefixId>>
 

@@ -6,17 +6,12 @@
 // doesn't have to be tried on every combination of trees.
 //
 // A tree is dropped if one that's no larger has the same left state and a subset of its right
-// states, since that one makes a counterexample wherever this one would.
+// states, since that one makes a counterexample wherever this one would. joins.stet saves
+// building many that would only be dropped.
 
 part of automaton
 
-type Search {
-  left: read Machine,
-  right: read Machine,
-  continued: List<Map<PrefixId, PrefixId>>,
-  kept: Kept = Kept.new(),
-  frontier: Frontier,
-}
+type Search { left: read Machine, right: read Machine, kept: Kept = Kept.new(), frontier: Frontier }
 
 // The candidates that are waiting for their turn.
 type Frontier {
@@ -91,16 +86,14 @@ fn Machine.search_outside(self, right: Machine, max_states: Size?) -> Tree? fail
     }
   }
 
-  continued = @index.continued_by(@state_count)
   frontier = Frontier { max_states, subsets: Subsets(right.index) }
-  var search = Search { left: self, right, continued, frontier }
+  var search = Search { left: self, right, frontier }
   root = try search.run()
   search.tree_at(root)
 }
 
 // Returns the position of the first counterexample that's kept.
 fn Search.run(edit self) -> Size? fails OverBudget {
-  proved require @has_reverse_links()
   proved require @kept.candidates.size == 0 and @is_valid()
   claim if fails OverBudget(over) { over.is_one_of(old @frontier.max_states, none) }
   claim if succeeds and old @frontier.max_states is some(limit) {
@@ -123,13 +116,14 @@ fn Search.run(edit self) -> Size? fails OverBudget {
   }
 
   @offer_symbols()
-  var right_accepts = Map<Size, Bool>()
+  var joins = Joins(@left.index, @left.state_count), right_accepts = Map<Size, Bool>()
   loop {
     // These are why the first counterexample that's kept is a smallest one.
     invariant @is_valid()
       and @has_started()
       and @has_no_counterexample()
       and @has_joined_below(@kept.candidates.size)
+    invariant is_smallest_first(@kept.candidates) and @is_noted_in(joins, @kept.candidates.size)
     invariant @right.agrees_with(right_accepts, @frontier.subsets.stored)
     decreases (@frontier.states_left(), @frontier.turns_left())
 
@@ -142,7 +136,7 @@ fn Search.run(edit self) -> Size? fails OverBudget {
       }
     }
 
-    @join(newest)
+    @join(newest, edit joins)
   }
 }
 
@@ -215,96 +209,61 @@ spec fn Search.is_counterexample(self, candidate: Candidate) -> Bool {
     and not @right.accepting.has_any(candidate.right.set.value)
 }
 
-fn Search.join(edit self, newest: Size) fails OverBudget {
-  proved require @has_reverse_links() and @is_valid()
-  proved require newest == @kept.candidates.size - 1 and @is_largest(newest)
+// Joins the newest candidate with each earlier one that it has to be.
+fn Search.join(edit self, newest: Size, edit joins: Joins) fails OverBudget {
+  proved require @is_valid() and @is_noted_in(joins, newest)
+  proved require newest == @kept.candidates.size - 1 and is_smallest_first(@kept.candidates)
   proved require @has_joined_below(newest)
   claim if fails OverBudget(over) { over.is_one_of(old @frontier.max_states, none) }
   claim if succeeds { @is_grown_from(old self) and @has_joined_below(newest + 1) }
+  claim if succeeds { @is_noted_in(joins, newest + 1) }
 
-  match @kept.candidates[newest].spot {
-    :state(state) => @join_tree(newest, state)
-    :prefix(at) => @join_node(newest, at)
+  partners = joins.add(newest, @kept, edit @frontier.subsets)
+  is_node = @kept.candidates[newest].spot is :prefix(_)
+  for done, partner in partners {
+    invariant @is_grown_from(old self)
+    invariant every other in partners[..done] {
+      @has_joined(newest, other) and @has_joined(other, newest)
+    }
+
+    spec before = self
+    (node, child) = if is_node { (newest, partner) } else { (partner, newest) }
+    @add_child(node, child)
+    proof each_join_is_kept(before, self)
+    prove @has_joined(node, child) and @next_prefix(child, node) is none
   }
 
   proof joins_are_kept(old self, self, newest)
-}
-
-// Makes a new tree the next child of each node that can take it.
-fn Search.join_tree(edit self, newest: Size, state: State) fails OverBudget {
-  proved require @has_reverse_links() and @is_valid()
-  proved require @is_largest(newest) and @kept.candidates[newest].spot == :state(state)
-  claim if fails OverBudget(over) { over.is_one_of(old @frontier.max_states, none) }
-  claim if succeeds { @is_grown_from(old self) }
-  claim if succeeds {
-    every node in 0..@kept.candidates.size { @has_joined(node, newest) }
-  }
-
-  steps = copy @continued[state]
-  for at, next in steps {
-    invariant @is_grown_from(old self)
-    invariant every node in 0..@kept.candidates.size {
-      if @kept.candidates[node].spot is :prefix(done) and not _rest.has(done) {
-        @has_joined(node, newest)
-      }
-    }
-
-    @add_children(@kept.positions_at(:prefix(at)), [newest], next)
+  prove every other in 0..newest { @has_joined(newest, other) and @has_joined(other, newest) } by {
+    newest_is_joined(self, partners, newest, other)
   }
 }
 
-// Gives a new node each tree that it can take as its next child.
-fn Search.join_node(edit self, newest: Size, at: PrefixId) fails OverBudget {
-  proved require @is_valid()
-  proved require @is_largest(newest) and @kept.candidates[newest].spot == :prefix(at)
+// Offers a node with a tree as its next child.
+fn Search.add_child(edit self, node: Size, child: Size) fails OverBudget {
+  proved require @is_valid() and @next_prefix(node, child) is not none
+  proved require @is_largest(node) or @is_largest(child)
   claim if fails OverBudget(over) { over.is_one_of(old @frontier.max_states, none) }
-  claim if succeeds { @is_grown_from(old self) }
-  claim if succeeds {
-    every child in 0..@kept.candidates.size { @has_joined(newest, child) }
-  }
+  claim if succeeds { @is_grown_from(old self) and @has_joined(node, child) }
 
-  steps = @left.index.prefixes[at].next
-  for state, next in steps {
-    invariant @is_grown_from(old self)
-    invariant every child in 0..@kept.candidates.size {
-      if @kept.candidates[child].spot is :state(done) and not _rest.has(done) {
-        @has_joined(newest, child)
-      }
-    }
-
-    @add_children([newest], @kept.positions_at(:state(state)), next)
-  }
+  next = @next_prefix(node, child) else panic("the node can't take this child")
+  before = @kept.candidates[node].right
+  added = @kept.candidates[child].right
+  right = @frontier.subsets.after_child(before, added, @left.index.prefixes[next].is_whole())
+  node_count = @kept.candidates[node].node_count.add(@kept.candidates[child].node_count)
+  @arrive(next, right, node_count, :child_added(node, child))
 }
 
-// Offers each of the nodes with each of the children, which brings it to the prefix `next`.
-fn Search.add_children(edit self, nodes: [Size], children: [Size], next: PrefixId)
-    fails OverBudget {
-  proved require @is_valid()
-  proved require every node in nodes, child in children {
-    @next_prefix(node, child) == next and (@is_largest(node) or @is_largest(child))
+// Returns the left prefix that a kept node comes to with a kept child, if it can take that child.
+fn Search.next_prefix(self, node: Size, child: Size) -> PrefixId? {
+  if node >= @kept.candidates.size or child >= @kept.candidates.size { return none }
+  if @kept.candidates[node].spot is :prefix(at)
+      and @kept.candidates[child].spot is :state(state)
+      and at < @left.index.prefixes.size {
+    return @left.index.prefixes[at].next.get(state)
   }
 
-  claim if fails OverBudget(over) { over.is_one_of(old @frontier.max_states, none) }
-  claim if succeeds { @is_grown_from(old self) }
-  claim if succeeds {
-    every node in nodes, child in children { @has_added(node, child, next) }
-  }
-
-  for i, node in nodes {
-    invariant every a in nodes[..i], b in children { @has_added(a, b, next) }
-
-    spec row = self
-    for j, child in children {
-      invariant @is_grown_from(row)
-      invariant every b in children[..j] { @has_added(node, b, next) }
-
-      before = @kept.candidates[node].right
-      added = @kept.candidates[child].right
-      right = @frontier.subsets.after_child(before, added, @left.index.prefixes[next].is_whole())
-      node_count = @kept.candidates[node].node_count.add(@kept.candidates[child].node_count)
-      @arrive(next, right, node_count, :child_added(node, child))
-    }
-  }
+  none
 }
 
 // Offers a node that has reached a prefix, or if it has all its children, the trees that it makes.

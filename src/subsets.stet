@@ -7,7 +7,7 @@
 // briefly, and then forgotten. No number is used twice, so a forgotten set still works.
 
 import ./id_set { IdSet }
-import ./rule_index { Links, PrefixId, RuleIndex, State, Symbol, are_below, follow_links }
+import ./rule_index { Links, PrefixId, RuleIndex, State, Symbol, are_below, follow_links, has_link }
 
 // A set with no more members than this costs little to go through again.
 const few = 64
@@ -414,6 +414,27 @@ fn Subsets.merged_links(edit self, node: Subset, child: Subset) -> Frozen<Links>
   @make_room(words_per_entry * links.size + link_count)
   @recent.links[node.number] = links
   links
+}
+
+// Returns those of a child's states that a node can take next.
+internal fn Subsets.states_taken(edit self, node: Subset, child: Subset) -> IdSet {
+  proved require is_stored(node, @stored) and are_below(node.set.ids, @index.prefixes.size)
+  claim @has_same_sets(old self)
+  claim every state in child.set.ids {
+    every at in node.set.ids {
+      if @index.takes(at, state) { result.ids.has(state) }
+    }
+  }
+
+  if @merged_links(node, child) is some(links) {
+    prove every at in node.set.ids {
+      every state, next in @index.prefixes[at].next { has_link(links.value, state, next) }
+    }
+
+    return IdSet.of(child.set.ids.filter(state => links.has(state)))
+  }
+
+  IdSet.of(child.set.ids.filter(state => node.set.ids.any(at => @index.takes(at, state))))
 }
 
 // Whether one set has every member of another.

@@ -157,15 +157,15 @@ fn operators(seed: u64, count: Size) {
   if seed % 4 >= 2 { children.reverse() }
   form = node(symbol, children) + " -> s"
   rule = form.replace("$", if seed % 3 == 2 { "e+" } else { "e" })
-  typed_rule = form.replace("$", "t%").replace("o%", "x")
+  typed_rule = form.replace("$", "t%").replace("o%", "u")
   other_rule = form.replace("$", "d")
 
   leaves: List<Text> = ["name% -> o%", "name% -> x", "lit% -> t%", "lit% -> e", "odd% -> t%"]
   left = in_any_order(edit rng, leaves + [rule, typed_rule, "odd% -> e"], count)
   right = in_any_order(edit rng, leaves + [rule, typed_rule, "odd% -> d", other_rule], count)
   lacking = other_rule.replace("%", "{rng.below(count)}")
-  first = Automaton.parse("{left}  accept [s]")
-  second = Automaton.parse("{right.replace(lacking, "")}  accept [s]")
+  first = Automaton.parse("{left}  use -> u  accept [s]")
+  second = Automaton.parse("{right.replace(lacking, "")}  use -> u  accept [s]")
 
   expect_inclusion("{rule}: yes", first, first, :holds)
   timed("{rule}: no", () => {

@@ -83,8 +83,13 @@ spec fn Search.is_valid(self) -> Bool {
     and @progress().are_sound(@frontier.queue.items())
 }
 
-spec fn Search.has_reverse_links(self) -> Bool {
-  @continued.size == @left.state_count and is_reverse_of(@continued, @left.index.prefixes)
+// Whether `joins` has taken note of the first `count` kept candidates.
+spec fn Search.is_noted_in(self, joins: Joins, count: Int) -> Bool {
+  joins.hubs.are_for(@left.index) and joins.is_valid(@right.index, @kept.candidates, count)
+}
+
+spec fn is_smallest_first(kept: [Candidate]) -> Bool {
+  every j in 0..kept.size, i in 0..j { kept[i].size() <= kept[j].size() }
 }
 
 spec fn Search.is_largest(self, at: Size) -> Bool {
@@ -143,19 +148,7 @@ spec fn Search.has_added(self, node: Size, child: Size, next: PrefixId) -> Bool 
   }
 }
 
-// The left prefix that a kept node comes to with a kept child, if it can take that child.
-spec fn Search.next_prefix(self, node: Size, child: Size) -> PrefixId? {
-  if node >= @kept.candidates.size or child >= @kept.candidates.size { return none }
-  if @kept.candidates[node].spot is :prefix(at)
-      and @kept.candidates[child].spot is :state(state)
-      and at < @left.index.prefixes.size {
-    return @left.index.prefixes[at].next.get(state)
-  }
-
-  none
-}
-
-// Whether the node was given the child, if it can take it.
+// Whether the node was given the child if it can take it, or an offer was made that's as good.
 spec fn Search.has_joined(self, node: Size, child: Size) -> Bool {
   if @next_prefix(node, child) is some(next) { @has_added(node, child, next) }
 }
@@ -174,6 +167,61 @@ proof fn joins_are_kept(before: Search, after: Search, count: Size) {
 
   prove every node in 0..count, child in 0..count {
     after.next_prefix(node, child) == before.next_prefix(node, child)
+  }
+}
+
+proof fn each_join_is_kept(before: Search, after: Search) {
+  require identical(after, Search { ..before, frontier: after.frontier })
+  require every offer in before.frontier.offered { after.frontier.offered.has(offer) }
+  claim every node: Size, child: Size {
+    if before.has_joined(node, child) { after.has_joined(node, child) }
+  }
+}
+
+// A pair that was skipped makes nothing better than an earlier pair did.
+proof fn skipped_pair_is_joined(search: Search, reader: Size, member: Size) {
+  spec kept = search.kept.candidates
+
+  require is_smallest_first(kept) and can_skip(search.right.index, kept, reader, member)
+  require every earlier in 0..member {
+    search.has_joined(reader, earlier) and search.has_joined(earlier, reader)
+  }
+
+  claim search.has_joined(reader, member) and search.has_joined(member, reader)
+}
+
+proof fn newest_is_joined(search: Search, partners: [Size], newest: Size, other: Size) {
+  spec kept = search.kept.candidates
+
+  require is_smallest_first(kept) and search.has_joined_below(newest) and other < newest < kept.size
+  require every partner in partners {
+    search.has_joined(newest, partner) and search.has_joined(partner, newest)
+  }
+
+  require every each in 0..newest {
+    if are_linked(search.left.index, kept[each].spot, kept[newest].spot) {
+      partners.has(each)
+        or can_skip(search.right.index, kept, each, newest)
+        or can_skip(search.right.index, kept, newest, each)
+    }
+  }
+
+  claim search.has_joined(newest, other) and search.has_joined(other, newest)
+
+  decreases other
+
+  prove every earlier in 0..other {
+    search.has_joined(newest, earlier) and search.has_joined(earlier, newest)
+  } by {
+    newest_is_joined(search, partners, newest, earlier)
+  }
+
+  if can_skip(search.right.index, kept, other, newest) {
+    skipped_pair_is_joined(search, other, newest)
+  }
+
+  if can_skip(search.right.index, kept, newest, other) {
+    skipped_pair_is_joined(search, newest, other)
   }
 }
 
