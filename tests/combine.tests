@@ -148,6 +148,7 @@ test "a symbol with many children runs out of rules, and doesn't hang" {
 }
 
 test "the operations agree with each other on trees of every size" (seed: u64) {
+  set_time_limit(120s)
   var rng = random.new(seed)
   grammars = model.random_pair(edit rng)
   (left, right) = (grammars.0.automaton(), grammars.1.automaton())
