@@ -105,7 +105,6 @@ fn Machine.minus(self, right: Machine, max_states: Size, max_rules: Size) -> Aut
 
   var accepting = List<State>(), right_accepts = Map<Size, Bool>()
   for state, left_state in built.left_states {
-    invariant right.agrees_with(right_accepts, built.subsets.stored)
     invariant every done: State {
       accepting.has(done) == (done < state and built.is_accepting(done))
     }

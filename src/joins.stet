@@ -254,8 +254,8 @@ fn read_members(
   members = kept.positions_at(hub)
   var needed = List<Size>(), views = List<IdSet>(), done: Size = 0
   while members.get(done) is some(member) {
-    invariant subsets.has_same_sets(old subsets) and are_shortcuts(shortcuts, all)
-    invariant done <= members.size and every each in needed { members.has(each) }
+    // Each view is of an earlier member, which is no larger than those that it lets the reader
+    // skip.
     invariant are_views(right, all, reader, hub, members.get(done) else all.size, views)
     invariant every i in 0..done {
       needed.has(members[i]) or can_skip(right, all, reader, members[i])

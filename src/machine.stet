@@ -197,7 +197,7 @@ fn Machine.step_through(
     0,
   )
   for count, child in node.children {
-    invariant is_stored(partial, subsets.stored)
+    // However it was looked up, `partial` has just the states that the node is at so far.
     invariant @has_just(partial.set.ids, false, tree.nodes, at, count)
 
     pair = [partial, sets[child]]

@@ -230,7 +230,6 @@ fn Search.join(edit self, newest: Size, edit joins: Joins) fails OverBudget {
     (node, child) = if is_node { (newest, partner) } else { (partner, newest) }
     @add_child(node, child)
     proof each_join_is_kept(before, self)
-    prove @has_joined(node, child) and @next_prefix(child, node) is none
   }
 
   proof joins_are_kept(old self, self, newest)

@@ -216,6 +216,7 @@ proof fn newest_is_joined(search: Search, partners: [Size], newest: Size, other:
     newest_is_joined(search, partners, newest, earlier)
   }
 
+  // Either of the two may be the reader that skipped the other.
   if can_skip(search.right.index, kept, other, newest) {
     skipped_pair_is_joined(search, other, newest)
   }
