@@ -42,3 +42,5 @@
 - A result that would pass both of its limits fails with whichever the work reaches first.
 - A search that runs out says only that, even if it has a larger counterexample waiting.
 - If several trees are equally small, the same inputs give the same one, for any budget that's enough.
+- On sets that repeat a few rules for each of many types, time grows about in step with the input and
+  the result, in any order of rules or children. README.md lists the exceptions.

@@ -153,12 +153,20 @@ of ways that the second set can see the same list, since the search may have to 
   `f(p*, y, p, p)`, can need 2^n times as many.
 
 A budget counts states and rules, and not time or memory. On one core, sets of 100,000 rules usually
-take 0.1 to 0.4 s for each operation, and a node with 500,000 children is checked in 0.04 s, but
+take 0.1 to 0.5 s for each operation, and a node with 500,000 children is checked in 0.04 s, but
 these can cost far more:
 - **A large set with any marks or extensions.** All of its rules are then taken one child at a time,
   which takes about 2 to 10 times as long. Comparing two sets of 200,000 rules can take over 1 GB.
 - **A search that can drop few trees.** If a symbol has two or more children, time grows with the
   square of the states found, or worse. One such set of about 100 rules takes 5 s.
+- **A search with many operators that can each tell many trees apart.** N kinds of literal and N
+  operators that take any of them are quick: 0.4 s for 25,000 of each. But if a rule for each kind
+  applies to every operator, all the pairs are tried, which takes 20 s for 5,000 of each. They may
+  also be if each literal has more than 64 states.
+- **Many different nodes that each fit many rules.** Checking 20,000 nodes takes 6 s if each fits
+  20,000 rules, and no two fit just the same ones.
+- **A rule with thousands of optional children.** Checking a node that has them all takes 0.2 s for
+  3,000 and 2 s for 10,000. Below about 2,800, more such nodes in the tree cost little.
 - **Many different trees that each have many states.** Each distinct set of states is stored once,
   at 8 bytes a state. So even `accepts` takes 2 GB for 20,000 sets of about 10,000 states.
 - **An intersection of many rules that match until a later child.** Each such pair is stored, but
@@ -244,8 +252,9 @@ returned. That check is proved never to fail.
   that from one table, in src/mark.stet, so the proofs wouldn't notice a mistake in it.
 - That `trimmed` lists the marks of the children that it keeps as they were, and that a set has no
   states but the ones that you named.
-- Time and memory, on the shapes in test/large.stet.
-- What text is read as, how a set or a tree is written, and the errors for bad text or nodes.
+- Time and memory, on the shapes in test/large.stet and test/many_types.stet.
+- What text is read as, including where a comment ends, how a set or a tree is written, and the errors
+  for bad text or nodes.
 - Equal trees have equal `nodes`, so that `==` compares them, and no subtree is stored twice.
 - The order of rules and states, that no rule is listed twice, and which state has which name in a
   trimmed set, an intersection, a difference or a complement.
