@@ -27,6 +27,10 @@ test "a mistake is reported with its place" {
   expect refusal("a p").starts_with("1:3 ")
 }
 
+test "a byte order mark before a set is refused" {
+  expect refusal("\u{FEFF}a -> p  accept [p]") == "1:1 expected a symbol"
+}
+
 test "any automaton reads back" (rules: List<Rule>, accepting: List<Text>) {
   written = Automaton(rules, accepting)
   reread = Automaton.parse("{written}")

@@ -114,6 +114,24 @@ test "an intersection fits just the limits that its useful parts need, or names 
   }
 }
 
+test "a result that would pass both limits names the one that it reaches first" {
+  set = Automaton.parse("a -> p  b -> p  f(p) -> q  accept [q]")
+  nothing = Automaton.parse("accept []")
+  expect set.intersection(set, 0, 0) fails :states(0)
+  expect set.intersection(set, 1, 1) fails :rules(1)
+  expect set.difference(nothing, 0, 0) fails :states(0)
+  expect set.difference(nothing, 1, 1) fails :rules(1)
+}
+
+test "a difference of plain sets can need far more rules than one with a marked rule" {
+  text = "x -> e  row(e{", e".repeat(19)}) -> s  accept [s]"
+  rows = Automaton.parse(text)
+  plain = Automaton.parse("{text}  f(e) -> e")
+  marked = Automaton.parse("{text}  f(e) -> e  g(e?) -> e")
+  expect plain.difference(rows, 1_000, 1_000) fails :rules(1_000)
+  expect marked.difference(rows, 1_000, 1_000).rules().size == 92
+}
+
 test "the budgets that README.md gives for lists are enough" {
   lists = Automaton.parse(statements)
   two = statements.replace("expr*", "expr?, expr?").replace("stmt+", "stmt*")

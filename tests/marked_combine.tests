@@ -1,6 +1,6 @@
 import random
 import tree_automata { Automaton, OverBudget, Symbol, Tree }
-import ./marked_model { listing_of, widest, written_out }
+import ./marked_model { listing_of, statements, widest, written_out }
 
 const limit = 100_000
 const plenty = 10_000_000
@@ -112,6 +112,49 @@ test "a list meets both plain and marked rules" {
   both = list.intersection(gapped, limit, limit)
   expect both.smallest_example() == Tree.leaf("f")
   expect both.accepts(Tree.parse("f(a, a, a)")) and not both.accepts(Tree.parse("f(a)"))
+}
+
+test "an intersection of marked sets is listed as leaves and extensions" {
+  list = Automaton.parse("a -> p  f(p*) -> s  accept [s]")
+  both = list.intersection(list, 4, 5)
+  expect "{both}" == """
+    a -> q0
+    f -> q1
+    @q0 -> q2
+    @q1 -> q3
+    @q1(q2) -> q1
+    accept [q3]
+    """
+  expect both.symbols() == [
+    Symbol { name: "a", arity: 0, or_more: true },
+    Symbol { name: "f", arity: 0, or_more: true },
+  ]
+}
+
+test "two sets with the same trees can have different complements within their own symbols" {
+  list = Automaton.parse("a -> p  f(p*) -> s  accept [s]")
+  both = list.intersection(list, 4, 5)
+  outside_list = list.complement(list.symbols(), 99, 99)
+  outside_both = both.complement(both.symbols(), 99, 99)
+  expect outside_list.accepts(Tree.parse("f(f)")) and outside_both.accepts(Tree.parse("f(f)"))
+  expect outside_both.accepts(Tree.parse("a(a)")) and not outside_list.accepts(Tree.parse("a(a)"))
+}
+
+fn states_after_nine_intersections(call_rules: Str) -> Size {
+  text = statements.replace("call(name, expr*) -> expr", call_rules).replace("stmt+", "stmt*")
+  set = Automaton.parse(text)
+  var both = copy set
+  for _ in 0..9 {
+    both = both.intersection(set, 1_000_000, 1_000_000).trimmed()
+  }
+
+  both.states().size
+}
+
+test "two optional children in a row double a set at each intersection, and plain rules don't" {
+  plain = "call(name) -> expr  call(name, expr) -> expr  call(name, expr, expr) -> expr"
+  expect states_after_nine_intersections("call(name, expr?, expr?) -> expr") == 2_568
+  expect states_after_nine_intersections(plain) == 11
 }
 
 test "intersecting again and again doesn't multiply the ways to skip a child" {

@@ -31,6 +31,10 @@ test "a mistake is reported with its place" {
   expect refusal("f($1=x, $1=y)") == "1:9 two subtrees are labeled $1"
 }
 
+test "a byte order mark before a tree is refused" {
+  expect refusal("\u{FEFF}a") == "1:1 expected a symbol"
+}
+
 test "a repeated label is reported where the later one starts" {
   expect refusal("f($1=a, $1=g(b, c))") == "1:9 two subtrees are labeled $1"
   expect refusal("f($1=a,\n$1=g(b, c))") == "2:1 two subtrees are labeled $1"

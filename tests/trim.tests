@@ -23,6 +23,13 @@ test "nothing is left of an empty set" {
   expect trimmed.states().is_empty() and trimmed.rules().is_empty()
 }
 
+test "a misspelled accepting state makes an empty set, and shows up as useless" {
+  set = Automaton.parse("a -> stmt  accept [stmnt]")
+  expect set.smallest_example() is none
+  expect set.check_inclusion(Automaton.parse("accept []"), 0) == :holds
+  expect set.useless_states() == ["stmt", "stmnt"]
+}
+
 test "trimming keeps just the useful states, and the same trees" (seed: u64) {
   var rng = random.new(seed)
   grammar = model.random_grammar(edit rng)
