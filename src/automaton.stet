@@ -25,6 +25,7 @@ import ./meaning {
   match_takes_child, matches_within, mentions, mirrors, needed_by, plain_rules_mean_the_same,
   same_trees_have_same_states, simulation_keeps_runs, stands_for, width,
 }
+import ./numbering { Subset, are_stored, is_stored }
 import ./pairs { Pairs }
 import ./rule_index {
   PrefixId, RuleIndex, State, Symbol, Transition, applies, are_below, has_states_below,
@@ -37,7 +38,7 @@ import ./stepwise {
   listing_is_exact, never_skip, same_trees_take_same_steps, skips_in, source_of, stays,
   step_is_taken, waits_in, waits_stay,
 }
-import ./subsets { Reached, Subset, Subsets, are_stored, is_stored }
+import ./subsets { Reached, Subsets }
 import ./syntax
 import ./tree {
   Node, Tree, are_children_first, part_is_no_larger, same_trees_are_as_large, size_adds_up, size_at,

@@ -1,9 +1,10 @@
 // The trees that a search for a counterexample has found. See search.stet.
 
 import big
+import ./numbering { Subset, is_stored, is_stored_or_next }
 import ./rule_index { PrefixId, State }
 import ./set_family { SetFamily }
-import ./subsets { Subset, Subsets, is_stored, is_stored_or_next }
+import ./subsets { Subsets }
 
 // Where the left automaton is: at a whole tree's state, or partway through a node's children.
 pub type Spot = state(State) | prefix(PrefixId)
@@ -66,9 +67,9 @@ pub fn Kept.positions_at(self, spot: Spot) -> [Size] {
 
 // Says whether one that's kept would make a counterexample wherever this candidate would.
 pub fn Kept.makes_needless(self, candidate: Candidate, edit subsets: Subsets) -> Bool {
-  proved require is_stored_or_next(candidate.right, subsets.stored)
-  proved require every kept in @candidates { is_stored(kept.right, subsets.stored) }
-  claim subsets.has_same_tables(old subsets)
+  proved require is_stored_or_next(candidate.right, subsets.numbering.stored)
+  proved require every kept in @candidates { is_stored(kept.right, subsets.numbering.stored) }
+  claim subsets.has_same_numbers(old subsets)
   claim if result { @covers(candidate.spot, candidate.right.set.ids) }
 
   @shelves.get(candidate.spot) is some(shelf)

@@ -113,7 +113,7 @@ fn Machine.minus(self, right: Machine, max_states: Size, max_rules: Size) -> Aut
         and not right.accepts_any(
           built.right_states[state],
           edit right_accepts,
-          built.subsets.stored,
+          built.subsets.numbering.stored,
         ) {
       accepting.push(state)
     }
@@ -363,7 +363,7 @@ fn Difference.add_rule(edit self, rule: Transition, children: [State]) fails Ove
 fn Difference.number_of(edit self, left_state: State, right_states: Subset) -> State
     fails OverBudget {
   proved require @is_valid() and left_state < @left.state_count
-  proved require is_stored(right_states, @subsets.stored)
+  proved require is_stored(right_states, @subsets.numbering.stored)
   claim if succeeds { @is_grown_from(old self) and result < @left_states.size }
   claim if succeeds {
     @left_states[result] == left_state and @right_states[result] == right_states

@@ -181,10 +181,11 @@ fn Machine.step_through(
   sets: [Subset],
 ) -> Subset {
   proved require @is_stepwise and waits_stay(@index.rules)
-  proved require identical(subsets.index, @index) and are_stored(sets, subsets.stored)
+  proved require identical(subsets.index, @index) and are_stored(sets, subsets.numbering.stored)
   proved require at < tree.nodes.size and sets.size == at and @are_states_of(sets, tree.nodes)
   claim subsets.is_grown_from(old subsets)
-  claim is_stored(result, subsets.stored) and @are_whole_states(result.set.ids, tree.nodes, at)
+  claim is_stored(result, subsets.numbering.stored)
+    and @are_whole_states(result.set.ids, tree.nodes, at)
 
   node = tree.nodes[at]
   var partial = subsets.node_states(node.symbol, [], [])

@@ -6,8 +6,8 @@
 
 import ./id_set { IdSet }
 import ./mark { Mark, mark_at }
+import ./numbering { Subset }
 import ./skips { Skips }
-import ./subsets { Subset }
 
 pub type State = Size
 pub type PrefixId = Size

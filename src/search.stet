@@ -124,14 +124,18 @@ fn Search.run(edit self) -> Size? fails OverBudget {
       and @has_no_counterexample()
       and @has_joined_below(@kept.candidates.size)
     invariant is_smallest_first(@kept.candidates) and @is_noted_in(joins, @kept.candidates.size)
-    invariant @right.agrees_with(right_accepts, @frontier.subsets.stored)
+    invariant @right.agrees_with(right_accepts, @frontier.subsets.numbering.stored)
     decreases (@frontier.states_left(), @frontier.turns_left())
 
     if not @keep_next() { return none }
     newest = @kept.candidates.size - 1
     candidate = @kept.candidates[newest]
     if candidate.spot is :state(state) and @left.accepting.has(state) {
-      if not @right.accepts_any(candidate.right, edit right_accepts, @frontier.subsets.stored) {
+      if not @right.accepts_any(
+        candidate.right,
+        edit right_accepts,
+        @frontier.subsets.numbering.stored,
+      ) {
         return newest
       }
     }
@@ -277,7 +281,7 @@ fn Search.arrive(
   proved require @progress()
     .is_step(origin, at, right.prefixes.ids, node_count.value(), @kept.candidates.size)
   proved require right.is_settled(@right.index, @left.index.prefixes[at].is_whole())
-  proved require @frontier.subsets.has_numbered(right.subset)
+  proved require @frontier.subsets.numbering.has_numbered(right.subset)
   proved require has_none_larger(@kept, node_count.value())
   claim if fails OverBudget(over) { over.is_one_of(old @frontier.max_states, none) }
   claim if succeeds {
@@ -290,7 +294,7 @@ fn Search.arrive(
   }
 
   for i, number in prefix.complete_rules {
-    invariant @frontier.subsets.has_numbered(right.subset)
+    invariant @frontier.subsets.numbering.has_numbered(right.subset)
     invariant every done in prefix.complete_rules[..i] {
       @frontier.offered.has(Offer {
         spot: :state(@left.index.rules[done].state),
@@ -307,8 +311,8 @@ fn Search.arrive(
 fn Search.offer(edit self, take candidate: Candidate) fails OverBudget {
   proved require @is_valid() and @progress().is_sound(candidate, @kept.candidates.size)
   proved require has_none_larger(@kept, candidate.size())
-  proved require @frontier.subsets.has_numbered(candidate.right)
-  claim @frontier.subsets.has_numbered((old candidate).right)
+  proved require @frontier.subsets.numbering.has_numbered(candidate.right)
+  claim @frontier.subsets.numbering.has_numbered((old candidate).right)
   claim if fails OverBudget(over) { over.is_one_of(old @frontier.max_states, none) }
   claim if succeeds { @is_grown_from(old self) }
   claim @frontier.offered.has(offer_of(old candidate))
@@ -318,8 +322,8 @@ fn Search.offer(edit self, take candidate: Candidate) fails OverBudget {
 
 fn Frontier.offer(edit self, take candidate: Candidate, kept: Kept) fails OverBudget {
   proved require @is_valid(kept) and has_none_larger(kept, candidate.size())
-  proved require @subsets.has_numbered(candidate.right)
-  claim @subsets.has_numbered((old candidate).right)
+  proved require @subsets.numbering.has_numbered(candidate.right)
+  claim @subsets.numbering.has_numbered((old candidate).right)
   claim @subsets.is_grown_from(old @subsets)
   claim if succeeds { @is_valid(kept) and @max_states == old @max_states }
   claim if succeeds { @is_no_further_from_end(old self) }
@@ -341,7 +345,7 @@ fn Frontier.offer(edit self, take candidate: Candidate, kept: Kept) fails OverBu
   if kept.makes_needless(candidate, edit @subsets) { return }
   if fewest is none and @max_states == @fewest_nodes.size { fail :states(@fewest_nodes.size) }
 
-  @subsets.store(candidate.right)
+  @subsets.pin(candidate.right)
   @fewest_nodes[key] = candidate.node_count
   @queue.push(candidate, comes_first)
 }

@@ -1,7 +1,8 @@
 // A growing list of sets, which can say quickly whether one of them is a subset of a given set.
 
 import ./id_set { IdSet }
-import ./subsets { Subset, Subsets, are_stored, is_stored_or_next }
+import ./numbering { Subset, are_stored, is_stored_or_next }
+import ./subsets { Subsets }
 
 // The sets are filed in a search tree, each at the end of a path made of its first few members. So
 // a search for subsets only has to follow the members of the set that it was given.
@@ -47,8 +48,9 @@ fn file(edit branches: List<Branch>, set: IdSet, position: Size) {
 }
 
 pub fn SetFamily.has_subset_of(self, asked: Subset, edit subsets: Subsets) -> Bool {
-  proved require is_stored_or_next(asked, subsets.stored) and are_stored(@sets, subsets.stored)
-  claim subsets.has_same_tables(old subsets)
+  proved require is_stored_or_next(asked, subsets.numbering.stored)
+    and are_stored(@sets, subsets.numbering.stored)
+  claim subsets.has_same_numbers(old subsets)
   claim if result {
     any subset in @sets {
       every id in subset.set.ids { asked.set.ids.has(id) }
@@ -59,7 +61,7 @@ pub fn SetFamily.has_subset_of(self, asked: Subset, edit subsets: Subsets) -> Bo
   set = asked.set.value
   var pending: List<Size> = [0]
   while pending.pop() is some(at) {
-    invariant subsets.has_same_tables(old subsets)
+    invariant subsets.has_same_numbers(old subsets)
     invariant every later in pending { later < @branches.size }
     decreases pending.sum(later => most_visits(set.ids.size, @branches.size - later))
 

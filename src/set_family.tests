@@ -3,16 +3,16 @@ import ./skips { Skips }
 
 type Id = Size where it < 6
 
-fn stored(edit subsets: Subsets, ids: [Id]) -> Subset {
-  subset = subsets.numbered(IdSet.of(ids.map(id => Size(id))))
-  subsets.store(subset)
+fn pinned(edit subsets: Subsets, ids: [Id]) -> Subset {
+  subset = subsets.numbering.numbered(IdSet.of(ids.map(id => Size(id))))
+  subsets.pin(subset)
   subset
 }
 
 test "a subset is found exactly when one was added" (added: List<List<Id>>, asked: List<Id>) {
   index = RuleIndex([], Skips())
   var family = SetFamily.new(), subsets = Subsets(index)
-  for ids in added { family.add(stored(edit subsets, ids)) }
-  set = stored(edit subsets, asked)
+  for ids in added { family.add(pinned(edit subsets, ids)) }
+  set = pinned(edit subsets, asked)
   expect family.has_subset_of(set, edit subsets) == added.any(ids => ids.all(id => asked.has(id)))
 }

@@ -7,7 +7,7 @@ spec fn Difference.is_valid(self) -> Bool {
   @right_states.size == @left_states.size
     and are_below(@left_states, @left.state_count)
     and identical(@subsets.index, @right.index)
-    and are_stored(@right_states, @subsets.stored)
+    and are_stored(@right_states, @subsets.numbering.stored)
     and @left_states.size <= @max_states
     and @rules.size <= @max_rules
     and (every key, state in @numbers {

@@ -109,7 +109,7 @@ spec fn are_shortcuts(shortcuts: Shortcuts, kept: [Candidate]) -> Bool {
 // Whether the right sets are stored, and a node's has only prefixes that exist.
 pub spec fn have_right_sets(kept: [Candidate], subsets: Subsets) -> Bool {
   every candidate in kept {
-    is_stored(candidate.right, subsets.stored)
+    is_stored(candidate.right, subsets.numbering.stored)
       and if candidate.spot is :prefix(_) {
         are_below(candidate.right.set.ids, subsets.index.prefixes.size)
       }

@@ -26,9 +26,9 @@ spec fn has_none_larger(kept: Kept, size: Int) -> Bool {
 // Whether all that was offered is either covered or still in the queue.
 spec fn Frontier.is_accounted_for(self, kept: Kept) -> Bool {
   (every key, nodes in @fewest_nodes {
-    key.1 < @subsets.stored.size and @offered.has(Offer {
+    key.1 < @subsets.numbering.stored.size and @offered.has(Offer {
       spot: key.0,
-      right: @subsets.stored[key.1].set.ids,
+      right: @subsets.numbering.stored[key.1].set.ids,
       size: nodes.value(),
     })
   })
@@ -48,7 +48,7 @@ spec fn Frontier.is_in_order(self, kept: Kept) -> Bool {
 }
 
 spec fn Frontier.has_sets_of(self, candidates: [Candidate]) -> Bool {
-  every candidate in candidates { is_stored(candidate.right, @subsets.stored) }
+  every candidate in candidates { is_stored(candidate.right, @subsets.numbering.stored) }
 }
 
 spec fn Frontier.is_valid(self, kept: Kept) -> Bool {
