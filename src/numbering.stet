@@ -7,6 +7,7 @@
 // those that are only met on the way to others are stored *briefly*, and then forgotten. No number
 // is used twice, so a forgotten set still works.
 
+import ./cache { Cache, words_per_entry }
 import ./id_set { IdSet }
 
 // A set with no more members than this costs little to go through again.
@@ -18,8 +19,8 @@ pub type Subset { pub readonly number: Size, pub readonly set: Frozen<IdSet> }
 pub fn Subset.is_large(self) -> Bool { @set.ids.size > few }
 
 pub type Numbering {
-  pinned: Table = Map(),
-  brief: Table = Map(),
+  pinned: Map<Frozen<IdSet>, Subset> = Map(),
+  brief: Cache<Frozen<IdSet>, Subset> = Cache.new(),
 
   // By its number, each set that was ever stored, and whether it's pinned. That saves hashing a
   // large set to find out.
@@ -30,9 +31,7 @@ pub type Numbering {
   claim every number, subset in @stored {
     subset.number == number and @is_pinned[number] == (@pinned.get(subset.set) == subset)
   }
-  claim are_filed(@pinned, @stored) and are_filed(@brief, @stored)
-
-type Table = Map<Frozen<IdSet>, Subset>
+  claim are_filed(@pinned, @stored) and are_filed(@brief.entries, @stored)
 
 pub spec fn is_stored(subset: Subset, stored: [Subset]) -> Bool {
   subset.number < stored.size and stored[subset.number] == subset
@@ -46,13 +45,13 @@ pub spec fn are_stored(subsets: [Subset], stored: [Subset]) -> Bool {
   every subset in subsets { is_stored(subset, stored) }
 }
 
-spec fn are_filed(subsets: Table, stored: [Subset]) -> Bool {
+spec fn are_filed(subsets: Map<Frozen<IdSet>, Subset>, stored: [Subset]) -> Bool {
   every set, subset in subsets { subset.set == set and is_stored(subset, stored) }
 }
 
 // What's found by looking up a set.
 pub spec fn Numbering.look_up(self, set: Frozen<IdSet>) -> Subset? {
-  if @pinned.has(set) { @pinned.get(set) } else { @brief.get(set) }
+  if @pinned.has(set) { @pinned.get(set) } else { @brief.entries.get(set) }
 }
 
 // Whether it has the number that its set is found under, or else the next one. So no set is pinned
@@ -87,7 +86,7 @@ pub fn Numbering.numbered(self, take set: IdSet) -> Subset {
 
   shared = Frozen.of(set)
   if @pinned.get(shared) is some(known) { return known }
-  if @brief.get(shared) is some(known) { return known }
+  if @brief.entries.get(shared) is some(known) { return known }
   Subset { number: @next_number(), set: shared }
 }
 
@@ -105,13 +104,16 @@ internal fn Numbering.pin(edit self, subset: Subset) {
   @pinned[subset.set] = subset
 }
 
-internal fn Numbering.store_briefly(edit self, subset: Subset) {
-  proved require @has_numbered(subset) and @is_new(subset)
+// Whether storing one more set briefly will make it forget the others.
+pub fn Numbering.is_full(self) -> Bool { @brief.is_full() }
+
+internal fn Numbering.store_briefly(edit self, subset: Subset, room: Int) {
+  proved require @has_numbered(subset) and @is_new(subset) and room >= 0
   claim @stored == old @stored + [subset] and @has_numbered(subset)
 
   @is_pinned.push(false)
   @stored = proof_only(@stored + [subset])
-  @brief[subset.set] = subset
+  @brief.put(subset.set, subset, room, words: words_per_entry + subset.set.ids.size)
 }
 
 // Forgets these pinned sets, and all the brief ones.
@@ -122,7 +124,7 @@ pub fn Numbering.forget(edit self, sets: [Frozen<IdSet>]) {
     if @pinned.swap_remove(set) is some(subset) { @is_pinned[subset.number] = false }
   }
 
-  @brief = Map()
+  @brief = Cache.new()
 }
 
 test "a set has one number until it's forgotten, and no number is used twice" {
@@ -130,7 +132,7 @@ test "a set has one number until it's forgotten, and no number is used twice" {
   pinned = numbering.numbered(IdSet.of([1, 2]))
   numbering.pin(pinned)
   brief = numbering.numbered(IdSet.of([3]))
-  numbering.store_briefly(brief)
+  numbering.store_briefly(brief, 100)
   expect numbering.numbered(IdSet.of([3])).number == 1
 
   numbering.forget([])

@@ -1,12 +1,10 @@
 // The sets of states that one automaton gives to trees, and of prefixes to partly built nodes. Each
 // has a number, as numbering.stet describes, and what follows from it is looked up by that number.
 
+import ./cache { Cache, words_per_entry }
 import ./id_set { IdSet }
 import ./numbering { Numbering, Subset, are_stored, is_stored, is_stored_or_next }
 import ./rule_index { Links, PrefixId, RuleIndex, State, Symbol, are_below, follow_links, has_link }
-
-// About how many words of memory a map takes for an entry that holds a short list.
-const words_per_entry = 8
 
 // A node may have a new set after each child, which would be too many to pin. So sets are pinned
 // until they have this many states.
@@ -19,7 +17,7 @@ const partial_states_to_start_again = 8 * partial_states_to_pin
 pub type Subsets {
   pub readonly index: read RuleIndex,
   pub readonly numbering: Numbering = Numbering.new(),
-  pinned_nodes: KnownNodes = Map(),
+  pinned_nodes: Map<NodeKey, Subset> = Map(),
   recent: Recent = Recent {},
 
   // The pinned sets of partly read nodes, and the states in all such sets that have been worked out
@@ -28,16 +26,16 @@ pub type Subsets {
   partial_work: Int = 0,
 }
   claim are_known(@pinned_nodes, @index, @numbering.stored)
-    and are_known(@recent.nodes, @index, @numbering.stored)
-  claim every step, reached in @recent.steps {
+    and are_known(@recent.nodes.entries, @index, @numbering.stored)
+  claim every step, reached in @recent.steps.entries {
     reached.is_end_of(step, @index, @numbering.stored)
       and @numbering.look_up(reached.subset.set) == reached.subset
   }
-  claim every node, links in @recent.links {
+  claim every node, links in @recent.links.entries {
     node < @numbering.stored.size
       and @index.are_links_from(links.value, @numbering.stored[node].set.ids)
   }
-  claim every pair, has_all in @recent.comparisons {
+  claim every pair, has_all in @recent.comparisons.entries {
     pair.0 < @numbering.stored.size
       and pair.1 < @numbering.stored.size
       and has_all == every id in @numbering.stored[pair.1].set.ids {
@@ -45,25 +43,22 @@ pub type Subsets {
       }
   }
 
-// A node's set, by its symbol and the numbers of its children's.
-type KnownNodes = Map<(Text, List<Size>), Subset>
+// A node's symbol, and the numbers of its children's sets.
+type NodeKey = (Text, List<Size>)
 
-// What's only there to save time, and is forgotten when there's too much of it.
+// What may hold or be about a set that's stored briefly, and so is forgotten when those are.
 type Recent {
-  nodes: KnownNodes = Map(),
+  nodes: Cache<NodeKey, Subset> = Cache.new(),
 
   // Where some steps lead. Only those that lead to a stored set are here, so no other set is held.
-  steps: Map<Step, Reached> = Map(),
+  steps: Cache<Step, Reached> = Cache.new(),
 
   // For a large set of prefixes, its merged links, or else the work to do before they're worth it.
-  links: Map<Size, Frozen<Links>> = Map(),
+  links: Cache<Size, Frozen<Links>> = Cache.new(),
   work_before_merging: Map<Size, i128> = Map(),
 
   // Whether one set has all of another.
-  comparisons: Map<(Size, Size), Bool> = Map(),
-
-  // About how many more words of memory the sets, nodes and links may take.
-  room: i128 = 0,
+  comparisons: Cache<(Size, Size), Bool> = Cache.new(),
 }
 
 // `subset` has the prefixes that a node is at, or its states if it's whole, with all its children.
@@ -72,7 +67,7 @@ pub data Reached { subset: Subset, prefixes: ProofOnly<IdSet> }
 // A node gets its next child, which may make it whole. Each is given by the number of its set.
 data Step { node: Size, child: Size, is_whole: Bool }
 
-spec fn are_known(nodes: KnownNodes, index: RuleIndex, stored: [Subset]) -> Bool {
+spec fn are_known(nodes: Map<NodeKey, Subset>, index: RuleIndex, stored: [Subset]) -> Bool {
   every node, states in nodes {
     is_stored(states, stored)
       and are_below(node.1, stored.size)
@@ -139,25 +134,14 @@ fn Subsets.store_briefly(edit self, subset: Subset) {
     and @numbering.has_numbered(subset)
 
   if not @numbering.is_new(subset) { return }
-  @make_room(words_per_entry + subset.set.ids.size)
-  @numbering.store_briefly(subset)
+  if @numbering.is_full() { @recent = Recent {} }
+  @numbering.store_briefly(subset, @room())
 }
 
-// This keeps the memory for what's recent in step with that for the rules and the pinned sets.
-fn Subsets.most_entries(self) -> Int {
-  @index.prefixes.size + @index.rules.size + @numbering.pinned_count()
-}
-
-fn Subsets.make_room(edit self, words: i128) {
-  proved require words >= 0
-  claim @has_same_sets(old self)
-
-  if @recent.room <= 0 {
-    @recent = Recent { room: 2 * words_per_entry * @most_entries() }
-    @numbering.forget([])
-  }
-
-  @recent.room -= words
+// The words that each cache may take. This keeps its memory in step with that for the rules and the
+// pinned sets.
+fn Subsets.room(self) -> Int {
+  2 * words_per_entry * (@index.prefixes.size + @index.rules.size + @numbering.pinned_count())
 }
 
 // Returns and pins the states of a node. Each of `children` is the position in `subsets` of a
@@ -206,11 +190,10 @@ internal fn Subsets.partial_states(
 
   node = (Text(symbol), children.map(child => subsets[child].number))
   if @pinned_nodes.get(node) is some(known) { return known }
-  if @recent.nodes.get(node) is some(known) { return known }
+  if @recent.nodes.entries.get(node) is some(known) { return known }
   states = @find_states(symbol, children, subsets)
   @store_briefly(states)
-  @make_room(words_per_entry)
-  @recent.nodes[node] = states
+  @recent.nodes.put(node, states, @room())
   @partial_work = work + states.set.ids.size
   states
 }
@@ -267,7 +250,7 @@ internal fn Subsets.after_child(edit self, node: Subset, child: Subset, is_whole
   claim result.follows(@index, node, child)
 
   step = Step { node: node.number, child: child.number, is_whole }
-  if @recent.steps.get(step) is some(known) { return known }
+  if @recent.steps.entries.get(step) is some(known) { return known }
   reached = match @merged_links(node, child) {
     some(links) => @after_links(node, links.value, child, is_whole)
     none => @settled(@index.advance(node.set.value, child.set.value), is_whole)
@@ -300,7 +283,7 @@ fn Subsets.after_links(
   }
 
   step = Step { node: node.number, child: taken.number, is_whole }
-  if @recent.steps.get(step) is some(known) { return known }
+  if @recent.steps.entries.get(step) is some(known) { return known }
   prefixes = follow_links(links, taken.set.value)
   prove every next: PrefixId {
     prefixes.ids.has(next) == @index.leads_to(node.set.ids, taken.set.ids, next)
@@ -324,10 +307,7 @@ fn Subsets.remember(edit self, step: Step, reached: Reached) {
   claim @numbering.has_numbered(reached.subset)
 
   @store_briefly(reached.subset)
-
-  // There may be a step for each pair of sets, which is too many to keep.
-  if @recent.steps.size > @most_entries() { @recent.steps.clear() }
-  @recent.steps[step] = reached
+  @recent.steps.put(step, reached, @room())
 }
 
 // Returns the links from all of a node's prefixes, so that a child with few states needn't be tried
@@ -340,7 +320,7 @@ fn Subsets.merged_links(edit self, node: Subset, child: Subset) -> Frozen<Links>
 
   prefixes = node.set.ids
   if not node.is_large() or child.set.ids.size >= prefixes.size { return none }
-  if @recent.links.get(node.number) is some(known) { return known }
+  if @recent.links.entries.get(node.number) is some(known) { return known }
 
   link_count = prefixes.sum(at => i128(@index.prefixes[at].next.size))
   edit work = @recent.work_before_merging.get_or_insert(node.number, words_per_entry * link_count)
@@ -350,8 +330,8 @@ fn Subsets.merged_links(edit self, node: Subset, child: Subset) -> Frozen<Links>
   }
 
   links = Frozen.of(@index.links_from(node.set.value))
-  @make_room(words_per_entry * links.size + link_count)
-  @recent.links[node.number] = links
+  _ = @recent.work_before_merging.swap_remove(node.number)
+  @recent.links.put(node.number, links, @room(), words_per_entry * links.size + link_count)
   links
 }
 
@@ -388,11 +368,11 @@ internal fn Subsets.has_all(edit self, subset: Subset, other: Subset) -> Bool {
     return subset.set.has_all(other.set.value)
   }
 
-  if @recent.comparisons.size > @most_entries() { @recent.comparisons.clear() }
-  @recent.comparisons.get_or_insert_by(
-    (subset.number, other.number),
-    () => subset.set.has_all(other.set.value),
-  )
+  pair = (subset.number, other.number)
+  if @recent.comparisons.entries.get(pair) is some(known) { return known }
+  has_all = subset.set.has_all(other.set.value)
+  @recent.comparisons.put(pair, has_all, @room())
+  has_all
 }
 
 fn Subsets.settled(self, take prefixes: IdSet, is_whole: Bool) -> Reached {
