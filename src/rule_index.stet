@@ -263,58 +263,6 @@ internal fn RuleIndex.prefixes_taking(self, prefixes: IdSet, child: IdSet) -> Id
   )
 }
 
-// For each state, the prefixes that it leads to from any of several others.
-pub type Links = Map<State, List<PrefixId>>
-
-internal fn RuleIndex.links_from(self, prefixes: IdSet) -> Links {
-  proved require are_below(prefixes.ids, @prefixes.size)
-  claim @are_links_from(result, prefixes.ids)
-
-  var links = Map<State, List<PrefixId>>()
-  for done, at in prefixes.ids {
-    invariant @are_links_from(links, prefixes.ids[..done])
-
-    spec before = links
-    prefix = @prefixes[at]
-    for state, next in prefix.next {
-      invariant every each: State, to: PrefixId {
-        has_link(links, each, to)
-          == (has_link(before, each, to) or (not _rest.has(each) and prefix.next.get(each) == to))
-      }
-
-      links.get_or_insert(state, []).push(next)
-    }
-  }
-
-  links
-}
-
-// The same as `advance`, from the prefixes whose links these are.
-internal fn follow_links(links: Links, child: IdSet) -> IdSet {
-  claim every next: PrefixId {
-    result.ids.has(next) == any state in child.ids { has_link(links, state, next) }
-  }
-
-  var reached = List<PrefixId>()
-  for state in child.ids {
-    if links.get(state) is some(listed) { reached.extend(listed) }
-  }
-
-  IdSet.of(reached)
-}
-
-pub spec fn has_link(links: Links, state: State, next: PrefixId) -> Bool {
-  links.get(state) is some(listed) and listed.has(next)
-}
-
-pub spec fn RuleIndex.are_links_from(self, links: Links, prefixes: [PrefixId]) -> Bool {
-  every state: State, next: PrefixId {
-    has_link(links, state, next) == any at in prefixes {
-      at < @prefixes.size and @prefixes[at].next.get(state) == next
-    }
-  }
-}
-
 // Returns the states of a node that's at these prefixes after its last child.
 internal fn RuleIndex.finish(self, prefixes: IdSet) -> IdSet {
   proved require are_below(prefixes.ids, @prefixes.size)

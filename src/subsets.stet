@@ -3,8 +3,9 @@
 
 import ./cache { Cache, words_per_entry }
 import ./id_set { IdSet }
+import ./merged_links { Links, MergedLinks, are_links_from, follow_links, has_link }
 import ./numbering { Numbering, Subset, are_stored, is_stored, is_stored_or_next }
-import ./rule_index { Links, PrefixId, RuleIndex, State, Symbol, are_below, follow_links, has_link }
+import ./rule_index { PrefixId, RuleIndex, State, Symbol, are_below }
 
 // A node may have a new set after each child, which would be too many to pin. So sets are pinned
 // until they have this many states.
@@ -31,10 +32,7 @@ pub type Subsets {
     reached.is_end_of(step, @index, @numbering.stored)
       and @numbering.look_up(reached.subset.set) == reached.subset
   }
-  claim every node, links in @recent.links.entries {
-    node < @numbering.stored.size
-      and @index.are_links_from(links.value, @numbering.stored[node].set.ids)
-  }
+  claim @recent.links.agree_with(@index, @numbering.stored)
   claim every pair, has_all in @recent.comparisons.entries {
     pair.0 < @numbering.stored.size
       and pair.1 < @numbering.stored.size
@@ -52,10 +50,7 @@ type Recent {
 
   // Where some steps lead. Only those that lead to a stored set are here, so no other set is held.
   steps: Cache<Step, Reached> = Cache.new(),
-
-  // For a large set of prefixes, its merged links, or else the work to do before they're worth it.
-  links: Cache<Size, Frozen<Links>> = Cache.new(),
-  work_before_merging: Map<Size, i128> = Map(),
+  links: MergedLinks = MergedLinks.new(),
 
   // Whether one set has all of another.
   comparisons: Cache<(Size, Size), Bool> = Cache.new(),
@@ -270,7 +265,7 @@ fn Subsets.after_links(
   child: Subset,
   is_whole: Bool,
 ) -> Reached {
-  proved require is_stored(node, @numbering.stored) and @index.are_links_from(links, node.set.ids)
+  proved require is_stored(node, @numbering.stored) and are_links_from(links, @index, node.set.ids)
   claim @is_grown_from(old self)
   claim @numbering.has_numbered(result.subset) and result.is_settled(@index, is_whole)
   claim result.follows(@index, node, child)
@@ -310,29 +305,13 @@ fn Subsets.remember(edit self, step: Step, reached: Reached) {
   @recent.steps.put(step, reached, @room())
 }
 
-// Returns the links from all of a node's prefixes, so that a child with few states needn't be tried
-// at each. They're only merged once trying children that way has cost about as much.
 fn Subsets.merged_links(edit self, node: Subset, child: Subset) -> Frozen<Links>? {
   proved require is_stored(node, @numbering.stored)
     and are_below(node.set.ids, @index.prefixes.size)
   claim @has_same_sets(old self)
-  claim if result is some(links) { @index.are_links_from(links.value, node.set.ids) }
+  claim if result is some(links) { are_links_from(links.value, @index, node.set.ids) }
 
-  prefixes = node.set.ids
-  if not node.is_large() or child.set.ids.size >= prefixes.size { return none }
-  if @recent.links.entries.get(node.number) is some(known) { return known }
-
-  link_count = prefixes.sum(at => i128(@index.prefixes[at].next.size))
-  edit work = @recent.work_before_merging.get_or_insert(node.number, words_per_entry * link_count)
-  if work > 0 {
-    work -= prefixes.size
-    return none
-  }
-
-  links = Frozen.of(@index.links_from(node.set.value))
-  _ = @recent.work_before_merging.swap_remove(node.number)
-  @recent.links.put(node.number, links, @room(), words_per_entry * links.size + link_count)
-  links
+  @recent.links.for_child(@index, node, child, @room(), @numbering.stored)
 }
 
 // Returns those of a child's states that a node can take next.
