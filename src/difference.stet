@@ -99,22 +99,18 @@ fn Machine.minus(self, right: Machine, max_states: Size, max_rules: Size) -> Aut
 
   claim if fails OverBudget(over) { over.is_one_of(max_states, max_rules) }
 
-  var built = Difference { left: self, right, max_states, max_rules, subsets: Subsets(right.index) }
+  subsets = Subsets(right.index, right.accepting)
+  var built = Difference { left: self, right, max_states, max_rules, subsets }
   built.add_leaves()
   built.add_parents()
 
-  var accepting = List<State>(), right_accepts = Map<Size, Bool>()
+  var accepting = List<State>()
   for state, left_state in built.left_states {
     invariant every done: State {
       accepting.has(done) == (done < state and built.is_accepting(done))
     }
 
-    if @accepting.has(left_state)
-        and not right.accepts_any(
-          built.right_states[state],
-          edit right_accepts,
-          built.subsets.numbering.stored,
-        ) {
+    if @accepting.has(left_state) and not built.subsets.accepts_any(built.right_states[state]) {
       accepting.push(state)
     }
   }

@@ -130,32 +130,11 @@ spec fn Machine.has(self, tree: Tree) -> Bool {
   run_accepts(@index.rules, @is_stepwise, @accepting.ids, tree)
 }
 
-// Whether one of these states is accepting. A large set may be asked about for every state of
-// another machine, so `known` has the answers so far, by their sets' numbers.
-fn Machine.accepts_any(
-  self,
-  states: Subset,
-  edit known: Map<Size, Bool>,
-  stored: ProofOnly<List<Subset>>,
-) -> Bool {
-  proved require is_stored(states, stored) and @agrees_with(known, stored)
-  claim result == any id in states.set.ids { @accepting.ids.has(id) }
-  claim @agrees_with(known, stored)
-
-  known.get_or_insert_by(states.number, () => @accepting.has_any(states.set.value))
-}
-
-spec fn Machine.agrees_with(self, known: Map<Size, Bool>, stored: [Subset]) -> Bool {
-  every number, accepts in known {
-    number < stored.size and accepts == any id in stored[number].set.ids { @accepting.ids.has(id) }
-  }
-}
-
 fn Machine.run(self, tree: Tree) -> List<Subset> {
   proved require if @is_stepwise { waits_stay(@index.rules) }
   claim result.size == tree.nodes.size and @are_states_of(result, tree.nodes)
 
-  var subsets = Subsets(@index), sets = List<Subset>()
+  var subsets = Subsets(@index, @accepting), sets = List<Subset>()
   for at, node in tree.nodes {
     invariant sets.size == at and @are_states_of(sets, tree.nodes)
 

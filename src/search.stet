@@ -86,7 +86,7 @@ fn Machine.search_outside(self, right: Machine, max_states: Size?) -> Tree? fail
     }
   }
 
-  frontier = Frontier { max_states, subsets: Subsets(right.index) }
+  frontier = Frontier { max_states, subsets: Subsets(right.index, right.accepting) }
   var search = Search { left: self, right, frontier }
   root = try search.run()
   search.tree_at(root)
@@ -116,7 +116,7 @@ fn Search.run(edit self) -> Size? fails OverBudget {
   }
 
   @offer_symbols()
-  var joins = Joins(@left.index, @left.state_count), right_accepts = Map<Size, Bool>()
+  var joins = Joins(@left.index, @left.state_count)
   loop {
     // These are why the first counterexample that's kept is a smallest one.
     invariant @is_valid()
@@ -124,20 +124,13 @@ fn Search.run(edit self) -> Size? fails OverBudget {
       and @has_no_counterexample()
       and @has_joined_below(@kept.candidates.size)
     invariant is_smallest_first(@kept.candidates) and @is_noted_in(joins, @kept.candidates.size)
-    invariant @right.agrees_with(right_accepts, @frontier.subsets.numbering.stored)
     decreases (@frontier.states_left(), @frontier.turns_left())
 
     if not @keep_next() { return none }
     newest = @kept.candidates.size - 1
     candidate = @kept.candidates[newest]
     if candidate.spot is :state(state) and @left.accepting.has(state) {
-      if not @right.accepts_any(
-        candidate.right,
-        edit right_accepts,
-        @frontier.subsets.numbering.stored,
-      ) {
-        return newest
-      }
+      if not @frontier.subsets.accepts_any(candidate.right) { return newest }
     }
 
     @join(newest, edit joins)

@@ -10,8 +10,8 @@ fn pinned(edit subsets: Subsets, ids: [Id]) -> Subset {
 }
 
 test "a subset is found exactly when one was added" (added: List<List<Id>>, asked: List<Id>) {
-  index = RuleIndex([], Skips())
-  var family = SetFamily.new(), subsets = Subsets(index)
+  (index, accepting) = (RuleIndex([], Skips()), IdSet.of([]))
+  var family = SetFamily.new(), subsets = Subsets(index, accepting)
   for ids in added { family.add(pinned(edit subsets, ids)) }
   set = pinned(edit subsets, asked)
   expect family.has_subset_of(set, edit subsets) == added.any(ids => ids.all(id => asked.has(id)))

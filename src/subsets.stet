@@ -2,6 +2,7 @@
 // has a number, as numbering.stet describes, and what follows from it is looked up by that number.
 
 import ./cache { Cache, words_per_entry }
+import ./comparisons { Comparisons }
 import ./id_set { IdSet }
 import ./merged_links { Links, MergedLinks, are_links_from, follow_links, has_link }
 import ./numbering { Numbering, Subset, are_stored, is_stored, is_stored_or_next }
@@ -18,6 +19,7 @@ const partial_states_to_start_again = 8 * partial_states_to_pin
 pub type Subsets {
   pub readonly index: read RuleIndex,
   pub readonly numbering: Numbering = Numbering.new(),
+  comparisons: Comparisons,
   pinned_nodes: Map<NodeKey, Subset> = Map(),
   recent: Recent = Recent {},
 
@@ -33,13 +35,7 @@ pub type Subsets {
       and @numbering.look_up(reached.subset.set) == reached.subset
   }
   claim @recent.links.agree_with(@index, @numbering.stored)
-  claim every pair, has_all in @recent.comparisons.entries {
-    pair.0 < @numbering.stored.size
-      and pair.1 < @numbering.stored.size
-      and has_all == every id in @numbering.stored[pair.1].set.ids {
-        @numbering.stored[pair.0].set.ids.has(id)
-      }
-  }
+  claim @comparisons.agree_with(@numbering.stored)
 
 // A node's symbol, and the numbers of its children's sets.
 type NodeKey = (Text, List<Size>)
@@ -51,9 +47,6 @@ type Recent {
   // Where some steps lead. Only those that lead to a stored set are here, so no other set is held.
   steps: Cache<Step, Reached> = Cache.new(),
   links: MergedLinks = MergedLinks.new(),
-
-  // Whether one set has all of another.
-  comparisons: Cache<(Size, Size), Bool> = Cache.new(),
 }
 
 // `subset` has the prefixes that a node is at, or its states if it's whole, with all its children.
@@ -95,22 +88,28 @@ spec fn Reached.is_end_of(self, step: Step, index: RuleIndex, stored: [Subset]) 
     and @follows(index, stored[step.node], stored[step.child])
 }
 
+pub spec fn Subsets.is_for(self, index: RuleIndex, accepting: IdSet) -> Bool {
+  identical(@index, index) and @comparisons.accepting == accepting
+}
+
 pub spec fn Subsets.is_grown_from(self, earlier: Subsets) -> Bool {
-  identical(@index, earlier.index) and earlier.numbering.stored.is_prefix_of(@numbering.stored)
+  @is_for(earlier.index, earlier.comparisons.accepting)
+    and earlier.numbering.stored.is_prefix_of(@numbering.stored)
 }
 
 pub spec fn Subsets.has_same_sets(self, earlier: Subsets) -> Bool {
-  identical(@index, earlier.index) and @numbering.stored == earlier.numbering.stored
+  @is_for(earlier.index, earlier.comparisons.accepting)
+    and @numbering.stored == earlier.numbering.stored
 }
 
 pub spec fn Subsets.has_same_numbers(self, earlier: Subsets) -> Bool {
   @has_same_sets(earlier) and identical(@numbering, earlier.numbering)
 }
 
-pub fn Subsets.new(index: RuleIndex) -> Subsets {
-  claim identical(result.index, index) and result.numbering.stored.size == 0
+pub fn Subsets.new(index: RuleIndex, accepting: IdSet) -> Subsets {
+  claim result.is_for(index, accepting) and result.numbering.stored.size == 0
 
-  Subsets { index }
+  Subsets { index, comparisons: Comparisons(accepting) }
 }
 
 internal fn Subsets.pin(edit self, subset: Subset) {
@@ -343,15 +342,16 @@ internal fn Subsets.has_all(edit self, subset: Subset, other: Subset) -> Bool {
   claim @has_same_numbers(old self)
   claim result == every id in other.set.ids { subset.set.ids.has(id) }
 
-  if not other.is_large() or @numbering.is_new(subset) {
-    return subset.set.has_all(other.set.value)
-  }
+  @comparisons.has_all(subset, other, @numbering, @room())
+}
 
-  pair = (subset.number, other.number)
-  if @recent.comparisons.entries.get(pair) is some(known) { return known }
-  has_all = subset.set.has_all(other.set.value)
-  @recent.comparisons.put(pair, has_all, @room())
-  has_all
+// Whether one of these states is accepting.
+internal fn Subsets.accepts_any(edit self, states: Subset) -> Bool {
+  proved require is_stored(states, @numbering.stored)
+  claim @has_same_numbers(old self)
+  claim result == any id in states.set.ids { @comparisons.accepting.ids.has(id) }
+
+  @comparisons.accepts_any(states, @numbering)
 }
 
 fn Subsets.settled(self, take prefixes: IdSet, is_whole: Bool) -> Reached {

@@ -6,7 +6,7 @@ part of automaton
 spec fn Difference.is_valid(self) -> Bool {
   @right_states.size == @left_states.size
     and are_below(@left_states, @left.state_count)
-    and identical(@subsets.index, @right.index)
+    and @subsets.is_for(@right.index, @right.accepting)
     and are_stored(@right_states, @subsets.numbering.stored)
     and @left_states.size <= @max_states
     and @rules.size <= @max_rules

@@ -78,7 +78,7 @@ spec fn Frontier.is_no_further_from_end(self, earlier: Frontier) -> Bool {
 spec fn Search.is_valid(self) -> Bool {
   @frontier.is_valid(@kept)
     and @left.leads(@right)
-    and identical(@frontier.subsets.index, @right.index)
+    and @frontier.subsets.is_for(@right.index, @right.accepting)
     and @progress().has_sound_kept()
     and @progress().are_sound(@frontier.queue.items())
 }
