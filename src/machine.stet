@@ -181,7 +181,7 @@ fn Machine.step_through(
     invariant @has_just(partial.set.ids, false, tree.nodes, at, count)
 
     pair = [partial, sets[child]]
-    partial = subsets.partial_states(child_step, [0, 1], pair)
+    partial = subsets.node_states(child_step, [0, 1], pair, is_partial: true)
     proof step_is_exact(
       self,
       Move { symbol: child_step, children: [0, 1], sets: pair },

@@ -80,6 +80,10 @@ pub fn Numbering.is_new(self, subset: Subset) -> Bool {
   subset.number >= @next_number()
 }
 
+pub fn Numbering.has_pinned(self, subset: Subset) -> Bool {
+  not @is_new(subset) and @is_pinned[subset.number]
+}
+
 // Returns a set with its number, or with the next one if it isn't found. This doesn't store it.
 pub fn Numbering.numbered(self, take set: IdSet) -> Subset {
   claim @has_numbered(result) and result.set.value == old set

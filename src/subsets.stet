@@ -1,32 +1,23 @@
-// The sets of states that one automaton gives to trees, and of prefixes to partly built nodes. Each
-// has a number, as numbering.stet describes, and what follows from it is looked up by that number.
+// Works out the sets of states that one automaton gives to trees, and of prefixes to partly built
+// nodes. Each set has a number, as numbering.stet describes, so what follows from it is looked up.
 
 import ./cache { Cache, words_per_entry }
 import ./comparisons { Comparisons }
 import ./id_set { IdSet }
 import ./merged_links { Links, MergedLinks, are_links_from, follow_links, has_link }
 import ./numbering { Numbering, Subset, are_stored, is_stored, is_stored_or_next }
+import ./ration { Ration }
 import ./rule_index { PrefixId, RuleIndex, State, Symbol, are_below }
-
-// A node may have a new set after each child, which would be too many to pin. So sets are pinned
-// until they have this many states.
-const partial_states_to_pin = 4_000_000
-
-// They make way for others once this many have been worked out. If that came much sooner, many
-// nodes that each need a little more than there's room for would each have to start from nothing.
-const partial_states_to_start_again = 8 * partial_states_to_pin
 
 pub type Subsets {
   pub readonly index: read RuleIndex,
   pub readonly numbering: Numbering = Numbering.new(),
+  ration: Ration = Ration.new(),
   comparisons: Comparisons,
+
+  // The nodes whose states are pinned.
   pinned_nodes: Map<NodeKey, Subset> = Map(),
   recent: Recent = Recent {},
-
-  // The pinned sets of partly read nodes, and the states in all such sets that have been worked out
-  // since they were last forgotten.
-  partials: List<Frozen<IdSet>> = [],
-  partial_work: Int = 0,
 }
   claim are_known(@pinned_nodes, @index, @numbering.stored)
     and are_known(@recent.nodes.entries, @index, @numbering.stored)
@@ -138,67 +129,48 @@ fn Subsets.room(self) -> Int {
   2 * words_per_entry * (@index.prefixes.size + @index.rules.size + @numbering.pinned_count())
 }
 
-// Returns and pins the states of a node. Each of `children` is the position in `subsets` of a
-// child's states.
+// Returns and stores the states of a node. Each of `children` is the position in `subsets` of a
+// child's states. They're pinned, unless the node is only partly read and the ration is full.
 internal fn Subsets.node_states(
   edit self,
   symbol: Str,
   children: [Size],
   subsets: [Subset],
+  is_partial: Bool = false,
 ) -> Subset {
   proved require are_below(children, subsets.size) and are_stored(subsets, @numbering.stored)
   claim @is_grown_from(old self) and is_stored(result, @numbering.stored)
   claim @index.are_node_states(result.set.ids, symbol, children, subsets)
+
+  if is_partial and @ration.is_over() { @renew_ration() }
+  is_brief = is_partial and @ration.is_full()
 
   node = (Text(symbol), children.map(child => subsets[child].number))
   if @pinned_nodes.get(node) is some(known) { return known }
+  if is_brief and @recent.nodes.entries.get(node) is some(known) { return known }
+
   states = @find_states(symbol, children, subsets)
-  @pin(states)
-  @pinned_nodes[node] = states
-  states
-}
-
-// The same for a partly read node, whose states may not be pinned.
-internal fn Subsets.partial_states(
-  edit self,
-  symbol: Str,
-  children: [Size],
-  subsets: [Subset],
-) -> Subset {
-  proved require are_below(children, subsets.size) and are_stored(subsets, @numbering.stored)
-  claim @is_grown_from(old self) and is_stored(result, @numbering.stored)
-  claim @index.are_node_states(result.set.ids, symbol, children, subsets)
-
-  if @partial_work > partial_states_to_start_again { @forget_partials() }
-  work = @partial_work
-  if work < partial_states_to_pin {
-    pinned_count = @numbering.pinned_count()
-    states = @node_states(symbol, children, subsets)
-    if @numbering.pinned_count() > pinned_count {
-      @partials.push(states.set)
-      @partial_work = work + states.set.ids.size
-    }
-
-    return states
+  if is_brief {
+    @ration.count(states.set)
+    @store_briefly(states)
+    @recent.nodes.put(node, states, @room())
+  } else {
+    if is_partial and not @numbering.has_pinned(states) { @ration.count(states.set) }
+    @pin(states)
+    @pinned_nodes[node] = states
   }
 
-  node = (Text(symbol), children.map(child => subsets[child].number))
-  if @pinned_nodes.get(node) is some(known) { return known }
-  if @recent.nodes.entries.get(node) is some(known) { return known }
-  states = @find_states(symbol, children, subsets)
-  @store_briefly(states)
-  @recent.nodes.put(node, states, @room())
-  @partial_work = work + states.set.ids.size
   states
 }
 
-fn Subsets.forget_partials(edit self) {
-  claim @has_same_sets(old self) and @partial_work == 0
+// Unpins the sets of partly read nodes, and lets go of all that may hold one.
+fn Subsets.renew_ration(edit self) {
+  claim @has_same_sets(old self) and not @ration.is_over()
 
   @pinned_nodes.clear()
   @recent = Recent {}
-  @numbering.forget(replace(edit @partials, []))
-  @partial_work = 0
+  @numbering.forget(@ration.pinned)
+  @ration = Ration()
 }
 
 fn Subsets.find_states(edit self, symbol: Str, children: [Size], subsets: [Subset]) -> Subset {
