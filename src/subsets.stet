@@ -7,7 +7,7 @@ import ./id_set { IdSet }
 import ./merged_links { Links, MergedLinks, are_links_from, follow_links, has_link }
 import ./numbering { Numbering, Subset, are_stored, is_stored, is_stored_or_next }
 import ./ration { Ration }
-import ./rule_index { PrefixId, RuleIndex, State, Symbol, are_below }
+import ./rule_index { PrefixId, RuleIndex, State, Symbol, applies, are_below }
 
 pub type Subsets {
   pub readonly index: read RuleIndex,
@@ -51,6 +51,26 @@ spec fn are_known(nodes: Map<NodeKey, Subset>, index: RuleIndex, stored: [Subset
     is_stored(states, stored)
       and are_below(node.1, stored.size)
       and index.are_node_states(states.set.ids, node.0, node.1, stored)
+  }
+}
+
+// The same rules apply to a node whether its children's sets are found by position or by number.
+proof fn key_has_same_states(
+  index: RuleIndex,
+  node: NodeKey,
+  stored: [Subset],
+  children: [Size],
+  subsets: [Subset],
+  states: Subset,
+) {
+  require are_below(children, subsets.size) and are_stored(subsets, stored)
+  require node.1.size == children.size
+    and every i, child in children { node.1[i] == subsets[child].number }
+  claim index.are_node_states(states.set.ids, node.0, node.1, stored)
+    == index.are_node_states(states.set.ids, node.0, children, subsets)
+
+  prove every rule in index.rules {
+    applies(rule, node.0, node.1, stored) == applies(rule, node.0, children, subsets)
   }
 }
 
@@ -146,6 +166,13 @@ internal fn Subsets.node_states(
   is_brief = is_partial and @ration.is_full()
 
   node = (Text(symbol), children.map(child => subsets[child].number))
+  prove every states: Subset {
+    @index.are_node_states(states.set.ids, symbol, node.1, @numbering.stored)
+      == @index.are_node_states(states.set.ids, symbol, children, subsets)
+  } by {
+    key_has_same_states(@index, node, @numbering.stored, children, subsets, states)
+  }
+
   if @pinned_nodes.get(node) is some(known) { return known }
   if is_brief and @recent.nodes.entries.get(node) is some(known) { return known }
 
