@@ -435,7 +435,7 @@ fn built_by(steps: [Node], root: Size) -> List<Node> {
   proved require root < steps.size and are_children_first(steps)
   claim result.size == steps.size and are_children_first(result)
   claim any is_used: List<Bool> {
-    is_marked(root, is_used) and are_built_by(result, steps, is_used)
+    is_flagged(root, is_used) and are_built_by(result, steps, is_used)
   }
 
   is_used = reachable(steps.map(step => step.children), [root])

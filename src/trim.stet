@@ -83,7 +83,7 @@ pub fn Automaton.trimmed(self) -> Automaton {
 
   accepting = @accepting.ids.filter(state => is_useful[state]).map(state => renumbered[state])
   prove every from in @accepting.ids {
-    if is_marked(from, is_inhabited) { is_useful[from] and accepting.has(renumbered[from]) }
+    if is_flagged(from, is_inhabited) { is_useful[from] and accepting.has(renumbered[from]) }
   }
 
   prove every to in accepting {
@@ -92,7 +92,7 @@ pub fn Automaton.trimmed(self) -> Automaton {
 
   smaller = Automaton.of(names, kept, IdSet.of(accepting))
   prove every from in @accepting.ids {
-    if is_marked(from, is_inhabited) {
+    if is_flagged(from, is_inhabited) {
       any to in smaller.accepting.ids { becomes(from, to, is_useful, renumbered) }
     }
   }
@@ -119,7 +119,7 @@ pub fn Automaton.trimmed(self) -> Automaton {
 
 fn can_apply(rule: Transition, is_inhabited: [Bool]) -> Bool {
   proved require has_states_below([rule], is_inhabited.size)
-  claim result == are_marked(needed_by(rule), is_inhabited)
+  claim result == are_flagged(needed_by(rule), is_inhabited)
 
   for position in 0..rule.children.size + 1 {
     if rule.needed_at(position) is some(state) and not is_inhabited[state] { return false }
@@ -157,8 +157,8 @@ fn trimmed_rule(rule: Transition, is_inhabited: [Bool], renumbered: [State]) -> 
 
 // Says of each state whether it's useful, by working down from the accepting ones.
 fn Automaton.useful(self, is_inhabited: [Bool]) -> List<Bool> {
-  proved require is_inhabited.size == @names.size and marks_inhabited(is_inhabited, @transitions())
-  claim result.size == @names.size and marks_useful(result, self)
+  proved require is_inhabited.size == @names.size and flags_inhabited(is_inhabited, @transitions())
+  claim result.size == @names.size and flags_useful(result, self)
   claim every state in @accepting.ids {
     if is_inhabited[state] { result[state] }
   }
@@ -171,7 +171,7 @@ fn Automaton.useful(self, is_inhabited: [Bool]) -> List<Bool> {
     invariant below.size == @names.size
       and every children in below { are_below(children, @names.size) }
     invariant every earlier in @transitions()[..done] {
-      if are_marked(needed_by(earlier), is_inhabited) {
+      if are_flagged(needed_by(earlier), is_inhabited) {
         every state: State {
           if is_used_by(earlier, state, is_inhabited) { below[earlier.state].has(state) }
         }
@@ -184,7 +184,7 @@ fn Automaton.useful(self, is_inhabited: [Bool]) -> List<Bool> {
       }
     }
 
-    prove if @is_useful(rule.state) and are_marked(needed_by(rule), is_inhabited) {
+    prove if @is_useful(rule.state) and are_flagged(needed_by(rule), is_inhabited) {
       every state: State {
         if is_used_by(rule, state, is_inhabited) { @is_useful(state) }
       }
@@ -207,10 +207,10 @@ fn Automaton.useful(self, is_inhabited: [Bool]) -> List<Bool> {
   prove is_closed_under(exact, below, roots)
   prove every state: State, depth: Steps {
     if is_useful_within(@transitions(), @accepting.ids, state, depth.count) {
-      is_marked(state, is_useful)
+      is_flagged(state, is_useful)
     }
   } by {
-    useful_states_are_marked(self, is_inhabited, is_useful, depth.count)
+    useful_states_are_flagged(self, is_inhabited, is_useful, depth.count)
   }
 
   is_useful
@@ -233,26 +233,26 @@ fn reachable(edges: [List<State>], roots: [State]) -> List<Bool> {
   proved require are_below(roots, edges.size)
     and every targets in edges { are_below(targets, edges.size) }
   claim result.size == edges.size and is_closed_under(result, edges, roots)
-  claim every marks: List<Bool> {
-    if is_closed_under(marks, edges, roots) { has_all_marks(marks, result) }
+  claim every flags: List<Bool> {
+    if is_closed_under(flags, edges, roots) { has_all_flags(flags, result) }
   }
 
   var is_reached = List.filled(edges.size, false), pending = copy roots
   while pending.pop() is some(state) {
-    invariant every root in roots { is_marked(root, is_reached) or pending.has(root) }
+    invariant every root in roots { is_flagged(root, is_reached) or pending.has(root) }
     invariant every from, targets in edges {
       if is_reached[from] {
-        every to in targets { is_marked(to, is_reached) or pending.has(to) }
+        every to in targets { is_flagged(to, is_reached) or pending.has(to) }
       }
     }
 
-    invariant every marks: List<Bool> {
-      if is_closed_under(marks, edges, roots) {
-        has_all_marks(marks, is_reached) and are_marked(pending, marks)
+    invariant every flags: List<Bool> {
+      if is_closed_under(flags, edges, roots) {
+        has_all_flags(flags, is_reached) and are_flagged(pending, flags)
       }
     }
 
-    decreases (is_reached.count(mark => not mark), pending.size)
+    decreases (is_reached.count(flag => not flag), pending.size)
 
     if not is_reached[state] {
       is_reached[state] = true
@@ -268,7 +268,7 @@ fn reachable(edges: [List<State>], roots: [State]) -> List<Bool> {
 fn inhabited(rules: [Transition], state_count: Size) -> List<Bool> {
   proved require has_states_below(rules, state_count)
   claim result.size == state_count and is_closed_upward(result, rules)
-  claim marks_inhabited(result, rules)
+  claim flags_inhabited(result, rules)
 
   var is_inhabited = List.filled(state_count, false)
   var passed = List.filled(rules.size, Size(0))
@@ -283,7 +283,7 @@ fn inhabited(rules: [Transition], state_count: Size) -> List<Bool> {
     invariant are_below(pending, rules.size)
       and every numbers in waiting { are_below(numbers, rules.size) }
     invariant every i in 0..rules.size {
-      is_marked(rules[i].state, is_inhabited)
+      is_flagged(rules[i].state, is_inhabited)
         or pending.has(i)
         or (passed[i] <= rules[i].children.size
           and rules[i].needed_at(passed[i]) is some(needed)
@@ -302,7 +302,7 @@ fn inhabited(rules: [Transition], state_count: Size) -> List<Bool> {
       }
     }
 
-    decreases (is_inhabited.count(mark => not mark), to_pass.sum(), pending.size)
+    decreases (is_inhabited.count(flag => not flag), to_pass.sum(), pending.size)
 
     rule = rules[number]
     if passed[number] <= rule.children.size {
@@ -321,9 +321,9 @@ fn inhabited(rules: [Transition], state_count: Size) -> List<Bool> {
   }
 
   prove every state: State, height: Steps {
-    if has_a_tree_within(rules, state, height.count) { is_marked(state, is_inhabited) }
+    if has_a_tree_within(rules, state, height.count) { is_flagged(state, is_inhabited) }
   } by {
-    inhabited_states_are_marked(rules, is_inhabited, height.count)
+    inhabited_states_are_flagged(rules, is_inhabited, height.count)
   }
 
   is_inhabited

@@ -71,15 +71,15 @@ fn dense_rules(modulus: Int) {
 
 // Chains with an `a` that's `distance` below the root. A deterministic automaton for them needs
 // 2^distance states.
-fn marked_chains(distance: Int) -> Automaton {
+fn chains(distance: Int) -> Automaton {
   var text = "end -> any  a(any) -> any  b(any) -> any  a(any) -> 1  accept [{distance}]"
   for n in 1..distance { text.add(" a({n}) -> {n + 1}  b({n}) -> {n + 1}") }
   Automaton.parse(text)
 }
 
 fn many_subsets() {
-  small = marked_chains(16)
-  large = marked_chains(200)
+  small = chains(16)
+  large = chains(200)
   timed("chains: yes", () => large.check_inclusion(large, 1_000) == :holds)
   timed("chains: complement", () => {
     small.complement(small.symbols(), plenty, plenty).states().size == 1 << 16
@@ -94,10 +94,10 @@ fn many_subsets() {
   var text = "end -> any  a(any) -> any  b(any) -> any  a(any) -> a1  b(any) -> b1"
   var accepting = "any, a1, b1"
   for n in 1..60 {
-    for mark in ["a", "b"] {
-      text.add(" a({mark}{n}) -> {mark}{n + 1}  b({mark}{n}) -> {mark}{n + 1}")
-      text.add(" end -> {mark}{n + 1}")
-      accepting.add(", {mark}{n + 1}")
+    for letter in ["a", "b"] {
+      text.add(" a({letter}{n}) -> {letter}{n + 1}  b({letter}{n}) -> {letter}{n + 1}")
+      text.add(" end -> {letter}{n + 1}")
+      accepting.add(", {letter}{n + 1}")
     }
   }
 

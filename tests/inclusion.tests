@@ -30,8 +30,8 @@ test "a rule with many children isn't tried on every combination" {
   children = List.filled(60, "leaf").join(", ")
   rules = "a -> leaf  b -> leaf  f({children}) -> top"
   plain = Automaton.parse("{rules}  accept [top]")
-  marked = Automaton.parse("{rules}  a -> first  b -> second  accept [top, first, second]")
-  expect plain.check_inclusion(marked, 100) == :holds
+  with_leaves = Automaton.parse("{rules}  a -> first  b -> second  accept [top, first, second]")
+  expect plain.check_inclusion(with_leaves, 100) == :holds
 }
 
 test "the budget is exact, and its failure names it" {

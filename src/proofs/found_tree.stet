@@ -275,7 +275,7 @@ proof fn found_tree_is_true(found: Found, nodes: [Node], root: Size) {
   require found.kept[root].spot is :state(state) and found.left.accepting.ids.has(state)
   require if found.left.is_stepwise {
     any is_used: List<Bool> {
-      is_marked(root, is_used) and are_built_by(nodes, found.nodes, is_used)
+      is_flagged(root, is_used) and are_built_by(nodes, found.nodes, is_used)
     }
   } else {
     nodes == found.nodes
@@ -285,7 +285,7 @@ proof fn found_tree_is_true(found: Found, nodes: [Node], root: Size) {
 
   if found.left.is_stepwise {
     prove every is_used: List<Bool> {
-      if is_marked(root, is_used) and are_built_by(nodes, found.nodes, is_used) {
+      if is_flagged(root, is_used) and are_built_by(nodes, found.nodes, is_used) {
         found.is_true(nodes, root)
       }
     } by {
@@ -339,8 +339,8 @@ spec fn is_node_after(node: Node, steps: [Node], at: Size) -> Bool {
 
 spec fn are_built_by(nodes: [Node], steps: [Node], is_used: [Bool]) -> Bool {
   nodes.size == steps.size and every at: Size {
-    if at < steps.size and is_marked(at, is_used) {
-      are_marked(steps[at].children, is_used)
+    if at < steps.size and is_flagged(at, is_used) {
+      are_flagged(steps[at].children, is_used)
         and if steps[at].symbol == end_step { is_node_after(nodes[at], steps, at) }
     }
   }
@@ -351,7 +351,7 @@ proof fn steps_are_true(found: Found, nodes: [Node], is_used: [Bool], position: 
   spec read_so_far = children_after(found.nodes, position)
 
   require found.is_derived() and found.left.is_stepwise and found.left.leads(found.right)
-  require are_built_by(nodes, found.nodes, is_used) and is_marked(position, is_used)
+  require are_built_by(nodes, found.nodes, is_used) and is_flagged(position, is_used)
   require position < found.kept.size
     and found.kept[position].spot is :state(_)
     and position <= at < nodes.size

@@ -1,38 +1,38 @@
 part of automaton
 
-spec fn is_marked(state: State, marks: [Bool]) -> Bool { state < marks.size and marks[state] }
+spec fn is_flagged(state: State, flags: [Bool]) -> Bool { state < flags.size and flags[state] }
 
-spec fn are_marked(states: [State], marks: [Bool]) -> Bool {
-  every state in states { is_marked(state, marks) }
+spec fn are_flagged(states: [State], flags: [Bool]) -> Bool {
+  every state in states { is_flagged(state, flags) }
 }
 
-spec fn has_all_marks(marks: [Bool], others: [Bool]) -> Bool {
+spec fn has_all_flags(flags: [Bool], others: [Bool]) -> Bool {
   every state in 0..others.size {
-    if others[state] { is_marked(state, marks) }
+    if others[state] { is_flagged(state, flags) }
   }
 }
 
-spec fn is_closed_under(marks: [Bool], edges: [List<State>], roots: [State]) -> Bool {
-  are_marked(roots, marks) and every state, targets in edges {
-    if is_marked(state, marks) { are_marked(targets, marks) }
+spec fn is_closed_under(flags: [Bool], edges: [List<State>], roots: [State]) -> Bool {
+  are_flagged(roots, flags) and every state, targets in edges {
+    if is_flagged(state, flags) { are_flagged(targets, flags) }
   }
 }
 
 spec fn is_closed_upward(is_inhabited: [Bool], rules: [Transition]) -> Bool {
   every rule in rules {
-    if are_marked(needed_by(rule), is_inhabited) { is_marked(rule.state, is_inhabited) }
+    if are_flagged(needed_by(rule), is_inhabited) { is_flagged(rule.state, is_inhabited) }
   }
 }
 
 spec fn is_used_by(rule: Transition, state: State, is_inhabited: [Bool]) -> Bool {
-  mentions(rule, state) and is_marked(state, is_inhabited)
+  mentions(rule, state) and is_flagged(state, is_inhabited)
 }
 
 spec fn is_closed_downward(is_useful: [Bool], rules: [Transition], is_inhabited: [Bool]) -> Bool {
   every rule in rules {
-    if is_marked(rule.state, is_useful) and are_marked(needed_by(rule), is_inhabited) {
+    if is_flagged(rule.state, is_useful) and are_flagged(needed_by(rule), is_inhabited) {
       every state: State {
-        if is_used_by(rule, state, is_inhabited) { is_marked(state, is_useful) }
+        if is_used_by(rule, state, is_inhabited) { is_flagged(state, is_useful) }
       }
     }
   }
@@ -40,14 +40,14 @@ spec fn is_closed_downward(is_useful: [Bool], rules: [Transition], is_inhabited:
 
 spec fn is_one_to_one(renumbered: [State], is_useful: [Bool]) -> Bool {
   every a in 0..renumbered.size, b in 0..renumbered.size {
-    if is_marked(a, is_useful) and is_marked(b, is_useful) and renumbered[a] == renumbered[b] {
+    if is_flagged(a, is_useful) and is_flagged(b, is_useful) and renumbered[a] == renumbered[b] {
       a == b
     }
   }
 }
 
 spec fn becomes(from: State, to: State, is_useful: [Bool], renumbered: [State]) -> Bool {
-  is_marked(from, is_useful) and from < renumbered.size and renumbered[from] == to
+  is_flagged(from, is_useful) and from < renumbered.size and renumbered[from] == to
 }
 
 // How many of a rule's first children stay in it.
@@ -57,7 +57,7 @@ spec fn kept_before(rule: Transition, position: Size, is_inhabited: [Bool]) -> S
 
   if position == 0 or position > rule.children.size { return 0 }
   kept_before(rule, position - 1, is_inhabited)
-    + if is_marked(rule.children[position - 1], is_inhabited) { 1 } else { 0 }
+    + if is_flagged(rule.children[position - 1], is_inhabited) { 1 } else { 0 }
 }
 
 spec fn has_kept_children(
@@ -71,7 +71,7 @@ spec fn has_kept_children(
   count <= rule.children.size
     and (every i in 0..count {
       place = kept_before(rule, i, is_inhabited)
-      if is_marked(rule.children[i], is_inhabited) {
+      if is_flagged(rule.children[i], is_inhabited) {
         place < children.size
           and renumbered.get(rule.children[i]) == children[place]
           and mark_at(marks, place) == mark_at(rule.marks, i)
@@ -79,7 +79,7 @@ spec fn has_kept_children(
     })
     and every place, child in children {
       any i in 0..count {
-        is_marked(rule.children[i], is_inhabited)
+        is_flagged(rule.children[i], is_inhabited)
           and place == kept_before(rule, i, is_inhabited)
           and renumbered.get(rule.children[i]) == child
       }
@@ -115,7 +115,7 @@ proof fn trimmed_rule_has_states(
   renumbered: [State],
 ) {
   require is_trimmed(rule, image, is_inhabited, renumbered)
-    and are_marked(needed_by(rule), is_inhabited)
+    and are_flagged(needed_by(rule), is_inhabited)
   claim renumbered.get(rule.state) == image.state
   claim every from: State {
     if is_used_by(rule, from, is_inhabited) {
@@ -147,7 +147,7 @@ proof fn trimmed_rule_has_states(
 spec data Trimming { is_inhabited: List<Bool>, is_useful: List<Bool>, renumbered: List<State> }
 
 spec fn Trimming.keeps(self, rule: Transition) -> Bool {
-  is_marked(rule.state, @is_useful) and are_marked(needed_by(rule), @is_inhabited)
+  is_flagged(rule.state, @is_useful) and are_flagged(needed_by(rule), @is_inhabited)
 }
 
 spec fn Trimming.turns_into(self, rule: Transition, image: Transition) -> Bool {
@@ -178,7 +178,7 @@ spec fn Trimming.trims(self, rules: [Transition], kept: [Transition]) -> Bool {
 proof fn trimming_is_exact(smaller: Automaton, whole: Automaton, plan: Trimming, tree: Tree) {
   require plan.trims(whole.transitions(), smaller.transitions())
   require every from in whole.accepting.ids {
-    if is_marked(from, plan.is_inhabited) {
+    if is_flagged(from, plan.is_inhabited) {
       any to in smaller.accepting.ids { becomes(from, to, plan.is_useful, plan.renumbered) }
     }
   }
@@ -221,7 +221,7 @@ proof fn run_is_inhabited(
 ) {
   require is_closed_upward(is_inhabited, rules)
     and gets_within(rules, nodes, at, count, state, steps)
-  claim is_marked(state, is_inhabited)
+  claim is_flagged(state, is_inhabited)
   decreases max(steps, 0)
 
   spec rule = last_rule(rules, nodes, at, count, state, steps)
@@ -240,9 +240,9 @@ proof fn match_is_inhabited(
 ) {
   require is_closed_upward(is_inhabited, rules) and position <= rule.children.size
   require matches_within(rules, nodes, at, count, rule, position, steps)
-  claim if rule.extends is some(state) { is_marked(state, is_inhabited) }
+  claim if rule.extends is some(state) { is_flagged(state, is_inhabited) }
   claim every i in 0..position {
-    mark_at(rule.marks, i).may_be_absent or is_marked(rule.children[i], is_inhabited)
+    mark_at(rule.marks, i).may_be_absent or is_flagged(rule.children[i], is_inhabited)
   }
 
   decreases max(steps, 0)
@@ -280,7 +280,7 @@ proof fn useful_run_is_kept(
   state: State,
   steps: Int,
 ) {
-  require plan.trims(rules, kept) and is_marked(state, plan.is_useful)
+  require plan.trims(rules, kept) and is_flagged(state, plan.is_useful)
   require gets_within(rules, nodes, at, count, state, steps)
   claim can_get(kept, nodes, at, count, plan.renumbered[state])
   decreases max(steps, 0)
@@ -356,7 +356,7 @@ proof fn useful_match_is_kept(
       kept_before(rule, from.1, plan.is_inhabited),
       place,
     )
-  } else if is_marked(state, plan.is_inhabited) {
+  } else if is_flagged(state, plan.is_inhabited) {
     match_skips(kept, nodes, at, count, image, place)
   }
 }
@@ -371,7 +371,7 @@ proof fn kept_run_was_there(
   state: State,
   steps: Int,
 ) {
-  require plan.trims(rules, kept) and is_marked(state, plan.is_useful)
+  require plan.trims(rules, kept) and is_flagged(state, plan.is_useful)
   require gets_within(kept, nodes, at, count, plan.renumbered[state], steps)
   claim can_get(rules, nodes, at, count, state)
   decreases (max(steps, 0), 0)

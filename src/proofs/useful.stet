@@ -1,4 +1,4 @@
-// Why the states that trimming marks are just the useful ones, and are still useful afterward. Each
+// Why the states that trimming flags are just the useful ones, and are still useful afterward. Each
 // lemma is an induction on the number of rules that lead to a state.
 
 part of automaton
@@ -71,52 +71,57 @@ proof fn rule_uses_its_children(set: Automaton, rule: Transition) {
   }
 }
 
-proof fn inhabited_states_are_marked(rules: [Transition], marks: [Bool], height: Int) {
-  require is_closed_upward(marks, rules)
+proof fn inhabited_states_are_flagged(rules: [Transition], flags: [Bool], height: Int) {
+  require is_closed_upward(flags, rules)
   claim every state: State {
-    if has_a_tree_within(rules, state, height) { is_marked(state, marks) }
+    if has_a_tree_within(rules, state, height) { is_flagged(state, flags) }
   }
 
   decreases max(height, 0)
 
-  if height > 0 { inhabited_states_are_marked(rules, marks, height - 1) }
+  if height > 0 { inhabited_states_are_flagged(rules, flags, height - 1) }
 }
 
-spec fn marks_inhabited(marks: [Bool], rules: [Transition]) -> Bool {
-  every state: State { is_marked(state, marks) == has_a_tree(rules, state) }
+spec fn flags_inhabited(flags: [Bool], rules: [Transition]) -> Bool {
+  every state: State { is_flagged(state, flags) == has_a_tree(rules, state) }
 }
 
-spec fn marks_useful(marks: [Bool], set: Automaton) -> Bool {
-  every state: State { is_marked(state, marks) == set.is_useful(state) }
+spec fn flags_useful(flags: [Bool], set: Automaton) -> Bool {
+  every state: State { is_flagged(state, flags) == set.is_useful(state) }
 }
 
-proof fn useful_states_are_marked(set: Automaton, is_inhabited: [Bool], marks: [Bool], depth: Int) {
-  require marks_inhabited(is_inhabited, set.transitions())
-  require is_closed_downward(marks, set.transitions(), is_inhabited)
+proof fn useful_states_are_flagged(
+  set: Automaton,
+  is_inhabited: [Bool],
+  flags: [Bool],
+  depth: Int,
+) {
+  require flags_inhabited(is_inhabited, set.transitions())
+  require is_closed_downward(flags, set.transitions(), is_inhabited)
   require every state in set.accepting.ids {
-    if is_marked(state, is_inhabited) { is_marked(state, marks) }
+    if is_flagged(state, is_inhabited) { is_flagged(state, flags) }
   }
 
   claim every state: State {
     if is_useful_within(set.transitions(), set.accepting.ids, state, depth) {
-      is_marked(state, marks)
+      is_flagged(state, flags)
     }
   }
 
   decreases max(depth, 0)
 
   if depth > 0 {
-    useful_states_are_marked(set, is_inhabited, marks, depth - 1)
+    useful_states_are_flagged(set, is_inhabited, flags, depth - 1)
   }
 }
 
 // Whether `smaller` has the useful rules and accepting states of `whole`, renumbered.
 spec fn is_useful_part(smaller: Automaton, whole: Automaton, plan: Trimming) -> Bool {
   plan.trims(whole.transitions(), smaller.transitions())
-    and marks_inhabited(plan.is_inhabited, whole.transitions())
-    and marks_useful(plan.is_useful, whole)
+    and flags_inhabited(plan.is_inhabited, whole.transitions())
+    and flags_useful(plan.is_useful, whole)
     and every state in whole.accepting.ids {
-      if is_marked(state, plan.is_useful) { smaller.accepting.ids.has(plan.renumbered[state]) }
+      if is_flagged(state, plan.is_useful) { smaller.accepting.ids.has(plan.renumbered[state]) }
     }
 }
 
@@ -128,7 +133,7 @@ proof fn kept_states_stay_inhabited(
 ) {
   require plan.trims(rules, kept)
   claim every state: State {
-    if is_marked(state, plan.is_useful) and has_a_tree_within(rules, state, height) {
+    if is_flagged(state, plan.is_useful) and has_a_tree_within(rules, state, height) {
       has_a_tree_within(kept, plan.renumbered[state], height)
     }
   }
@@ -137,9 +142,9 @@ proof fn kept_states_stay_inhabited(
 
   if height <= 0 { return }
   kept_states_stay_inhabited(plan, rules, kept, height - 1)
-  inhabited_states_are_marked(rules, plan.is_inhabited, height - 1)
+  inhabited_states_are_flagged(rules, plan.is_inhabited, height - 1)
   prove every rule in rules {
-    if is_marked(rule.state, plan.is_useful)
+    if is_flagged(rule.state, plan.is_useful)
         and (every state in needed_by(rule) { has_a_tree_within(rules, state, height - 1) }) {
       has_a_tree_within(kept, plan.renumbered[rule.state], height)
     }
@@ -159,7 +164,7 @@ proof fn kept_states_stay_useful(smaller: Automaton, whole: Automaton, plan: Tri
 
   claim every state: State {
     if is_useful_within(rules, whole.accepting.ids, state, Steps { count: depth }.count) {
-      is_marked(state, plan.is_useful)
+      is_flagged(state, plan.is_useful)
         and is_useful_within(kept, smaller.accepting.ids, plan.renumbered[state], depth)
     }
   }
@@ -169,7 +174,7 @@ proof fn kept_states_stay_useful(smaller: Automaton, whole: Automaton, plan: Tri
   if depth <= 0 { return }
   kept_states_stay_useful(smaller, whole, plan, depth - 1)
   prove every state: State, height: Steps {
-    if is_marked(state, plan.is_useful) and has_a_tree_within(rules, state, height.count) {
+    if is_flagged(state, plan.is_useful) and has_a_tree_within(rules, state, height.count) {
       has_a_tree(kept, plan.renumbered[state])
     }
   } by {
@@ -181,7 +186,7 @@ proof fn kept_states_stay_useful(smaller: Automaton, whole: Automaton, plan: Tri
         and has_a_tree(rules, state)
         and have_trees(rules, needed_by(rule))
         and is_useful_within(rules, whole.accepting.ids, rule.state, depth - 1) {
-      is_marked(state, plan.is_useful)
+      is_flagged(state, plan.is_useful)
         and is_useful_within(kept, smaller.accepting.ids, plan.renumbered[state], depth)
     }
   } by {
