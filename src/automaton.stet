@@ -19,7 +19,7 @@ import ./id_set { IdSet }
 import ./joins { Joins, are_linked, can_skip }
 import ./mark { Mark, are_same_marks, are_tidy, mark_at, tidied }
 import ./meaning {
-  Row, Steps, allows, are_all_plain, can_get, can_have, can_match, fits_within, gets_within,
+  Row, Depth, allows, are_all_plain, can_get, can_have, can_match, fits_within, gets_within,
   gives_within, has_a_tree, has_a_tree_within, have_trees, is_accepted, is_made_of,
   is_useful_within, last_rule, match_before, match_gives_state, match_skips, match_starts,
   match_takes_child, matches_within, mentions, mirrors, needed_by, plain_rules_mean_the_same,

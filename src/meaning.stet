@@ -10,8 +10,8 @@ import ./tree { Node, Tree, is_same_tree }
 // Whether a caller's rules can give the root one of the accepting states.
 pub spec fn is_accepted(rules: [Rule], accepting: [Text], tree: Tree) -> Bool {
   root = tree.nodes.size - 1
-  any state in accepting, steps: Steps {
-    gives_within(rules, tree.nodes, root, width(tree.nodes, root), state, steps.count)
+  any state in accepting, depth: Depth {
+    gives_within(rules, tree.nodes, root, width(tree.nodes, root), state, depth.count)
   }
 }
 
@@ -24,7 +24,7 @@ pub spec fn width(nodes: [Node], at: Size) -> Size {
 // have.
 pub data Row { states: List<Text> }
 
-// Whether a caller's rules, nested no more than `steps` deep, could give this state to the node at
+// Whether a caller's rules, nested no deeper than `depth`, could give this state to the node at
 // a position if it had only its first `count` children.
 pub spec fn gives_within(
   rules: [Rule],
@@ -32,14 +32,14 @@ pub spec fn gives_within(
   at: Size,
   count: Size,
   state: Text,
-  steps: Int,
+  depth: Int,
 ) -> Bool {
-  decreases (max(steps, 0), 0)
+  decreases (max(depth, 0), 0)
 
-  steps > 0 and any rule in rules, row: Row {
+  depth > 0 and any rule in rules, row: Row {
     rule.state == state
       and stands_for(rule, rule.children.size, row.states)
-      and fits_within(rules, nodes, at, count, rule, row.states, steps - 1)
+      and fits_within(rules, nodes, at, count, rule, row.states, depth - 1)
   }
 }
 
@@ -63,14 +63,14 @@ pub spec fn fits_within(
   count: Size,
   rule: Rule,
   states: [Text],
-  steps: Int,
+  depth: Int,
 ) -> Bool {
-  decreases (max(steps, 0), 1 + states.size)
+  decreases (max(depth, 0), 1 + states.size)
 
   if at >= nodes.size or count > width(nodes, at) { return false }
   if states.size == 0 {
     return if rule.extends {
-      gives_within(rules, nodes, at, count, rule.symbol, steps)
+      gives_within(rules, nodes, at, count, rule.symbol, depth)
     } else {
       count == 0 and rule.symbol == nodes[at].symbol
     }
@@ -79,11 +79,11 @@ pub spec fn fits_within(
   if count == 0 { return false }
   child = nodes[at].children[count - 1]
   child < at
-    and gives_within(rules, nodes, child, width(nodes, child), states[states.size - 1], steps)
-    and fits_within(rules, nodes, at, count - 1, rule, states[..states.size - 1], steps)
+    and gives_within(rules, nodes, child, width(nodes, child), states[states.size - 1], depth)
+    and fits_within(rules, nodes, at, count - 1, rule, states[..states.size - 1], depth)
 }
 
-// The same for numbered states, and any number of steps. proofs/names.stet shows that they agree.
+// The same for numbered states, at any depth. proofs/names.stet shows that they agree.
 pub spec fn can_get(
   rules: [Transition],
   nodes: [Node],
@@ -93,7 +93,7 @@ pub spec fn can_get(
 ) -> Bool {
   opaque
 
-  any steps: Steps { gets_within(rules, nodes, at, count, state, steps.count) }
+  any depth: Depth { gets_within(rules, nodes, at, count, state, depth.count) }
 }
 
 pub spec fn gets_within(
@@ -102,13 +102,13 @@ pub spec fn gets_within(
   at: Size,
   count: Size,
   state: State,
-  steps: Int,
+  depth: Int,
 ) -> Bool {
-  decreases max(steps, 0)
+  decreases max(depth, 0)
 
-  steps > 0 and any rule in rules {
+  depth > 0 and any rule in rules {
     rule.state == state
-      and matches_within(rules, nodes, at, count, rule, rule.children.size, steps - 1)
+      and matches_within(rules, nodes, at, count, rule, rule.children.size, depth - 1)
   }
 }
 
@@ -120,22 +120,22 @@ pub spec fn matches_within(
   count: Size,
   rule: Transition,
   position: Size,
-  steps: Int,
+  depth: Int,
 ) -> Bool {
-  decreases max(steps, 0)
+  decreases max(depth, 0)
 
-  if steps <= 0 or at >= nodes.size or count > width(nodes, at) { return false }
+  if depth <= 0 or at >= nodes.size or count > width(nodes, at) { return false }
   if position > rule.children.size { return false }
   if position == 0 {
     return if rule.extends is some(extended) {
-      gets_within(rules, nodes, at, count, extended, steps - 1)
+      gets_within(rules, nodes, at, count, extended, depth - 1)
     } else {
       count == 0 and rule.symbol == nodes[at].symbol
     }
   }
 
   mark = mark_at(rule.marks, position - 1)
-  if mark.may_be_absent and matches_within(rules, nodes, at, count, rule, position - 1, steps - 1) {
+  if mark.may_be_absent and matches_within(rules, nodes, at, count, rule, position - 1, depth - 1) {
     return true
   }
 
@@ -148,11 +148,11 @@ pub spec fn matches_within(
       child,
       width(nodes, child),
       rule.children[position - 1],
-      steps - 1,
+      depth - 1,
     )
-    and (matches_within(rules, nodes, at, count - 1, rule, position - 1, steps - 1)
+    and (matches_within(rules, nodes, at, count - 1, rule, position - 1, depth - 1)
       or (mark.may_repeat
-        and matches_within(rules, nodes, at, count - 1, rule, position, steps - 1)))
+        and matches_within(rules, nodes, at, count - 1, rule, position, depth - 1)))
 }
 
 // What that comes to for a whole node, if the rules are all plain.
@@ -184,8 +184,9 @@ pub spec fn allows(alphabet: [Symbol], name: Text, count: Size) -> Bool {
   }
 }
 
-// A number with no upper limit, for an `any` to range over.
-pub spec data Steps { count: Int }
+// A bound on how deep a recursive definition may go. It has no upper limit, and is for an `any` to
+// range over.
+pub spec data Depth { count: Int }
 
 // The states that a rule can't apply without.
 pub spec fn needed_by(rule: Transition) -> [State] {
@@ -220,7 +221,7 @@ pub spec fn mentions(rule: Transition, state: State) -> Bool {
 
 // Whether some tree can have this state.
 pub spec fn has_a_tree(rules: [Transition], state: State) -> Bool {
-  any height: Steps { has_a_tree_within(rules, state, height.count) }
+  any height: Depth { has_a_tree_within(rules, state, height.count) }
 }
 
 pub spec fn have_trees(rules: [Transition], states: [State]) -> Bool {

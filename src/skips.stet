@@ -1,7 +1,7 @@
 // The states that a node has just by having others, with no more children. See stepwise.stet.
 
 import ./id_set { IdSet }
-import ./meaning { Steps }
+import ./meaning { Depth }
 import ./rule_index { State }
 
 pub type Skips { targets: Map<State, List<State>> = Map() }
@@ -14,14 +14,14 @@ pub spec fn Skips.has(self, from: State, to: State) -> Bool {
 
 // Whether any number of skips, which may be none, lead from one state to the other.
 pub spec fn Skips.lead(self, from: State, to: State) -> Bool {
-  from == to or (not @is_empty() and any steps: Steps { @lead_within(from, to, steps.count) })
+  from == to or (not @is_empty() and any depth: Depth { @lead_within(from, to, depth.count) })
 }
 
-pub spec fn Skips.lead_within(self, from: State, to: State, steps: Int) -> Bool {
-  decreases max(steps, 0)
+pub spec fn Skips.lead_within(self, from: State, to: State, depth: Int) -> Bool {
+  decreases max(depth, 0)
 
   from == to
-    or (steps > 0 and any last: State { @has(last, to) and @lead_within(from, last, steps - 1) })
+    or (depth > 0 and any last: State { @has(last, to) and @lead_within(from, last, depth - 1) })
 }
 
 pub fn Skips.new() -> Skips {
@@ -68,10 +68,10 @@ pub fn Skips.follow(self, take states: List<State>) -> IdSet {
     done += 1
   }
 
-  prove every from in states, to: State, steps: Steps {
-    if @lead_within(from, to, steps.count) { found.has(to) }
+  prove every from in states, to: State, depth: Depth {
+    if @lead_within(from, to, depth.count) { found.has(to) }
   } by {
-    skips_stay_within(self, state => found.has(state), from, steps.count)
+    skips_stay_within(self, state => found.has(state), from, depth.count)
   }
 
   IdSet.of(found.into_list())
@@ -81,24 +81,24 @@ pub proof fn one_more_skip_leads(skips: Skips, from: State, last: State, to: Sta
   require skips.lead(from, last) and skips.has(last, to)
   claim skips.lead(from, to)
 
-  prove every steps: Steps {
-    if skips.lead_within(from, last, steps.count) { skips.lead(from, to) }
+  prove every depth: Depth {
+    if skips.lead_within(from, last, depth.count) { skips.lead(from, to) }
   } by {
-    prove skips.lead_within(from, to, Steps { count: max(steps.count, 0) + 1 }.count)
+    prove skips.lead_within(from, to, Depth { count: max(depth.count, 0) + 1 }.count)
   }
 }
 
-pub proof fn skips_stay_within(skips: Skips, holds: fn(State) -> Bool, from: State, steps: Int) {
+pub proof fn skips_stay_within(skips: Skips, holds: fn(State) -> Bool, from: State, depth: Int) {
   require holds(from)
   require every a: State, b: State {
     if holds(a) and skips.has(a, b) { holds(b) }
   }
 
   claim every to: State {
-    if skips.lead_within(from, to, steps) { holds(to) }
+    if skips.lead_within(from, to, depth) { holds(to) }
   }
 
-  decreases max(steps, 0)
+  decreases max(depth, 0)
 
-  if steps > 0 { skips_stay_within(skips, holds, from, steps - 1) }
+  if depth > 0 { skips_stay_within(skips, holds, from, depth - 1) }
 }

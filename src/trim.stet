@@ -4,7 +4,7 @@
 part of automaton
 
 spec fn Automaton.is_useful(self, state: State) -> Bool {
-  any depth: Steps {
+  any depth: Depth {
     is_useful_within(@transitions(), @accepting.ids, state, depth.count)
   }
 }
@@ -106,7 +106,7 @@ pub fn Automaton.trimmed(self) -> Automaton {
     trimming_is_exact(smaller, self, plan, tree)
   }
 
-  prove every from in 0..@names.size, depth: Steps {
+  prove every from in 0..@names.size, depth: Depth {
     if is_useful_within(@transitions(), @accepting.ids, from, depth.count) {
       smaller.is_useful(renumbered[from])
     }
@@ -201,11 +201,11 @@ fn Automaton.useful(self, is_inhabited: [Bool]) -> List<Bool> {
   // The useful states include the roots and all that's below them, so no others were reached.
   spec exact = range_list(0, @names.size).map(state => @is_useful(state))
   prove every root in roots {
-    is_useful_within(@transitions(), @accepting.ids, root, Steps { count: 1 }.count)
+    is_useful_within(@transitions(), @accepting.ids, root, Depth { count: 1 }.count)
   }
 
   prove is_closed_under(exact, below, roots)
-  prove every state: State, depth: Steps {
+  prove every state: State, depth: Depth {
     if is_useful_within(@transitions(), @accepting.ids, state, depth.count) {
       is_flagged(state, is_useful)
     }
@@ -320,7 +320,7 @@ fn inhabited(rules: [Transition], state_count: Size) -> List<Bool> {
     }
   }
 
-  prove every state: State, height: Steps {
+  prove every state: State, height: Depth {
     if has_a_tree_within(rules, state, height.count) { is_flagged(state, is_inhabited) }
   } by {
     inhabited_states_are_flagged(rules, is_inhabited, height.count)

@@ -60,12 +60,12 @@ proof fn covered_trees_are_made_of(
     if can_get(rules, nodes, at, width(nodes, at), state) { is_made_of(alphabet, nodes, at) }
   }
 
-  prove every state: State, steps: Steps {
-    if gets_within(rules, nodes, at, width(nodes, at), state, steps.count) {
+  prove every state: State, depth: Depth {
+    if gets_within(rules, nodes, at, width(nodes, at), state, depth.count) {
       is_made_of(alphabet, nodes, at)
     }
   } by {
-    run_is_covered(alphabet, rules, nodes, at, width(nodes, at), state, steps.count)
+    run_is_covered(alphabet, rules, nodes, at, width(nodes, at), state, depth.count)
   }
 }
 
@@ -82,16 +82,16 @@ proof fn run_is_covered(
   at: Size,
   count: Size,
   state: State,
-  steps: Int,
+  depth: Int,
 ) {
-  require covers(alphabet, rules) and gets_within(rules, nodes, at, count, state, steps)
+  require covers(alphabet, rules) and gets_within(rules, nodes, at, count, state, depth)
   require count == width(nodes, at) or is_extended_in(rules, state)
   claim are_children_made_of(alphabet, nodes, at, count)
     and allows(alphabet, nodes[at].symbol, width(nodes, at))
-  decreases max(steps, 0)
+  decreases max(depth, 0)
 
-  spec rule = last_rule(rules, nodes, at, count, state, steps)
-  match_is_covered(alphabet, rules, nodes, at, count, rule, rule.children.size, steps - 1)
+  spec rule = last_rule(rules, nodes, at, count, state, depth)
+  match_is_covered(alphabet, rules, nodes, at, count, rule, rule.children.size, depth - 1)
 }
 
 proof fn match_is_covered(
@@ -102,11 +102,11 @@ proof fn match_is_covered(
   count: Size,
   rule: Transition,
   position: Size,
-  steps: Int,
+  depth: Int,
 ) {
   require covers(alphabet, rules)
     and rules.has(rule)
-    and matches_within(rules, nodes, at, count, rule, position, steps)
+    and matches_within(rules, nodes, at, count, rule, position, depth)
   claim are_children_made_of(alphabet, nodes, at, count)
     and if rule.extends is none {
       rule.symbol == nodes[at].symbol
@@ -116,18 +116,18 @@ proof fn match_is_covered(
       allows(alphabet, nodes[at].symbol, width(nodes, at))
     }
 
-  decreases max(steps, 0)
+  decreases max(depth, 0)
 
   if position == 0 {
     if rule.extends is some(state) {
-      run_is_covered(alphabet, rules, nodes, at, count, state, steps - 1)
+      run_is_covered(alphabet, rules, nodes, at, count, state, depth - 1)
     }
 
     return
   }
 
-  spec from = match_before(rules, nodes, at, count, rule, position, steps)
-  match_is_covered(alphabet, rules, nodes, at, from.0, rule, from.1, steps - 1)
+  spec from = match_before(rules, nodes, at, count, rule, position, depth)
+  match_is_covered(alphabet, rules, nodes, at, from.0, rule, from.1, depth - 1)
   if from.0 == count { return }
   spec child = nodes[at].children[count - 1]
   run_is_covered(
@@ -137,7 +137,7 @@ proof fn match_is_covered(
     child,
     width(nodes, child),
     rule.children[position - 1],
-    steps - 1,
+    depth - 1,
   )
 }
 

@@ -329,7 +329,7 @@ proof fn stepwise_difference_is_exact(built: Difference, accepting: [State], tre
       built.describes_steps(state, tree.nodes, root, count)
     }
   } by {
-    prove every depth: Steps {
+    prove every depth: Depth {
       if is_at_within(built.rules, tree.nodes, root, count, state, depth.count) {
         built.describes_steps(state, tree.nodes, root, count)
       }
@@ -343,7 +343,7 @@ proof fn stepwise_difference_is_exact(built: Difference, accepting: [State], tre
       built.follows_steps(state, tree.nodes, root, count)
     }
   } by {
-    prove every depth: Steps {
+    prove every depth: Depth {
       if is_at_within(built.left.index.rules, tree.nodes, root, count, state, depth.count) {
         built.follows_steps(state, tree.nodes, root, count)
       }

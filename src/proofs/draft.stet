@@ -174,7 +174,7 @@ proof fn rewriting_is_exact(whole: Rewriting, nodes: [Node], at: Size, count: Si
   require state < whole.draft.whole_count and whole.draft.can_end(state)
   claim is_at(whole.steps, nodes, at, count, state) == can_get(whole.rules, nodes, at, count, state)
 
-  prove every depth: Steps {
+  prove every depth: Depth {
     if is_at_within(whole.steps, nodes, at, count, state, depth.count) {
       can_get(whole.rules, nodes, at, count, state)
     }
@@ -182,7 +182,7 @@ proof fn rewriting_is_exact(whole: Rewriting, nodes: [Node], at: Size, count: Si
     steps_give_state(whole, nodes, at, count, state, state, depth.count)
   }
 
-  prove every depth: Steps {
+  prove every depth: Depth {
     if gets_within(whole.rules, nodes, at, count, state, depth.count) {
       is_at(whole.steps, nodes, at, count, state)
     }

@@ -428,7 +428,7 @@ proof fn paired_steps_are_exact(both: Pairing, nodes: [Node], at: Size, count: S
     }
   }
 
-  prove every p: State, q: State, state: State, depth: Steps {
+  prove every p: State, q: State, state: State, depth: Depth {
     if both.numbers.get((p, q)) == state
         and is_at_within(both.rules, nodes, at, count, state, depth.count) {
       is_at(left, nodes, at, count, p) and is_at(right, nodes, at, count, q)
@@ -437,7 +437,7 @@ proof fn paired_steps_are_exact(both: Pairing, nodes: [Node], at: Size, count: S
     paired_steps_split(both, nodes, at, count, p, q, state, depth.count)
   }
 
-  prove every p in both.left.accepting.ids, q in both.right.accepting.ids, a: Steps, b: Steps {
+  prove every p in both.left.accepting.ids, q in both.right.accepting.ids, a: Depth, b: Depth {
     if is_at_within(left, nodes, at, count, p, a.count)
         and is_at_within(right, nodes, at, count, q, b.count) {
       both.is_at(nodes, at, count, p, q)

@@ -225,7 +225,7 @@ proof fn end_gives_whole_states(machine: Machine, move: Move, states: [State]) {
   require machine.index.are_only_node_states(states, move.symbol, move.children, move.sets)
   claim are_below(states, machine.whole_count)
 
-  prove every from in 0..machine.whole_count, to: State, skips: Steps {
+  prove every from in 0..machine.whole_count, to: State, skips: Depth {
     if machine.index.skips.lead_within(from, to, skips.count) { to == from }
   } by {
     skips_stay_within(machine.index.skips, state => state == from, from, skips.count)
@@ -254,7 +254,7 @@ proof fn step_adds_none(
     step_is_taken(rules, nodes, at, count, rule)
   }
 
-  prove every from: State, to: State, skips: Steps {
+  prove every from: State, to: State, skips: Depth {
     if is_at(rules, nodes, at, count, from)
         and machine.index.skips.lead_within(from, to, skips.count) {
       is_at(rules, nodes, at, count, to)
@@ -281,7 +281,7 @@ proof fn step_misses_none(
   require machine.index.has_all_node_states(states, move.symbol, move.children, move.sets)
   claim machine.has_all(states, move.is_end(), nodes, at, count)
 
-  prove every state: State, depth: Steps {
+  prove every state: State, depth: Depth {
     if (state < machine.whole_count) == move.is_end()
         and is_at_within(machine.index.rules, nodes, at, count, state, depth.count) {
       states.has(state)
@@ -298,7 +298,7 @@ proof fn state_follows_from_step(
   at: Size,
   count: Size,
   state: State,
-  depth: Steps,
+  depth: Depth,
 ) {
   spec index = machine.index
 
@@ -316,7 +316,7 @@ proof fn state_follows_from_step(
   if move.children.size == 1 and not move.is_end() and not is_wait(last) {
     prove waits_in(index.rules, state) and move.states(0).has(state)
   } else if is_skip(last) or is_wait(last) {
-    state_follows_from_step(machine, move, nodes, at, count, last.children[0], Steps {
+    state_follows_from_step(machine, move, nodes, at, count, last.children[0], Depth {
       count: depth.count - 1,
     })
 

@@ -1,4 +1,4 @@
-// Facts about what rules mean. Each is an induction on the steps that give a node its state.
+// Facts about what rules mean. Each is an induction on the depth at which a node gets its state.
 
 part of meaning
 
@@ -12,8 +12,8 @@ pub spec fn can_match(
 ) -> Bool {
   opaque
 
-  any steps: Steps {
-    matches_within(rules, nodes, at, count, rule, position, steps.count)
+  any depth: Depth {
+    matches_within(rules, nodes, at, count, rule, position, depth.count)
   }
 }
 
@@ -24,17 +24,17 @@ pub spec fn last_rule(
   at: Size,
   count: Size,
   state: State,
-  steps: Int,
+  depth: Int,
 ) -> Transition {
   opaque
 
-  require gets_within(rules, nodes, at, count, state, steps)
-  claim steps > 0 and rules.has(result) and result.state == state
-  claim matches_within(rules, nodes, at, count, result, result.children.size, steps - 1)
+  require gets_within(rules, nodes, at, count, state, depth)
+  claim depth > 0 and rules.has(result) and result.state == state
+  claim matches_within(rules, nodes, at, count, result, result.children.size, depth - 1)
 
   number = rules.find_where(
     rule => rule.state == state
-      and matches_within(rules, nodes, at, count, rule, rule.children.size, steps - 1)
+      and matches_within(rules, nodes, at, count, rule, rule.children.size, depth - 1)
   )
   rules[number else 0]
 }
@@ -47,16 +47,16 @@ pub spec fn match_before(
   count: Size,
   rule: Transition,
   position: Size,
-  steps: Int,
+  depth: Int,
 ) -> (Size, Size) {
   opaque
 
-  require position > 0 and matches_within(rules, nodes, at, count, rule, position, steps)
-  claim steps > 0
+  require position > 0 and matches_within(rules, nodes, at, count, rule, position, depth)
+  claim depth > 0
     and at < nodes.size
     and count <= width(nodes, at)
     and position <= rule.children.size
-  claim matches_within(rules, nodes, at, result.0, rule, result.1, steps - 1)
+  claim matches_within(rules, nodes, at, result.0, rule, result.1, depth - 1)
   claim if result.0 == count {
     result.1 == position - 1 and mark_at(rule.marks, position - 1).may_be_absent
   } else {
@@ -70,20 +70,20 @@ pub spec fn match_before(
         nodes[at].children[count - 1],
         width(nodes, nodes[at].children[count - 1]),
         rule.children[position - 1],
-        steps - 1,
+        depth - 1,
       )
   }
 
   if mark_at(rule.marks, position - 1).may_be_absent
-      and matches_within(rules, nodes, at, count, rule, position - 1, steps - 1) {
+      and matches_within(rules, nodes, at, count, rule, position - 1, depth - 1) {
     return (count, position - 1)
   }
 
-  is_first = matches_within(rules, nodes, at, count - 1, rule, position - 1, steps - 1)
+  is_first = matches_within(rules, nodes, at, count - 1, rule, position - 1, depth - 1)
   (count - 1, if is_first { position - 1 } else { position })
 }
 
-proof fn more_steps_get(
+proof fn more_depth_gets(
   rules: [Transition],
   nodes: [Node],
   at: Size,
@@ -105,11 +105,11 @@ proof fn more_steps_get(
       matches_within(rules, nodes, at, count, rule, rule.children.size, high - 1)
     }
   } by {
-    more_steps_match(rules, nodes, at, count, rule, rule.children.size, low - 1, high - 1)
+    more_depth_matches(rules, nodes, at, count, rule, rule.children.size, low - 1, high - 1)
   }
 }
 
-proof fn more_steps_match(
+proof fn more_depth_matches(
   rules: [Transition],
   nodes: [Node],
   at: Size,
@@ -129,16 +129,16 @@ proof fn more_steps_match(
   if not matches_within(rules, nodes, at, count, rule, position, low) { return }
   if position == 0 {
     if rule.extends is some(state) {
-      more_steps_get(rules, nodes, at, count, state, low - 1, high - 1)
+      more_depth_gets(rules, nodes, at, count, state, low - 1, high - 1)
     }
 
     return
   }
 
-  more_steps_match(rules, nodes, at, count, rule, position - 1, low - 1, high - 1)
+  more_depth_matches(rules, nodes, at, count, rule, position - 1, low - 1, high - 1)
   if count == 0 { return }
   spec child = nodes[at].children[count - 1]
-  more_steps_get(
+  more_depth_gets(
     rules,
     nodes,
     child,
@@ -147,11 +147,11 @@ proof fn more_steps_match(
     low - 1,
     high - 1,
   )
-  more_steps_match(rules, nodes, at, count - 1, rule, position - 1, low - 1, high - 1)
-  more_steps_match(rules, nodes, at, count - 1, rule, position, low - 1, high - 1)
+  more_depth_matches(rules, nodes, at, count - 1, rule, position - 1, low - 1, high - 1)
+  more_depth_matches(rules, nodes, at, count - 1, rule, position, low - 1, high - 1)
 }
 
-// The next four are the cases of the definition, with no steps to count.
+// The next four are the cases of the definition, with no depth to count.
 pub proof fn match_gives_state(
   rules: [Transition],
   nodes: [Node],
@@ -162,12 +162,12 @@ pub proof fn match_gives_state(
   require rules.has(rule) and can_match(rules, nodes, at, count, rule, rule.children.size)
   claim can_get(rules, nodes, at, count, rule.state)
 
-  prove every steps: Steps {
-    if matches_within(rules, nodes, at, count, rule, rule.children.size, steps.count) {
+  prove every depth: Depth {
+    if matches_within(rules, nodes, at, count, rule, rule.children.size, depth.count) {
       can_get(rules, nodes, at, count, rule.state)
     }
   } by {
-    prove gets_within(rules, nodes, at, count, rule.state, Steps { count: steps.count + 1 }.count)
+    prove gets_within(rules, nodes, at, count, rule.state, Depth { count: depth.count + 1 }.count)
   }
 }
 
@@ -188,15 +188,15 @@ pub proof fn match_starts(
   claim can_match(rules, nodes, at, count, rule, 0)
 
   if rule.extends is some(state) {
-    prove every steps: Steps {
-      if gets_within(rules, nodes, at, count, state, steps.count) {
+    prove every depth: Depth {
+      if gets_within(rules, nodes, at, count, state, depth.count) {
         can_match(rules, nodes, at, count, rule, 0)
       }
     } by {
-      prove matches_within(rules, nodes, at, count, rule, 0, Steps { count: steps.count + 1 }.count)
+      prove matches_within(rules, nodes, at, count, rule, 0, Depth { count: depth.count + 1 }.count)
     }
   } else {
-    prove matches_within(rules, nodes, at, count, rule, 0, Steps { count: 1 }.count)
+    prove matches_within(rules, nodes, at, count, rule, 0, Depth { count: 1 }.count)
   }
 }
 
@@ -212,8 +212,8 @@ pub proof fn match_skips(
   require can_match(rules, nodes, at, count, rule, position - 1)
   claim can_match(rules, nodes, at, count, rule, position)
 
-  prove every steps: Steps {
-    if matches_within(rules, nodes, at, count, rule, position - 1, steps.count) {
+  prove every depth: Depth {
+    if matches_within(rules, nodes, at, count, rule, position - 1, depth.count) {
       can_match(rules, nodes, at, count, rule, position)
     }
   } by {
@@ -224,7 +224,7 @@ pub proof fn match_skips(
       count,
       rule,
       position,
-      Steps { count: steps.count + 1 }.count,
+      Depth { count: depth.count + 1 }.count,
     )
   }
 }
@@ -260,16 +260,16 @@ pub proof fn match_takes_child(
 
   spec child = nodes[at].children[count - 1]
   spec state = rule.children[position - 1]
-  prove every a: Steps, b: Steps {
+  prove every a: Depth, b: Depth {
     if matches_within(rules, nodes, at, count - 1, rule, from, a.count)
         and gets_within(rules, nodes, child, width(nodes, child), state, b.count) {
       can_match(rules, nodes, at, count, rule, position)
     }
   } by {
     spec most = max(a.count, b.count)
-    more_steps_match(rules, nodes, at, count - 1, rule, from, a.count, most)
-    more_steps_get(rules, nodes, child, width(nodes, child), state, b.count, most)
-    prove matches_within(rules, nodes, at, count, rule, position, Steps { count: most + 1 }.count)
+    more_depth_matches(rules, nodes, at, count - 1, rule, from, a.count, most)
+    more_depth_gets(rules, nodes, child, width(nodes, child), state, b.count, most)
+    prove matches_within(rules, nodes, at, count, rule, position, Depth { count: most + 1 }.count)
   }
 }
 
@@ -282,12 +282,12 @@ pub proof fn plain_rules_mean_the_same(rules: [Transition], nodes: [Node], at: S
   claim can_get(rules, nodes, at, width(nodes, at), state) == can_have(rules, nodes, at, state)
 
   plain_runs_count(rules, nodes, at)
-  prove every steps: Steps {
-    if gets_within(rules, nodes, at, width(nodes, at), state, steps.count) {
+  prove every depth: Depth {
+    if gets_within(rules, nodes, at, width(nodes, at), state, depth.count) {
       can_have(rules, nodes, at, state)
     }
   } by {
-    run_is_plain(rules, nodes, at, state, steps.count)
+    run_is_plain(rules, nodes, at, state, depth.count)
   }
 }
 
@@ -308,18 +308,18 @@ spec fn begins_plainly(
     }
 }
 
-proof fn run_is_plain(rules: [Transition], nodes: [Node], at: Size, state: State, steps: Int) {
-  require are_all_plain(rules) and gets_within(rules, nodes, at, width(nodes, at), state, steps)
+proof fn run_is_plain(rules: [Transition], nodes: [Node], at: Size, state: State, depth: Int) {
+  require are_all_plain(rules) and gets_within(rules, nodes, at, width(nodes, at), state, depth)
   claim can_have(rules, nodes, at, state)
-  decreases max(steps, 0)
+  decreases max(depth, 0)
 
   spec count = width(nodes, at)
   prove every rule in rules {
-    if matches_within(rules, nodes, at, count, rule, rule.children.size, steps - 1) {
+    if matches_within(rules, nodes, at, count, rule, rule.children.size, depth - 1) {
       can_have(rules, nodes, at, rule.state)
     }
   } by {
-    match_is_plain(rules, nodes, at, count, rule, rule.children.size, steps - 1)
+    match_is_plain(rules, nodes, at, count, rule, rule.children.size, depth - 1)
   }
 }
 
@@ -330,16 +330,16 @@ proof fn match_is_plain(
   count: Size,
   rule: Transition,
   position: Size,
-  steps: Int,
+  depth: Int,
 ) {
   require are_all_plain(rules) and rule.is_plain()
-  require matches_within(rules, nodes, at, count, rule, position, steps)
+  require matches_within(rules, nodes, at, count, rule, position, depth)
   claim count == position and begins_plainly(rules, nodes, at, count, rule)
-  decreases max(steps, 0)
+  decreases max(depth, 0)
 
   if position == 0 { return }
-  match_is_plain(rules, nodes, at, count - 1, rule, position - 1, steps - 1)
-  run_is_plain(rules, nodes, nodes[at].children[count - 1], rule.children[position - 1], steps - 1)
+  match_is_plain(rules, nodes, at, count - 1, rule, position - 1, depth - 1)
+  run_is_plain(rules, nodes, nodes[at].children[count - 1], rule.children[position - 1], depth - 1)
 }
 
 proof fn plain_runs_count(rules: [Transition], nodes: [Node], at: Size) {
@@ -429,41 +429,41 @@ pub proof fn simulation_keeps_runs(
     }
   }
 
-  prove every state: State, image: State, steps: Steps {
+  prove every state: State, image: State, depth: Depth {
     if related(state, image)
-        and gets_within(rules, nodes, at, width(nodes, at), state, steps.count) {
+        and gets_within(rules, nodes, at, width(nodes, at), state, depth.count) {
       can_get(images, nodes, at, width(nodes, at), image)
     }
   } by {
-    simulation_keeps_steps(images, rules, related, nodes, steps.count)
+    simulation_keeps_depth(images, rules, related, nodes, depth.count)
   }
 }
 
-proof fn simulation_keeps_steps(
+proof fn simulation_keeps_depth(
   images: [Transition],
   rules: [Transition],
   related: fn(State, State) -> Bool,
   nodes: [Node],
-  steps: Int,
+  depth: Int,
 ) {
   require simulates(images, rules, related)
   claim every at: Size, count: Size, state: State, image: State {
-    if related(state, image) and gets_within(rules, nodes, at, count, state, steps) {
-      gets_within(images, nodes, at, count, image, steps)
+    if related(state, image) and gets_within(rules, nodes, at, count, state, depth) {
+      gets_within(images, nodes, at, count, image, depth)
     }
   }
 
   claim every rule in rules, image in images, at: Size, count: Size, position: Size {
     if mirrors(rule, image, related)
-        and matches_within(rules, nodes, at, count, rule, position, steps) {
-      matches_within(images, nodes, at, count, image, position, steps)
+        and matches_within(rules, nodes, at, count, rule, position, depth) {
+      matches_within(images, nodes, at, count, image, position, depth)
     }
   }
 
-  decreases max(steps, 0)
+  decreases max(depth, 0)
 
-  if steps > 0 {
-    simulation_keeps_steps(images, rules, related, nodes, steps - 1)
+  if depth > 0 {
+    simulation_keeps_depth(images, rules, related, nodes, depth - 1)
   }
 }
 

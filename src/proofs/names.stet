@@ -55,18 +55,18 @@ proof fn naming_is_exact(set: Automaton, rules: [Rule], accepting: [Text], tree:
   spec root = tree.nodes.size - 1
   spec count = width(tree.nodes, root)
   spec both = Naming { rules, transitions: set.transitions(), names: set.names }
-  prove every state in set.accepting.ids, steps: Steps {
-    if gets_within(both.transitions, tree.nodes, root, count, state, steps.count) {
+  prove every state in set.accepting.ids, depth: Depth {
+    if gets_within(both.transitions, tree.nodes, root, count, state, depth.count) {
       is_accepted(rules, accepting, tree)
     }
   } by {
-    number_has_name(both, tree.nodes, root, count, state, steps.count, steps.count)
+    number_has_name(both, tree.nodes, root, count, state, depth.count, depth.count)
   }
 
-  prove every state in set.accepting.ids, steps: Steps {
-    if gives_within(rules, tree.nodes, root, count, set.names[state], steps.count) { set.has(tree) }
+  prove every state in set.accepting.ids, depth: Depth {
+    if gives_within(rules, tree.nodes, root, count, set.names[state], depth.count) { set.has(tree) }
   } by {
-    name_has_number(both, tree.nodes, root, count, state, steps.count)
+    name_has_number(both, tree.nodes, root, count, state, depth.count)
   }
 }
 
@@ -82,13 +82,13 @@ proof fn number_has_name(
   at: Size,
   count: Size,
   state: State,
-  steps: Int,
+  depth: Int,
   more: Int,
 ) {
-  require both.is_valid() and state < both.names.size and steps <= more
-  require gets_within(both.transitions, nodes, at, count, state, steps)
+  require both.is_valid() and state < both.names.size and depth <= more
+  require gets_within(both.transitions, nodes, at, count, state, depth)
   claim gives_within(both.rules, nodes, at, count, both.names[state], more)
-  decreases max(steps, 0)
+  decreases max(depth, 0)
 
   prove every transition in both.transitions, rule in both.rules {
     if spells(rule, transition, both.names)
@@ -99,12 +99,12 @@ proof fn number_has_name(
           count,
           transition,
           transition.children.size,
-          steps - 1,
+          depth - 1,
         ) {
       gives_within(both.rules, nodes, at, count, rule.state, more)
     }
   } by {
-    match_has_row(both, nodes, at, count, rule, transition, rule.children.size, steps - 1, more - 1)
+    match_has_row(both, nodes, at, count, rule, transition, rule.children.size, depth - 1, more - 1)
   }
 }
 
@@ -116,12 +116,12 @@ spec fn has_row(
   count: Size,
   rule: Rule,
   position: Size,
-  steps: Int,
+  depth: Int,
 ) -> Bool {
   any row: Row {
     row.states.size <= count
       and stands_for(rule, position, row.states)
-      and fits_within(rules, nodes, at, count, rule, row.states, steps)
+      and fits_within(rules, nodes, at, count, rule, row.states, depth)
   }
 }
 
@@ -133,17 +133,17 @@ proof fn match_has_row(
   rule: Rule,
   transition: Transition,
   position: Size,
-  steps: Int,
+  depth: Int,
   more: Int,
 ) {
-  require both.is_valid() and spells(rule, transition, both.names) and steps <= more
-  require matches_within(both.transitions, nodes, at, count, transition, position, steps)
+  require both.is_valid() and spells(rule, transition, both.names) and depth <= more
+  require matches_within(both.transitions, nodes, at, count, transition, position, depth)
   claim has_row(both.rules, nodes, at, count, rule, position, more)
-  decreases max(steps, 0)
+  decreases max(depth, 0)
 
   if position == 0 {
     if transition.extends is some(state) {
-      number_has_name(both, nodes, at, count, state, steps - 1, more)
+      number_has_name(both, nodes, at, count, state, depth - 1, more)
     }
 
     spec empty = Row { states: [] }
@@ -152,8 +152,8 @@ proof fn match_has_row(
     return
   }
 
-  spec from = match_before(both.transitions, nodes, at, count, transition, position, steps)
-  match_has_row(both, nodes, at, from.0, rule, transition, from.1, steps - 1, more)
+  spec from = match_before(both.transitions, nodes, at, count, transition, position, depth)
+  match_has_row(both, nodes, at, from.0, rule, transition, from.1, depth - 1, more)
   if from.0 == count { return }
   spec child = nodes[at].children[count - 1]
   number_has_name(
@@ -162,7 +162,7 @@ proof fn match_has_row(
     child,
     width(nodes, child),
     transition.children[position - 1],
-    steps - 1,
+    depth - 1,
     more,
   )
   prove every row: Row {
@@ -185,17 +185,17 @@ proof fn name_has_number(
   at: Size,
   count: Size,
   state: State,
-  steps: Int,
+  depth: Int,
 ) {
   require both.is_valid() and state < both.names.size
-  require gives_within(both.rules, nodes, at, count, both.names[state], steps)
+  require gives_within(both.rules, nodes, at, count, both.names[state], depth)
   claim can_get(both.transitions, nodes, at, count, state)
-  decreases (max(steps, 0), 0)
+  decreases (max(depth, 0), 0)
 
   prove every transition in both.transitions, rule in both.rules, row: Row {
     if spells(rule, transition, both.names)
         and stands_for(rule, rule.children.size, row.states)
-        and fits_within(both.rules, nodes, at, count, rule, row.states, steps - 1) {
+        and fits_within(both.rules, nodes, at, count, rule, row.states, depth - 1) {
       can_get(both.transitions, nodes, at, count, transition.state)
     }
   } by {
@@ -208,7 +208,7 @@ proof fn name_has_number(
       transition,
       rule.children.size,
       row.states,
-      steps - 1,
+      depth - 1,
     )
     match_gives_state(both.transitions, nodes, at, count, transition)
   }
@@ -223,22 +223,22 @@ proof fn row_has_match(
   transition: Transition,
   position: Size,
   states: [Text],
-  steps: Int,
+  depth: Int,
 ) {
   require both.is_valid() and spells(rule, transition, both.names)
   require stands_for(rule, position, states)
-    and fits_within(both.rules, nodes, at, count, rule, states, steps)
+    and fits_within(both.rules, nodes, at, count, rule, states, depth)
   claim can_match(both.transitions, nodes, at, count, transition, position)
-  decreases (max(steps, 0), 1 + position + states.size)
+  decreases (max(depth, 0), 1 + position + states.size)
 
   if position == 0 {
-    if transition.extends is some(state) { name_has_number(both, nodes, at, count, state, steps) }
+    if transition.extends is some(state) { name_has_number(both, nodes, at, count, state, depth) }
     match_starts(both.transitions, nodes, at, count, transition)
     return
   }
 
   if mark_at(rule.marks, position - 1).may_be_absent and stands_for(rule, position - 1, states) {
-    row_has_match(both, nodes, at, count, rule, transition, position - 1, states, steps)
+    row_has_match(both, nodes, at, count, rule, transition, position - 1, states, depth)
     match_skips(both.transitions, nodes, at, count, transition, position)
     return
   }
@@ -246,7 +246,7 @@ proof fn row_has_match(
   spec rest = states[..states.size - 1]
   spec from = if stands_for(rule, position - 1, rest) { position - 1 } else { position }
   spec child = nodes[at].children[count - 1]
-  row_has_match(both, nodes, at, count - 1, rule, transition, from, rest, steps)
-  name_has_number(both, nodes, child, width(nodes, child), transition.children[position - 1], steps)
+  row_has_match(both, nodes, at, count - 1, rule, transition, from, rest, depth)
+  name_has_number(both, nodes, child, width(nodes, child), transition.children[position - 1], depth)
   match_takes_child(both.transitions, nodes, at, count, transition, from, position)
 }

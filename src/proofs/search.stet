@@ -383,7 +383,7 @@ proof fn finished_search_misses_nothing(search: Search, tree: Tree) {
     return
   }
 
-  prove every state: State, depth: Steps {
+  prove every state: State, depth: Depth {
     if is_at_within(search.left.index.rules, tree.nodes, root, count, state, depth.count) {
       search.has_kept(tree.nodes, root, count, state)
     }

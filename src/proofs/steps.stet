@@ -127,7 +127,7 @@ pub spec fn is_at(rules: [Transition], nodes: [Node], at: Size, count: Size, sta
 
   claim if result { at < nodes.size and count <= width(nodes, at) }
 
-  any depth: Steps { is_at_within(rules, nodes, at, count, state, depth.count) }
+  any depth: Depth { is_at_within(rules, nodes, at, count, state, depth.count) }
 }
 
 pub spec fn comes_from(
@@ -215,7 +215,7 @@ pub spec fn last_step(
     at,
     count,
     source_of(rules[number else 0]),
-    Steps { count: depth - 1 }.count,
+    Depth { count: depth - 1 }.count,
   )
   rules[number else 0]
 }
@@ -231,12 +231,12 @@ pub proof fn step_is_taken(
   claim is_at(rules, nodes, at, count, rule.state)
 
   source_has_depth(rules, nodes, at, count, source_of(rule))
-  prove every depth: Steps {
+  prove every depth: Depth {
     if depth.count >= 0 and comes_within(rules, nodes, at, count, source_of(rule), depth.count) {
       is_at(rules, nodes, at, count, rule.state)
     }
   } by {
-    prove is_at_within(rules, nodes, at, count, rule.state, Steps { count: depth.count + 1 }.count)
+    prove is_at_within(rules, nodes, at, count, rule.state, Depth { count: depth.count + 1 }.count)
   }
 }
 
@@ -247,7 +247,7 @@ proof fn source_has_depth(
   count: Size,
   source: Source,
 ) {
-  spec has_depth = any depth: Steps {
+  spec has_depth = any depth: Depth {
     depth.count >= 0 and comes_within(rules, nodes, at, count, source, depth.count)
   }
 
@@ -257,13 +257,13 @@ proof fn source_has_depth(
 
   if source is :child(state, child_state) {
     spec child = nodes[at].children[count - 1]
-    prove every a: Steps, b: Steps {
+    prove every a: Depth, b: Depth {
       if is_at_within(rules, nodes, at, count - 1, state, a.count)
           and is_at_within(rules, nodes, child, width(nodes, child), child_state, b.count) {
         has_depth
       }
     } by {
-      spec most = Steps { count: max(a.count, b.count) }
+      spec most = Depth { count: max(a.count, b.count) }
       deeper_states_stay(rules, nodes, a.count, most.count)
       deeper_states_stay(rules, nodes, b.count, most.count)
     }
@@ -285,7 +285,7 @@ proof fn same_steps_are_alike(a: Stepwise, b: Stepwise) {
     and has_steps_of(b.rules, a.rules)
   claim a.is_like(b)
 
-  prove every tree: Tree, at: Size, count: Size, state: State, depth: Steps {
+  prove every tree: Tree, at: Size, count: Size, state: State, depth: Depth {
     (if is_at_within(a.rules, tree.nodes, at, count, state, depth.count) {
       is_at(b.rules, tree.nodes, at, count, state)
     })
@@ -357,7 +357,7 @@ pub proof fn same_trees_take_same_steps(
     is_at(rules, a, i, width(a, i), state) == is_at(rules, b, j, width(b, j), state)
   }
 
-  prove every state: State, depth: Steps {
+  prove every state: State, depth: Depth {
     is_at_within(rules, a, i, width(a, i), state, depth.count)
       == is_at_within(rules, b, j, width(b, j), state, depth.count)
   } by {
@@ -422,7 +422,7 @@ pub proof fn listing_is_exact(
   require are_listed_as(rules, listed)
   claim can_get(listed, nodes, at, count, state) == is_at(rules, nodes, at, count, state)
 
-  prove every depth: Steps {
+  prove every depth: Depth {
     if is_at_within(rules, nodes, at, count, state, depth.count) {
       can_get(listed, nodes, at, count, state)
     }
@@ -430,7 +430,7 @@ pub proof fn listing_is_exact(
     step_is_listed(rules, listed, nodes, at, count, state, depth.count)
   }
 
-  prove every depth: Steps {
+  prove every depth: Depth {
     if gets_within(listed, nodes, at, count, state, depth.count) {
       is_at(rules, nodes, at, count, state)
     }

@@ -193,20 +193,20 @@ proof fn trimming_is_exact(smaller: Automaton, whole: Automaton, plan: Trimming,
   spec count = width(tree.nodes, root)
   spec rules = whole.transitions()
   spec kept = smaller.transitions()
-  prove every from in whole.accepting.ids, steps: Steps {
-    if gets_within(rules, tree.nodes, root, count, from, steps.count) { smaller.has(tree) }
+  prove every from in whole.accepting.ids, depth: Depth {
+    if gets_within(rules, tree.nodes, root, count, from, depth.count) { smaller.has(tree) }
   } by {
-    run_is_inhabited(plan.is_inhabited, rules, tree.nodes, root, count, from, steps.count)
-    useful_run_is_kept(plan, rules, kept, tree.nodes, root, count, from, steps.count)
+    run_is_inhabited(plan.is_inhabited, rules, tree.nodes, root, count, from, depth.count)
+    useful_run_is_kept(plan, rules, kept, tree.nodes, root, count, from, depth.count)
   }
 
-  prove every from in whole.accepting.ids, to in smaller.accepting.ids, steps: Steps {
+  prove every from in whole.accepting.ids, to in smaller.accepting.ids, depth: Depth {
     if becomes(from, to, plan.is_useful, plan.renumbered)
-        and gets_within(kept, tree.nodes, root, count, to, steps.count) {
+        and gets_within(kept, tree.nodes, root, count, to, depth.count) {
       whole.has(tree)
     }
   } by {
-    kept_run_was_there(plan, rules, kept, tree.nodes, root, count, from, steps.count)
+    kept_run_was_there(plan, rules, kept, tree.nodes, root, count, from, depth.count)
   }
 }
 
@@ -217,15 +217,15 @@ proof fn run_is_inhabited(
   at: Size,
   count: Size,
   state: State,
-  steps: Int,
+  depth: Int,
 ) {
   require is_closed_upward(is_inhabited, rules)
-    and gets_within(rules, nodes, at, count, state, steps)
+    and gets_within(rules, nodes, at, count, state, depth)
   claim is_flagged(state, is_inhabited)
-  decreases max(steps, 0)
+  decreases max(depth, 0)
 
-  spec rule = last_rule(rules, nodes, at, count, state, steps)
-  match_is_inhabited(is_inhabited, rules, nodes, at, count, rule, rule.children.size, steps - 1)
+  spec rule = last_rule(rules, nodes, at, count, state, depth)
+  match_is_inhabited(is_inhabited, rules, nodes, at, count, rule, rule.children.size, depth - 1)
 }
 
 proof fn match_is_inhabited(
@@ -236,27 +236,27 @@ proof fn match_is_inhabited(
   count: Size,
   rule: Transition,
   position: Size,
-  steps: Int,
+  depth: Int,
 ) {
   require is_closed_upward(is_inhabited, rules) and position <= rule.children.size
-  require matches_within(rules, nodes, at, count, rule, position, steps)
+  require matches_within(rules, nodes, at, count, rule, position, depth)
   claim if rule.extends is some(state) { is_flagged(state, is_inhabited) }
   claim every i in 0..position {
     mark_at(rule.marks, i).may_be_absent or is_flagged(rule.children[i], is_inhabited)
   }
 
-  decreases max(steps, 0)
+  decreases max(depth, 0)
 
   if position == 0 {
     if rule.extends is some(state) {
-      run_is_inhabited(is_inhabited, rules, nodes, at, count, state, steps - 1)
+      run_is_inhabited(is_inhabited, rules, nodes, at, count, state, depth - 1)
     }
 
     return
   }
 
-  spec from = match_before(rules, nodes, at, count, rule, position, steps)
-  match_is_inhabited(is_inhabited, rules, nodes, at, from.0, rule, from.1, steps - 1)
+  spec from = match_before(rules, nodes, at, count, rule, position, depth)
+  match_is_inhabited(is_inhabited, rules, nodes, at, from.0, rule, from.1, depth - 1)
   if from.0 == count { return }
   spec child = nodes[at].children[count - 1]
   run_is_inhabited(
@@ -266,7 +266,7 @@ proof fn match_is_inhabited(
     child,
     width(nodes, child),
     rule.children[position - 1],
-    steps - 1,
+    depth - 1,
   )
 }
 
@@ -278,14 +278,14 @@ proof fn useful_run_is_kept(
   at: Size,
   count: Size,
   state: State,
-  steps: Int,
+  depth: Int,
 ) {
   require plan.trims(rules, kept) and is_flagged(state, plan.is_useful)
-  require gets_within(rules, nodes, at, count, state, steps)
+  require gets_within(rules, nodes, at, count, state, depth)
   claim can_get(kept, nodes, at, count, plan.renumbered[state])
-  decreases max(steps, 0)
+  decreases max(depth, 0)
 
-  spec rule = last_rule(rules, nodes, at, count, state, steps)
+  spec rule = last_rule(rules, nodes, at, count, state, depth)
   match_is_inhabited(
     plan.is_inhabited,
     rules,
@@ -294,7 +294,7 @@ proof fn useful_run_is_kept(
     count,
     rule,
     rule.children.size,
-    steps - 1,
+    depth - 1,
   )
   if kept.first_where(image => plan.turns_into(rule, image)) is some(image) {
     useful_match_is_kept(
@@ -307,7 +307,7 @@ proof fn useful_run_is_kept(
       rule,
       image,
       rule.children.size,
-      steps - 1,
+      depth - 1,
     )
     match_gives_state(kept, nodes, at, count, image)
   }
@@ -323,30 +323,30 @@ proof fn useful_match_is_kept(
   rule: Transition,
   image: Transition,
   position: Size,
-  steps: Int,
+  depth: Int,
 ) {
   require plan.trims(rules, kept) and rules.has(rule) and plan.turns_into(rule, image)
-  require matches_within(rules, nodes, at, count, rule, position, steps)
+  require matches_within(rules, nodes, at, count, rule, position, depth)
   claim can_match(kept, nodes, at, count, image, kept_before(rule, position, plan.is_inhabited))
-  decreases max(steps, 0)
+  decreases max(depth, 0)
 
   if position == 0 {
     if rule.extends is some(state) {
-      useful_run_is_kept(plan, rules, kept, nodes, at, count, state, steps - 1)
+      useful_run_is_kept(plan, rules, kept, nodes, at, count, state, depth - 1)
     }
 
     match_starts(kept, nodes, at, count, image)
     return
   }
 
-  spec from = match_before(rules, nodes, at, count, rule, position, steps)
+  spec from = match_before(rules, nodes, at, count, rule, position, depth)
   spec place = kept_before(rule, position, plan.is_inhabited)
   spec state = rule.children[position - 1]
-  useful_match_is_kept(plan, rules, kept, nodes, at, from.0, rule, image, from.1, steps - 1)
+  useful_match_is_kept(plan, rules, kept, nodes, at, from.0, rule, image, from.1, depth - 1)
   if from.0 < count {
     spec child = nodes[at].children[count - 1]
-    run_is_inhabited(plan.is_inhabited, rules, nodes, child, width(nodes, child), state, steps - 1)
-    useful_run_is_kept(plan, rules, kept, nodes, child, width(nodes, child), state, steps - 1)
+    run_is_inhabited(plan.is_inhabited, rules, nodes, child, width(nodes, child), state, depth - 1)
+    useful_run_is_kept(plan, rules, kept, nodes, child, width(nodes, child), state, depth - 1)
     match_takes_child(
       kept,
       nodes,
@@ -369,14 +369,14 @@ proof fn kept_run_was_there(
   at: Size,
   count: Size,
   state: State,
-  steps: Int,
+  depth: Int,
 ) {
   require plan.trims(rules, kept) and is_flagged(state, plan.is_useful)
-  require gets_within(kept, nodes, at, count, plan.renumbered[state], steps)
+  require gets_within(kept, nodes, at, count, plan.renumbered[state], depth)
   claim can_get(rules, nodes, at, count, state)
-  decreases (max(steps, 0), 0)
+  decreases (max(depth, 0), 0)
 
-  spec image = last_rule(kept, nodes, at, count, plan.renumbered[state], steps)
+  spec image = last_rule(kept, nodes, at, count, plan.renumbered[state], depth)
   if rules.first_where(rule => plan.turns_into(rule, image)) is some(rule) {
     kept_match_was_there(
       plan,
@@ -388,7 +388,7 @@ proof fn kept_run_was_there(
       rule,
       image,
       rule.children.size,
-      steps - 1,
+      depth - 1,
     )
     match_gives_state(rules, nodes, at, count, rule)
   }
@@ -404,22 +404,22 @@ proof fn kept_match_was_there(
   rule: Transition,
   image: Transition,
   position: Size,
-  steps: Int,
+  depth: Int,
 ) {
   spec place = kept_before(rule, position, plan.is_inhabited)
 
   require plan.trims(rules, kept) and rules.has(rule) and plan.turns_into(rule, image)
   require position <= rule.children.size
-    and matches_within(kept, nodes, at, count, image, place, steps)
+    and matches_within(kept, nodes, at, count, image, place, depth)
 
   claim can_match(rules, nodes, at, count, rule, position)
 
-  decreases (max(steps, 0), position)
+  decreases (max(depth, 0), position)
 
   if position == 0 {
     trimmed_rule_has_states(rule, image, plan.is_inhabited, plan.renumbered)
     if rule.extends is some(state) {
-      kept_run_was_there(plan, rules, kept, nodes, at, count, state, steps - 1)
+      kept_run_was_there(plan, rules, kept, nodes, at, count, state, depth - 1)
     }
 
     match_starts(rules, nodes, at, count, rule)
@@ -428,17 +428,17 @@ proof fn kept_match_was_there(
 
   spec state = rule.children[position - 1]
   if not is_used_by(rule, state, plan.is_inhabited) {
-    kept_match_was_there(plan, rules, kept, nodes, at, count, rule, image, position - 1, steps)
+    kept_match_was_there(plan, rules, kept, nodes, at, count, rule, image, position - 1, depth)
     match_skips(rules, nodes, at, count, rule, position)
     return
   }
 
-  spec from = match_before(kept, nodes, at, count, image, place, steps)
+  spec from = match_before(kept, nodes, at, count, image, place, depth)
   spec earlier = if from.1 == place { position } else { position - 1 }
-  kept_match_was_there(plan, rules, kept, nodes, at, from.0, rule, image, earlier, steps - 1)
+  kept_match_was_there(plan, rules, kept, nodes, at, from.0, rule, image, earlier, depth - 1)
   if from.0 < count {
     spec child = nodes[at].children[count - 1]
-    kept_run_was_there(plan, rules, kept, nodes, child, width(nodes, child), state, steps - 1)
+    kept_run_was_there(plan, rules, kept, nodes, child, width(nodes, child), state, depth - 1)
     match_takes_child(rules, nodes, at, count, rule, earlier, position)
   } else {
     match_skips(rules, nodes, at, count, rule, position)

@@ -56,7 +56,7 @@ proof fn turns_are_alike(turns: Stepwise, steps: Stepwise, arrivals: [State]) {
   require steps.has_turns(turns.rules, arrivals) and turns.whole_count == steps.whole_count
   claim turns.is_like(steps)
 
-  prove every state in 0..steps.whole_count, tree: Tree, at: Size, count: Size, depth: Steps {
+  prove every state in 0..steps.whole_count, tree: Tree, at: Size, count: Size, depth: Depth {
     if is_at_within(turns.rules, tree.nodes, at, count, state, depth.count) {
       is_at(steps.rules, tree.nodes, at, count, state)
     }
@@ -64,7 +64,7 @@ proof fn turns_are_alike(turns: Stepwise, steps: Stepwise, arrivals: [State]) {
     turn_is_step(steps, turns.rules, arrivals, tree.nodes, at, count, state, depth.count)
   }
 
-  prove every state in 0..steps.whole_count, tree: Tree, at: Size, count: Size, depth: Steps {
+  prove every state in 0..steps.whole_count, tree: Tree, at: Size, count: Size, depth: Depth {
     if is_at_within(steps.rules, tree.nodes, at, count, state, depth.count) {
       is_at(turns.rules, tree.nodes, at, count, state)
     }

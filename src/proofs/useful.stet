@@ -16,7 +16,7 @@ proof fn more_height_is_enough(rules: [Transition], low: Int, high: Int) {
 
 proof fn one_height_fits_all(rules: [Transition], states: [State]) {
   require have_trees(rules, states)
-  claim any height: Steps {
+  claim any height: Depth {
     height.count >= 0 and every state in states { has_a_tree_within(rules, state, height.count) }
   }
 
@@ -25,7 +25,7 @@ proof fn one_height_fits_all(rules: [Transition], states: [State]) {
   if states.last() is some(last) {
     spec rest = states[..states.size - 1]
     one_height_fits_all(rules, rest)
-    prove every low: Steps, high: Steps, state: State {
+    prove every low: Depth, high: Depth, state: State {
       if low.count <= high.count and has_a_tree_within(rules, state, low.count) {
         has_a_tree_within(rules, state, high.count)
       }
@@ -40,13 +40,13 @@ proof fn rule_inhabits_its_state(rules: [Transition], rule: Transition) {
   claim has_a_tree(rules, rule.state)
 
   one_height_fits_all(rules, needed_by(rule))
-  prove every height: Steps {
+  prove every height: Depth {
     if height.count >= 0
         and (every child in needed_by(rule) { has_a_tree_within(rules, child, height.count) }) {
       has_a_tree(rules, rule.state)
     }
   } by {
-    prove has_a_tree_within(rules, rule.state, Steps { count: height.count + 1 }.count)
+    prove has_a_tree_within(rules, rule.state, Depth { count: height.count + 1 }.count)
   }
 }
 
@@ -60,14 +60,14 @@ proof fn rule_uses_its_children(set: Automaton, rule: Transition) {
     if mentions(rule, state) and has_a_tree(rules, state) { set.is_useful(state) }
   }
 
-  prove every state: State, depth: Steps {
+  prove every state: State, depth: Depth {
     if mentions(rule, state)
         and has_a_tree(rules, state)
         and is_useful_within(rules, set.accepting.ids, rule.state, depth.count) {
       set.is_useful(state)
     }
   } by {
-    prove is_useful_within(rules, set.accepting.ids, state, Steps { count: depth.count + 1 }.count)
+    prove is_useful_within(rules, set.accepting.ids, state, Depth { count: depth.count + 1 }.count)
   }
 }
 
@@ -163,7 +163,7 @@ proof fn kept_states_stay_useful(smaller: Automaton, whole: Automaton, plan: Tri
   require is_useful_part(smaller, whole, plan)
 
   claim every state: State {
-    if is_useful_within(rules, whole.accepting.ids, state, Steps { count: depth }.count) {
+    if is_useful_within(rules, whole.accepting.ids, state, Depth { count: depth }.count) {
       is_flagged(state, plan.is_useful)
         and is_useful_within(kept, smaller.accepting.ids, plan.renumbered[state], depth)
     }
@@ -173,7 +173,7 @@ proof fn kept_states_stay_useful(smaller: Automaton, whole: Automaton, plan: Tri
 
   if depth <= 0 { return }
   kept_states_stay_useful(smaller, whole, plan, depth - 1)
-  prove every state: State, height: Steps {
+  prove every state: State, height: Depth {
     if is_flagged(state, plan.is_useful) and has_a_tree_within(rules, state, height.count) {
       has_a_tree(kept, plan.renumbered[state])
     }
