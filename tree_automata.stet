@@ -10,13 +10,13 @@ must terminate
 import scan
 import ./src/automaton
 import ./src/mark
-import ./src/rule_index
+import ./src/symbol
 import ./src/tree
 
 pub type Automaton = automaton.Automaton
 pub type Rule = automaton.Rule
 pub type Mark = mark.Mark
-pub type Symbol = rule_index.Symbol
+pub type Symbol = symbol.Symbol
 pub type Inclusion = automaton.Inclusion
 pub type OverBudget = automaton.OverBudget
 

@@ -15,22 +15,20 @@ part proofs/names, proofs/search, proofs/trim, proofs/union, proofs/union_names,
 import big
 import scan { ParseError, Scanner }
 import ./candidates { Candidate, Kept, Origin, Spot }
-import ./id_set { IdSet }
+import ./depth { Depth }
+import ./id_set { IdSet, are_below }
 import ./joins { Joins, are_linked, can_skip }
 import ./mark { Mark, are_same_marks, are_tidy, mark_at, tidied }
 import ./meaning {
-  Row, Depth, allows, are_all_plain, can_get, can_have, can_match, fits_within, gets_within,
-  gives_within, has_a_tree, has_a_tree_within, have_trees, is_accepted, is_made_of,
-  is_useful_within, last_rule, match_before, match_gives_state, match_skips, match_starts,
-  match_takes_child, matches_within, mentions, mirrors, needed_by, plain_rules_mean_the_same,
-  same_trees_have_same_states, simulation_keeps_runs, stands_for, width,
+  Row, allows, are_all_plain, can_get, can_have, can_match, fits_within, gets_within, gives_within,
+  has_a_tree, has_a_tree_within, have_trees, is_accepted, is_made_of, is_useful_within, last_rule,
+  match_before, match_gives_state, match_skips, match_starts, match_takes_child, matches_within,
+  mentions, mirrors, needed_by, plain_rules_mean_the_same, same_trees_have_same_states,
+  simulation_keeps_runs, stands_for, width,
 }
 import ./numbering { Subset, are_stored, is_stored }
 import ./pairs { Pairs }
-import ./rule_index {
-  PrefixId, RuleIndex, State, Symbol, Transition, applies, are_below, has_states_below,
-  is_reverse_of, reverse_links_are_right, symbol_of,
-}
+import ./rule_index { PrefixId, RuleIndex, applies, is_reverse_of, reverse_links_are_right }
 import ./skips { Skips, one_more_skip_leads, skips_stay_within }
 import ./stepwise {
   Stepwise, are_listed_as, are_steps, can_follow, can_take_turns, child_step, comes_from,
@@ -39,7 +37,9 @@ import ./stepwise {
   step_is_taken, waits_in, waits_stay,
 }
 import ./subsets { Reached, Subsets }
+import ./symbol { Symbol }
 import ./syntax
+import ./transition { State, Transition, has_states_below, symbol_of }
 import ./tree {
   Node, Tree, are_children_first, part_is_no_larger, same_trees_are_as_large, size_adds_up, size_at,
   size_with, total_size,

@@ -2,9 +2,10 @@
 
 import big
 import ./numbering { Subset, is_stored, is_stored_or_next }
-import ./rule_index { PrefixId, State }
+import ./rule_index { PrefixId }
 import ./set_family { SetFamily }
 import ./subsets { Subsets }
+import ./transition { State }
 
 // Where the left automaton is: at a whole tree's state, or partway through a node's children.
 pub type Spot = state(State) | prefix(PrefixId)

@@ -3,6 +3,10 @@
 pub type IdSet { pub readonly ids: List<Size> }
   claim @ids.is_sorted()
 
+pub spec fn are_below(ids: [Size], count: Int) -> Bool {
+  every id in ids { id < count }
+}
+
 pub fn IdSet.of(take ids: List<Size>) -> IdSet {
   claim every id: Size { result.ids.has(id) == (old ids).has(id) }
 

@@ -13,10 +13,11 @@
 part proofs/joins
 
 import ./candidates { Candidate, Kept, Spot }
-import ./id_set { IdSet }
+import ./id_set { IdSet, are_below }
 import ./numbering { is_stored }
-import ./rule_index { PrefixId, RuleIndex, State, are_below, has_states_below }
+import ./rule_index { PrefixId, RuleIndex }
 import ./subsets { Subsets }
+import ./transition { State, has_states_below }
 
 // Views take time and memory, and may save nothing. So a reader's views may take one word for every
 // few members that its hub has, up to a limit. A view takes a word, and another for each id.

@@ -3,8 +3,10 @@
 part proofs/meaning
 
 import ./automaton { Rule }
+import ./depth { Depth }
 import ./mark { mark_at }
-import ./rule_index { State, Symbol, Transition }
+import ./symbol { Symbol }
+import ./transition { State, Transition }
 import ./tree { Node, Tree, is_same_tree }
 
 // Whether a caller's rules can give the root one of the accepting states.
@@ -183,10 +185,6 @@ pub spec fn allows(alphabet: [Symbol], name: Text, count: Size) -> Bool {
     symbol.name == name and (symbol.arity == count or (symbol.or_more and symbol.arity < count))
   }
 }
-
-// A bound on how deep a recursive definition may go. It has no upper limit, and is for an `any` to
-// range over.
-pub spec data Depth { count: Int }
 
 // The states that a rule can't apply without.
 pub spec fn needed_by(rule: Transition) -> [State] {

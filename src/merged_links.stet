@@ -2,9 +2,10 @@
 // tried at each of them.
 
 import ./cache { Cache, words_per_entry }
-import ./id_set { IdSet }
+import ./id_set { IdSet, are_below }
 import ./numbering { Subset, is_stored }
-import ./rule_index { PrefixId, RuleIndex, State, are_below }
+import ./rule_index { PrefixId, RuleIndex }
+import ./transition { State }
 
 // For each state, the prefixes that it leads to from any of several others.
 pub type Links = Map<State, List<PrefixId>>

@@ -4,50 +4,13 @@
 // symbol and the states of its first few children. A child's state leads to the next prefix, and
 // the one after the last child lists the rules that apply to the node.
 
-import ./id_set { IdSet }
-import ./mark { Mark, mark_at }
+import ./id_set { IdSet, are_below }
 import ./numbering { Subset }
 import ./skips { Skips }
+import ./symbol { Symbol }
+import ./transition { State, Transition, has_states_below, symbol_of }
 
-pub type State = Size
 pub type PrefixId = Size
-
-// A name and a number of children. `f(x)` and `f(x, y)` have different symbols.
-pub data Symbol {
-  name: Text,
-  arity: Size,
-
-  // Whether it also stands for this name with any larger number of children.
-  or_more: Bool = false,
-}
-
-// This leaves out `or_more` unless it's set, so that an alphabet which doesn't use it doesn't show
-// it.
-pub Symbol is Shown {
-  fn text(self) -> Text {
-    in_list = "{[@name]}"  // A name is quoted in a list as it is in a record.
-    quoted = in_list.trim_prefix("[").trim_suffix("]")
-    "Symbol \{ name: {quoted}, arity: {@arity}{if @or_more { ", or_more: true" } else { "" }} }"
-  }
-}
-
-// A rule whose states are numbered. One that extends a state has an empty symbol.
-pub data Transition {
-  symbol: Text,
-  children: List<State>,
-  state: State,
-  marks: List<Mark> = [],
-  extends: State? = none,
-}
-
-pub fn Transition.is_plain(self) -> Bool { @marks.is_empty() and @extends is none }
-
-// Returns the state that the rule can't do without at a position. The one that it extends counts as
-// coming after its children.
-pub fn Transition.needed_at(self, position: Size) -> State? {
-  child = @children.get(position) else return @extends
-  if mark_at(@marks, position).may_be_absent { none } else { child }
-}
 
 pub type Prefix {
   pub readonly next: Map<State, PrefixId> = Map(),
@@ -80,18 +43,6 @@ pub type RuleIndex {
   claim ends_are_right(@prefixes, @rules)
   claim @trails.size == @rules.size
   claim every number, rule in @rules { is_filed(rule, number, @trails[number], @starts, @prefixes) }
-
-pub spec fn are_below(ids: [Size], count: Int) -> Bool {
-  every id in ids { id < count }
-}
-
-pub spec fn has_states_below(rules: [Transition], count: Int) -> Bool {
-  every rule in rules {
-    rule.state < count
-      and are_below(rule.children, count)
-      and if rule.extends is some(state) { state < count }
-  }
-}
 
 pub spec fn has_only_links_for(prefixes: [Prefix], rules: [Transition]) -> Bool {
   every prefix in prefixes {
@@ -144,10 +95,6 @@ pub spec fn is_trail(trail: [PrefixId], path: [State], prefixes: [Prefix]) -> Bo
   trail.size == path.size + 1
     and (every at in trail { at < prefixes.size })
     and every i, state in path { prefixes[trail[i]].next.get(state) == trail[i + 1] }
-}
-
-pub fn symbol_of(rule: Transition) -> Symbol {
-  Symbol { name: rule.symbol, arity: rule.children.size }
 }
 
 pub fn RuleIndex.new(take rules: List<Transition>, take skips: Skips) -> RuleIndex {

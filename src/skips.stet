@@ -1,8 +1,8 @@
 // The states that a node has just by having others, with no more children. See stepwise.stet.
 
+import ./depth { Depth }
 import ./id_set { IdSet }
-import ./meaning { Depth }
-import ./rule_index { State }
+import ./transition { State }
 
 pub type Skips { targets: Map<State, List<State>> = Map() }
 

@@ -9,13 +9,14 @@
 
 part proofs/draft, proofs/steps, proofs/turns
 
-import ./id_set { IdSet }
+import ./depth { Depth }
+import ./id_set { IdSet, are_below }
 import ./mark { Mark, mark_at }
 import ./meaning {
-  Depth, are_all_plain, can_get, can_match, gets_within, last_child_gets, last_rule, match_before,
+  are_all_plain, can_get, can_match, gets_within, last_child_gets, last_rule, match_before,
   match_gives_state, match_skips, match_starts, match_takes_child, matches_within, width,
 }
-import ./rule_index { State, Transition, are_below, has_states_below }
+import ./transition { State, Transition, has_states_below }
 import ./tree { Node, Tree, is_same_tree }
 
 pub const child_step = "child"

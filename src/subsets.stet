@@ -3,11 +3,13 @@
 
 import ./cache { Cache, words_per_entry }
 import ./comparisons { Comparisons }
-import ./id_set { IdSet }
+import ./id_set { IdSet, are_below }
 import ./merged_links { Links, MergedLinks, are_links_from, follow_links, has_link }
 import ./numbering { Numbering, Subset, are_stored, is_stored, is_stored_or_next }
 import ./ration { Ration }
-import ./rule_index { PrefixId, RuleIndex, State, Symbol, applies, are_below }
+import ./rule_index { PrefixId, RuleIndex, applies }
+import ./symbol { Symbol }
+import ./transition { State }
 
 pub type Subsets {
   pub readonly index: read RuleIndex,
