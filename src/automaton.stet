@@ -16,6 +16,8 @@ import big
 import scan { ParseError, Scanner }
 import ./candidates { Candidate, Kept, Origin, Spot }
 import ./depth { Depth }
+import ./flags { are_flagged, is_flagged }
+import ./graph { is_closed_under, reachable }
 import ./id_set { IdSet, are_below }
 import ./joins { Joins, are_linked, can_skip }
 import ./mark { Mark, are_same_marks, are_tidy, mark_at, tidied }

@@ -229,40 +229,6 @@ fn add_used_states(edit used: List<State>, rule: Transition, is_inhabited: [Bool
   if rule.extends is some(extended) and is_inhabited[extended] { used.push(extended) }
 }
 
-fn reachable(edges: [List<State>], roots: [State]) -> List<Bool> {
-  proved require are_below(roots, edges.size)
-    and every targets in edges { are_below(targets, edges.size) }
-  claim result.size == edges.size and is_closed_under(result, edges, roots)
-  claim every flags: List<Bool> {
-    if is_closed_under(flags, edges, roots) { has_all_flags(flags, result) }
-  }
-
-  var is_reached = List.filled(edges.size, false), pending = copy roots
-  while pending.pop() is some(state) {
-    invariant every root in roots { is_flagged(root, is_reached) or pending.has(root) }
-    invariant every from, targets in edges {
-      if is_reached[from] {
-        every to in targets { is_flagged(to, is_reached) or pending.has(to) }
-      }
-    }
-
-    invariant every flags: List<Bool> {
-      if is_closed_under(flags, edges, roots) {
-        has_all_flags(flags, is_reached) and are_flagged(pending, flags)
-      }
-    }
-
-    decreases (is_reached.count(flag => not flag), pending.size)
-
-    if not is_reached[state] {
-      is_reached[state] = true
-      pending.extend(edges[state])
-    }
-  }
-
-  is_reached
-}
-
 // Says of each state whether some tree can have it. A rule waits at the first state that it needs
 // and that isn't known to be inhabited, and goes on when it is, so this takes linear time.
 fn inhabited(rules: [Transition], state_count: Size) -> List<Bool> {

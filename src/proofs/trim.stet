@@ -1,23 +1,5 @@
 part of automaton
 
-spec fn is_flagged(state: State, flags: [Bool]) -> Bool { state < flags.size and flags[state] }
-
-spec fn are_flagged(states: [State], flags: [Bool]) -> Bool {
-  every state in states { is_flagged(state, flags) }
-}
-
-spec fn has_all_flags(flags: [Bool], others: [Bool]) -> Bool {
-  every state in 0..others.size {
-    if others[state] { is_flagged(state, flags) }
-  }
-}
-
-spec fn is_closed_under(flags: [Bool], edges: [List<State>], roots: [State]) -> Bool {
-  are_flagged(roots, flags) and every state, targets in edges {
-    if is_flagged(state, flags) { are_flagged(targets, flags) }
-  }
-}
-
 spec fn is_closed_upward(is_inhabited: [Bool], rules: [Transition]) -> Bool {
   every rule in rules {
     if are_flagged(needed_by(rule), is_inhabited) { is_flagged(rule.state, is_inhabited) }
