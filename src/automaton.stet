@@ -3,14 +3,18 @@
 part alphabet
 part automaton_text
 part difference
+part example
+part found_tree
+part frontier
 part inclusion
 part intersection
 part machine
 part search
 part trim
 part union
-part proofs/alphabet, proofs/difference, proofs/found_tree, proofs/intersection, proofs/machine
-part proofs/names, proofs/search, proofs/trim, proofs/union, proofs/union_names, proofs/useful
+part proofs/alphabet, proofs/difference, proofs/found_tree, proofs/frontier, proofs/intersection
+part proofs/machine, proofs/names, proofs/search, proofs/trim, proofs/union, proofs/union_names
+part proofs/useful
 
 import big
 import scan { ParseError, Scanner }

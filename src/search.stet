@@ -8,40 +8,13 @@
 // A tree is dropped if one that's no larger has the same left state and a subset of its right
 // states, since that one makes a counterexample wherever this one would. joins.stet saves
 // building many that would only be dropped.
+//
+// Candidates wait in frontier.stet, and are kept in candidates.stet. found_tree.stet makes a Tree
+// of the one that's found.
 
 part of automaton
 
 type Search { left: read Machine, right: read Machine, kept: Kept = Kept.new(), frontier: Frontier }
-
-// The candidates that are waiting for their turn.
-type Frontier {
-  max_states: Size?,
-  subsets: Subsets,
-  queue: Heap<Candidate> = Heap(),
-
-  // The states of the search, as a spot and the number of a subset, each with the fewest nodes that
-  // it has been reached by.
-  fewest_nodes: Map<(Spot, Size), big.Nat> = Map(),
-  offered: ProofOnly<List<Offer>> = proof_only([]),
-}
-
-// Returns a tree with the fewest nodes, or none if the set is empty. This needs no budget, since it
-// visits each rule once.
-pub fn Automaton.smallest_example(self) -> Tree? {
-  claim if result is some(example) { @has(example) }
-  claim if result is some(example) {
-    every tree: Tree {
-      if @has(tree) { example.size() <= tree.size() }
-    }
-  }
-
-  claim if result is none {
-    every tree: Tree { not @has(tree) }
-  }
-
-  nothing = Automaton.of([], [], IdSet.of([]))
-  smallest_outside(self, nothing, none) catch _ { panic("a search with no budget can't exceed it") }
-}
 
 // Returns a smallest tree that's in `left` and not in `right`, or none if there's no such tree.
 fn smallest_outside(left: Automaton, right: Automaton, max_states: Size?) -> Tree?
@@ -311,158 +284,4 @@ fn Search.offer(edit self, take candidate: Candidate) fails OverBudget {
   claim @frontier.offered.has(offer_of(old candidate))
 
   @frontier.offer(candidate, @kept)
-}
-
-fn Frontier.offer(edit self, take candidate: Candidate, kept: Kept) fails OverBudget {
-  proved require @is_valid(kept) and has_none_larger(kept, candidate.size())
-  proved require @subsets.numbering.has_numbered(candidate.right)
-  claim @subsets.numbering.has_numbered((old candidate).right)
-  claim @subsets.is_grown_from(old @subsets)
-  claim if succeeds { @is_valid(kept) and @max_states == old @max_states }
-  claim if succeeds { @is_no_further_from_end(old self) }
-  claim if fails OverBudget(over) {
-    over.is_one_of(old @max_states, none)
-      and old @max_states == @fewest_nodes.size
-      and not @fewest_nodes.has(((old candidate).spot, (old candidate).right.number))
-  }
-
-  claim @offered == old @offered + [offer_of(old candidate)]
-  claim every waiting in @queue.items() {
-    waiting == old candidate or (old @queue).items().has(waiting)
-  }
-
-  key = (candidate.spot, candidate.right.number)
-  @offered = proof_only(@offered + [offer_of(candidate)])
-  fewest: read big.Nat? = @fewest_nodes.get(key)
-  if fewest is some(nodes) and nodes.compare(candidate.node_count) <= 0 { return }
-  if kept.makes_needless(candidate, edit @subsets) { return }
-  if fewest is none and @max_states == @fewest_nodes.size { fail :states(@fewest_nodes.size) }
-
-  @subsets.pin(candidate.right)
-  @fewest_nodes[key] = candidate.node_count
-  @queue.push(candidate, comes_first)
-}
-
-// Keeps the smallest candidate that's still needed, or returns false if there's none.
-fn Frontier.move_next_to(edit self, edit kept: Kept) -> Bool {
-  proved require @is_valid(kept)
-  claim @is_valid(kept) and @offered == old @offered
-  claim @subsets.has_same_sets(old @subsets)
-  claim if result { @queue.size < (old @queue).size }
-  claim (old kept).candidates.is_prefix_of(kept.candidates)
-  claim kept.candidates.size == (old kept).candidates.size + if result { 1 } else { 0 }
-  claim every offer in @offered {
-    is_covered(offer, old kept)
-      or (result and kept.candidates[kept.candidates.size - 1].size() <= offer.size)
-  }
-
-  claim every waiting in @queue.items() { (old @queue).items().has(waiting) }
-  claim if result {
-    (old @queue).items().has(kept.candidates[kept.candidates.size - 1])
-  }
-
-  while @queue.pop(comes_first) is some(candidate) {
-    if not kept.makes_needless(candidate, edit @subsets) {
-      kept.add(candidate)
-      return true
-    }
-  }
-
-  false
-}
-
-// Of two that are the same size, the one with fewer right states may make the other needless.
-fn comes_first(a: Candidate, b: Candidate) -> Bool {
-  claim result
-    == (a.size() < b.size()
-      or (a.size() == b.size() and a.right.set.ids.size < b.right.set.ids.size))
-
-  (a.node_count.compare(b.node_count), a.right.set.ids.size) < (0, b.right.set.ids.size)
-}
-
-// Builds the tree that a kept candidate stands for.
-fn Search.tree_at(self, root: Size) -> Tree {
-  proved require @progress().has_sound_kept() and root < @kept.candidates.size
-  proved require @is_counterexample(@kept.candidates[root]) and @left.leads(@right)
-  claim @left.has(result) and not @right.has(result)
-  claim result.size() == @kept.candidates[root].size()
-
-  // A node keeps its candidate's position, and those that aren't whole trees are never reached.
-  var nodes = List.filled_by(@kept.candidates.size, at => {
-    if @kept.candidates[at].spot is :state(_) { @node_at(at) } else { Node { symbol: "" } }
-  })
-
-  spec kept = Found { left: @left, right: @right, kept: @kept.candidates, nodes }
-  proof candidates_are_derived(kept, @progress())
-  if @left.is_stepwise { nodes = built_by(nodes, root) }
-  proof found_tree_is_true(kept, nodes, root)
-
-  found = tree.subtree(nodes, root)
-  spec last = found.nodes.size - 1
-  proof same_trees_run_alike(@left, nodes, root, found.nodes, last)
-  proof same_trees_run_alike(@right, nodes, root, found.nodes, last)
-  proof same_trees_are_as_large(nodes, root, found.nodes, last)
-  found
-}
-
-fn Search.node_at(self, position: Size) -> Node {
-  spec kept = @kept.candidates
-
-  proved require @progress().has_sound_kept() and position < kept.size
-  claim result.symbol.bytes == symbol_at(kept, position)
-  claim result.children == children_at(kept, position)
-
-  var children = List<Size>(), at = position
-  loop {
-    invariant at < kept.size
-    invariant symbol_at(kept, at) == symbol_at(kept, position)
-    invariant children_at(kept, at) + children.reversed() == children_at(kept, position)
-    decreases at
-
-    match @kept.candidates[at].origin {
-      :symbol(symbol) => return Node { symbol, children: children.reversed() }
-      :child_added(node, child) => {
-        children.push(child)
-        at = node
-      }
-    }
-  }
-}
-
-// Returns the nodes that some steps build, each in the position of the step that ends it. Those
-// that aren't below `root` are left blank, since many of them may share one long list of children.
-fn built_by(steps: [Node], root: Size) -> List<Node> {
-  proved require root < steps.size and are_children_first(steps)
-  claim result.size == steps.size and are_children_first(result)
-  claim any is_used: List<Bool> {
-    is_flagged(root, is_used) and are_built_by(result, steps, is_used)
-  }
-
-  is_used = reachable(steps.map(step => step.children), [root])
-  List.filled_by(steps.size, at => {
-    if is_used[at] and steps[at].symbol == end_step {
-      node_after(steps, at)
-    } else {
-      Node { symbol: "" }
-    }
-  })
-}
-
-fn node_after(steps: [Node], last: Size) -> Node {
-  proved require last < steps.size and are_children_first(steps)
-  claim is_node_after(result, steps, last) and are_below(result.children, last)
-
-  var children = List<Size>(), at = last
-  while not steps[at].children.is_empty() {
-    invariant at <= last
-      and are_below(children, last)
-      and first_step(steps, at) == first_step(steps, last)
-    invariant children_after(steps, at) + children.reversed() == children_after(steps, last)
-    decreases at
-
-    if steps[at].children.get(1) is some(child) { children.push(child) }
-    at = steps[at].children[0]
-  }
-
-  Node { symbol: steps[at].symbol, children: children.reversed() }
 }
