@@ -17,7 +17,7 @@ part proofs/machine, proofs/names, proofs/search, proofs/trim, proofs/union, pro
 part proofs/useful
 
 import big
-import scan { ParseError, Scanner }
+import scan { ParseError }
 import ./candidates { Candidate, Kept, Origin, Spot }
 import ./depth { Depth }
 import ./flags { are_flagged, is_flagged }
@@ -44,7 +44,7 @@ import ./stepwise {
 }
 import ./subsets { Reached, Subsets }
 import ./symbol { Symbol }
-import ./syntax
+import ./syntax { Tokens }
 import ./transition { State, Transition, has_states_below, symbol_of }
 import ./tree {
   Node, Tree, are_children_first, part_is_no_larger, same_trees_are_as_large, size_adds_up, size_at,

@@ -4,26 +4,20 @@
 part of automaton
 
 pub fn Automaton.parse(text: Str) -> Automaton fails ParseError {
-  var input = scan.new(text), rules = List<Rule>(), accepting: List<Text>? = none
-  while syntax.skip_to_token(edit input) is not none {
+  var input = Tokens(text), rules = List<Rule>(), accepting: List<Text>? = none
+  while input.peek() is not none {
     decreases input.remaining()
 
     start = input.offset()
     extends = input.eat("@")
-    symbol = syntax.read_name(edit input, if extends { "a state" } else { "a symbol" })
-    if not extends and symbol == "accept" and syntax.eat_token(edit input, "[") {
+    symbol = input.read_name(if extends { "a state" } else { "a symbol" })
+    if not extends and symbol == "accept" and input.eat("[") {
       if accepting is not none { fail input.error_at(start, "there's already an accept list") }
       accepting = read_accepting(edit input)
     } else {
       (children, marks) = read_children(edit input)
-      syntax.expect_token(edit input, "->")
-      rules.push(Rule {
-        symbol,
-        children,
-        state: syntax.read_name(edit input, "a state"),
-        marks,
-        extends,
-      })
+      input.eat_or_fail("->")
+      rules.push(Rule { symbol, children, state: input.read_name("a state"), marks, extends })
     }
   }
 
@@ -33,11 +27,11 @@ pub fn Automaton.parse(text: Str) -> Automaton fails ParseError {
 }
 
 // Reads what follows the opening bracket of an accept list.
-fn read_accepting(edit input: Scanner) -> List<Text> fails ParseError {
+fn read_accepting(edit input: Tokens) -> List<Text> fails ParseError {
   claim input.remaining() <= (old input).remaining()
 
   var states = List<Text>()
-  while not syntax.eat_token(edit input, "]") {
+  while not input.eat("]") {
     decreases input.remaining()
 
     states.push(read_listed_state(edit input, states.is_empty(), "]"))
@@ -47,17 +41,17 @@ fn read_accepting(edit input: Scanner) -> List<Text> fails ParseError {
 }
 
 // Reads a rule's children and their marks, if it has any.
-fn read_children(edit input: Scanner) -> (List<Text>, List<Mark>) fails ParseError {
+fn read_children(edit input: Tokens) -> (List<Text>, List<Mark>) fails ParseError {
   claim input.remaining() <= (old input).remaining()
 
-  if not syntax.eat_token(edit input, "(") { return ([], []) }
+  if not input.eat("(") { return ([], []) }
   var children = List<Text>(), marks = List<Mark>()
-  while not syntax.eat_token(edit input, ")") {
+  while not input.eat(")") {
     decreases input.remaining()
 
     child = read_listed_state(edit input, children.is_empty(), ")")
     if next_mark(edit input) is some(found) {
-      syntax.expect_token(edit input, found.spelling)
+      input.eat_or_fail(found.spelling)
       if next_mark(edit input) is not none { fail input.error("a child can have only one mark") }
       marks.grow_to(children.size, :one)
       marks.push(found)
@@ -69,26 +63,20 @@ fn read_children(edit input: Scanner) -> (List<Text>, List<Mark>) fails ParseErr
   (children, marks)
 }
 
-fn read_listed_state(edit input: Scanner, is_first: Bool, closing: Str) -> Text fails ParseError {
+fn read_listed_state(edit input: Tokens, is_first: Bool, closing: Str) -> Text fails ParseError {
   claim input.remaining() <= (old input).remaining() - if succeeds { 1 } else { 0 }
 
-  if not is_first and not syntax.eat_token(edit input, ",") {
-    fail input.error("expected a comma or {closing}")
-  }
+  if not is_first and not input.eat(",") { fail input.error("expected a comma or {closing}") }
 
-  syntax.read_name(edit input, "a state")
+  input.read_name("a state")
 }
 
 // Moves to the next token, and returns the mark that it is, if any.
-fn next_mark(edit input: Scanner) -> Mark? {
+fn next_mark(edit input: Tokens) -> Mark? {
   claim input.remaining() <= (old input).remaining()
 
-  match try syntax.skip_to_token(edit input) {
-    '?' => :optional
-    '*' => :any_number
-    '+' => :one_or_more
-    else => none
-  }
+  first_byte = try input.peek()
+  Mark.all.first_where(mark => mark.spelling.get(0) == first_byte)
 }
 
 pub Rule is Shown {

@@ -7,8 +7,8 @@ part tree_text
 part proofs/tree
 
 import big
-import scan { ParseError, Scanner }
-import ./syntax
+import scan { ParseError }
+import ./syntax { Tokens }
 
 // Each child is the position of an earlier node in the same list.
 pub data Node { symbol: Text, children: List<Size> = [] }

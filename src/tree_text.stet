@@ -7,8 +7,6 @@ part of tree
 // tree easy to read, and the text of any tree in proportion to the memory that it takes.
 const longest_repeat = 32
 
-const digits = ascii_set("0123456789")
-
 // A node whose children are still being read.
 type OpenNode { label: Text?, node: Node }
 
@@ -34,7 +32,7 @@ spec fn TreeReader.has_children_of(self, opened: OpenNode) -> Bool {
 }
 
 pub fn Tree.parse(text: Str) -> Tree fails ParseError {
-  var input = scan.new(text), reader = TreeReader {}
+  var input = Tokens(text), reader = TreeReader {}
   loop {
     decreases input.remaining()
 
@@ -44,17 +42,17 @@ pub fn Tree.parse(text: Str) -> Tree fails ParseError {
       decreases input.remaining()
 
       var parent = reader.open.pop() else {
-        syntax.expect_end(edit input)
+        input.finish()
         return subtree(reader.nodes, finished)
       }
 
       parent.node.children.push(finished)
-      if syntax.eat_token(edit input, ",") {
+      if input.eat(",") {
         reader.open.push(parent)
         break
       }
 
-      if not syntax.eat_token(edit input, ")") {
+      if not input.eat(")") {
         fail input.error("expected a comma or a closing parenthesis")
       }
 
@@ -64,7 +62,7 @@ pub fn Tree.parse(text: Str) -> Tree fails ParseError {
 }
 
 // Reads a leaf or a repeat and returns its position, or opens a node and returns none.
-fn TreeReader.start_subtree(edit self, edit input: Scanner) -> Size? fails ParseError {
+fn TreeReader.start_subtree(edit self, edit input: Tokens) -> Size? fails ParseError {
   proved require @is_valid()
   claim if succeeds { input.remaining() < (old input).remaining() }
   claim if succeeds {
@@ -72,11 +70,11 @@ fn TreeReader.start_subtree(edit self, edit input: Scanner) -> Size? fails Parse
   }
 
   var label: Text? = none
-  if syntax.eat_token(edit input, "$") {
+  if input.eat("$") {
     start = input.offset() - 1
-    number = input.eat_while(digits)
+    number = input.eat_attached_digits()
     if number.is_empty() { fail input.error("expected a label's number") }
-    if not syntax.eat_token(edit input, "=") {
+    if not input.eat("=") {
       if @labeled.get(number) is some(some(at)) { return at }
       fail input.error_at(start, "no earlier subtree is ${number}")
     }
@@ -89,10 +87,8 @@ fn TreeReader.start_subtree(edit self, edit input: Scanner) -> Size? fails Parse
     label = number
   }
 
-  opened = OpenNode { label, node: Node { symbol: syntax.read_name(edit input, "a symbol") } }
-  if not syntax.eat_token(edit input, "(") or syntax.eat_token(edit input, ")") {
-    return @finish(opened)
-  }
+  opened = OpenNode { label, node: Node { symbol: input.read_name("a symbol") } }
+  if not input.eat("(") or input.eat(")") { return @finish(opened) }
 
   @open.push(opened)
   none

@@ -26,7 +26,7 @@ test "a mistake is reported with its place" {
   expect refusal("f(x))").starts_with("1:5 ")
   expect refusal(`f("x)`) == "1:3 this quote is never closed"
   expect refusal(`"\n"`) == "1:2 only a quote or a backslash can follow a backslash"
-  expect refusal("f($)") == "1:4 expected a label's number"
+  expect refusal(each("f($)", "f($ 1=x)", "f($#\n1=x)")) == "1:4 expected a label's number"
   expect refusal("$1=f($1)") == "1:6 no earlier subtree is $1"
   expect refusal("f($1=x, $1=y)") == "1:9 two subtrees are labeled $1"
 }
