@@ -1,9 +1,5 @@
 import tree_automata { Automaton, ParseError, Rule, Tree }
-
-fn refusal(text: Str) -> Text {
-  _ = Automaton.parse(text) catch e { return "{e.line}:{e.column} {e.message}" }
-  "accepted"
-}
+import ./helpers { refusal }
 
 test "rules are read with any spacing and comments, and written in one way" {
   sums = Automaton.parse("accept[sum]  # comes first\n one()->sum \"+\"(sum,\n sum) -> sum\n")
@@ -17,18 +13,18 @@ test "accept can be a symbol or a state" {
 }
 
 test "a mistake is reported with its place" {
-  expect refusal("a -> p") == "1:7 expected an accept list, as in accept [state]"
-  expect refusal("accept []\naccept [p]") == "2:1 there's already an accept list"
-  expect refusal("f(p q) -> p") == "1:5 expected a comma or )"
-  expect refusal("f(p,) -> p") == "1:5 expected a state"
-  expect refusal("accept [p") == "1:10 expected a comma or ]"
-  expect refusal("a ->") == "1:5 expected a state"
-  expect refusal("-> p") == "1:1 expected a symbol"
-  expect refusal("a p").starts_with("1:3 ")
+  expect refusal(Automaton.parse, "a -> p") == "1:7 expected an accept list, as in accept [state]"
+  expect refusal(Automaton.parse, "accept []\naccept [p]") == "2:1 there's already an accept list"
+  expect refusal(Automaton.parse, "f(p q) -> p") == "1:5 expected a comma or )"
+  expect refusal(Automaton.parse, "f(p,) -> p") == "1:5 expected a state"
+  expect refusal(Automaton.parse, "accept [p") == "1:10 expected a comma or ]"
+  expect refusal(Automaton.parse, "a ->") == "1:5 expected a state"
+  expect refusal(Automaton.parse, "-> p") == "1:1 expected a symbol"
+  expect refusal(Automaton.parse, "a p").starts_with("1:3 ")
 }
 
 test "a byte order mark before a set is refused" {
-  expect refusal("\u{FEFF}a -> p  accept [p]") == "1:1 expected a symbol"
+  expect refusal(Automaton.parse, "\u{FEFF}a -> p  accept [p]") == "1:1 expected a symbol"
 }
 
 test "any automaton reads back" (rules: List<Rule>, accepting: List<Text>) {
@@ -70,9 +66,9 @@ test "a listed rule has a mark for each child, or none at all" {
 }
 
 test "a second mark, or one that isn't after a child, is refused where it is" {
-  expect refusal("f(p*?) -> s  accept [s]") == "1:5 a child can have only one mark"
-  expect refusal("f(p) -> s*  accept [s]").starts_with("1:10 ")
-  expect refusal("accept [s*]").starts_with("1:10 ")
+  expect refusal(Automaton.parse, "f(p*?) -> s  accept [s]") == "1:5 a child can have only one mark"
+  expect refusal(Automaton.parse, "f(p) -> s*  accept [s]").starts_with("1:10 ")
+  expect refusal(Automaton.parse, "accept [s*]").starts_with("1:10 ")
 
   text = each(
     "%f -> s",
@@ -88,5 +84,6 @@ test "a second mark, or one that isn't after a child, is refused where it is" {
     "accept [s]%",
   )
   column = text.cut('%').0.size + 1
-  expect refusal("a -> p\n" + text.replace("%", each("*", "+", "?"))).starts_with("2:{column} ")
+  expect refusal(Automaton.parse, "a -> p\n" + text.replace("%", each("*", "+", "?")))
+    .starts_with("2:{column} ")
 }

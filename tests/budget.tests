@@ -2,10 +2,10 @@
 
 import random
 import tree_automata { Automaton, OverBudget, Tree }
+import ./helpers { plenty }
 import ./marked_model { statements }
 import ./model { Grammar }
 
-const plenty = 1_000_000
 const numbers = "z -> n  s(n) -> n  accept [n]"
 
 // Rules that never lead to an accepting root, or lead there only beside an impossible tree.

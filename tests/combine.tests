@@ -1,8 +1,7 @@
 import random
 import tree_automata { Automaton, OverBudget, Symbol, Tree }
-import ./model { Grammar }
-
-const plenty = 1_000_000
+import ./helpers { listing_of, plenty }
+import ./model
 
 // Checks a set that's made from two random ones, on every small tree.
 fn expect_logic(
@@ -14,7 +13,7 @@ fn expect_logic(
   left = model.random_grammar(edit rng)
   right = model.random_grammar(edit rng)
   combined = combine(left.automaton(), right.automaton())
-  listed = Grammar { rules: combined.rules(), accepting: combined.accepting_states() }
+  listed = listing_of(combined)
   expect Set.of(listed.rules).size == listed.rules.size
   for term in model.terms_up_to(5) {
     expected = logic(left.accepts(term), right.accepts(term))

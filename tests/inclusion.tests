@@ -1,8 +1,7 @@
 import random
 import tree_automata { Automaton, OverBudget, Tree }
-import ./model { Grammar, Term }
-
-const plenty = 1_000_000
+import ./helpers { listing_of, plenty }
+import ./model { Term }
 
 test "a counterexample may use a symbol that the second set has never heard of" {
   parsed = Automaton.parse("x -> e  add(e, e) -> e  neg(e) -> e  accept [e]")
@@ -66,8 +65,7 @@ test "the counterexample is the smallest among close rivals" (seed: u64) {
 
     // A difference is proved to be exact, and doesn't use the search.
     outside = left.difference(right, plenty, plenty)
-    fewest =
-      Grammar { rules: outside.rules(), accepting: outside.accepting_states() }.fewest_nodes()
+    fewest = listing_of(outside).fewest_nodes()
     match left.check_inclusion(right, plenty) {
       :holds => expect fewest is none
       :counterexample(tree) => expect fewest == Term.of(tree).node_count()

@@ -1,9 +1,8 @@
 import random
 import tree_automata { Automaton, OverBudget, Symbol, Tree }
-import ./marked_model { listing_of, statements, widest, written_out }
+import ./helpers { limit, listing_of, plenty }
+import ./marked_model { statements, widest, written_out }
 
-const limit = 100_000
-const plenty = 10_000_000
 const any_order = "a -> p  b -> p  f(p*) -> s  accept [s]"
 
 const doubled =
@@ -58,7 +57,7 @@ test "a difference of marked sets has the trees that are only in the first" (see
   expect_logic(seed, (a, b, states, rules) => a.difference(b, states, rules), (a, b) => a and not b)
 }
 
-test "so does one of two small sets that needs 119,000 rules" {
+test "a difference of marked sets has the right trees where it needs 119,000 rules" {
   set_time_limit(120s)
   expect_logic(
     16212103289405242885,
@@ -205,7 +204,7 @@ test "the operations agree with each other on lists of every length" (seed: u64)
   expect_operations_to_agree(seed)
 }
 
-test "they agree where a difference has 35,000 rules, and its intersection 166,000" {
+test "the operations agree where a difference has 35,000 rules, and its intersection 166,000" {
   set_time_limit(120s)
   expect_operations_to_agree(8194)
 }

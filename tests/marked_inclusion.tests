@@ -1,9 +1,8 @@
 import random
 import tree_automata { Automaton, Tree }
+import ./helpers { limit }
 import ./marked_model { statements, widest, written_out }
 import ./model { Grammar, Term }
-
-const limit = 100_000
 
 test "a list is longer than any number of optional children" {
   lists = Automaton.parse(statements)

@@ -2,7 +2,7 @@
 // writes out the plain rules that they stand for, and leaves the rest to model.tests.
 
 import random
-import tree_automata { Automaton, Mark, Rule }
+import tree_automata { Mark, Rule }
 import ./model { Grammar, Term }
 
 pub const statements = """
@@ -13,10 +13,6 @@ pub const statements = """
   block(stmt+) -> stmt
   accept [stmt]
   """
-
-pub fn listing_of(set: Automaton) -> Grammar {
-  Grammar { rules: set.rules(), accepting: set.accepting_states() }
-}
 
 // Returns the plain rules of at most `longest` children that a grammar's rules stand for.
 pub fn written_out(grammar: Grammar, longest: Size) -> Grammar {

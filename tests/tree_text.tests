@@ -1,11 +1,7 @@
 import big
 import random
 import tree_automata { Node, ParseError, Tree }
-
-fn refusal(text: Str) -> Text {
-  _ = Tree.parse(text) catch e { return "{e.line}:{e.column} {e.message}" }
-  "accepted"
-}
+import ./helpers { refusal }
 
 test "a tree is read with any spacing and comments, and written in one way" {
   tree = Tree.parse(" add( x() ,  # the left side\n neg(1.5)) ")
@@ -20,25 +16,26 @@ test "other symbols are quoted" {
 }
 
 test "a mistake is reported with its place" {
-  expect refusal("") == "1:1 expected a symbol"
-  expect refusal("f(x,)") == "1:5 expected a symbol"
-  expect refusal("f(x\n y)") == "2:2 expected a comma or a closing parenthesis"
-  expect refusal("f(x))").starts_with("1:5 ")
-  expect refusal(`f("x)`) == "1:3 this quote is never closed"
-  expect refusal(`"\n"`) == "1:2 only a quote or a backslash can follow a backslash"
-  expect refusal(each("f($)", "f($ 1=x)", "f($#\n1=x)")) == "1:4 expected a label's number"
-  expect refusal("$1=f($1)") == "1:6 no earlier subtree is $1"
-  expect refusal("f($1=x, $1=y)") == "1:9 two subtrees are labeled $1"
+  expect refusal(Tree.parse, "") == "1:1 expected a symbol"
+  expect refusal(Tree.parse, "f(x,)") == "1:5 expected a symbol"
+  expect refusal(Tree.parse, "f(x\n y)") == "2:2 expected a comma or a closing parenthesis"
+  expect refusal(Tree.parse, "f(x))").starts_with("1:5 ")
+  expect refusal(Tree.parse, `f("x)`) == "1:3 this quote is never closed"
+  expect refusal(Tree.parse, `"\n"`) == "1:2 only a quote or a backslash can follow a backslash"
+  expect refusal(Tree.parse, each("f($)", "f($ 1=x)", "f($#\n1=x)"))
+    == "1:4 expected a label's number"
+  expect refusal(Tree.parse, "$1=f($1)") == "1:6 no earlier subtree is $1"
+  expect refusal(Tree.parse, "f($1=x, $1=y)") == "1:9 two subtrees are labeled $1"
 }
 
 test "a byte order mark before a tree is refused" {
-  expect refusal("\u{FEFF}a") == "1:1 expected a symbol"
+  expect refusal(Tree.parse, "\u{FEFF}a") == "1:1 expected a symbol"
 }
 
 test "a repeated label is reported where the later one starts" {
-  expect refusal("f($1=a, $1=g(b, c))") == "1:9 two subtrees are labeled $1"
-  expect refusal("f($1=a,\n$1=g(b, c))") == "2:1 two subtrees are labeled $1"
-  expect refusal("$1=f($1=a)") == "1:6 two subtrees are labeled $1"
+  expect refusal(Tree.parse, "f($1=a, $1=g(b, c))") == "1:9 two subtrees are labeled $1"
+  expect refusal(Tree.parse, "f($1=a,\n$1=g(b, c))") == "2:1 two subtrees are labeled $1"
+  expect refusal(Tree.parse, "$1=f($1=a)") == "1:6 two subtrees are labeled $1"
 }
 
 // Writes a tree with labels at random, and notes what a reader should say of the first wrong one.
@@ -84,7 +81,7 @@ fn Draft.note(edit self, message: Str) {
 test "the first wrong label in any tree is reported where it starts" (seed: u64) {
   var rng = random.new(seed), draft = Draft {}
   draft.add_subtree(edit rng, 3)
-  expect refusal(draft.text) == (draft.mistake else "accepted")
+  expect refusal(Tree.parse, draft.text) == (draft.mistake else "accepted")
 }
 
 test "a repeat is written out up to 32 nodes, and labeled above that" {

@@ -1,6 +1,7 @@
 import random
 import tree_automata { Automaton, Rule, Tree }
-import ./marked_model { listing_of }
+import ./helpers { listing_of }
+import ./marked_model
 import ./model { Grammar }
 
 fn returns() -> Automaton {
