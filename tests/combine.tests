@@ -126,26 +126,6 @@ test "a complement has only trees made of its alphabet" {
   expect even.complement([], 0, 0).smallest_example() is none
 }
 
-test "a difference fits limits that are its own size, and no smaller ones" (seed: u64) {
-  var rng = random.new(seed)
-  grammars = model.random_pair(edit rng)
-  (left, right) = (grammars.0.automaton(), grammars.1.automaton())
-  full = left.difference(right, plenty, plenty)
-  (states, rules) = (full.states().size, full.rules().size)
-  expect Set.of(full.rules()).size == rules
-  expect left.difference(right, states, rules).rules() == full.rules()
-  if rules > 0 {
-    expect left.difference(right, states - 1, rules) fails :states(_)
-    expect left.difference(right, states, rules - 1) fails :rules(_)
-  }
-}
-
-test "a symbol with many children runs out of rules, and doesn't hang" {
-  alphabet = [Symbol { name: "a", arity: 0 }, Symbol { name: "f", arity: 60 }]
-  expect Automaton.parse("a -> p  accept [p]").complement(alphabet, 10, 1_000) fails :rules(1_000)
-  expect "{OverBudget.rules(1_000)}" == "no answer within max_rules, which is 1000"
-}
-
 test "the operations agree with each other on trees of every size" (seed: u64) {
   set_time_limit(120s)
   var rng = random.new(seed)

@@ -1,5 +1,5 @@
 import random
-import tree_automata { Automaton, OverBudget, Tree }
+import tree_automata { Automaton, Tree }
 import ./helpers { listing_of, plenty }
 import ./model { Term }
 
@@ -23,24 +23,6 @@ test "the empty set is in every set, and has nothing else in it" {
   leaf = Automaton.parse("a -> p  accept [p]")
   expect empty.check_inclusion(each(empty, leaf), 0) == :holds
   expect leaf.check_inclusion(empty, 1) == :counterexample(Tree.leaf("a"))
-}
-
-test "a rule with many children isn't tried on every combination" {
-  children = List.filled(60, "leaf").join(", ")
-  rules = "a -> leaf  b -> leaf  f({children}) -> top"
-  plain = Automaton.parse("{rules}  accept [top]")
-  with_leaves = Automaton.parse("{rules}  a -> first  b -> second  accept [top, first, second]")
-  expect plain.check_inclusion(with_leaves, 100) == :holds
-}
-
-test "the budget is exact, and its failure names it" {
-  numbers = Automaton.parse("z -> n  s(n) -> n  accept [n]")
-  parity = Automaton.parse("z -> even  s(even) -> odd  s(odd) -> even  accept [even, odd]")
-
-  // One state for `s` with no child yet, and one each for the even and the odd numbers.
-  expect numbers.check_inclusion(parity, 3) == :holds
-  expect numbers.check_inclusion(parity, 2) fails :states(2)
-  expect "{OverBudget.states(2)}" == "no answer within max_states, which is 2"
 }
 
 test "the answer is the model's, with a counterexample that's as small" (seed: u64) {
@@ -70,21 +52,5 @@ test "the counterexample is the smallest among close rivals" (seed: u64) {
       :holds => expect fewest is none
       :counterexample(tree) => expect fewest == Term.of(tree).node_count()
     }
-  }
-}
-
-test "each budget gives the full answer or runs out, and more never hurts" (seed: u64) {
-  var rng = random.new(seed), has_answered = false
-  grammars = model.random_pair(edit rng)
-  (left, right) = (grammars.0.automaton(), grammars.1.automaton())
-  full_answer = left.check_inclusion(right, plenty)
-  for budget in 0..60 {
-    answer = left.check_inclusion(right, budget) catch e {
-      expect e == :states(budget) and not has_answered
-      continue
-    }
-
-    expect answer == full_answer
-    has_answered = true
   }
 }

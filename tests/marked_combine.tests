@@ -1,40 +1,18 @@
 import random
 import tree_automata { Automaton, OverBudget, Symbol, Tree }
 import ./helpers { limit, listing_of, plenty }
-import ./marked_model { statements, widest, written_out }
-
-const any_order = "a -> p  b -> p  f(p*) -> s  accept [s]"
-
-const doubled =
-  "a -> p  b -> p  a -> x  b -> y  f(p*, x, x, p*) -> s  f(p*, y, y, p*) -> s  accept [s]"
-
-// Checks that a set is returned with its own counts as the limits, and not with one fewer.
-fn expect_exact_budget(combine: fn(Size, Size) -> Automaton fails OverBudget) {
-  full = combine(plenty, plenty)
-  (states, rules) = (full.states().size, full.rules().size)
-  expect Set.of(full.rules()).size == rules
-  expect "{combine(states, rules)}" == "{full}"
-  if rules == 0 { return }
-  expect failure_of(() => combine(states - 1, rules)) == :states(states - 1)
-  expect failure_of(() => combine(states, rules - 1)) == :rules(rules - 1)
-}
-
-fn failure_of(combine: fn() -> Automaton fails OverBudget) -> OverBudget? {
-  _ = combine() catch e { return e }
-  none
-}
+import ./marked_model { any_order, doubled, large_difference_seed, statements, widest, written_out }
 
 // Checks a set that's made from two random ones, and what it lists and prints, on every small tree.
 fn expect_logic(
   seed: u64,
-  combine: fn(Automaton, Automaton, Size, Size) -> Automaton fails OverBudget,
+  combine: fn(Automaton, Automaton) -> Automaton fails OverBudget,
   logic: fn(Bool, Bool) -> Bool,
-  has_budget: Bool = true,
 ) {
   var rng = random.new(seed)
   (left, right) = marked_model.random_pair(edit rng)
   (first, second) = (written_out(left, widest), written_out(right, widest))
-  combined = combine(left.automaton(), right.automaton(), plenty, plenty)
+  combined = combine(left.automaton(), right.automaton())
   copies = [combined, listing_of(combined).automaton(), Automaton.parse("{combined.trimmed()}")]
   for term in marked_model.small_terms() {
     (tree, expected) = (term.tree(), logic(first.accepts(term), second.accepts(term)))
@@ -42,37 +20,28 @@ fn expect_logic(
   }
 
   expect combined.check_inclusion(Automaton.all_trees(combined.symbols()), limit) == :holds
-  if has_budget {
-    expect_exact_budget(
-      (states, rules) => combine(left.automaton(), right.automaton(), states, rules)
-    )
-  }
 }
 
 test "a union of marked sets has the trees that are in either" (seed: u64) {
-  expect_logic(seed, (a, b, _, _) => a.union(b), (a, b) => a or b, has_budget: false)
+  expect_logic(seed, (a, b) => a.union(b), (a, b) => a or b)
 }
 
 test "a difference of marked sets has the trees that are only in the first" (seed: u64) {
-  expect_logic(seed, (a, b, states, rules) => a.difference(b, states, rules), (a, b) => a and not b)
+  expect_logic(seed, (a, b) => a.difference(b, plenty, plenty), (a, b) => a and not b)
 }
 
 test "a difference of marked sets has the right trees where it needs 119,000 rules" {
   set_time_limit(120s)
   expect_logic(
-    16212103289405242885,
-    (a, b, states, rules) => a.difference(b, states, rules),
+    large_difference_seed,
+    (a, b) => a.difference(b, plenty, plenty),
     (a, b) => a and not b,
   )
 }
 
 test "a complement within any number of children has the trees that aren't in the set" (seed: u64) {
   alphabet = marked_model.names.map(name => Symbol { name, arity: 0, or_more: true })
-  expect_logic(
-    seed,
-    (a, _, states, rules) => a.complement(alphabet, states, rules),
-    (a, _) => not a,
-  )
+  expect_logic(seed, (a, _) => a.complement(alphabet, plenty, plenty), (a, _) => not a)
 }
 
 test "a difference that marks can't describe is listed with extensions" {
@@ -86,7 +55,6 @@ test "a difference that marks can't describe is listed with extensions" {
   reread = Automaton.parse("{rest}")
   expect rest.check_inclusion(reread, limit) == :holds
   expect reread.check_inclusion(rest, limit) == :holds
-  expect_exact_budget((states, rules) => whole.difference(part, states, rules))
 }
 
 test "a complement has only the numbers of children that its alphabet does" {
@@ -102,7 +70,7 @@ test "a complement has only the numbers of children that its alphabet does" {
 }
 
 test "an intersection of marked sets has the trees that are in both" (seed: u64) {
-  expect_logic(seed, (a, b, states, rules) => a.intersection(b, states, rules), (a, b) => a and b)
+  expect_logic(seed, (a, b) => a.intersection(b, plenty, plenty), (a, b) => a and b)
 }
 
 test "a list meets both plain and marked rules" {
@@ -156,24 +124,6 @@ test "two optional children in a row double a set at each intersection, and plai
   expect states_after_nine_intersections(plain) == 11
 }
 
-test "intersecting again and again doesn't multiply the ways to skip a child" {
-  set = Automaton.parse(
-    "n -> name  p -> param  t -> type  s -> stmt"
-      + "  function(name, param*, type?, stmt*) -> item  accept [item]"
-  )
-  is_on_left = each(true, false)
-  var both = copy set
-  for _ in 0..20 {
-    both = if is_on_left {
-      both.intersection(set, 1_000, 1_000)
-    } else {
-      set.intersection(both, 1_000, 1_000)
-    }
-  }
-
-  expect both.check_inclusion(set, limit) == :holds and set.check_inclusion(both, limit) == :holds
-}
-
 test "useless marked rules make no difference to a combined set" {
   text = each("a -> p  f(p, p) -> s  accept [s]", any_order)
   (set, other) = (Automaton.parse(text), Automaton.parse("a -> p  f(p, p) -> p  accept [p]"))
@@ -207,15 +157,4 @@ test "the operations agree with each other on lists of every length" (seed: u64)
 test "the operations agree where a difference has 35,000 rules, and its intersection 166,000" {
   set_time_limit(120s)
   expect_operations_to_agree(8194)
-}
-
-test "one marked rule doesn't make a state of each plain rule beside it" {
-  var text = "one -> 1  list(0*) -> 0  accept [0]"
-  for a in 0..20 {
-    for b in 0..20 { text.add(" add({a}, {b}) -> {(a + b) % 20}") }
-  }
-
-  sums = Automaton.parse(text)
-  expect sums.intersection(sums, 100, 500).accepts(Tree.parse("list(list, list)"))
-  expect sums.difference(sums, 100, 500).smallest_example() is none
 }

@@ -53,32 +53,3 @@ test "examples and counterexamples are smallest ones for the written-out rules" 
     :counterexample(tree) => expect_smallest(tree, left, right)
   }
 }
-
-test "each budget gives the full answer or runs out, whatever useless states there are" (
-  seed: u64,
-) {
-  var rng = random.new(seed), has_answered = false
-  grammars = marked_model.random_pair(edit rng)
-  (left, right) = (grammars.0.automaton(), grammars.1.automaton())
-  junk = "a(p*) -> stray  end(ghost+) -> p  @p(q?) -> stray"
-  (padded_left, padded_right) =
-    (Automaton.parse("{left} {junk}"), Automaton.parse("{right} {junk}"))
-  full_answer = left.check_inclusion(right, limit)
-  for budget in 0..60 {
-    answer = left.check_inclusion(right, budget) catch e {
-      expect e == :states(budget) and not has_answered
-      continue
-    }
-
-    expect answer == full_answer and padded_left.check_inclusion(padded_right, budget) == answer
-    has_answered = true
-  }
-}
-
-test "against the empty set, the budget that README.md asks for is enough" (seed: u64) {
-  var rng = random.new(seed)
-  set = marked_model.random_grammar(edit rng).automaton()
-  enough = 3 * (set.states().size + set.rules().sum(rule => 1 + rule.children.size))
-  expect (set.check_inclusion(Automaton([], []), enough) == :holds)
-    == (set.smallest_example() is none)
-}

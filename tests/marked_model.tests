@@ -14,6 +14,12 @@ pub const statements = """
   accept [stmt]
   """
 
+pub const any_order = "a -> p  b -> p  f(p*) -> s  accept [s]"
+
+// Those of the same lists that have a letter twice in a row.
+pub const doubled =
+  "a -> p  b -> p  a -> x  b -> y  f(p*, x, x, p*) -> s  f(p*, y, y, p*) -> s  accept [s]"
+
 // Returns the plain rules of at most `longest` children that a grammar's rules stand for.
 pub fn written_out(grammar: Grammar, longest: Size) -> Grammar {
   var plain = Set<Rule>(), done = 0
@@ -120,3 +126,6 @@ pub fn random_pair(edit rng: random.Rng) -> (Grammar, Grammar) {
 
   (left, Grammar { rules, accepting: left.accepting })
 }
+
+// With this seed, `random_pair` gives two small sets whose difference has 119,000 rules.
+pub const large_difference_seed: u64 = 16212103289405242885
