@@ -3,22 +3,17 @@
 import random
 import tasks
 import tree_automata { Automaton, Node, OverBudget, Rule, Symbol, Tree }
-import ./timing { plenty, timed }
+import ./patterns { numbered, repeated }
+import ./timing { plenty, tight_limits, timed }
 
 // What an intersection may take before it says that it ran out of budget.
 const limits_to_run_out = tasks.Limits { cpu: :total(5s), memory: 500_000_000 }
 
-// What the ticket for marks allows each of its large cases.
-const limits_for_marks = tasks.Limits { cpu: :total(5s), memory: 1 << 30 }
-
-// What the ticket for a union's names allows its large case.
-const limits_for_unions = tasks.Limits { cpu: :total(5s), memory: 1 << 30 }
-
 // Lists of exactly `length` items, with a state for each shorter length.
 fn lists(length: Int) -> Automaton {
-  var text = "x -> item  nil -> 0  accept [{length}]"
-  for n in 0..length { text.add(" cons(item, {n}) -> {n + 1}") }
-  Automaton.parse(text)
+  Automaton.parse(
+    "x -> item  nil -> 0  accept [{length}] " + repeated("cons(item, %) -> ^", length)
+  )
 }
 
 fn long_lists(length: Size) {
@@ -69,12 +64,16 @@ fn dense_rules(modulus: Int) {
   })
 }
 
+fn runs_out<T>(expected: OverBudget, attempt: fn() -> T fails OverBudget) -> Bool {
+  _ = attempt() catch e { return e == expected }
+  false
+}
+
 // Chains with an `a` that's `distance` below the root. A deterministic automaton for them needs
 // 2^distance states.
 fn chains(distance: Int) -> Automaton {
-  var text = "end -> any  a(any) -> any  b(any) -> any  a(any) -> 1  accept [{distance}]"
-  for n in 1..distance { text.add(" a({n}) -> {n + 1}  b({n}) -> {n + 1}") }
-  Automaton.parse(text)
+  text = "end -> any  a(any) -> any  b(any) -> any  a(any) -> 1  accept [{distance}] "
+  Automaton.parse(text + repeated("a(%) -> ^  b(%) -> ^", distance, start: 1))
 }
 
 fn many_subsets() {
@@ -86,41 +85,25 @@ fn many_subsets() {
   })
 
   timed("chains: complement runs out", () => {
-    _ = large.complement(large.symbols(), 100_000, plenty) catch e { return e == :states(100_000) }
-    false
+    runs_out(:states(100_000), () => large.complement(large.symbols(), 100_000, plenty))
   })
 
   // Here no set of states is a subset of another, so the search can drop nothing.
-  var text = "end -> any  a(any) -> any  b(any) -> any  a(any) -> a1  b(any) -> b1"
-  var accepting = "any, a1, b1"
-  for n in 1..60 {
-    for letter in ["a", "b"] {
-      text.add(" a({letter}{n}) -> {letter}{n + 1}  b({letter}{n}) -> {letter}{n + 1}")
-      text.add(" end -> {letter}{n + 1}")
-      accepting.add(", {letter}{n + 1}")
-    }
-  }
-
-  hard = Automaton.parse("{text} accept [{accepting}]")
+  text = "end -> any  a(any) -> any  b(any) -> any  a(any) -> a1  b(any) -> b1"
+  pattern = "a(a%) -> a^  b(a%) -> a^  end -> a^  a(b%) -> b^  b(b%) -> b^  end -> b^"
+  accepting = numbered("a^, b^", 60).join(", ")
+  hard = Automaton.parse("{text}  {repeated(pattern, 60, start: 1)}  accept [any, {accepting}]")
   timed("chains: inclusion runs out", () => {
-    _ = Automaton.all_trees(hard.symbols()).check_inclusion(hard, 100_000) catch e {
-      return e == :states(100_000)
-    }
-
-    false
+    all = Automaton.all_trees(hard.symbols())
+    runs_out(:states(100_000), () => all.check_inclusion(hard, 100_000))
   })
 }
 
 // Expressions with many instructions, whose operands look alike but have states of their own. So a
 // small tree has many states at once.
 fn instructions(count: Int) -> Automaton {
-  var text = "x -> expr  accept [expr]"
-  for n in 0..count {
-    text.add(" reg -> reg{n}  imm -> imm{n}  add(reg{n}, imm{n}) -> address{n}")
-    text.add(" op{n}(address{n}, expr) -> expr")
-  }
-
-  Automaton.parse(text)
+  pattern = "reg -> reg%  imm -> imm%  add(reg%, imm%) -> address%  op%(address%, expr) -> expr"
+  Automaton.parse("x -> expr  accept [expr] " + repeated(pattern, count))
 }
 
 fn many_states_at_once(count: Size) {
@@ -135,12 +118,8 @@ fn many_states_at_once(count: Size) {
     set.difference(outside, plenty, plenty).states().size == 3 * count + 1
   })
 
-  var text = "x -> expr  neg(expr) -> expr  accept [expr]"
-  for n in 0..count {
-    text.add(" neg(expr) -> negated{n}  op{n}(negated{n}) -> expr")
-  }
-
-  negations = Automaton.parse(text)
+  rules = repeated("neg(expr) -> negated%  op%(negated%) -> expr", count)
+  negations = Automaton.parse("x -> expr  neg(expr) -> expr  accept [expr]  {rules}")
   deep = Tree.parse("neg(".repeat(100_000) + "x" + ")".repeat(100_000))
   timed("instructions: a deep tree", () => negations.accepts(deep))
 }
@@ -154,8 +133,7 @@ fn expect_to_run_out(
   expected: OverBudget,
 ) {
   timed("{title}: intersection runs out", () => {
-    _ = left.intersection(right, max_states, max_rules) catch e { return e == expected }
-    false
+    runs_out(expected, () => left.intersection(right, max_states, max_rules))
   }, limits_to_run_out)
 }
 
@@ -164,9 +142,7 @@ fn every_rule(count: Int) -> Automaton {
   var text = "accept [q0]"
   for i in 0..count {
     text.add(" x -> q{i}")
-    for j in 0..count {
-      for k in 0..count { text.add(" f(q{i}, q{j}) -> q{k}") }
-    }
+    for j in 0..count { text.add(repeated(" f(q{i}, q{j}) -> q%", count)) }
   }
 
   Automaton.parse(text)
@@ -206,7 +182,7 @@ fn leaf_at(position: Int, arity: Size, count: Size) -> Automaton {
     rules.push(Rule { symbol: "f", children, state: "root{n}" })
   }
 
-  Automaton(rules, List.filled_by(count, n => "root{n}"))
+  Automaton(rules, numbered("root%", count))
 }
 
 // Each rule for `f` on the left meets each on the right, though their children have few pairs of
@@ -251,7 +227,7 @@ fn copies(rules: [Rule], count: Size) -> Automaton {
     }
   }
 
-  Automaton(copied, List.filled_by(count, n => "0.{n}"))
+  Automaton(copied, numbered("0.%", count))
 }
 
 fn counterexample_size(left: Automaton, right: Automaton) -> Text {
@@ -342,11 +318,11 @@ fn long_blocks(length: Size) {
     "x -> expr  f -> name  call(name, expr*) -> expr  return(expr?) -> stmt"
       + "  block(stmt+) -> stmt  accept [stmt]"
   )
-  timed("a long block", () => set.accepts(row("block", ["return"], length)), limits_for_marks)
+  timed("a long block", () => set.accepts(row("block", ["return"], length)), tight_limits)
 }
 
 fn combined_with_itself(title: Str, set: Automaton, limit: Size) {
-  timed("{title}: yes", () => set.check_inclusion(set, limit) == :holds, limits_for_marks)
+  timed("{title}: yes", () => set.check_inclusion(set, limit) == :holds, tight_limits)
   timed(
     "{title}: intersection",
     () => set.intersection(set, limit, limit).smallest_example() is not none,
@@ -355,12 +331,12 @@ fn combined_with_itself(title: Str, set: Automaton, limit: Size) {
 }
 
 fn many_optional_children(count: Size) {
-  leaves = List.filled_by(count, n => "a{n} -> p{n}").join(" ")
-  children = List.filled_by(count, n => "p{n}?").join(", ")
+  leaves = repeated("a% -> p%", count)
+  children = numbered("p%?", count).join(", ")
   set = Automaton.parse("{leaves}  f({children}) -> s  accept [s]")
   timed("{count} optional children: trees", () => {
     set.accepts(Tree.parse("f(a3, a39)")) and not set.accepts(Tree.parse("f(a39, a3)"))
-  }, limits_for_marks)
+  }, tight_limits)
 
   combined_with_itself("{count} optional children", set, max(100_000, 4 * count * count))
 }
@@ -370,15 +346,15 @@ fn many_lists(count: Size) {
   timed("{count} lists: trees", () => {
     not set.accepts(row("f", ["a"], 10_000))
       and set.accepts(Tree.parse("f({"a, ".repeat(10_000)}b)"))
-  }, limits_for_marks)
+  }, tight_limits)
 
   combined_with_itself("{count} lists", set, max(100_000, 6 * count * count))
 }
 
 // Each symbol has a list of its own, but all make one kind of tree, or the work would be squared.
 fn many_marked_rules(count: Size) {
-  marked = Automaton.parse(List.filled_by(count, n => "f{n}(e*) -> e").join(" ") + " accept [e]")
-  leaves = Automaton.parse(List.filled_by(count, n => "f{n} -> e").join(" ") + " accept [e]")
+  marked = Automaton.parse(repeated("f%(e*) -> e", count) + " accept [e]")
+  leaves = Automaton.parse(repeated("f% -> e", count) + " accept [e]")
   combined_with_itself("many marked rules", marked, 4 * count)
   timed("many marked rules: plain", () => leaves.check_inclusion(marked, 4 * count) == :holds)
   timed(
@@ -389,8 +365,8 @@ fn many_marked_rules(count: Size) {
 
 // Each shorter list is a whole tree too, which the search finds first.
 fn long_counterexample(length: Size) {
-  var text = "a -> p  f -> 0  accept [{List.filled_by(length + 1, n => "{n}").join(", ")}]"
-  for n in 1..length { text.add(" @{n - 1}(p) -> {n}") }
+  text = "a -> p  f -> 0  accept [{numbered("%", length + 1).join(", ")}] "
+    + repeated("@%(p) -> ^", length - 1)
   (shorter, longer) =
     (Automaton.parse(text), Automaton.parse("{text} @{length - 1}(p) -> {length}"))
   timed(
@@ -413,9 +389,8 @@ fn distant_child(length: Size) {
 
 // One number, with a state for each number up to it.
 fn counting(prefix: Str, length: Size) -> Automaton {
-  var text = "z -> {prefix}0  accept [{prefix}{length}]"
-  for n in 0..length { text.add(" s({prefix}{n}) -> {prefix}{n + 1}") }
-  Automaton.parse(text)
+  rules = repeated("s({prefix}%) -> {prefix}^", length)
+  Automaton.parse("z -> {prefix}0  accept [{prefix}{length}]  {rules}")
 }
 
 fn many_shared_names(length: Size) {
@@ -424,7 +399,7 @@ fn many_shared_names(length: Size) {
     twice = set.union(set)
     twice.states().size == 2 * length + 2
       and twice.accepting_states() == ["n{length}.1", "n{length}.2"]
-  }, limits_for_unions)
+  }, tight_limits)
 
   // Here `n` has to skip every number up to the length.
   leaf = Automaton.parse("x -> n  accept [n]")
@@ -432,7 +407,7 @@ fn many_shared_names(length: Size) {
   timed("taken numbers: union", () => {
     crowded.union(crowded).accepting_states()
       == ["n.{length}.1", "n.{length + 1}", "n.{length}.2", "n.{length + 2}"]
-  }, limits_for_unions)
+  }, tight_limits)
 }
 
 fn main() {

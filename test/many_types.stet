@@ -4,16 +4,10 @@
 import random
 import tasks
 import tree_automata { Automaton, Inclusion, Tree }
+import ./patterns { numbered, repeated }
 import ./timing { plenty, timed }
 
 const limits = tasks.Limits { cpu: :total(10s), memory: 2 << 30 }
-
-// Returns the pattern with each number below `count` in place of its `%`s.
-fn numbered(pattern: Str, count: Size) -> List<Text> {
-  List.filled_by(count, i => pattern.replace("%", "{i}"))
-}
-
-fn repeated(pattern: Str, count: Size) -> Text { numbered(pattern, count).join(" ") }
 
 fn node(symbol: Str, children: [Text]) -> Text { "{symbol}({children.join(", ")})" }
 

@@ -7,6 +7,9 @@ pub const plenty = 10_000_000
 // Far more than any of these need, and far less than they would if it grew with their size squared.
 const usual_limits = tasks.Limits { cpu: :total(20s), memory: 1 << 30 }
 
+// For the calls that a user should hardly have to wait for, however large the input is.
+pub const tight_limits = tasks.Limits { cpu: :total(5s), memory: 1 << 30 }
+
 pub fn timed<E: Copy>(
   title: Str,
   is_right: concurrent fn() -> Bool fails E,

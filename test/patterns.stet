@@ -1,0 +1,15 @@
+// Writes the rules of a large set from a pattern.
+
+// Returns the pattern for each number from `start` up to `end`, with that number in place of each
+// `%`, and the next one in place of each `^`.
+pub fn numbered(pattern: Str, end: Size, start: Size = 0) -> List<Text> {
+  List.filled_by(end - start, i => {
+    pattern.replace("%", "{start + i}").replace("^", "{start + i + 1}")
+  })
+}
+
+pub fn repeated(pattern: Str, end: Size, start: Size = 0) -> Text {
+  numbered(pattern, end, start).join(" ")
+}
+
+expect repeated("s(%) -> ^", 3, start: 1) == "s(1) -> 2 s(2) -> 3"
