@@ -2,24 +2,10 @@
 // if its time grew with the square of the number of types.
 
 import random
-import tasks
-import tree_automata { Automaton, Inclusion, Tree }
+import tree_automata { Automaton }
 import ./patterns { numbered, repeated }
 import ./timing { plenty, timed }
-
-const limits = tasks.Limits { cpu: :total(10s), memory: 2 << 30 }
-
-fn node(symbol: Str, children: [Text]) -> Text { "{symbol}({children.join(", ")})" }
-
-fn block(children: [Text]) -> Tree { Tree.parse(node("block", children)) }
-
-fn expect_check(title: Str, set: Automaton, tree: Tree, is_accepted: Bool) {
-  timed(title, () => set.accepts(tree) == is_accepted, limits)
-}
-
-fn expect_inclusion(title: Str, left: Automaton, right: Automaton, expected: Inclusion) {
-  timed(title, () => left.check_inclusion(right, plenty) == expected, limits)
-}
+import ./typed_sets { block, expect_check, expect_inclusion, in_any_order, limits, node }
 
 fn expect_no_difference(title: Str, set: Automaton) {
   timed(title, () => set.difference(set, plenty, plenty).smallest_example() is none, limits)
@@ -57,14 +43,6 @@ fn nulls(title: Str, count: Size, more_rules: Str, rule_count: Size) {
   }, limits)
 }
 
-// Returns the rules for each pattern, either together or all mixed up.
-fn in_any_order(edit rng: random.Rng, take patterns: List<Text>, count: Size) -> Text {
-  rng.shuffle(edit patterns)
-  var rules = patterns.flat_map(pattern => numbered(pattern, count))
-  if rng.below(2) == 0 { rng.shuffle(edit rules) }
-  rules.join(" ")
-}
-
 // Two leaves have every type, and meet a tree of each one type, at any position of a rule.
 fn leaves_of_every_type(seed: u64, count: Size) {
   var rng = random.new(seed)
@@ -91,82 +69,6 @@ fn late_accepting_states(count: Size) {
   expect_inclusion("late accepting states", set, set, :holds)
 }
 
-fn records(count: Size) -> Text {
-  "{repeated("k% -> f%", 3_000)}  {node("rec", numbered("f%?", 3_000))} -> v "
-    + "{repeated("null -> t%  array(t%+) -> v", count)}  block(v*) -> top  accept [top]"
-}
-
-fn record_and_array(count: Size) {
-  set = Automaton.parse(records(count))
-  record = node("rec", numbered("k%", 3_000))
-  array = node("array", List.filled(500_000, "null"))
-  expect_check("an array and a record", set, block([array, record]), true)
-  expect_check("a record and an array", set, block([record, array]), true)
-  expect_check("a record, an array and a field", set, block([record, array, "k0"]), false)
-}
-
-// Some of these parts have more sets of states than can be kept. The others are only quick if
-// theirs are kept, whether they need one or a thousand.
-fn parts_in_any_order(count: Size) {
-  short_rule = "{node("short", numbered("f%?", 2_000))} -> v"
-  distant_rule = "a -> p  b -> p  a -> x  distant(p*, x{", p".repeat(250)}) -> v"
-  set = Automaton.parse("{records(count)}  {short_rule}  {distant_rule}")
-
-  var rng = random.new(1)
-  fields = numbered("k%", 2_000)
-  letters = List.filled_by(40_000, _ => Text(["a", "b"][rng.below(2)]))
-  var parts: List<Text> = [
-    node("rec", numbered("k%", 3_000)),
-    node("distant", letters + List.filled(251, "a")),
-    node("array", List.filled(200_000, "null")),
-    List.filled_by(400, gap => node("short", fields[..gap] + fields[gap + 1..])).join(", "),
-  ]
-
-  for round in 0..4 {
-    rng.shuffle(edit parts)
-    expect_check("parts in order {round}", set, block(parts), true)
-  }
-}
-
-fn literals(count: Size) {
-  text = "accept [e] " + repeated("lit% -> e  lit% -> t%  use%(t%) -> e  op%(e) -> e", count)
-  set = Automaton.parse(text)
-  smaller = Automaton.parse(text.replace("lit7 -> t7", ""))
-  expect_inclusion("literals: yes", set, set, :holds)
-  expect_inclusion("literals: no", set, smaller, :counterexample(Tree.parse("use7(lit7)")))
-
-  larger = Automaton.parse("{text}  bad(e) -> e")
-  timed("literals: an unknown operator", () => {
-    larger.check_inclusion(set, plenty) is :counterexample(tree)
-      and numbered("bad(lit%)", count).has("{tree}")
-  }, limits)
-}
-
-// Many literals can be told apart, but not by most of the many rules that take any of them. The
-// second set knows them as two kinds of expression, and lacks one rule for one of those.
-fn operators(seed: u64, count: Size) {
-  var rng = random.new(seed)
-  (symbol, operator) = [("op%", "x"), ("apply", "o%")][seed % 2]
-  var children: List<Text> = ["$", operator]
-  if seed % 4 >= 2 { children.reverse() }
-  form = node(symbol, children) + " -> s"
-  rule = form.replace("$", if seed % 3 == 2 { "e+" } else { "e" })
-  typed_rule = form.replace("$", "t%").replace("o%", "u")
-  other_rule = form.replace("$", "d")
-
-  leaves: List<Text> = ["name% -> o%", "name% -> x", "lit% -> t%", "lit% -> e", "odd% -> t%"]
-  left = in_any_order(edit rng, leaves + [rule, typed_rule, "odd% -> e"], count)
-  right = in_any_order(edit rng, leaves + [rule, typed_rule, "odd% -> d", other_rule], count)
-  lacking = other_rule.replace("%", "{rng.below(count)}")
-  first = Automaton.parse("{left}  use -> u  accept [s]")
-  second = Automaton.parse("{right.replace(lacking, "")}  use -> u  accept [s]")
-
-  expect_inclusion("{rule}: yes", first, first, :holds)
-  timed("{rule}: no", () => {
-    first.check_inclusion(second, plenty) is :counterexample(tree) and "{tree.node_count()}" == "3"
-  }, limits)
-}
-
 fn main() {
   trees_of_arrays(100_000)
   sets_of_arrays(33_000)
@@ -174,8 +76,4 @@ fn main() {
   nulls("nulls with if", 50_000, "if(b, t%, t%) -> t%", 500_001)
   for seed in 0..6 { leaves_of_every_type(u64(seed), 20_000) }
   late_accepting_states(50_000)
-  record_and_array(10_000)
-  parts_in_any_order(10_000)
-  literals(25_000)
-  for seed in 0..6 { operators(u64(seed), 10_000) }
 }
