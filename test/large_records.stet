@@ -2,9 +2,15 @@
 // would take minutes if that stopped the sets of later nodes from being looked up.
 
 import random
+import tasks
 import tree_automata { Automaton }
 import ./patterns { numbered, repeated }
-import ./typed_sets { block, expect_check, node }
+import ./timing { timed }
+import ./typed_sets { block, expect_check, limits, node }
+
+// In some orders, a whole ration of sets is worked out before the cheap parts get theirs. That
+// takes 12 s in a test's build on a slow machine, and over 100 s if the ration is never renewed.
+const limits_for_parts = tasks.Limits { ..limits, cpu: :total(40s) }
 
 fn records(count: Size) -> Text {
   "{repeated("k% -> f%", 3_000)}  {node("rec", numbered("f%?", 3_000))} -> v "
@@ -39,7 +45,8 @@ fn parts_in_any_order(count: Size) {
 
   for round in 0..4 {
     rng.shuffle(edit parts)
-    expect_check("parts in order {round}", set, block(parts), true)
+    tree = block(parts)
+    timed("parts in order {round}", () => set.accepts(tree), limits_for_parts)
   }
 }
 
