@@ -245,6 +245,18 @@ proof fn states_mean_what_they_say(built: Difference, nodes: [Node], at: Size) {
       }
     }
   }
+
+  // Taking one rule at a time keeps the search short.
+  prove every added in built.rules {
+    if at < nodes.size
+        and added.symbol == nodes[at].symbol
+        and added.children.size == nodes[at].children.size
+        and (every i, child in nodes[at].children {
+          child < at and built.describes(added.children[i], nodes, child)
+        }) {
+      built.describes(added.state, nodes, at)
+    }
+  }
 }
 
 spec fn Difference.follows_run(self, nodes: [Node], at: Size, left_state: State) -> Bool {
