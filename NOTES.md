@@ -24,7 +24,6 @@
 - A set's text has exactly one `accept` list. It may be empty, but it can't be left out, since an
   empty set passes every inclusion test.
 - A state needs no declaration, and one that no rule gives is useless, not an error.
-- A rule that's given twice is kept once.
 - A child past the end of a rule's `marks` is unmarked, and a mark past the end of its `children` is
   ignored. A listed rule has a mark for each child, or no marks if all would be `:one`.
 - In text, spaces and comments may come between a child and its mark.
