@@ -209,8 +209,6 @@ pub proof fn only_required_states_are_needed(rule: Transition, state: State) {
     == (rule.extends == state or any i, child in rule.children {
       child == state and mark_at(rule.marks, i) is :one | :one_or_more
     })
-
-  prove rule.needed_at(rule.children.size) == rule.extends
 }
 
 pub spec fn mentions(rule: Transition, state: State) -> Bool {

@@ -60,8 +60,6 @@ internal fn Stepwise.new(rules: [Transition], whole_count: Size, wanted: [State]
   extended = IdSet.of(rules.filter_map(rule => rule.extends))
   var draft = Draft { whole_count, sources: List.filled(2 * whole_count, List<Source>()) }
   for done, rule in rules {
-    invariant draft.whole_count == whole_count and draft.is_valid()
-
     // Each rule leaves one trail, which is what ties the steps to the rules.
     invariant draft.has_trails_for(rules[..done], extended.ids)
 

@@ -7,7 +7,7 @@ import ./id_set { IdSet, are_below }
 import ./merged_links { Links, MergedLinks, are_links_from, follow_links, has_link }
 import ./numbering { Numbering, Subset, are_stored, is_stored, is_stored_or_next }
 import ./ration { Ration }
-import ./rule_index { PrefixId, RuleIndex, applies }
+import ./rule_index { PrefixId, RuleIndex }
 import ./symbol { Symbol }
 import ./transition { State }
 
@@ -70,10 +70,6 @@ proof fn key_has_same_states(
     and every i, child in children { node.1[i] == subsets[child].number }
   claim index.are_node_states(states.set.ids, node.0, node.1, stored)
     == index.are_node_states(states.set.ids, node.0, children, subsets)
-
-  prove every rule in index.rules {
-    applies(rule, node.0, node.1, stored) == applies(rule, node.0, children, subsets)
-  }
 }
 
 pub spec fn Reached.is_settled(self, index: RuleIndex, is_whole: Bool) -> Bool {

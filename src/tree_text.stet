@@ -38,7 +38,6 @@ pub fn Tree.parse(text: Str) -> Tree fails ParseError {
 
     var finished = reader.start_subtree(edit input) else continue
     loop {
-      invariant reader.is_valid() and finished < reader.nodes.size
       decreases input.remaining()
 
       var parent = reader.open.pop() else {
