@@ -27,3 +27,7 @@ pub fn expect_check(title: Str, set: Automaton, tree: Tree, is_accepted: Bool) {
 pub fn expect_inclusion(title: Str, left: Automaton, right: Automaton, expected: Inclusion) {
   timed(title, () => left.check_inclusion(right, plenty) == expected, limits)
 }
+
+pub fn expect_no_difference(title: Str, set: Automaton) {
+  timed(title, () => set.difference(set, plenty, plenty).smallest_example() is none, limits)
+}
